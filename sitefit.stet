@@ -1,0 +1,3 @@
+// Finds every site on a map where a building fits without cutting a door off from the town square.
+
+pub module
