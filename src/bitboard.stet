@@ -1,0 +1,97 @@
+// A map with one bit for each cell.
+//
+// The rows lie end to end in one string of bits, so a step in any direction is a fixed distance
+// along it, and one shift of the string moves the whole map. Every row ends with at least one spare
+// bit, and there are spare rows above and below. Those are always clear, so each cell has eight
+// neighbors that can be read, and no run of set bits goes on from one row to the next.
+import ./bits
+import ./geometry { Area, Cell, OffMap, Side }
+
+// The second spare row holds the corner that's diagonally outside the first cell.
+const spare_rows = 2
+
+// Erosion reads one word further ahead for each of its shifts, and makes at most 31 in a row.
+const spare_words = 32
+
+pub type Bitboard { pub readonly width: Side, pub readonly height: Side, internal words: List<u64> }
+
+Bitboard is Equal
+
+// Returns a board with every cell clear.
+pub fn Bitboard.new(width: Side, height: Side) -> Bitboard {
+  size = (height + 2 * spare_rows) * stride_for(width) + spare_words
+  Bitboard { width, height, words: List.filled(size, u64(0)) }
+}
+
+// Returns a board whose set cells are those that pass the test, which gets x and y.
+pub fn Bitboard.of(width: Side, height: Side, is_set: fn(Int, Int) -> Bool) -> Bitboard {
+  var board = Bitboard.new(width, height)
+  for y in 0..height {
+    start = board.row_start(y)
+    for x in 0..width {
+      board.words[start + (x >> 6)] |= u64(Int(is_set(x, y))) << (x & 63)
+    }
+  }
+
+  board
+}
+
+// Whether a cell is set. One that's off the map isn't.
+pub fn Bitboard.has(self, x: Int, y: Int) -> Bool {
+  @is_on_map(x, y) and bits.has(@words, @position(x, y))
+}
+
+pub fn Bitboard.is_on_map(self, x: Int, y: Int) -> Bool { 0 <= x < @width and 0 <= y < @height }
+
+// Sets or clears every cell of an area.
+pub fn Bitboard.fill(edit self, area: Area, is_set: Bool = true) fails OffMap {
+  claim fails == not area.is_within(@width, @height)
+  claim if fails { self == old self }
+
+  if not area.is_within(@width, @height) { fail OffMap { area } }
+  @fill_within(area, is_set)
+}
+
+internal fn Bitboard.fill_within(edit self, area: Area, is_set: Bool) {
+  require area.is_within(@width, @height)
+
+  for y in area.y..area.y + area.height {
+    start = @position(area.x, y)
+    bits.fill(edit @words, start, start + area.width, is_set)
+  }
+}
+
+// Returns the number of set cells.
+pub simd fn Bitboard.count(self) -> Int { @words.sum(word => word.count_ones()) }
+
+// Lists the set cells in reading order.
+pub fn Bitboard.cells(self) -> List<Cell> {
+  var cells = List<Cell>()
+  for y in 0..@height {
+    for index, word in @row(y) { bits.each_set(index, word, x => cells.push(Cell { x, y })) }
+  }
+
+  cells
+}
+
+// Lends a row's words, as for a texture. Cell x is bit `x % 64` of word `x / 64`, and the bits past
+// the last cell are clear.
+pub fn Bitboard.row(self, y: Int) -> [u64] {
+  require 0 <= y < @height
+
+  @words[@row_start(y)..][..@width.ceil_div(64)]
+}
+
+fn stride_for(width: Side) -> Size { width / 64 + 1 }
+
+// The distance from one row to the next, in words.
+internal fn Bitboard.stride(self) -> Size { stride_for(@width) }
+
+// The distance from one row to the next, in bits.
+internal fn Bitboard.pitch(self) -> Size { @stride() * 64 }
+
+// Returns the index of a row's first word.
+internal fn Bitboard.row_start(self, y: Int) -> Size { (y + spare_rows) * @stride() }
+
+// Returns the position of a cell's bit.
+internal fn Bitboard.position(self, x: Int, y: Int) -> Size { @row_start(y) * 64 + x }

@@ -1,0 +1,31 @@
+test "a filled area has its cells and no others, whatever words it spans" {
+  width = each(1, 63, 64, 65, 128, 200)
+  area = Area { x: width / 3, y: 1, width: width - width / 3, height: 2 }
+  var board = Bitboard.new(width, 4)
+  board.fill(area)
+  expect board == Bitboard.of(width, 4, (x, y) => x >= width / 3 and 1 <= y <= 2)
+  expect board.count() == area.width * 2
+  expect board.has(width - 1, 1) and not board.has(width, 1) and not board.has(-1, 2)
+
+  board.fill(area, false)
+  expect board == Bitboard.new(width, 4)
+}
+
+test "an area that's partly off the map is refused" {
+  var board = Bitboard.new(5, 5)
+  area = each(
+    Area { x: -1, y: 0 },
+    Area { x: 4, y: 0, width: 2 },
+    Area { x: 0, y: 3, height: 3 },
+    Area { x: Int.max_value(), y: Int.min_value() },
+  )
+
+  expect board.fill(area) fails OffMap { .. }
+  expect board.count() == 0
+}
+
+test "cells come in reading order, and rows as words" {
+  board = Bitboard.of(70, 2, (x, y) => (x, y) == (65, 0) or (x, y) == (2, 1))
+  expect board.cells() == [Cell { x: 65, y: 0 }, Cell { x: 2, y: 1 }]
+  expect board.row(0) == [0, 2] and board.row(1) == [4, 0]
+}

@@ -1,0 +1,62 @@
+// Strings of bits that are kept in words. Bit `at` is bit `at % 64` of word `at / 64`.
+
+internal type Shift = Int where 0 <= it < 64
+
+internal const all_ones: u64 = 0xffff_ffff_ffff_ffff
+
+internal inline fn has(words: [u64], at: Size) -> Bool { ((words[at >> 6] >> (at & 63)) & 1) == 1 }
+
+// Returns a word whose lowest `count` bits are set.
+internal inline fn low_bits(count: Shift) -> u64 {
+  claim every bit in 0..64 { (((result >> bit) & 1) == 1) == (bit < count) }
+
+  ~(all_ones <<% count)
+}
+
+// Sets or clears the bits in `start..end`.
+internal inline fn fill(edit words: [u64], start: Size, end: Size, is_set: Bool) {
+  require start < end
+
+  last = (end - 1) >> 6
+  var mask = ~low_bits(start & 63)
+  for index in (start >> 6)..=last {
+    if index == last { mask &= all_ones >> (63 - ((end - 1) & 63)) }
+    words[index] = if is_set { words[index] | mask } else { words[index] & ~mask }
+    mask = all_ones
+  }
+}
+
+// Returns the position of the first set bit in `start..end`.
+internal inline fn first_set(words: [u64], start: Size, end: Size) -> Size? {
+  var index = start >> 6, word = words[index] & ~low_bits(start & 63)
+  while word == 0 {
+    index += 1
+    if index * 64 >= end { return none }
+    word = words[index]
+  }
+
+  at = index * 64 + word.trailing_zeros()
+  if at < end { at } else { none }
+}
+
+// Returns the position of the last set bit in `start..end`.
+internal inline fn last_set(words: [u64], start: Size, end: Size) -> Size? {
+  var index = end >> 6, word = words[index] & low_bits(end & 63)
+  while word == 0 {
+    if index * 64 <= start { return none }
+    index -= 1
+    word = words[index]
+  }
+
+  at = index * 64 + 63 - word.leading_zeros()
+  if at >= start { at } else { none }
+}
+
+// Calls `visit` with the position of each set bit of word `index`, in order.
+internal inline fn each_set(index: Size, word: u64, visit: fn(Size)) {
+  var rest = word
+  while rest != 0 {
+    visit(index * 64 + rest.trailing_zeros())
+    rest &= rest - 1
+  }
+}
