@@ -3,10 +3,20 @@
 pub module
 
 import ./src/bitboard
+import ./src/footprint
 import ./src/geometry
+
+pub type Offset = footprint.Offset
 
 pub type Side = geometry.Side
 pub type Cell = geometry.Cell
 pub type Area = geometry.Area
 pub type OffMap = geometry.OffMap
 pub type Bitboard = bitboard.Bitboard
+
+pub type Needs = footprint.Needs
+pub type Role = footprint.Role
+pub type Tile = footprint.Tile
+pub type Rotation = footprint.Rotation
+pub type Footprint = footprint.Footprint
+pub type BadFootprint = footprint.BadFootprint

@@ -1,0 +1,45 @@
+test "each symbol has its needs and its role" {
+  land = Needs { land: true }
+  flat = Needs { land: true, level: true }
+  water = Needs { water: true }
+  road = Needs { road: true }
+  tiles = Footprint.parse("#LFWR\n_lfwr\n.d  e").tiles
+  needs = [Needs {}, land, flat, water, road]
+  expect tiles[..5] == List.filled_by(5, x => Tile { x, y: 0, needs: needs[x] })
+  expect tiles[5..10] == List.filled_by(5, x => Tile { x, y: 1, needs: needs[x], role: :open })
+  expect tiles[10..] == [
+    Tile { x: 1, y: 2, needs: land, role: :door },
+    Tile { x: 4, y: 2, needs: road, role: :door },
+  ]
+}
+
+test "blank margins are no part of a footprint" {
+  footprint = Footprint.parse("....\n..L.\n.LW.\n\n")
+  expect footprint == Footprint.parse(".L\nLW")
+  expect (footprint.width, footprint.height) == (2, 2)
+}
+
+test "rotations go clockwise" {
+  mill = Footprint.parse("LLW\nd..")
+  expect mill.turned(:north) == mill
+  expect mill.turned(:east) == Footprint.parse("dL\n.L\n.W")
+  expect mill.turned(:south) == Footprint.parse("..d\nWLL")
+  expect mill.turned(:west) == Footprint.parse("W.\nL.\nLd")
+}
+
+test "quarter turns add up" (tiles: List<Tile>) {
+  footprint = Footprint.new(tiles) catch _ { return }
+  east = footprint.turned(:east)
+  expect east.turned(:east) == footprint.turned(:south)
+  expect east.turned(:south) == footprint.turned(:west)
+  expect east.turned(:west) == footprint
+}
+
+test "a footprint that makes no sense is refused" {
+  tile = Tile { x: 3, y: 4 }
+  expect Footprint.parse(" .\n") fails :empty
+  expect Footprint.parse("Lé") fails :unknown_symbol('é')
+  expect Footprint.parse(".".repeat(max_side) + "L") fails :too_large
+  expect Footprint.parse("\n".repeat(max_side) + "L") fails :too_large
+  expect Footprint.new([tile, Tile { x: 0, y: 0 }, tile]) fails :repeated_tile(_)
+}
