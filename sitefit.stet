@@ -5,6 +5,7 @@ pub module
 import ./src/bitboard
 import ./src/footprint
 import ./src/geometry
+import ./src/town
 
 pub type Offset = footprint.Offset
 
@@ -20,3 +21,7 @@ pub type Tile = footprint.Tile
 pub type Rotation = footprint.Rotation
 pub type Footprint = footprint.Footprint
 pub type BadFootprint = footprint.BadFootprint
+
+pub type Layer = town.Layer
+pub type Town = town.Town
+pub type WrongSize = town.WrongSize

@@ -95,3 +95,19 @@ internal fn Bitboard.row_start(self, y: Int) -> Size { (y + spare_rows) * @strid
 
 // Returns the position of a cell's bit.
 internal fn Bitboard.position(self, x: Int, y: Int) -> Size { @row_start(y) * 64 + x }
+
+// Combines two boards a word at a time. Two clear bits have to give a clear one, or the spare bits
+// would be set.
+internal inline fn Bitboard.combine(edit self, other: Bitboard, operation: fn(u64, u64) -> u64) {
+  require other.words.size == @words.size
+
+  for index, word in other.words { @words[index] = operation(@words[index], word) }
+}
+
+internal simd fn Bitboard.add_all(edit self, other: Bitboard) { @combine(other, (a, b) => a | b) }
+
+internal simd fn Bitboard.keep_only(edit self, other: Bitboard) { @combine(other, (a, b) => a & b) }
+
+internal simd fn Bitboard.remove_all(edit self, other: Bitboard) {
+  @combine(other, (a, b) => a & ~b)
+}

@@ -52,6 +52,24 @@ internal inline fn last_set(words: [u64], start: Size, end: Size) -> Size? {
   if at >= start { at } else { none }
 }
 
+// Returns the start and the end of the run of set bits that `at` is in. There has to be a clear bit
+// somewhere on each side.
+internal inline fn run_around(words: [u64], at: Size) -> (Size, Size) {
+  var left = at >> 6, below = ~words[left] & low_bits(at & 63)
+  while below == 0 {
+    left -= 1
+    below = ~words[left]
+  }
+
+  var right = at >> 6, above = ~words[right] & ~low_bits(at & 63)
+  while above == 0 {
+    right += 1
+    above = ~words[right]
+  }
+
+  (left * 64 + 64 - below.leading_zeros(), right * 64 + above.trailing_zeros())
+}
+
 // Calls `visit` with the position of each set bit of word `index`, in order.
 internal inline fn each_set(index: Size, word: u64, visit: fn(Size)) {
   var rest = word

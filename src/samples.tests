@@ -1,0 +1,65 @@
+// Towns and footprints for the tests.
+import random
+
+import ./bitboard { Bitboard }
+import ./geometry { Area }
+import ./town { Layer, Town }
+
+// Reads a town from a picture, which has one S for its square.
+pub fn town_of(picture: Str) -> Town {
+  rows = picture.lines()
+  (width, height) = (rows[0].size, rows.size)
+  y = rows.find_where(row => row.has('S')) else panic("the picture has no square")
+  var town = Town.new(width, height, Area { x: rows[y].find_or_end('S'), y })
+  for layer in Layer.all {
+    town.set_layer(layer, Bitboard.of(width, height, (a, b) => symbols(layer).has(rows[b][a])))
+  }
+
+  town
+}
+
+// A dot is level land, a comma is a slope, = is a bridge and ^ is a cliff.
+table symbols(layer: Layer) -> Str {
+  :land  => ".,+BDS"
+  :water => "~="
+  :level => ".+BDS"
+  :road  => "+="
+  :built => "B"
+  :door  => "D"
+}
+
+// Returns a small town whose rows often end near the end of a word.
+pub fn random_town(edit rng: random.Rng) -> Town {
+  if rng.chance(0.7) {
+    return random_town_of(edit rng, 1 + rng.below(14), 1 + rng.below(14))
+  }
+
+  random_town_of(edit rng, [62, 63, 64, 65, 127, 128, 130][rng.below(7)], 1 + rng.below(6))
+}
+
+// Its ground is anything from open to so cluttered that it barely holds together.
+pub fn random_town_of(edit rng: random.Rng, width: Int, height: Int) -> Town {
+  var town = Town.new(width, height, random_area(edit rng, width, height, 2))
+  clutter = rng.float() * 0.3
+  doors = rng.float() * 6.0 / F64(width * height)
+  for layer in Layer.all {
+    share = match layer {
+      :land => 1.0 - clutter
+      :water | :level => 0.85
+      :road => 0.3
+      :built => clutter / 2.0
+      :door => doors
+    }
+
+    town.set_layer(layer, Bitboard.of(width, height, (_, _) => rng.chance(share)))
+  }
+
+  for _ in 0..rng.below(4) { town.paint(:built, random_area(edit rng, width, height, 5)) }
+  town
+}
+
+pub fn random_area(edit rng: random.Rng, map_width: Int, map_height: Int, longest: Int) -> Area {
+  width = 1 + rng.below(min(longest, map_width))
+  height = 1 + rng.below(min(longest, map_height))
+  Area { x: rng.below(map_width - width + 1), y: rng.below(map_height - height + 1), width, height }
+}

@@ -1,0 +1,71 @@
+// A map's layers and its town square.
+import ./bitboard { Bitboard }
+import ./flood { Flood }
+import ./geometry { Area, OffMap, Side }
+
+// The layers are independent, so a road over water is a bridge, and a cell with neither land nor
+// water is a cliff. `built` has the cells under buildings, and `door` those that people stand on to
+// enter one.
+pub type Layer = land | water | level | road | built | door
+
+pub type Town {
+  pub readonly width: Side,
+  pub readonly height: Side,
+  pub readonly square: Area,
+  // These are in the order of Layer's cases.
+  layers: List<Bitboard>,
+}
+
+Town is Equal
+
+// A layer wasn't the size of the map.
+pub data WrongSize { width: Side, height: Side }
+
+WrongSize is Shown {
+  fn text(self) -> Text {
+    "a layer of {@width} by {@height} cells isn't the size of the map"
+  }
+}
+
+// Returns a town whose layers are all empty.
+pub fn Town.new(width: Side, height: Side, square: Area) -> Town fails OffMap {
+  if not square.is_within(width, height) { fail OffMap { area: square } }
+  Town { width, height, square, layers: Layer.all.map(_ => Bitboard.new(width, height)) }
+}
+
+pub fn Town.layer(self, layer: Layer) -> read Bitboard { @layers[Int(layer)] }
+
+// Replaces a whole layer.
+pub fn Town.set_layer(edit self, layer: Layer, take cells: Bitboard) fails WrongSize {
+  if cells.width != @width or cells.height != @height {
+    fail WrongSize { width: cells.width, height: cells.height }
+  }
+
+  @layers[Int(layer)] = cells
+}
+
+// Adds an area to a layer. Like any change to the terrain, this may cut doors off.
+pub fn Town.paint(edit self, layer: Layer, area: Area) fails OffMap {
+  @layers[Int(layer)].fill(area, true)
+}
+
+// Removes an area from a layer.
+pub fn Town.erase(edit self, layer: Layer, area: Area) fails OffMap {
+  @layers[Int(layer)].fill(area, false)
+}
+
+// Returns the cells that people can walk to from the square.
+pub fn Town.reachable(self) -> Bitboard { @flood(@walkable()).reached }
+
+// People walk on land and roads that aren't built on, and on the square whatever its layers say.
+internal fn Town.walkable(self) -> Bitboard {
+  var cells = copy @layer(:land)
+  cells.add_all(@layer(:road))
+  cells.remove_all(@layer(:built))
+  cells.fill_within(@square, true)
+  cells
+}
+
+internal fn Town.flood(self, take walkable: Bitboard) -> Flood {
+  Flood.new(walkable, @square.x, @square.y)
+}
