@@ -10,6 +10,7 @@ import ./src/town
 pub type Offset = footprint.Offset
 
 pub type Side = geometry.Side
+pub type Coordinate = geometry.Coordinate
 pub type Cell = geometry.Cell
 pub type Area = geometry.Area
 pub type OffMap = geometry.OffMap
@@ -25,3 +26,7 @@ pub type BadFootprint = footprint.BadFootprint
 pub type Layer = town.Layer
 pub type Town = town.Town
 pub type WrongSize = town.WrongSize
+pub type Site = town.Site
+pub type Reason = town.Reason
+pub type Obstacle = town.Obstacle
+pub type Refused = town.Refused

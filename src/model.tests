@@ -1,6 +1,7 @@
 // The package's rules, worked out a cell at a time. This reads a town's layers and a footprint's
 // tiles, and calls nothing else of the package.
-import ./town { Town }
+import ./footprint { Footprint, Tile }
+import ./town { Obstacle, Reason, Site, Town }
 
 pub fn is_square(town: Town, x: Int, y: Int) -> Bool {
   square = town.square
@@ -26,4 +27,58 @@ pub fn reachable(town: Town, covered: [(Int, Int)]) -> List<Bool> {
   }
 
   reached
+}
+
+// Returns each tile with the cell that it lies on, by making one quarter turn at a time.
+pub fn laid_out(footprint: Footprint, site: Site) -> List<(Int, Int, Tile)> {
+  var cells: List<(Int, Int, Tile)> = footprint.tiles.map(tile => (Int(tile.x), Int(tile.y), tile))
+  for _ in 0..Int(site.rotation) { cells = cells.map(((x, y, tile)) => (-y, x, tile)) }
+  left = cells.map(cell => cell.0).min() else panic("a footprint has a tile")
+  top = cells.map(cell => cell.1).min() else panic("a footprint has a tile")
+  cells.map(((x, y, tile)) => (site.x + x - left, site.y + y - top, tile))
+}
+
+pub fn obstacles(town: Town, footprint: Footprint, site: Site) -> List<Obstacle> {
+  cells = laid_out(footprint, site)
+  obstacles_under(town, cells).sorted_by(found => (found.y, found.x)) + lost_doors(town, cells)
+}
+
+fn obstacles_under(town: Town, cells: [(Int, Int, Tile)]) -> List<Obstacle> {
+  var found = List<Obstacle>()
+  for (x, y, tile) in cells {
+    if x < 0 or y < 0 or x >= town.width or y >= town.height {
+      found.push(Obstacle { x, y, reason: :off_map })
+      continue
+    }
+
+    (needs, is_solid) = (tile.needs, tile.role == :solid)
+    checks: [(Bool, Reason); 7] = [
+      (needs.land and not town.layer(:land).has(x, y), :lacks(:land)),
+      (needs.water and not town.layer(:water).has(x, y), :lacks(:water)),
+      (needs.level and not town.layer(:level).has(x, y), :lacks(:level)),
+      (needs.road and not town.layer(:road).has(x, y), :lacks(:road)),
+      (town.layer(:built).has(x, y), :occupied),
+      (is_solid and is_square(town, x, y), :covers_square),
+      (is_solid and town.layer(:door).has(x, y), :covers_door),
+    ]
+
+    for (is_wrong, reason) in checks {
+      if is_wrong { found.push(Obstacle { x, y, reason }) }
+    }
+  }
+
+  found
+}
+
+fn lost_doors(town: Town, cells: [(Int, Int, Tile)]) -> List<Obstacle> {
+  covered = cells.filter(cell => cell.2.role == :solid).map(cell => (cell.0, cell.1))
+  (before, after) = (reachable(town, []), reachable(town, covered))
+  var found = List<Obstacle>()
+  for index in 0..before.size {
+    (x, y) = (index % town.width, index / town.width)
+    is_lost = before[index] and not after[index] and town.layer(:door).has(x, y)
+    if is_lost and not covered.has((x, y)) { found.push(Obstacle { x, y, reason: :cuts_off_door }) }
+  }
+
+  found
 }

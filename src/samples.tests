@@ -2,8 +2,9 @@
 import random
 
 import ./bitboard { Bitboard }
+import ./footprint { Footprint, Needs, Role, Rotation, Tile }
 import ./geometry { Area }
-import ./town { Layer, Town }
+import ./town { Layer, Site, Town }
 
 // Reads a town from a picture, which has one S for its square.
 pub fn town_of(picture: Str) -> Town {
@@ -62,4 +63,34 @@ pub fn random_area(edit rng: random.Rng, map_width: Int, map_height: Int, longes
   width = 1 + rng.below(min(longest, map_width))
   height = 1 + rng.below(min(longest, map_height))
   Area { x: rng.below(map_width - width + 1), y: rng.below(map_height - height + 1), width, height }
+}
+
+// Returns a footprint that may have notches, courtyards and separate parts. Most need little from
+// the ground, so that they fit often enough to get in people's way.
+pub fn random_footprint(edit rng: random.Rng) -> Footprint {
+  (width, height) = (1 + rng.below(5), 1 + rng.below(5))
+  (density, fussiness) = (0.2 + rng.float() * 0.7, rng.float() * rng.float() * 0.4)
+  var tiles = List<Tile>()
+  for y in 0..height {
+    for x in 0..width {
+      if not tiles.is_empty() and not rng.chance(density) { continue }
+      needs = Needs {
+        land: rng.chance(fussiness),
+        water: rng.chance(fussiness),
+        level: rng.chance(fussiness),
+        road: rng.chance(fussiness / 3.0),
+      }
+
+      role = if rng.chance(0.8) { Role.solid } else { Role.all[rng.below(3)] }
+      tiles.push(Tile { x, y, needs, role })
+    }
+  }
+
+  Footprint.new(tiles)
+}
+
+// The site may hang over any edge.
+pub fn random_site(edit rng: random.Rng, town: Town) -> Site {
+  (x, y) = (rng.below(town.width + 1) - 1, rng.below(town.height + 1) - 1)
+  Site { x, y, rotation: Rotation.all[rng.below(4)] }
 }

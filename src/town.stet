@@ -1,7 +1,10 @@
 // A map's layers and its town square.
+part placement
+
 import ./bitboard { Bitboard }
 import ./flood { Flood }
-import ./geometry { Area, OffMap, Side }
+import ./footprint { Footprint, Needs, Rotation, Tile }
+import ./geometry { Area, Cell, Coordinate, OffMap, Side }
 
 // The layers are independent, so a road over water is a bridge, and a cell with neither land nor
 // water is a cliff. `built` has the cells under buildings, and `door` those that people stand on to

@@ -1,7 +1,7 @@
 import random
 
 import ./model
-import ./samples { random_town, town_of }
+import ./samples { random_footprint, random_site, random_town, town_of }
 
 test "people cross bridges, but not water, cliffs, buildings or corners" {
   reached = town_of("S.=.^.\n.B~B.B\n^.~...").reachable()
@@ -32,4 +32,64 @@ test "an edit that doesn't fit the map changes nothing" {
   expect town.set_layer(:land, Bitboard.new(3, 3)) fails WrongSize { .. }
   expect town == before
   expect Town.new(3, 2, Area { x: 3, y: 0 }) fails OffMap { .. }
+}
+
+test "each cell in the way is named, with its reason" {
+  town = town_of("S,~BD")
+  expect town.obstacles(Footprint.parse("LFLlLL"), Site { x: 0, y: 0 }) == [
+    Obstacle { x: 0, y: 0, reason: :covers_square },
+    Obstacle { x: 1, y: 0, reason: :lacks(:level) },
+    Obstacle { x: 2, y: 0, reason: :lacks(:land) },
+    Obstacle { x: 3, y: 0, reason: :occupied },
+    Obstacle { x: 4, y: 0, reason: :covers_door },
+    Obstacle { x: 5, y: 0, reason: :off_map },
+  ]
+}
+
+test "the last bridge to a door can't be built on" {
+  var town = town_of("S.=..\n..~..\n..=.D")
+  tower = Footprint.parse("R")
+  town.build(tower, Site { x: 2, y: 0 })
+  expect town.build(tower, Site { x: 2, y: 2 }) fails Refused {
+    obstacles: [Obstacle { x: 4, y: 2, reason: :cuts_off_door }],
+  }
+}
+
+test "a door that's cut off already refuses only a site that covers it" {
+  town = town_of("S.~.D")
+  hut = Footprint.parse("L")
+  expect town.obstacles(hut, Site { x: each(1, 3), y: 0 }).is_empty()
+  expect town.obstacles(hut, Site { x: 4, y: 0 }).map(found => found.reason) == [:covers_door]
+}
+
+test "building adds the walls and the door, and leaves the yard" {
+  var town = town_of("S...\n....")
+  town.build(Footprint.parse("Ll\nLd"), Site { x: 2, y: 0, rotation: :south })
+  expect town == town_of("S.DB\n...B")
+}
+
+test "a site far off the map is only off the map" {
+  site = Site { x: each(-1_000_000_000, 1_000_000_000), y: each(-1_000_000_000, 1_000_000_000) }
+  found = town_of("S.D").obstacles(Footprint.parse("LL"), site)
+  expect found.map(obstacle => obstacle.reason) == [:off_map, :off_map]
+}
+
+test "the obstacles are those that the model finds" (seed: u64) {
+  var rng = random.new(seed)
+  town = random_town(edit rng)
+  for _ in 0..10 {
+    (footprint, site) = (random_footprint(edit rng), random_site(edit rng, town))
+    expect town.obstacles(footprint, site) == model.obstacles(town, footprint, site)
+  }
+}
+
+test "however the town fills up, a door that could be reached still can" (seed: u64) {
+  var rng = random.new(seed), town = random_town(edit rng)
+  for _ in 0..20 {
+    before = model.reachable(town, [])
+    doors = town.layer(:door).cells().map(door => door.y * town.width + door.x)
+    town.build(random_footprint(edit rng), random_site(edit rng, town)) catch _ { continue }
+    after = model.reachable(town, [])
+    expect doors.all(door => after[door] == before[door])
+  }
 }

@@ -1,0 +1,99 @@
+// Judges one site, and builds there. This reads the town as it is now, and nothing that a survey
+// has worked out, so a survey that's out of date can't let a bad building in.
+part of town
+
+// x and y are the top left cell of the box around the turned footprint.
+pub data Site { x: Coordinate, y: Coordinate, rotation: Rotation = :north }
+
+pub type Reason = off_map | lacks(Layer) | occupied | covers_square | covers_door | cuts_off_door
+
+// A cell that prevents a placement. For `cuts_off_door` it's the door, which may be far away.
+pub data Obstacle { x: Int, y: Int, reason: Reason }
+
+pub data Refused { obstacles: List<Obstacle> }
+
+Refused is Shown {
+  fn text(self) -> Text {
+    first = @obstacles.first() else return "can't build there"
+    more = if @obstacles.size > 1 { ", and {@obstacles.size - 1} more" } else { "" }
+    "can't build there: {first.reason} at ({first.x}, {first.y}){more}"
+  }
+}
+
+// Lists all that prevents building at a site: first what's wrong under the footprint, and then the
+// doors that would be cut off, each in reading order.
+pub fn Town.obstacles(self, footprint: Footprint, site: Site) -> List<Obstacle> {
+  turned = footprint.turned(site.rotation)
+  var obstacles = List<Obstacle>()
+  for tile in turned.tiles {
+    (x, y) = (site.x + tile.x, site.y + tile.y)
+    for reason in @objections(tile, x, y) { obstacles.push(Obstacle { x, y, reason }) }
+  }
+
+  for door in @doors_cut_off(turned, site) {
+    obstacles.push(Obstacle { x: door.x, y: door.y, reason: :cuts_off_door })
+  }
+
+  obstacles
+}
+
+// Adds a building's solid cells to the `built` layer, and its doors to the `door` layer.
+pub fn Town.build(edit self, footprint: Footprint, site: Site) fails Refused {
+  claim fails == not (old self).obstacles(footprint, site).is_empty()
+  claim if fails { identical(self, old self) }
+
+  obstacles = @obstacles(footprint, site)
+  if not obstacles.is_empty() { fail Refused { obstacles } }
+  for tile in footprint.turned(site.rotation).tiles {
+    cell = Area { x: site.x + tile.x, y: site.y + tile.y }
+    match tile.role {
+      :solid => @layers[Int(Layer.built)].fill_within(cell, true)
+      :door => @layers[Int(Layer.door)].fill_within(cell, true)
+      :open => {}
+    }
+  }
+}
+
+internal fn is_needed(needs: Needs, layer: Layer) -> Bool {
+  match layer {
+    :land => needs.land
+    :water => needs.water
+    :level => needs.level
+    :road => needs.road
+    :built | :door => false
+  }
+}
+
+// Lists why a tile can't go on a cell.
+fn Town.objections(self, tile: Tile, x: Int, y: Int) -> List<Reason> {
+  if not (0 <= x < @width and 0 <= y < @height) { return [:off_map] }
+
+  var reasons = List<Reason>()
+  for layer in Layer.all {
+    if is_needed(tile.needs, layer) and not @layer(layer).has(x, y) { reasons.push(:lacks(layer)) }
+  }
+
+  if @layer(:built).has(x, y) { reasons.push(:occupied) }
+  if tile.role is :solid and @square.has(x, y) { reasons.push(:covers_square) }
+  if tile.role is :solid and @layer(:door).has(x, y) { reasons.push(:covers_door) }
+  reasons
+}
+
+// Lists the doors that can be reached now, and couldn't with the building there. Those right under
+// it are left to `objections`.
+fn Town.doors_cut_off(self, turned: Footprint, site: Site) -> List<Cell> {
+  var walkable = @walkable(), doors = copy @layer(:door)
+  for tile in turned.tiles {
+    cell = Area { x: site.x + tile.x, y: site.y + tile.y }
+    if tile.role is :solid and cell.is_within(@width, @height) and not @square.has(cell.x, cell.y) {
+      walkable.fill_within(cell, false)
+    }
+  }
+
+  doors.keep_only(walkable)
+  doors.remove_all(@flood(walkable).reached)
+
+  // Usually every door can still be reached, and one flood is enough.
+  if doors.count() > 0 { doors.keep_only(@reachable()) }
+  doors.cells()
+}
