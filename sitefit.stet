@@ -5,6 +5,7 @@ pub module
 import ./src/bitboard
 import ./src/footprint
 import ./src/geometry
+import ./src/survey
 import ./src/town
 
 pub type Offset = footprint.Offset
@@ -30,3 +31,5 @@ pub type Site = town.Site
 pub type Reason = town.Reason
 pub type Obstacle = town.Obstacle
 pub type Refused = town.Refused
+
+pub type Survey = survey.Survey

@@ -5,7 +5,7 @@
 // bit, and there are spare rows above and below. Those are always clear, so each cell has eight
 // neighbors that can be read, and no run of set bits goes on from one row to the next.
 import ./bits
-import ./geometry { Area, Cell, OffMap, Side }
+import ./geometry { Area, Cell, OffMap, Rows, Side }
 
 // The second spare row holds the corner that's diagonally outside the first cell.
 const spare_rows = 2
@@ -92,6 +92,11 @@ internal fn Bitboard.pitch(self) -> Size { @stride() * 64 }
 
 // Returns the index of a row's first word.
 internal fn Bitboard.row_start(self, y: Int) -> Size { (y + spare_rows) * @stride() }
+
+// Lends the words of some rows, spare bits and all.
+internal fn Bitboard.band(self, rows: Rows) -> edit [u64] {
+  @words[@row_start(rows.top)..@row_start(rows.end)]
+}
 
 // Returns the position of a cell's bit.
 internal fn Bitboard.position(self, x: Int, y: Int) -> Size { @row_start(y) * 64 + x }

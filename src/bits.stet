@@ -13,6 +13,21 @@ internal inline fn low_bits(count: Shift) -> u64 {
   ~(all_ones <<% count)
 }
 
+// Returns the 64 bits that start `shift` bits into a pair of words.
+internal inline fn window(low: u64, high: u64, shift: Shift) -> u64 {
+  claim every bit in 0..64 {
+    ((result >> bit) & 1)
+      == if bit + shift < 64 {
+        (low >> (bit + shift)) & 1
+      } else {
+        (high >> (bit + shift - 64)) & 1
+      }
+  }
+
+  // A shift by 64 isn't allowed, so the high word moves in two steps.
+  (low >> shift) | ((high <<% 1) <<% (63 - shift))
+}
+
 // Sets or clears the bits in `start..end`.
 internal inline fn fill(edit words: [u64], start: Size, end: Size, is_set: Bool) {
   require start < end

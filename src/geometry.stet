@@ -24,6 +24,9 @@ internal fn Area.has(self, x: Int, y: Int) -> Bool {
   @x <= x < @x + @width and @y <= y < @y + @height
 }
 
+// The rows from `top` up to, but not including, `end`.
+internal data Rows { top: Size, end: Size }
+
 // An edit reached past the edge of the map.
 pub data OffMap { area: Area }
 

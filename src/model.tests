@@ -43,6 +43,11 @@ pub fn obstacles(town: Town, footprint: Footprint, site: Site) -> List<Obstacle>
   obstacles_under(town, cells).sorted_by(found => (found.y, found.x)) + lost_doors(town, cells)
 }
 
+// Whether the footprint has what it needs at a site, doors elsewhere aside.
+pub fn fits(town: Town, footprint: Footprint, site: Site) -> Bool {
+  obstacles_under(town, laid_out(footprint, site)).is_empty()
+}
+
 fn obstacles_under(town: Town, cells: [(Int, Int, Tile)]) -> List<Obstacle> {
   var found = List<Obstacle>()
   for (x, y, tile) in cells {

@@ -69,6 +69,13 @@ internal fn Town.walkable(self) -> Bitboard {
   cells
 }
 
+// Returns the cells that have to stay open: the doors and the square.
+internal fn Town.reserved(self) -> Bitboard {
+  var cells = copy @layer(:door)
+  cells.fill_within(@square, true)
+  cells
+}
+
 internal fn Town.flood(self, take walkable: Bitboard) -> Flood {
   Flood.new(walkable, @square.x, @square.y)
 }

@@ -1,0 +1,77 @@
+// All the sites for one footprint in one town, in every rotation.
+import ./bitboard { Bitboard }
+import ./erosion { Eroder, rectangles_of }
+import ./footprint { Footprint, Rotation }
+import ./geometry { Area, Rows, Side }
+import ./town { Layer, Town, is_needed }
+
+// The map is worked through in bands of about this many rows, so that a band stays in the cache
+// for all of its passes.
+const band_height = 64
+
+// One rotation of the footprint, cut into rectangles, and its sites.
+type Facing {
+  width: Side,
+  height: Side,
+  // The cells that need each layer, in the order of Layer's cases.
+  needs: List<List<Area>>,
+  whole: List<Area>,
+  solid: List<Area>,
+  fitting: Bitboard,
+}
+
+// It describes the town as it was when it was surveyed.
+pub type Survey { facings: List<Facing> }
+
+pub fn Survey.new(town: Town, footprint: Footprint) -> Survey {
+  var facings = Rotation.all.map(rotation => Facing.new(footprint.turned(rotation), town))
+  var eroder = Eroder.new()
+  reserved = town.reserved()
+  for edit facing in facings {
+    for rows in facing.bands() { facing.fit(rows, town, reserved, edit eroder) }
+  }
+
+  Survey { facings }
+}
+
+// Returns the sites where the footprint has the ground that it needs and nothing is in its way,
+// whether or not it would cut a door off.
+pub fn Survey.fitting(self, rotation: Rotation) -> read Bitboard { @facings[Int(rotation)].fitting }
+
+fn Facing.new(turned: Footprint, town: Town) -> Facing {
+  tiles = turned.tiles
+  Facing {
+    width: turned.width,
+    height: turned.height,
+    needs: Layer.all.map(layer => rectangles_of(tiles, tile => is_needed(tile.needs, layer))),
+    whole: rectangles_of(tiles, _ => true),
+    solid: rectangles_of(tiles, tile => tile.role is :solid),
+    fitting: Bitboard.new(town.width, town.height),
+  }
+}
+
+// Divides up the rows that have a site which keeps the footprint on the map.
+fn Facing.bands(self) -> List<Rows> {
+  var bands = List<Rows>()
+  if @width > @fitting.width { return bands }
+
+  // A band's passes also cover the rows that the footprint reaches below it, so a tall footprint
+  // gets tall bands.
+  step = max(band_height, @height)
+  end = @fitting.height - @height + 1
+  for top in 0..end by step { bands.push(Rows { top, end: min(top + step, end) }) }
+  bands
+}
+
+// Works out one band of `fitting`.
+fn Facing.fit(edit self, rows: Rows, town: Town, reserved: Bitboard, edit eroder: Eroder) {
+  on_map = Area { x: 0, y: rows.top, width: town.width - @width + 1, height: rows.end - rows.top }
+  @fitting.fill_within(on_map, true)
+  edit sites = @fitting.band(rows)
+  for layer in Layer.all {
+    eroder.erode(edit sites, rows, @needs[Int(layer)], town.layer(layer), :set)
+  }
+
+  eroder.erode(edit sites, rows, @whole, town.layer(:built), :clear)
+  eroder.erode(edit sites, rows, @solid, reserved, :clear)
+}

@@ -1,0 +1,55 @@
+import random
+
+import ./geometry { Cell }
+import ./model
+import ./samples { random_footprint, random_town, town_of }
+import ./town { Site }
+
+fn meadow(width: Int, height: Int) -> Town {
+  var town = Town.new(width, height, Area { x: 0, y: 0 })
+  town.paint(:land, Area { x: 0, y: 0, width, height })
+  town
+}
+
+fn block(symbol: Str, width: Int, height: Int) -> Footprint {
+  Footprint.parse("{symbol.repeat(width)}\n".repeat(height))
+}
+
+test "a pier fits only with its foot on the shore" {
+  survey = Survey.new(town_of("S..~~\n,,~~~\n~~~~~"), Footprint.parse("FWW"))
+  expect survey.fitting(:north).cells() == [Cell { x: 2, y: 0 }]
+  expect survey.fitting(:east).cells() == [Cell { x: 2, y: 0 }]
+  expect survey.fitting(:south).count() == 0 and survey.fitting(:west).count() == 0
+}
+
+test "no site hangs over an edge, even if the footprint needs nothing" {
+  width = each(1, 2, 63, 64, 65, 128)
+  (across, down) = (each(1, 2, 63, 64, 65, 129), each(1, 3, 4))
+  survey = Survey.new(meadow(width, 3), block(each("_", "l"), across, down))
+  expect survey.fitting(:north)
+    == Bitboard.of(width, 3, (x, y) => x + across <= width and y + down <= 3)
+}
+
+test "one hole rules out just the sites that cover it, however long the runs" {
+  (across, down) = each((1, 1), (7, 9), (64, 2), (65, 66), (129, 3), (3, 130), (200, 150))
+  var town = meadow(200, 150)
+  town.erase(:land, Area { x: 131, y: 70 })
+  expect Survey.new(town, block("l", across, down)).fitting(:south)
+    == Bitboard.of(200, 150, (x, y) => {
+      x + across <= 200 and y + down <= 150 and not (x <= 131 < x + across and y <= 70 < y + down)
+    })
+}
+
+test "the fitting sites are those that the model finds" (seed: u64) {
+  var rng = random.new(seed)
+  town = random_town(edit rng)
+  footprint = random_footprint(edit rng)
+  survey = Survey.new(town, footprint)
+  for rotation in Rotation.all {
+    expected = Bitboard.of(town.width, town.height, (x, y) => {
+      model.fits(town, footprint, Site { x, y, rotation })
+    })
+
+    expect survey.fitting(rotation) == expected
+  }
+}
