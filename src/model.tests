@@ -48,6 +48,10 @@ pub fn fits(town: Town, footprint: Footprint, site: Site) -> Bool {
   obstacles_under(town, laid_out(footprint, site)).is_empty()
 }
 
+pub fn is_offered(town: Town, footprint: Footprint, site: Site) -> Bool {
+  fits(town, footprint, site) and lost_doors(town, laid_out(footprint, site)).is_empty()
+}
+
 fn obstacles_under(town: Town, cells: [(Int, Int, Tile)]) -> List<Obstacle> {
   var found = List<Obstacle>()
   for (x, y, tile) in cells {

@@ -1,9 +1,11 @@
 // All the sites for one footprint in one town, in every rotation.
+import ./access { Access }
 import ./bitboard { Bitboard }
 import ./erosion { Eroder, rectangles_of }
 import ./footprint { Footprint, Rotation }
 import ./geometry { Area, Rows, Side }
 import ./town { Layer, Town, is_needed }
+import ./walls { Outline }
 
 // The map is worked through in bands of about this many rows, so that a band stays in the cache
 // for all of its passes.
@@ -17,7 +19,9 @@ type Facing {
   needs: List<List<Area>>,
   whole: List<Area>,
   solid: List<Area>,
+  outline: Outline,
   fitting: Bitboard,
+  offered: Bitboard,
 }
 
 // It describes the town as it was when it was surveyed.
@@ -25,14 +29,21 @@ pub type Survey { facings: List<Facing> }
 
 pub fn Survey.new(town: Town, footprint: Footprint) -> Survey {
   var facings = Rotation.all.map(rotation => Facing.new(footprint.turned(rotation), town))
-  var eroder = Eroder.new()
+  var eroder = Eroder.new(), access = Access.new(town)
   reserved = town.reserved()
   for edit facing in facings {
-    for rows in facing.bands() { facing.fit(rows, town, reserved, edit eroder) }
+    for rows in facing.bands() {
+      facing.fit(rows, town, reserved, edit eroder)
+      facing.screen(rows, edit access)
+    }
   }
 
   Survey { facings }
 }
+
+// Returns the sites where the building can go. Each is the top left cell of the box around the
+// turned footprint.
+pub fn Survey.sites(self, rotation: Rotation) -> read Bitboard { @facings[Int(rotation)].offered }
 
 // Returns the sites where the footprint has the ground that it needs and nothing is in its way,
 // whether or not it would cut a door off.
@@ -40,13 +51,16 @@ pub fn Survey.fitting(self, rotation: Rotation) -> read Bitboard { @facings[Int(
 
 fn Facing.new(turned: Footprint, town: Town) -> Facing {
   tiles = turned.tiles
+  empty = Bitboard.new(town.width, town.height)
   Facing {
     width: turned.width,
     height: turned.height,
     needs: Layer.all.map(layer => rectangles_of(tiles, tile => is_needed(tile.needs, layer))),
     whole: rectangles_of(tiles, _ => true),
     solid: rectangles_of(tiles, tile => tile.role is :solid),
-    fitting: Bitboard.new(town.width, town.height),
+    outline: Outline.new(turned, empty.pitch()),
+    fitting: empty,
+    offered: empty,
   }
 }
 
@@ -74,4 +88,11 @@ fn Facing.fit(edit self, rows: Rows, town: Town, reserved: Bitboard, edit eroder
 
   eroder.erode(edit sites, rows, @whole, town.layer(:built), :clear)
   eroder.erode(edit sites, rows, @solid, reserved, :clear)
+}
+
+// Works out one band of `offered` from that of `fitting`.
+fn Facing.screen(edit self, rows: Rows, edit access: Access) {
+  edit sites = @offered.band(rows)
+  sites.copy_from(@fitting.band(rows))
+  access.screen(edit sites, rows, @outline)
 }

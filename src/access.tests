@@ -1,0 +1,69 @@
+import random
+
+import ./footprint { Footprint, Rotation }
+import ./geometry { Area }
+import ./model
+import ./samples { random_footprint, random_town, town_of }
+import ./survey { Survey }
+import ./town { Site }
+
+// Lists the sites that are refused only for the sake of a door.
+fn blocking(picture: Str, footprint: Str) -> List<(Int, Int)> {
+  survey = Survey.new(town_of(picture), Footprint.parse(footprint))
+  cells = survey.fitting(:north).cells().map(cell => (cell.x, cell.y))
+  cells.filter(((x, y)) => not survey.sites(:north).has(x, y))
+}
+
+test "a lone bridge stays open, but either of two can be built on" {
+  expect blocking("S.=..\n..~..\n..~.D", "R") == [(2, 0)]
+  expect blocking("S.=..\n..~..\n..=.D", "R") == []
+}
+
+test "a dead end can be closed if it has no door" { expect blocking("D.S..", "L") == [(1, 0)] }
+
+test "a gap at a corner is no way through" {
+  expect blocking("S^.\n...\n..D", "L.\n.L") == [(0, 1)]
+  expect blocking("S...\n....\n...D", "..L\n.L.\nL..") == [(0, 0), (1, 0)]
+}
+
+test "a courtyard can't close around a door or the square, unless it holds both" {
+  expect blocking(".......\n.S...D.\n.......", "LLL\nL.L\nLLL") == [(0, 0), (2, 0), (4, 0)]
+  expect blocking("......\n......\n..SD..\n......\n......", "LLLL\nL..L\nLLLL") == []
+}
+
+test "separate parts can't close two bridges at once" {
+  expect blocking("S=.\n.~.\n.=D", "R\n.\nR") == [(1, 0)]
+  expect blocking("S=.\n.=.\n.=D", "R\n.\nR") == []
+}
+
+test "a gatehouse can stand over the only road" {
+  expect blocking("^.^\nS+D\n^.^", "L\nr\nL") == []
+  expect blocking("^.^\nS+D\n^.^", "L\nR\nL") == [(1, 0)]
+}
+
+test "a door that's cut off already protects nothing" { expect blocking("S..~..D", "L") == [] }
+
+test "the offered sites are those that the model finds" (seed: u64) {
+  var rng = random.new(seed)
+  town = random_town(edit rng)
+  footprint = random_footprint(edit rng)
+  survey = Survey.new(town, footprint)
+  rotation = Rotation.all[rng.below(4)]
+  expected = Bitboard.of(town.width, town.height, (x, y) => {
+    model.is_offered(town, footprint, Site { x, y, rotation })
+  })
+
+  expect survey.sites(rotation) == expected
+}
+
+test "every way to put cliffs on nine cells agrees with the model" {
+  footprint = Footprint.parse(each("#", "##", "#.\n.#", "#.#", "##\n#."))
+  door = each(Area { x: 2, y: 2 }, Area { x: 0, y: 1 })
+  for cliffs in 0..512 {
+    var town = Town.new(3, 3, Area { x: 1, y: 0 })
+    town.set_layer(:land, Bitboard.of(3, 3, (x, y) => ((cliffs >> (y * 3 + x)) & 1) == 0))
+    town.paint(:door, door)
+    expected = Bitboard.of(3, 3, (x, y) => model.is_offered(town, footprint, Site { x, y }))
+    expect Survey.new(town, footprint).sites(:north) == expected
+  }
+}
