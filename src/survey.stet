@@ -1,11 +1,10 @@
 // All the sites for one footprint in one town, in every rotation.
-import ./access { Access }
+import ./access { Access, Mass }
 import ./bitboard { Bitboard }
 import ./erosion { Eroder, rectangles_of }
 import ./footprint { Footprint, Rotation }
 import ./geometry { Area, Rows, Side }
 import ./town { Layer, Town, is_needed }
-import ./walls { Outline }
 
 // The map is worked through in bands of about this many rows, so that a band stays in the cache
 // for all of its passes.
@@ -18,8 +17,7 @@ type Facing {
   // The cells that need each layer, in the order of Layer's cases.
   needs: List<List<Area>>,
   whole: List<Area>,
-  solid: List<Area>,
-  outline: Outline,
+  mass: Mass,
   fitting: Bitboard,
   offered: Bitboard,
 }
@@ -57,8 +55,7 @@ fn Facing.new(turned: Footprint, town: Town) -> Facing {
     height: turned.height,
     needs: Layer.all.map(layer => rectangles_of(tiles, tile => is_needed(tile.needs, layer))),
     whole: rectangles_of(tiles, _ => true),
-    solid: rectangles_of(tiles, tile => tile.role is :solid),
-    outline: Outline.new(turned, empty.pitch()),
+    mass: Mass.new(turned, empty.pitch()),
     fitting: empty,
     offered: empty,
   }
@@ -87,12 +84,12 @@ fn Facing.fit(edit self, rows: Rows, town: Town, reserved: Bitboard, edit eroder
   }
 
   eroder.erode(edit sites, rows, @whole, town.layer(:built), :clear)
-  eroder.erode(edit sites, rows, @solid, reserved, :clear)
+  eroder.erode(edit sites, rows, @mass.rectangles, reserved, :clear)
 }
 
 // Works out one band of `offered` from that of `fitting`.
 fn Facing.screen(edit self, rows: Rows, edit access: Access) {
   edit sites = @offered.band(rows)
   sites.copy_from(@fitting.band(rows))
-  access.screen(edit sites, rows, @outline)
+  access.screen(edit sites, rows, @mass)
 }
