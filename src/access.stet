@@ -7,6 +7,7 @@ import ./bits
 import ./erosion { Eroder, rectangles_of }
 import ./footprint { Footprint }
 import ./geometry { Area, Cell, Rows }
+import ./islands
 import ./ring { Ring, lanes }
 import ./town { Town }
 import ./walls { Outline, Trial, Walls }
@@ -21,7 +22,8 @@ internal fn Mass.new(turned: Footprint, pitch: Size) -> Mass {
 
 // What's known about a town's paths. It holds for any footprint.
 internal type Access {
-  reached: Bitboard,
+  // The cells that can be reached, and the islands that can't get in anyone's way.
+  open: Bitboard,
   // One way from the square to each door that can be reached.
   routes: Bitboard,
   // The square, and the doors that can be reached.
@@ -42,9 +44,9 @@ internal fn Access.new(town: Town) -> Access {
   routes = flood.routes(doors)
   doors.fill_within(town.square, true)
   Access {
+    open: islands.open_up(flood.reached, walls, doors),
     routes,
     endpoints: doors,
-    reached: take flood.reached,
     trial: Trial.new(walls),
     walls,
     eroder: Eroder.new(),
@@ -68,12 +70,12 @@ internal simd fn Access.screen(edit self, edit sites: [u64], rows: Rows, mass: M
   @no_endpoint.extend(sites)
   @eroder.erode(edit @no_endpoint, rows, [ring.box], @endpoints, :clear)
 
-  start = @reached.row_start(rows.top)
+  start = @open.row_start(rows.top)
   for first in 0..sites.size by lanes {
     end = min(first + lanes, sites.size)
     if sites[first..end] == @off_routes[first..end] { continue }
 
-    broken = ring.broken(@reached.words, start + first)
+    broken = ring.broken(@open.words, start + first)
     for index in first..end {
       bypassed = @no_endpoint[index] & ~broken[index - first]
       suspects = sites[index] & ~@off_routes[index] & ~bypassed

@@ -85,6 +85,11 @@ internal inline fn run_around(words: [u64], at: Size) -> (Size, Size) {
   (left * 64 + 64 - below.leading_zeros(), right * 64 + above.trailing_zeros())
 }
 
+// Returns the bits of word `index` that are clear and come right after a set one.
+internal inline fn gap_starts(words: [u64], index: Size) -> u64 {
+  ~words[index] & window(words[index - 1], words[index], 63)
+}
+
 // Calls `visit` with the position of each set bit of word `index`, in order.
 internal inline fn each_set(index: Size, word: u64, visit: fn(Size)) {
   var rest = word

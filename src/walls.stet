@@ -85,8 +85,7 @@ internal simd fn Walls.new(reached: Bitboard, doors: Bitboard, square: Cell) -> 
   var forest = Forest.new()
   forest.reset(ends.total / 2 + 1)
   for index in 1..words.size {
-    run_starts = ~words[index] & bits.window(words[index - 1], words[index], 63)
-    bits.each_set(index, run_starts, corner => {
+    bits.each_set(index, bits.gap_starts(words, index), corner => {
       (above, below) = (ends.before(corner) / 2, ends.before(corner + pitch) / 2)
       if not forest.join(above, below, rays.crossed(corner)) {
         panic("a wall is already between the square and a door that can be reached")
@@ -97,6 +96,15 @@ internal simd fn Walls.new(reached: Bitboard, doors: Bitboard, square: Cell) -> 
   Walls { rays, ends, links: forest.flatten() }
 }
 
+// The wall that has the outside of the map.
+internal const outside: u32 = 0
+
+// Every wall's number is less than this.
+internal fn Walls.fence_count(self) -> Size { @links.size }
+
+// Returns the wall that a blocked cell is part of.
+internal inline fn Walls.wall_at(self, cell: Size) -> u32 { @links[@ends.before(cell) / 2].parent }
+
 // Where a building first touches a wall: its own fence, and that fence's tally in the wall.
 data Contact { wall: u32, fence: u32, tally: u32 }
 
@@ -105,7 +113,7 @@ data Contact { wall: u32, fence: u32, tally: u32 }
 internal type Trial { forest: Forest, contacts: List<Contact>, slots: List<u32> }
 
 internal fn Trial.new(walls: Walls) -> Trial {
-  Trial { forest: Forest.new(), contacts: [], slots: List.filled(walls.links.size, u32(0)) }
+  Trial { forest: Forest.new(), contacts: [], slots: List.filled(walls.fence_count(), u32(0)) }
 }
 
 // `site` is a position in the bitboard. The building has to be on the map there, with no solid cell
