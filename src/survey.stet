@@ -23,10 +23,15 @@ type Facing {
 }
 
 // It describes the town as it was when it was surveyed.
-pub type Survey { facings: List<Facing> }
+pub type Survey {
+  facings: List<Facing>,
+  // Each rotation's place in `facings`. Those that look the same share one.
+  facing_indexes: List<Size>,
+}
 
 pub fn Survey.new(town: Town, footprint: Footprint) -> Survey {
-  var facings = Rotation.all.map(rotation => Facing.new(footprint.turned(rotation), town))
+  (shapes, facing_indexes) = distinct_turns(footprint)
+  var facings = shapes.map(shape => Facing.new(shape, town))
   var eroder = Eroder.new(), access = Access.new(town)
   reserved = town.reserved()
   for edit facing in facings {
@@ -36,16 +41,33 @@ pub fn Survey.new(town: Town, footprint: Footprint) -> Survey {
     }
   }
 
-  Survey { facings }
+  Survey { facings, facing_indexes }
 }
 
 // Returns the sites where the building can go. Each is the top left cell of the box around the
 // turned footprint.
-pub fn Survey.sites(self, rotation: Rotation) -> read Bitboard { @facings[Int(rotation)].offered }
+pub fn Survey.sites(self, rotation: Rotation) -> read Bitboard { @facing(rotation).offered }
 
 // Returns the sites where the footprint has the ground that it needs and nothing is in its way,
 // whether or not it would cut a door off.
-pub fn Survey.fitting(self, rotation: Rotation) -> read Bitboard { @facings[Int(rotation)].fitting }
+pub fn Survey.fitting(self, rotation: Rotation) -> read Bitboard { @facing(rotation).fitting }
+
+fn Survey.facing(self, rotation: Rotation) -> read Facing {
+  @facings[@facing_indexes[Int(rotation)]]
+}
+
+// Returns the different shapes that a footprint turns into, and which of them each rotation gives.
+fn distinct_turns(footprint: Footprint) -> (List<Footprint>, List<Size>) {
+  var shapes = List<Footprint>(), indexes = List<Size>()
+  for rotation in Rotation.all {
+    shape = footprint.turned(rotation)
+    index = shapes.find(shape) else shapes.size
+    if index == shapes.size { shapes.push(shape) }
+    indexes.push(index)
+  }
+
+  (shapes, indexes)
+}
 
 fn Facing.new(turned: Footprint, town: Town) -> Facing {
   tiles = turned.tiles
