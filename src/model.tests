@@ -91,3 +91,11 @@ fn lost_doors(town: Town, cells: [(Int, Int, Tile)]) -> List<Obstacle> {
 
   found
 }
+
+// Returns the squared distance, in half cells, from the middle of a cell to that of a building.
+pub fn distance(footprint: Footprint, site: Site, x: Int, y: Int) -> Int {
+  cells = laid_out(footprint, site)
+  right = cells.map(cell => cell.0).max() else panic("a footprint has a tile")
+  bottom = cells.map(cell => cell.1).max() else panic("a footprint has a tile")
+  (site.x + right - 2 * x).pow(2) + (site.y + bottom - 2 * y).pow(2)
+}

@@ -3,8 +3,9 @@ import ./access { Access, Mass }
 import ./bitboard { Bitboard }
 import ./erosion { Eroder, rectangles_of }
 import ./footprint { Footprint, Rotation }
-import ./geometry { Area, Rows, Side }
-import ./town { Layer, Town, is_needed }
+import ./geometry { Area, Coordinate, Rows, Side }
+import ./nearest { Found, Point, nearest_set }
+import ./town { Layer, Site, Town, is_needed }
 
 // The map is worked through in bands of about this many rows, so that a band stays in the cache
 // for all of its passes.
@@ -51,6 +52,26 @@ pub fn Survey.sites(self, rotation: Rotation) -> read Bitboard { @facing(rotatio
 // Returns the sites where the footprint has the ground that it needs and nothing is in its way,
 // whether or not it would cut a door off.
 pub fn Survey.fitting(self, rotation: Rotation) -> read Bitboard { @facing(rotation).fitting }
+
+// Returns the site that puts the middle of the building's box nearest to the middle of a cell, in a
+// straight line. The cell may be off the map. A tie goes to the first site in reading order, and
+// then to the first of the rotations.
+pub fn Survey.nearest(
+  self,
+  x: Coordinate,
+  y: Coordinate,
+  rotations: [Rotation] = Rotation.all,
+) -> Site? {
+  var best: (Found, Rotation)? = none
+  for rotation in rotations {
+    facing = @facing(rotation)
+    ideal_site = Point { x: 2 * x + 1 - facing.width, y: 2 * y + 1 - facing.height }
+    found = nearest_set(facing.offered, ideal_site) else continue
+    if best is none or (best is some((leader, _)) and found < leader) { best = (found, rotation) }
+  }
+
+  best.map(((found, rotation)) => Site { x: found.x, y: found.y, rotation })
+}
 
 fn Survey.facing(self, rotation: Rotation) -> read Facing {
   @facings[@facing_indexes[Int(rotation)]]

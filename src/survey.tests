@@ -3,7 +3,6 @@ import random
 import ./geometry { Cell }
 import ./model
 import ./samples { random_footprint, random_town, town_of }
-import ./town { Site }
 
 fn meadow(width: Int, height: Int) -> Town {
   var town = Town.new(width, height, Area { x: 0, y: 0 })
@@ -58,4 +57,36 @@ test "rotations that look the same are surveyed once" {
   expect distinct_turns(Footprint.parse("LL\nLL")).1 == [0, 0, 0, 0]
   expect distinct_turns(Footprint.parse("LL")).1 == [0, 1, 0, 1]
   expect distinct_turns(Footprint.parse("LW")).1 == [0, 1, 2, 3]
+}
+
+test "the nearest site centers the building on the cell if it can" {
+  survey = Survey.new(meadow(20, 20), block("L", 5, 3))
+  expect survey.nearest(10, 10, [:north]) == Site { x: 8, y: 9 }
+  expect survey.nearest(10, 10) == Site { x: 9, y: 8, rotation: :east }
+  expect survey.nearest(10, 10, [:west, :east]) == Site { x: 9, y: 8, rotation: :west }
+  expect survey.nearest(1_000_000_000, -1_000_000_000, [:north]) == Site { x: 15, y: 0 }
+  expect survey.nearest(10, 10, []) is none
+}
+
+test "the nearest site passes over one that would cut a door off" {
+  town = town_of("S.D.")
+  expect Survey.new(town, Footprint.parse("L")).nearest(1, 0) == Site { x: 3, y: 0 }
+  expect Survey.new(town, Footprint.parse("W")).nearest(1, 0) is none
+}
+
+test "no offered site is nearer than the nearest" (seed: u64) {
+  var rng = random.new(seed)
+  town = random_town(edit rng)
+  footprint = random_footprint(edit rng)
+  survey = Survey.new(town, footprint)
+  offered = Rotation.all.flat_map(rotation => {
+    survey.sites(rotation).cells().map(cell => Site { x: cell.x, y: cell.y, rotation })
+  })
+
+  for _ in 0..4 {
+    (x, y) = (rng.below(town.width + 8) - 4, rng.below(town.height + 8) - 4)
+    expect survey.nearest(x, y) == offered.min_by(site => {
+      (model.distance(footprint, site, x, y), site.y, site.x, Int(site.rotation))
+    })
+  }
 }
