@@ -1,5 +1,5 @@
 // Times the package on made-up maps. The argument is their side in cells, or else it's 1024.
-import sitefit { Footprint, Rotation, Survey, Town }
+import sitefit { Area, Footprint, Layer, Rotation, Site, Survey, Town }
 
 import ./maps
 
@@ -23,15 +23,45 @@ fn milliseconds(work: fn()) -> Text {
 }
 
 fn print_row(cells: [Text]) {
-  Console.print(cells.map(cell => cell.pad_start(10)).join(""))
+  Console.print(cells.map(cell => cell.pad_start(11)).join(""))
 }
 
-fn measure(name: Str, footprint: Footprint, town: Town) {
+// Times a refresh after one cell of a layer is flipped.
+fn time_edit(edit survey: Survey, edit town: Town, layer: Layer) -> Text {
+  cell = Area { x: town.width / 3, y: town.height / 3 }
+  milliseconds(() => {
+    flip(edit town, layer, cell)
+    survey.refresh(town)
+  })
+}
+
+fn flip(edit town: Town, layer: Layer, cell: Area) {
+  is_set = town.layer(layer).has(cell.x, cell.y)
+  (if is_set { town.erase(layer, cell) } else { town.paint(layer, cell) }) catch e { panic("{e}") }
+}
+
+fn measure(name: Str, footprint: Footprint, take town: Town) {
   var survey = Survey.new(town, footprint)
   offered = Rotation.all.sum(rotation => survey.sites(rotation).count())
   fitting = Rotation.all.sum(rotation => survey.fitting(rotation).count())
   full = milliseconds(() => { survey = Survey.new(town, footprint) })
-  print_row([name, "{offered}", "{fitting - offered}", full])
+  choose = milliseconds(() => survey.choose(footprint))
+  nearest = milliseconds(() => { _ = survey.nearest(0, 0) })
+  obstacles = milliseconds(() => { _ = town.obstacles(footprint, Site { x: 10, y: 10 }) })
+  door_edit = time_edit(edit survey, edit town, :door)
+  level_edit = time_edit(edit survey, edit town, :level)
+  blocking = fitting - offered
+  print_row([
+    name,
+    "{offered}",
+    "{blocking}",
+    full,
+    choose,
+    door_edit,
+    level_edit,
+    nearest,
+    obstacles,
+  ])
 }
 
 fn main() -> u8 {
@@ -44,7 +74,10 @@ fn main() -> u8 {
   for kind in maps.Kind.all {
     town = maps.make(kind, side)
     Console.print("{kind}, {side} by {side}, with {town.layer(:door).count()} doors (times in ms)")
-    print_row(["", "sites", "blocking", "survey"])
+    print_row([
+      "", "sites", "blocking", "survey", "choose", "door edit", "level edit", "nearest",
+      "obstacles",
+    ])
     for (name, picture) in buildings { measure(name, Footprint.parse(picture), town) }
   }
 

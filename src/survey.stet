@@ -23,26 +23,62 @@ type Facing {
   offered: Bitboard,
 }
 
-// It describes the town as it was when it was surveyed.
+// It describes the town as it was when the survey was made or last refreshed.
 pub type Survey {
+  // Comparing the town with this copy finds every edit, however it was made.
+  town: Town,
+  pub readonly footprint: Footprint,
+  access: Access,
   facings: List<Facing>,
   // Each rotation's place in `facings`. Those that look the same share one.
   facing_indexes: List<Size>,
 }
 
 pub fn Survey.new(town: Town, footprint: Footprint) -> Survey {
-  (shapes, facing_indexes) = distinct_turns(footprint)
-  var facings = shapes.map(shape => Facing.new(shape, town))
-  var eroder = Eroder.new(), access = Access.new(town)
-  reserved = town.reserved()
-  for edit facing in facings {
-    for rows in facing.bands() {
-      facing.fit(rows, town, reserved, edit eroder)
-      facing.screen(rows, edit access)
-    }
+  var survey = Survey { town, footprint, access: Access.new(town), facings: [], facing_indexes: [] }
+  survey.choose(footprint)
+  survey
+}
+
+// Changes to another building. That's quicker than a new survey, since the paths are known.
+pub fn Survey.choose(edit self, footprint: Footprint) {
+  (shapes, indexes) = distinct_turns(footprint)
+  @footprint = footprint
+  @facings = shapes.map(shape => Facing.new(shape, @town))
+  @facing_indexes = indexes
+  @recalculate(List.filled(@town.height, true), true)
+}
+
+// Brings the survey up to date. Only the rows near an edit are eroded again. But closing one bridge
+// can make another vital, so an edit to the doors or to where people can walk has every site
+// screened again.
+pub fn Survey.refresh(edit self, town: Town) {
+  if town.width != @town.width or town.height != @town.height or town.square != @town.square {
+    self = Survey.new(town, @footprint)
+    return
   }
 
-  Survey { facings, facing_indexes }
+  changed_rows = town.changed_rows(@town)
+  if not changed_rows.has(true) { return }
+
+  have_paths_changed =
+    town.layer(:door) != @town.layer(:door) or town.walkable() != @town.walkable()
+  if have_paths_changed { @access = Access.new(town) }
+  @town = town
+  @recalculate(changed_rows, have_paths_changed)
+}
+
+fn Survey.recalculate(edit self, changed_rows: [Bool], have_paths_changed: Bool) {
+  var eroder = Eroder.new()
+  reserved = @town.reserved()
+  for edit facing in @facings {
+    for rows in facing.bands() {
+      // From the band's last row, the footprint reaches down into those below it.
+      has_ground_changed = changed_rows[rows.top..rows.end + facing.height - 1].has(true)
+      if has_ground_changed { facing.fit(rows, @town, reserved, edit eroder) }
+      if has_ground_changed or have_paths_changed { facing.screen(rows, edit @access) }
+    }
+  }
 }
 
 // Returns the sites where the building can go. Each is the top left cell of the box around the

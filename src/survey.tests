@@ -2,7 +2,9 @@ import random
 
 import ./geometry { Cell }
 import ./model
-import ./samples { random_footprint, random_town, town_of }
+import ./samples {
+  random_area, random_footprint, random_site, random_town, random_town_of, town_of,
+}
 
 fn meadow(width: Int, height: Int) -> Town {
   var town = Town.new(width, height, Area { x: 0, y: 0 })
@@ -88,5 +90,79 @@ test "no offered site is nearer than the nearest" (seed: u64) {
     expect survey.nearest(x, y) == offered.min_by(site => {
       (model.distance(footprint, site, x, y), site.y, site.x, Int(site.rotation))
     })
+  }
+}
+
+fn is_up_to_date(survey: Survey, town: Town, footprint: Footprint) -> Bool {
+  full = Survey.new(town, footprint)
+  Rotation.all.all(rotation => {
+    survey.sites(rotation) == full.sites(rotation)
+      and survey.fitting(rotation) == full.fitting(rotation)
+  })
+}
+
+test "closing one bridge withdraws the site on another, far away" {
+  var town = meadow(5, 200)
+  town.erase(:land, Area { x: 2, y: 0, height: 200 })
+  for y in [1, 198] { town.paint(:road, Area { x: 2, y }) }
+  town.paint(:door, Area { x: 4, y: 100 })
+  tower = Footprint.parse("R")
+  var survey = Survey.new(town, tower)
+  town.build(tower, Site { x: 2, y: 1 })
+  expect survey.sites(:north).count() == 2
+
+  // The survey is out of date, but the town isn't misled by it.
+  expect town.build(tower, Site { x: 2, y: 198 }) fails _
+  survey.refresh(town)
+  expect survey.sites(:north).count() == 0
+
+  town.erase(:built, Area { x: 2, y: 1 })
+  survey.refresh(town)
+  expect survey.sites(:north).count() == 2
+}
+
+test "an edit reaches the sites in the band above it" {
+  var town = meadow(3, 140)
+  town.paint(:level, Area { x: 0, y: 0, width: 3, height: 140 })
+  footprint = block("F", 1, 3)
+  var survey = Survey.new(town, footprint)
+  town.erase(:level, Area { x: 1, y: each(0, 63, 64, 65, 66, 129, 139) })
+  survey.refresh(town)
+  expect is_up_to_date(survey, town, footprint)
+}
+
+test "a survey follows a town whose square is elsewhere" {
+  footprint = Footprint.parse("L")
+  var survey = Survey.new(town_of("S..D."), footprint)
+  survey.refresh(town_of("...DS"))
+  expect is_up_to_date(survey, town_of("...DS"), footprint)
+}
+
+type Step = paint(Layer) | erase(Layer) | build | choose | undo | load_another
+type Steps = List<Step> where it.size <= 12
+
+test "after any edits, a refresh matches a full recalculation" (seed: u64, steps: Steps) {
+  var rng = random.new(seed), town = random_town_of(edit rng, 1 + rng.below(8), 1 + rng.below(160))
+  var footprint = random_footprint(edit rng), survey = Survey.new(town, footprint)
+  first_town = copy town
+  for step in steps {
+    area = random_area(edit rng, town.width, town.height, 4)
+    match step {
+      :paint(layer) => town.paint(layer, area)
+      :erase(layer) => town.erase(layer, area)
+      :build => {
+        site = random_site(edit rng, town)
+        if survey.nearest(site.x, site.y) is some(nearest) { town.build(footprint, nearest) }
+      }
+      :choose => {
+        footprint = random_footprint(edit rng)
+        survey.choose(footprint)
+      }
+      :undo => town = copy first_town
+      :load_another => town = random_town(edit rng)
+    }
+
+    survey.refresh(town)
+    expect is_up_to_date(survey, town, footprint)
   }
 }

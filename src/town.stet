@@ -76,6 +76,13 @@ internal fn Town.reserved(self) -> Bitboard {
   cells
 }
 
+// Says for each row whether any layer differs there from that of an earlier town of the same size.
+internal fn Town.changed_rows(self, earlier: Town) -> List<Bool> {
+  List.filled_by(@height, y => {
+    Layer.all.any(layer => @layer(layer).row(y) != earlier.layer(layer).row(y))
+  })
+}
+
 internal fn Town.flood(self, take walkable: Bitboard) -> Flood {
   Flood.new(walkable, @square.x, @square.y)
 }
