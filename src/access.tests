@@ -3,7 +3,7 @@ import random
 import ./footprint { Footprint, Rotation }
 import ./geometry { Area }
 import ./model
-import ./samples { random_footprint, random_town, town_of }
+import ./samples { random_footprint, random_town, random_town_of, town_of }
 import ./survey { Survey }
 import ./town { Site }
 
@@ -66,4 +66,22 @@ test "every way to put cliffs on nine cells agrees with the model" {
     expected = Bitboard.of(3, 3, (x, y) => model.is_offered(town, footprint, Site { x, y }))
     expect Survey.new(town, footprint).sites(:north) == expected
   }
+}
+
+// These maps have room for islands, and for sites that the shortcuts clear.
+test "on a larger map, a site is offered just when it has no obstacles" (seed: u64) {
+  var rng = random.new(seed)
+  town = random_town_of(edit rng, 20 + rng.below(10), 20 + rng.below(10))
+  footprint = random_footprint(edit rng)
+  rotation = Rotation.all[rng.below(4)]
+  survey = Survey.new(town, footprint)
+  for cell in survey.fitting(rotation).cells() {
+    obstacles = town.obstacles(footprint, Site { x: cell.x, y: cell.y, rotation })
+    expect survey.sites(rotation).has(cell.x, cell.y) == obstacles.is_empty()
+  }
+}
+
+test "an island can be half of a loop around a door or the square" {
+  expect blocking("S....\n.^^^.\n.^D^.\n.^.^.\n.....\n.....", "L") == [(2, 3), (2, 4)]
+  expect blocking("D....\n.^^^.\n.^S^.\n.^.^.\n.....\n.....", "L") == [(2, 3), (2, 4)]
 }
