@@ -78,7 +78,7 @@ fn main() -> u8 {
       "", "sites", "blocking", "survey", "choose", "door edit", "level edit", "nearest",
       "obstacles",
     ])
-    for (name, picture) in buildings { measure(name, Footprint.parse(picture), town) }
+    for (name, picture) in buildings { measure(name, Footprint.parse(picture), copy town) }
   }
 
   0

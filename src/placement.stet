@@ -23,9 +23,19 @@ Refused is Shown {
 // Lists all that prevents building at a site: first what's wrong under the footprint, and then the
 // doors that would be cut off, each in reading order.
 pub fn Town.obstacles(self, footprint: Footprint, site: Site) -> List<Obstacle> {
+  claim if result.is_empty() {
+    every tile in footprint.turned(site.rotation).tiles {
+      @suits(tile, site.x + tile.x, site.y + tile.y)
+    }
+  }
+
   turned = footprint.turned(site.rotation)
   var obstacles = List<Obstacle>()
-  for tile in turned.tiles {
+  for index, tile in turned.tiles {
+    invariant if obstacles.is_empty() {
+      every done in turned.tiles[..index] { @suits(done, site.x + done.x, site.y + done.y) }
+    }
+
     (x, y) = (site.x + tile.x, site.y + tile.y)
     for reason in @objections(tile, x, y) { obstacles.push(Obstacle { x, y, reason }) }
   }
@@ -41,6 +51,11 @@ pub fn Town.obstacles(self, footprint: Footprint, site: Site) -> List<Obstacle> 
 pub fn Town.build(edit self, footprint: Footprint, site: Site) fails Refused {
   claim fails == not (old self).obstacles(footprint, site).is_empty()
   claim if fails { identical(self, old self) }
+
+  // No door that could be reached is lost.
+  tested claim every door in (old self).reachable_doors().cells() {
+    @reachable().has(door.x, door.y)
+  }
 
   obstacles = @obstacles(footprint, site)
   if not obstacles.is_empty() { fail Refused { obstacles } }
@@ -66,6 +81,8 @@ internal fn is_needed(needs: Needs, layer: Layer) -> Bool {
 
 // Lists why a tile can't go on a cell.
 fn Town.objections(self, tile: Tile, x: Int, y: Int) -> List<Reason> {
+  claim result.is_empty() == @suits(tile, x, y)
+
   if not (0 <= x < @width and 0 <= y < @height) { return [:off_map] }
 
   var reasons = List<Reason>()
@@ -96,4 +113,16 @@ fn Town.doors_cut_off(self, turned: Footprint, site: Site) -> List<Cell> {
   // Usually every door can still be reached, and one flood is enough.
   if doors.count() > 0 { doors.keep_only(@reachable()) }
   doors.cells()
+}
+
+// The cell is on the map, has all that the tile needs, and has nothing in its way.
+spec fn Town.suits(self, tile: Tile, x: Int, y: Int) -> Bool {
+  0 <= x < @width
+    and 0 <= y < @height
+    and (not tile.needs.land or @layer(:land).has(x, y))
+    and (not tile.needs.water or @layer(:water).has(x, y))
+    and (not tile.needs.level or @layer(:level).has(x, y))
+    and (not tile.needs.road or @layer(:road).has(x, y))
+    and not @layer(:built).has(x, y)
+    and not (tile.role is :solid and (@layer(:door).has(x, y) or @square.has(x, y)))
 }

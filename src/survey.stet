@@ -34,14 +34,14 @@ pub type Survey {
   facing_indexes: List<Size>,
 }
 
-pub fn Survey.new(town: Town, footprint: Footprint) -> Survey {
+pub fn Survey.new(town: Town, take footprint: Footprint) -> Survey {
   var survey = Survey { town, footprint, access: Access.new(town), facings: [], facing_indexes: [] }
   survey.choose(footprint)
   survey
 }
 
 // Changes to another building. That's quicker than a new survey, since the paths are known.
-pub fn Survey.choose(edit self, footprint: Footprint) {
+pub fn Survey.choose(edit self, take footprint: Footprint) {
   (shapes, indexes) = distinct_turns(footprint)
   @footprint = footprint
   @facings = shapes.map(shape => Facing.new(shape, @town))
@@ -54,7 +54,7 @@ pub fn Survey.choose(edit self, footprint: Footprint) {
 // screened again.
 pub fn Survey.refresh(edit self, town: Town) {
   if town.width != @town.width or town.height != @town.height or town.square != @town.square {
-    self = Survey.new(town, @footprint)
+    self = Survey.new(town, copy @footprint)
     return
   }
 

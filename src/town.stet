@@ -60,6 +60,13 @@ pub fn Town.erase(edit self, layer: Layer, area: Area) fails OffMap {
 // Returns the cells that people can walk to from the square.
 pub fn Town.reachable(self) -> Bitboard { @flood(@walkable()).reached }
 
+// Returns the doors that people can walk to from the square, which are those that are protected.
+pub fn Town.reachable_doors(self) -> Bitboard {
+  var doors = @reachable()
+  doors.keep_only(@layer(:door))
+  doors
+}
+
 // People walk on land and roads that aren't built on, and on the square whatever its layers say.
 internal fn Town.walkable(self) -> Bitboard {
   var cells = copy @layer(:land)

@@ -93,3 +93,7 @@ test "however the town fills up, a door that could be reached still can" (seed: 
     expect doors.all(door => after[door] == before[door])
   }
 }
+
+test "only the doors that can be reached are listed as reachable" {
+  expect town_of("SD~D").reachable_doors().cells() == [Cell { x: 1, y: 0 }]
+}
