@@ -1,0 +1,36 @@
+// This is the example in README.md.
+test "a pier is placed on the shore" {
+  var town = Town.new(64, 64, square: Area { x: 10, y: 10, width: 4, height: 4 })
+  town.paint(:land, Area { x: 0, y: 0, width: 40, height: 64 })
+  town.paint(:water, Area { x: 40, y: 0, width: 24, height: 64 })
+
+  pier = Footprint.parse("dLWWW\n.L..W")
+  var survey = Survey.new(town, pier)
+  expect survey.sites(:north).has(38, 20)
+
+  site = survey.nearest(30, 20) else panic("the shore has room")
+  town.build(pier, site)
+  survey.refresh(town)
+  expect not survey.sites(site.rotation).has(site.x, site.y)
+  expect town.obstacles(pier, site)[0].reason == :occupied
+}
+
+fn message<E: Shown>(work: fn() fails E) -> Text {
+  work() catch e { return "{e}" }
+  "no failure"
+}
+
+test "failures say what was wrong" {
+  var town = Town.new(4, 4, Area { x: 0, y: 0 })
+  hut = Footprint.parse("LL")
+  tile = Tile { x: 1, y: 2 }
+  expect message(() => town.paint(:land, Area { x: 3, y: 0, width: 2 }))
+    == "the 2 by 1 area at (3, 0) isn't all on the map"
+  expect message(() => town.set_layer(:land, Bitboard.new(4, 5)))
+    == "a layer of 4 by 5 cells isn't the size of the map"
+  expect message(() => town.build(hut, Site { x: 3, y: 1 }))
+    == "can't build there: lacks(land) at (3, 1), and 1 more"
+  expect message(() => { _ = Footprint.parse("L?") }) == "'?' isn't one of a footprint's symbols"
+  expect message(() => { _ = Footprint.new([tile, tile]) })
+    == "the footprint has two tiles at (1, 2)"
+}
