@@ -166,3 +166,15 @@ test "after any edits, a refresh matches a full recalculation" (seed: u64, steps
     expect is_up_to_date(survey, town, footprint)
   }
 }
+
+test "the longest footprint fits the longest map" {
+  (width, height) = each((32_768, 2), (2, 32_768))
+  town = meadow(width, height)
+  survey = Survey.new(town, block("L", 32_768, 1))
+  (along, across) = if width == 2 { (Rotation.east, Rotation.north) } else { (:north, :east) }
+  site = if width == 2 { Site { x: 1, y: 0, rotation: along } } else { Site { x: 0, y: 1 } }
+  expect survey.sites(along).cells() == [Cell { x: site.x, y: site.y }]
+  expect survey.sites(across).count() == 0
+  expect survey.nearest(-1_000_000_000, -1_000_000_000) == site
+  expect town.obstacles(survey.footprint, site).is_empty()
+}
