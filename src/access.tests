@@ -85,3 +85,8 @@ test "an island can be half of a loop around a door or the square" {
   expect blocking("S....\n.^^^.\n.^D^.\n.^.^.\n.....\n.....", "L") == [(2, 3), (2, 4)]
   expect blocking("D....\n.^^^.\n.^S^.\n.^.^.\n.....\n.....", "L") == [(2, 3), (2, 4)]
 }
+
+test "an island that widens toward either side still counts" {
+  top = each(".^...", "...^.")
+  expect blocking("S....\n{top}\n.^^^.\n.^D^.\n.^.^.\n.....\n.....", "L") == [(2, 4), (2, 5)]
+}
