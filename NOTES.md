@@ -14,3 +14,13 @@ SPEC.md leaves these open. Each has the answer that the package gives today.
 4. After any edit, the refreshed sites are the ones that a full recalculation gives.
 5. The nearest site is one that's offered, and no offered site is nearer.
 6. A site that's refused comes with the cells to blame, and a refused building changes nothing.
+
+## Other rules
+- Only `build` protects doors. `paint`, `erase` and `set_layer` do as they're told, even if that cuts one off.
+- To demolish a building, erase its cells from `built` and its doors from `door`.
+- A building that needs land may stand on a road that has land under it. To keep roads clear, leave the land out there.
+- People can walk on the square whatever its layers say. A footprint's open cells and doors may lie on it, or on another door.
+- Nothing reserves a building's open cells afterward, apart from its doors.
+- Blank rows and columns around a footprint's picture are dropped.
+- Of sites that are equally near, `nearest` takes the first in reading order, and then the first rotation that was asked for.
+- An edit that's partly off the map is refused whole.
