@@ -48,7 +48,6 @@ pub fn Footprint.new(tiles: [Tile]) -> Footprint fails BadFootprint {
   ordered = in_reading_order(tiles)
   var left = ordered[0].x, right = ordered[0].x, top = ordered[0].y, bottom = ordered[0].y
   for index, tile in ordered {
-    invariant left <= right and top <= bottom
     invariant every seen in ordered[..index] { left <= seen.x <= right and top <= seen.y <= bottom }
 
     if index > 0 and (tile.x, tile.y) == (ordered[index - 1].x, ordered[index - 1].y) {
