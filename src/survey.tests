@@ -12,8 +12,8 @@ fn meadow(width: Int, height: Int) -> Town {
   town
 }
 
-fn block(symbol: Str, width: Int, height: Int) -> Footprint {
-  Footprint.parse("{symbol.repeat(width)}\n".repeat(height))
+fn block(symbol: Char, width: Int, height: Int) -> Footprint {
+  Footprint.parse(("{symbol}".repeat(width) + "\n").repeat(height))
 }
 
 test "a pier fits only with its foot on the shore" {
@@ -26,7 +26,7 @@ test "a pier fits only with its foot on the shore" {
 test "no site hangs over an edge, even if the footprint needs nothing" {
   width = each(1, 2, 63, 64, 65, 128)
   (across, down) = (each(1, 2, 63, 64, 65, 129), each(1, 3, 4))
-  survey = Survey.new(meadow(width, 3), block(each("_", "l"), across, down))
+  survey = Survey.new(meadow(width, 3), block(each('_', 'l'), across, down))
   expect survey.fitting(:north)
     == Bitboard.of(width, 3, (x, y) => x + across <= width and y + down <= 3)
 }
@@ -35,7 +35,7 @@ test "one hole rules out just the sites that cover it, however long the runs" {
   (across, down) = each((1, 1), (7, 9), (64, 2), (65, 66), (129, 3), (3, 130), (200, 150))
   var town = meadow(200, 150)
   town.erase(:land, Area { x: 131, y: 70 })
-  expect Survey.new(town, block("l", across, down)).fitting(:south)
+  expect Survey.new(town, block('l', across, down)).fitting(:south)
     == Bitboard.of(200, 150, (x, y) => {
       x + across <= 200 and y + down <= 150 and not (x <= 131 < x + across and y <= 70 < y + down)
     })
@@ -62,7 +62,7 @@ test "rotations that look the same are surveyed once" {
 }
 
 test "the nearest site centers the building on the cell if it can" {
-  survey = Survey.new(meadow(20, 20), block("L", 5, 3))
+  survey = Survey.new(meadow(20, 20), block('L', 5, 3))
   expect survey.nearest(10, 10, [:north]) == Site { x: 8, y: 9 }
   expect survey.nearest(10, 10) == Site { x: 9, y: 8, rotation: :east }
   expect survey.nearest(10, 10, [:west, :east]) == Site { x: 9, y: 8, rotation: :west }
@@ -124,7 +124,7 @@ test "closing one bridge withdraws the site on another, far away" {
 test "an edit reaches the sites in the band above it" {
   var town = meadow(3, 140)
   town.paint(:level, Area { x: 0, y: 0, width: 3, height: 140 })
-  footprint = block("F", 1, 3)
+  footprint = block('F', 1, 3)
   var survey = Survey.new(town, footprint)
   town.erase(:level, Area { x: 1, y: each(0, 63, 64, 65, 66, 129, 139) })
   survey.refresh(town)
@@ -170,7 +170,7 @@ test "after any edits, a refresh matches a full recalculation" (seed: u64, steps
 test "the longest footprint fits the longest map" {
   (width, height) = each((32_768, 2), (2, 32_768))
   town = meadow(width, height)
-  survey = Survey.new(town, block("L", 32_768, 1))
+  survey = Survey.new(town, block('L', 32_768, 1))
   (along, across) = if width == 2 { (Rotation.east, Rotation.north) } else { (:north, :east) }
   site = if width == 2 { Site { x: 1, y: 0, rotation: along } } else { Site { x: 0, y: 1 } }
   expect survey.sites(along).cells() == [Cell { x: site.x, y: site.y }]
