@@ -5,7 +5,7 @@
 // bit, and there are spare rows above and below. Those are always clear, so each cell has eight
 // neighbors that can be read, and no run of set bits goes on from one row to the next.
 import ./bits
-import ./geometry { Area, Cell, OffMap, Rows, Side }
+import ./geometry { Area, Cell, OffMap, Rect, Rows, Side, Strip }
 
 // The second spare row holds the corner that's diagonally outside the first cell.
 const spare_rows = 2
@@ -25,12 +25,22 @@ pub fn Bitboard.new(width: Side, height: Side) -> Bitboard {
 
 // Returns a board whose set cells are those that pass the test, which gets x and y.
 pub fn Bitboard.of(width: Side, height: Side, is_set: fn(Int, Int) -> Bool) -> Bitboard {
+  Bitboard.of_words(width, height, (left, y) => {
+    var word: u64 = 0
+    for bit in 0..min(64, width - left) { word |= u64(Int(is_set(left + bit, y))) << bit }
+    word
+  })
+}
+
+// `word_at` gets the x and y of a word's first cell, in reading order.
+internal inline fn Bitboard.of_words(
+  width: Side,
+  height: Side,
+  word_at: fn(Int, Int) -> u64,
+) -> Bitboard {
   var board = Bitboard.new(width, height)
   for y in 0..height {
-    start = board.row_start(y)
-    for x in 0..width {
-      board.words[start + (x >> 6)] |= u64(Int(is_set(x, y))) << (x & 63)
-    }
+    for x in 0..width by 64 { board.words[board.row_start(y) + (x >> 6)] = word_at(x, y) }
   }
 
   board
@@ -80,6 +90,37 @@ pub fn Bitboard.row(self, y: Int) -> [u64] {
   require 0 <= y < @height
 
   @words[@row_start(y)..][..@width.ceil_div(64)]
+}
+
+internal inline fn Bitboard.rect(self) -> Rect { Rect.at(0, 0, @width, @height) }
+
+// Returns the 64 cells from one that's on the map.
+internal inline fn Bitboard.bits_at(self, x: Int, y: Int) -> u64 {
+  (row, column) = (@row(y), x >> 6)
+  bits.window(row[column], if column + 1 < row.size { row[column + 1] } else { 0 }, x & 63)
+}
+
+// Cuts a part of the map into strips, from its left side on, and calls `visit` with each one's x, y
+// and bits.
+internal inline fn Bitboard.each_strip(self, rect: Rect, visit: fn(Int, Int, u64)) {
+  for y in rect.top..rect.bottom {
+    for x in rect.left..rect.right by 64 {
+      visit(x, y, @bits_at(x, y) & bits.between(0, rect.right - x))
+    }
+  }
+}
+
+internal inline fn Bitboard.has_any(self, rect: Rect) -> Bool {
+  var seen: u64 = 0
+  @each_strip(rect, (_, _, cells) => { seen |= cells })
+  seen != 0
+}
+
+// Turns over the cells of a strip, which have to be on the map.
+internal fn Bitboard.flip(edit self, strip: Strip) {
+  (index, shift) = (@row_start(strip.y) + (strip.x >> 6), strip.x & 63)
+  @words[index] ^= strip.bits <<% shift
+  @words[index + 1] ^= (strip.bits >> 1) >> (63 - shift)
 }
 
 fn stride_for(width: Side) -> Size { width / 64 + 1 }

@@ -28,6 +28,29 @@ internal inline fn window(low: u64, high: u64, shift: Shift) -> u64 {
   (low >> shift) | ((high <<% 1) <<% (63 - shift))
 }
 
+// Returns a word with those of the bits in `start..end` that it has room for.
+internal inline fn between(start: Int, end: Int) -> u64 {
+  if start >= 64 or end <= 0 { return 0 }
+  ~low_bits(max(start, 0)) & (all_ones >> (64 - min(end, 64)))
+}
+
+internal inline fn lowest(word: u64) -> u64 { word & (0 -% word) }
+
+// Returns the runs of set bits in `word` that have a seed. Each seed has to be one of its bits.
+internal inline fn runs_with(word: u64, seeds: u64) -> u64 {
+  // A carry goes up from each seed to the end of its run.
+  var runs = (((word +% seeds) ^ word) & word) | seeds
+  if ((runs >> 1) & word & ~runs) == 0 { return runs }
+
+  var unbroken = word
+  for doubling in 0..6 {
+    runs |= (runs >> (1 << doubling)) & unbroken
+    unbroken &= unbroken >> (1 << doubling)
+  }
+
+  runs
+}
+
 // Sets or clears the bits in `start..end`.
 internal inline fn fill(edit words: [u64], start: Size, end: Size, is_set: Bool) {
   require start < end

@@ -24,6 +24,76 @@ internal fn Area.has(self, x: Int, y: Int) -> Bool {
   @x <= x < @x + @width and @y <= y < @y + @height
 }
 
+// The cells from `left` and `top` up to, but not including, `right` and `bottom`. Unlike an Area,
+// it may be empty or larger than any map.
+internal data Rect { left: Int, top: Int, right: Int, bottom: Int }
+
+internal inline fn Rect.at(x: Int, y: Int, width: Int, height: Int) -> Rect {
+  Rect { left: x, top: y, right: x + width, bottom: y + height }
+}
+
+internal inline fn Area.rect(self) -> Rect { Rect.at(@x, @y, @width, @height) }
+
+internal inline fn Rect.width(self) -> Int { @right - @left }
+
+internal inline fn Rect.height(self) -> Int { @bottom - @top }
+
+internal inline fn Rect.is_empty(self) -> Bool { @left >= @right or @top >= @bottom }
+
+internal inline fn Rect.has(self, cell: Cell) -> Bool {
+  @left <= cell.x < @right and @top <= cell.y < @bottom
+}
+
+internal inline fn Rect.covers(self, other: Rect) -> Bool {
+  @left <= other.left and other.right <= @right and @top <= other.top and other.bottom <= @bottom
+}
+
+internal inline fn Rect.grown(self, margin: Int) -> Rect {
+  Rect {
+    left: @left - margin,
+    top: @top - margin,
+    right: @right + margin,
+    bottom: @bottom + margin,
+  }
+}
+
+// Returns the cells that are in both.
+internal inline fn Rect.within(self, other: Rect) -> Rect {
+  Rect {
+    left: max(@left, other.left),
+    top: max(@top, other.top),
+    right: min(@right, other.right),
+    bottom: min(@bottom, other.bottom),
+  }
+}
+
+// Returns the smallest rectangle around both.
+internal inline fn Rect.joined(self, other: Rect) -> Rect {
+  Rect {
+    left: min(@left, other.left),
+    top: min(@top, other.top),
+    right: max(@right, other.right),
+    bottom: max(@bottom, other.bottom),
+  }
+}
+
+// Some of the 64 cells from (x, y) to the right: bit n stands for (x + n, y).
+internal data Strip { x: i32, y: i32, bits: u64 }
+
+internal inline fn Strip.at(x: Int, y: Int, bits: u64) -> Strip {
+  Strip { x: i32(x), y: i32(y), bits }
+}
+
+internal inline fn Strip.has(self, x: Int, y: Int) -> Bool {
+  y == @y and 0 <= x - @x < 64 and ((@bits >> (x - @x)) & 1) == 1
+}
+
+// Returns the smallest rectangle around its cells, of which it has to have one.
+internal inline fn Strip.bounds(self) -> Rect {
+  (x, y) = (Int(@x), Int(@y))
+  Rect { left: x + @bits.trailing_zeros(), top: y, right: x + @bits.bit_width(), bottom: y + 1 }
+}
+
 // The rows from `top` up to, but not including, `end`.
 internal data Rows { top: Size, end: Size }
 

@@ -23,7 +23,7 @@ Refused is Shown {
 // Lists all that prevents building at a site: first what's wrong under the footprint, and then the
 // doors that would be cut off, each in reading order.
 pub fn Town.obstacles(self, footprint: Footprint, site: Site) -> List<Obstacle> {
-  claim if result.is_empty() {
+  tested claim if result.is_empty() {
     every tile in footprint.turned(site.rotation).tiles {
       @suits(tile, site.x + tile.x, site.y + tile.y)
     }
@@ -49,8 +49,8 @@ pub fn Town.obstacles(self, footprint: Footprint, site: Site) -> List<Obstacle> 
 
 // Adds a building's solid cells to the `built` layer, and its doors to the `door` layer.
 pub fn Town.build(edit self, footprint: Footprint, site: Site) fails Refused {
-  claim fails == not (old self).obstacles(footprint, site).is_empty()
-  claim if fails { identical(self, old self) }
+  tested claim fails == not (old self).obstacles(footprint, site).is_empty()
+  tested claim if fails { identical(self, old self) }
 
   // No door that could be reached is lost.
   tested claim every door in (old self).reachable_doors().cells() {
@@ -59,7 +59,9 @@ pub fn Town.build(edit self, footprint: Footprint, site: Site) fails Refused {
 
   obstacles = @obstacles(footprint, site)
   if not obstacles.is_empty() { fail Refused { obstacles } }
-  for tile in footprint.turned(site.rotation).tiles {
+
+  turned = footprint.turned(site.rotation)
+  for tile in turned.tiles {
     cell = Area { x: site.x + tile.x, y: site.y + tile.y }
     match tile.role {
       :solid => @layers[Int(Layer.built)].fill_within(cell, true)
@@ -67,6 +69,8 @@ pub fn Town.build(edit self, footprint: Footprint, site: Site) fails Refused {
       :open => {}
     }
   }
+
+  @close_off(Rect.at(site.x, site.y, turned.width, turned.height))
 }
 
 internal fn is_needed(needs: Needs, layer: Layer) -> Bool {
@@ -99,20 +103,21 @@ fn Town.objections(self, tile: Tile, x: Int, y: Int) -> List<Reason> {
 // Lists the doors that can be reached now, and couldn't with the building there. Those right under
 // it are left to `objections`.
 fn Town.doors_cut_off(self, turned: Footprint, site: Site) -> List<Cell> {
-  var walkable = @walkable(), doors = copy @layer(:door)
+  var covered = List<Strip>(), doors = List<Cell>()
   for tile in turned.tiles {
-    cell = Area { x: site.x + tile.x, y: site.y + tile.y }
-    if tile.role is :solid and cell.is_within(@width, @height) and not @square.has(cell.x, cell.y) {
-      walkable.fill_within(cell, false)
+    (x, y) = (site.x + tile.x, site.y + tile.y)
+    if tile.role is :solid and @reached.has(x, y) and not @square.has(x, y) {
+      covered.push(Strip.at(x, y, 1))
     }
   }
 
-  doors.keep_only(walkable)
-  doors.remove_all(@flood(walkable).reached)
+  for strip in @cut_off_by(covered) {
+    bits.each_set(0, strip.bits & @layer(:door).bits_at(strip.x, strip.y), bit => {
+      doors.push(Cell { x: strip.x + bit, y: strip.y })
+    })
+  }
 
-  // Usually every door can still be reached, and one flood is enough.
-  if doors.count() > 0 { doors.keep_only(@reachable()) }
-  doors.cells()
+  doors.sorted_by(door => (door.y, door.x))
 }
 
 // The cell is on the map, has all that the tile needs, and has nothing in its way.

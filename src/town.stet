@@ -1,10 +1,12 @@
 // A map's layers and its town square.
-part placement
+part paths, placement
 
 import ./bitboard { Bitboard }
+import ./bits
 import ./flood { Flood }
 import ./footprint { Footprint, Needs, Rotation, Tile }
-import ./geometry { Area, Cell, Coordinate, OffMap, Side }
+import ./geometry { Area, Cell, Coordinate, OffMap, Rect, Side, Strip }
+import ./grid { Grid }
 
 // The layers are independent, so a road over water is a bridge, and a cell with neither land nor
 // water is a cliff. `built` has the cells under buildings, and `door` those that people stand on to
@@ -17,6 +19,8 @@ pub type Town {
   pub readonly square: Area,
   // These are in the order of Layer's cases.
   layers: List<Bitboard>,
+  // The cells that people can walk to. Every edit keeps it exact.
+  internal readonly reached: Bitboard,
 }
 
 Town is Equal
@@ -33,7 +37,10 @@ WrongSize is Shown {
 // Returns a town whose layers are all empty.
 pub fn Town.new(width: Side, height: Side, square: Area) -> Town fails OffMap {
   if not square.is_within(width, height) { fail OffMap { area: square } }
-  Town { width, height, square, layers: Layer.all.map(_ => Bitboard.new(width, height)) }
+  empty = Bitboard.new(width, height)
+  var reached = copy empty
+  reached.fill_within(square, true)
+  Town { width, height, square, layers: Layer.all.map(_ => empty), reached }
 }
 
 pub fn Town.layer(self, layer: Layer) -> read Bitboard { @layers[Int(layer)] }
@@ -45,20 +52,31 @@ pub fn Town.set_layer(edit self, layer: Layer, take cells: Bitboard) fails Wrong
   }
 
   @layers[Int(layer)] = cells
+  if layer is :land | :road | :built { @flood_from_square() }
 }
 
 // Adds an area to a layer. Like any change to the terrain, this may cut doors off.
 pub fn Town.paint(edit self, layer: Layer, area: Area) fails OffMap {
   @layers[Int(layer)].fill(area, true)
+  match layer {
+    :land | :road => @open_up(area.rect())
+    :built => @close_off(area.rect())
+    :water | :level | :door => {}
+  }
 }
 
 // Removes an area from a layer.
 pub fn Town.erase(edit self, layer: Layer, area: Area) fails OffMap {
   @layers[Int(layer)].fill(area, false)
+  match layer {
+    :land | :road => @close_off(area.rect())
+    :built => @open_up(area.rect())
+    :water | :level | :door => {}
+  }
 }
 
 // Returns the cells that people can walk to from the square.
-pub fn Town.reachable(self) -> Bitboard { @flood(@walkable()).reached }
+pub fn Town.reachable(self) -> Bitboard { @reached }
 
 // Returns the doors that people can walk to from the square, which are those that are protected.
 pub fn Town.reachable_doors(self) -> Bitboard {
@@ -66,6 +84,8 @@ pub fn Town.reachable_doors(self) -> Bitboard {
   doors.keep_only(@layer(:door))
   doors
 }
+
+internal inline fn Town.rect(self) -> Rect { Rect.at(0, 0, @width, @height) }
 
 // People walk on land and roads that aren't built on, and on the square whatever its layers say.
 internal fn Town.walkable(self) -> Bitboard {

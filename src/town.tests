@@ -1,7 +1,9 @@
 import random
 
 import ./model
-import ./samples { random_footprint, random_site, random_town, town_of }
+import ./samples {
+  random_area, random_footprint, random_site, random_town, random_town_of, town_of,
+}
 
 test "people cross bridges, but not water, cliffs, buildings or corners" {
   reached = town_of("S.=.^.\n.B~B.B\n^.~...").reachable()
@@ -21,6 +23,37 @@ test "the reachable cells are those that a plain search finds" (seed: u64) {
   expected = model.reachable(town, [])
   expect town.reachable()
     == Bitboard.of(town.width, town.height, (x, y) => expected[y * town.width + x])
+}
+
+test "after any edits, the reachable cells are those that a plain search finds" (seed: u64) {
+  var rng = random.new(seed)
+  var town = random_town_of(edit rng, 1 + rng.below(140), 1 + rng.below(24))
+  for _ in 0..8 {
+    area = random_area(edit rng, town.width, town.height, [1, 4, 80][rng.below(3)])
+    layer = [Layer.land, Layer.road, Layer.built][rng.below(3)]
+    match rng.below(3) {
+      0 => town.paint(layer, area)
+      1 => town.erase(layer, area)
+      else => town.build(random_footprint(edit rng), random_site(edit rng, town)) catch _ {}
+    }
+
+    expected = model.reachable(town, [])
+    expect town.reachable()
+      == Bitboard.of(town.width, town.height, (x, y) => expected[y * town.width + x])
+  }
+}
+
+test "a far shore is lost with its last bridge, and comes back with a new one" {
+  var town = Town.new(300, 300, Area { x: each(0, 140, 299), y: 150 })
+  town.paint(:land, Area { x: 0, y: 0, width: 300, height: 300 })
+  for y in [3, 290] { town.paint(:road, Area { x: 150, y }) }
+  town.erase(:land, Area { x: 150, y: 0, height: 300 })
+  town.erase(:road, Area { x: 150, y: 3 })
+  expect town.reachable().count() == 299 * 300 + 1
+  town.paint(:built, Area { x: 150, y: 290 })
+  expect town.reachable().count() == (if town.square.x < 150 { 150 } else { 149 }) * 300
+  town.paint(:road, Area { x: 150, y: 100 })
+  expect town.reachable().count() == 299 * 300 + 1
 }
 
 test "an edit that doesn't fit the map changes nothing" {

@@ -1,0 +1,120 @@
+// A working copy of part of a map, with one bit for each cell.
+//
+// It's stored as columns of words, so the rows of a small neighborhood lie side by side in memory.
+// There's a border of clear words all around, so each cell's neighbors can be read.
+import ./bitboard { Bitboard }
+import ./bits
+import ./geometry { Rect, Strip }
+
+// The number of rows that are read at once.
+internal const lanes = 8
+
+// `pitch` is the distance from one column to the next.
+internal type Grid {
+  internal readonly rect: Rect,
+  internal readonly pitch: Size,
+  internal words: List<u64>,
+}
+
+// Returns a grid with every cell clear.
+internal fn Grid.new(rect: Rect) -> Grid {
+  pitch = rect.height() + 1
+  size = (rect.width().ceil_div(64) + 2) * pitch + 1 + lanes
+  Grid { rect, pitch, words: List.filled(size, u64(0)) }
+}
+
+internal inline fn Grid.of(board: Bitboard, rect: Rect) -> Grid {
+  var grid = Grid.new(rect)
+  grid.combine(board, (_, theirs) => theirs)
+  grid
+}
+
+// Combines each word with the same cells of a board.
+internal inline fn Grid.combine(edit self, board: Bitboard, operation: fn(u64, u64) -> u64) {
+  board.each_strip(copy @rect, (x, y, theirs) => {
+    index = @index(x, y)
+    @words[index] = operation(@words[index], theirs)
+  })
+}
+
+// Returns the index of the word that has a cell.
+internal inline fn Grid.index(self, x: Int, y: Int) -> Int {
+  (((x - @rect.left) >> 6) + 1) * @pitch + y - @rect.top + 1
+}
+
+// Returns the x of the first cell in the word that has a cell.
+internal inline fn Grid.word_start(self, x: Int) -> Int { x - ((x - @rect.left) & 63) }
+
+internal inline fn Grid.has(self, x: Int, y: Int) -> Bool {
+  ((@words[@index(x, y)] >> ((x - @rect.left) & 63)) & 1) == 1
+}
+
+// Calls `visit` for each word that has cells of the rectangle. It gets the word's index, and those
+// cells.
+internal inline fn Grid.each_word(self, rect: Rect, visit: fn(Int, Strip)) {
+  part = rect.within(@rect)
+  if part.is_empty() { return }
+  for x in @word_start(part.left)..part.right by 64 {
+    (top, cells) = (@index(x, part.top), bits.between(part.left - x, part.right - x))
+    for y in part.top..part.bottom { visit(top + y - part.top, Strip.at(x, y, cells)) }
+  }
+}
+
+// Sets those cells of a rectangle that are in the grid.
+internal inline fn Grid.fill(edit self, rect: Rect) {
+  part = rect.within(@rect)
+  if part.is_empty() { return }
+  for x in @word_start(part.left)..part.right by 64 {
+    cells = bits.between(part.left - x, part.right - x)
+    for edit word in @words[@index(x, part.top)..][..part.height()] { word |= cells }
+  }
+}
+
+// Sets the cells of a strip, which have to be in the grid.
+internal inline fn Grid.add(edit self, strip: Strip) {
+  (index, shift) = (@index(strip.x, strip.y), (strip.x - @rect.left) & 63)
+  @words[index] |= strip.bits <<% shift
+  @words[index + @pitch] |= (strip.bits >> 1) >> (63 - shift)
+}
+
+// Returns the cells of a word that have a set cell above, below or beside them.
+internal inline fn Grid.neighbors(self, index: Int) -> u64 {
+  here = @words[index]
+  bits.window(@words[index - @pitch], here, 63)
+    | bits.window(here, @words[index + @pitch], 1)
+    | @words[index - 1]
+    | @words[index + 1]
+}
+
+// Clears every set cell that's joined to the seeds by steps up, down, left and right, and passes
+// them to `visit`. The seeds have to start where a word does. `pending` is scratch space.
+internal inline fn Grid.flood(
+  edit self,
+  seeds: Strip,
+  edit pending: List<Strip>,
+  visit: fn(Strip),
+) {
+  pending.push(seeds)
+  while pending.pop() is some(next) {
+    (x, pitch) = (Int(next.x), @pitch)
+    var y = Int(next.y), index = @index(x, y), entries = next.bits, previous: u64 = 0
+
+    // It follows the column for as long as it can, and leaves the other ways for later.
+    step = if (entries & @words[index]) != 0 and @words[index + 1] == 0 { -1 } else { 1 }
+    while (entries & @words[index]) != 0 {
+      runs = bits.runs_with(@words[index], entries & @words[index])
+      @words[index] ^= runs
+      visit(Strip.at(x, y, runs))
+      if (runs & @words[index - step]) != 0 { pending.push(Strip.at(x, y - step, runs)) }
+
+      // A way to the side that's next to the last row's leads to the same place.
+      sides = runs & ((@words[index - pitch] >> 63) | (@words[index + pitch] <<% 63))
+      if (sides & ~previous) != 0 {
+        if (sides & 1) != 0 { pending.push(Strip.at(x - 64, y, u64(1) << 63)) }
+        if (sides >> 63) != 0 { pending.push(Strip.at(x + 64, y, 1)) }
+      }
+
+      (y, index, entries, previous) = (y + step, index + step, runs, sides)
+    }
+  }
+}

@@ -1,0 +1,126 @@
+// Keeps track of the cells that people can walk to from the square.
+//
+// An edit seldom changes that far away. So each search looks at a window around the edit, and only
+// tries a larger one if the answer depends on what's outside.
+part of town
+
+const first_margin = 5
+const margin_growth = 4
+
+// Brings `reached` up to date after a layer has been replaced.
+simd fn Town.flood_from_square(edit self) {
+  var unseen = @walkable_in(@rect()), pending = List<Strip>()
+  var reached = Grid.new(@rect())
+  x = unseen.word_start(@square.x)
+  unseen.flood(Strip.at(x, @square.y, u64(1) << (@square.x - x)), edit pending, strip => {
+    reached.words[reached.index(strip.x, strip.y)] |= strip.bits
+  })
+
+  @reached = Bitboard.of_words(@width, @height, (left, y) => reached.words[reached.index(left, y)])
+}
+
+// Brings `reached` up to date after an edit that may have let people onto some of these cells.
+simd fn Town.open_up(edit self, edited: Rect) {
+  var search = edited, margin = 1, pending = List<Strip>()
+  while @reached.has_any(search.grown(1).within(@rect())) {
+    window = search.grown(margin).within(@rect())
+    reached = Grid.of(@reached, window)
+    var unseen = @walkable_in(window), found = search
+    for index, word in reached.words { unseen.words[index] &= ~word }
+    reached.each_word(window, (index, cells) => {
+      seeds = reached.neighbors(index) & unseen.words[index]
+      if seeds == 0 { return }
+      unseen.flood(Strip { ..cells, bits: seeds }, edit pending, strip => {
+        @reached.flip(strip)
+        found = found.joined(strip.bounds())
+      })
+    })
+
+    if not @may_leave(found, window) { return }
+    (search, margin) = (found, margin * margin_growth)
+  }
+}
+
+// Brings `reached` up to date after an edit that may have shut people out of some of these cells.
+fn Town.close_off(edit self, edited: Rect) {
+  if not @reached.has_any(edited) { return }
+
+  walkable = @walkable_in(edited)
+  var closed = List<Strip>()
+  @reached.each_strip(edited, (x, y, cells) => {
+    lost = cells & ~walkable.words[walkable.index(x, y)]
+    if lost != 0 { closed.push(Strip.at(x, y, lost)) }
+  })
+
+  for strip in @cut_off_by(closed) { @reached.flip(strip) }
+  for strip in closed { @reached.flip(strip) }
+}
+
+// Returns the other cells that people could no longer reach if these were closed. They have to be
+// on the map, and off the square.
+simd fn Town.cut_off_by(self, closed: [Strip]) -> List<Strip> {
+  first = closed.first() else return []
+  var bounds = first.bounds()
+  for strip in closed { bounds = bounds.joined(strip.bounds()) }
+
+  var margin = first_margin
+  loop {
+    if @cut_off_within(closed, bounds, @window_around(bounds, margin)) is some(lost) { return lost }
+    margin *= margin_growth
+  }
+}
+
+// Floods each region beside the closed cells. Returns none if the window doesn't show which of them
+// lead to the square.
+inline fn Town.cut_off_within(self, closed: [Strip], bounds: Rect, window: Rect) -> List<Strip>? {
+  var unseen = Grid.of(@reached, window), removed = Grid.new(window)
+  for strip in closed { removed.add(strip) }
+  for index, word in unseen.words { removed.words[index] &= word }
+  for index, word in removed.words { unseen.words[index] &= ~word }
+
+  // Some region still leads to the square: the one that has it, or else one that leaves the window.
+  var lost = List<Strip>(), pending = List<Strip>(), candidates = 0
+  removed.each_word(bounds.grown(1), (index, cells) => {
+    beside = removed.neighbors(index)
+    while (beside & unseen.words[index]) != 0 and candidates < 2 {
+      seed = Strip { ..cells, bits: bits.lowest(beside & unseen.words[index]) }
+      var region = seed.bounds(), has_square = false
+      start = lost.size
+      unseen.flood(seed, edit pending, strip => lost.push(strip))
+      for strip in lost[start..] {
+        region = region.joined(strip.bounds())
+        has_square = has_square or strip.has(@square.x, @square.y)
+      }
+
+      if has_square or @may_leave(region, window) {
+        candidates += 1
+        lost.truncate(start)
+      }
+    }
+  })
+
+  if candidates < 2 { lost } else { none }
+}
+
+// The window is widened to a whole number of words, which costs nothing.
+inline fn Town.window_around(self, cells: Rect, margin: Int) -> Rect {
+  window = cells.grown(margin)
+  spare = window.width().round_up(64) - window.width()
+  Rect { ..window, left: window.left - spare / 2, right: window.right + spare - spare / 2 }.within(
+    @rect()
+  )
+}
+
+// Whether a region has a neighbor that's on the map, and outside the window.
+inline fn Town.may_leave(self, region: Rect, window: Rect) -> Bool {
+  not window.covers(region.grown(1).within(@rect()))
+}
+
+// People walk on land and roads that aren't built on, and on the square whatever its layers say.
+inline fn Town.walkable_in(self, rect: Rect) -> Grid {
+  var cells = Grid.of(@layer(:land), rect)
+  cells.combine(@layer(:road), (land, road) => land | road)
+  cells.combine(@layer(:built), (ground, built) => ground & ~built)
+  cells.fill(@square.rect())
+  cells
+}
