@@ -1,5 +1,5 @@
 // The shape of a building, and what each of its cells needs from the ground.
-import ./geometry { Side, max_side }
+import ./geometry { Side, Strip, max_side }
 
 // A cell needs all the layers that are true here.
 pub data Needs { land: Bool = false, water: Bool = false, level: Bool = false, road: Bool = false }
@@ -21,11 +21,24 @@ pub type Footprint {
   pub readonly width: Side,
   pub readonly height: Side,
   pub readonly tiles: List<Tile>,
+  // These are in the order of Rotation's cases.
+  shapes: [Frozen<Shape>; 4],
 }
   // So a footprint whose box is on the map has no tile off it.
   claim every tile in @tiles { tile.x < @width and tile.y < @height }
 
 Footprint is Equal
+
+// A footprint as it lies in one rotation.
+internal type Shape {
+  internal readonly width: Side,
+  internal readonly height: Side,
+  internal readonly tiles: List<Tile>,
+  internal readonly solids: List<Strip>,
+}
+  claim every tile in @tiles { tile.x < @width and tile.y < @height }
+
+Shape is Equal
 
 pub type BadFootprint = empty | too_large | repeated_tile(Tile) | unknown_symbol(Char)
 
@@ -58,11 +71,22 @@ pub fn Footprint.new(tiles: [Tile]) -> Footprint fails BadFootprint {
     (top, bottom) = (min(top, tile.y), max(bottom, tile.y))
   }
 
-  Footprint {
-    width: right - left + 1,
-    height: bottom - top + 1,
-    tiles: ordered.map(tile => Tile { ..tile, x: tile.x - left, y: tile.y - top }),
-  }
+  north = Shape.new(right - left + 1, bottom - top + 1, ordered.map(tile => Tile {
+    ..tile,
+    x: tile.x - left,
+    y: tile.y - top,
+  }))
+
+  east = north.quarter_turned()
+  south = east.quarter_turned()
+  west = south.quarter_turned()
+  Footprint.of([Frozen.of(north), Frozen.of(east), Frozen.of(south), Frozen.of(west)])
+}
+
+fn Footprint.of(take shapes: [Frozen<Shape>; 4]) -> Footprint {
+  claim result.tiles == shapes[0].tiles
+
+  Footprint { width: shapes[0].width, height: shapes[0].height, tiles: shapes[0].tiles, shapes }
 }
 
 // Reads a footprint from a picture with a line for each row, and a symbol for each cell:
@@ -103,17 +127,44 @@ table role_of(symbol: Char) -> Role {
 
 // Returns the footprint as it lies on the map in this rotation.
 pub fn Footprint.turned(self, rotation: Rotation) -> Footprint {
+  claim result.tiles == @shape(rotation).tiles
+
+  turns = Int(rotation)
+  Footprint.of([
+    @shapes[turns],
+    @shapes[(turns + 1) % 4],
+    @shapes[(turns + 2) % 4],
+    @shapes[(turns + 3) % 4],
+  ])
+}
+
+internal inline fn Footprint.shape(self, rotation: Rotation) -> read Shape {
+  @shapes[Int(rotation)].value
+}
+
+// The tiles have to be in reading order.
+fn Shape.new(width: Side, height: Side, take tiles: List<Tile>) -> Shape {
+  require tiles.all(tile => tile.x < width and tile.y < height)
+
+  var solids = List<Strip>()
+  for tile in tiles {
+    if tile.role is not :solid { continue }
+    (x, bit) = (tile.x - tile.x % 64, u64(1) << (tile.x % 64))
+    if solids.last() is some(strip) and strip.x == x and strip.y == tile.y {
+      solids[solids.size - 1].bits |= bit
+    } else {
+      solids.push(Strip.at(x, tile.y, bit))
+    }
+  }
+
+  Shape { width, height, tiles, solids }
+}
+
+fn Shape.quarter_turned(self) -> Shape {
   claim result.tiles.size == @tiles.size
 
-  tiles = @tiles.map(tile => match rotation {
-    :north => tile
-    :east => Tile { ..tile, x: @height - 1 - tile.y, y: tile.x }
-    :south => Tile { ..tile, x: @width - 1 - tile.x, y: @height - 1 - tile.y }
-    :west => Tile { ..tile, x: tile.y, y: @width - 1 - tile.x }
-  })
-
-  (width, height) = if rotation is :east | :west { (@height, @width) } else { (@width, @height) }
-  Footprint { width, height, tiles: in_reading_order(tiles) }
+  tiles = @tiles.map(tile => Tile { ..tile, x: @height - 1 - tile.y, y: tile.x })
+  Shape.new(@height, @width, in_reading_order(tiles))
 }
 
 fn in_reading_order(tiles: [Tile]) -> List<Tile> { tiles.sorted_by(tile => (tile.y, tile.x)) }

@@ -1,4 +1,5 @@
 // Places on a map. x grows to the right and y grows downward.
+import ./bits
 
 // With this limit, the position of any cell in a bitboard fits in 31 bits.
 pub const max_side = 32_768
@@ -42,6 +43,11 @@ internal inline fn Rect.is_empty(self) -> Bool { @left >= @right or @top >= @bot
 
 internal inline fn Rect.has(self, cell: Cell) -> Bool {
   @left <= cell.x < @right and @top <= cell.y < @bottom
+}
+
+// Returns those of the 64 cells from (x, y) to the right that are in the rectangle.
+internal inline fn Rect.bits_at(self, x: Int, y: Int) -> u64 {
+  if @top <= y < @bottom { bits.between(@left - x, @right - x) } else { 0 }
 }
 
 internal inline fn Rect.covers(self, other: Rect) -> Bool {

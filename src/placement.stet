@@ -29,18 +29,17 @@ pub fn Town.obstacles(self, footprint: Footprint, site: Site) -> List<Obstacle> 
     }
   }
 
-  turned = footprint.turned(site.rotation)
+  shape = footprint.shape(site.rotation)
   var obstacles = List<Obstacle>()
-  for index, tile in turned.tiles {
+  for index, tile in shape.tiles {
     invariant if obstacles.is_empty() {
-      every done in turned.tiles[..index] { @suits(done, site.x + done.x, site.y + done.y) }
+      every done in shape.tiles[..index] { @suits(done, site.x + done.x, site.y + done.y) }
     }
 
-    (x, y) = (site.x + tile.x, site.y + tile.y)
-    for reason in @objections(tile, x, y) { obstacles.push(Obstacle { x, y, reason }) }
+    @object_to(tile, site.x + tile.x, site.y + tile.y, edit obstacles)
   }
 
-  for door in @doors_cut_off(turned, site) {
+  for door in @doors_cut_off(shape, site) {
     obstacles.push(Obstacle { x: door.x, y: door.y, reason: :cuts_off_door })
   }
 
@@ -60,8 +59,8 @@ pub fn Town.build(edit self, footprint: Footprint, site: Site) fails Refused {
   obstacles = @obstacles(footprint, site)
   if not obstacles.is_empty() { fail Refused { obstacles } }
 
-  turned = footprint.turned(site.rotation)
-  for tile in turned.tiles {
+  shape = footprint.shape(site.rotation)
+  for tile in shape.tiles {
     cell = Area { x: site.x + tile.x, y: site.y + tile.y }
     match tile.role {
       :solid => @layers[Int(Layer.built)].fill_within(cell, true)
@@ -70,7 +69,7 @@ pub fn Town.build(edit self, footprint: Footprint, site: Site) fails Refused {
     }
   }
 
-  @close_off(Rect.at(site.x, site.y, turned.width, turned.height))
+  @close_off(Rect.at(site.x, site.y, shape.width, shape.height))
 }
 
 internal fn is_needed(needs: Needs, layer: Layer) -> Bool {
@@ -83,32 +82,41 @@ internal fn is_needed(needs: Needs, layer: Layer) -> Bool {
   }
 }
 
-// Lists why a tile can't go on a cell.
-fn Town.objections(self, tile: Tile, x: Int, y: Int) -> List<Reason> {
-  claim result.is_empty() == @suits(tile, x, y)
+// Adds an obstacle for each reason that a tile can't go on a cell.
+inline fn Town.object_to(self, tile: Tile, x: Int, y: Int, edit obstacles: List<Obstacle>) {
+  tested claim obstacles.size >= old obstacles.size
+  tested claim (obstacles.size == old obstacles.size) == @suits(tile, x, y)
 
-  if not (0 <= x < @width and 0 <= y < @height) { return [:off_map] }
-
-  var reasons = List<Reason>()
-  for layer in Layer.all {
-    if is_needed(tile.needs, layer) and not @layer(layer).has(x, y) { reasons.push(:lacks(layer)) }
+  if not (0 <= x < @width and 0 <= y < @height) {
+    obstacles.push(Obstacle { x, y, reason: :off_map })
+    return
   }
 
-  if @layer(:built).has(x, y) { reasons.push(:occupied) }
-  if tile.role is :solid and @square.has(x, y) { reasons.push(:covers_square) }
-  if tile.role is :solid and @layer(:door).has(x, y) { reasons.push(:covers_door) }
-  reasons
+  if tile.needs.land and not @layer(:land).has(x, y) { obstacles.push(lack(:land, x, y)) }
+  if tile.needs.water and not @layer(:water).has(x, y) { obstacles.push(lack(:water, x, y)) }
+  if tile.needs.level and not @layer(:level).has(x, y) { obstacles.push(lack(:level, x, y)) }
+  if tile.needs.road and not @layer(:road).has(x, y) { obstacles.push(lack(:road, x, y)) }
+  if @layer(:built).has(x, y) { obstacles.push(Obstacle { x, y, reason: :occupied }) }
+  if tile.role is not :solid { return }
+  if @square.has(x, y) { obstacles.push(Obstacle { x, y, reason: :covers_square }) }
+  if @layer(:door).has(x, y) { obstacles.push(Obstacle { x, y, reason: :covers_door }) }
 }
 
+fn lack(layer: Layer, x: Int, y: Int) -> Obstacle { Obstacle { x, y, reason: :lacks(layer) } }
+
 // Lists the doors that can be reached now, and couldn't with the building there. Those right under
-// it are left to `objections`.
-fn Town.doors_cut_off(self, turned: Footprint, site: Site) -> List<Cell> {
+// it are left to `object_to`.
+fn Town.doors_cut_off(self, shape: Shape, site: Site) -> List<Cell> {
   var covered = List<Strip>(), doors = List<Cell>()
-  for tile in turned.tiles {
-    (x, y) = (site.x + tile.x, site.y + tile.y)
-    if tile.role is :solid and @reached.has(x, y) and not @square.has(x, y) {
-      covered.push(Strip.at(x, y, 1))
-    }
+  covered.reserve(shape.solids.size)
+  for solid in shape.solids {
+    // What hangs over the left edge is shifted out.
+    (left, y) = (site.x + solid.x, site.y + solid.y)
+    x = max(left, 0)
+    if x - left >= 64 or not @reached.is_on_map(x, y) { continue }
+
+    cells = (solid.bits >> (x - left)) & @reached.bits_at(x, y) & ~@square.rect().bits_at(x, y)
+    if cells != 0 { covered.push(Strip.at(x, y, cells)) }
   }
 
   for strip in @cut_off_by(covered) {

@@ -4,7 +4,7 @@ part paths, placement
 import ./bitboard { Bitboard }
 import ./bits
 import ./flood { Flood }
-import ./footprint { Footprint, Needs, Rotation, Tile }
+import ./footprint { Footprint, Needs, Rotation, Shape, Tile }
 import ./geometry { Area, Cell, Coordinate, OffMap, Rect, Side, Strip }
 import ./grid { Grid }
 

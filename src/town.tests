@@ -116,6 +116,14 @@ test "the obstacles are those that the model finds" (seed: u64) {
   }
 }
 
+test "a footprint that's wider than a word cuts doors off from over either edge" (seed: u64) {
+  var rng = random.new(seed)
+  town = random_town_of(edit rng, 60 + rng.below(80), 4)
+  footprint = Footprint.parse("#" + ".#".repeat(30 + rng.below(40)) + "\n#\n#")
+  site = Site { x: rng.between(-150, town.width), y: rng.below(3) - 1, rotation: :south }
+  expect town.obstacles(footprint, site) == model.obstacles(town, footprint, site)
+}
+
 test "however the town fills up, a door that could be reached still can" (seed: u64) {
   var rng = random.new(seed), town = random_town(edit rng)
   for _ in 0..20 {
