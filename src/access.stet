@@ -1,89 +1,135 @@
-// Rules out the sites where a building would cut a door off from the square.
+// Finds the sites where a building would cut a door off from the square.
 //
-// Most sites are cleared in bulk, by two tests that only a harmless site can pass. The rest are the
-// suspects, and walls.stet judges each of those exactly.
+// Most sites are cleared in bulk, a block at a time: people can walk around the building's box, and
+// no walk has to start or end inside it. The rest are the suspects, and walls.stet judges each of
+// those exactly.
+import cpu/simd512
+
 import ./bitboard { Bitboard }
 import ./bits
-import ./erosion { Eroder, rectangles_of }
-import ./footprint { Footprint }
-import ./geometry { Area, Cell, Rows }
-import ./islands
-import ./ring { Ring, lanes }
+import ./footprint { Shape }
+import ./geometry { Cell, Rect, Strip }
+import ./grid { Block, Grid, is_clear, lanes }
+import ./hazards { Hazards }
+import ./ring { Ring }
 import ./town { Town }
 import ./walls { Outline, Trial, Walls }
 
-// The solid cells of a turned footprint, in the forms that the tests need.
-internal type Mass { internal readonly rectangles: List<Area>, ring: Ring?, outline: Outline }
-
-internal fn Mass.new(turned: Footprint, pitch: Size) -> Mass {
-  rectangles = rectangles_of(turned.tiles, tile => tile.role is :solid)
-  Mass { rectangles, ring: Ring.around(rectangles, pitch), outline: Outline.new(turned, pitch) }
-}
+// The solid cells of a turned footprint, in the forms that the tests need. `box` is the smallest
+// rectangle around them, and `has_gaps` says whether it has other cells too.
+internal type Mass { box: Rect, has_gaps: Bool, ring: Ring, outline: Outline }
 
 // What's known about a town's paths. It holds for any footprint.
-internal type Access {
-  // The cells that can be reached, and the islands that can't get in anyone's way.
-  open: Bitboard,
-  // One way from the square to each door that can be reached.
-  routes: Bitboard,
-  // The square, and the doors that can be reached.
-  endpoints: Bitboard,
-  walls: Walls,
-  // The rest is scratch space.
-  trial: Trial,
-  eroder: Eroder,
-  off_routes: List<u64>,
-  no_endpoint: List<u64>,
-}
+internal type Access { hazards: Hazards, walls: Walls, trial: Trial, board: Bitboard }
 
 internal fn Access.new(town: Town) -> Access {
-  flood = town.flood(town.walkable())
-  var doors = copy town.layer(:door)
-  doors.keep_only(flood.reached)
-  walls = Walls.new(flood.reached, doors, Cell { x: town.square.x, y: town.square.y })
-  routes = flood.routes(doors)
-  doors.fill_within(town.square, true)
-  Access {
-    open: islands.open_up(flood.reached, walls, doors),
-    routes,
-    endpoints: doors,
-    trial: Trial.new(walls),
-    walls,
-    eroder: Eroder.new(),
-    off_routes: [],
-    no_endpoint: [],
+  square = Cell { x: town.square.x, y: town.square.y }
+  walls = Walls.new(town.reached, town.reachable_doors(), square)
+  Access { hazards: Hazards.new(town), trial: Trial.new(walls), walls, board: town.reached }
+}
+
+// Returns none for a shape with no solid cells, which is in nobody's way.
+internal fn Access.mass_of(self, shape: Shape) -> Mass? {
+  var box = (try shape.solids.first()).bounds()
+  for strip in shape.solids { box = box.joined(strip.bounds()) }
+  Mass {
+    box,
+    has_gaps: shape.solids.sum(strip => strip.bits.count_ones()) < box.width() * box.height(),
+    ring: Ring.around(box, @hazards.open.pitch),
+    outline: Outline.new(shape, @board.pitch()),
   }
 }
 
-// `sites` has the words of `rows`, with a bit for each site where the building fits. This clears
-// those where it would cut a door off.
-internal simd fn Access.screen(edit self, edit sites: [u64], rows: Rows, mass: Mass) {
-  ring = mass.ring else return  // With no solid cells, it's in nobody's way.
+// Adds to `blocked` those of the fitting sites in a rectangle that would cut a door off. The sites
+// have to be in one column of words, and keep the footprint on the map.
+internal simd fn Access.screen(
+  edit self,
+  mass: Mass,
+  fitting: Bitboard,
+  sites: Rect,
+  edit blocked: List<Strip>,
+) {
+  simd512.enable()
+  boxes = mass.boxes(sites)
+  has_traps = @hazards.open.has_any(boxes.grown(1), false)
+  has_endpoints = mass.has_gaps and @hazards.endpoints.has_any(boxes, true)
+  if not has_traps and not has_endpoints { return }
 
-  // A building that stays off the routes leaves every door its way to the square.
-  @off_routes.clear()
-  @off_routes.extend(sites)
-  @eroder.erode(edit @off_routes, rows, mass.rectangles, @routes, :clear)
+  x = @hazards.open.word_start(sites.left)
+  columns = bits.between(sites.left - x, sites.right - x)
+  for top in sites.top..sites.bottom by lanes {
+    rows = Rect { ..sites, top, bottom: min(top + lanes, sites.bottom) }
+    is_near_trap = has_traps and @hazards.open.has_any(mass.boxes(rows).grown(1), false)
+    if not is_near_trap and not has_endpoints { continue }
 
-  // So does one that people can walk around, unless some walk has to start or end in its box.
-  @no_endpoint.clear()
-  @no_endpoint.extend(sites)
-  @eroder.erode(edit @no_endpoint, rows, [ring.box], @endpoints, :clear)
+    var fits = [u64(0); lanes]
+    fitting.each_strip(Rect { ..rows, left: x }, (_, y, cells) => {
+      fits[y - top] = cells & columns
+    })
 
-  start = @open.row_start(rows.top)
-  for first in 0..sites.size by lanes {
-    end = min(first + lanes, sites.size)
-    if sites[first..end] == @off_routes[first..end] { continue }
+    if is_clear(fits) { continue }
 
-    broken = ring.broken(@open.words, start + first)
-    for index in first..end {
-      bypassed = @no_endpoint[index] & ~broken[index - first]
-      suspects = sites[index] & ~@off_routes[index] & ~bypassed
-      bits.each_set(start + index, suspects, site => {
-        if @trial.cuts_off_door(@walls, mass.outline, site) {
-          sites[index] &= ~(u64(1) << (site & 63))
+    index = @hazards.open.index(x, top)
+    var suspects = [u64(0); lanes]
+    if is_near_trap { suspects = mass.ring.broken(@hazards.open, index) }
+    if has_endpoints {
+      holding = any_in_box(@hazards.endpoints, index, mass.box)
+      for lane in 0..lanes { suspects[lane] |= holding[lane] }
+    }
+
+    for lane in 0..lanes {
+      var cutting: u64 = 0
+      bits.each_set(0, suspects[lane] & fits[lane], bit => {
+        if @trial.cuts_off_door(@walls, mass.outline, @board.position(x + bit, top + lane)) {
+          cutting |= u64(1) << bit
         }
       })
+
+      if cutting != 0 { blocked.push(Strip.at(x, top + lane, cutting)) }
     }
   }
+}
+
+// Returns the cells that its box has at any of these sites.
+inline fn Mass.boxes(self, sites: Rect) -> Rect {
+  Rect {
+    left: sites.left + @box.left,
+    top: sites.top + @box.top,
+    right: sites.right + @box.right - 1,
+    bottom: sites.bottom + @box.bottom - 1,
+  }
+}
+
+// Returns the sites of the block at `index` whose box has a set cell.
+inline fn any_in_box(grid: Grid, index: Int, box: Rect) -> Block {
+  var found = [u64(0); lanes]
+  for column in (box.left >> 6)..=((box.right - 1) >> 6) {
+    // From any site, this part of the box is within two words.
+    var low = [u64(0); lanes], high = [u64(0); lanes]
+    for y in box.top..box.bottom {
+      near = grid.words[index + column * grid.pitch + y..][..lanes]
+      far = grid.words[index + (column + 1) * grid.pitch + y..][..lanes]
+      for lane in 0..lanes {
+        low[lane] |= near[lane]
+        high[lane] |= far[lane]
+      }
+    }
+
+    left = max(box.left - column * 64, 0)
+    width = min(box.right - column * 64, 64) - left
+    var covered = 1
+    while covered < width {
+      shift = min(covered, width - covered)
+      for lane in 0..lanes {
+        low[lane] |= bits.window(low[lane], high[lane], shift)
+        high[lane] |= high[lane] >> shift
+      }
+
+      covered += shift
+    }
+
+    for lane in 0..lanes { found[lane] |= bits.window(low[lane], high[lane], left) }
+  }
+
+  found
 }

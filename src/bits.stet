@@ -90,24 +90,6 @@ internal inline fn last_set(words: [u64], start: Size, end: Size) -> Size? {
   if at >= start { at } else { none }
 }
 
-// Returns the start and the end of the run of set bits that `at` is in. There has to be a clear bit
-// somewhere on each side.
-internal inline fn run_around(words: [u64], at: Size) -> (Size, Size) {
-  var left = at >> 6, below = ~words[left] & low_bits(at & 63)
-  while below == 0 {
-    left -= 1
-    below = ~words[left]
-  }
-
-  var right = at >> 6, above = ~words[right] & ~low_bits(at & 63)
-  while above == 0 {
-    right += 1
-    above = ~words[right]
-  }
-
-  (left * 64 + 64 - below.leading_zeros(), right * 64 + above.trailing_zeros())
-}
-
 // Returns the bits of word `index` that are clear and come right after a set one.
 internal inline fn gap_starts(words: [u64], index: Size) -> u64 {
   ~words[index] & window(words[index - 1], words[index], 63)

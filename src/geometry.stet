@@ -63,6 +63,16 @@ internal inline fn Rect.grown(self, margin: Int) -> Rect {
   }
 }
 
+// Returns its outermost rows and columns.
+internal fn Rect.edges(self) -> [Rect; 4] {
+  [
+    Rect { ..self, bottom: @top + 1 },
+    Rect { ..self, top: @bottom - 1 },
+    Rect { ..self, right: @left + 1 },
+    Rect { ..self, left: @right - 1 },
+  ]
+}
+
 // Returns the cells that are in both.
 internal inline fn Rect.within(self, other: Rect) -> Rect {
   Rect {

@@ -3,11 +3,17 @@
 // It's stored as columns of words, so the rows of a small neighborhood lie side by side in memory.
 // There's a border of clear words all around, so each cell's neighbors can be read.
 import ./bitboard { Bitboard }
-import ./bits
+import ./bits { Shift }
 import ./geometry { Rect, Strip }
 
 // The number of rows that are read at once.
 internal const lanes = 8
+
+// One word from each of `lanes` rows in turn.
+internal type Block = [u64; lanes]
+
+// A distance across a grid, ready for `Grid.block`.
+internal data Probe { words: Int, shift: Shift }
 
 // `pitch` is the distance from one column to the next.
 internal type Grid {
@@ -49,6 +55,40 @@ internal inline fn Grid.has(self, x: Int, y: Int) -> Bool {
   ((@words[@index(x, y)] >> ((x - @rect.left) & 63)) & 1) == 1
 }
 
+internal inline fn Probe.new(x: Int, y: Int, pitch: Size) -> Probe {
+  Probe { words: (x >> 6) * pitch + y, shift: x & 63 }
+}
+
+// Returns the cells that are a probe's distance from those of the block at `index`.
+internal inline fn Grid.block(self, index: Int, probe: Probe) -> Block {
+  low = @words[index + probe.words..][..lanes]
+  high = @words[index + probe.words + @pitch..][..lanes]
+  var block = [u64(0); lanes]
+  for lane in 0..lanes {
+    block[lane] = bits.window(low[lane], high[lane], probe.shift)
+  }
+
+  block
+}
+
+internal inline fn is_clear(block: Block) -> Bool {
+  var seen: u64 = 0
+  for lane in 0..lanes { seen |= block[lane] }
+  seen == 0
+}
+
+// Whether some cell of a rectangle is set, or is clear. It may reach one cell into the border.
+internal inline fn Grid.has_any(self, rect: Rect, is_set: Bool) -> Bool {
+  flip = if is_set { 0 } else { bits.all_ones }
+  for x in @word_start(rect.left)..rect.right by 64 {
+    var seen: u64 = 0
+    for word in @words[@index(x, rect.top)..][..rect.height()] { seen |= word ^ flip }
+    if (seen & bits.between(rect.left - x, rect.right - x)) != 0 { return true }
+  }
+
+  false
+}
+
 // Calls `visit` for each word that has cells of the rectangle. It gets the word's index, and those
 // cells.
 internal inline fn Grid.each_word(self, rect: Rect, visit: fn(Int, Strip)) {
@@ -84,6 +124,16 @@ internal inline fn Grid.neighbors(self, index: Int) -> u64 {
     | bits.window(here, @words[index + @pitch], 1)
     | @words[index - 1]
     | @words[index + 1]
+}
+
+// Returns the set cells of a word whose eight neighbors are all set too.
+internal inline fn Grid.surrounded(self, index: Int) -> u64 {
+  (left, here, right) = (@upright(index - @pitch), @upright(index), @upright(index + @pitch))
+  bits.window(left, here, 63) & here & bits.window(here, right, 1)
+}
+
+inline fn Grid.upright(self, index: Int) -> u64 {
+  @words[index - 1] & @words[index] & @words[index + 1]
 }
 
 // Clears every set cell that's joined to the seeds by steps up, down, left and right, and passes

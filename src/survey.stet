@@ -2,8 +2,8 @@
 import ./access { Access, Mass }
 import ./bitboard { Bitboard }
 import ./erosion { Eroder, rectangles_of }
-import ./footprint { Footprint, Rotation }
-import ./geometry { Area, Coordinate, Rows, Side }
+import ./footprint { Footprint, Rotation, Shape }
+import ./geometry { Area, Coordinate, Rect, Rows, Side, Strip }
 import ./nearest { Found, Point, nearest_set }
 import ./town { Layer, Site, Town, is_needed }
 
@@ -18,7 +18,8 @@ type Facing {
   // The cells that need each layer, in the order of Layer's cases.
   needs: List<List<Area>>,
   whole: List<Area>,
-  mass: Mass,
+  solid: List<Area>,
+  mass: Mass?,
   fitting: Bitboard,
   offered: Bitboard,
 }
@@ -44,7 +45,7 @@ pub fn Survey.new(town: Town, take footprint: Footprint) -> Survey {
 pub fn Survey.choose(edit self, take footprint: Footprint) {
   (shapes, indexes) = distinct_turns(footprint)
   @footprint = footprint
-  @facings = shapes.map(shape => Facing.new(shape, @town))
+  @facings = shapes.map(shape => Facing.new(shape.shape(:north), @town, @access))
   @facing_indexes = indexes
   @recalculate(List.filled(@town.height, true), true)
 }
@@ -126,7 +127,7 @@ fn distinct_turns(footprint: Footprint) -> (List<Footprint>, List<Size>) {
   (shapes, indexes)
 }
 
-fn Facing.new(turned: Footprint, town: Town) -> Facing {
+fn Facing.new(turned: Shape, town: Town, access: Access) -> Facing {
   tiles = turned.tiles
   empty = Bitboard.new(town.width, town.height)
   Facing {
@@ -134,7 +135,8 @@ fn Facing.new(turned: Footprint, town: Town) -> Facing {
     height: turned.height,
     needs: Layer.all.map(layer => rectangles_of(tiles, tile => is_needed(tile.needs, layer))),
     whole: rectangles_of(tiles, _ => true),
-    mass: Mass.new(turned, empty.pitch()),
+    solid: rectangles_of(tiles, tile => tile.role is :solid),
+    mass: access.mass_of(turned),
     fitting: empty,
     offered: empty,
   }
@@ -163,12 +165,20 @@ fn Facing.fit(edit self, rows: Rows, town: Town, reserved: Bitboard, edit eroder
   }
 
   eroder.erode(edit sites, rows, @whole, town.layer(:built), :clear)
-  eroder.erode(edit sites, rows, @mass.rectangles, reserved, :clear)
+  eroder.erode(edit sites, rows, @solid, reserved, :clear)
 }
 
 // Works out one band of `offered` from that of `fitting`.
 fn Facing.screen(edit self, rows: Rows, edit access: Access) {
   edit sites = @offered.band(rows)
   sites.copy_from(@fitting.band(rows))
-  access.screen(edit sites, rows, @mass)
+  mass = @mass else return
+  var blocked = List<Strip>()
+  end = @fitting.width - @width + 1
+  for left in 0..end by 64 {
+    column = Rect { left, top: rows.top, right: min(left + 64, end), bottom: rows.end }
+    access.screen(mass, @fitting, column, edit blocked)
+  }
+
+  for strip in blocked { @offered.flip(strip) }
 }

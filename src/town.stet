@@ -3,7 +3,6 @@ part paths, placement
 
 import ./bitboard { Bitboard }
 import ./bits
-import ./flood { Flood }
 import ./footprint { Footprint, Needs, Rotation, Shape, Tile }
 import ./geometry { Area, Cell, Coordinate, OffMap, Rect, Side, Strip }
 import ./grid { Grid }
@@ -108,8 +107,4 @@ internal fn Town.changed_rows(self, earlier: Town) -> List<Bool> {
   List.filled_by(@height, y => {
     Layer.all.any(layer => @layer(layer).row(y) != earlier.layer(layer).row(y))
   })
-}
-
-internal fn Town.flood(self, take walkable: Bitboard) -> Flood {
-  Flood.new(walkable, @square.x, @square.y)
 }

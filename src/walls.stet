@@ -18,7 +18,7 @@
 import ./bitboard { Bitboard }
 import ./bits
 import ./erosion { runs_of }
-import ./footprint { Footprint }
+import ./footprint { Shape }
 import ./forest { Forest, Link }
 import ./geometry { Cell }
 import ./ranks { Ranks }
@@ -31,8 +31,8 @@ data Post { corner: u32, above: u32, below: u32 }
 // The fences and posts of a footprint's solid cells, with corners counted from its site.
 internal type Outline { fences: List<Fence>, posts: List<Post> }
 
-internal fn Outline.new(turned: Footprint, pitch: Size) -> Outline {
-  runs = runs_of(turned.tiles, tile => tile.role is :solid)
+internal fn Outline.new(shape: Shape, pitch: Size) -> Outline {
+  runs = runs_of(shape.tiles, tile => tile.role is :solid)
   sides = runs.flat_map(run => [run.y, run.y + 1].map(y => {
     Fence { first: u32(y * pitch + run.x), last: u32(y * pitch + run.x + run.width) }
   }))
@@ -96,15 +96,6 @@ internal simd fn Walls.new(reached: Bitboard, doors: Bitboard, square: Cell) -> 
   Walls { rays, ends, links: forest.flatten() }
 }
 
-// The wall that has the outside of the map.
-internal const outside: u32 = 0
-
-// Every wall's number is less than this.
-internal fn Walls.fence_count(self) -> Size { @links.size }
-
-// Returns the wall that a blocked cell is part of.
-internal inline fn Walls.wall_at(self, cell: Size) -> u32 { @links[@ends.before(cell) / 2].parent }
-
 // Where a building first touches a wall: its own fence, and that fence's tally in the wall.
 data Contact { wall: u32, fence: u32, tally: u32 }
 
@@ -113,7 +104,7 @@ data Contact { wall: u32, fence: u32, tally: u32 }
 internal type Trial { forest: Forest, contacts: List<Contact>, slots: List<u32> }
 
 internal fn Trial.new(walls: Walls) -> Trial {
-  Trial { forest: Forest.new(), contacts: [], slots: List.filled(walls.fence_count(), u32(0)) }
+  Trial { forest: Forest.new(), contacts: [], slots: List.filled(walls.links.size, u32(0)) }
 }
 
 // `site` is a position in the bitboard. The building has to be on the map there, with no solid cell

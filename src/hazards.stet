@@ -1,0 +1,233 @@
+// Sorts a town's walls by whether they could help a building to cut a door off. It holds for any
+// footprint.
+//
+// Call a cell blocked if it can't be reached from the square. Blocked cells that touch, even at a
+// corner, make up a *wall*, and the outside of the map is blocked too. A cell is *cupped* by a wall
+// that has cells on both sides of it, in its row or in its column.
+//
+// A box that cuts a cell off closes a loop around it with a single wall. Of the four straight lines
+// from a cell outside the box, three miss the box and so hit the wall, which then cups the cell. So
+// a wall that cups no door, and not the square, can't help a box to enclose one. It's an *island*,
+// as most trees, ponds and houses are. The other walls are *traps*. It's always safe to call a wall
+// a trap, or a cell cupped, since that only sends more sites to the exact check.
+import ./bits
+import ./geometry { Cell, Rect, Strip }
+import ./grid { Grid }
+import ./town { Town }
+
+// A wall whose bounds have more words than this is called a trap, to save looking for its cups.
+const largest_island = 2048
+
+internal type Hazards {
+  internal readonly map: Rect,
+  // One cell of the town square.
+  internal readonly square: Cell,
+  internal readonly reached: Grid,
+  // That cell of the square, and the doors that can be reached.
+  internal readonly endpoints: Grid,
+  // Every cell that's no part of a trap.
+  internal readonly open: Grid,
+  // Every cell that an island cups.
+  internal readonly cupped: Grid,
+}
+
+internal simd fn Hazards.new(town: Town) -> Hazards {
+  // The extra cell lets a ring be read around a site at the right edge.
+  map = town.rect()
+  empty = Grid.new(Rect { ..map, right: map.right + 1 })
+  var hazards = Hazards {
+    map,
+    square: Cell { x: town.square.x, y: town.square.y },
+    reached: empty,
+    endpoints: empty,
+    open: empty,
+    cupped: empty,
+  }
+
+  hazards.load(town, map)
+  hazards.open.fill(map)
+  var survey = WallSurvey {}
+  for edge in map.edges() { hazards.extend_traps(edge, edit survey) }
+
+  // A wall that cups anything has an inside corner. One column at a time keeps the scratch small.
+  for x in 0..map.right by 64 {
+    hazards.examine(Rect.at(x, 0, 64, map.bottom), :cornered, edit survey)
+  }
+
+  hazards
+}
+
+// Copies some words of the town.
+inline fn Hazards.load(edit self, town: Town, rect: Rect) {
+  town.reached.each_strip(rect, (x, y, cells) => { @reached.words[@reached.index(x, y)] = cells })
+
+  town.layer(:door).each_strip(rect, (x, y, doors) => {
+    index = @reached.index(x, y)
+    @endpoints.words[index] = doors & @reached.words[index]
+  })
+
+  @endpoints.add(Strip.at(@square.x, @square.y, 1))
+}
+
+inline fn Hazards.islands(self, index: Int) -> u64 { @open.words[index] & ~@reached.words[index] }
+
+// Scratch space for looking at walls.
+type WallSurvey {
+  seeds: List<Strip> = [],
+  pending: List<Strip> = [],
+  // The islands that have been taken out of `open`, and then the wall that's being looked at.
+  taken: List<Strip> = [],
+  // That wall's words within its bounds, the cells that it cups, and its extent in each row.
+  wall: List<u64> = [],
+  cups: List<u64> = [],
+  extents: List<Extent> = [],
+}
+
+data Extent { left: Int, right: Int }
+
+// Makes a trap of each island that touches one within a rectangle.
+inline fn Hazards.extend_traps(edit self, rect: Rect, edit survey: WallSurvey) {
+  survey.seeds.clear()
+  @open.each_word(rect, (index, cells) => {
+    islands = cells.bits & @islands(index)
+    if islands == 0 { return }
+    touching = islands & ~@open.surrounded(index)
+    if touching != 0 { survey.seeds.push(Strip { ..cells, bits: touching }) }
+  })
+
+  for seeds in survey.seeds {
+    @take_wall(seeds, edit survey.pending, _ => {})
+  }
+}
+
+// The islands to look at: all of them, or those with two cells on a rising diagonal that have a
+// reachable cell beside both.
+type Which = all | cornered
+
+// Finds what each island with a cell in the rectangle cups, and makes it a trap if need be.
+inline fn Hazards.examine(edit self, rect: Rect, which: Which, edit survey: WallSurvey) {
+  survey.seeds.clear()
+  @open.each_word(rect, (index, cells) => {
+    var seeds = cells.bits & @islands(index)
+    if which is :cornered {
+      (words, right) = (@reached.words[..], index + @reached.pitch)
+      above_right = bits.window(words[index - 1], words[right - 1], 1)
+      seeds &= ~above_right & (words[index - 1] | bits.window(words[index], words[right], 1))
+    }
+
+    if seeds != 0 { survey.seeds.push(Strip { ..cells, bits: seeds }) }
+  })
+
+  survey.taken.clear()
+  for at in 0..survey.seeds.size {
+    seeds = survey.seeds[at]
+    index = @open.index(seeds.x, seeds.y)
+    while (seeds.bits & @open.words[index]) != 0 {
+      start = survey.taken.size
+      seed = Strip { ..seeds, bits: bits.lowest(seeds.bits & @open.words[index]) }
+      var bounds = seed.bounds()
+      @take_wall(seed, edit survey.pending, strip => {
+        survey.taken.push(strip)
+        bounds = bounds.joined(strip.bounds())
+      })
+
+      if not @admit_island(bounds, start, edit survey) { survey.taken.truncate(start) }
+    }
+  }
+
+  for strip in survey.taken { @open.words[@open.index(strip.x, strip.y)] |= strip.bits }
+}
+
+// Takes the islands that have the seeds out of `open`, and passes their cells to `visit`.
+inline fn Hazards.take_wall(edit self, seeds: Strip, edit pending: List<Strip>, visit: fn(Strip)) {
+  pending.push(seeds)
+  while pending.pop() is some(next) {
+    (x, y) = (Int(next.x), Int(next.y))
+    index = @open.index(x, y)
+    islands = @islands(index)
+    if (next.bits & islands) == 0 { continue }
+
+    runs = bits.runs_with(islands, next.bits & islands)
+    @open.words[index] ^= runs
+    visit(Strip.at(x, y, runs))
+    around = runs | (runs <<% 1) | (runs >> 1)
+    for step in [-1, 1] {
+      if (around & @islands(index + step)) != 0 { pending.push(Strip.at(x, y + step, around)) }
+    }
+
+    if (runs & 1) != 0 {
+      for step in [-1, 0, 1] { pending.push(Strip.at(x - 64, y + step, u64(1) << 63)) }
+    }
+
+    if (runs >> 63) != 0 {
+      for step in [-1, 0, 1] { pending.push(Strip.at(x + 64, y + step, 1)) }
+    }
+  }
+}
+
+// Marks what a wall cups, or returns false if it's a trap. It has the taken strips from `start` on.
+inline fn Hazards.admit_island(
+  edit self,
+  bounds: Rect,
+  start: Size,
+  edit survey: WallSurvey,
+) -> Bool {
+  // A straight wall, or one that fits in 2 by 2 cells, has no room for a cup.
+  if min(bounds.width(), bounds.height()) < 2 or max(bounds.width(), bounds.height()) < 3 {
+    return true
+  }
+
+  (left, height) = (@open.word_start(bounds.left), bounds.height())
+  columns = (bounds.right - left).ceil_div(64)
+  if columns * height > largest_island { return false }
+
+  survey.find_cups(Rect { ..bounds, left }, columns, start)
+  var doors: u64 = 0
+  for column in 0..columns {
+    endpoints = @endpoints.words[@open.index(left + column * 64, bounds.top)..][..height]
+    for row, cups in survey.cups[column * height..][..height] { doors |= cups & endpoints[row] }
+  }
+
+  if doors != 0 { return false }
+  for column in 0..columns {
+    edit cupped = @cupped.words[@open.index(left + column * 64, bounds.top)..][..height]
+    for row, cups in survey.cups[column * height..][..height] { cupped[row] |= cups }
+  }
+
+  true
+}
+
+// Fills in `cups`, by columns. The bounds start where a word does.
+inline fn WallSurvey.find_cups(edit self, bounds: Rect, columns: Int, start: Size) {
+  height = bounds.height()
+  @wall.clear()
+  @wall.grow_to(columns * height, 0)
+  @cups.grow_to(columns * height, 0)
+  @extents.clear()
+  @extents.grow_to(height, Extent { left: bounds.right, right: bounds.left })
+  for strip in @taken[start..] {
+    (row, cells) = (strip.y - bounds.top, strip.bounds())
+    @wall[((strip.x - bounds.left) >> 6) * height + row] |= strip.bits
+    extent = @extents[row]
+    @extents[row] = Extent {
+      left: min(extent.left, cells.left),
+      right: max(extent.right, cells.right),
+    }
+  }
+
+  for column in 0..columns {
+    (x, wall) = (bounds.left + column * 64, @wall[column * height..][..height])
+    edit cups = @cups[column * height..][..height]
+    var above: u64 = 0, below: u64 = 0
+    for row in 0..height {
+      cups[row] = above
+      above |= wall[row]
+    }
+
+    for row in reverse 0..height {
+      across = bits.between(@extents[row].left - x, @extents[row].right - x)
+      cups[row] = ((cups[row] & below) | across) & ~wall[row]
+      below |= wall[row]
+    }
+  }
+}
