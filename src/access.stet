@@ -1,10 +1,11 @@
 // Finds the sites where a building would cut a door off from the square.
 //
-// Most sites are cleared in bulk, a block at a time: people can walk around the building's box, and
-// no walk has to start or end inside it. The rest are the suspects, and walls.stet judges each of
-// those exactly.
+// Most sites are settled in bulk, a block at a time. One is harmless if people can walk around its
+// box (ring.stet), and can get out of the box from any door that's inside it (bays.stet). The rest
+// are the suspects, and walls.stet judges each of those exactly.
 import cpu/simd512
 
+import ./bays { BayFlood, Bays, Stranded }
 import ./bitboard { Bitboard }
 import ./bits
 import ./footprint { Shape }
@@ -16,25 +17,39 @@ import ./town { Town }
 import ./walls { Outline, Trial, Walls }
 
 // The solid cells of a turned footprint, in the forms that the tests need. `box` is the smallest
-// rectangle around them, and `has_gaps` says whether it has other cells too.
-internal type Mass { box: Rect, has_gaps: Bool, ring: Ring, outline: Outline }
+// rectangle around them, and `has_bays` says whether it has other cells too.
+internal type Mass { box: Rect, has_bays: Bool, bays: Bays?, ring: Ring, outline: Outline }
 
 // What's known about a town's paths. It holds for any footprint.
-internal type Access { hazards: Hazards, walls: Walls, trial: Trial, board: Bitboard }
+internal type Access {
+  hazards: Hazards,
+  walls: Walls,
+  trial: Trial,
+  board: Bitboard,
+  flood: BayFlood,
+}
 
 internal fn Access.new(town: Town) -> Access {
   square = Cell { x: town.square.x, y: town.square.y }
   walls = Walls.new(town.reached, town.reachable_doors(), square)
-  Access { hazards: Hazards.new(town), trial: Trial.new(walls), walls, board: town.reached }
+  Access {
+    hazards: Hazards.new(town),
+    trial: Trial.new(walls),
+    walls,
+    board: town.reached,
+    flood: BayFlood.new(),
+  }
 }
 
 // Returns none for a shape with no solid cells, which is in nobody's way.
 internal fn Access.mass_of(self, shape: Shape) -> Mass? {
   var box = (try shape.solids.first()).bounds()
   for strip in shape.solids { box = box.joined(strip.bounds()) }
+  bay_count = box.width() * box.height() - shape.solids.sum(strip => strip.bits.count_ones())
   Mass {
     box,
-    has_gaps: shape.solids.sum(strip => strip.bits.count_ones()) < box.width() * box.height(),
+    has_bays: bay_count > 0,
+    bays: if bay_count > 0 { Bays.new(shape, box, bay_count, @hazards.open.pitch) } else { none },
     ring: Ring.around(box, @hazards.open.pitch),
     outline: Outline.new(shape, @board.pitch()),
   }
@@ -52,7 +67,7 @@ internal simd fn Access.screen(
   simd512.enable()
   boxes = mass.boxes(sites)
   has_traps = @hazards.open.has_any(boxes.grown(1), false)
-  has_endpoints = mass.has_gaps and @hazards.endpoints.has_any(boxes, true)
+  has_endpoints = mass.has_bays and @hazards.endpoints.has_any(boxes, true)
   if not has_traps and not has_endpoints { return }
 
   x = @hazards.open.word_start(sites.left)
@@ -70,16 +85,21 @@ internal simd fn Access.screen(
     if is_clear(fits) { continue }
 
     index = @hazards.open.index(x, top)
-    var suspects = [u64(0); lanes]
+    var suspects = [u64(0); lanes], shut_in = [u64(0); lanes]
     if is_near_trap { suspects = mass.ring.broken(@hazards.open, index) }
     if has_endpoints {
-      holding = any_in_box(@hazards.endpoints, index, mass.box)
-      for lane in 0..lanes { suspects[lane] |= holding[lane] }
+      stranded = @stranded(mass, x, top, fits)
+      shut_in = stranded.shut_in
+      for lane in 0..lanes {
+        suspects[lane] = (suspects[lane] | stranded.doubtful[lane]) & ~shut_in[lane]
+      }
     }
 
+    for lane in 0..lanes { suspects[lane] &= fits[lane] }
+    if is_clear(suspects) and is_clear(shut_in) { continue }
     for lane in 0..lanes {
-      var cutting: u64 = 0
-      bits.each_set(0, suspects[lane] & fits[lane], bit => {
+      var cutting = shut_in[lane]
+      bits.each_set(0, suspects[lane], bit => {
         if @trial.cuts_off_door(@walls, mass.outline, @board.position(x + bit, top + lane)) {
           cutting |= u64(1) << bit
         }
@@ -88,6 +108,29 @@ internal simd fn Access.screen(
       if cutting != 0 { blocked.push(Strip.at(x, top + lane, cutting)) }
     }
   }
+}
+
+// Finds the sites of a block that have an endpoint in a bay, with no sure way out of the box.
+inline fn Access.stranded(edit self, mass: Mass, x: Int, top: Int, fits: Block) -> Stranded {
+  index = @hazards.open.index(x, top)
+  var holding = any_in_box(@hazards.endpoints, index, mass.box)
+  for lane in 0..lanes { holding[lane] &= fits[lane] }
+  var stranded = Stranded { shut_in: [u64(0); lanes], doubtful: holding }
+  if is_clear(holding) { return stranded }
+
+  bays = mass.bays else return stranded
+  stranded = @flood.run(bays, @hazards, index, holding)
+
+  // A door that's shut in with the square may still be reached from it.
+  square = Rect.at(@hazards.square.x, @hazards.square.y, 1, 1)
+  around_square = square.sites_touching(mass.box)
+  if around_square.within(Rect.at(x, top, 64, lanes)).is_empty() { return stranded }
+  for lane in 0..lanes {
+    stranded.doubtful[lane] |= stranded.shut_in[lane] & around_square.bits_at(x, top + lane)
+    stranded.shut_in[lane] &= ~stranded.doubtful[lane]
+  }
+
+  stranded
 }
 
 // Returns the cells that its box has at any of these sites.

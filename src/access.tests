@@ -68,16 +68,55 @@ test "every way to put cliffs on nine cells agrees with the model" {
   }
 }
 
+fn agrees_with_obstacles(town: Town, footprint: Footprint, rotation: Rotation) -> Bool {
+  survey = Survey.new(town, footprint)
+  survey.fitting(rotation).cells().all(cell => {
+    obstacles = town.obstacles(footprint, Site { x: cell.x, y: cell.y, rotation })
+    survey.sites(rotation).has(cell.x, cell.y) == obstacles.is_empty()
+  })
+}
+
 // These maps have room for islands, and for sites that the shortcuts clear.
 test "on a larger map, a site is offered just when it has no obstacles" (seed: u64) {
   var rng = random.new(seed)
   town = random_town_of(edit rng, 20 + rng.below(10), 20 + rng.below(10))
   footprint = random_footprint(edit rng)
-  rotation = Rotation.all[rng.below(4)]
-  survey = Survey.new(town, footprint)
-  for cell in survey.fitting(rotation).cells() {
-    obstacles = town.obstacles(footprint, Site { x: cell.x, y: cell.y, rotation })
-    expect survey.sites(rotation).has(cell.x, cell.y) == obstacles.is_empty()
+  expect agrees_with_obstacles(town, footprint, Rotation.all[rng.below(4)])
+}
+
+test "a gate can be stopped up from either side, or by a cup in front of it" {
+  keep = "LLLLL\nL...L\nL...L\nLL.LL"
+  rest = each(
+    "...^...\n.......\n.......\n.......\n.......",
+    ".......\n...^...\n.......\n.......\n.......",
+    ".......\n.......\n...^...\n.......\n.......",
+    ".......\n.......\n..^.^..\n...^...\n.......",
+  )
+
+  expect blocking("S......\n.......\n..D....\n" + rest, keep).has((1, 1))
+}
+
+test "a door is followed out of a bay that winds to and fro" {
+  (turns, is_stopped) = (each(2, 12), each(false, true))
+  coil = "#######\n" + "#.....#\n#####.#\n#.....#\n#.#####\n".repeat(turns)
+  var town = Town.new(12, 4 * turns + 6, Area { x: 0, y: 0 })
+  town.paint(:land, Area { x: 0, y: 0, width: town.width, height: town.height })
+  town.paint(:door, Area { x: 3, y: 3 })
+  if is_stopped { town.erase(:land, Area { x: 3, y: 4 * turns + 3 }) }
+  expect Survey.new(town, Footprint.parse(coil)).sites(:north).has(2, 2) == not is_stopped
+  expect agrees_with_obstacles(town, Footprint.parse(coil), :north)
+}
+
+test "a courtyard that's wider than a word, or too large to flood, still shuts doors in" {
+  (width, height) = each((70, 4), (131, 3), (68, 68))
+  side = "#" + ".".repeat(width - 2) + "#\n"
+  yard = Footprint.parse("#".repeat(width) + "\n" + side.repeat(height - 2) + "#".repeat(width))
+  var town = Town.new(width + 70, height + 3, Area { x: width + 69, y: 0 })
+  town.paint(:land, Area { x: 0, y: 0, width: town.width, height: town.height })
+  town.paint(:door, Area { x: 67, y: 2 })
+  survey = Survey.new(town, yard)
+  for x in 0..69 {
+    expect survey.sites(:north).has(x, 1) == not (x <= 67 < x + width)
   }
 }
 

@@ -73,6 +73,16 @@ internal fn Rect.edges(self) -> [Rect; 4] {
   ]
 }
 
+// Returns the sites at which a part of a footprint has a cell in this rectangle.
+internal inline fn Rect.sites_touching(self, part: Rect) -> Rect {
+  Rect {
+    left: @left - part.right + 1,
+    top: @top - part.bottom + 1,
+    right: @right - part.left,
+    bottom: @bottom - part.top,
+  }
+}
+
 // Returns the cells that are in both.
 internal inline fn Rect.within(self, other: Rect) -> Rect {
   Rect {
