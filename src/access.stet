@@ -9,36 +9,22 @@ import ./bays { BayFlood, Bays, Stranded }
 import ./bitboard { Bitboard }
 import ./bits
 import ./footprint { Shape }
-import ./geometry { Cell, Rect, Strip }
+import ./geometry { Rect, Strip }
 import ./grid { Block, Grid, is_clear, lanes }
 import ./hazards { Hazards }
 import ./ring { Ring }
 import ./town { Town }
-import ./walls { Outline, Trial, Walls }
+import ./walls { Judge, Outline }
 
 // The solid cells of a turned footprint, in the forms that the tests need. `box` is the smallest
 // rectangle around them, and `has_bays` says whether it has other cells too.
 internal type Mass { box: Rect, has_bays: Bool, bays: Bays?, ring: Ring, outline: Outline }
 
 // What's known about a town's paths. It holds for any footprint.
-internal type Access {
-  hazards: Hazards,
-  walls: Walls,
-  trial: Trial,
-  board: Bitboard,
-  flood: BayFlood,
-}
+internal type Access { hazards: Hazards, flood: BayFlood, judge: Judge }
 
 internal fn Access.new(town: Town) -> Access {
-  square = Cell { x: town.square.x, y: town.square.y }
-  walls = Walls.new(town.reached, town.reachable_doors(), square)
-  Access {
-    hazards: Hazards.new(town),
-    trial: Trial.new(walls),
-    walls,
-    board: town.reached,
-    flood: BayFlood.new(),
-  }
+  Access { hazards: Hazards.new(town), flood: BayFlood.new(), judge: Judge.new() }
 }
 
 // Returns none for a shape with no solid cells, which is in nobody's way.
@@ -51,7 +37,7 @@ internal fn Access.mass_of(self, shape: Shape) -> Mass? {
     has_bays: bay_count > 0,
     bays: if bay_count > 0 { Bays.new(shape, box, bay_count, @hazards.open.pitch) } else { none },
     ring: Ring.around(box, @hazards.open.pitch),
-    outline: Outline.new(shape, @board.pitch()),
+    outline: Outline.new(shape, box),
   }
 }
 
@@ -100,7 +86,7 @@ internal simd fn Access.screen(
     for lane in 0..lanes {
       var cutting = shut_in[lane]
       bits.each_set(0, suspects[lane], bit => {
-        if @trial.cuts_off_door(@walls, mass.outline, @board.position(x + bit, top + lane)) {
+        if @judge.cuts_off_door(@hazards, mass.outline, x + bit, top + lane) {
           cutting |= u64(1) << bit
         }
       })

@@ -129,3 +129,13 @@ test "an island that widens toward either side still counts" {
   top = each(".^...", "...^.")
   expect blocking("S....\n{top}\n.^^^.\n.^D^.\n.^.^.\n.....\n.....", "L") == [(2, 4), (2, 5)]
 }
+
+test "a bridge is vital or not by what's far outside the first window" {
+  (has_ford, square_x) = (each(false, true), each(5, 250))
+  var town = Town.new(300, 300, Area { x: square_x, y: 150 })
+  town.paint(:land, Area { x: 0, y: 0, width: 300, height: 300 })
+  town.erase(:land, Area { x: 140, y: Int(has_ford), height: 300 - Int(has_ford) })
+  town.paint(:road, Area { x: 140, y: 200 })
+  town.paint(:door, Area { x: 280 - square_x, y: 20 })
+  expect Survey.new(town, Footprint.parse("R")).sites(:north).count() == Int(has_ford)
+}

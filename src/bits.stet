@@ -90,9 +90,9 @@ internal inline fn last_set(words: [u64], start: Size, end: Size) -> Size? {
   if at >= start { at } else { none }
 }
 
-// Returns the bits of word `index` that are clear and come right after a set one.
-internal inline fn gap_starts(words: [u64], index: Size) -> u64 {
-  ~words[index] & window(words[index - 1], words[index], 63)
+// Returns the bits of word `index` that are set and come right after a clear one.
+internal inline fn run_starts(words: [u64], index: Size) -> u64 {
+  words[index] & ~window(words[index - 1], words[index], 63)
 }
 
 // Calls `visit` with the position of each set bit of word `index`, in order.

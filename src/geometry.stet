@@ -54,6 +54,10 @@ internal inline fn Rect.covers(self, other: Rect) -> Bool {
   @left <= other.left and other.right <= @right and @top <= other.top and other.bottom <= @bottom
 }
 
+internal inline fn Rect.moved(self, x: Int, y: Int) -> Rect {
+  Rect { left: @left + x, top: @top + y, right: @right + x, bottom: @bottom + y }
+}
+
 internal inline fn Rect.grown(self, margin: Int) -> Rect {
   Rect {
     left: @left - margin,

@@ -55,6 +55,12 @@ internal inline fn Grid.has(self, x: Int, y: Int) -> Bool {
   ((@words[@index(x, y)] >> ((x - @rect.left) & 63)) & 1) == 1
 }
 
+// Returns the 64 cells from one that's in the grid or next to it.
+internal inline fn Grid.bits_at(self, x: Int, y: Int) -> u64 {
+  index = @index(x, y)
+  bits.window(@words[index], @words[index + @pitch], (x - @rect.left) & 63)
+}
+
 internal inline fn Probe.new(x: Int, y: Int, pitch: Size) -> Probe {
   Probe { words: (x >> 6) * pitch + y, shift: x & 63 }
 }

@@ -25,6 +25,7 @@ internal type Hazards {
   internal readonly reached: Grid,
   // That cell of the square, and the doors that can be reached.
   internal readonly endpoints: Grid,
+  internal readonly endpoint_count: Int = 0,
   // Every cell that's no part of a trap.
   internal readonly open: Grid,
   // Every cell that an island cups.
@@ -61,12 +62,13 @@ internal simd fn Hazards.new(town: Town) -> Hazards {
 inline fn Hazards.load(edit self, town: Town, rect: Rect) {
   town.reached.each_strip(rect, (x, y, cells) => { @reached.words[@reached.index(x, y)] = cells })
 
+  square = Rect.at(@square.x, @square.y, 1, 1)
   town.layer(:door).each_strip(rect, (x, y, doors) => {
     index = @reached.index(x, y)
-    @endpoints.words[index] = doors & @reached.words[index]
+    endpoints = (doors & @reached.words[index]) | square.bits_at(x, y)
+    @endpoint_count += endpoints.count_ones() - @endpoints.words[index].count_ones()
+    @endpoints.words[index] = endpoints
   })
-
-  @endpoints.add(Strip.at(@square.x, @square.y, 1))
 }
 
 inline fn Hazards.islands(self, index: Int) -> u64 { @open.words[index] & ~@reached.words[index] }

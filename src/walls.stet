@@ -1,10 +1,9 @@
 // Decides whether a building would cut a door off, without searching the map.
 //
-// Call a cell blocked if it can't be reached from the square. Blocked cells that touch, even at a
-// corner, make up a wall, and the outside of the map is blocked too. A building cuts a door off
-// exactly when it closes a loop of wall that has the door on one side and the square on the other.
+// A building cuts a door off exactly when it closes a loop of wall (hazards.stet) that has the door
+// on one side and the square on the other.
 //
-// To tell which loops do, each reachable door sends a ray to the right, on along the bitboard's
+// To tell which loops do, each reachable door sends a ray to the right, on along the window's
 // string of bits, and the square sends one that counts as minus all of them. A loop's tally is the
 // rays that it crosses going down, less those that it crosses going up. But for its sign, that's
 // the number of doors on the side away from the square. There are at most 2^30, so a tally that's
@@ -12,34 +11,40 @@
 //
 // Loops run along the lines between cells. A *fence* is an unbroken horizontal line along the tops
 // and bottoms of blocked cells, and crosses no ray. A *post* goes down the left side of a run of
-// blocked cells, from one fence to another. The map's fences are joined once, which gives each its
+// blocked cells, from one fence to another. A window's fences are joined once, which gives each its
 // wall and its tally within that wall. A building then brings a few fences and posts of its own,
 // and cuts a door off exactly when joining them to those that they touch gives a contradiction.
-import ./bitboard { Bitboard }
+//
+// A wall that reaches the window's edge is *loose*. Two loose walls may be one, so a building that
+// touches two may need a larger window.
 import ./bits
 import ./erosion { runs_of }
 import ./footprint { Shape }
 import ./forest { Forest, Link }
-import ./geometry { Cell }
+import ./geometry { Rect }
+import ./hazards { Hazards }
 import ./ranks { Ranks }
 
+const first_margin = 12
+const margin_growth = 3
+
 // A corner of the grid has the position of the cell that's below it and to its right.
-data Fence { first: u32, last: u32 }
+data Fence { y: u16, first: u16, last: u16 }
 
-data Post { corner: u32, above: u32, below: u32 }
+data Post { x: u16, y: u16, above: u32, below: u32 }
 
-// The fences and posts of a footprint's solid cells, with corners counted from its site.
-internal type Outline { fences: List<Fence>, posts: List<Post> }
+// The fences and posts of a footprint's solid cells, and the box around them.
+internal type Outline { box: Rect, fences: List<Fence>, posts: List<Post> }
 
-internal fn Outline.new(shape: Shape, pitch: Size) -> Outline {
+internal fn Outline.new(shape: Shape, box: Rect) -> Outline {
   runs = runs_of(shape.tiles, tile => tile.role is :solid)
   sides = runs.flat_map(run => [run.y, run.y + 1].map(y => {
-    Fence { first: u32(y * pitch + run.x), last: u32(y * pitch + run.x + run.width) }
+    Fence { y: u16(y), first: u16(run.x), last: u16(run.x + run.width) }
   }))
 
   var fences = List<Fence>()
-  for side in sides.sorted_by(fence => fence.first) {
-    if fences.last() is some(previous) and side.first <= previous.last {
+  for side in sides.sorted_by(fence => (fence.y, fence.first)) {
+    if fences.last() is some(previous) and side.y == previous.y and side.first <= previous.last {
       fences[fences.size - 1].last = max(previous.last, side.last)
     } else {
       fences.push(side)
@@ -47,45 +52,68 @@ internal fn Outline.new(shape: Shape, pitch: Size) -> Outline {
   }
 
   posts = runs.map(run => {
-    corner = run.y * pitch + run.x
-    above = fences.partition_point(fence => fence.last < corner)
-    below = fences.partition_point(fence => fence.last < corner + pitch)
-    Post { corner: u32(corner), above: u32(above), below: u32(below) }
+    (x, y) = (u16(run.x), u16(run.y))
+    above = fences.partition_point(fence => (fence.y, fence.last) < (y, x))
+    below = fences.partition_point(fence => (fence.y, fence.last) < (y + 1, x))
+    Post { x, y, above: u32(above), below: u32(below) }
   })
 
-  Outline { fences, posts }
+  Outline { box, fences, posts }
 }
 
-type Rays { doors: Ranks, square: Size }
+// The square counts as a door too, which changes no tally. `square` is none if it's not in the
+// window, and `total` counts the whole map.
+type Rays { doors: Ranks, square: Size?, total: u32 }
 
 // Returns the tally of a post that starts at this corner.
 inline fn Rays.crossed(self, corner: Size) -> u32 {
-  @doors.before(corner) -% (if @square < corner { @doors.total } else { 0 })
+  @doors.before(corner) -% (if @square is some(square) and square < corner { @total } else { 0 })
 }
 
-// `ends` has a bit at each fence's first corner and at its last, which numbers the fences. `links`
-// gives each one's wall, which is named by its first fence, and its tally there.
-internal type Walls { rays: Rays, ends: Ranks, links: List<Link> }
+// The walls within a window, whose rows lie end to end, `pitch` bits apart. `ends` has a bit at
+// each fence's first corner and at its last, which numbers the fences. `links` gives each one's
+// wall, which is named by its first fence, and its tally there.
+type Walls {
+  window: Rect,
+  pitch: Size,
+  rays: Rays,
+  ends: Ranks,
+  links: List<Link>,
+  is_loose: List<Bool>,
+}
 
-// `square` is any one cell of the square, and `doors` has only those that can be reached.
-internal simd fn Walls.new(reached: Bitboard, doors: Bitboard, square: Cell) -> Walls {
-  (words, stride, pitch) = (reached.words[..], reached.stride(), reached.pitch())
+// The window may reach one cell past the edge of the map.
+simd fn Walls.new(hazards: Hazards, window: Rect) -> Walls {
+  // There's a clear row at each end, and a clear bit after each row.
+  stride = window.width() / 64 + 1
+  (pitch, size) = (stride * 64, (window.height() + 2) * stride)
+  var blocked = List.filled(size, u64(0)), doors = List.filled(size, u64(0))
+  for column in 0..window.width().ceil_div(64) {
+    (x, cells) = (window.left + column * 64, bits.between(0, window.width() - column * 64))
+    for row in 0..window.height() {
+      index = (row + 1) * stride + column
+      blocked[index] = ~hazards.reached.bits_at(x, window.top + row) & cells
+      doors[index] = hazards.endpoints.bits_at(x, window.top + row) & cells
+    }
+  }
+
+  square = (hazards.square.y - window.top + 1) * pitch + hazards.square.x - window.left
   rays = Rays {
-    doors: Ranks.new(words.size, index => doors.words[index]),
-    square: reached.position(square.x, square.y),
+    doors: Ranks.new(size, index => doors[index]),
+    square: if window.has(hazards.square) { square } else { none },
+    total: u32(hazards.endpoint_count),
   }
 
   var carry: u64 = 0
-  ends = Ranks.new(words.size, index => {
-    fenced = if index < stride { bits.all_ones } else { ~(words[index] & words[index - stride]) }
+  ends = Ranks.new(size, index => {
+    fenced = if index < stride { 0 } else { blocked[index] | blocked[index - stride] }
     fenced ^ ((fenced <<% 1) | replace(edit carry, fenced >> 63))
   })
 
-  // The last fence goes on to the end of the board, so it has only one bit.
   var forest = Forest.new()
-  forest.reset(ends.total / 2 + 1)
-  for index in 1..words.size {
-    bits.each_set(index, bits.gap_starts(words, index), corner => {
+  forest.reset(ends.total / 2)
+  for index in stride..size - stride {
+    bits.each_set(index, bits.run_starts(blocked, index), corner => {
       (above, below) = (ends.before(corner) / 2, ends.before(corner + pitch) / 2)
       if not forest.join(above, below, rays.crossed(corner)) {
         panic("a wall is already between the square and a door that can be reached")
@@ -93,46 +121,66 @@ internal simd fn Walls.new(reached: Bitboard, doors: Bitboard, square: Cell) -> 
     })
   }
 
-  Walls { rays, ends, links: forest.flatten() }
+  links = forest.flatten()
+  is_loose = find_loose(blocked, ends, links, window, pitch)
+  Walls { window, pitch, rays, ends, links, is_loose }
+}
+
+inline fn find_loose(
+  blocked: [u64],
+  ends: Ranks,
+  links: [Link],
+  window: Rect,
+  pitch: Size,
+) -> List<Bool> {
+  var is_loose = List.filled(links.size, false)
+  for link in links[..ends.before(2 * pitch) / 2] { is_loose[link.parent] = true }
+  for link in links[ends.before((window.height() + 1) * pitch) / 2..] {
+    is_loose[link.parent] = true
+  }
+
+  for row in 1..=window.height() {
+    for cell in [row * pitch, row * pitch + window.width() - 1] {
+      if bits.has(blocked, cell) { is_loose[links[ends.before(cell) / 2].parent] = true }
+    }
+  }
+
+  is_loose
 }
 
 // Where a building first touches a wall: its own fence, and that fence's tally in the wall.
 data Contact { wall: u32, fence: u32, tally: u32 }
 
+type Verdict = harmless | cuts_off_door | unknown
+
 // Scratch space for trying sites. A wall has been touched if its slot leads to a contact that names
 // it, so the slots never have to be cleared.
-internal type Trial { forest: Forest, contacts: List<Contact>, slots: List<u32> }
+type Trial { forest: Forest, contacts: List<Contact> = [], slots: List<u32> = [] }
 
-internal fn Trial.new(walls: Walls) -> Trial {
-  Trial { forest: Forest.new(), contacts: [], slots: List.filled(walls.links.size, u32(0)) }
-}
-
-// `site` is a position in the bitboard. The building has to be on the map there, with no solid cell
-// on a door or the square.
-internal inline fn Trial.cuts_off_door(
-  edit self,
-  walls: Walls,
-  outline: Outline,
-  site: Size,
-) -> Bool {
+// The window has to have the building's box at this site, and the cells around that.
+inline fn Trial.run(edit self, walls: Walls, outline: Outline, x: Int, y: Int) -> Verdict {
+  pitch = walls.pitch
+  site = (y - walls.window.top + 1) * pitch + x - walls.window.left
   @forest.reset(outline.fences.size)
   for post in outline.posts {
     // A contradiction here means that the building has closed a loop by itself.
-    gain = walls.rays.crossed(site + post.corner)
-    if not @forest.join(post.above, post.below, gain) { return true }
+    gain = walls.rays.crossed(site + post.y * pitch + post.x)
+    if not @forest.join(post.above, post.below, gain) { return :cuts_off_door }
   }
 
   @contacts.clear()
+  @slots.grow_to(walls.links.size, 0)
   for index, fence in outline.fences {
-    first = walls.ends.before(site + fence.first) / 2
-    end = (walls.ends.before(site + fence.last + 1) + 1) / 2
+    row = site + fence.y * pitch
+    first = walls.ends.before(row + fence.first) / 2
+    end = (walls.ends.before(row + fence.last + 1) + 1) / 2
     for link in walls.links[first..end] {
       contact = Contact { wall: link.parent, fence: u32(index), tally: link.gain }
-      if not @touch(contact) { return true }
+      if not @touch(contact) { return :cuts_off_door }
     }
   }
 
-  false
+  if @contacts.count(contact => walls.is_loose[contact.wall]) < 2 { :harmless } else { :unknown }
 }
 
 // Returns false if this closes a loop that has a door on the far side.
@@ -144,4 +192,51 @@ inline fn Trial.touch(edit self, contact: Contact) -> Bool {
   @slots[contact.wall] = u32(@contacts.size)
   @contacts.push(contact)
   true
+}
+
+// Keeps the last window, since suspects come in crowds. `spent` counts the cells of those so far.
+internal type Judge { walls: Walls? = none, spent: Int = 0, trial: Trial }
+
+// It's only good until the hazards change.
+internal fn Judge.new() -> Judge { Judge { trial: Trial { forest: Forest.new() } } }
+
+// The building has to be on the map at this site, with no solid cell on a door or the square.
+internal inline fn Judge.cuts_off_door(
+  edit self,
+  hazards: Hazards,
+  outline: Outline,
+  x: Int,
+  y: Int,
+) -> Bool {
+  box = outline.box.moved(x, y)
+  var margin = first_margin
+  if not @sees(box.grown(1)) { @look_at(hazards, box.grown(margin)) }
+  loop {
+    walls = @walls else panic("a window has been looked at")
+    verdict = @trial.run(walls, outline, x, y)
+    if verdict is not :unknown { return verdict is :cuts_off_door }
+    if @sees(hazards.map.grown(1)) { panic("only one wall is loose in a window of the whole map") }
+
+    while @sees(box.grown(margin).within(hazards.map.grown(1))) { margin *= margin_growth }
+    @look_at(hazards, box.grown(margin))
+  }
+}
+
+inline fn Judge.sees(self, cells: Rect) -> Bool {
+  @walls is some(walls) and walls.window.covers(cells)
+}
+
+// Once the windows have cost as much as the whole map would, it takes that.
+fn Judge.look_at(edit self, hazards: Hazards, cells: Rect) {
+  whole = hazards.map.grown(1)
+  spare = 63 - cells.width() % 64
+  window = Rect {
+    ..cells,
+    left: cells.left - spare / 2,
+    right: cells.right + spare - spare / 2,
+  }.within(whole)
+
+  @spent += window.width() * window.height()
+  @walls = none
+  @walls = Walls.new(hazards, if @spent > whole.width() * whole.height() { whole } else { window })
 }
