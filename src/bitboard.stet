@@ -5,13 +5,10 @@
 // bit, and there are spare rows above and below. Those are always clear, so each cell has eight
 // neighbors that can be read, and no run of set bits goes on from one row to the next.
 import ./bits
-import ./geometry { Area, Cell, OffMap, Rect, Rows, Side, Strip }
+import ./geometry { Area, Cell, OffMap, Rect, Side, Strip }
 
 // The second spare row holds the corner that's diagonally outside the first cell.
 const spare_rows = 2
-
-// Erosion reads one word further ahead for each of its shifts, and makes at most 31 in a row.
-const spare_words = 32
 
 pub type Bitboard { pub readonly width: Side, pub readonly height: Side, internal words: List<u64> }
 
@@ -19,7 +16,7 @@ Bitboard is Equal
 
 // Returns a board with every cell clear.
 pub fn Bitboard.new(width: Side, height: Side) -> Bitboard {
-  size = (height + 2 * spare_rows) * stride_for(width) + spare_words
+  size = (height + 2 * spare_rows) * stride_for(width)
   Bitboard { width, height, words: List.filled(size, u64(0)) }
 }
 
@@ -110,6 +107,13 @@ internal inline fn Bitboard.each_strip(self, rect: Rect, visit: fn(Int, Int, u64
   }
 }
 
+// Lends the words that have a part of the map, in reading order, a stretch at a time. `visit` also
+// gets the number of words before the stretch.
+internal inline fn Bitboard.each_stretch(self, rect: Rect, visit: fn(Size, [u64])) {
+  (first, end) = (rect.left >> 6, rect.right.ceil_div(64))
+  for y in rect.top..rect.bottom { visit((y - rect.top) * (end - first), @row(y)[first..end]) }
+}
+
 internal inline fn Bitboard.has_any(self, rect: Rect) -> Bool {
   var seen: u64 = 0
   @each_strip(rect, (_, _, cells) => { seen |= cells })
@@ -135,8 +139,8 @@ internal fn Bitboard.pitch(self) -> Size { @stride() * 64 }
 internal fn Bitboard.row_start(self, y: Int) -> Size { (y + spare_rows) * @stride() }
 
 // Lends the words of some rows, spare bits and all.
-internal fn Bitboard.band(self, rows: Rows) -> edit [u64] {
-  @words[@row_start(rows.top)..@row_start(rows.end)]
+internal fn Bitboard.band(self, rows: Rect) -> edit [u64] {
+  @words[@row_start(rows.top)..@row_start(rows.bottom)]
 }
 
 // Returns the position of a cell's bit.

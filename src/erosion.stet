@@ -1,13 +1,18 @@
-// Finds every place where a shape lies wholly on a bitboard's set cells, or wholly off them.
+// Finds every site where a footprint has the ground that it needs, and nothing is in its way.
 //
 // A board that's ANDed with itself, shifted by n, turns "the next n cells are set" into "the next
 // 2n are". So a rectangle takes about log2(width) + log2(height) passes, and a shape is cut into
-// rectangles. The passes don't know where rows end: the caller starts with only those sites that
-// keep the shape on the map, and the bits that wrapped around land on the others.
+// rectangles. They're taken from the smallest up, in all rotations together, so that each starts
+// from the passes of the last. The passes don't know where rows end: the bits that wrapped around
+// land on sites that hang over the edge, which the caller leaves out.
+import cpu/simd512
+
 import ./bitboard { Bitboard }
 import ./bits
-import ./footprint { Tile }
-import ./geometry { Area, Rows }
+import ./footprint { Needs, Shape, Tile }
+import ./geometry { Area, Rect }
+import ./grid { lanes }
+import ./town { Town }
 
 // Covers the chosen tiles with rectangles, each a stack of equal runs. The tiles have to be in
 // reading order.
@@ -42,70 +47,207 @@ internal fn runs_of(tiles: [Tile], is_chosen: fn(Tile) -> Bool) -> List<Area> {
   runs
 }
 
-// Whether a shape has to lie on a board's set cells or on its clear ones.
-internal type Wanted = set | clear
+// A rectangle of one of a plan's shapes.
+data Term { area: Area, shape: Size }
 
-// Scratch space. Each pass reads one list and writes the other, so that it can be vectorized.
-internal type Eroder { front: List<u64> = [], back: List<u64> = [], shifts: List<Size> = [] }
+// All the rectangles whose cells ask the same of the map, by width and then by height.
+data Demand { needs: Needs, is_solid: Bool, terms: List<Term> }
+
+// `width` and `height` are the greatest of any shape.
+internal type Plan {
+  shape_count: Size,
+  width: Int,
+  internal readonly height: Int,
+  demands: List<Demand>,
+}
+
+// It leaves out any shape that's too large for the map.
+internal fn Plan.new(shapes: [read Shape], map: Rect) -> Plan {
+  var demands = List<Demand>(), width = 1, height = 1
+  for index, shape in shapes {
+    if shape.width > map.width() or shape.height > map.height() { continue }
+    (width, height) = (max(width, shape.width), max(height, shape.height))
+    for tile in shape.tiles {
+      if demands.any(demand => demand.is_for(tile)) { continue }
+      demands.push(Demand { needs: tile.needs, is_solid: tile.role is :solid, terms: [] })
+    }
+
+    for edit demand in demands {
+      for area in rectangles_of(shape.tiles, tile => demand.is_for(tile)) {
+        demand.terms.push(Term { area, shape: index })
+      }
+    }
+  }
+
+  for edit demand in demands {
+    demand.terms.sort_by(term => (term.area.width, term.area.height))
+  }
+
+  // Water and roads are likeliest to rule out all the sites, and save the rest of the work.
+  demands.sort_by(demand => (not demand.needs.water, not demand.needs.road))
+  Plan { shape_count: shapes.size, width, height, demands }
+}
+
+fn Demand.is_for(self, tile: Tile) -> Bool {
+  tile.needs == @needs and (tile.role is :solid) == @is_solid
+}
+
+// Scratch space. Each list has some rows of the map end to end, `stride` words apart, from the word
+// whose first cell is (`left`, `top`).
+internal type Eroder {
+  left: Int = 0,
+  top: Int = 0,
+  stride: Size = 0,
+  // The cells that meet a demand, eroded across, and then those eroded down too.
+  across: List<u64> = [],
+  down: List<u64> = [],
+  // The sites that each shape has left.
+  sites: List<List<u64>> = [],
+}
 
 internal fn Eroder.new() -> Eroder { Eroder {} }
 
-// `sites` has the words of `rows`. This clears each site at which some cell of the shape isn't as
-// wanted. The shape mustn't reach below the map from any of those rows.
-internal simd fn Eroder.erode(
-  edit self,
-  edit sites: [u64],
-  rows: Rows,
-  shape: [Area],
-  board: Bitboard,
-  wanted: Wanted,
-) {
-  flip = if wanted is :set { 0 } else { bits.all_ones }
-  for rectangle in shape {
-    @shifts.clear()
-    add_doublings(edit @shifts, rectangle.width, 1)
-    add_doublings(edit @shifts, rectangle.height, board.pitch())
+// Lends the words of some rows of a shape's sites, from the last call of `erode`.
+internal inline fn Eroder.rows(self, shape: Size, top: Int, bottom: Int) -> [u64] {
+  @sites[shape][(top - @top) * @stride..(bottom - @top) * @stride]
+}
 
-    // Each pass reads further than it writes, so the first has to cover the most words.
-    var size = sites.size + @shifts.sum(overhang)
-    @front.grow_to(size, 0)
-    @back.grow_to(size, 0)
-    corner = board.position(rectangle.x, rows.top + rectangle.y)
-    copy_shifted(edit @front[..size], board.words, corner, flip)
-    for shift in @shifts {
-      size -= overhang(shift)
-      and_shifted(edit @back[..size], @front, shift)
-      swap(edit @front, edit @back)
+// Returns one of those words, by the place of its first cell.
+internal inline fn Eroder.word(self, shape: Size, x: Int, y: Int) -> u64 {
+  @sites[shape][(y - @top) * @stride + ((x - @left) >> 6)]
+}
+
+// Works out a rectangle of sites for each shape. Only those that keep it on the map are right.
+internal simd fn Eroder.erode(edit self, plan: Plan, town: Town, sites: Rect) {
+  simd512.enable()
+  cells = Rect {
+    left: sites.left - sites.left % 64,
+    top: sites.top,
+    right: sites.right + plan.width - 1,
+    bottom: sites.bottom + plan.height - 1,
+  }.within(town.rect())
+
+  stride = cells.width().ceil_div(64)
+  (@left, @top, @stride) = (cells.left, cells.top, stride)
+
+  // A pass works on whole blocks, and may read a row further than the cells that matter.
+  size = (sites.height() * stride).round_up(lanes)
+  room = (sites.height() + plan.height + 1) * stride + plan.width / 64 + 2 * lanes
+  @across.grow_to(room, 0)
+  @down.grow_to(room, 0)
+  @sites.grow_to(plan.shape_count, [])
+  for edit words in @sites[..plan.shape_count] {
+    words.grow_to(size, 0)
+    words[..size].fill(bits.all_ones)
+  }
+
+  for demand in plan.demands {
+    @load(demand, town, cells)
+    @apply(demand.terms, cells.height(), size)
+    if @sites[..plan.shape_count].all(words => words[..size].all(word => word == 0)) { return }
+  }
+}
+
+// Puts the cells that meet a demand in `across`.
+inline fn Eroder.load(edit self, demand: Demand, town: Town, cells: Rect) {
+  edit words = @across[..cells.height() * @stride]
+  combine(edit words, town.layer(:built), cells, (_, built) => ~built)
+  if demand.needs.land {
+    combine(edit words, town.layer(:land), cells, (a, b) => a & b)
+  }
+
+  if demand.needs.water {
+    combine(edit words, town.layer(:water), cells, (a, b) => a & b)
+  }
+
+  if demand.needs.level {
+    combine(edit words, town.layer(:level), cells, (a, b) => a & b)
+  }
+
+  if demand.needs.road {
+    combine(edit words, town.layer(:road), cells, (a, b) => a & b)
+  }
+
+  if not demand.is_solid { return }
+
+  combine(edit words, town.layer(:door), cells, (a, door) => a & ~door)
+  square = town.square.rect().within(cells).moved(-cells.left, -cells.top)
+  if square.is_empty() { return }
+  for row in square.top..square.bottom {
+    start = row * @stride * 64
+    bits.fill(edit words, start + square.left, start + square.right, false)
+  }
+}
+
+inline fn combine(edit words: [u64], board: Bitboard, cells: Rect, operation: fn(u64, u64) -> u64) {
+  board.each_stretch(cells, (start, theirs) => {
+    edit ours = words[start..][..theirs.size]
+    for index in 0..theirs.size { ours[index] = operation(ours[index], theirs[index]) }
+  })
+}
+
+// Clears the sites at which some term isn't all on the cells in `across`, which has that many rows.
+inline fn Eroder.apply(edit self, terms: [Term], rows: Int, size: Size) {
+  var width = 1, height = 1
+  for term in terms {
+    while width < term.area.width {
+      more = doubling(width, term.area.width)
+      erode_in_place(edit @across, rows * @stride, more)
+      (width, height) = (width + more, 1)
     }
 
-    for index, word in @front[..sites.size] { sites[index] &= word }
+    while height < term.area.height {
+      more = doubling(height, term.area.height)
+      count = (rows - height - more + 1) * @stride
+      if height == 1 {
+        erode_into(edit @down, @across, count, @stride)
+      } else {
+        erode_in_place(edit @down, count, more * @stride * 64)
+      }
+
+      height += more
+    }
+
+    corner = term.area.y * @stride * 64 + term.area.x
+    keep_shifted(edit @sites[term.shape][..size], if height == 1 { @across } else { @down }, corner)
   }
 }
 
-// Adds the shifts that stretch one cell to `length` cells, each `step` bits from the last.
-fn add_doublings(edit shifts: List<Size>, length: Size, step: Size) {
-  var covered = 1
-  while covered < length {
-    more = min(covered, length - covered)
-    shifts.push(more * step)
-    covered += more
+// Returns the next shift for stretching `covered` cells toward `length`.
+inline fn doubling(covered: Int, length: Int) -> Int { min(covered, length - covered) }
+
+inline fn erode_in_place(edit words: [u64], count: Int, shift: Size) {
+  ahead = shift >> 6
+  for start in 0..count by lanes {
+    edit near = words[start..][..ahead + lanes + 1]
+    var block = [u64(0); lanes]
+    if (shift & 63) == 0 {
+      for lane in 0..lanes { block[lane] = near[lane] & near[ahead + lane] }
+    } else {
+      for lane in 0..lanes {
+        shifted = bits.window(near[ahead + lane], near[ahead + lane + 1], shift & 63)
+        block[lane] = near[lane] & shifted
+      }
+    }
+
+    for lane in 0..lanes { near[lane] = block[lane] }
   }
 }
 
-// The number of words that a shifted read needs beyond those that it fills.
-fn overhang(shift: Size) -> Size { (shift >> 6) + 1 }
-
-inline fn copy_shifted(edit out: [u64], words: [u64], shift: Size, flip: u64) {
-  (low, high) = (words[shift >> 6..][..out.size], words[overhang(shift)..][..out.size])
-  for index in 0..out.size {
-    out[index] = bits.window(low[index], high[index], shift & 63) ^ flip
+inline fn erode_into(edit out: [u64], words: [u64], count: Int, ahead: Size) {
+  for start in 0..count by lanes {
+    near = words[start..][..ahead + lanes]
+    edit eroded = out[start..][..lanes]
+    for lane in 0..lanes { eroded[lane] = near[lane] & near[ahead + lane] }
   }
 }
 
-inline fn and_shifted(edit out: [u64], words: [u64], shift: Size) {
-  here = words[..out.size]
-  (low, high) = (words[shift >> 6..][..out.size], words[overhang(shift)..][..out.size])
-  for index in 0..out.size {
-    out[index] = here[index] & bits.window(low[index], high[index], shift & 63)
+inline fn keep_shifted(edit sites: [u64], words: [u64], shift: Size) {
+  source = words[shift >> 6..][..sites.size + 1]
+  for start in 0..sites.size - lanes + 1 by lanes {
+    for lane in 0..lanes {
+      at = start + lane
+      sites[at] &= bits.window(source[at], source[at + 1], shift & 63)
+    }
   }
 }

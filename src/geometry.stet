@@ -124,9 +124,6 @@ internal inline fn Strip.bounds(self) -> Rect {
   Rect { left: x + @bits.trailing_zeros(), top: y, right: x + @bits.bit_width(), bottom: y + 1 }
 }
 
-// The rows from `top` up to, but not including, `end`.
-internal data Rows { top: Size, end: Size }
-
 // An edit reached past the edge of the map.
 pub data OffMap { area: Area }
 

@@ -72,16 +72,6 @@ pub fn Town.build(edit self, footprint: Footprint, site: Site) fails Refused {
   @close_off(Rect.at(site.x, site.y, shape.width, shape.height))
 }
 
-internal fn is_needed(needs: Needs, layer: Layer) -> Bool {
-  match layer {
-    :land => needs.land
-    :water => needs.water
-    :level => needs.level
-    :road => needs.road
-    :built | :door => false
-  }
-}
-
 // Adds an obstacle for each reason that a tile can't go on a cell.
 inline fn Town.object_to(self, tile: Tile, x: Int, y: Int, edit obstacles: List<Obstacle>) {
   tested claim obstacles.size >= old obstacles.size

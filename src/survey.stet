@@ -1,28 +1,19 @@
 // All the sites for one footprint in one town, in every rotation.
 import ./access { Access, Mass }
 import ./bitboard { Bitboard }
-import ./erosion { Eroder, rectangles_of }
+import ./bits
+import ./erosion { Eroder, Plan }
 import ./footprint { Footprint, Rotation, Shape }
-import ./geometry { Area, Coordinate, Rect, Rows, Side, Strip }
+import ./geometry { Coordinate, Rect, Side, Strip }
 import ./nearest { Found, Point, nearest_set }
-import ./town { Layer, Site, Town, is_needed }
+import ./town { Site, Town }
 
 // The map is worked through in bands of about this many rows, so that a band stays in the cache
 // for all of its passes.
 const band_height = 64
 
-// One rotation of the footprint, cut into rectangles, and its sites.
-type Facing {
-  width: Side,
-  height: Side,
-  // The cells that need each layer, in the order of Layer's cases.
-  needs: List<List<Area>>,
-  whole: List<Area>,
-  solid: List<Area>,
-  mass: Mass?,
-  fitting: Bitboard,
-  offered: Bitboard,
-}
+// One rotation of the footprint, and its sites.
+type Facing { width: Side, height: Side, mass: Mass?, fitting: Bitboard, offered: Bitboard }
 
 // It describes the town as it was when the survey was made or last refreshed.
 pub type Survey {
@@ -30,13 +21,22 @@ pub type Survey {
   town: Town,
   pub readonly footprint: Footprint,
   access: Access,
+  plan: Plan,
   facings: List<Facing>,
   // Each rotation's place in `facings`. Those that look the same share one.
   facing_indexes: List<Size>,
 }
 
 pub fn Survey.new(town: Town, take footprint: Footprint) -> Survey {
-  var survey = Survey { town, footprint, access: Access.new(town), facings: [], facing_indexes: [] }
+  var survey = Survey {
+    town,
+    footprint,
+    access: Access.new(town),
+    plan: Plan.new([], town.rect()),
+    facings: [],
+    facing_indexes: [],
+  }
+
   survey.choose(footprint)
   survey
 }
@@ -46,6 +46,7 @@ pub fn Survey.choose(edit self, take footprint: Footprint) {
   (shapes, indexes) = distinct_turns(footprint)
   @footprint = footprint
   @facings = shapes.map(shape => Facing.new(shape.shape(:north), @town, @access))
+  @plan = Plan.new(shapes.map(shape => shape.shape(:north)), @town.rect())
   @facing_indexes = indexes
   @recalculate(List.filled(@town.height, true), true)
 }
@@ -71,13 +72,20 @@ pub fn Survey.refresh(edit self, town: Town) {
 
 fn Survey.recalculate(edit self, changed_rows: [Bool], have_paths_changed: Bool) {
   var eroder = Eroder.new()
-  reserved = @town.reserved()
-  for edit facing in @facings {
-    for rows in facing.bands() {
-      // From the band's last row, the footprint reaches down into those below it.
-      has_ground_changed = changed_rows[rows.top..rows.end + facing.height - 1].has(true)
-      if has_ground_changed { facing.fit(rows, @town, reserved, edit eroder) }
-      if has_ground_changed or have_paths_changed { facing.screen(rows, edit @access) }
+
+  // A band's passes also cover the rows that the footprint reaches below it, so a tall footprint
+  // gets tall bands.
+  step = max(band_height, @plan.height)
+  for top in 0..@town.height by step {
+    band = Rect.at(0, top, @town.width, step).within(@town.rect())
+    has_ground_changed = changed_rows[top..].first_items(step + @plan.height - 1).has(true)
+    if has_ground_changed { eroder.erode(@plan, @town, band) }
+    for index in 0..@facings.size {
+      edit facing = @facings[index]
+      sites = facing.on_map().within(band)
+      if sites.is_empty() { continue }
+      if has_ground_changed { facing.fit(sites, eroder, index) }
+      if has_ground_changed or have_paths_changed { facing.screen(sites, edit @access) }
     }
   }
 }
@@ -128,56 +136,43 @@ fn distinct_turns(footprint: Footprint) -> (List<Footprint>, List<Size>) {
 }
 
 fn Facing.new(turned: Shape, town: Town, access: Access) -> Facing {
-  tiles = turned.tiles
   empty = Bitboard.new(town.width, town.height)
   Facing {
     width: turned.width,
     height: turned.height,
-    needs: Layer.all.map(layer => rectangles_of(tiles, tile => is_needed(tile.needs, layer))),
-    whole: rectangles_of(tiles, _ => true),
-    solid: rectangles_of(tiles, tile => tile.role is :solid),
     mass: access.mass_of(turned),
     fitting: empty,
     offered: empty,
   }
 }
 
-// Divides up the rows that have a site which keeps the footprint on the map.
-fn Facing.bands(self) -> List<Rows> {
-  var bands = List<Rows>()
-  if @width > @fitting.width { return bands }
-
-  // A band's passes also cover the rows that the footprint reaches below it, so a tall footprint
-  // gets tall bands.
-  step = max(band_height, @height)
-  end = @fitting.height - @height + 1
-  for top in 0..end by step { bands.push(Rows { top, end: min(top + step, end) }) }
-  bands
+// Returns the sites that keep the footprint on the map.
+fn Facing.on_map(self) -> Rect {
+  Rect.at(0, 0, @fitting.width - @width + 1, @fitting.height - @height + 1)
 }
 
-// Works out one band of `fitting`.
-fn Facing.fit(edit self, rows: Rows, town: Town, reserved: Bitboard, edit eroder: Eroder) {
-  on_map = Area { x: 0, y: rows.top, width: town.width - @width + 1, height: rows.end - rows.top }
-  @fitting.fill_within(on_map, true)
-  edit sites = @fitting.band(rows)
-  for layer in Layer.all {
-    eroder.erode(edit sites, rows, @needs[Int(layer)], town.layer(layer), :set)
+// Takes one band of `fitting` from the eroder.
+fn Facing.fit(edit self, sites: Rect, eroder: Eroder, shape: Size) {
+  for y in sites.top..sites.bottom {
+    for x in 0..sites.right by 64 {
+      @fitting.words[@fitting.position(x, y) >> 6] =
+        eroder.word(shape, x, y) & bits.between(0, sites.right - x)
+    }
   }
-
-  eroder.erode(edit sites, rows, @whole, town.layer(:built), :clear)
-  eroder.erode(edit sites, rows, @solid, reserved, :clear)
 }
 
 // Works out one band of `offered` from that of `fitting`.
-fn Facing.screen(edit self, rows: Rows, edit access: Access) {
-  edit sites = @offered.band(rows)
-  sites.copy_from(@fitting.band(rows))
+fn Facing.screen(edit self, sites: Rect, edit access: Access) {
+  @offered.band(sites).copy_from(@fitting.band(sites))
   mass = @mass else return
   var blocked = List<Strip>()
-  end = @fitting.width - @width + 1
-  for left in 0..end by 64 {
-    column = Rect { left, top: rows.top, right: min(left + 64, end), bottom: rows.end }
-    access.screen(mass, @fitting, column, edit blocked)
+  for left in 0..sites.right by 64 {
+    access.screen(
+      mass,
+      @fitting,
+      Rect { ..sites, left, right: min(left + 64, sites.right) },
+      edit blocked,
+    )
   }
 
   for strip in blocked { @offered.flip(strip) }

@@ -1,10 +1,11 @@
 import random
 
-import ./geometry { Cell }
+import ./geometry { Area, Cell }
 import ./model
 import ./samples {
   random_area, random_footprint, random_site, random_town, random_town_of, town_of,
 }
+import ./town { Layer }
 
 fn meadow(width: Int, height: Int) -> Town {
   var town = Town.new(width, height, Area { x: 0, y: 0 })

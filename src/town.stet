@@ -3,7 +3,7 @@ part paths, placement
 
 import ./bitboard { Bitboard }
 import ./bits
-import ./footprint { Footprint, Needs, Rotation, Shape, Tile }
+import ./footprint { Footprint, Rotation, Shape, Tile }
 import ./geometry { Area, Cell, Coordinate, OffMap, Rect, Side, Strip }
 import ./grid { Grid }
 
@@ -91,13 +91,6 @@ internal fn Town.walkable(self) -> Bitboard {
   var cells = copy @layer(:land)
   cells.add_all(@layer(:road))
   cells.remove_all(@layer(:built))
-  cells.fill_within(@square, true)
-  cells
-}
-
-// Returns the cells that have to stay open: the doors and the square.
-internal fn Town.reserved(self) -> Bitboard {
-  var cells = copy @layer(:door)
   cells.fill_within(@square, true)
   cells
 }
