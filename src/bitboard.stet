@@ -1,27 +1,32 @@
 // A map with one bit for each cell.
 //
-// The rows lie end to end in one string of bits, so a step in any direction is a fixed distance
-// along it, and one shift of the string moves the whole map. Every row ends with at least one spare
-// bit, and there are spare rows above and below. Those are always clear, so each cell has eight
-// neighbors that can be read, and no run of set bits goes on from one row to the next.
+// Its rows are kept in bands, which copies of a board share until one of them is edited. So a copy
+// is cheap, and so is finding what has changed since one was made.
 import ./bits
 import ./geometry { Area, Cell, OffMap, Rect, Side, Strip }
 
-// The second spare row holds the corner that's diagonally outside the first cell.
-const spare_rows = 2
+internal const band_height = 16
 
-pub type Bitboard { pub readonly width: Side, pub readonly height: Side, internal words: List<u64> }
+// A band's rows lie end to end. Any bits past the last cell or the last row are clear.
+type Band = Frozen<List<u64>>
+
+pub type Bitboard {
+  pub readonly width: Side,
+  pub readonly height: Side,
+  set_count: Int,
+  bands: List<Band>,
+}
 
 Bitboard is Equal
 
 // Returns a board with every cell clear.
 pub fn Bitboard.new(width: Side, height: Side) -> Bitboard {
-  size = (height + 2 * spare_rows) * stride_for(width)
-  Bitboard { width, height, words: List.filled(size, u64(0)) }
+  empty = Frozen.of(List.filled(band_height * stride_for(width), u64(0)))
+  Bitboard { width, height, set_count: 0, bands: List.filled(height.ceil_div(band_height), empty) }
 }
 
 // Returns a board whose set cells are those that pass the test, which gets x and y.
-pub fn Bitboard.of(width: Side, height: Side, is_set: fn(Int, Int) -> Bool) -> Bitboard {
+pub simd fn Bitboard.of(width: Side, height: Side, is_set: fn(Int, Int) -> Bool) -> Bitboard {
   Bitboard.of_words(width, height, (left, y) => {
     var word: u64 = 0
     for bit in 0..min(64, width - left) { word |= u64(Int(is_set(left + bit, y))) << bit }
@@ -36,16 +41,35 @@ internal inline fn Bitboard.of_words(
   word_at: fn(Int, Int) -> u64,
 ) -> Bitboard {
   var board = Bitboard.new(width, height)
-  for y in 0..height {
-    for x in 0..width by 64 { board.words[board.row_start(y) + (x >> 6)] = word_at(x, y) }
+  stride = board.stride()
+  for top in 0..height by band_height {
+    var words = List.filled(band_height * stride, u64(0))
+    for row in 0..min(band_height, height - top) {
+      for column, edit word in words[row * stride..][..stride] {
+        word = word_at(column * 64, top + row)
+      }
+    }
+
+    board.load_band(top, words)
   }
 
   board
 }
 
+// Gives a band that's still empty its words.
+internal inline fn Bitboard.load_band(edit self, top: Size, take words: List<u64>) {
+  require words.size == band_height * @stride()
+
+  var count: u64 = 0
+  for word in words { count = count +% u64(word.count_ones()) }
+  if count == 0 { return }
+  @set_count += Int(count)
+  @bands[top / band_height] = Frozen.of(words)
+}
+
 // Whether a cell is set. One that's off the map isn't.
-pub fn Bitboard.has(self, x: Int, y: Int) -> Bool {
-  @is_on_map(x, y) and bits.has(@words, @position(x, y))
+pub inline fn Bitboard.has(self, x: Int, y: Int) -> Bool {
+  @is_on_map(x, y) and ((@word(x, y) >> (x & 63)) & 1) == 1
 }
 
 pub fn Bitboard.is_on_map(self, x: Int, y: Int) -> Bool { 0 <= x < @width and 0 <= y < @height }
@@ -62,18 +86,16 @@ pub fn Bitboard.fill(edit self, area: Area, is_set: Bool = true) fails OffMap {
 internal fn Bitboard.fill_within(edit self, area: Area, is_set: Bool) {
   require area.is_within(@width, @height)
 
-  for y in area.y..area.y + area.height {
-    start = @position(area.x, y)
-    bits.fill(edit @words, start, start + area.width, is_set)
-  }
+  @replace(area.rect(), (_, _) => if is_set { bits.all_ones } else { 0 })
 }
 
 // Returns the number of set cells.
-pub simd fn Bitboard.count(self) -> Int { @words.sum(word => word.count_ones()) }
+pub fn Bitboard.count(self) -> Int { @set_count }
 
 // Lists the set cells in reading order.
 pub fn Bitboard.cells(self) -> List<Cell> {
   var cells = List<Cell>()
+  cells.reserve(@set_count)
   for y in 0..@height {
     for index, word in @row(y) { bits.each_set(index, word, x => cells.push(Cell { x, y })) }
   }
@@ -83,16 +105,26 @@ pub fn Bitboard.cells(self) -> List<Cell> {
 
 // Lends a row's words, as for a texture. Cell x is bit `x % 64` of word `x / 64`, and the bits past
 // the last cell are clear.
-pub fn Bitboard.row(self, y: Int) -> [u64] {
+pub inline fn Bitboard.row(self, y: Int) -> [u64] {
   require 0 <= y < @height
 
-  @words[@row_start(y)..][..@width.ceil_div(64)]
+  @bands[y / band_height][y % band_height * @stride()..][..@stride()]
 }
+
+inline fn stride_for(width: Side) -> Size { (width + 63) >> 6 }
+
+// The number of words in a row.
+internal inline fn Bitboard.stride(self) -> Size { stride_for(@width) }
 
 internal inline fn Bitboard.rect(self) -> Rect { Rect.at(0, 0, @width, @height) }
 
+// Returns the word that has a cell.
+internal inline fn Bitboard.word(self, x: Size, y: Size) -> u64 {
+  @bands[y / band_height][y % band_height * @stride() + (x >> 6)]
+}
+
 // Returns the 64 cells from one that's on the map.
-internal inline fn Bitboard.bits_at(self, x: Int, y: Int) -> u64 {
+internal inline fn Bitboard.bits_at(self, x: Size, y: Size) -> u64 {
   (row, column) = (@row(y), x >> 6)
   bits.window(row[column], if column + 1 < row.size { row[column + 1] } else { 0 }, x & 63)
 }
@@ -100,18 +132,46 @@ internal inline fn Bitboard.bits_at(self, x: Int, y: Int) -> u64 {
 // Cuts a part of the map into strips, from its left side on, and calls `visit` with each one's x, y
 // and bits.
 internal inline fn Bitboard.each_strip(self, rect: Rect, visit: fn(Int, Int, u64)) {
-  for y in rect.top..rect.bottom {
+  (stride, shift) = (@stride(), rect.left & 63)
+  each_band(rect, (band, top, bottom) => {
+    words = @bands[band][..]
     for x in rect.left..rect.right by 64 {
-      visit(x, y, @bits_at(x, y) & bits.between(0, rect.right - x))
+      cells = bits.between(0, rect.right - x)
+
+      // A second word is only read if some of the cells are in it.
+      next = Int(shift + cells.bit_width() > 64)
+      var index = top % band_height * stride + (x >> 6)
+      for y in top..bottom {
+        visit(x, y, bits.window(words[index], words[index + next], shift) & cells)
+        index += stride
+      }
     }
-  }
+  })
 }
 
 // Lends the words that have a part of the map, in reading order, a stretch at a time. `visit` also
 // gets the number of words before the stretch.
 internal inline fn Bitboard.each_stretch(self, rect: Rect, visit: fn(Size, [u64])) {
-  (first, end) = (rect.left >> 6, rect.right.ceil_div(64))
-  for y in rect.top..rect.bottom { visit((y - rect.top) * (end - first), @row(y)[first..end]) }
+  (stride, first) = (@stride(), rect.left >> 6)
+  size = rect.right.ceil_div(64) - first
+  each_band(rect, (band, top, bottom) => {
+    words = @bands[band][top % band_height * stride + first..]
+    rows = if size == stride { bottom - top } else { 1 }
+    for y in top..bottom by rows {
+      visit((y - rect.top) * size, words[(y - top) * stride..][..rows * size])
+    }
+  })
+}
+
+// Calls `visit` with the number of each band that has rows of a rectangle, and those rows.
+internal inline fn each_band(rect: Rect, visit: fn(Size, Size, Size)) {
+  var top: Size = rect.top
+  while top < rect.bottom {
+    band = top / band_height
+    bottom = min((band + 1) * band_height, rect.bottom)
+    visit(band, top, bottom)
+    top = bottom
+  }
 }
 
 internal inline fn Bitboard.has_any(self, rect: Rect) -> Bool {
@@ -120,44 +180,31 @@ internal inline fn Bitboard.has_any(self, rect: Rect) -> Bool {
   seen != 0
 }
 
+// Takes the cells of a part of the map from `word_at`, which gets the x and y of a word's first
+// cell.
+internal inline fn Bitboard.replace(edit self, rect: Rect, word_at: fn(Int, Int) -> u64) {
+  for y in rect.top..rect.bottom {
+    for x in rect.left - rect.left % 64..rect.right by 64 {
+      @flip_word(x, y, (@word(x, y) ^ word_at(x, y)) & bits.between(rect.left - x, rect.right - x))
+    }
+  }
+}
+
 // Turns over the cells of a strip, which have to be on the map.
-internal fn Bitboard.flip(edit self, strip: Strip) {
-  (index, shift) = (@row_start(strip.y) + (strip.x >> 6), strip.x & 63)
-  @words[index] ^= strip.bits <<% shift
-  @words[index + 1] ^= (strip.bits >> 1) >> (63 - shift)
+internal inline fn Bitboard.flip(edit self, strip: Strip) {
+  shift = strip.x & 63
+  @flip_word(strip.x, strip.y, strip.bits <<% shift)
+  @flip_word(strip.x + 64, strip.y, (strip.bits >> 1) >> (63 - shift))
 }
 
-fn stride_for(width: Side) -> Size { width / 64 + 1 }
+inline fn Bitboard.flip_word(edit self, x: Size, y: Size, changes: u64) {
+  if changes == 0 { return }  // The band can stay shared.
 
-// The distance from one row to the next, in words.
-internal fn Bitboard.stride(self) -> Size { stride_for(@width) }
+  index = y % band_height * @stride() + (x >> 6)
+  gained = @bands[y / band_height].edit_value(words => {
+    words[index] ^= changes
+    words[index] & changes
+  })
 
-// The distance from one row to the next, in bits.
-internal fn Bitboard.pitch(self) -> Size { @stride() * 64 }
-
-// Returns the index of a row's first word.
-internal fn Bitboard.row_start(self, y: Int) -> Size { (y + spare_rows) * @stride() }
-
-// Lends the words of some rows, spare bits and all.
-internal fn Bitboard.band(self, rows: Rect) -> edit [u64] {
-  @words[@row_start(rows.top)..@row_start(rows.bottom)]
-}
-
-// Returns the position of a cell's bit.
-internal fn Bitboard.position(self, x: Int, y: Int) -> Size { @row_start(y) * 64 + x }
-
-// Combines two boards a word at a time. Two clear bits have to give a clear one, or the spare bits
-// would be set.
-internal inline fn Bitboard.combine(edit self, other: Bitboard, operation: fn(u64, u64) -> u64) {
-  require other.words.size == @words.size
-
-  for index, word in other.words { @words[index] = operation(@words[index], word) }
-}
-
-internal simd fn Bitboard.add_all(edit self, other: Bitboard) { @combine(other, (a, b) => a | b) }
-
-internal simd fn Bitboard.keep_only(edit self, other: Bitboard) { @combine(other, (a, b) => a & b) }
-
-internal simd fn Bitboard.remove_all(edit self, other: Bitboard) {
-  @combine(other, (a, b) => a & ~b)
+  @set_count += 2 * gained.count_ones() - changes.count_ones()
 }

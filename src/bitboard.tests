@@ -1,3 +1,7 @@
+import random
+
+import ./samples { random_area }
+
 test "a filled area has its cells and no others, whatever words it spans" {
   width = each(1, 63, 64, 65, 128, 200)
   area = Area { x: width / 3, y: 1, width: width - width / 3, height: 2 }
@@ -28,4 +32,19 @@ test "cells come in reading order, and rows as words" {
   board = Bitboard.of(70, 2, (x, y) => (x, y) == (65, 0) or (x, y) == (2, 1))
   expect board.cells() == [Cell { x: 65, y: 0 }, Cell { x: 2, y: 1 }]
   expect board.row(0) == [0, 2] and board.row(1) == [4, 0]
+}
+
+test "a board is its cells, however it came by them, and a copy keeps its own" (seed: u64) {
+  var rng = random.new(seed)
+  (width, height) = (1 + rng.below(140), 1 + rng.below(40))
+  var board = Bitboard.new(width, height), cells = List.filled(width * height, false)
+  for _ in 0..4 {
+    (earlier, earlier_cells) = (copy board, board.cells())
+    (area, is_set) = (random_area(edit rng, width, height, 100), rng.chance(0.6))
+    board.fill(area, is_set)
+    for y in area.y..area.y + area.height { cells[y * width + area.x..][..area.width].fill(is_set) }
+    expect board == Bitboard.of(width, height, (x, y) => cells[y * width + x])
+    expect board.count() == cells.count(cell => cell) and board.cells().size == board.count()
+    expect earlier.cells() == earlier_cells
+  }
 }

@@ -64,32 +64,6 @@ internal inline fn fill(edit words: [u64], start: Size, end: Size, is_set: Bool)
   }
 }
 
-// Returns the position of the first set bit in `start..end`.
-internal inline fn first_set(words: [u64], start: Size, end: Size) -> Size? {
-  var index = start >> 6, word = words[index] & ~low_bits(start & 63)
-  while word == 0 {
-    index += 1
-    if index * 64 >= end { return none }
-    word = words[index]
-  }
-
-  at = index * 64 + word.trailing_zeros()
-  if at < end { at } else { none }
-}
-
-// Returns the position of the last set bit in `start..end`.
-internal inline fn last_set(words: [u64], start: Size, end: Size) -> Size? {
-  var index = end >> 6, word = words[index] & low_bits(end & 63)
-  while word == 0 {
-    if index * 64 <= start { return none }
-    index -= 1
-    word = words[index]
-  }
-
-  at = index * 64 + 63 - word.leading_zeros()
-  if at >= start { at } else { none }
-}
-
 // Returns the bits of word `index` that are set and come right after a clear one.
 internal inline fn run_starts(words: [u64], index: Size) -> u64 {
   words[index] & ~window(words[index - 1], words[index], 63)

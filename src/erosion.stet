@@ -62,7 +62,7 @@ internal type Plan {
 }
 
 // It leaves out any shape that's too large for the map.
-internal fn Plan.new(shapes: [read Shape], map: Rect) -> Plan {
+internal fn Plan.new(shapes: [Frozen<Shape>], map: Rect) -> Plan {
   var demands = List<Demand>(), width = 1, height = 1
   for index, shape in shapes {
     if shape.width > map.width() or shape.height > map.height() { continue }

@@ -22,7 +22,7 @@ pub type Footprint {
   pub readonly height: Side,
   pub readonly tiles: List<Tile>,
   // These are in the order of Rotation's cases.
-  shapes: [Frozen<Shape>; 4],
+  internal readonly shapes: [Frozen<Shape>; 4],
 }
   // So a footprint whose box is on the map has no tile off it.
   claim every tile in @tiles { tile.x < @width and tile.y < @height }

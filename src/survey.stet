@@ -1,19 +1,34 @@
 // All the sites for one footprint in one town, in every rotation.
 import ./access { Access, Mass }
-import ./bitboard { Bitboard }
-import ./bits
+import ./bitboard { Bitboard, band_height }
 import ./erosion { Eroder, Plan }
 import ./footprint { Footprint, Rotation, Shape }
-import ./geometry { Coordinate, Rect, Side, Strip }
-import ./nearest { Found, Point, nearest_set }
+import ./geometry { Coordinate, Rect, Strip }
+import ./nearest
+import ./sites { Sites }
 import ./town { Site, Town }
 
-// The map is worked through in bands of about this many rows, so that a band stays in the cache
-// for all of its passes.
-const band_height = 64
+// The map is eroded about this many rows at a time, so that they stay in the cache for all of their
+// passes.
+const erosion_height = 32
 
-// One rotation of the footprint, and its sites.
-type Facing { width: Side, height: Side, mass: Mass?, fitting: Bitboard, offered: Bitboard }
+// The rows of sites that are screened together.
+const screening_height = 64
+
+// A footprint, in the forms that the tests need. The masses are in the order of the plan's shapes.
+type Design {
+  shapes: List<Frozen<Shape>>,
+  // Each rotation's place in `shapes`. Those that look the same share one.
+  shape_indexes: List<Size>,
+  plan: Plan,
+  masses: List<Mass?>,
+}
+
+fn Design.new(footprint: Footprint, map: Rect, access: Access) -> Design {
+  (shapes, shape_indexes) = distinct_turns(footprint)
+  plan = Plan.new(shapes, map)
+  Design { shapes, shape_indexes, plan, masses: shapes.map(shape => access.mass_of(shape)) }
+}
 
 // It describes the town as it was when the survey was made or last refreshed.
 pub type Survey {
@@ -21,82 +36,77 @@ pub type Survey {
   town: Town,
   pub readonly footprint: Footprint,
   access: Access,
-  plan: Plan,
-  facings: List<Facing>,
-  // Each rotation's place in `facings`. Those that look the same share one.
-  facing_indexes: List<Size>,
+  design: Design,
+  // These are in the order of the design's shapes.
+  masks: List<Sites>,
+  eroder: Eroder,
 }
 
 pub fn Survey.new(town: Town, take footprint: Footprint) -> Survey {
-  var survey = Survey {
-    town,
-    footprint,
-    access: Access.new(town),
-    plan: Plan.new([], town.rect()),
-    facings: [],
-    facing_indexes: [],
-  }
-
-  survey.choose(footprint)
+  access = Access.new(town)
+  design = Design.new(footprint, town.rect(), access)
+  var survey = Survey { town, footprint, access, design, masks: [], eroder: Eroder.new() }
+  survey.recalculate()
   survey
 }
 
 // Changes to another building. That's quicker than a new survey, since the paths are known.
 pub fn Survey.choose(edit self, take footprint: Footprint) {
-  (shapes, indexes) = distinct_turns(footprint)
+  @design = Design.new(footprint, @town.rect(), @access)
   @footprint = footprint
-  @facings = shapes.map(shape => Facing.new(shape.shape(:north), @town, @access))
-  @plan = Plan.new(shapes.map(shape => shape.shape(:north)), @town.rect())
-  @facing_indexes = indexes
-  @recalculate(List.filled(@town.height, true), true)
+  @recalculate()
 }
 
-// Brings the survey up to date. Only the rows near an edit are eroded again. But closing one bridge
-// can make another vital, so an edit to the doors or to where people can walk has every site
-// screened again.
+// Brings the survey up to date.
 pub fn Survey.refresh(edit self, town: Town) {
-  if town.width != @town.width or town.height != @town.height or town.square != @town.square {
-    self = Survey.new(town, copy @footprint)
-    return
+  if town != @town { self = Survey.new(town, copy @footprint) }
+}
+
+fn Survey.recalculate(edit self) {
+  @fit_everywhere()
+  @screen(@town.rect())
+}
+
+// Makes new masks, which offer every site that fits.
+fn Survey.fit_everywhere(edit self) {
+  @masks.clear()
+  empty = Bitboard.new(@town.width, @town.height)
+  for shape in @design.shapes { @masks.push(Sites.new(shape, empty)) }
+
+  // The passes also cover the rows that the footprint reaches below, so a tall one takes more.
+  step = max(erosion_height, @design.plan.height).round_up(band_height)
+  for top in 0..@town.height by step {
+    rows = Rect.at(0, top, @town.width, step).within(@town.rect())
+    @eroder.erode(@design.plan, @town, rows)
+    for index, edit sites in @masks { sites.load(rows, @eroder, index) }
   }
 
-  changed_rows = town.changed_rows(@town)
-  if not changed_rows.has(true) { return }
-
-  have_paths_changed =
-    town.layer(:door) != @town.layer(:door) or town.walkable() != @town.walkable()
-  if have_paths_changed { @access = Access.new(town) }
-  @town = town
-  @recalculate(changed_rows, have_paths_changed)
+  for edit sites in @masks { sites.offer_all() }
 }
 
-fn Survey.recalculate(edit self, changed_rows: [Bool], have_paths_changed: Bool) {
-  var eroder = Eroder.new()
-
-  // A band's passes also cover the rows that the footprint reaches below it, so a tall footprint
-  // gets tall bands.
-  step = max(band_height, @plan.height)
-  for top in 0..@town.height by step {
-    band = Rect.at(0, top, @town.width, step).within(@town.rect())
-    has_ground_changed = changed_rows[top..].first_items(step + @plan.height - 1).has(true)
-    if has_ground_changed { eroder.erode(@plan, @town, band) }
-    for index in 0..@facings.size {
-      edit facing = @facings[index]
-      sites = facing.on_map().within(band)
-      if sites.is_empty() { continue }
-      if has_ground_changed { facing.fit(sites, eroder, index) }
-      if has_ground_changed or have_paths_changed { facing.screen(sites, edit @access) }
+// Withholds the sites that would cut a door off, of those whose footprint touches a rectangle.
+fn Survey.screen(edit self, cells: Rect) {
+  var blocked = List<Strip>()
+  for top in cells.top..cells.bottom by screening_height {
+    for left in cells.left..cells.right by 64 {
+      for index, edit sites in @masks {
+        mass = @design.masses[index] else continue
+        tile = Rect.at(left, top, 64, screening_height).within(sites.on_map())
+        if tile.is_empty() or sites.fitting.count() == 0 { continue }
+        @access.screen(mass, sites.fitting, tile, edit blocked)
+        while blocked.pop() is some(strip) { sites.withhold(strip) }
+      }
     }
   }
 }
 
 // Returns the sites where the building can go. Each is the top left cell of the box around the
 // turned footprint.
-pub fn Survey.sites(self, rotation: Rotation) -> read Bitboard { @facing(rotation).offered }
+pub fn Survey.sites(self, rotation: Rotation) -> read Bitboard { @masks_of(rotation).offered }
 
 // Returns the sites where the footprint has the ground that it needs and nothing is in its way,
 // whether or not it would cut a door off.
-pub fn Survey.fitting(self, rotation: Rotation) -> read Bitboard { @facing(rotation).fitting }
+pub fn Survey.fitting(self, rotation: Rotation) -> read Bitboard { @masks_of(rotation).fitting }
 
 // Returns the site that puts the middle of the building's box nearest to the middle of a cell, in a
 // straight line. The cell may be off the map. A tie goes to the first site in reading order, and
@@ -107,73 +117,29 @@ pub fn Survey.nearest(
   y: Coordinate,
   rotations: [Rotation] = Rotation.all,
 ) -> Site? {
-  var best: (Found, Rotation)? = none
+  var best = nearest.nothing, site: Site? = none
   for rotation in rotations {
-    facing = @facing(rotation)
-    ideal_site = Point { x: 2 * x + 1 - facing.width, y: 2 * y + 1 - facing.height }
-    found = nearest_set(facing.offered, ideal_site) else continue
-    if best is none or (best is some((leader, _)) and found < leader) { best = (found, rotation) }
+    found = @masks_of(rotation).nearest(x, y, best)
+    if found < best {
+      (best, site) = (found, Site { x: found.x, y: found.y, rotation })
+    }
   }
 
-  best.map(((found, rotation)) => Site { x: found.x, y: found.y, rotation })
+  site
 }
 
-fn Survey.facing(self, rotation: Rotation) -> read Facing {
-  @facings[@facing_indexes[Int(rotation)]]
+fn Survey.masks_of(self, rotation: Rotation) -> read Sites {
+  @masks[@design.shape_indexes[Int(rotation)]]
 }
 
 // Returns the different shapes that a footprint turns into, and which of them each rotation gives.
-fn distinct_turns(footprint: Footprint) -> (List<Footprint>, List<Size>) {
-  var shapes = List<Footprint>(), indexes = List<Size>()
-  for rotation in Rotation.all {
-    shape = footprint.turned(rotation)
+fn distinct_turns(footprint: Footprint) -> (List<Frozen<Shape>>, List<Size>) {
+  var shapes = List<Frozen<Shape>>(), indexes = List<Size>()
+  for shape in footprint.shapes {
     index = shapes.find(shape) else shapes.size
     if index == shapes.size { shapes.push(shape) }
     indexes.push(index)
   }
 
   (shapes, indexes)
-}
-
-fn Facing.new(turned: Shape, town: Town, access: Access) -> Facing {
-  empty = Bitboard.new(town.width, town.height)
-  Facing {
-    width: turned.width,
-    height: turned.height,
-    mass: access.mass_of(turned),
-    fitting: empty,
-    offered: empty,
-  }
-}
-
-// Returns the sites that keep the footprint on the map.
-fn Facing.on_map(self) -> Rect {
-  Rect.at(0, 0, @fitting.width - @width + 1, @fitting.height - @height + 1)
-}
-
-// Takes one band of `fitting` from the eroder.
-fn Facing.fit(edit self, sites: Rect, eroder: Eroder, shape: Size) {
-  for y in sites.top..sites.bottom {
-    for x in 0..sites.right by 64 {
-      @fitting.words[@fitting.position(x, y) >> 6] =
-        eroder.word(shape, x, y) & bits.between(0, sites.right - x)
-    }
-  }
-}
-
-// Works out one band of `offered` from that of `fitting`.
-fn Facing.screen(edit self, sites: Rect, edit access: Access) {
-  @offered.band(sites).copy_from(@fitting.band(sites))
-  mass = @mass else return
-  var blocked = List<Strip>()
-  for left in 0..sites.right by 64 {
-    access.screen(
-      mass,
-      @fitting,
-      Rect { ..sites, left, right: min(left + 64, sites.right) },
-      edit blocked,
-    )
-  }
-
-  for strip in blocked { @offered.flip(strip) }
 }

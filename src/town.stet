@@ -79,25 +79,7 @@ pub fn Town.reachable(self) -> Bitboard { @reached }
 
 // Returns the doors that people can walk to from the square, which are those that are protected.
 pub fn Town.reachable_doors(self) -> Bitboard {
-  var doors = @reachable()
-  doors.keep_only(@layer(:door))
-  doors
+  Bitboard.of_words(@width, @height, (x, y) => @reached.word(x, y) & @layer(:door).word(x, y))
 }
 
 internal inline fn Town.rect(self) -> Rect { Rect.at(0, 0, @width, @height) }
-
-// People walk on land and roads that aren't built on, and on the square whatever its layers say.
-internal fn Town.walkable(self) -> Bitboard {
-  var cells = copy @layer(:land)
-  cells.add_all(@layer(:road))
-  cells.remove_all(@layer(:built))
-  cells.fill_within(@square, true)
-  cells
-}
-
-// Says for each row whether any layer differs there from that of an earlier town of the same size.
-internal fn Town.changed_rows(self, earlier: Town) -> List<Bool> {
-  List.filled_by(@height, y => {
-    Layer.all.any(layer => @layer(layer).row(y) != earlier.layer(layer).row(y))
-  })
-}
