@@ -27,11 +27,18 @@ internal fn Access.new(town: Town) -> Access {
   Access { hazards: Hazards.new(town), flood: BayFlood.new(), judge: Judge.new() }
 }
 
+// Catches up with a town whose paths and doors have only changed within these rectangles.
+internal fn Access.update(edit self, town: Town, changes: [Rect]) {
+  if changes.is_empty() { return }
+  @hazards.update(town, changes)
+  @judge = Judge.new()
+}
+
 // Returns none for a shape with no solid cells, which is in nobody's way.
 internal fn Access.mass_of(self, shape: Shape) -> Mass? {
   var box = (try shape.solids.first()).bounds()
   for strip in shape.solids { box = box.joined(strip.bounds()) }
-  bay_count = box.width() * box.height() - shape.solids.sum(strip => strip.bits.count_ones())
+  bay_count = box.size() - shape.solids.sum(strip => strip.bits.count_ones())
   Mass {
     box,
     has_bays: bay_count > 0,

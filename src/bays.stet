@@ -29,7 +29,7 @@ internal fn Bays.new(shape: Shape, box: Rect, count: Int, pitch: Size) -> Bays? 
   if count > most_bays { return none }
 
   around = box.grown(1)
-  var is_bay = List.filled(around.width() * around.height(), false), unseen = List<Cell>()
+  var is_bay = List.filled(around.size(), false), unseen = List<Cell>()
   for y in box.top..box.bottom {
     is_bay[place(around, box.left, y)..][..box.width()].fill(true)
   }

@@ -208,3 +208,29 @@ inline fn Bitboard.flip_word(edit self, x: Size, y: Size, changes: u64) {
 
   @set_count += 2 * gained.count_ones() - changes.count_ones()
 }
+
+// For each band that differs from that of another board of the same size, adds the smallest
+// rectangle around the cells that do.
+internal simd fn Bitboard.find_differences(self, other: Bitboard, edit found: List<Rect>) {
+  stride = @stride()
+  for band, ours in @bands {
+    // This doesn't read the words of a band that's shared.
+    if ours == other.bands[band] { continue }
+
+    var bounds: Rect? = none
+    for row in 0..band_height {
+      (a, b) = (ours[row * stride..][..stride], other.bands[band][row * stride..][..stride])
+      var differing: u64 = 0
+      for column in 0..stride { differing |= a[column] ^ b[column] }
+      if differing == 0 { continue }
+
+      for column in 0..stride {
+        if a[column] == b[column] { continue }
+        cells = Strip.at(column * 64, band * band_height + row, a[column] ^ b[column]).bounds()
+        bounds = (bounds else cells).joined(cells)
+      }
+    }
+
+    found.push(bounds else panic("the bands differ"))
+  }
+}

@@ -39,6 +39,8 @@ internal inline fn Rect.width(self) -> Int { @right - @left }
 
 internal inline fn Rect.height(self) -> Int { @bottom - @top }
 
+internal inline fn Rect.size(self) -> Int { @width() * @height() }
+
 internal inline fn Rect.is_empty(self) -> Bool { @left >= @right or @top >= @bottom }
 
 internal inline fn Rect.has(self, cell: Cell) -> Bool {

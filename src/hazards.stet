@@ -58,9 +58,44 @@ internal simd fn Hazards.new(town: Town) -> Hazards {
   hazards
 }
 
-// Copies some words of the town.
+// Catches up with a town whose paths and doors have only changed within these rectangles.
+internal simd fn Hazards.update(edit self, town: Town, changes: [Rect]) {
+  for cells in changes {
+    words = Rect { ..cells, left: @open.word_start(cells.left), right: cells.right.round_up(64) }
+    @load(town, words.within(@map))
+  }
+
+  // A cell that's newly blocked is an island's until it's found to be a trap's.
+  var survey = WallSurvey {}
+  for cells in changes { @extend_traps(cells, edit survey) }
+  for cells in changes {
+    var around = cells.grown(1)
+    @endpoints.each_word(cells, (index, strip) => {
+      bits.each_set(0, strip.bits & @endpoints.words[index] & @cupped.words[index], bit => {
+        around = around.joined(@cups_from(strip.x + bit, strip.y))
+      })
+    })
+
+    @examine(around, :all, edit survey)
+  }
+}
+
+// Returns a rectangle with a cell of each island that cups this one. Such an island is to its left
+// or above it, and cups all the cells on the way.
+fn Hazards.cups_from(self, x: Int, y: Int) -> Rect {
+  var left = x, top = y
+  while @cupped.has(left, y) { left -= 1 }
+  while @cupped.has(x, top) { top -= 1 }
+  Rect { left, top, right: x + 1, bottom: y + 1 }
+}
+
+// Copies some whole words of the town.
 inline fn Hazards.load(edit self, town: Town, rect: Rect) {
-  town.reached.each_strip(rect, (x, y, cells) => { @reached.words[@reached.index(x, y)] = cells })
+  town.reached.each_strip(rect, (x, y, cells) => {
+    index = @reached.index(x, y)
+    @reached.words[index] = cells
+    @open.words[index] |= cells
+  })
 
   square = Rect.at(@square.x, @square.y, 1, 1)
   town.layer(:door).each_strip(rect, (x, y, doors) => {

@@ -1,6 +1,9 @@
 import random
 
-import ./samples { random_town_of, town_of }
+import ./changes { changed_cells }
+import ./geometry { Area }
+import ./samples { random_area, random_town_of, town_of }
+import ./town { Layer }
 
 // Draws a trap as T, an island as o, and a reachable cell that's cupped as u.
 fn drawn(picture: Str) -> Text {
@@ -91,4 +94,32 @@ fn are_cups_safe(hazards: Hazards, wall: [Cell], from: Cell) -> Bool {
 test "no island cups an endpoint, or a cell that isn't marked" (seed: u64) {
   var rng = random.new(seed)
   expect is_sound(Hazards.new(random_town_of(edit rng, 1 + rng.below(80), 1 + rng.below(16))))
+}
+
+test "that still holds after edits" (seed: u64) {
+  var rng = random.new(seed)
+  var town = random_town_of(edit rng, [12, 70][rng.below(2)], 1 + rng.below(12))
+  var hazards = Hazards.new(town)
+  for _ in 0..4 {
+    before = copy town
+    for _ in 0..=rng.below(3) {
+      area = random_area(edit rng, town.width, town.height, 1 + rng.below(3))
+      layer = [Layer.built, Layer.door][rng.below(2)]
+      if rng.chance(0.6) { town.paint(layer, area) } else { town.erase(layer, area) }
+    }
+
+    hazards.update(town, changed_cells(before, town))
+    fresh = Hazards.new(town)
+    expect hazards.reached.words == fresh.reached.words
+    expect hazards.endpoints.words == fresh.endpoints.words
+    expect hazards.endpoint_count == fresh.endpoint_count and is_sound(hazards)
+  }
+}
+
+test "a new door makes a trap of every island that cups it, however far off" {
+  var town = town_of("S..........\n.^^^^^^^^^.\n.^.......^.\n.^..^^^..^.\n.^..^.^..^.\n...........")
+  var hazards = Hazards.new(town)
+  town.paint(:door, Area { x: 5, y: 4 })
+  hazards.update(town, [Rect.at(5, 4, 1, 1)])
+  expect not hazards.open.has(1, 1) and not hazards.open.has(4, 4)
 }

@@ -14,22 +14,32 @@ internal type Sites {
   internal readonly offered: Bitboard,
   // A row of words for each band, with at least the bits that any of its rows has.
   shadows: List<u64>,
+  // For each band, the sites that fit but would cut a door off. Each strip starts where a word
+  // does.
+  withheld: List<List<Strip>>,
 }
 
 // Returns masks with no sites. `empty` is a clear board of the map's size.
 internal fn Sites.new(shape: Shape, empty: Bitboard) -> Sites {
+  bands = empty.height.ceil_div(band_height)
   Sites {
     width: shape.width,
     height: shape.height,
     fitting: empty,
     offered: empty,
-    shadows: List.filled(empty.height.ceil_div(band_height) * empty.stride(), u64(0)),
+    shadows: List.filled(bands * empty.stride(), u64(0)),
+    withheld: List.filled_by(bands, _ => List<Strip>()),
   }
 }
 
 // Returns the sites that keep the footprint on the map.
 internal inline fn Sites.on_map(self) -> Rect {
   Rect.at(0, 0, @fitting.width - @width + 1, @fitting.height - @height + 1)
+}
+
+// Returns those of them at which the footprint's box has a cell in a rectangle.
+internal inline fn Sites.touching(self, cells: Rect) -> Rect {
+  cells.sites_touching(Rect.at(0, 0, @width, @height)).within(@on_map())
 }
 
 // Takes the fitting sites of some whole bands, which had none, from one of the eroder's shapes.
@@ -61,8 +71,39 @@ internal simd fn Sites.load(edit self, rows: Rect, eroder: Eroder, shape: Size) 
 // Offers every site that fits.
 internal fn Sites.offer_all(edit self) { @offered = @fitting }
 
+// Takes the fitting sites in a rectangle from one of the eroder's shapes, and offers just those.
+internal fn Sites.reload(edit self, sites: Rect, eroder: Eroder, shape: Size) {
+  if sites.is_empty() { return }
+  stride = @fitting.stride()
+  @offered.replace(sites, (x, y) => eroder.word(shape, x, y))
+  @fitting.replace(sites, (x, y) => {
+    word = eroder.word(shape, x, y)
+    @shadows[y / band_height * stride + x / 64] |= word
+    word
+  })
+}
+
 // Stops offering some sites.
-internal inline fn Sites.withhold(edit self, sites: Strip) { @offered.flip(sites) }
+internal inline fn Sites.withhold(edit self, sites: Strip) {
+  @offered.flip(sites)
+  @withheld[sites.y / band_height].push(sites)
+}
+
+// Offers every site in a rectangle that fits.
+internal fn Sites.release(edit self, sites: Rect) {
+  if sites.is_empty() { return }
+  for edit strips in @withheld[sites.top / band_height..sites.bottom.ceil_div(band_height)] {
+    for edit strip in strips {
+      (x, y) = (Int(strip.x), Int(strip.y))
+      released = strip.bits & sites.bits_at(x, y)
+      if released == 0 { continue }
+      strip.bits ^= released
+      @offered.flip(Strip.at(x, y, released & @fitting.word(x, y) & ~@offered.word(x, y)))
+    }
+
+    strips.retain(strip => strip.bits != 0)
+  }
+}
 
 // Returns the offered site that puts the middle of the box nearest to the middle of a cell, if
 // that's less than `best`, or else `best`.

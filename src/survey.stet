@@ -1,6 +1,7 @@
 // All the sites for one footprint in one town, in every rotation.
 import ./access { Access, Mass }
 import ./bitboard { Bitboard, band_height }
+import ./changes { Change, changed_cells }
 import ./erosion { Eroder, Plan }
 import ./footprint { Footprint, Rotation, Shape }
 import ./geometry { Coordinate, Rect, Strip }
@@ -57,9 +58,25 @@ pub fn Survey.choose(edit self, take footprint: Footprint) {
   @recalculate()
 }
 
-// Brings the survey up to date.
+// Brings the survey up to date. Only the sites that an edit can matter to are worked out again.
 pub fn Survey.refresh(edit self, town: Town) {
-  if town != @town { self = Survey.new(town, copy @footprint) }
+  if town.width != @town.width or town.height != @town.height or town.square != @town.square {
+    self = Survey.new(town, copy @footprint)
+    return
+  }
+
+  changes = changed_cells(@town, town).map(cells => Change.new(@town, town, cells))
+  @town = town
+  @access.update(town, changes.filter_map(change => change.window.map(_ => change.cells)))
+  for change in changes { @fit(change.cells) }
+  for cells in @to_screen(changes.map(change => change.window else change.cells)) { @screen(cells) }
+}
+
+// Returns the whole map in place of rectangles that would take longer.
+fn Survey.to_screen(self, take rects: List<Rect>) -> List<Rect> {
+  map = @town.rect()
+  reach = @design.plan.height
+  if rects.sum(cells => cells.grown(reach / 2).size()) > map.size() { [map] } else { rects }
 }
 
 fn Survey.recalculate(edit self) {
@@ -73,8 +90,7 @@ fn Survey.fit_everywhere(edit self) {
   empty = Bitboard.new(@town.width, @town.height)
   for shape in @design.shapes { @masks.push(Sites.new(shape, empty)) }
 
-  // The passes also cover the rows that the footprint reaches below, so a tall one takes more.
-  step = max(erosion_height, @design.plan.height).round_up(band_height)
+  step = @erosion_step()
   for top in 0..@town.height by step {
     rows = Rect.at(0, top, @town.width, step).within(@town.rect())
     @eroder.erode(@design.plan, @town, rows)
@@ -84,20 +100,54 @@ fn Survey.fit_everywhere(edit self) {
   for edit sites in @masks { sites.offer_all() }
 }
 
-// Withholds the sites that would cut a door off, of those whose footprint touches a rectangle.
+// Works out again which of the sites that touch a rectangle fit, and offers all of those.
+fn Survey.fit(edit self, cells: Rect) {
+  all = @touching(cells) else return
+  step = @erosion_step()
+  for top in all.top..all.bottom by step {
+    rows = Rect { ..all, top, bottom: min(top + step, all.bottom) }
+    @eroder.erode(@design.plan, @town, rows)
+    for index, edit sites in @masks {
+      sites.reload(sites.touching(cells).within(rows), @eroder, index)
+    }
+  }
+}
+
+// The passes also cover the rows that the footprint reaches below, so a tall one takes more at
+// once.
+fn Survey.erosion_step(self) -> Int {
+  max(erosion_height, @design.plan.height).round_up(band_height)
+}
+
+// Works out again which of the sites that touch a rectangle would cut a door off.
 fn Survey.screen(edit self, cells: Rect) {
+  all = @touching(cells) else return
+  for edit sites in @masks { sites.release(sites.touching(cells)) }
+
+  // The rotations take turns at each place, since their suspects are near the same walls.
   var blocked = List<Strip>()
-  for top in cells.top..cells.bottom by screening_height {
-    for left in cells.left..cells.right by 64 {
+  for top in all.top..all.bottom by screening_height {
+    for left in all.left.round_down(64)..all.right by 64 {
       for index, edit sites in @masks {
         mass = @design.masses[index] else continue
-        tile = Rect.at(left, top, 64, screening_height).within(sites.on_map())
+        tile = Rect.at(left, top, 64, screening_height).within(sites.touching(cells))
         if tile.is_empty() or sites.fitting.count() == 0 { continue }
         @access.screen(mass, sites.fitting, tile, edit blocked)
         while blocked.pop() is some(strip) { sites.withhold(strip) }
       }
     }
   }
+}
+
+// Returns a rectangle around the sites that touch this one, in any rotation.
+fn Survey.touching(self, cells: Rect) -> Rect? {
+  var all: Rect? = none
+  for sites in @masks {
+    own = sites.touching(cells)
+    if not own.is_empty() { all = (all else own).joined(own) }
+  }
+
+  all
 }
 
 // Returns the sites where the building can go. Each is the top left cell of the box around the

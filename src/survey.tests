@@ -168,6 +168,36 @@ test "after any edits, a refresh matches a full recalculation" (seed: u64, steps
   }
 }
 
+test "a refresh catches up with several edits at once, on a wider map" (seed: u64) {
+  var rng = random.new(seed)
+  var town = random_town_of(edit rng, 40 + rng.below(40), 20 + rng.below(30))
+  footprint = random_footprint(edit rng)
+  var survey = Survey.new(town, footprint)
+  for _ in 0..3 {
+    for _ in 0..=rng.below(3) {
+      area = random_area(edit rng, town.width, town.height, 1 + rng.below(4))
+      layer = Layer.all[rng.below(6)]
+      if rng.chance(0.5) { town.paint(layer, area) } else { town.erase(layer, area) }
+    }
+
+    survey.refresh(town)
+    expect is_up_to_date(survey, town, footprint)
+  }
+}
+
+test "a door far down a dead end makes its mouth vital, until the door goes" {
+  var town = meadow(300, 40)
+  for y in [19, 21] { town.paint(:built, Area { x: 20, y, width: 280 }) }
+  var survey = Survey.new(town, Footprint.parse("L"))
+  town.paint(:door, Area { x: 290, y: 20 })
+  survey.refresh(town)
+  expect not survey.sites(:north).has(19, 20) and survey.sites(:north).has(291, 20)
+
+  town.erase(:door, Area { x: 290, y: 20 })
+  survey.refresh(town)
+  expect survey.sites(:north) == survey.fitting(:north)
+}
+
 test "the longest footprint fits the longest map" {
   (width, height) = each((32_768, 2), (2, 32_768))
   town = meadow(width, height)

@@ -236,7 +236,7 @@ fn Judge.look_at(edit self, hazards: Hazards, cells: Rect) {
     right: cells.right + spare - spare / 2,
   }.within(whole)
 
-  @spent += window.width() * window.height()
+  @spent += window.size()
   @walls = none
-  @walls = Walls.new(hazards, if @spent > whole.width() * whole.height() { whole } else { window })
+  @walls = Walls.new(hazards, if @spent > whole.size() { whole } else { window })
 }

@@ -1,0 +1,91 @@
+// Finds where a town has changed, and which sites that can matter to.
+//
+// Closing one bridge can make another vital, however far off it is. But suppose that the cells
+// around a change are joined, within some window, by cells that could be reached both before and
+// after. Then any walk through the change can go around it within the window instead. And if a door
+// came or went, suppose that they're also joined there to one that stayed, or to the square. Then a
+// building that's outside the window cuts a door off after the change just if it did before.
+import ./geometry { Rect, Strip }
+import ./grid { Grid }
+import ./town { Layer, Town }
+
+// `cells` has the cells that changed. `window` covers those, and is none if people's paths and the
+// doors that they lead to are as they were there.
+internal data Change { cells: Rect, window: Rect? }
+
+// Returns rectangles that have every cell at which two towns of one size differ, in a layer or in
+// whether it can be reached. There's a row between any two of them.
+internal fn changed_cells(before: Town, after: Town) -> List<Rect> {
+  var found = List<Rect>(), merged = List<Rect>()
+  for layer in Layer.all {
+    after.layer(layer).find_differences(before.layer(layer), edit found)
+  }
+
+  after.reached.find_differences(before.reached, edit found)
+  for cells in found.sorted_by(cells => cells.top) {
+    if merged.last() is some(last) and cells.top <= last.bottom {
+      merged[merged.size - 1] = last.joined(cells)
+    } else {
+      merged.push(cells)
+    }
+  }
+
+  merged
+}
+
+// The towns have to have the same square, and `cells` has to be one of their `changed_cells`.
+internal simd fn Change.new(before: Town, after: Town, cells: Rect) -> Change {
+  map = after.rect()
+  rim = Rim.new(before, after, cells.grown(1).within(map))
+  if rim.cells.is_empty() { return Change { cells, window: none } }
+
+  var margin = 1
+  loop {
+    window = cells.grown(margin).within(map)
+    if window == map or rim.is_joined(before, after, window) { return Change { cells, window } }
+    margin += margin / 2 + 1
+  }
+}
+
+// The cells that can be reached in both towns, and either have a door in just one or are beside a
+// cell that can be reached in just one.
+type Rim { cells: List<Strip>, have_doors_changed: Bool }
+
+inline fn Rim.new(before: Town, after: Town, around: Rect) -> Rim {
+  var changed = Grid.of(before.reached, around)
+  changed.combine(after.reached, (was, is_now) => was ^ is_now)
+  var rim = Rim { cells: [], have_doors_changed: false }
+  after.reached.each_strip(around, (x, y, reached) => {
+    index = changed.index(x, y)
+    was_reached = reached ^ changed.words[index]
+    doors = (before.layer(:door).bits_at(x, y) & was_reached)
+      ^ (after.layer(:door).bits_at(x, y) & reached)
+    cells = (changed.neighbors(index) | doors) & reached & was_reached
+    if doors != 0 { rim.have_doors_changed = true }
+    if cells != 0 { rim.cells.push(Strip.at(x, y, cells)) }
+  })
+
+  rim
+}
+
+inline fn Rim.is_joined(self, before: Town, after: Town, window: Rect) -> Bool {
+  var unseen = Grid.of(before.reached, window), pending = List<Strip>()
+  unseen.combine(after.reached, (was, is_now) => was & is_now)
+
+  first = @cells[0].bounds()
+  x = unseen.word_start(first.left)
+  var is_anchored = not @have_doors_changed
+  unseen.flood(Strip.at(x, first.top, u64(1) << (first.left - x)), edit pending, strip => {
+    if not is_anchored {
+      is_anchored = (strip.bits & lasting_endpoints(before, after, strip)) != 0
+    }
+  })
+
+  is_anchored and @cells.all(strip => (strip.bits & unseen.bits_at(strip.x, strip.y)) == 0)
+}
+
+inline fn lasting_endpoints(before: Town, after: Town, strip: Strip) -> u64 {
+  (x, y) = (Int(strip.x), Int(strip.y))
+  (before.layer(:door).bits_at(x, y) & after.layer(:door).bits_at(x, y))
+    | after.square.rect().bits_at(x, y)
+}
