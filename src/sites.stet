@@ -16,7 +16,7 @@ internal type Sites {
   shadows: List<u64>,
   // For each band, the sites that fit but would cut a door off. Each strip starts where a word
   // does.
-  withheld: List<List<Strip>>,
+  withheld_by_band: List<List<Strip>>,
 }
 
 // Returns masks with no sites. `empty` is a clear board of the map's size.
@@ -28,7 +28,7 @@ internal fn Sites.new(shape: Shape, empty: Bitboard) -> Sites {
     fitting: empty,
     offered: empty,
     shadows: List.filled(bands * empty.stride(), u64(0)),
-    withheld: List.filled_by(bands, _ => List<Strip>()),
+    withheld_by_band: List.filled_by(bands, _ => List<Strip>()),
   }
 }
 
@@ -83,16 +83,25 @@ internal fn Sites.reload(edit self, sites: Rect, eroder: Eroder, shape: Size) {
   })
 }
 
-// Stops offering some sites.
+// Stops offering some sites. The strip has to start where a word does.
 internal inline fn Sites.withhold(edit self, sites: Strip) {
-  @offered.flip(sites)
-  @withheld[sites.y / band_height].push(sites)
+  @offered.flip(Strip { ..sites, bits: sites.bits & @offered.word(sites.x, sites.y) })
+  @withheld_by_band[sites.y / band_height].push(sites)
+}
+
+internal fn Sites.withheld(self) -> List<Strip> {
+  var all = List<Strip>()
+  all.reserve_exact(@withheld_by_band.sum(strips => strips.size))
+  for strips in @withheld_by_band { all.extend(strips) }
+  all
 }
 
 // Offers every site in a rectangle that fits.
 internal fn Sites.release(edit self, sites: Rect) {
   if sites.is_empty() { return }
-  for edit strips in @withheld[sites.top / band_height..sites.bottom.ceil_div(band_height)] {
+  for edit strips in @withheld_by_band[
+    sites.top / band_height..sites.bottom.ceil_div(band_height)
+  ] {
     for edit strip in strips {
       (x, y) = (Int(strip.x), Int(strip.y))
       released = strip.bits & sites.bits_at(x, y)

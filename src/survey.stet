@@ -1,11 +1,13 @@
 // All the sites for one footprint in one town, in every rotation.
-import ./access { Access, Mass }
+import ./access { Access }
 import ./bitboard { Bitboard, band_height }
 import ./changes { Change, changed_cells }
-import ./erosion { Eroder, Plan }
-import ./footprint { Footprint, Rotation, Shape }
+import ./design { Design }
+import ./erosion { Eroder }
+import ./footprint { Footprint, Rotation }
 import ./geometry { Coordinate, Rect, Strip }
 import ./nearest
+import ./shelf { Record, Shelf }
 import ./sites { Sites }
 import ./town { Site, Town }
 
@@ -16,21 +18,6 @@ const erosion_height = 32
 // The rows of sites that are screened together.
 const screening_height = 64
 
-// A footprint, in the forms that the tests need. The masses are in the order of the plan's shapes.
-type Design {
-  shapes: List<Frozen<Shape>>,
-  // Each rotation's place in `shapes`. Those that look the same share one.
-  shape_indexes: List<Size>,
-  plan: Plan,
-  masses: List<Mass?>,
-}
-
-fn Design.new(footprint: Footprint, map: Rect, access: Access) -> Design {
-  (shapes, shape_indexes) = distinct_turns(footprint)
-  plan = Plan.new(shapes, map)
-  Design { shapes, shape_indexes, plan, masses: shapes.map(shape => access.mass_of(shape)) }
-}
-
 // It describes the town as it was when the survey was made or last refreshed.
 pub type Survey {
   // Comparing the town with this copy finds every edit, however it was made.
@@ -40,22 +27,45 @@ pub type Survey {
   design: Design,
   // These are in the order of the design's shapes.
   masks: List<Sites>,
+  shelf: Shelf,
   eroder: Eroder,
 }
 
 pub fn Survey.new(town: Town, take footprint: Footprint) -> Survey {
   access = Access.new(town)
   design = Design.new(footprint, town.rect(), access)
-  var survey = Survey { town, footprint, access, design, masks: [], eroder: Eroder.new() }
-  survey.recalculate()
+  shelf = Shelf.new(town.rect())
+  var survey = Survey { town, footprint, access, design, masks: [], shelf, eroder: Eroder.new() }
+  survey.fit_everywhere()
+  survey.screen(town.rect())
   survey
 }
 
-// Changes to another building. That's quicker than a new survey, since the paths are known.
+// Changes to another building. That's quicker than a new survey, since the paths are known, and
+// quicker still for a building that was chosen lately.
 pub fn Survey.choose(edit self, take footprint: Footprint) {
-  @design = Design.new(footprint, @town.rect(), @access)
+  if @design.is_of(footprint) { return }
+
+  record = @shelf.remove(footprint) else @new_record(footprint)
+  Record { design, withheld, stale, .. } = take record
+  @shelf.put(Record {
+    design: replace(edit @design, design),
+    withheld: @masks.map(sites => sites.withheld()),
+  })
+
   @footprint = footprint
-  @recalculate()
+  @fit_everywhere()
+  for index, strips in withheld {
+    for strip in strips { @masks[index].withhold(strip) }
+  }
+
+  for cells in stale { @screen(cells) }
+}
+
+// Returns a record of a footprint about which nothing is known.
+fn Survey.new_record(self, footprint: Footprint) -> Record {
+  map = @town.rect()
+  Record { design: Design.new(footprint, map, @access), withheld: [], stale: [map] }
 }
 
 // Brings the survey up to date. Only the sites that an edit can matter to are worked out again.
@@ -69,19 +79,16 @@ pub fn Survey.refresh(edit self, town: Town) {
   @town = town
   @access.update(town, changes.filter_map(change => change.window.map(_ => change.cells)))
   for change in changes { @fit(change.cells) }
-  for cells in @to_screen(changes.map(change => change.window else change.cells)) { @screen(cells) }
-}
 
-// Returns the whole map in place of rectangles that would take longer.
-fn Survey.to_screen(self, take rects: List<Rect>) -> List<Rect> {
-  map = @town.rect()
-  reach = @design.plan.height
-  if rects.sum(cells => cells.grown(reach / 2).size()) > map.size() { [map] } else { rects }
-}
+  var stale = changes.map(change => change.window else change.cells)
+  if stale.sum(cells => @design.screening_cost(cells)) > town.rect().size() {
+    stale = [town.rect()]
+  }
 
-fn Survey.recalculate(edit self) {
-  @fit_everywhere()
-  @screen(@town.rect())
+  for cells in stale {
+    @screen(cells)
+    @shelf.spoil(cells)
+  }
 }
 
 // Makes new masks, which offer every site that fits.
@@ -180,16 +187,4 @@ pub fn Survey.nearest(
 
 fn Survey.masks_of(self, rotation: Rotation) -> read Sites {
   @masks[@design.shape_indexes[Int(rotation)]]
-}
-
-// Returns the different shapes that a footprint turns into, and which of them each rotation gives.
-fn distinct_turns(footprint: Footprint) -> (List<Frozen<Shape>>, List<Size>) {
-  var shapes = List<Frozen<Shape>>(), indexes = List<Size>()
-  for shape in footprint.shapes {
-    index = shapes.find(shape) else shapes.size
-    if index == shapes.size { shapes.push(shape) }
-    indexes.push(index)
-  }
-
-  (shapes, indexes)
 }

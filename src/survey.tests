@@ -56,12 +56,6 @@ test "the fitting sites are those that the model finds" (seed: u64) {
   }
 }
 
-test "rotations that look the same are surveyed once" {
-  expect distinct_turns(Footprint.parse("LL\nLL")).1 == [0, 0, 0, 0]
-  expect distinct_turns(Footprint.parse("LL")).1 == [0, 1, 0, 1]
-  expect distinct_turns(Footprint.parse("LW")).1 == [0, 1, 2, 3]
-}
-
 test "the nearest site centers the building on the cell if it can" {
   survey = Survey.new(meadow(20, 20), block('L', 5, 3))
   expect survey.nearest(10, 10, [:north]) == Site { x: 8, y: 9 }
@@ -182,6 +176,49 @@ test "a refresh catches up with several edits at once, on a wider map" (seed: u6
 
     survey.refresh(town)
     expect is_up_to_date(survey, town, footprint)
+  }
+}
+
+test "a footprint that's chosen again has caught up with the edits since" (seed: u64) {
+  var rng = random.new(seed)
+  var town = random_town_of(edit rng, 50 + rng.below(30), 30 + rng.below(20))
+  footprints = List.filled_by(3, _ => random_footprint(edit rng))
+  var survey = Survey.new(town, footprints[0])
+  for turn in 1..7 {
+    site = random_site(edit rng, town)
+    if rng.chance(0.6) and survey.nearest(site.x, site.y) is some(nearest) {
+      town.build(survey.footprint, nearest)
+    } else {
+      town.erase(
+        [Layer.built, Layer.door][rng.below(2)],
+        random_area(edit rng, town.width, town.height, 6),
+      )
+    }
+
+    survey.refresh(town)
+    survey.choose(footprints[turn % 3])
+    expect survey.footprint == footprints[turn % 3]
+    expect is_up_to_date(survey, town, footprints[turn % 3])
+  }
+}
+
+test "choosing doesn't look at edits that the survey hasn't been told of" {
+  var town = town_of("S..D.")
+  (hut, barn) = (Footprint.parse("L"), Footprint.parse("LL"))
+  var survey = Survey.new(town, hut)
+  town.erase(:door, Area { x: 3, y: 0 })
+  survey.choose(barn)
+  survey.choose(hut)
+  expect is_up_to_date(survey, town_of("S..D."), hut)
+}
+
+test "a survey can go through more footprints than it remembers" {
+  town = town_of("S" + ".".repeat(50) + "D" + ".".repeat(50))
+  var survey = Survey.new(town, block('L', 1, 1))
+  for turn in 0..90 {
+    width = 1 + turn % 40
+    survey.choose(block('L', width, 1))
+    expect survey.sites(:north).count() == 51 - width
   }
 }
 

@@ -1,0 +1,53 @@
+// Remembers which sites were withheld for the last few footprints, since a player keeps coming back
+// to them. Those sites are few and slow to find, while the masks are large and quick to erode
+// again.
+import ./design { Design }
+import ./footprint { Footprint }
+import ./geometry { Rect, Strip }
+
+const most_footprints = 32
+
+// `withheld` is in the order of the design's shapes. It still holds, but for the sites that touch
+// one of the `stale` rectangles, which would cost `arrears` to screen.
+internal data Record {
+  design: Design,
+  withheld: List<List<Strip>>,
+  stale: List<Rect> = [],
+  arrears: Int = 0,
+}
+
+// Roughly its size in memory, in strips.
+fn Record.weight(self) -> Int {
+  @withheld.sum(strips => strips.size) + @design.shapes.sum(shape => shape.tiles.size)
+}
+
+// The oldest record is first.
+internal type Shelf { map: Rect, records: List<Record> = [] }
+
+internal fn Shelf.new(map: Rect) -> Shelf { Shelf { map } }
+
+// Drops the oldest records if there are too many, or they'd take more memory than four masks.
+internal fn Shelf.put(edit self, take record: Record) {
+  room = @map.size() / 32 + 4096
+  if record.weight() > room { return }
+  @records.push(record)
+  while @records.size > most_footprints or @records.sum(kept => kept.weight()) > room {
+    @records.remove(0)
+  }
+}
+
+internal fn Shelf.remove(edit self, footprint: Footprint) -> Record? {
+  @records.remove(try @records.find_where(record => record.design.is_of(footprint)))
+}
+
+// Notes that the sites which touch a rectangle may have changed. A record is dropped once it would
+// be quicker to start again.
+internal fn Shelf.spoil(edit self, cells: Rect) {
+  for edit record in @records {
+    record.stale.push(cells)
+    record.arrears += record.design.screening_cost(cells)
+  }
+
+  limit = @map.size()
+  @records.retain(record => record.arrears < limit)
+}
