@@ -5,26 +5,45 @@
 // are the suspects, and walls.stet judges each of those exactly.
 import cpu/simd512
 
-import ./bays { BayFlood, Bays, Stranded }
+import ./bays { BayFlood, Bays, Place, bay_bounds }
 import ./bitboard { Bitboard }
 import ./bits
 import ./footprint { Shape }
-import ./geometry { Rect, Strip }
-import ./grid { Block, Grid, is_clear, lanes }
+import ./geometry { Cell, Rect, Strip }
+import ./grid { Block, Grid, is_clear, lanes, rows_in }
 import ./hazards { Hazards }
-import ./ring { Ring }
+import ./ring { broken_rings }
 import ./town { Town }
 import ./walls { Judge, Outline }
 
+// The most rows of sites that are screened together.
+internal const tile_height = 64
+
+// A word for each row of a tile.
+type Tile = [Block; tile_height / lanes]
+
 // The solid cells of a turned footprint, in the forms that the tests need. `box` is the smallest
-// rectangle around them, and `has_bays` says whether it has other cells too.
-internal type Mass { box: Rect, has_bays: Bool, bays: Bays?, ring: Ring, outline: Outline }
+// rectangle around them, and `bay_bounds` that around the box's other cells.
+internal type Mass { box: Rect, bay_bounds: Rect?, bays: Bays?, outline: Outline }
+
+// Returns none for a shape with no solid cells, which is in nobody's way.
+internal fn Mass.new(shape: Shape) -> Mass? {
+  var box = (try shape.solids.first()).bounds()
+  for strip in shape.solids { box = box.joined(strip.bounds()) }
+  bounds = bay_bounds(shape, box)
+  Mass {
+    box,
+    bay_bounds: bounds,
+    bays: if bounds is some(rect) { Bays.new(shape, box, rect) } else { none },
+    outline: Outline.new(shape, box),
+  }
+}
 
 // What's known about a town's paths. It holds for any footprint.
-internal type Access { hazards: Hazards, flood: BayFlood, judge: Judge }
+internal type Access { hazards: Hazards, flood: BayFlood, judge: Judge, places: List<Place> }
 
 internal fn Access.new(town: Town) -> Access {
-  Access { hazards: Hazards.new(town), flood: BayFlood.new(), judge: Judge.new() }
+  Access { hazards: Hazards.new(town), flood: BayFlood.new(), judge: Judge.new(), places: [] }
 }
 
 // Catches up with a town whose paths and doors have only changed within these rectangles.
@@ -32,20 +51,6 @@ internal fn Access.update(edit self, town: Town, changes: [Rect]) {
   if changes.is_empty() { return }
   @hazards.update(town, changes)
   @judge = Judge.new()
-}
-
-// Returns none for a shape with no solid cells, which is in nobody's way.
-internal fn Access.mass_of(self, shape: Shape) -> Mass? {
-  var box = (try shape.solids.first()).bounds()
-  for strip in shape.solids { box = box.joined(strip.bounds()) }
-  bay_count = box.size() - shape.solids.sum(strip => strip.bits.count_ones())
-  Mass {
-    box,
-    has_bays: bay_count > 0,
-    bays: if bay_count > 0 { Bays.new(shape, box, bay_count, @hazards.open.pitch) } else { none },
-    ring: Ring.around(box, @hazards.open.pitch),
-    outline: Outline.new(shape, box),
-  }
 }
 
 // Adds to `blocked` those of the fitting sites in a rectangle that would cut a door off. The sites
@@ -58,82 +63,66 @@ internal simd fn Access.screen(
   edit blocked: List<Strip>,
 ) {
   simd512.enable()
-  boxes = mass.boxes(sites)
-  has_traps = @hazards.open.has_any(boxes.grown(1), false)
-  has_endpoints = mass.has_bays and @hazards.endpoints.has_any(boxes, true)
+  has_traps = @hazards.open.may_have(mass.box.grown(1).swept_over(sites), false)
+  bay_box = mass.bay_bounds else mass.box
+  has_endpoints =
+    mass.bay_bounds is not none and @hazards.endpoints.may_have(bay_box.swept_over(sites), true)
   if not has_traps and not has_endpoints { return }
 
-  x = @hazards.open.word_start(sites.left)
+  (x, y) = (@hazards.open.word_start(sites.left), sites.top)
   columns = bits.between(sites.left - x, sites.right - x)
-  for top in sites.top..sites.bottom by lanes {
-    rows = Rect { ..sites, top, bottom: min(top + lanes, sites.bottom) }
-    is_near_trap = has_traps and @hazards.open.has_any(mass.boxes(rows).grown(1), false)
-    if not is_near_trap and not has_endpoints { continue }
+  var fits: Tile = [[u64(0); lanes]; tile_height / lanes], suspects = copy fits, shut_in = copy fits
+  fitting.each_in_column(x, sites.top, sites.bottom, (row, cells) => {
+    fits[row / lanes][row % lanes] = cells & columns
+  })
 
-    var fits = [u64(0); lanes]
-    fitting.each_strip(Rect { ..rows, left: x }, (_, y, cells) => {
-      fits[y - top] = cells & columns
+  // `rows` has a bit for each row with a suspect, or a site that shuts a door in.
+  var rows: u64 = 0
+  @places.clear()
+  for part in 0..sites.height().ceil_div(lanes) {
+    if is_clear(fits[part]) { continue }
+    top = y + part * lanes
+    here = Rect { ..sites, top, bottom: min(top + lanes, sites.bottom) }
+    if has_traps and @hazards.open.may_have(mass.box.grown(1).swept_over(here), false) {
+      broken = broken_rings(@hazards.open, mass.box, x, top)
+      for lane in 0..lanes { suspects[part][lane] = broken[lane] & fits[part][lane] }
+      rows |= rows_in(suspects[part]) << (part * lanes)
+    }
+
+    if not has_endpoints { continue }
+    var holding = any_in_box(@hazards.endpoints, @hazards.endpoints.index(x, top), bay_box)
+    for lane in 0..lanes { holding[lane] &= fits[part][lane] }
+    if mass.bays is none {
+      for lane in 0..lanes { suspects[part][lane] |= holding[lane] }
+      rows |= rows_in(holding) << (part * lanes)
+      continue
+    }
+
+    bits.each_set(0, rows_in(holding), lane => {
+      row = u8(part * lanes + lane)
+      bits.each_set(0, holding[lane], bit => @places.push(Place { row, bit: u8(bit) }))
+    })
+  }
+
+  if not @places.is_empty() and mass.bays is some(bays) {
+    // A door that's shut in with the square may still be reached from it.
+    around_square = Rect.at(@hazards.square.x, @hazards.square.y, 1, 1).sites_touching(mass.box)
+    @flood.run(bays, @hazards, x, y, @places, (place, stranded) => {
+      has_square = around_square.has(Cell { x: x + place.bit, y: y + place.row })
+      edit found = if stranded is :shut_in and not has_square { shut_in } else { suspects }
+      found[place.row / lanes][place.row % lanes] |= u64(1) << place.bit
+      rows |= u64(1) << place.row
+    })
+  }
+
+  bits.each_set(0, rows, row => {
+    var cutting = shut_in[row / lanes][row % lanes]
+    bits.each_set(0, suspects[row / lanes][row % lanes] & ~cutting, bit => {
+      if @judge.cuts_off_door(@hazards, mass.outline, x + bit, y + row) { cutting |= u64(1) << bit }
     })
 
-    if is_clear(fits) { continue }
-
-    index = @hazards.open.index(x, top)
-    var suspects = [u64(0); lanes], shut_in = [u64(0); lanes]
-    if is_near_trap { suspects = mass.ring.broken(@hazards.open, index) }
-    if has_endpoints {
-      stranded = @stranded(mass, x, top, fits)
-      shut_in = stranded.shut_in
-      for lane in 0..lanes {
-        suspects[lane] = (suspects[lane] | stranded.doubtful[lane]) & ~shut_in[lane]
-      }
-    }
-
-    for lane in 0..lanes { suspects[lane] &= fits[lane] }
-    if is_clear(suspects) and is_clear(shut_in) { continue }
-    for lane in 0..lanes {
-      var cutting = shut_in[lane]
-      bits.each_set(0, suspects[lane], bit => {
-        if @judge.cuts_off_door(@hazards, mass.outline, x + bit, top + lane) {
-          cutting |= u64(1) << bit
-        }
-      })
-
-      if cutting != 0 { blocked.push(Strip.at(x, top + lane, cutting)) }
-    }
-  }
-}
-
-// Finds the sites of a block that have an endpoint in a bay, with no sure way out of the box.
-inline fn Access.stranded(edit self, mass: Mass, x: Int, top: Int, fits: Block) -> Stranded {
-  index = @hazards.open.index(x, top)
-  var holding = any_in_box(@hazards.endpoints, index, mass.box)
-  for lane in 0..lanes { holding[lane] &= fits[lane] }
-  var stranded = Stranded { shut_in: [u64(0); lanes], doubtful: holding }
-  if is_clear(holding) { return stranded }
-
-  bays = mass.bays else return stranded
-  stranded = @flood.run(bays, @hazards, index, holding)
-
-  // A door that's shut in with the square may still be reached from it.
-  square = Rect.at(@hazards.square.x, @hazards.square.y, 1, 1)
-  around_square = square.sites_touching(mass.box)
-  if around_square.within(Rect.at(x, top, 64, lanes)).is_empty() { return stranded }
-  for lane in 0..lanes {
-    stranded.doubtful[lane] |= stranded.shut_in[lane] & around_square.bits_at(x, top + lane)
-    stranded.shut_in[lane] &= ~stranded.doubtful[lane]
-  }
-
-  stranded
-}
-
-// Returns the cells that its box has at any of these sites.
-inline fn Mass.boxes(self, sites: Rect) -> Rect {
-  Rect {
-    left: sites.left + @box.left,
-    top: sites.top + @box.top,
-    right: sites.right + @box.right - 1,
-    bottom: sites.bottom + @box.bottom - 1,
-  }
+    if cutting != 0 { blocked.push(Strip.at(x, y + row, cutting)) }
+  })
 }
 
 // Returns the sites of the block at `index` whose box has a set cell.

@@ -1,203 +1,248 @@
 // A bay is a cell of a building's box that isn't solid, as in a notch or a courtyard. This finds
 // out whether the doors in the bays can be walked to from outside the box.
 //
-// It floods the bays of a whole block of sites at once, with a bit for each site at each bay.
-import arrays
-
+// It floods the bays of a batch of sites side by side, a row at a time.
+import ./bits
 import ./footprint { Shape }
-import ./geometry { Cell, Rect }
-import ./grid { Block, Probe, is_clear, lanes }
+import ./geometry { Cell, Rect, Strip }
+import ./grid { lanes }
 import ./hazards { Hazards }
 
-// With more bays than this, or after this many sweeps, the exact check is quicker.
-const most_bays = 4096
-const most_sweeps = 8
+const batch_size = 16
 
-// A number for each cell that the flood keeps. It's 0 for all the others, and then come the mouths
-// and the bays.
-type Node = u16
+// The same row of the frame, at each site of a batch.
+type Rows = [u32; batch_size]
 
-// `parents` has up to two of the neighbors that come before it.
-data Bay { probe: Probe, parents: [Node; 2], neighbors: [Node; 4] }
+// A mouth is a cell outside the box that's next to a bay. `cells` has both the bays and the mouths.
+data Row { cells: u32, mouths: u32 }
 
-// A mouth is a cell outside the box that's next to a bay. The bays are in order of their distance
-// from one.
-internal type Bays { mouths: List<Probe>, bays: List<Bay> }
+// The frame is the smallest rectangle around the bays and the mouths.
+internal type Bays { frame: Rect, rows: List<Row> }
 
-// Returns none if there are too many.
-internal fn Bays.new(shape: Shape, box: Rect, count: Int, pitch: Size) -> Bays? {
-  if count > most_bays { return none }
-
-  around = box.grown(1)
-  var is_bay = List.filled(around.size(), false), unseen = List<Cell>()
+// Returns the smallest rectangle around a shape's bays. `box` is that around its solid cells.
+internal fn bay_bounds(shape: Shape, box: Rect) -> Rect? {
+  var bounds: Rect? = none, next = 0
   for y in box.top..box.bottom {
-    is_bay[place(around, box.left, y)..][..box.width()].fill(true)
+    for x in box.left.round_down(64)..box.right by 64 {
+      var cells = box.bits_at(x, y)
+      if shape.solids.get(next) is some(solid) and solid.x == x and solid.y == y {
+        cells &= ~solid.bits
+        next += 1
+      }
+
+      if cells == 0 { continue }
+      here = Strip.at(x, y, cells).bounds()
+      bounds = (bounds else here).joined(here)
+    }
   }
 
+  bounds
+}
+
+// Returns none if the frame is too wide for a batch.
+internal fn Bays.new(shape: Shape, box: Rect, bounds: Rect) -> Bays? {
+  frame = Rect {
+    left: bounds.left - Int(bounds.left == box.left),
+    top: bounds.top - Int(bounds.top == box.top),
+    right: bounds.right + Int(bounds.right == box.right),
+    bottom: bounds.bottom + Int(bounds.bottom == box.bottom),
+  }
+
+  if frame.width() > 32 { return none }
+
+  var bays = List.filled_by(frame.height(), row => bounds.bits_at(frame.left, frame.top + row))
   for tile in shape.tiles {
-    if tile.role is :solid { is_bay[place(around, tile.x, tile.y)] = false }
-  }
-
-  for y in box.top..box.bottom {
-    for x in box.left..box.right {
-      if is_bay[place(around, x, y)] { unseen.push(Cell { x, y }) }
+    if tile.role is :solid and bounds.has(Cell { x: tile.x, y: tile.y }) {
+      bays[tile.y - frame.top] &= ~(u64(1) << (tile.x - frame.left))
     }
   }
 
-  var order = Order { around, cells: [], nodes: List.filled(is_bay.size, Node(0)) }
-  for bay in unseen {
-    for cell in beside(bay) {
-      if not box.has(cell) { order.add(cell) }
-    }
-  }
+  rows = List.filled_by(bays.size, row => {
+    here = bays[row]
+    beside = (here << 1) | (here >> 1) | (bays.get(row - 1) else 0) | (bays.get(row + 1) else 0)
+    mouths = beside & ~box.bits_at(frame.left, frame.top + row)
+    Row { cells: u32(here | mouths), mouths: u32(mouths) }
+  })
 
-  mouth_count = order.cells.size
-  var next = 0
-  while next < order.cells.size {
-    for cell in beside(order.cells[next]) {
-      if box.has(cell) and is_bay[place(around, cell.x, cell.y)] { order.add(cell) }
-    }
-
-    next += 1
-  }
-
-  for bay in unseen { order.add(bay) }  // What's left is in a closed courtyard.
-  Bays {
-    mouths: order.cells[..mouth_count].map(cell => Probe.new(cell.x, cell.y, pitch)),
-    bays: order.cells[mouth_count..].map(cell => order.bay(cell, pitch)),
-  }
+  Bays { frame, rows }
 }
 
-fn place(rect: Rect, x: Int, y: Int) -> Int { (y - rect.top) * rect.width() + x - rect.left }
+// What's known about the endpoints in a site's bays, if one of them has no sure way out of the box.
+internal type Stranded = shut_in | doubtful
 
-fn beside(cell: Cell) -> [Cell; 4] {
-  [
-    Cell { ..cell, x: cell.x - 1 },
-    Cell { ..cell, x: cell.x + 1 },
-    Cell { ..cell, y: cell.y - 1 },
-    Cell { ..cell, y: cell.y + 1 },
-  ]
+// A site, by its row and its bit in a column of words.
+internal data Place { row: u8, bit: u8 }
+
+// Scratch space.
+internal type BayFlood {
+  // The frames of a column of sites cover 96 cells in each row. These have the first 64 of every
+  // row, and then from `half` on the last 64, so that any frame's row is within one word.
+  ground: List<u64> = [],
+  doors: List<u64> = [],
+  half: u16 = 0,
+  // Where the flood may go and where it has gone, with a clear row at each end.
+  walkable: List<Rows> = [],
+  wet: List<Rows> = [],
 }
-
-// Numbers cells in the order that they're first added.
-type Order { around: Rect, cells: List<Cell>, nodes: List<Node> }
-
-fn Order.node(self, cell: Cell) -> Node { @nodes[place(@around, cell.x, cell.y)] }
-
-fn Order.add(edit self, cell: Cell) {
-  if @node(cell) != 0 { return }
-  @cells.push(cell)
-  @nodes[place(@around, cell.x, cell.y)] = Node(@cells.size)
-}
-
-fn Order.bay(self, cell: Cell, pitch: Size) -> Bay {
-  neighbors = arrays.map(beside(cell), neighbor => @node(neighbor))
-  var parents = [Node(0); 2], found = 0
-  for node in neighbors {
-    if 0 < node < @node(cell) and found < 2 {
-      parents[found] = node
-      found += 1
-    }
-  }
-
-  Bay { probe: Probe.new(cell.x, cell.y, pitch), parents, neighbors }
-}
-
-// Scratch space. For each node, it has the sites at which the flood has got there, and for each bay
-// those at which it may.
-internal type BayFlood { wet: List<Block> = [], walkable: List<Block> = [] }
 
 internal fn BayFlood.new() -> BayFlood { BayFlood {} }
 
-// The sites at which some endpoint in a bay wasn't reached. At a `shut_in` site it has no way out
-// of the box, and at a `doubtful` one it may have.
-internal data Stranded { shut_in: Block, doubtful: Block }
-
-// Tests some of the sites of the block at `index`.
+// Calls `report` for each of the places at which an endpoint is stranded. They're counted from (x,
+// y) and in order of their rows, and there has to be at least one.
 internal inline fn BayFlood.run(
   edit self,
   bays: Bays,
   hazards: Hazards,
-  index: Int,
-  sites: Block,
-) -> Stranded {
-  first = 1 + bays.mouths.size
-  @wet.grow_to(first + bays.bays.size, [u64(0); lanes])
-  @walkable.grow_to(bays.bays.size, [u64(0); lanes])
+  x: Int,
+  y: Int,
+  places: [Place],
+  report: fn(Place, Stranded),
+) {
+  (frame, height) = (bays.frame.moved(x, y), bays.rows.size)
+  @read_ground(hazards, frame, places[0].row, places[places.size - 1].row + height)
+  @walkable.grow_to(height + 2, [u32(0); batch_size])
+  @wet.grow_to(height + 2, [u32(0); batch_size])
+  for start in 0..places.size by batch_size {
+    batch = places[start..min(start + batch_size, places.size)]
+    @flood(bays, batch)
 
-  // A cupped mouth may be cut off along with the bay, so the flood can't start there.
-  var has_cupped_mouth = [u64(0); lanes]
-  for at, mouth in bays.mouths {
-    (reached, cupped) = (hazards.reached.block(index, mouth), hazards.cupped.block(index, mouth))
-    var wet = [u64(0); lanes]
-    for lane in 0..lanes {
-      wet[lane] = reached[lane] & ~cupped[lane]
-      has_cupped_mouth[lane] |= reached[lane] & cupped[lane]
+    // Few sites have a dry cell at all, so only those are searched for doors.
+    var dry = [u32(0); batch_size]
+    for row, open in @walkable[..=height] {
+      wet = @wet[row]
+      for site in 0..batch_size { dry[site] |= open[site] & ~wet[site] }
     }
 
-    @wet[1 + at] = wet
+    bits.each_set(0, sites_in(dry), site => {
+      place = batch[site]
+      if not @has_dry_door(place, site, height) { return }
+      is_doubtful = bays.has_cupped_cell(hazards, frame.left + place.bit, frame.top + place.row)
+      report(place, if is_doubtful { :doubtful } else { :shut_in })
+    })
   }
-
-  // The first sweep only goes inward, which is enough at most sites.
-  var dry = [u64(0); lanes]
-  for at, bay in bays.bays {
-    reached = hazards.reached.block(index, bay.probe)
-    doors = hazards.endpoints.block(index, bay.probe)
-    (a, b) = (@wet[bay.parents[0]], @wet[bay.parents[1]])
-    var wet = [u64(0); lanes]
-    for lane in 0..lanes {
-      wet[lane] = reached[lane] & (a[lane] | b[lane])
-      dry[lane] |= doors[lane] & ~wet[lane]
-    }
-
-    @walkable[at] = reached
-    @wet[first + at] = wet
-  }
-
-  for lane in 0..lanes { dry[lane] &= sites[lane] }
-  var spreading = copy dry
-  for sweep in 1..most_sweeps {
-    if is_clear(spreading) { break }
-    spreading = @sweep(bays, sweep % 2 == 0)
-    var still_dry = [u64(0); lanes]
-    for at, bay in bays.bays {
-      (doors, wet) = (hazards.endpoints.block(index, bay.probe), @wet[first + at])
-      for lane in 0..lanes { still_dry[lane] |= doors[lane] & ~wet[lane] }
-    }
-
-    for lane in 0..lanes {
-      dry[lane] &= still_dry[lane]
-      spreading[lane] &= dry[lane]
-    }
-  }
-
-  var shut_in = [u64(0); lanes], doubtful = [u64(0); lanes]
-  for lane in 0..lanes {
-    doubtful[lane] = dry[lane] & (spreading[lane] | has_cupped_mouth[lane])
-    shut_in[lane] = dry[lane] & ~doubtful[lane]
-  }
-
-  Stranded { shut_in, doubtful }
 }
 
-// Spreads to each bay in turn from all its neighbors. Returns the sites at which it got further.
-inline fn BayFlood.sweep(edit self, bays: Bays, is_inward: Bool) -> Block {
-  (first, count) = (1 + bays.mouths.size, bays.bays.size)
-  var gained = [u64(0); lanes]
-  for turn in 0..count {
-    at = if is_inward { turn } else { count - 1 - turn }
-    sides = bays.bays[at].neighbors
-    (a, b, c, d) = (@wet[sides[0]], @wet[sides[1]], @wet[sides[2]], @wet[sides[3]])
-    walkable = @walkable[at]
-    var wet = @wet[first + at]
-    for lane in 0..lanes {
-      more = walkable[lane] & (a[lane] | b[lane] | c[lane] | d[lane]) & ~wet[lane]
-      gained[lane] |= more
-      wet[lane] |= more
-    }
+// A mouth that's cupped may be cut off along with the bay, so the flood keeps off cupped cells. It
+// needn't for a door, which no island really cups.
+inline fn BayFlood.read_ground(edit self, hazards: Hazards, frame: Rect, top: Size, bottom: Size) {
+  size = (bottom - top).round_up(lanes)
+  @half = u16(top + size)
+  @ground.grow_to(2 * Int(@half), 0)
+  @doors.grow_to(2 * Int(@half), 0)
+  for side in 0..2 {
+    // The last column's second half may be off the map.
+    x = min(frame.left + side * 32, hazards.map.right)
+    reached = hazards.reached.column(x, frame.top + top, size)
+    cupped = hazards.cupped.column(x, frame.top + top, size)
+    endpoints = hazards.endpoints.column(x, frame.top + top, size)
+    edit ground = @ground[side * @half + top..][..size]
+    edit doors = @doors[side * @half + top..][..size]
+    for row in 0..size - lanes + 1 by lanes {
+      (open, unsure, ends) = (reached.block(row), cupped.block(row), endpoints.block(row))
+      for lane in 0..lanes {
+        ground[row + lane] = (open[lane] & ~unsure[lane]) | ends[lane]
+      }
 
-    @wet[first + at] = wet
+      for lane in 0..lanes { doors[row + lane] = ends[lane] }
+    }
+  }
+}
+
+// Returns where a place's frame starts in `ground` and `doors`.
+inline fn BayFlood.start_of(self, place: Place) -> Size { Int(place.bit >> 5) * @half + place.row }
+
+inline fn BayFlood.flood(edit self, bays: Bays, batch: [Place]) {
+  require batch.size <= batch_size
+
+  height = bays.rows.size
+  for site, place in batch {
+    ground = @ground[@start_of(place)..][..height]
+    edit rows = @walkable[1..][..height]
+    for row in 0..height { rows[row][site] = u32.wrap(ground[row] >> (place.bit & 31)) }
   }
 
-  gained
+  edit walkable = @walkable[..height + 2]
+  edit wet = @wet[..height + 2]
+  var is_used = [u32(0); batch_size]
+  for site in 0..batch_size {
+    is_used[site] = if u32(site) < u32(batch.size) { u32.max_value() } else { 0 }
+  }
+
+  for at, row in bays.rows {
+    var open = walkable[at + 1], start = [u32(0); batch_size]
+    for site in 0..batch_size {
+      open[site] &= row.cells & is_used[site]
+      start[site] = open[site] & row.mouths
+    }
+
+    walkable[at + 1] = open
+    wet[at + 1] = start
+  }
+
+  wet[height + 1] = [u32(0); batch_size]
+  var step = 1
+  while sweep(edit wet, walkable, step) { step = -step }
+}
+
+inline fn BayFlood.has_dry_door(self, place: Place, site: Size, height: Size) -> Bool {
+  require site < batch_size
+
+  doors = @doors[@start_of(place)..][..height]
+  (walkable, wet) = (@walkable[1..][..height], @wet[1..][..height])
+  var found: u32 = 0
+  for row in 0..height {
+    found |= u32.wrap(doors[row] >> (place.bit & 31)) & walkable[row][site] & ~wet[row][site]
+  }
+
+  found != 0
+}
+
+// `left` and `top` say where the frame is.
+inline fn Bays.has_cupped_cell(self, hazards: Hazards, left: Int, top: Int) -> Bool {
+  reached = hazards.reached.column(left, top, @rows.size)
+  cupped = hazards.cupped.column(left, top, @rows.size)
+  var found: u64 = 0
+  for at, row in @rows { found |= reached.word(at) & cupped.word(at) & u64(row.cells) }
+  found != 0
+}
+
+// Returns a bit for each site that has a set cell.
+inline fn sites_in(rows: Rows) -> u16 {
+  var sites: u16 = 0
+  for site in 0..batch_size {
+    sites |= if rows[site] != 0 { u16(1) << site } else { 0 }
+  }
+
+  sites
+}
+
+// Spreads into each row in turn, downward if the step is 1 and upward if it's -1. Returns whether
+// the flood can then go further the other way.
+inline fn sweep(edit wet: [Rows], walkable: [Rows], step: Int) -> Bool {
+  var row = if step > 0 { 1 } else { wet.size - 2 }
+  var last = [u32(0); batch_size], left_dry = [u32(0); batch_size], leaks = [u32(0); batch_size]
+  for _ in 2..wet.size {
+    (open, before, ahead) = (walkable[row], wet[row], wet[row + step])
+    for site in 0..batch_size {
+      runs = runs_with(open[site], (before[site] | last[site] | ahead[site]) & open[site])
+      leaks[site] |= runs & left_dry[site]
+      (last[site], left_dry[site]) = (runs, open[site] & ~runs)
+    }
+
+    wet[row] = last
+    row += step
+  }
+
+  sites_in(leaks) != 0
+}
+
+// The same as `bits.runs_with`, but with no branch, so that it can be vectorized.
+inline fn runs_with(word: u32, seeds: u32) -> u32 {
+  var runs = (((word +% seeds) ^ word) & word) | seeds, unbroken = word
+  for doubling in 0..5 {
+    runs |= (runs >> (1 << doubling)) & unbroken
+    unbroken &= unbroken >> (1 << doubling)
+  }
+
+  runs
 }

@@ -149,6 +149,25 @@ internal inline fn Bitboard.each_strip(self, rect: Rect, visit: fn(Int, Int, u64
   })
 }
 
+// Calls `visit` with the word that has column x in each of some rows, and its place among them.
+internal inline fn Bitboard.each_in_column(
+  self,
+  x: Size,
+  top: Size,
+  bottom: Size,
+  visit: fn(Size, u64),
+) {
+  stride = @stride()
+  each_band(Rect { left: x, top, right: x + 1, bottom }, (band, first, end) => {
+    words = @bands[band][..]
+    var index = first % band_height * stride + (x >> 6)
+    for row in first - top..end - top {
+      visit(row, words[index])
+      index += stride
+    }
+  })
+}
+
 // Lends the words that have a part of the map, in reading order, a stretch at a time. `visit` also
 // gets the number of words before the stretch.
 internal inline fn Bitboard.each_stretch(self, rect: Rect, visit: fn(Size, [u64])) {

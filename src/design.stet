@@ -1,5 +1,5 @@
 // A footprint, in the forms that a survey of one map needs.
-import ./access { Access, Mass }
+import ./access { Mass }
 import ./erosion { Plan }
 import ./footprint { Footprint, Shape }
 import ./geometry { Rect }
@@ -14,10 +14,10 @@ internal type Design {
   internal readonly masses: List<Mass?>,
 }
 
-internal fn Design.new(footprint: Footprint, map: Rect, access: Access) -> Design {
+internal fn Design.new(footprint: Footprint, map: Rect) -> Design {
   (shapes, shape_indexes) = distinct_turns(footprint)
   plan = Plan.new(shapes, map)
-  Design { shapes, shape_indexes, plan, masses: shapes.map(shape => access.mass_of(shape)) }
+  Design { shapes, shape_indexes, plan, masses: shapes.map(shape => Mass.new(shape)) }
 }
 
 internal fn Design.is_of(self, footprint: Footprint) -> Bool { @shapes[0] == footprint.shapes[0] }

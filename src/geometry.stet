@@ -89,6 +89,16 @@ internal inline fn Rect.sites_touching(self, part: Rect) -> Rect {
   }
 }
 
+// Returns the cells that this part of a footprint has at any of some sites.
+internal inline fn Rect.swept_over(self, sites: Rect) -> Rect {
+  Rect {
+    left: sites.left + @left,
+    top: sites.top + @top,
+    right: sites.right + @right - 1,
+    bottom: sites.bottom + @bottom - 1,
+  }
+}
+
 // Returns the cells that are in both.
 internal inline fn Rect.within(self, other: Rect) -> Rect {
   Rect {

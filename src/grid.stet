@@ -12,8 +12,8 @@ internal const lanes = 8
 // One word from each of `lanes` rows in turn.
 internal type Block = [u64; lanes]
 
-// A distance across a grid, ready for `Grid.block`.
-internal data Probe { words: Int, shift: Shift }
+// The words that have 64 cells in each of some rows, and where those start in the `low` ones.
+internal type Column { low: [u64], high: [u64], shift: Shift }
 
 // `pitch` is the distance from one column to the next.
 internal type Grid {
@@ -61,38 +61,55 @@ internal inline fn Grid.bits_at(self, x: Int, y: Int) -> u64 {
   bits.window(@words[index], @words[index + @pitch], (x - @rect.left) & 63)
 }
 
-internal inline fn Probe.new(x: Int, y: Int, pitch: Size) -> Probe {
-  Probe { words: (x >> 6) * pitch + y, shift: x & 63 }
+// Lends 64 cells from each of some rows, starting at (x, y). Up to `lanes` of them may be past the
+// grid's last row, and mean nothing.
+internal inline fn Grid.column(self, x: Int, y: Int, rows: Size) -> Column {
+  index = @index(x, y)
+  Column {
+    low: @words[index..][..rows],
+    high: @words[index + @pitch..][..rows],
+    shift: (x - @rect.left) & 63,
+  }
 }
 
-// Returns the cells that are a probe's distance from those of the block at `index`.
-internal inline fn Grid.block(self, index: Int, probe: Probe) -> Block {
-  low = @words[index + probe.words..][..lanes]
-  high = @words[index + probe.words + @pitch..][..lanes]
-  var block = [u64(0); lanes]
-  for lane in 0..lanes {
-    block[lane] = bits.window(low[lane], high[lane], probe.shift)
-  }
+internal inline fn Column.word(self, row: Size) -> u64 {
+  bits.window(@low[row], @high[row], @shift)
+}
 
+internal inline fn Column.block(self, row: Size) -> Block {
+  (low, high) = (@low[row..row + lanes], @high[row..row + lanes])
+  var block = [u64(0); lanes]
+  for lane in 0..lanes { block[lane] = bits.window(low[lane], high[lane], @shift) }
   block
 }
 
-internal inline fn is_clear(block: Block) -> Bool {
-  var seen: u64 = 0
-  for lane in 0..lanes { seen |= block[lane] }
-  seen == 0
-}
-
-// Whether some cell of a rectangle is set, or is clear. It may reach one cell into the border.
-internal inline fn Grid.has_any(self, rect: Rect, is_set: Bool) -> Bool {
-  flip = if is_set { 0 } else { bits.all_ones }
-  for x in @word_start(rect.left)..rect.right by 64 {
-    var seen: u64 = 0
-    for word in @words[@index(x, rect.top)..][..rect.height()] { seen |= word ^ flip }
-    if (seen & bits.between(rect.left - x, rect.right - x)) != 0 { return true }
+// Returns a bit for each row of a block that has a set cell.
+internal inline fn rows_in(block: Block) -> u64 {
+  var rows: u8 = 0
+  for lane in 0..lanes {
+    rows |= if block[lane] != 0 { u8(1) << lane } else { 0 }
   }
 
-  false
+  rows
+}
+
+internal inline fn is_clear(block: Block) -> Bool { rows_in(block) == 0 }
+
+// Returns false only if no cell of a rectangle is set, or none is clear. It may reach one cell into
+// the border.
+internal inline fn Grid.may_have(self, rect: Rect, is_set: Bool) -> Bool {
+  (flip, rows) = (if is_set { 0 } else { bits.all_ones }, max(rect.height(), lanes))
+  var seen = [u64(0); lanes]
+  for x in @word_start(rect.left)..rect.right by 64 {
+    (words, cells) =
+      (@words[@index(x, rect.top)..][..rows], bits.between(rect.left - x, rect.right - x))
+    for row in 0..rows by lanes {
+      block = words[min(row, rows - lanes)..][..lanes]
+      for lane in 0..lanes { seen[lane] |= (block[lane] ^ flip) & cells }
+    }
+  }
+
+  not is_clear(seen)
 }
 
 // Calls `visit` for each word that has cells of the rectangle. It gets the word's index, and those

@@ -5,7 +5,7 @@ fn is_broken(picture: Str) -> Bool {
   rows = picture.lines()
   board = Bitboard.of(3, 3, (x, y) => rows[y][x] == '.')
   open = Grid.of(board, board.rect())
-  (Ring.around(Rect.at(1, 1, 1, 1), open.pitch).broken(open, open.index(0, 0))[0] & 1) == 1
+  (broken_rings(open, Rect.at(1, 1, 1, 1), 0, 0)[0] & 1) == 1
 }
 
 test is_broken {

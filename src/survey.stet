@@ -1,5 +1,5 @@
 // All the sites for one footprint in one town, in every rotation.
-import ./access { Access }
+import ./access { Access, tile_height }
 import ./bitboard { Bitboard, band_height }
 import ./changes { Change, changed_cells }
 import ./design { Design }
@@ -14,9 +14,6 @@ import ./town { Site, Town }
 // The map is eroded about this many rows at a time, so that they stay in the cache for all of their
 // passes.
 const erosion_height = 32
-
-// The rows of sites that are screened together.
-const screening_height = 64
 
 // It describes the town as it was when the survey was made or last refreshed.
 pub type Survey {
@@ -33,7 +30,7 @@ pub type Survey {
 
 pub fn Survey.new(town: Town, take footprint: Footprint) -> Survey {
   access = Access.new(town)
-  design = Design.new(footprint, town.rect(), access)
+  design = Design.new(footprint, town.rect())
   shelf = Shelf.new(town.rect())
   var survey = Survey { town, footprint, access, design, masks: [], shelf, eroder: Eroder.new() }
   survey.fit_everywhere()
@@ -65,7 +62,7 @@ pub fn Survey.choose(edit self, take footprint: Footprint) {
 // Returns a record of a footprint about which nothing is known.
 fn Survey.new_record(self, footprint: Footprint) -> Record {
   map = @town.rect()
-  Record { design: Design.new(footprint, map, @access), withheld: [], stale: [map] }
+  Record { design: Design.new(footprint, map), withheld: [], stale: [map] }
 }
 
 // Brings the survey up to date. Only the sites that an edit can matter to are worked out again.
@@ -133,11 +130,11 @@ fn Survey.screen(edit self, cells: Rect) {
 
   // The rotations take turns at each place, since their suspects are near the same walls.
   var blocked = List<Strip>()
-  for top in all.top..all.bottom by screening_height {
+  for top in all.top..all.bottom by tile_height {
     for left in all.left.round_down(64)..all.right by 64 {
       for index, edit sites in @masks {
         mass = @design.masses[index] else continue
-        tile = Rect.at(left, top, 64, screening_height).within(sites.touching(cells))
+        tile = Rect.at(left, top, 64, tile_height).within(sites.touching(cells))
         if tile.is_empty() or sites.fitting.count() == 0 { continue }
         @access.screen(mass, sites.fitting, tile, edit blocked)
         while blocked.pop() is some(strip) { sites.withhold(strip) }
