@@ -19,8 +19,27 @@ import ./walls { Judge, Outline }
 // The most rows of sites that are screened together.
 internal const tile_height = 64
 
-// A word for each row of a tile.
-type Tile = [Block; tile_height / lanes]
+// Some of the sites in up to 64 rows of one column of words. `rows` has a bit for each that has
+// any.
+type Tile {
+  blocks: [Block; tile_height / lanes] = [[u64(0); lanes]; tile_height / lanes],
+  rows: u64 = 0,
+}
+
+inline fn Tile.row(self, row: Size) -> u64 { @blocks[row / lanes][row % lanes] }
+
+inline fn Tile.add(edit self, place: Place) {
+  @blocks[place.row / lanes][place.row % lanes] |= u64(1) << place.bit
+  @rows |= u64(1) << place.row
+}
+
+// Sets a block to those of some sites that fit.
+inline fn Tile.set(edit self, part: Size, sites: Block, fits: Block) {
+  var block = [u64(0); lanes]
+  for lane in 0..lanes { block[lane] = sites[lane] & fits[lane] }
+  @blocks[part] = block
+  @rows |= rows_in(block) << (part * lanes)
+}
 
 // The solid cells of a turned footprint, in the forms that the tests need. `box` is the smallest
 // rectangle around them, and `bay_bounds` that around the box's other cells.
@@ -40,21 +59,28 @@ internal fn Mass.new(shape: Shape) -> Mass? {
 }
 
 // What's known about a town's paths. It holds for any footprint.
-internal type Access { hazards: Hazards, flood: BayFlood, judge: Judge, places: List<Place> }
-
-internal fn Access.new(town: Town) -> Access {
-  Access { hazards: Hazards.new(town), flood: BayFlood.new(), judge: Judge.new(), places: [] }
+internal type Access {
+  hazards: Hazards,
+  // The second leaves the islands out.
+  judge: Judge = Judge.new(),
+  trap_judge: Judge = Judge.new(),
+  // The rest is scratch space.
+  flood: BayFlood = BayFlood.new(),
+  places: List<Place> = [],
 }
+
+internal fn Access.new(town: Town) -> Access { Access { hazards: Hazards.new(town) } }
 
 // Catches up with a town whose paths and doors have only changed within these rectangles.
 internal fn Access.update(edit self, town: Town, changes: [Rect]) {
   if changes.is_empty() { return }
   @hazards.update(town, changes)
-  @judge = Judge.new()
+  @judge.forget()
+  @trap_judge.forget()
 }
 
 // Adds to `blocked` those of the fitting sites in a rectangle that would cut a door off. The sites
-// have to be in one column of words, and keep the footprint on the map.
+// have to be within a tile, and keep the footprint on the map.
 internal simd fn Access.screen(
   edit self,
   mass: Mass,
@@ -63,77 +89,101 @@ internal simd fn Access.screen(
   edit blocked: List<Strip>,
 ) {
   simd512.enable()
-  has_traps = @hazards.open.may_have(mass.box.grown(1).swept_over(sites), false)
-  bay_box = mass.bay_bounds else mass.box
-  has_endpoints =
-    mass.bay_bounds is not none and @hazards.endpoints.may_have(bay_box.swept_over(sites), true)
-  if not has_traps and not has_endpoints { return }
+  has_traps = @has_trap_near(mass, sites)
+  has_doors =
+    mass.bay_bounds is some(bounds) and @hazards.endpoints.may_have(bounds.swept_over(sites), true)
+  if not has_traps and not has_doors { return }
 
   (x, y) = (@hazards.open.word_start(sites.left), sites.top)
   columns = bits.between(sites.left - x, sites.right - x)
-  var fits: Tile = [[u64(0); lanes]; tile_height / lanes], suspects = copy fits, shut_in = copy fits
-  fitting.each_in_column(x, sites.top, sites.bottom, (row, cells) => {
+  var fits = [[u64(0); lanes]; tile_height / lanes]
+  fitting.each_in_column(x, y, sites.bottom, (row, cells) => {
     fits[row / lanes][row % lanes] = cells & columns
   })
 
-  // `rows` has a bit for each row with a suspect, or a site that shuts a door in.
-  var rows: u64 = 0
-  @places.clear()
+  // These are the sites with a broken ring, and those with an endpoint in a bay.
+  var pinched = Tile {}, holding = Tile {}
   for part in 0..sites.height().ceil_div(lanes) {
     if is_clear(fits[part]) { continue }
     top = y + part * lanes
-    here = Rect { ..sites, top, bottom: min(top + lanes, sites.bottom) }
-    if has_traps and @hazards.open.may_have(mass.box.grown(1).swept_over(here), false) {
-      broken = broken_rings(@hazards.open, mass.box, x, top)
-      for lane in 0..lanes { suspects[part][lane] = broken[lane] & fits[part][lane] }
-      rows |= rows_in(suspects[part]) << (part * lanes)
+    if has_traps
+        and @has_trap_near(mass, Rect { ..sites, top, bottom: min(top + lanes, sites.bottom) }) {
+      pinched.set(part, broken_rings(@hazards.open, mass.box, x, top), fits[part])
     }
 
-    if not has_endpoints { continue }
-    var holding = any_in_box(@hazards.endpoints, @hazards.endpoints.index(x, top), bay_box)
-    for lane in 0..lanes { holding[lane] &= fits[part][lane] }
-    if mass.bays is none {
-      for lane in 0..lanes { suspects[part][lane] |= holding[lane] }
-      rows |= rows_in(holding) << (part * lanes)
-      continue
+    if has_doors and mass.bay_bounds is some(bounds) {
+      holding.set(part, any_in_box(@hazards.endpoints, x, top, bounds), fits[part])
     }
-
-    bits.each_set(0, rows_in(holding), lane => {
-      row = u8(part * lanes + lane)
-      bits.each_set(0, holding[lane], bit => @places.push(Place { row, bit: u8(bit) }))
-    })
   }
 
-  if not @places.is_empty() and mass.bays is some(bays) {
-    // A door that's shut in with the square may still be reached from it.
-    around_square = Rect.at(@hazards.square.x, @hazards.square.y, 1, 1).sites_touching(mass.box)
-    @flood.run(bays, @hazards, x, y, @places, (place, stranded) => {
-      has_square = around_square.has(Cell { x: x + place.bit, y: y + place.row })
-      edit found = if stranded is :shut_in and not has_square { shut_in } else { suspects }
-      found[place.row / lanes][place.row % lanes] |= u64(1) << place.bit
-      rows |= u64(1) << place.row
-    })
+  var shut_in = Tile {}, doubtful = Tile {}
+  if holding.rows != 0 {
+    @find_stranded(mass, x, y, holding, edit shut_in, edit doubtful)
   }
 
-  bits.each_set(0, rows, row => {
-    var cutting = shut_in[row / lanes][row % lanes]
-    bits.each_set(0, suspects[row / lanes][row % lanes] & ~cutting, bit => {
-      if @judge.cuts_off_door(@hazards, mass.outline, x + bit, y + row) { cutting |= u64(1) << bit }
+  bits.each_set(0, pinched.rows | shut_in.rows | doubtful.rows, row => {
+    var cutting = shut_in.row(row)
+    bits.each_set(0, (pinched.row(row) | doubtful.row(row)) & ~cutting, bit => {
+      is_doubtful = ((doubtful.row(row) >> bit) & 1) == 1
+      if @cuts_off_door(mass, x + bit, y + row, is_doubtful) { cutting |= u64(1) << bit }
     })
 
     if cutting != 0 { blocked.push(Strip.at(x, y + row, cutting)) }
   })
 }
 
-// Returns the sites of the block at `index` whose box has a set cell.
-inline fn any_in_box(grid: Grid, index: Int, box: Rect) -> Block {
+inline fn Access.has_trap_near(self, mass: Mass, sites: Rect) -> Bool {
+  @hazards.open.may_have(mass.box.grown(1).swept_over(sites), false)
+}
+
+// Of the sites that have an endpoint in a bay, finds those where it has no way out, and those where
+// it may have none.
+inline fn Access.find_stranded(
+  edit self,
+  mass: Mass,
+  x: Int,
+  y: Int,
+  holding: Tile,
+  edit shut_in: Tile,
+  edit doubtful: Tile,
+) {
+  bays = mass.bays else {
+    doubtful = holding
+    return
+  }
+
+  @places.clear()
+  bits.each_set(0, holding.rows, row => {
+    bits.each_set(0, holding.row(row), bit => @places.push(Place { row: u8(row), bit: u8(bit) }))
+  })
+
+  // A door that's shut in with the square may still be reached from it.
+  around_square = Rect.at(@hazards.square.x, @hazards.square.y, 1, 1).sites_touching(mass.box)
+  @flood.run(bays, @hazards, x, y, @places, (place, stranded) => {
+    has_square = around_square.has(Cell { x: x + place.bit, y: y + place.row })
+    if stranded is :shut_in and not has_square { shut_in.add(place) } else { doubtful.add(place) }
+  })
+}
+
+// A building that's in one piece closes any loop with a single wall. That can't be an island,
+// unless there's doubt about an endpoint in its bays.
+simd fn Access.cuts_off_door(edit self, mass: Mass, x: Int, y: Int, is_doubtful: Bool) -> Bool {
+  if mass.outline.is_one_piece and not is_doubtful {
+    @trap_judge.cuts_off_door(@hazards, @hazards.open, mass.outline, x, y)
+  } else {
+    @judge.cuts_off_door(@hazards, @hazards.reached, mass.outline, x, y)
+  }
+}
+
+// Returns the sites of the block from (x, y) at which a part of the footprint has a set cell.
+inline fn any_in_box(grid: Grid, x: Int, y: Int, box: Rect) -> Block {
   var found = [u64(0); lanes]
   for column in (box.left >> 6)..=((box.right - 1) >> 6) {
     // From any site, this part of the box is within two words.
     var low = [u64(0); lanes], high = [u64(0); lanes]
-    for y in box.top..box.bottom {
-      near = grid.words[index + column * grid.pitch + y..][..lanes]
-      far = grid.words[index + (column + 1) * grid.pitch + y..][..lanes]
+    words = grid.column(x + column * 64, y + box.top, box.height() - 1 + lanes)
+    for row in 0..box.height() {
+      (near, far) = (words.low[row..row + lanes], words.high[row..row + lanes])
       for lane in 0..lanes {
         low[lane] |= near[lane]
         high[lane] |= far[lane]

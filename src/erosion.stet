@@ -217,15 +217,15 @@ inline fn Eroder.apply(edit self, terms: [Term], rows: Int, size: Size) {
 inline fn doubling(covered: Int, length: Int) -> Int { min(covered, length - covered) }
 
 inline fn erode_in_place(edit words: [u64], count: Int, shift: Size) {
-  ahead = shift >> 6
+  (ahead, within) = (shift >> 6, shift & 63)
   for start in 0..count by lanes {
     edit near = words[start..][..ahead + lanes + 1]
     var block = [u64(0); lanes]
-    if (shift & 63) == 0 {
+    if within == 0 {
       for lane in 0..lanes { block[lane] = near[lane] & near[ahead + lane] }
     } else {
       for lane in 0..lanes {
-        shifted = bits.window(near[ahead + lane], near[ahead + lane + 1], shift & 63)
+        shifted = (near[ahead + lane] >> within) | (near[ahead + lane + 1] <<% (64 - within))
         block[lane] = near[lane] & shifted
       }
     }
@@ -243,11 +243,20 @@ inline fn erode_into(edit out: [u64], words: [u64], count: Int, ahead: Size) {
 }
 
 inline fn keep_shifted(edit sites: [u64], words: [u64], shift: Size) {
-  source = words[shift >> 6..][..sites.size + 1]
-  for start in 0..sites.size - lanes + 1 by lanes {
-    for lane in 0..lanes {
-      at = start + lane
-      sites[at] &= bits.window(source[at], source[at + 1], shift & 63)
-    }
+  (source, within) = (words[shift >> 6..][..sites.size + 1], shift & 63)
+  if within == 0 {
+    each_in_blocks(sites.size, at => { sites[at] &= source[at] })
+  } else {
+    each_in_blocks(sites.size, at => {
+      sites[at] &= (source[at] >> within) | (source[at + 1] <<% (64 - within))
+    })
+  }
+}
+
+// Visits the numbers below `size`, which has to be a whole number of blocks, so that no scalar loop
+// is needed for the rest.
+inline fn each_in_blocks(size: Size, visit: fn(Size)) {
+  for start in 0..size - lanes + 1 by lanes {
+    for lane in 0..lanes { visit(start + lane) }
   }
 }

@@ -13,7 +13,7 @@ internal const lanes = 8
 internal type Block = [u64; lanes]
 
 // The words that have 64 cells in each of some rows, and where those start in the `low` ones.
-internal type Column { low: [u64], high: [u64], shift: Shift }
+internal data Column { low: [u64], high: [u64], shift: Shift }
 
 // `pitch` is the distance from one column to the next.
 internal type Grid {

@@ -22,10 +22,11 @@ import ./erosion { runs_of }
 import ./footprint { Shape }
 import ./forest { Forest, Link }
 import ./geometry { Rect }
+import ./grid { Grid }
 import ./hazards { Hazards }
 import ./ranks { Ranks }
 
-const first_margin = 12
+const first_margin = 8
 const margin_growth = 3
 
 // A corner of the grid has the position of the cell that's below it and to its right.
@@ -34,7 +35,12 @@ data Fence { y: u16, first: u16, last: u16 }
 data Post { x: u16, y: u16, above: u32, below: u32 }
 
 // The fences and posts of a footprint's solid cells, and the box around them.
-internal type Outline { box: Rect, fences: List<Fence>, posts: List<Post> }
+internal type Outline {
+  box: Rect,
+  internal readonly is_one_piece: Bool,
+  fences: List<Fence>,
+  posts: List<Post>,
+}
 
 internal fn Outline.new(shape: Shape, box: Rect) -> Outline {
   runs = runs_of(shape.tiles, tile => tile.role is :solid)
@@ -58,7 +64,10 @@ internal fn Outline.new(shape: Shape, box: Rect) -> Outline {
     Post { x, y, above: u32(above), below: u32(below) }
   })
 
-  Outline { box, fences, posts }
+  var pieces = Forest.new()
+  pieces.reset(fences.size)
+  for post in posts { _ = pieces.join(post.above, post.below, 0) }
+  Outline { box, is_one_piece: pieces.flatten().all(link => link.parent == 0), fences, posts }
 }
 
 // The square counts as a door too, which changes no tally. `square` is none if it's not in the
@@ -82,18 +91,20 @@ type Walls {
   is_loose: List<Bool>,
 }
 
-// The window may reach one cell past the edge of the map.
-simd fn Walls.new(hazards: Hazards, window: Rect) -> Walls {
+// The walls are the clear cells of `open`. The window may reach one cell past the edge of the map.
+simd fn Walls.new(hazards: Hazards, open: Grid, window: Rect) -> Walls {
   // There's a clear row at each end, and a clear bit after each row.
   stride = window.width() / 64 + 1
   (pitch, size) = (stride * 64, (window.height() + 2) * stride)
   var blocked = List.filled(size, u64(0)), doors = List.filled(size, u64(0))
   for column in 0..window.width().ceil_div(64) {
     (x, cells) = (window.left + column * 64, bits.between(0, window.width() - column * 64))
+    ground = open.column(x, window.top, window.height())
+    endpoints = hazards.endpoints.column(x, window.top, window.height())
     for row in 0..window.height() {
       index = (row + 1) * stride + column
-      blocked[index] = ~hazards.reached.bits_at(x, window.top + row) & cells
-      doors[index] = hazards.endpoints.bits_at(x, window.top + row) & cells
+      blocked[index] = ~ground.word(row) & cells
+      doors[index] = endpoints.word(row) & cells
     }
   }
 
@@ -197,20 +208,24 @@ inline fn Trial.touch(edit self, contact: Contact) -> Bool {
 // Keeps the last window, since suspects come in crowds. `spent` counts the cells of those so far.
 internal type Judge { walls: Walls? = none, spent: Int = 0, trial: Trial }
 
-// It's only good until the hazards change.
 internal fn Judge.new() -> Judge { Judge { trial: Trial { forest: Forest.new() } } }
 
+// This has to be called when the hazards change.
+internal fn Judge.forget(edit self) { (@walls, @spent) = (none, 0) }
+
+// `open` has to be the same one of the hazards' grids each time, and its clear cells are the walls.
 // The building has to be on the map at this site, with no solid cell on a door or the square.
 internal inline fn Judge.cuts_off_door(
   edit self,
   hazards: Hazards,
+  open: Grid,
   outline: Outline,
   x: Int,
   y: Int,
 ) -> Bool {
   box = outline.box.moved(x, y)
   var margin = first_margin
-  if not @sees(box.grown(1)) { @look_at(hazards, box.grown(margin)) }
+  if not @sees(box.grown(1)) { @look_at(hazards, open, box.grown(margin)) }
   loop {
     walls = @walls else panic("a window has been looked at")
     verdict = @trial.run(walls, outline, x, y)
@@ -218,7 +233,7 @@ internal inline fn Judge.cuts_off_door(
     if @sees(hazards.map.grown(1)) { panic("only one wall is loose in a window of the whole map") }
 
     while @sees(box.grown(margin).within(hazards.map.grown(1))) { margin *= margin_growth }
-    @look_at(hazards, box.grown(margin))
+    @look_at(hazards, open, box.grown(margin))
   }
 }
 
@@ -227,7 +242,7 @@ inline fn Judge.sees(self, cells: Rect) -> Bool {
 }
 
 // Once the windows have cost as much as the whole map would, it takes that.
-fn Judge.look_at(edit self, hazards: Hazards, cells: Rect) {
+fn Judge.look_at(edit self, hazards: Hazards, open: Grid, cells: Rect) {
   whole = hazards.map.grown(1)
   spare = 63 - cells.width() % 64
   window = Rect {
@@ -238,5 +253,5 @@ fn Judge.look_at(edit self, hazards: Hazards, cells: Rect) {
 
   @spent += window.size()
   @walls = none
-  @walls = Walls.new(hazards, if @spent > whole.size() { whole } else { window })
+  @walls = Walls.new(hazards, open, if @spent > whole.size() { whole } else { window })
 }
