@@ -73,9 +73,8 @@ inline fn Rim.is_joined(self, before: Town, after: Town, window: Rect) -> Bool {
   unseen.combine(after.reached, (was, is_now) => was & is_now)
 
   first = @cells[0].bounds()
-  x = unseen.word_start(first.left)
   var is_anchored = not @have_doors_changed
-  unseen.flood(Strip.at(x, first.top, u64(1) << (first.left - x)), edit pending, strip => {
+  unseen.flood_from(first.left, first.top, edit pending, strip => {
     if not is_anchored {
       is_anchored = (strip.bits & lasting_endpoints(before, after, strip)) != 0
     }

@@ -47,8 +47,8 @@ internal fn runs_of(tiles: [Tile], is_chosen: fn(Tile) -> Bool) -> List<Area> {
   runs
 }
 
-// A rectangle of one of a plan's shapes.
-data Term { area: Area, shape: Size }
+// A rectangle of one of a plan's shapes, and whether it's the first of that shape's to be applied.
+data Term { area: Area, shape: Size, is_first: Bool = false }
 
 // All the rectangles whose cells ask the same of the map, by width and then by height.
 data Demand { needs: Needs, is_solid: Bool, terms: List<Term> }
@@ -85,6 +85,13 @@ internal fn Plan.new(shapes: [Frozen<Shape>], map: Rect) -> Plan {
 
   // Water and roads are likeliest to rule out all the sites, and save the rest of the work.
   demands.sort_by(demand => (not demand.needs.water, not demand.needs.road))
+  var is_started = List.filled(shapes.size, false)
+  for edit demand in demands {
+    for edit term in demand.terms {
+      term.is_first = not replace(edit is_started[term.shape], true)
+    }
+  }
+
   Plan { shape_count: shapes.size, width, height, demands }
 }
 
@@ -136,11 +143,7 @@ internal simd fn Eroder.erode(edit self, plan: Plan, town: Town, sites: Rect) {
   @across.grow_to(room, 0)
   @down.grow_to(room, 0)
   @sites.grow_to(plan.shape_count, [])
-  for edit words in @sites[..plan.shape_count] {
-    words.grow_to(size, 0)
-    words[..size].fill(bits.all_ones)
-  }
-
+  for edit words in @sites[..plan.shape_count] { words.grow_to(size, 0) }
   for demand in plan.demands {
     @load(demand, town, cells)
     @apply(demand.terms, cells.height(), size)
@@ -209,7 +212,13 @@ inline fn Eroder.apply(edit self, terms: [Term], rows: Int, size: Size) {
     }
 
     corner = term.area.y * @stride * 64 + term.area.x
-    keep_shifted(edit @sites[term.shape][..size], if height == 1 { @across } else { @down }, corner)
+    edit sites = @sites[term.shape][..size]
+    eroded = if height == 1 { @across[..] } else { @down[..] }
+    if term.is_first {
+      merge_shifted(edit sites, eroded, corner, (_, cells) => cells)
+    } else {
+      merge_shifted(edit sites, eroded, corner, (left, cells) => left & cells)
+    }
   }
 }
 
@@ -242,13 +251,13 @@ inline fn erode_into(edit out: [u64], words: [u64], count: Int, ahead: Size) {
   }
 }
 
-inline fn keep_shifted(edit sites: [u64], words: [u64], shift: Size) {
+inline fn merge_shifted(edit sites: [u64], words: [u64], shift: Size, merge: fn(u64, u64) -> u64) {
   (source, within) = (words[shift >> 6..][..sites.size + 1], shift & 63)
   if within == 0 {
-    each_in_blocks(sites.size, at => { sites[at] &= source[at] })
+    each_in_blocks(sites.size, at => { sites[at] = merge(sites[at], source[at]) })
   } else {
     each_in_blocks(sites.size, at => {
-      sites[at] &= (source[at] >> within) | (source[at + 1] <<% (64 - within))
+      sites[at] = merge(sites[at], (source[at] >> within) | (source[at + 1] <<% (64 - within)))
     })
   }
 }

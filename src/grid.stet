@@ -191,3 +191,15 @@ internal inline fn Grid.flood(
     }
   }
 }
+
+// The same, from one cell.
+internal inline fn Grid.flood_from(
+  edit self,
+  x: Int,
+  y: Int,
+  edit pending: List<Strip>,
+  visit: fn(Strip),
+) {
+  start = @word_start(x)
+  @flood(Strip.at(start, y, u64(1) << (x - start)), edit pending, visit)
+}

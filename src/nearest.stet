@@ -14,11 +14,44 @@ Found is Ordered
 // It's further away than any cell.
 internal const nothing = Found { distance: Int.max_value(), y: 0, x: 0 }
 
-// Returns the nearest set cell if it's less than `best`, or else that. `shadows` has a row of words
-// for each band, with at least the bits that any of the band's rows has.
+// For each band of a board, a row of words with at least the bits that any of its rows has. A
+// band's words are empty until it has had a set cell.
+internal type Shadows { stride: Size, bands: List<List<u64>> }
+
+internal fn Shadows.new(board: Bitboard) -> Shadows {
+  bands = List.filled_by(board.height.ceil_div(band_height), _ => List<u64>())
+  Shadows { stride: board.stride(), bands }
+}
+
+// Notes the set cells of a word, by the place of its first cell.
+internal inline fn Shadows.add(edit self, x: Size, y: Size, word: u64) {
+  if word == 0 { return }
+  edit shadow = @bands[y / band_height]
+  shadow.grow_to(@stride, 0)
+  shadow[x / 64] |= word
+}
+
+// Starts a band again, from the words of its rows. Returns whether it has any set cell.
+internal inline fn Shadows.cast(edit self, top: Size, rows: [u64]) -> Bool {
+  if rows.all(word => word == 0) { return false }
+  var shadow = List.filled(@stride, u64(0))
+  for start in 0..rows.size by @stride {
+    for column, word in rows[start..][..shadow.size] { shadow[column] |= word }
+  }
+
+  @bands[top / band_height] = shadow
+  true
+}
+
+// Returns the nearest set cell if it's less than `best`, or else that.
 //
 // It searches outward from the point, until all that's left is further away than the best so far.
-internal simd fn nearest_set(board: Bitboard, shadows: [u64], point: Point, best: Found) -> Found {
+internal simd fn nearest_set(
+  board: Bitboard,
+  shadows: Shadows,
+  point: Point,
+  best: Found,
+) -> Found {
   var found = best
   if board.count() == 0 { return found }
 
@@ -30,11 +63,13 @@ internal simd fn nearest_set(board: Bitboard, shadows: [u64], point: Point, best
     rows = min(band_height, board.height - top)
     down = gap(point.y, top, top + rows - 1)
     if down > found.distance { return false }
+    words = shadows.bands[band]
+    if words.is_empty() { return true }
 
     outward(home_column, stride, column => {
       left = column * 64
       if down + gap(point.x, left, left + 63) > found.distance { return false }
-      shadow = shadows[band * stride + column]
+      shadow = words[column]
       if shadow == 0 { return true }
 
       across = squared(2 * nearest_bit(shadow, left, point.x) - point.x)

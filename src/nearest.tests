@@ -8,14 +8,13 @@ test "on a sparse board, no set cell is nearer than the one that's found" (seed:
     board.fill(Area { x: rng.below(board.width), y: rng.below(board.height) })
   }
 
-  // A shadow may have bits to spare.
-  var shadows = List.filled_by(board.height.ceil_div(band_height) * board.stride(), _ => {
-    if rng.chance(0.3) { rng.next() } else { 0 }
-  })
-
+  var shadows = Shadows.new(board)
   cells = board.cells()
-  for cell in cells {
-    shadows[cell.y / band_height * board.stride() + cell.x / 64] |= u64(1) << (cell.x % 64)
+  for cell in cells { shadows.add(cell.x, cell.y, u64(1) << (cell.x % 64)) }
+
+  // A shadow may have bits to spare.
+  for _ in 0..rng.below(20) {
+    shadows.add(rng.below(board.width), rng.below(board.height), rng.next())
   }
 
   for _ in 0..10 {

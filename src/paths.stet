@@ -4,19 +4,18 @@
 // tries a larger one if the answer depends on what's outside.
 part of town
 
-const first_margin = 5
+const first_margin = 3
 const margin_growth = 4
 
 // Brings `reached` up to date after a layer has been replaced.
 simd fn Town.flood_from_square(edit self) {
-  var unseen = @walkable_in(@rect()), pending = List<Strip>()
-  var reached = Grid.new(@rect())
-  x = unseen.word_start(@square.x)
-  unseen.flood(Strip.at(x, @square.y, u64(1) << (@square.x - x)), edit pending, strip => {
-    reached.words[reached.index(strip.x, strip.y)] |= strip.bits
+  walkable = @walkable_in(@rect())
+  var unseen = copy walkable, pending = List<Strip>()
+  unseen.flood_from(@square.x, @square.y, edit pending, _ => {})
+  @reached = Bitboard.of_words(@width, @height, (x, y) => {
+    index = walkable.index(x, y)
+    walkable.words[index] ^ unseen.words[index]
   })
-
-  @reached = Bitboard.of_words(@width, @height, (left, y) => reached.words[reached.index(left, y)])
 }
 
 // Brings `reached` up to date after an edit that may have let people onto some of these cells.

@@ -4,7 +4,7 @@ import ./bits
 import ./erosion { Eroder }
 import ./footprint { Shape }
 import ./geometry { Rect, Side, Strip }
-import ./nearest { Found, Point, nearest_set }
+import ./nearest { Found, Point, Shadows, nearest_set }
 
 internal type Sites {
   width: Side,
@@ -12,8 +12,7 @@ internal type Sites {
   internal readonly fitting: Bitboard,
   // It shares the bands of `fitting` in which no site would cut a door off.
   internal readonly offered: Bitboard,
-  // A row of words for each band, with at least the bits that any of its rows has.
-  shadows: List<u64>,
+  shadows: Shadows,
   // For each band, the sites that fit but would cut a door off. Each strip starts where a word
   // does.
   withheld_by_band: List<List<Strip>>,
@@ -27,7 +26,7 @@ internal fn Sites.new(shape: Shape, empty: Bitboard) -> Sites {
     height: shape.height,
     fitting: empty,
     offered: empty,
-    shadows: List.filled(bands * empty.stride(), u64(0)),
+    shadows: Shadows.new(empty),
     withheld_by_band: List.filled_by(bands, _ => List<Strip>()),
   }
 }
@@ -48,12 +47,7 @@ internal simd fn Sites.load(edit self, rows: Rect, eroder: Eroder, shape: Size) 
   if sites.is_empty() { return }
   for top in sites.top..sites.bottom by band_height {
     eroded = eroder.rows(shape, top, min(top + band_height, sites.bottom))
-    edit shadow = @shadows[top / band_height * stride..][..stride]
-    for start in 0..eroded.size by stride {
-      for column, word in eroded[start..][..stride] { shadow[column] |= word }
-    }
-
-    if shadow.all(word => word == 0) { continue }
+    if not @shadows.cast(top, eroded) { continue }
 
     var words = List<u64>()
     words.reserve_exact(band_height * stride)
@@ -74,11 +68,10 @@ internal fn Sites.offer_all(edit self) { @offered = @fitting }
 // Takes the fitting sites in a rectangle from one of the eroder's shapes, and offers just those.
 internal fn Sites.reload(edit self, sites: Rect, eroder: Eroder, shape: Size) {
   if sites.is_empty() { return }
-  stride = @fitting.stride()
   @offered.replace(sites, (x, y) => eroder.word(shape, x, y))
   @fitting.replace(sites, (x, y) => {
     word = eroder.word(shape, x, y)
-    @shadows[y / band_height * stride + x / 64] |= word
+    @shadows.add(x, y, word)
     word
   })
 }
