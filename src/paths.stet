@@ -19,7 +19,33 @@ simd fn Town.flood_from_square(edit self) {
 }
 
 // Brings `reached` up to date after an edit that may have let people onto some of these cells.
-simd fn Town.open_up(edit self, edited: Rect) {
+fn Town.open_up(edit self, edited: Rect) {
+  if edited.size() > 1 { return @flood_around(edited) }
+
+  // A map may be painted a cell at a time, so one cell is settled by its neighbors if it can be.
+  (x, y) = (edited.left, edited.top)
+  if not @is_out_of_reach(x, y) { return }
+  var has_way_in = false, has_way_on = false
+  for (across, down) in [(0, -1), (-1, 0), (1, 0), (0, 1)] {
+    if @reached.has(x + across, y + down) {
+      has_way_in = true
+    } else if @is_out_of_reach(x + across, y + down) {
+      has_way_on = true
+    }
+  }
+
+  if not has_way_in { return }
+  if has_way_on { @flood_around(edited) } else { @reached.flip(Strip.at(x, y, 1)) }
+}
+
+// Whether people could walk on a cell, but can't get to it.
+inline fn Town.is_out_of_reach(self, x: Int, y: Int) -> Bool {
+  (@layer(:land).has(x, y) or @layer(:road).has(x, y))
+    and not @layer(:built).has(x, y)
+    and not @reached.has(x, y)
+}
+
+simd fn Town.flood_around(edit self, edited: Rect) {
   var search = edited, margin = 1, pending = List<Strip>()
   while @reached.has_any(search.grown(1).within(@rect())) {
     window = search.grown(margin).within(@rect())
@@ -62,11 +88,23 @@ simd fn Town.cut_off_by(self, closed: [Strip]) -> List<Strip> {
   var bounds = first.bounds()
   for strip in closed { bounds = bounds.joined(strip.bounds()) }
 
+  if bounds.size() == 1 and @has_way_around(bounds.left, bounds.top) { return [] }
+
   var margin = first_margin
   loop {
     if @cut_off_within(closed, bounds, @window_around(bounds, margin)) is some(lost) { return lost }
     margin *= margin_growth
   }
+}
+
+// Whether those of a cell's eight neighbors that can be reached form one unbroken stretch.
+inline fn Town.has_way_around(self, x: Int, y: Int) -> Bool {
+  var ring: u8 = 0
+  for (across, down) in [(-1, -1), (0, -1), (1, -1), (1, 0), (1, 1), (0, 1), (-1, 1), (-1, 0)] {
+    ring = (ring <<% 1) | u8(Int(@reached.has(x + across, y + down)))
+  }
+
+  (ring & ~ring.rotate_left(1)).count_ones() <= 1
 }
 
 // Floods each region beside the closed cells. Returns none if the window doesn't show which of them
