@@ -19,7 +19,7 @@ fn milliseconds(work: fn()) -> Text {
     times.push((Clock.monotonic() - start).micros())
   }
 
-  (F64(times.sorted()[times.size / 2]) / 1000.0).to_fixed(2)
+  (F64(times.sorted()[times.size / 2]) / 1000.0).to_fixed(3)
 }
 
 fn print_row(cells: [Text]) {
@@ -45,7 +45,14 @@ fn measure(name: Str, footprint: Footprint, take town: Town) {
   offered = Rotation.all.sum(rotation => survey.sites(rotation).count())
   fitting = Rotation.all.sum(rotation => survey.fitting(rotation).count())
   full = milliseconds(() => { survey = Survey.new(town, footprint) })
-  choose = milliseconds(() => survey.choose(footprint))
+
+  // This times the way there and back, from a footprint that has next to nothing to erode.
+  other = Footprint.parse("_") catch e { panic("{e}") }
+  choose = milliseconds(() => {
+    survey.choose(other)
+    survey.choose(footprint)
+  })
+
   nearest = milliseconds(() => { _ = survey.nearest(0, 0) })
   obstacles = milliseconds(() => { _ = town.obstacles(footprint, Site { x: 10, y: 10 }) })
   door_edit = time_edit(edit survey, edit town, :door)

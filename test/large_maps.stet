@@ -1,14 +1,15 @@
-// Checks surveys of large maps against Town.obstacles, which floods the map for each site and
-// shares none of a survey's shortcuts.
+// Checks surveys, obstacles and reachable cells on large maps against a plain flood of the whole
+// map, which shares none of the package's shortcuts.
 import random
-import sitefit { Footprint, Rotation, Site, Survey, Town }
+import sitefit { Bitboard, Cell, Footprint, Rotation, Site, Survey, Town }
 
 import ../bench/maps
 
-const pictures: [Str; 4] = [
+const pictures: [Str; 5] = [
   "L",
   "LLLLL\nLLLLL\nLL.d.\nLL...",
   "#######\n#.....#\n#.....#\n#######",
+  "LLLLLLL\nL.....L\nL.LL..L\nLLLLd.L",
   "##......\n......##\n......##\n#.......",
 ]
 
@@ -18,21 +19,68 @@ Mismatch is Shown {
   fn text(self) -> Text { @what }
 }
 
-fn check_site(survey: Survey, town: Town, site: Site) {
+// Returns whether each cell, in reading order, can be walked to once some more are built on.
+fn plain_flood(town: Town, covered: [Cell]) -> List<Bool> {
+  (width, square) = (town.width, town.square)
+  (land, road, built) = (town.layer(:land), town.layer(:road), town.layer(:built))
+  var unseen = List<Bool>(), reached = List.filled(width * town.height, false)
+  for y in 0..town.height {
+    for x in 0..width {
+      unseen.push((land.has(x, y) or road.has(x, y)) and not built.has(x, y))
+    }
+  }
+
+  for cell in covered { unseen[cell.y * width + cell.x] = false }
+  for y in square.y..square.y + square.height {
+    unseen[y * width + square.x..][..square.width].fill(true)
+  }
+
+  var pending: List<Int> = [square.y * width + square.x]
+  while pending.pop() is some(at) {
+    if not 0 <= at < unseen.size or not unseen[at] { continue }
+    (unseen[at], reached[at]) = (false, true)
+    pending.extend([at - width, at + width])
+    if at % width > 0 { pending.push(at - 1) }
+    if at % width < width - 1 { pending.push(at + 1) }
+  }
+
+  reached
+}
+
+fn reachable_doors(town: Town, covered: [Cell]) -> List<Cell> {
+  reached = plain_flood(town, covered)
+  town.layer(:door).cells().filter(door => reached[door.y * town.width + door.x])
+}
+
+// `doors` has those that can be reached now.
+fn check_site(survey: Survey, town: Town, doors: [Cell], site: Site) {
+  obstacles = town.obstacles(survey.footprint, site)
   is_offered = survey.sites(site.rotation).has(site.x, site.y)
-  if is_offered != town.obstacles(survey.footprint, site).is_empty() {
+  if is_offered != obstacles.is_empty() {
     fail Mismatch { what: "{site} is {if is_offered { "offered" } else { "withheld" }} wrongly" }
+  }
+
+  covered = survey.footprint.turned(site.rotation).tiles
+    .filter(tile => tile.role is :solid)
+    .map(tile => Cell { x: site.x + tile.x, y: site.y + tile.y })
+    .filter(cell => town.layer(:land).is_on_map(cell.x, cell.y))
+  kept = Set.of(reachable_doors(town, covered) + covered)
+  listed = obstacles.filter(found => found.reason is :cuts_off_door)
+  if listed.map(found => Cell { x: found.x, y: found.y })
+      != doors.filter(door => not kept.has(door)) {
+    fail Mismatch { what: "the wrong doors are listed at {site}" }
   }
 }
 
 // Sites that cut a door off are rare, so half of those tried are beside one, where mistakes would
 // be.
 fn check_samples(survey: Survey, town: Town, edit rng: random.Rng) {
+  doors = reachable_doors(town, [])
   for rotation in Rotation.all {
     offered = survey.sites(rotation)
     blocking = survey.fitting(rotation).cells().filter(cell => not offered.has(cell.x, cell.y))
     for _ in 0..10 {
-      check_site(survey, town, Site {
+      check_site(survey, town, doors, Site {
         x: rng.below(town.width),
         y: rng.below(town.height),
         rotation,
@@ -40,15 +88,14 @@ fn check_samples(survey: Survey, town: Town, edit rng: random.Rng) {
 
       cell = rng.choice(blocking) else continue
       (x, y) = (cell.x + rng.below(3) - 1, cell.y + rng.below(3) - 1)
-      check_site(survey, town, Site { x, y, rotation })
+      check_site(survey, town, doors, Site { x, y, rotation })
     }
   }
 }
 
 // Crowds buildings around the square, which is where they would cut the most doors off.
 fn crowd_square(edit survey: Survey, edit town: Town) {
-  before = town.reachable()
-  doors = town.layer(:door).cells().filter(door => before.has(door.x, door.y))
+  doors = reachable_doors(town, [])
   for _ in 0..25 {
     site = survey.nearest(town.square.x, town.square.y) else break
     town.build(survey.footprint, site)
@@ -56,6 +103,11 @@ fn crowd_square(edit survey: Survey, edit town: Town) {
   }
 
   after = town.reachable()
+  reached = plain_flood(town, [])
+  if after != Bitboard.of(town.width, town.height, (x, y) => reached[y * town.width + x]) {
+    fail Mismatch { what: "the reachable cells are wrong" }
+  }
+
   if not doors.all(door => after.has(door.x, door.y)) {
     fail Mismatch { what: "a door was cut off" }
   }
