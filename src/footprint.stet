@@ -26,6 +26,7 @@ pub type Footprint {
 }
   // So a footprint whose box is on the map has no tile off it.
   claim every tile in @tiles { tile.x < @width and tile.y < @height }
+  claim every shape in @shapes { shape.tiles.size == @tiles.size }
 
 Footprint is Equal
 
@@ -84,6 +85,7 @@ pub fn Footprint.new(tiles: [Tile]) -> Footprint fails BadFootprint {
 }
 
 fn Footprint.of(take shapes: [Frozen<Shape>; 4]) -> Footprint {
+  proved require every shape in shapes { shape.tiles.size == shapes[0].tiles.size }
   claim result.tiles == shapes[0].tiles
 
   Footprint { width: shapes[0].width, height: shapes[0].height, tiles: shapes[0].tiles, shapes }
@@ -127,6 +129,7 @@ table role_of(symbol: Char) -> Role {
 
 // Returns the footprint as it lies on the map in this rotation.
 pub fn Footprint.turned(self, rotation: Rotation) -> Footprint {
+  claim result.tiles.size == @tiles.size
   claim result.tiles == @shape(rotation).tiles
 
   turns = Int(rotation)
@@ -144,7 +147,8 @@ internal inline fn Footprint.shape(self, rotation: Rotation) -> read Shape {
 
 // The tiles have to be in reading order.
 fn Shape.new(width: Side, height: Side, take tiles: List<Tile>) -> Shape {
-  require tiles.all(tile => tile.x < width and tile.y < height)
+  proved require every tile in tiles { tile.x < width and tile.y < height }
+  claim result.tiles.size == tiles.size
 
   var solids = List<Strip>()
   for tile in tiles {

@@ -23,7 +23,7 @@ Refused is Shown {
 // Lists all that prevents building at a site: first what's wrong under the footprint, and then the
 // doors that would be cut off, each in reading order.
 pub fn Town.obstacles(self, footprint: Footprint, site: Site) -> List<Obstacle> {
-  tested claim if result.is_empty() {
+  claim if result.is_empty() {
     every tile in footprint.turned(site.rotation).tiles {
       @suits(tile, site.x + tile.x, site.y + tile.y)
     }
@@ -48,8 +48,8 @@ pub fn Town.obstacles(self, footprint: Footprint, site: Site) -> List<Obstacle> 
 
 // Adds a building's solid cells to the `built` layer, and its doors to the `door` layer.
 pub fn Town.build(edit self, footprint: Footprint, site: Site) fails Refused {
-  tested claim fails == not (old self).obstacles(footprint, site).is_empty()
-  tested claim if fails { identical(self, old self) }
+  claim fails == not (old self).obstacles(footprint, site).is_empty()
+  claim if fails { identical(self, old self) }
 
   // No door that could be reached is lost.
   tested claim every door in (old self).reachable_doors().cells() {
@@ -74,8 +74,8 @@ pub fn Town.build(edit self, footprint: Footprint, site: Site) fails Refused {
 
 // Adds an obstacle for each reason that a tile can't go on a cell.
 inline fn Town.object_to(self, tile: Tile, x: Int, y: Int, edit obstacles: List<Obstacle>) {
-  tested claim obstacles.size >= old obstacles.size
-  tested claim (obstacles.size == old obstacles.size) == @suits(tile, x, y)
+  claim obstacles.size >= old obstacles.size
+  claim (obstacles.size == old obstacles.size) == @suits(tile, x, y)
 
   if not (0 <= x < @width and 0 <= y < @height) {
     obstacles.push(Obstacle { x, y, reason: :off_map })
