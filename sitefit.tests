@@ -15,6 +15,13 @@ test "a pier is placed on the shore" {
   expect town.obstacles(pier, site)[0].reason == :occupied
 }
 
+const built_in_hut = Footprint.parse("LL")
+
+test "a footprint can be a constant, and be taken apart" {
+  Footprint { width, height, tiles } = built_in_hut
+  expect (width, height, tiles.size) == (2, 1, 2)
+}
+
 fn message<E: Shown>(work: fn() fails E) -> Text {
   work() catch e { return "{e}" }
   "no failure"

@@ -8,7 +8,7 @@ import cpu/simd512
 import ./bays { BayFlood, Bays, Place, bay_bounds }
 import ./bitboard { Bitboard }
 import ./bits
-import ./footprint { Shape }
+import ./footprint { Footprint }
 import ./geometry { Cell, Rect, Strip }
 import ./grid { Block, Grid, is_clear, lanes, rows_in }
 import ./hazards { Hazards }
@@ -46,10 +46,11 @@ inline fn Tile.set(edit self, part: Size, sites: Block, fits: Block) {
 internal type Mass { box: Rect, bay_bounds: Rect?, bays: Bays?, outline: Outline }
 
 // Returns none for a shape with no solid cells, which is in nobody's way.
-internal fn Mass.new(shape: Shape) -> Mass? {
-  var box = (try shape.solids.first()).bounds()
-  for strip in shape.solids { box = box.joined(strip.bounds()) }
-  bounds = bay_bounds(shape, box)
+internal fn Mass.new(shape: Footprint) -> Mass? {
+  solids = shape.solids()
+  var box = (try solids.first()).bounds()
+  for strip in solids { box = box.joined(strip.bounds()) }
+  bounds = bay_bounds(solids, box)
   Mass {
     box,
     bay_bounds: bounds,

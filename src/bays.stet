@@ -3,7 +3,7 @@
 //
 // It floods the bays of a batch of sites side by side, a row at a time.
 import ./bits
-import ./footprint { Shape }
+import ./footprint { Footprint }
 import ./geometry { Cell, Rect, Strip }
 import ./grid { lanes }
 import ./hazards { Hazards }
@@ -20,12 +20,12 @@ data Row { cells: u32, mouths: u32 }
 internal type Bays { frame: Rect, rows: List<Row> }
 
 // Returns the smallest rectangle around a shape's bays. `box` is that around its solid cells.
-internal fn bay_bounds(shape: Shape, box: Rect) -> Rect? {
+internal fn bay_bounds(solids: [Strip], box: Rect) -> Rect? {
   var bounds: Rect? = none, next = 0
   for y in box.top..box.bottom {
     for x in box.left.round_down(64)..box.right by 64 {
       var cells = box.bits_at(x, y)
-      if shape.solids.get(next) is some(solid) and solid.x == x and solid.y == y {
+      if solids.get(next) is some(solid) and solid.x == x and solid.y == y {
         cells &= ~solid.bits
         next += 1
       }
@@ -40,7 +40,7 @@ internal fn bay_bounds(shape: Shape, box: Rect) -> Rect? {
 }
 
 // Returns none if the frame is too wide for a batch.
-internal fn Bays.new(shape: Shape, box: Rect, bounds: Rect) -> Bays? {
+internal fn Bays.new(shape: Footprint, box: Rect, bounds: Rect) -> Bays? {
   frame = Rect {
     left: bounds.left - Int(bounds.left == box.left),
     top: bounds.top - Int(bounds.top == box.top),

@@ -1,12 +1,12 @@
 // A footprint, in the forms that a survey of one map needs.
 import ./access { Mass }
 import ./erosion { Plan }
-import ./footprint { Footprint, Shape }
+import ./footprint { Footprint, Rotation }
 import ./geometry { Rect }
 
 internal type Design {
   // The different shapes that it turns into, starting with the one that faces north.
-  internal readonly shapes: List<Frozen<Shape>>,
+  internal readonly shapes: List<Footprint>,
   // Each rotation's place in `shapes`. Those that look the same share one.
   internal readonly shape_indexes: List<Size>,
   internal readonly plan: Plan,
@@ -20,7 +20,7 @@ internal fn Design.new(footprint: Footprint, map: Rect) -> Design {
   Design { shapes, shape_indexes, plan, masses: shapes.map(shape => Mass.new(shape)) }
 }
 
-internal fn Design.is_of(self, footprint: Footprint) -> Bool { @shapes[0] == footprint.shapes[0] }
+internal fn Design.is_of(self, footprint: Footprint) -> Bool { @shapes[0] == footprint }
 
 // Roughly what it costs to screen the sites that touch a rectangle, in cells. Even one takes a
 // block or two.
@@ -29,9 +29,10 @@ internal fn Design.screening_cost(self, cells: Rect) -> Int {
 }
 
 // Returns the different shapes that a footprint turns into, and which of them each rotation gives.
-fn distinct_turns(footprint: Footprint) -> (List<Frozen<Shape>>, List<Size>) {
-  var shapes = List<Frozen<Shape>>(), indexes = List<Size>()
-  for shape in footprint.shapes {
+fn distinct_turns(footprint: Footprint) -> (List<Footprint>, List<Size>) {
+  var shapes = List<Footprint>(), indexes = List<Size>()
+  for rotation in Rotation.all {
+    shape = footprint.turned(rotation)
     index = shapes.find(shape) else shapes.size
     if index == shapes.size { shapes.push(shape) }
     indexes.push(index)

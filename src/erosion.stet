@@ -9,7 +9,7 @@ import cpu/simd512
 
 import ./bitboard { Bitboard }
 import ./bits
-import ./footprint { Needs, Shape, Tile }
+import ./footprint { Footprint, Needs, Tile }
 import ./geometry { Area, Rect }
 import ./grid { lanes }
 import ./town { Town }
@@ -62,7 +62,7 @@ internal type Plan {
 }
 
 // It leaves out any shape that's too large for the map.
-internal fn Plan.new(shapes: [Frozen<Shape>], map: Rect) -> Plan {
+internal fn Plan.new(shapes: [Footprint], map: Rect) -> Plan {
   var demands = List<Demand>(), width = 1, height = 1
   for index, shape in shapes {
     if shape.width > map.width() or shape.height > map.height() { continue }

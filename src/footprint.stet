@@ -21,25 +21,11 @@ pub type Footprint {
   pub readonly width: Side,
   pub readonly height: Side,
   pub readonly tiles: List<Tile>,
-  // These are in the order of Rotation's cases.
-  internal readonly shapes: [Frozen<Shape>; 4],
 }
   // So a footprint whose box is on the map has no tile off it.
   claim every tile in @tiles { tile.x < @width and tile.y < @height }
-  claim every shape in @shapes { shape.tiles.size == @tiles.size }
 
 Footprint is Equal
-
-// A footprint as it lies in one rotation.
-internal type Shape {
-  internal readonly width: Side,
-  internal readonly height: Side,
-  internal readonly tiles: List<Tile>,
-  internal readonly solids: List<Strip>,
-}
-  claim every tile in @tiles { tile.x < @width and tile.y < @height }
-
-Shape is Equal
 
 pub type BadFootprint = empty | too_large | repeated_tile(Tile) | unknown_symbol(Char)
 
@@ -72,23 +58,11 @@ pub fn Footprint.new(tiles: [Tile]) -> Footprint fails BadFootprint {
     (top, bottom) = (min(top, tile.y), max(bottom, tile.y))
   }
 
-  north = Shape.new(right - left + 1, bottom - top + 1, ordered.map(tile => Tile {
-    ..tile,
-    x: tile.x - left,
-    y: tile.y - top,
-  }))
-
-  east = north.quarter_turned()
-  south = east.quarter_turned()
-  west = south.quarter_turned()
-  Footprint.of([Frozen.of(north), Frozen.of(east), Frozen.of(south), Frozen.of(west)])
-}
-
-fn Footprint.of(take shapes: [Frozen<Shape>; 4]) -> Footprint {
-  proved require every shape in shapes { shape.tiles.size == shapes[0].tiles.size }
-  claim result.tiles == shapes[0].tiles
-
-  Footprint { width: shapes[0].width, height: shapes[0].height, tiles: shapes[0].tiles, shapes }
+  Footprint {
+    width: right - left + 1,
+    height: bottom - top + 1,
+    tiles: ordered.map(tile => Tile { ..tile, x: tile.x - left, y: tile.y - top }),
+  }
 }
 
 // Reads a footprint from a picture with a line for each row, and a symbol for each cell:
@@ -130,45 +104,64 @@ table role_of(symbol: Char) -> Role {
 // Returns the footprint as it lies on the map in this rotation.
 pub fn Footprint.turned(self, rotation: Rotation) -> Footprint {
   claim result.tiles.size == @tiles.size
-  claim result.tiles == @shape(rotation).tiles
 
-  turns = Int(rotation)
-  Footprint.of([
-    @shapes[turns],
-    @shapes[(turns + 1) % 4],
-    @shapes[(turns + 2) % 4],
-    @shapes[(turns + 3) % 4],
-  ])
-}
-
-internal inline fn Footprint.shape(self, rotation: Rotation) -> read Shape {
-  @shapes[Int(rotation)].value
-}
-
-// The tiles have to be in reading order.
-fn Shape.new(width: Side, height: Side, take tiles: List<Tile>) -> Shape {
-  proved require every tile in tiles { tile.x < width and tile.y < height }
-  claim result.tiles.size == tiles.size
-
-  var solids = List<Strip>()
-  for tile in tiles {
-    if tile.role is not :solid { continue }
-    (x, bit) = (tile.x - tile.x % 64, u64(1) << (tile.x % 64))
-    if solids.last() is some(strip) and strip.x == x and strip.y == tile.y {
-      solids[solids.size - 1].bits |= bit
-    } else {
-      solids.push(Strip.at(x, tile.y, bit))
-    }
+  match rotation {
+    :north => self
+    :east => @quarter_turned()
+    :south => @half_turned()
+    :west => @half_turned().quarter_turned()
   }
-
-  Shape { width, height, tiles, solids }
 }
 
-fn Shape.quarter_turned(self) -> Shape {
+fn Footprint.half_turned(self) -> Footprint {
   claim result.tiles.size == @tiles.size
 
-  tiles = @tiles.map(tile => Tile { ..tile, x: @height - 1 - tile.y, y: tile.x })
-  Shape.new(@height, @width, in_reading_order(tiles))
+  last = @tiles.size - 1
+  tiles = List.filled_by(@tiles.size, index => {
+    tile = @tiles[last - index]
+    Tile { ..tile, x: @width - 1 - tile.x, y: @height - 1 - tile.y }
+  })
+
+  Footprint { width: @width, height: @height, tiles }
+}
+
+// Each column becomes a row, so counting the tiles in each says where they go, with no sort.
+fn Footprint.quarter_turned(self) -> Footprint {
+  claim result.tiles.size == @tiles.size
+
+  var ends = List.filled(@width, 0)
+  for tile in @tiles { ends[tile.x] += 1 }
+  for column in 1..@width { ends[column] += ends[column - 1] }
+
+  var tiles = List.filled(@tiles.size, Tile { x: 0, y: 0 })
+  for tile in @tiles {
+    invariant tiles.size == @tiles.size
+    invariant every placed in tiles { placed.x < @height and placed.y < @width }
+
+    ends[tile.x] -= 1
+    tiles[ends[tile.x]] = Tile { ..tile, x: @height - 1 - tile.y, y: tile.x }
+  }
+
+  Footprint { width: @height, height: @width, tiles }
+}
+
+// Returns the solid cells, in reading order. Each strip starts at a multiple of 64.
+internal fn Footprint.solids(self) -> List<Strip> {
+  var solids = List<Strip>(), strip = Strip.at(0, 0, 0)
+  solids.reserve(@height)
+  for tile in @tiles {
+    if tile.role is not :solid { continue }
+    x = tile.x - tile.x % 64
+    if strip.x != x or strip.y != tile.y {
+      if strip.bits != 0 { solids.push(strip) }
+      strip = Strip.at(x, tile.y, 0)
+    }
+
+    strip.bits |= u64(1) << (tile.x % 64)
+  }
+
+  if strip.bits != 0 { solids.push(strip) }
+  solids
 }
 
 fn in_reading_order(tiles: [Tile]) -> List<Tile> { tiles.sorted_by(tile => (tile.y, tile.x)) }

@@ -1,3 +1,9 @@
+import random
+
+import ./model
+import ./samples { random_footprint }
+import ./town { Site }
+
 test "each symbol has its needs and its role" {
   land = Needs { land: true }
   flat = Needs { land: true, level: true }
@@ -33,6 +39,14 @@ test "quarter turns add up" (tiles: List<Tile>) {
   expect east.turned(:east) == footprint.turned(:south)
   expect east.turned(:south) == footprint.turned(:west)
   expect east.turned(:west) == footprint
+}
+
+test "a turned footprint is the one that its tiles would make" (seed: u64) {
+  var rng = random.new(seed)
+  (footprint, rotation) = (random_footprint(edit rng), Rotation.all[rng.below(4)])
+  cells = model.laid_out(footprint, Site { x: 0, y: 0, rotation })
+  expect footprint.turned(rotation)
+    == Footprint.new(cells.map(((x, y, tile)) => Tile { ..tile, x, y }))
 }
 
 test "a footprint that makes no sense is refused" {

@@ -29,17 +29,17 @@ pub fn Town.obstacles(self, footprint: Footprint, site: Site) -> List<Obstacle> 
     }
   }
 
-  shape = footprint.shape(site.rotation)
+  turned = footprint.turned(site.rotation)
   var obstacles = List<Obstacle>()
-  for index, tile in shape.tiles {
+  for index, tile in turned.tiles {
     invariant if obstacles.is_empty() {
-      every done in shape.tiles[..index] { @suits(done, site.x + done.x, site.y + done.y) }
+      every done in turned.tiles[..index] { @suits(done, site.x + done.x, site.y + done.y) }
     }
 
     @object_to(tile, site.x + tile.x, site.y + tile.y, edit obstacles)
   }
 
-  for door in @doors_cut_off(shape, site) {
+  for door in @doors_cut_off(turned, site) {
     obstacles.push(Obstacle { x: door.x, y: door.y, reason: :cuts_off_door })
   }
 
@@ -59,8 +59,8 @@ pub fn Town.build(edit self, footprint: Footprint, site: Site) fails Refused {
   obstacles = @obstacles(footprint, site)
   if not obstacles.is_empty() { fail Refused { obstacles } }
 
-  shape = footprint.shape(site.rotation)
-  for tile in shape.tiles {
+  turned = footprint.turned(site.rotation)
+  for tile in turned.tiles {
     cell = Area { x: site.x + tile.x, y: site.y + tile.y }
     match tile.role {
       :solid => @layers[Int(Layer.built)].fill_within(cell, true)
@@ -69,7 +69,7 @@ pub fn Town.build(edit self, footprint: Footprint, site: Site) fails Refused {
     }
   }
 
-  @close_off(Rect.at(site.x, site.y, shape.width, shape.height))
+  @close_off(Rect.at(site.x, site.y, turned.width, turned.height))
 }
 
 // Adds an obstacle for each reason that a tile can't go on a cell.
@@ -96,10 +96,11 @@ fn lack(layer: Layer, x: Int, y: Int) -> Obstacle { Obstacle { x, y, reason: :la
 
 // Lists the doors that can be reached now, and couldn't with the building there. Those right under
 // it are left to `object_to`.
-fn Town.doors_cut_off(self, shape: Shape, site: Site) -> List<Cell> {
+fn Town.doors_cut_off(self, turned: Footprint, site: Site) -> List<Cell> {
+  solids = turned.solids()
   var covered = List<Strip>(), doors = List<Cell>()
-  covered.reserve(shape.solids.size)
-  for solid in shape.solids {
+  covered.reserve(solids.size)
+  for solid in solids {
     // What hangs over the left edge is shifted out.
     (left, y) = (site.x + solid.x, site.y + solid.y)
     x = max(left, 0)

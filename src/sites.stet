@@ -2,7 +2,7 @@
 import ./bitboard { Bitboard, band_height }
 import ./bits
 import ./erosion { Eroder }
-import ./footprint { Shape }
+import ./footprint { Footprint }
 import ./geometry { Rect, Side, Strip }
 import ./nearest { Found, Point, Shadows, nearest_set }
 
@@ -19,7 +19,7 @@ internal type Sites {
 }
 
 // Returns masks with no sites. `empty` is a clear board of the map's size.
-internal fn Sites.new(shape: Shape, empty: Bitboard) -> Sites {
+internal fn Sites.new(shape: Footprint, empty: Bitboard) -> Sites {
   bands = empty.height.ceil_div(band_height)
   Sites {
     width: shape.width,

@@ -3,7 +3,7 @@ part paths, placement
 
 import ./bitboard { Bitboard }
 import ./bits
-import ./footprint { Footprint, Rotation, Shape, Tile }
+import ./footprint { Footprint, Rotation, Tile }
 import ./geometry { Area, Cell, Coordinate, OffMap, Rect, Side, Strip }
 import ./grid { Grid }
 

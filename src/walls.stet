@@ -19,7 +19,7 @@
 // touches two may need a larger window.
 import ./bits
 import ./erosion { runs_of }
-import ./footprint { Shape }
+import ./footprint { Footprint }
 import ./forest { Forest, Link }
 import ./geometry { Rect }
 import ./grid { Grid }
@@ -42,7 +42,7 @@ internal type Outline {
   posts: List<Post>,
 }
 
-internal fn Outline.new(shape: Shape, box: Rect) -> Outline {
+internal fn Outline.new(shape: Footprint, box: Rect) -> Outline {
   runs = runs_of(shape.tiles, tile => tile.role is :solid)
   sides = runs.flat_map(run => [run.y, run.y + 1].map(y => {
     Fence { y: u16(y), first: u16(run.x), last: u16(run.x + run.width) }
