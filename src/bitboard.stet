@@ -1,28 +1,31 @@
 // A map with one bit for each cell.
 //
-// Its rows are kept in bands, which copies of a board share until one of them is edited. So a copy
-// is cheap, and so is finding what has changed since one was made.
+// Its rows are kept in bands. A band's rows lie end to end, and any bits past the last cell or the
+// last row are clear.
+import ./bands { Bands }
 import ./bits
 import ./geometry { Area, Cell, OffMap, Rect, Side, Strip }
 
 internal const band_height = 16
 
-// A band's rows lie end to end. Any bits past the last cell or the last row are clear.
-type Band = Frozen<List<u64>>
+// Copies of a board with more cells than this share their bands. That keeps a refresh quick on any
+// map, while one of up to 1024 by 1024 can still be a constant.
+const most_owned_cells = 1 << 20
 
 pub type Bitboard {
   pub readonly width: Side,
   pub readonly height: Side,
   set_count: Int,
-  bands: List<Band>,
+  bands: Bands,
 }
 
 Bitboard is Equal
 
 // Returns a board with every cell clear.
 pub fn Bitboard.new(width: Side, height: Side) -> Bitboard {
-  empty = Frozen.of(List.filled(band_height * stride_for(width), u64(0)))
-  Bitboard { width, height, set_count: 0, bands: List.filled(height.ceil_div(band_height), empty) }
+  is_shared = width * height > most_owned_cells
+  bands = Bands.new(height.ceil_div(band_height), band_height * stride_for(width), is_shared)
+  Bitboard { width, height, set_count: 0, bands }
 }
 
 // Returns a board whose set cells are those that pass the test, which gets x and y.
@@ -64,7 +67,7 @@ internal inline fn Bitboard.load_band(edit self, top: Size, take words: List<u64
   for word in words { count = count +% u64(word.count_ones()) }
   if count == 0 { return }
   @set_count += Int(count)
-  @bands[top / band_height] = Frozen.of(words)
+  @bands.set(top / band_height, words)
 }
 
 // Whether a cell is set. One that's off the map isn't.
@@ -108,7 +111,7 @@ pub fn Bitboard.cells(self) -> List<Cell> {
 pub inline fn Bitboard.row(self, y: Int) -> [u64] {
   require 0 <= y < @height
 
-  @bands[y / band_height][y % band_height * @stride()..][..@stride()]
+  @bands.words(y / band_height)[y % band_height * @stride()..][..@stride()]
 }
 
 inline fn stride_for(width: Side) -> Size { (width + 63) >> 6 }
@@ -120,7 +123,7 @@ internal inline fn Bitboard.rect(self) -> Rect { Rect.at(0, 0, @width, @height) 
 
 // Returns the word that has a cell.
 internal inline fn Bitboard.word(self, x: Size, y: Size) -> u64 {
-  @bands[y / band_height][y % band_height * @stride() + (x >> 6)]
+  @bands.words(y / band_height)[y % band_height * @stride() + (x >> 6)]
 }
 
 // Returns the 64 cells from one that's on the map.
@@ -134,7 +137,7 @@ internal inline fn Bitboard.bits_at(self, x: Size, y: Size) -> u64 {
 internal inline fn Bitboard.each_strip(self, rect: Rect, visit: fn(Int, Int, u64)) {
   (stride, shift) = (@stride(), rect.left & 63)
   each_band(rect, (band, top, bottom) => {
-    words = @bands[band][..]
+    words = @bands.words(band)
     for x in rect.left..rect.right by 64 {
       cells = bits.between(0, rect.right - x)
 
@@ -159,7 +162,7 @@ internal inline fn Bitboard.each_in_column(
 ) {
   stride = @stride()
   each_band(Rect { left: x, top, right: x + 1, bottom }, (band, first, end) => {
-    words = @bands[band][..]
+    words = @bands.words(band)
     var index = first % band_height * stride + (x >> 6)
     for row in first - top..end - top {
       visit(row, words[index])
@@ -174,7 +177,7 @@ internal inline fn Bitboard.each_stretch(self, rect: Rect, visit: fn(Size, [u64]
   (stride, first) = (@stride(), rect.left >> 6)
   size = rect.right.ceil_div(64) - first
   each_band(rect, (band, top, bottom) => {
-    words = @bands[band][top % band_height * stride + first..]
+    words = @bands.words(band)[top % band_height * stride + first..]
     rows = if size == stride { bottom - top } else { 1 }
     for y in top..bottom by rows {
       visit((y - rect.top) * size, words[(y - top) * stride..][..rows * size])
@@ -219,26 +222,19 @@ internal inline fn Bitboard.flip(edit self, strip: Strip) {
 inline fn Bitboard.flip_word(edit self, x: Size, y: Size, changes: u64) {
   if changes == 0 { return }  // The band can stay shared.
 
-  index = y % band_height * @stride() + (x >> 6)
-  gained = @bands[y / band_height].edit_value(words => {
-    words[index] ^= changes
-    words[index] & changes
-  })
-
-  @set_count += 2 * gained.count_ones() - changes.count_ones()
+  @set_count += changes.count_ones() - 2 * (@word(x, y) & changes).count_ones()
+  @bands.flip(y / band_height, y % band_height * @stride() + (x >> 6), changes)
 }
 
 // For each band that differs from that of another board of the same size, adds the smallest
 // rectangle around the cells that do.
 internal simd fn Bitboard.find_differences(self, other: Bitboard, edit found: List<Rect>) {
   stride = @stride()
-  for band, ours in @bands {
-    // This doesn't read the words of a band that's shared.
-    if ours == other.bands[band] { continue }
-
+  @bands.each_differing(other.bands, band => {
+    (ours, theirs) = (@bands.words(band), other.bands.words(band))
     var bounds: Rect? = none
     for row in 0..band_height {
-      (a, b) = (ours[row * stride..][..stride], other.bands[band][row * stride..][..stride])
+      (a, b) = (ours[row * stride..][..stride], theirs[row * stride..][..stride])
       var differing: u64 = 0
       for column in 0..stride { differing |= a[column] ^ b[column] }
       if differing == 0 { continue }
@@ -251,5 +247,5 @@ internal simd fn Bitboard.find_differences(self, other: Bitboard, edit found: Li
     }
 
     found.push(bounds else panic("the bands differ"))
-  }
+  })
 }

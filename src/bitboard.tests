@@ -48,3 +48,17 @@ test "a board is its cells, however it came by them, and a copy keeps its own" (
     expect earlier.cells() == earlier_cells
   }
 }
+
+test "an edit to a copy is found, and leaves the original alone, whether or not they share bands" {
+  height = each(512, 513)
+  var board = Bitboard.new(2048, height)
+  board.fill(Area { x: 5, y: 5 })
+  var edited = copy board, found = List<Rect>()
+  edited.fill(Area { x: 60, y: 14, width: 10, height: 4 })
+  edited.find_differences(board, edit found)
+  expect found == [Rect.at(60, 14, 10, 2), Rect.at(60, 16, 10, 2)]
+  expect board.cells() == [Cell { x: 5, y: 5 }] and edited.count() == 41
+
+  edited.fill(Area { x: 60, y: 14, width: 10, height: 4 }, false)
+  expect edited == board
+}
