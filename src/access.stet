@@ -1,6 +1,6 @@
 // Finds the sites where a building would cut a door off from the square.
 //
-// Most sites are settled in bulk, a block at a time. One is harmless if people can walk around its
+// Most sites are settled in bulk. One is harmless if people can walk around its
 // box (ring.stet), and can get out of the box from any door that's inside it (bays.stet). The rest
 // are the suspects, and walls.stet judges each of those exactly.
 import cpu/simd512
@@ -17,24 +17,23 @@ import ./town { Town }
 import ./walls { Judge, Outline }
 
 // The most rows of sites that are screened together.
-internal const tile_height = 64
+internal const patch_height = 64
 
-// Some of the sites in up to 64 rows of one column of words. `rows` has a bit for each that has
-// any.
-type Tile {
-  blocks: [Block; tile_height / lanes] = [[u64(0); lanes]; tile_height / lanes],
+// Some sites in up to 64 rows of one column of words. `rows` has a bit for each row with a site.
+type Patch {
+  blocks: [Block; patch_height / lanes] = [[u64(0); lanes]; patch_height / lanes],
   rows: u64 = 0,
 }
 
-inline fn Tile.row(self, row: Size) -> u64 { @blocks[row / lanes][row % lanes] }
+inline fn Patch.row(self, row: Size) -> u64 { @blocks[row / lanes][row % lanes] }
 
-inline fn Tile.add(edit self, place: Place) {
+inline fn Patch.add(edit self, place: Place) {
   @blocks[place.row / lanes][place.row % lanes] |= u64(1) << place.bit
   @rows |= u64(1) << place.row
 }
 
 // Sets a block to those of some sites that fit.
-inline fn Tile.set(edit self, part: Size, sites: Block, fits: Block) {
+inline fn Patch.set(edit self, part: Size, sites: Block, fits: Block) {
   var block = [u64(0); lanes]
   for lane in 0..lanes { block[lane] = sites[lane] & fits[lane] }
   @blocks[part] = block
@@ -81,7 +80,7 @@ internal fn Access.update(edit self, town: Town, changes: [Rect]) {
 }
 
 // Adds to `blocked` those of the fitting sites in a rectangle that would cut a door off. The sites
-// have to be within a tile, and keep the footprint on the map.
+// have to be within a patch, and keep the footprint on the map.
 internal simd fn Access.screen(
   edit self,
   mass: Mass,
@@ -97,18 +96,18 @@ internal simd fn Access.screen(
 
   (x, y) = (@hazards.open.word_start(sites.left), sites.top)
   columns = bits.between(sites.left - x, sites.right - x)
-  var fits = [[u64(0); lanes]; tile_height / lanes]
+  var fits = [[u64(0); lanes]; patch_height / lanes]
   fitting.each_in_column(x, y, sites.bottom, (row, cells) => {
     fits[row / lanes][row % lanes] = cells & columns
   })
 
   // These are the sites with a broken ring, and those with an endpoint in a bay.
-  var pinched = Tile {}, holding = Tile {}
+  var pinched = Patch {}, holding = Patch {}
   for part in 0..sites.height().ceil_div(lanes) {
     if is_clear(fits[part]) { continue }
     top = y + part * lanes
-    if has_traps
-        and @has_trap_near(mass, Rect { ..sites, top, bottom: min(top + lanes, sites.bottom) }) {
+    block = Rect { ..sites, top, bottom: min(top + lanes, sites.bottom) }
+    if has_traps and @has_trap_near(mass, block) {
       pinched.set(part, broken_rings(@hazards.open, mass.box, x, top), fits[part])
     }
 
@@ -117,7 +116,7 @@ internal simd fn Access.screen(
     }
   }
 
-  var shut_in = Tile {}, doubtful = Tile {}
+  var shut_in = Patch {}, doubtful = Patch {}
   if holding.rows != 0 {
     @find_stranded(mass, x, y, holding, edit shut_in, edit doubtful)
   }
@@ -144,9 +143,9 @@ inline fn Access.find_stranded(
   mass: Mass,
   x: Int,
   y: Int,
-  holding: Tile,
-  edit shut_in: Tile,
-  edit doubtful: Tile,
+  holding: Patch,
+  edit shut_in: Patch,
+  edit doubtful: Patch,
 ) {
   bays = mass.bays else {
     doubtful = holding

@@ -84,6 +84,28 @@ test "on a larger map, a site is offered just when it has no obstacles" (seed: u
   expect agrees_with_obstacles(town, footprint, Rotation.all[rng.below(4)])
 }
 
+// Returns a wall with a few gaps, around a courtyard that has a few posts.
+fn random_courtyard(edit rng: random.Rng) -> Footprint {
+  (width, height) = (3 + rng.below(32), 3 + rng.below(8))
+  rows = List.filled_by(height, y => {
+    List
+      .filled_by(width, x => {
+        is_wall = x == 0 or y == 0 or x == width - 1 or y == height - 1
+        if x + y == 0 or rng.chance(if is_wall { 0.95 } else { 0.08 }) { "#" } else { "." }
+      })
+      .join("")
+  })
+
+  Footprint.parse(rows.join("\n"))
+}
+
+test "so it is for a large courtyard" (seed: u64) {
+  var rng = random.new(seed)
+  var town = random_town_of(edit rng, 60 + rng.below(45), 12)
+  town.erase(:built, Area { x: 0, y: 0, width: town.width, height: town.height })
+  expect agrees_with_obstacles(town, random_courtyard(edit rng), :north)
+}
+
 test "a gate can be stopped up from either side, or by a cup in front of it" {
   keep = "LLLLL\nL...L\nL...L\nLL.LL"
   rest = each(

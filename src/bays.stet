@@ -19,7 +19,7 @@ data Row { cells: u32, mouths: u32 }
 // The frame is the smallest rectangle around the bays and the mouths.
 internal type Bays { frame: Rect, rows: List<Row> }
 
-// Returns the smallest rectangle around a shape's bays. `box` is that around its solid cells.
+// Returns the smallest rectangle around a footprint's bays. `box` is that around its solid cells.
 internal fn bay_bounds(solids: [Strip], box: Rect) -> Rect? {
   var bounds: Rect? = none, next = 0
   for y in box.top..box.bottom {
@@ -87,8 +87,8 @@ internal type BayFlood {
 
 internal fn BayFlood.new() -> BayFlood { BayFlood {} }
 
-// Calls `report` for each of the places at which an endpoint is stranded. They're counted from (x,
-// y) and in order of their rows, and there has to be at least one.
+// Calls `report` for each of the places at which an endpoint is stranded. There has to be at least
+// one place. They're counted from (x, y), and in order of their rows.
 internal inline fn BayFlood.run(
   edit self,
   bays: Bays,

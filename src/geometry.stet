@@ -69,6 +69,11 @@ internal inline fn Rect.grown(self, margin: Int) -> Rect {
   }
 }
 
+// Adds some columns, half on each side.
+internal inline fn Rect.widened(self, columns: Int) -> Rect {
+  Rect { ..self, left: @left - columns / 2, right: @right + columns - columns / 2 }
+}
+
 // Returns its outermost rows and columns.
 internal fn Rect.edges(self) -> [Rect; 4] {
   [

@@ -95,14 +95,14 @@ internal inline fn rows_in(block: Block) -> u64 {
 
 internal inline fn is_clear(block: Block) -> Bool { rows_in(block) == 0 }
 
-// Returns false only if no cell of a rectangle is set, or none is clear. It may reach one cell into
-// the border.
+// Returns true if a rectangle has a cell that's as given, and perhaps if the rows just below it do.
+// It may reach one cell into the border.
 internal inline fn Grid.may_have(self, rect: Rect, is_set: Bool) -> Bool {
   (flip, rows) = (if is_set { 0 } else { bits.all_ones }, max(rect.height(), lanes))
   var seen = [u64(0); lanes]
   for x in @word_start(rect.left)..rect.right by 64 {
-    (words, cells) =
-      (@words[@index(x, rect.top)..][..rows], bits.between(rect.left - x, rect.right - x))
+    words = @words[@index(x, rect.top)..][..rows]
+    cells = bits.between(rect.left - x, rect.right - x)
     for row in 0..rows by lanes {
       block = words[min(row, rows - lanes)..][..lanes]
       for lane in 0..lanes { seen[lane] |= (block[lane] ^ flip) & cells }

@@ -1,7 +1,7 @@
 // Keeps track of the cells that people can walk to from the square.
 //
-// An edit seldom changes that far away. So each search looks at a window around the edit, and only
-// tries a larger one if the answer depends on what's outside.
+// An edit seldom matters far from where it's made. So each search looks at a window around the
+// edit, and only tries a larger one if the answer depends on what's outside.
 part of town
 
 const first_margin = 3
@@ -45,6 +45,7 @@ inline fn Town.is_out_of_reach(self, x: Int, y: Int) -> Bool {
     and not @reached.has(x, y)
 }
 
+// Adds what can be walked to from the reached cells in and around a rectangle.
 simd fn Town.flood_around(edit self, edited: Rect) {
   var search = edited, margin = 1, pending = List<Strip>()
   while @reached.has_any(search.grown(1).within(@rect())) {
@@ -143,9 +144,7 @@ inline fn Town.cut_off_within(self, closed: [Strip], bounds: Rect, window: Rect)
 inline fn Town.window_around(self, cells: Rect, margin: Int) -> Rect {
   window = cells.grown(margin)
   spare = window.width().round_up(64) - window.width()
-  Rect { ..window, left: window.left - spare / 2, right: window.right + spare - spare / 2 }.within(
-    @rect()
-  )
+  window.widened(spare).within(@rect())
 }
 
 // Whether a region has a neighbor that's on the map, and outside the window.

@@ -13,8 +13,7 @@ internal type Sites {
   // It shares the bands of `fitting` in which no site would cut a door off.
   internal readonly offered: Bitboard,
   shadows: Shadows,
-  // For each band, the sites that fit but would cut a door off. Each strip starts where a word
-  // does.
+  // For each band, the sites that fit but would cut a door off. Strips start where words do.
   withheld_by_band: List<List<Strip>>,
 }
 
@@ -92,9 +91,8 @@ internal fn Sites.withheld(self) -> List<Strip> {
 // Offers every site in a rectangle that fits.
 internal fn Sites.release(edit self, sites: Rect) {
   if sites.is_empty() { return }
-  for edit strips in @withheld_by_band[
-    sites.top / band_height..sites.bottom.ceil_div(band_height)
-  ] {
+  (first, end) = (sites.top / band_height, sites.bottom.ceil_div(band_height))
+  for edit strips in @withheld_by_band[first..end] {
     for edit strip in strips {
       (x, y) = (Int(strip.x), Int(strip.y))
       released = strip.bits & sites.bits_at(x, y)

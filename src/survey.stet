@@ -1,5 +1,5 @@
 // All the sites for one footprint in one town, in every rotation.
-import ./access { Access, tile_height }
+import ./access { Access, patch_height }
 import ./bitboard { Bitboard, band_height }
 import ./changes { Change, changed_cells }
 import ./design { Design }
@@ -117,8 +117,7 @@ fn Survey.fit(edit self, cells: Rect) {
   }
 }
 
-// The passes also cover the rows that the footprint reaches below, so a tall one takes more at
-// once.
+// The passes also cover the rows that the footprint reaches below, so a tall one takes more rows.
 fn Survey.erosion_step(self) -> Int {
   max(erosion_height, @design.plan.height).round_up(band_height)
 }
@@ -130,13 +129,13 @@ fn Survey.screen(edit self, cells: Rect) {
 
   // The rotations take turns at each place, since their suspects are near the same walls.
   var blocked = List<Strip>()
-  for top in all.top..all.bottom by tile_height {
+  for top in all.top..all.bottom by patch_height {
     for left in all.left.round_down(64)..all.right by 64 {
       for index, edit sites in @masks {
         mass = @design.masses[index] else continue
-        tile = Rect.at(left, top, 64, tile_height).within(sites.touching(cells))
-        if tile.is_empty() or sites.fitting.count() == 0 { continue }
-        @access.screen(mass, sites.fitting, tile, edit blocked)
+        patch = Rect.at(left, top, 64, patch_height).within(sites.touching(cells))
+        if patch.is_empty() or sites.fitting.count() == 0 { continue }
+        @access.screen(mass, sites.fitting, patch, edit blocked)
         while blocked.pop() is some(strip) { sites.withhold(strip) }
       }
     }

@@ -1,4 +1,4 @@
-// Decides whether a building would cut a door off, without searching the map.
+// Decides whether a building would cut a door off, by the walls in a window around it.
 //
 // A building cuts a door off exactly when it closes a loop of wall (hazards.stet) that has the door
 // on one side and the square on the other.
@@ -6,8 +6,8 @@
 // To tell which loops do, each reachable door sends a ray to the right, on along the window's
 // string of bits, and the square sends one that counts as minus all of them. A loop's tally is the
 // rays that it crosses going down, less those that it crosses going up. But for its sign, that's
-// the number of doors on the side away from the square. There are at most 2^30, so a tally that's
-// kept modulo 2^32 is zero only if there are none.
+// the number of doors on the side away from the square. There are about 2^30 at most, so a tally
+// that's kept modulo 2^32 is zero only if there are none.
 //
 // Loops run along the lines between cells. A *fence* is an unbroken horizontal line along the tops
 // and bottoms of blocked cells, and crosses no ray. A *post* goes down the left side of a run of
@@ -244,13 +244,9 @@ inline fn Judge.sees(self, cells: Rect) -> Bool {
 // Once the windows have cost as much as the whole map would, it takes that.
 fn Judge.look_at(edit self, hazards: Hazards, open: Grid, cells: Rect) {
   whole = hazards.map.grown(1)
-  spare = 63 - cells.width() % 64
-  window = Rect {
-    ..cells,
-    left: cells.left - spare / 2,
-    right: cells.right + spare - spare / 2,
-  }.within(whole)
 
+  // A row takes a whole number of words, with one bit to spare.
+  window = cells.widened(63 - cells.width() % 64).within(whole)
   @spent += window.size()
   @walls = none
   @walls = Walls.new(hazards, open, if @spent > whole.size() { whole } else { window })
