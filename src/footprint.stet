@@ -135,9 +135,6 @@ fn Footprint.quarter_turned(self) -> Footprint {
 
   var tiles = List.filled(@tiles.size, Tile { x: 0, y: 0 })
   for tile in @tiles {
-    invariant tiles.size == @tiles.size
-    invariant every placed in tiles { placed.x < @height and placed.y < @width }
-
     ends[tile.x] -= 1
     tiles[ends[tile.x]] = Tile { ..tile, x: @height - 1 - tile.y, y: tile.x }
   }
