@@ -2,10 +2,11 @@
 
 ## Open questions
 SPEC.md leaves these open. Each has the answer that the package gives today.
+- **May a map of more than 1024 by 1024 cells be a `const`?** Not since the tuning, though it could before. That's the one way in which a caller's code can stop compiling. Copies of such a map share their rows through `Frozen`, which a constant can't hold, and that's how a refresh finds the edits without reading the whole map. Raising `most_owned_cells` in src/bitboard.stet allows it again, but the ticket's spell then takes 400 ms in place of 70 to 105.
 - **Does a new building's own door have to be reachable?** No. The spec protects existing doors, and offers a site exactly when its requirements hold. A game can ask for a road at the doorstep.
 - **What about a door that's already cut off?** It refuses no site, apart from those that would cover it. Otherwise one flooded house would stop all building.
 - **Is level ground a layer, or a comparison of heights?** A layer, which the caller supplies.
-- **How large is a large map, and how long is a frame?** 1024 by 1024 cells, and 16 ms on one core.
+- **How large is a large map, and how long is a frame?** 2048 by 2048 cells, and 16 ms on one core.
 
 ## Rules that must always hold
 1. A site is offered exactly when every cell of the footprint has what it needs there, nothing is in the way, and no door would be cut off.

@@ -49,22 +49,33 @@ A footprint may have courtyards and separate parts. None of its cells may be on 
 | `survey.fitting(rotation)` | The same, but with the sites that would cut a door off too. |
 | `survey.nearest(x, y)` | Returns the site that centers the building nearest to a cell. A third argument lists the rotations to try. |
 | `survey.refresh(town)` | Catches up with any edits. Until then, a survey describes the town as it was. |
-| `survey.choose(footprint)` | Changes to another building, and reuses what's known about the paths. |
+| `survey.choose(footprint)` | Changes to another building. It reuses what's known about the paths, and about buildings that were chosen lately. |
 | `town.obstacles(footprint, site)` | Lists the cells that prevent a placement, each with its reason. |
 | `town.build(footprint, site)` | Builds, or fails with those cells. It checks the town as it is now. |
 
 ## Speed
-Each layer is eroded by the footprint with doubling shifts (src/erosion.stet). Two bulk tests then clear most sites of blocking anyone (src/access.stet). The rest are judged by the loops of wall that they would close, in a time that doesn't grow with the map (src/walls.stet).
+The layers are eroded by the footprint with doubling shifts (src/erosion.stet). Two bulk tests then settle whether most sites block anyone (src/access.stet), and the rest are judged by the loops of wall that they would close (src/walls.stet). A town keeps its reachable cells up to date (src/paths.stet), and a refresh looks only at a window around each change (src/changes.stet).
 
-These are milliseconds on one core of an AMD EPYC, for a map of 1024 by 1024, all four rotations, and footprints from 1 by 1 to 12 by 6. To time your own machine, run `stet build bench/main.stet -o tmp/bench && tmp/bench`.
+These times are for one core of an Intel Xeon with AVX-512, on a map of 2048 by 2048. With AVX2 alone they're about a tenth longer. To time your own machine, run `stet build bench/play.stet -o tmp/play && tmp/play`, or bench/main.stet for single calls.
 
-| Map | A new survey, or a refresh after paths or doors change | A refresh after another small edit | `nearest` | `obstacles` |
-|-|-|-|-|-|
-| Lakes, woods and villages, 2,000 doors | 4 to 8 | 0.1 to 0.3 | under 0.1 | 1.5 |
-| Scattered trees, 4,000 doors | 3 to 13 | 0.1 to 0.6 | under 0.1 | 1.3 |
-| A maze, 5,000 doors | 10 to 13 | 0.1 to 0.3 | under 0.1 | 5 to 10 |
+| | Lakes, woods and villages, 8,000 doors | Scattered trees, 16,000 doors |
+|-|-|-|
+| A spell of 500 turns, with a dozen footprints up to 24 by 16 (bench/spell.stet) | 105 ms | 70 ms |
+| Loading the town | 3.5 ms | 0.7 ms |
+| A new survey | 4 to 15 ms | 1 to 8 ms |
+| `choose`, the first time for a footprint | 1 to 12 ms | 0.2 to 7 ms |
+| `choose`, after that | 0.1 to 2 ms | 0.1 to 2 ms |
+| `refresh` after one edit | 15 µs | 12 µs |
+| `obstacles` | 1.5 µs | 1.2 µs |
+| `nearest` | 0.6 µs | 0.6 µs |
 
-The time grows with the map's area: 2048 by 2048 takes about four times as long, and the largest map took 9 seconds and under 8 GB. A very large footprint that may be built over woods and lakes is slower too, at 70 ms for 64 by 40 on the first map.
+That whole program peaks at 14 MB. Reading every word of all four masks in each turn adds about 25 ms to a spell. A survey of the largest map took 2 seconds and under 2 GB.
+
+Copies of a map with more cells than 1024 by 1024 share their memory until they're edited, so **such a bitboard, town or survey can't be a `const`**. A smaller one can, and its refresh takes up to 0.1 ms, to compare the towns word by word.
+
+These are slower:
+- Where nearly every site needs the exact check, a survey takes far more than a frame. In a maze it's 80 ms for 1 by 1, and 700 ms for a small footprint that may be built over the walls. A footprint of 64 by 40 with a courtyard, which may be built over anything, takes seconds.
+- An edit to `land`, `road` or `built` also updates the reachable cells. That's at least 40 ns for one cell, and a flood of the map if it opens or cuts off much of it. So load a map with `set_layer`.
 
 ## What's proved and what's tested
 These are proved, for calls that return:
@@ -73,7 +84,9 @@ These are proved, for calls that return:
 
 The rest is only tested:
 - That a survey offers exactly the right sites, that none wraps around an edge, that no accepted building cuts a door off, and that `nearest` and `obstacles` give the right answers. These are compared with a model that works a cell at a time (src/model.tests), on random towns and footprints.
-- That a refresh matches a full recalculation, over random lists of edits.
-- On maps of 1024 by 1024, test/large_maps.stet builds and refreshes, and checks samples of the sites against a flood of the whole map.
+- That a town's record of its reachable cells stays right through edits. `obstacles` and `build` rely on it to find the doors that would be cut off.
+- That a refresh, or choosing a footprint again, matches a full recalculation, over random lists of edits.
+- On maps of 1024 by 1024, test/large_maps.stet builds and refreshes, and checks samples of the sites against a plain flood of the whole map.
+- On maps of 2048 by 2048, test/spells.stet plays the benchmark's spell, and compares a digest of its answers with that of the package's first version.
 
 Indexes and sums that the compiler couldn't prove safe are checked at run time.
