@@ -14,6 +14,14 @@ internal fn Bands.new(count: Size, size: Size, is_shared: Bool) -> Bands {
   }
 }
 
+// Whether there are that many bands, each of `size` words.
+internal spec fn Bands.has_shape(self, count: Size, size: Size) -> Bool {
+  match self {
+    :owned(bands) => bands.size == count and every band in bands { band.size == size }
+    :shared(bands) => bands.size == count and every band in bands { band.size == size }
+  }
+}
+
 internal inline fn Bands.words(self, band: Size) -> [u64] {
   match self {
     :owned(bands) => bands[band]

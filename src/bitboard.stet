@@ -114,6 +114,16 @@ pub inline fn Bitboard.row(self, y: Int) -> [u64] {
   @bands.words(y / band_height)[y % band_height * @stride()..][..@stride()]
 }
 
+// Whether it has this size, and words for just that many cells.
+internal spec fn Bitboard.is_board_of(self, width: Side, height: Side) -> Bool {
+  @width == width
+    and @height == height
+    and @bands.has_shape(height.ceil_div(band_height), band_height * @stride())
+    and every y in 0..height {
+      (@word(width - 1, y) & ~bits.between(0, (width - 1) % 64 + 1)) == 0
+    }
+}
+
 inline fn stride_for(width: Side) -> Size { (width + 63) >> 6 }
 
 // The number of words in a row.

@@ -7,12 +7,21 @@ part of town
 const first_margin = 3
 const margin_growth = 4
 
-// Brings `reached` up to date after a layer has been replaced.
-simd fn Town.flood_from_square(edit self) {
+// What holds of any town that a caller can make: its boards are the map's size, and `reached` is
+// what a flood of the whole map finds.
+spec fn Town.is_intact(self) -> Bool {
+  @square.is_within(@width, @height)
+    and @layers.size == Layer.all.size
+    and (every layer in @layers { layer.is_board_of(@width, @height) })
+    and @reached == @flood_from_square()
+}
+
+// Works out the cells that can be reached, without looking at `reached`.
+simd fn Town.flood_from_square(self) -> Bitboard {
   walkable = @walkable_in(@rect())
   var unseen = copy walkable, pending = List<Strip>()
   unseen.flood_from(@square.x, @square.y, edit pending, _ => {})
-  @reached = Bitboard.of_words(@width, @height, (x, y) => {
+  Bitboard.of_words(@width, @height, (x, y) => {
     index = walkable.index(x, y)
     walkable.words[index] ^ unseen.words[index]
   })

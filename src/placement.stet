@@ -51,9 +51,10 @@ pub fn Town.build(edit self, footprint: Footprint, site: Site) fails Refused {
   claim fails == not (old self).obstacles(footprint, site).is_empty()
   claim if fails { identical(self, old self) }
 
-  // No door that could be reached is lost.
-  tested claim every door in (old self).reachable_doors().cells() {
-    @reachable().has(door.x, door.y)
+  // No door that could be reached is lost, and the record of what can be reached stays right.
+  tested claim if (old self).is_intact() {
+    @is_intact()
+      and every door in (old self).reachable_doors().cells() { @reachable().has(door.x, door.y) }
   }
 
   obstacles = @obstacles(footprint, site)

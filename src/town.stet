@@ -52,7 +52,7 @@ pub fn Town.set_layer(edit self, layer: Layer, take cells: Bitboard) fails Wrong
 
   may_move_paths = layer is :land | :road | :built and cells != @layer(layer)
   @layers[Int(layer)] = cells
-  if may_move_paths { @flood_from_square() }
+  if may_move_paths { @reached = @flood_from_square() }
 }
 
 // Adds an area to a layer. Like any change to the terrain, this may cut doors off.
