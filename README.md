@@ -56,7 +56,7 @@ A footprint may have courtyards and separate parts. None of its cells may be on 
 ## Speed
 The layers are eroded by the footprint with doubling shifts (src/erosion.stet). Two bulk tests then settle whether most sites block anyone (src/access.stet), and the rest are judged by the loops of wall that they would close (src/walls.stet). A town keeps its reachable cells up to date (src/paths.stet), and a refresh looks only at a window around each change (src/changes.stet).
 
-These times are for one core of an Intel Xeon with AVX-512, on a map of 2048 by 2048. With AVX2 alone they're about a tenth longer. To time your own machine, run `stet build bench/play.stet -o tmp/play && tmp/play`, or bench/main.stet for single calls.
+These times are for one core of an Intel Xeon with AVX-512, on a map of 2048 by 2048. They're the best runs on a shared machine, where others took up to 1.7 times as long. With AVX2 alone they're about a tenth longer. To time your own machine, run `stet build bench/play.stet -o tmp/play && tmp/play`, or bench/main.stet for single calls.
 
 | | Lakes, woods and villages, 8,000 doors | Scattered trees, 16,000 doors |
 |-|-|-|
