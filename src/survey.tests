@@ -93,7 +93,36 @@ fn is_up_to_date(survey: Survey, town: Town, footprint: Footprint) -> Bool {
   Rotation.all.all(rotation => {
     survey.sites(rotation) == full.sites(rotation)
       and survey.fitting(rotation) == full.fitting(rotation)
+      and finds_sites(survey, footprint, rotation)
   })
+}
+
+// `nearest` keeps an index beside the masks, which can go stale by itself. So this asks it for the
+// first site of each word.
+fn finds_sites(survey: Survey, footprint: Footprint, rotation: Rotation) -> Bool {
+  (turned, sites) = (footprint.turned(rotation), survey.sites(rotation))
+  for y in 0..sites.height {
+    for column, word in sites.row(y) {
+      if word == 0 { continue }
+      site = Site { x: column * 64 + word.trailing_zeros(), y, rotation }
+
+      // The middle of an even side is between two cells, and the tie goes to the first site.
+      found = survey.nearest(site.x + turned.width / 2, y + turned.height / 2, [rotation])
+      if found != site { return false }
+    }
+  }
+
+  true
+}
+
+test "the nearest site may be on ground that was added after the survey" {
+  var town = Town.new(200, 40, Area { x: 0, y: 0 })
+  town.paint(:land, Area { x: 10, y: 3 })
+  var survey = Survey.new(town, Footprint.parse("L"))
+  (x, y) = (each(12, 150), each(3, 35))
+  town.paint(:land, Area { x, y })
+  survey.refresh(town)
+  expect survey.nearest(x + 1, y) == Site { x, y }
 }
 
 test "closing one bridge withdraws the site on another, far away" {
