@@ -18,11 +18,47 @@ pub type Bitboard {
   set_count: Int,
   bands: Bands,
 }
+  claim is_laid_out(@bands, @width, @height)
+  claim @set_count == @bands.ones()
 
 Bitboard is Equal
 
+// Whether a cell is set. It's what `has` returns, and the term that claims use.
+pub spec fn Bitboard.holds(self, x: Int, y: Int) -> Bool {
+  claim if result { 0 <= x < @width and 0 <= y < @height }
+
+  has_bit(@word_at(x >> 6, y), x & 63)
+}
+
+// The words of a row are numbered from 0, and those off the map are clear.
+internal spec fn Bitboard.word_at(self, column: Int, y: Int) -> u64 {
+  word_in(@bands, (@width + 63) >> 6, column, y)
+}
+
+spec fn word_in(bands: Bands, stride: Int, column: Int, y: Int) -> u64 {
+  opaque
+  if not (0 <= column < stride and 0 <= y) { return 0 }
+  bands.word_at(y / band_height, y % band_height * stride + column)
+}
+
+// There are words for just that many cells, and no bit is set past the last cell or the last row.
+spec fn is_laid_out(bands: Bands, width: Int, height: Int) -> Bool {
+  opaque
+  stride = (width + 63) >> 6
+  bands.has_shape((height + band_height - 1) / band_height, band_height * stride)
+    and every column: Int, y: Int, bit: Int {
+      if has_bit(word_in(bands, stride, column, y), bit) {
+        column * 64 + bit < width and y < height
+      }
+    }
+}
+
 // Returns a board with every cell clear.
 pub fn Bitboard.new(width: Side, height: Side) -> Bitboard {
+  claim result.width == width and result.height == height
+  claim every column: Int, y: Int { result.word_at(column, y) == 0 }
+  claim every x: Int, y: Int { not result.holds(x, y) }
+
   is_shared = width * height > most_owned_cells
   bands = Bands.new(height.ceil_div(band_height), band_height * stride_for(width), is_shared)
   Bitboard { width, height, set_count: 0, bands }
@@ -30,11 +66,26 @@ pub fn Bitboard.new(width: Side, height: Side) -> Bitboard {
 
 // Returns a board whose set cells are those that pass the test, which gets x and y.
 pub simd fn Bitboard.of(width: Side, height: Side, is_set: fn(Int, Int) -> Bool) -> Bitboard {
-  Bitboard.of_words(width, height, (left, y) => {
-    var word: u64 = 0
-    for bit in 0..min(64, width - left) { word |= u64(Int(is_set(left + bit, y))) << bit }
-    word
-  })
+  claim result.width == width and result.height == height
+  claim every y in 0..height, x in 0..width { result.holds(x, y) == is_set(x, y) }
+
+  Bitboard.of_words(width, height, (left, y) => word_from(left, y, min(64, width - left), is_set))
+}
+
+inline fn word_from(left: Int, y: Int, count: Int, is_set: fn(Int, Int) -> Bool) -> u64 {
+  require count <= 64
+  claim every bit in 0..count { has_bit(result, bit) == is_set(left + bit, y) }
+
+  var word: u64 = 0
+  for bit in 0..count {
+    invariant every done in 0..64 {
+      has_bit(word, done) == (done < bit and is_set(left + done, y))
+    }
+
+    word |= u64(Int(is_set(left + bit, y))) << bit
+  }
+
+  word
 }
 
 // `word_at` gets the x and y of a word's first cell, in reading order.
@@ -43,13 +94,52 @@ internal inline fn Bitboard.of_words(
   height: Side,
   word_at: fn(Int, Int) -> u64,
 ) -> Bitboard {
+  claim result.width == width and result.height == height
+  claim every y in 0..height, x in 0..width {
+    result.holds(x, y) == has_bit(word_at(x - x % 64, y), x % 64)
+  }
+
   var board = Bitboard.new(width, height)
   stride = board.stride()
-  for top in 0..height by band_height {
+  for band in 0..height.ceil_div(band_height) {
+    invariant board.width == width and board.height == height
+    invariant every column: Int, y: Int {
+      if y >= band * band_height { board.word_at(column, y) == 0 }
+    }
+
+    invariant every y in 0..min(band * band_height, height), column in 0..stride {
+      board.word_at(column, y) == word_at(column * 64, y) & bits.between(0, width - column * 64)
+    }
+
+    top = band * band_height
     var words = List.filled(band_height * stride, u64(0))
     for row in 0..min(band_height, height - top) {
-      for column, edit word in words[row * stride..][..stride] {
-        word = word_at(column * 64, top + row)
+      invariant words.size == band_height * stride
+      invariant every c in 0..stride, r in 0..band_height, bit in 0..64 {
+        if has_bit(word_of(words, stride, c, r), bit) { c * 64 + bit < width and top + r < height }
+      }
+
+      invariant every c in 0..stride, r in 0..row {
+        word_of(words, stride, c, r) == word_at(c * 64, top + r) & bits.between(0, width - c * 64)
+      }
+
+      for column in 0..stride {
+        invariant words.size == band_height * stride
+        invariant every c in 0..stride, r in 0..band_height, bit in 0..64 {
+          if has_bit(word_of(words, stride, c, r), bit) {
+            c * 64 + bit < width and top + r < height
+          }
+        }
+
+        invariant every c in 0..stride, r in 0..=row {
+          if r < row or c < column {
+            word_of(words, stride, c, r)
+              == word_at(c * 64, top + r) & bits.between(0, width - c * 64)
+          }
+        }
+
+        word = word_at(column * 64, top + row) & bits.between(0, width - column * 64)
+        put_word(edit words, stride, column, row, word)
       }
     }
 
@@ -59,19 +149,83 @@ internal inline fn Bitboard.of_words(
   board
 }
 
+// Sets a word of some rows that lie end to end.
+internal inline fn put_word(
+  edit words: List<u64>,
+  stride: Size,
+  column: Size,
+  row: Size,
+  word: u64,
+) {
+  proved require column < stride
+  claim words.size == old words.size
+  claim every c: Int, r: Int {
+    word_of(words, stride, c, r)
+      == if c == column and r == row { word } else { word_of(old words, stride, c, r) }
+  }
+
+  words[row * stride + column] = word
+}
+
+// A word of some rows that lie end to end, or 0 if there's no such word.
+internal spec fn word_of(words: [u64], stride: Int, column: Int, row: Int) -> u64 {
+  if 0 <= column < stride and 0 <= row { words.get(row * stride + column) else 0 } else { 0 }
+}
+
 // Gives a band that's still empty its words.
 internal inline fn Bitboard.load_band(edit self, top: Size, take words: List<u64>) {
   require words.size == band_height * @stride()
+  spec stride = (old @width + 63) >> 6
+  proved require top % band_height == 0 and top < @height
+  proved require every column in 0..stride, y in top..top + band_height { @word_at(column, y) == 0 }
+  proved require every column in 0..stride, row in 0..band_height, bit in 0..64 {
+    if has_bit(word_of(words, stride, column, row), bit) {
+      column * 64 + bit < @width and top + row < @height
+    }
+  }
+
+  claim @is_size_of(old self)
+  claim every column: Int, y: Int {
+    @word_at(column, y)
+      == if top <= y < top + band_height {
+        word_of(words, stride, column, y - top)
+      } else {
+        (old self).word_at(column, y)
+      }
+  }
+
+  prove every index in 0..words.size { @bands.word_at(top / band_height, index) == 0 } by {
+    prove @word_at(index % stride, top + index / stride) == 0
+  }
 
   var count: u64 = 0
-  for word in words { count = count +% u64(word.count_ones()) }
+  for index, word in words {
+    invariant count == bits.ones(words[..index]) and count <= 64 * index
+    invariant if count == 0 {
+      every at in 0..index { words[at] == 0 }
+    }
+
+    count = count +% u64(word.count_ones())
+  }
+
   if count == 0 { return }
+  spec loaded = words
   @set_count += Int(count)
   @bands.set(top / band_height, words)
+  prove every column: Int, y: Int {
+    word_in(@bands, stride, column, y)
+      == if top <= y < top + band_height {
+        word_of(loaded, stride, column, y - top)
+      } else {
+        word_in(old @bands, stride, column, y)
+      }
+  }
 }
 
 // Whether a cell is set. One that's off the map isn't.
 pub inline fn Bitboard.has(self, x: Int, y: Int) -> Bool {
+  claim result == @holds(x, y)
+
   @is_on_map(x, y) and ((@word(x, y) >> (x & 63)) & 1) == 1
 }
 
@@ -81,6 +235,12 @@ pub fn Bitboard.is_on_map(self, x: Int, y: Int) -> Bool { 0 <= x < @width and 0 
 pub fn Bitboard.fill(edit self, area: Area, is_set: Bool = true) fails OffMap {
   claim fails == not area.is_within(@width, @height)
   claim if fails { self == old self }
+  claim @is_size_of(old self)
+  claim if succeeds {
+    every x: Int, y: Int {
+      @holds(x, y) == if area.holds(x, y) { is_set } else { (old self).holds(x, y) }
+    }
+  }
 
   if not area.is_within(@width, @height) { fail OffMap { area } }
   @fill_within(area, is_set)
@@ -88,6 +248,10 @@ pub fn Bitboard.fill(edit self, area: Area, is_set: Bool = true) fails OffMap {
 
 internal fn Bitboard.fill_within(edit self, area: Area, is_set: Bool) {
   require area.is_within(@width, @height)
+  claim @is_size_of(old self)
+  claim every x: Int, y: Int {
+    @holds(x, y) == if area.holds(x, y) { is_set } else { (old self).holds(x, y) }
+  }
 
   @replace(area.rect(), (_, _) => if is_set { bits.all_ones } else { 0 })
 }
@@ -110,18 +274,14 @@ pub fn Bitboard.cells(self) -> List<Cell> {
 // the last cell are clear.
 pub inline fn Bitboard.row(self, y: Int) -> [u64] {
   require 0 <= y < @height
+  claim result.size == (@width + 63) >> 6
+  claim every column in 0..result.size { result[column] == @word_at(column, y) }
 
   @bands.words(y / band_height)[y % band_height * @stride()..][..@stride()]
 }
 
-// Whether it has this size, and words for just that many cells.
-internal spec fn Bitboard.is_board_of(self, width: Side, height: Side) -> Bool {
-  @width == width
-    and @height == height
-    and @bands.has_shape(height.ceil_div(band_height), band_height * @stride())
-    and every y in 0..height {
-      (@word(width - 1, y) & ~bits.between(0, (width - 1) % 64 + 1)) == 0
-    }
+internal spec fn Bitboard.is_size_of(self, other: Bitboard) -> Bool {
+  @width == other.width and @height == other.height
 }
 
 inline fn stride_for(width: Side) -> Size { (width + 63) >> 6 }
@@ -133,11 +293,15 @@ internal inline fn Bitboard.rect(self) -> Rect { Rect.at(0, 0, @width, @height) 
 
 // Returns the word that has a cell.
 internal inline fn Bitboard.word(self, x: Size, y: Size) -> u64 {
+  claim if x >> 6 < @stride() { result == @word_at(x >> 6, y) }
+
   @bands.words(y / band_height)[y % band_height * @stride() + (x >> 6)]
 }
 
 // Returns the 64 cells from one that's on the map.
 internal inline fn Bitboard.bits_at(self, x: Size, y: Size) -> u64 {
+  claim every bit in 0..64 { has_bit(result, bit) == @holds(x + bit, y) }
+
   (row, column) = (@row(y), x >> 6)
   bits.window(row[column], if column + 1 < row.size { row[column + 1] } else { 0 }, x & 63)
 }
@@ -215,25 +379,107 @@ internal inline fn Bitboard.has_any(self, rect: Rect) -> Bool {
 // Takes the cells of a part of the map from `word_at`, which gets the x and y of a word's first
 // cell.
 internal inline fn Bitboard.replace(edit self, rect: Rect, word_at: fn(Int, Int) -> u64) {
+  require 0 <= rect.left and rect.right <= @width and 0 <= rect.top and rect.bottom <= @height
+  claim @is_size_of(old self)
+  claim every x: Int, y: Int {
+    if not rect.holds(x, y) { @holds(x, y) == (old self).holds(x, y) }
+  }
+
+  claim every y in rect.top..rect.bottom, x in rect.left..rect.right {
+    @holds(x, y) == has_bit(word_at(x - x % 64, y), x % 64)
+  }
+
   for y in rect.top..rect.bottom {
-    for x in rect.left - rect.left % 64..rect.right by 64 {
-      @flip_word(x, y, (@word(x, y) ^ word_at(x, y)) & bits.between(rect.left - x, rect.right - x))
+    invariant @is_size_of(old self)
+    invariant every a: Int, b: Int {
+      @holds(a, b)
+        == if rect.holds(a, b) and b < y {
+          has_bit(word_at(a - a % 64, b), a % 64)
+        } else {
+          (old self).holds(a, b)
+        }
+    }
+
+    for column in rect.left >> 6..(rect.right + 63) >> 6 {
+      invariant @is_size_of(old self)
+      invariant every a: Int, b: Int {
+        @holds(a, b)
+          == if rect.holds(a, b) and (b < y or (b == y and a >> 6 < column)) {
+            has_bit(word_at(a - a % 64, b), a % 64)
+          } else {
+            (old self).holds(a, b)
+          }
+      }
+
+      x = column * 64
+      @replace_word(x, y, word_at(x, y), bits.between(rect.left - x, rect.right - x))
     }
   }
 }
 
+// Takes some of the cells of a word from another.
+inline fn Bitboard.replace_word(edit self, x: Size, y: Size, word: u64, cells: u64) {
+  proved require x % 64 == 0 and x < @width and y < @height
+  proved require every bit in 0..64 {
+    if has_bit(cells, bit) { x + bit < @width }
+  }
+
+  claim @is_size_of(old self)
+  claim every a: Int, b: Int {
+    @holds(a, b)
+      == if b == y and has_bit(cells, a - x) {
+        has_bit(word, a - x)
+      } else {
+        (old self).holds(a, b)
+      }
+  }
+
+  @flip_word(x, y, (@word(x, y) ^ word) & cells)
+}
+
 // Turns over the cells of a strip, which have to be on the map.
 internal inline fn Bitboard.flip(edit self, strip: Strip) {
+  require strip.x + strip.bits.bit_width() <= @width and strip.y < @height
+  claim @is_size_of(old self)
+  claim every x: Int, y: Int {
+    @holds(x, y) == ((old self).holds(x, y) != strip.holds(x, y))
+  }
+
   shift = strip.x & 63
+  proof bits.split_matches(strip.bits, shift)
   @flip_word(strip.x, strip.y, strip.bits <<% shift)
   @flip_word(strip.x + 64, strip.y, (strip.bits >> 1) >> (63 - shift))
 }
 
 inline fn Bitboard.flip_word(edit self, x: Size, y: Size, changes: u64) {
+  proved require every bit in 0..64 {
+    if has_bit(changes, bit) { x - x % 64 + bit < @width and y < @height }
+  }
+
+  claim @is_size_of(old self)
+  claim every a: Int, b: Int {
+    @holds(a, b) == ((old self).holds(a, b) != (b == y and has_bit(changes, a - (x - x % 64))))
+  }
+
   if changes == 0 { return }  // The band can stay shared.
 
+  stride = @stride()
+  proof bits.ones_after_flip(@word_at(x >> 6, y), changes)
   @set_count += changes.count_ones() - 2 * (@word(x, y) & changes).count_ones()
-  @bands.flip(y / band_height, y % band_height * @stride() + (x >> 6), changes)
+  @bands.flip(y / band_height, y % band_height * stride + (x >> 6), changes)
+  prove x >> 6 < stride and y < @height
+  prove every column: Int, b: Int {
+    word_in(@bands, stride, column, b)
+      == if column == x >> 6 and b == y {
+        word_in(old @bands, stride, column, b) ^ changes
+      } else {
+        word_in(old @bands, stride, column, b)
+      }
+  } by {
+    unfold word_in(@bands, stride, column, b)
+    unfold word_in(old @bands, stride, column, b)
+    bits.one_place(stride, column, b % band_height, x >> 6, y % band_height)
+  }
 }
 
 // For each band that differs from that of another board of the same size, adds the smallest

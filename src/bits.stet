@@ -6,6 +6,9 @@ internal const all_ones: u64 = 0xffff_ffff_ffff_ffff
 
 internal inline fn has(words: [u64], at: Size) -> Bool { ((words[at >> 6] >> (at & 63)) & 1) == 1 }
 
+// The number of set bits.
+internal spec fn ones(words: [u64]) -> Int { words.sum(word => word.count_ones()) }
+
 // Returns a word whose lowest `count` bits are set.
 internal inline fn low_bits(count: Shift) -> u64 {
   claim every bit in 0..64 { (((result >> bit) & 1) == 1) == (bit < count) }
@@ -16,12 +19,7 @@ internal inline fn low_bits(count: Shift) -> u64 {
 // Returns the 64 bits that start `shift` bits into a pair of words.
 internal inline fn window(low: u64, high: u64, shift: Shift) -> u64 {
   claim every bit in 0..64 {
-    ((result >> bit) & 1)
-      == if bit + shift < 64 {
-        (low >> (bit + shift)) & 1
-      } else {
-        (high >> (bit + shift - 64)) & 1
-      }
+    has_bit(result, bit) == (has_bit(low, bit + shift) or has_bit(high, bit + shift - 64))
   }
 
   // A shift by 64 isn't allowed, so the high word moves in two steps.
@@ -30,6 +28,8 @@ internal inline fn window(low: u64, high: u64, shift: Shift) -> u64 {
 
 // Returns a word with those of the bits in `start..end` that it has room for.
 internal inline fn between(start: Int, end: Int) -> u64 {
+  claim every bit in 0..64 { has_bit(result, bit) == (start <= bit < end) }
+
   if start >= 64 or end <= 0 { return 0 }
   ~low_bits(max(start, 0)) & (all_ones >> (64 - min(end, 64)))
 }
@@ -75,5 +75,31 @@ internal inline fn each_set(index: Size, word: u64, visit: fn(Size)) {
   while rest != 0 {
     visit(index * 64 + rest.trailing_zeros())
     rest &= rest - 1
+  }
+}
+
+// The two words that a shifted word lands in have just its bits.
+internal proof fn split_matches(word: u64, shift: Int) {
+  require 0 <= shift < 64
+  claim every bit in 0..64 { has_bit(word <<% shift, bit) == has_bit(word, bit - shift) }
+  claim every bit in 0..64 {
+    has_bit((word >> 1) >> (63 - shift), bit) == has_bit(word, bit + 64 - shift)
+  }
+
+  claim every bit in 0..64 {
+    if has_bit(word, bit) { bit < word.bit_width() }
+  }
+}
+
+internal proof fn ones_after_flip(word: u64, changes: u64) {
+  claim (word ^ changes).count_ones()
+    == word.count_ones() + changes.count_ones() - 2 * (word & changes).count_ones()
+}
+
+// In rows that lie end to end, no two places have the same index.
+internal proof fn one_place(stride: Int, column: Int, row: Int, other_column: Int, other_row: Int) {
+  claim if 0 <= column < stride and 0 <= other_column < stride {
+    (row * stride + column == other_row * stride + other_column)
+      == (column == other_column and row == other_row)
   }
 }

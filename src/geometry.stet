@@ -25,6 +25,11 @@ internal fn Area.has(self, x: Int, y: Int) -> Bool {
   @x <= x < @x + @width and @y <= y < @y + @height
 }
 
+// The same, for claims.
+pub spec fn Area.holds(self, x: Int, y: Int) -> Bool {
+  @x <= x < @x + @width and @y <= y < @y + @height
+}
+
 // The cells from `left` and `top` up to, but not including, `right` and `bottom`. Unlike an Area,
 // it may be empty or larger than any map.
 internal data Rect { left: Int, top: Int, right: Int, bottom: Int }
@@ -45,6 +50,11 @@ internal inline fn Rect.is_empty(self) -> Bool { @left >= @right or @top >= @bot
 
 internal inline fn Rect.has(self, cell: Cell) -> Bool {
   @left <= cell.x < @right and @top <= cell.y < @bottom
+}
+
+// The same, for claims.
+internal spec fn Rect.holds(self, x: Int, y: Int) -> Bool {
+  @left <= x < @right and @top <= y < @bottom
 }
 
 // Returns those of the 64 cells from (x, y) to the right that are in the rectangle.
@@ -134,6 +144,9 @@ internal inline fn Strip.at(x: Int, y: Int, bits: u64) -> Strip {
 internal inline fn Strip.has(self, x: Int, y: Int) -> Bool {
   y == @y and 0 <= x - @x < 64 and ((@bits >> (x - @x)) & 1) == 1
 }
+
+// The same, for claims.
+internal spec fn Strip.holds(self, x: Int, y: Int) -> Bool { y == @y and has_bit(@bits, x - @x) }
 
 // Returns the smallest rectangle around its cells, of which it has to have one.
 internal inline fn Strip.bounds(self) -> Rect {

@@ -12,7 +12,7 @@ const margin_growth = 4
 spec fn Town.is_intact(self) -> Bool {
   @square.is_within(@width, @height)
     and @layers.size == Layer.all.size
-    and (every layer in @layers { layer.is_board_of(@width, @height) })
+    and (every layer in @layers { layer.width == @width and layer.height == @height })
     and @reached == @flood_from_square()
 }
 

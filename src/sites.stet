@@ -1,5 +1,5 @@
 // The masks of one rotation of a footprint.
-import ./bitboard { Bitboard, band_height }
+import ./bitboard { Bitboard, band_height, put_word, word_of }
 import ./bits
 import ./erosion { Eroder }
 import ./footprint { Footprint }
@@ -19,6 +19,8 @@ internal type Sites {
 
 // Returns masks with no sites. `empty` is a clear board of the map's size.
 internal fn Sites.new(shape: Footprint, empty: Bitboard) -> Sites {
+  claim result.fitting == empty
+
   bands = empty.height.ceil_div(band_height)
   Sites {
     width: shape.width,
@@ -42,23 +44,81 @@ internal inline fn Sites.touching(self, cells: Rect) -> Rect {
 
 // Takes the fitting sites of some whole bands, which had none, from one of the eroder's shapes.
 internal simd fn Sites.load(edit self, rows: Rect, eroder: Eroder, shape: Size) {
+  require rows.top >= 0 and rows.top % band_height == 0
+  proved require @is_clear_from(rows.top)
+  claim @is_clear_from(max(rows.top, rows.bottom))
+
   (sites, stride) = (@on_map().within(rows), @fitting.stride())
   if sites.is_empty() { return }
-  for top in sites.top..sites.bottom by band_height {
-    eroded = eroder.rows(shape, top, min(top + band_height, sites.bottom))
+  for band in sites.top / band_height..sites.bottom.ceil_div(band_height) {
+    invariant @fitting.is_size_of(old @fitting)
+    invariant @is_clear_from(min(band * band_height, sites.bottom))
+
+    top = band * band_height
+    count = min(band_height, sites.bottom - top)
+    eroded = eroder.rows(shape, top, top + count)[..count * stride]
     if not @shadows.cast(top, eroded) { continue }
 
-    var words = List<u64>()
-    words.reserve_exact(band_height * stride)
-    words.extend(eroded)
-    words.grow_to(band_height * stride, 0)
-    for column in sites.right / 64..stride {
-      on_map = bits.between(0, sites.right - column * 64)
-      for row in 0..band_height { words[row * stride + column] &= on_map }
+    prove every column in 0..stride, row in count..band_height {
+      word_of(eroded, stride, column, row) == 0
     }
 
-    @fitting.load_band(top, words)
+    @fitting.load_band(top, band_of(eroded, stride, sites.right))
   }
+}
+
+internal spec fn Sites.is_clear_from(self, top: Int) -> Bool {
+  every column: Int, y: Int {
+    if y >= top { @fitting.word_at(column, y) == 0 }
+  }
+}
+
+// Makes a whole band of some rows, without the cells from `right` on.
+inline fn band_of(rows: [u64], stride: Size, right: Size) -> List<u64> {
+  require rows.size <= band_height * stride
+  claim result.size == band_height * stride
+  claim every column in 0..stride, row in 0..band_height {
+    word_of(result, stride, column, row)
+      == word_of(rows, stride, column, row) & bits.between(0, right - column * 64)
+  }
+
+  var words = List<u64>()
+  words.reserve_exact(band_height * stride)
+  words.extend(rows)
+  words.grow_to(band_height * stride, 0)
+  prove every c in 0..stride, r in 0..band_height {
+    word_of(words, stride, c, r) == word_of(rows, stride, c, r)
+  }
+
+  for column in right / 64..stride {
+    invariant words.size == band_height * stride
+    invariant every c in 0..stride, r in 0..band_height {
+      word_of(words, stride, c, r)
+        == if c < column {
+          word_of(rows, stride, c, r) & bits.between(0, right - c * 64)
+        } else {
+          word_of(rows, stride, c, r)
+        }
+    }
+
+    on_map = bits.between(0, right - column * 64)
+    for row in 0..band_height {
+      invariant words.size == band_height * stride
+      invariant every c in 0..stride, r in 0..band_height {
+        word_of(words, stride, c, r)
+          == if c < column or (c == column and r < row) {
+            word_of(rows, stride, c, r) & bits.between(0, right - c * 64)
+          } else {
+            word_of(rows, stride, c, r)
+          }
+      }
+
+      word = words[row * stride + column] & on_map
+      put_word(edit words, stride, column, row, word)
+    }
+  }
+
+  words
 }
 
 // Offers every site that fits.

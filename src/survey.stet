@@ -95,10 +95,22 @@ fn Survey.fit_everywhere(edit self) {
   for shape in @design.shapes { @masks.push(Sites.new(shape, empty)) }
 
   step = @erosion_step()
-  for top in 0..@town.height by step {
+  var top = 0
+  while top < @town.height {
+    invariant top >= 0 and top % band_height == 0
+    invariant every sites in @masks { sites.is_clear_from(top) }
+
     rows = Rect.at(0, top, @town.width, step).within(@town.rect())
     @eroder.erode(@design.plan, @town, rows)
-    for index, edit sites in @masks { sites.load(rows, @eroder, index) }
+    for index, edit sites in @masks {
+      invariant every at, each in @masks {
+        each.is_clear_from(if at < index { top + step } else { top })
+      }
+
+      sites.load(rows, @eroder, index)
+    }
+
+    top += step
   }
 
   for edit sites in @masks { sites.offer_all() }
@@ -119,6 +131,8 @@ fn Survey.fit(edit self, cells: Rect) {
 
 // The passes also cover the rows that the footprint reaches below, so a tall one takes more rows.
 fn Survey.erosion_step(self) -> Int {
+  claim result > 0 and result % band_height == 0
+
   max(erosion_height, @design.plan.height).round_up(band_height)
 }
 
