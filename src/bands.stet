@@ -105,3 +105,7 @@ inline fn each_unequal<T: Equal>(ours: [T], theirs: [T], visit: fn(Size)) {
     if band != theirs[index] { visit(index) }
   }
 }
+
+internal proof fn ones_add_up(bands: Bands) {
+  claim bands.ones() == range_list(0, bands.size()).sum(band => ones(bands.at(band)))
+}

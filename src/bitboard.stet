@@ -2,7 +2,9 @@
 //
 // Its rows are kept in bands. A band's rows lie end to end, and any bits past the last cell or the
 // last row are clear.
-import ./bands { Bands }
+part proofs/counting
+
+import ./bands { Bands, ones_add_up }
 import ./bits
 import ./geometry { Area, Cell, OffMap, Rect, Side, Strip }
 
@@ -257,14 +259,50 @@ internal fn Bitboard.fill_within(edit self, area: Area, is_set: Bool) {
 }
 
 // Returns the number of set cells.
-pub fn Bitboard.count(self) -> Int { @set_count }
+pub fn Bitboard.count(self) -> Int {
+  claim result == range_list(0, @height).sum(y => @count_in_row(y, @width))
+  claim if result == 0 {
+    every x: Int, y: Int { not @holds(x, y) }
+  }
+
+  proof count_is_right(self)
+  @set_count
+}
+
+// The number of set cells in a row that are left of `right`.
+pub spec fn Bitboard.count_in_row(self, y: Int, right: Int) -> Int {
+  range_list(0, right).count(x => @holds(x, y))
+}
 
 // Lists the set cells in reading order.
 pub fn Bitboard.cells(self) -> List<Cell> {
+  claim every cell in result { @holds(cell.x, cell.y) }
+  claim every x: Int, y: Int {
+    if @holds(x, y) { result.has(Cell { x, y }) }
+  }
+
+  claim every at in 1..result.size { result[at - 1].is_before(result[at].x, result[at].y) }
+
   var cells = List<Cell>()
   cells.reserve(@set_count)
   for y in 0..@height {
-    for index, word in @row(y) { bits.each_set(index, word, x => cells.push(Cell { x, y })) }
+    invariant @is_listed_before(cells, 0, y)
+
+    for index, word in @row(y) {
+      invariant @is_listed_before(cells, index * 64, y)
+
+      var rest = word
+      spec var done = 0
+      while rest != 0 {
+        invariant 0 <= done <= 64 and @is_listed_before(cells, index * 64 + done, y)
+        invariant every bit in 0..64 { has_bit(rest, bit) == (bit >= done and has_bit(word, bit)) }
+
+        proof bits.lowest_is_first(rest)
+        cells.push(Cell { x: index * 64 + rest.trailing_zeros(), y })
+        spec done = rest.trailing_zeros() + 1
+        rest &= rest - 1
+      }
+    }
   }
 
   cells

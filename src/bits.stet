@@ -103,3 +103,12 @@ internal proof fn one_place(stride: Int, column: Int, row: Int, other_column: In
       == (column == other_column and row == other_row)
   }
 }
+
+internal proof fn lowest_is_first(word: u64) {
+  require word != 0
+  claim has_bit(word, word.trailing_zeros())
+  claim every bit in 0..word.trailing_zeros() { not has_bit(word, bit) }
+  claim every bit in 0..64 {
+    has_bit(word & (word - 1), bit) == (has_bit(word, bit) and bit != word.trailing_zeros())
+  }
+}

@@ -13,6 +13,9 @@ pub type Coordinate = Int where -1_000_000_000 <= it <= 1_000_000_000
 
 pub data Cell { x: Int, y: Int }
 
+// Whether it comes before (x, y) in reading order.
+pub spec fn Cell.is_before(self, x: Int, y: Int) -> Bool { @y < y or (@y == y and @x < x) }
+
 // A rectangle of cells, given by its top left cell and its size.
 pub data Area { x: Int, y: Int, width: Side = 1, height: Side = 1 }
 
