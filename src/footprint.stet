@@ -1,4 +1,6 @@
 // The shape of a building, and what each of its cells needs from the ground.
+part proofs/turning
+
 import ./geometry { Side, Strip, max_side }
 
 // A cell needs all the layers that are true here.
@@ -24,6 +26,24 @@ pub type Footprint {
 }
   // So a footprint whose box is on the map has no tile off it.
   claim every tile in @tiles { tile.x < @width and tile.y < @height }
+  claim touches_every_side(@tiles, @width, @height)
+  claim is_in_reading_order(@tiles)
+
+spec fn touches_every_side(tiles: [Tile], width: Int, height: Int) -> Bool {
+  opaque
+  (any tile in tiles { tile.x == 0 })
+    and (any tile in tiles { tile.x == width - 1 })
+    and (any tile in tiles { tile.y == 0 })
+    and (any tile in tiles { tile.y == height - 1 })
+}
+
+// So no two are on one cell.
+spec fn is_in_reading_order(tiles: [Tile]) -> Bool {
+  opaque
+  every later in 0..tiles.size, at in 0..later {
+    tiles[at].y < tiles[later].y or (tiles[at].y == tiles[later].y and tiles[at].x < tiles[later].x)
+  }
+}
 
 Footprint is Equal
 
@@ -49,6 +69,9 @@ pub fn Footprint.new(tiles: [Tile]) -> Footprint fails BadFootprint {
   var left = ordered[0].x, right = ordered[0].x, top = ordered[0].y, bottom = ordered[0].y
   for index, tile in ordered {
     invariant every seen in ordered[..index] { left <= seen.x <= right and top <= seen.y <= bottom }
+    invariant (any seen in ordered { seen.x == left }) and any seen in ordered { seen.x == right }
+    invariant (any seen in ordered { seen.y == top }) and any seen in ordered { seen.y == bottom }
+    invariant is_in_reading_order(ordered[..index])
 
     if index > 0 and (tile.x, tile.y) == (ordered[index - 1].x, ordered[index - 1].y) {
       fail :repeated_tile(tile)
@@ -58,11 +81,9 @@ pub fn Footprint.new(tiles: [Tile]) -> Footprint fails BadFootprint {
     (top, bottom) = (min(top, tile.y), max(bottom, tile.y))
   }
 
-  Footprint {
-    width: right - left + 1,
-    height: bottom - top + 1,
-    tiles: ordered.map(tile => Tile { ..tile, x: tile.x - left, y: tile.y - top }),
-  }
+  moved = ordered.map(tile => Tile { ..tile, x: tile.x - left, y: tile.y - top })
+  prove every at, tile in ordered { moved[at].x == tile.x - left and moved[at].y == tile.y - top }
+  Footprint { width: right - left + 1, height: bottom - top + 1, tiles: moved }
 }
 
 // Reads a footprint from a picture with a line for each row, and a symbol for each cell:
@@ -104,6 +125,7 @@ table role_of(symbol: Char) -> Role {
 // Returns the footprint as it lies on the map in this rotation.
 pub fn Footprint.turned(self, rotation: Rotation) -> Footprint {
   claim result.tiles.size == @tiles.size
+  claim @turns_into(result, rotation)
 
   match rotation {
     :north => self
@@ -113,8 +135,32 @@ pub fn Footprint.turned(self, rotation: Rotation) -> Footprint {
   }
 }
 
+// The other footprint has each of this one's tiles where the rotation puts it, and no more.
+pub spec fn Footprint.turns_into(self, other: Footprint, rotation: Rotation) -> Bool {
+  opaque
+  (other.width, other.height)
+      == (if rotation is :north | :south { (@width, @height) } else { (@height, @width) })
+    and (every tile in @tiles {
+      any moved in other.tiles { @moves(tile, moved, rotation) }
+    })
+    and every moved in other.tiles {
+      any tile in @tiles { @moves(tile, moved, rotation) }
+    }
+}
+
+pub spec fn Footprint.moves(self, tile: Tile, moved: Tile, rotation: Rotation) -> Bool {
+  (from_right, from_bottom) = (@width - 1 - tile.x, @height - 1 - tile.y)
+  moved.needs == tile.needs and moved.role == tile.role and match rotation {
+    :north => moved.x == tile.x and moved.y == tile.y
+    :east => moved.x == from_bottom and moved.y == tile.x
+    :south => moved.x == from_right and moved.y == from_bottom
+    :west => moved.x == tile.y and moved.y == from_right
+  }
+}
+
 fn Footprint.half_turned(self) -> Footprint {
   claim result.tiles.size == @tiles.size
+  claim @turns_into(result, :south)
 
   last = @tiles.size - 1
   tiles = List.filled_by(@tiles.size, index => {
@@ -122,23 +168,54 @@ fn Footprint.half_turned(self) -> Footprint {
     Tile { ..tile, x: @width - 1 - tile.x, y: @height - 1 - tile.y }
   })
 
+  prove every at, moved in tiles { @moves(@tiles[last - at], moved, :south) }
+  prove every at, tile in @tiles { @moves(tile, tiles[last - at], :south) }
+  proof sides_stay_touched(self, tiles, :south)
   Footprint { width: @width, height: @height, tiles }
 }
 
 // Each column becomes a row, so counting the tiles in each says where they go, with no sort.
 fn Footprint.quarter_turned(self) -> Footprint {
   claim result.tiles.size == @tiles.size
+  claim @turns_into(result, :east)
 
   var ends = List.filled(@width, 0)
-  for tile in @tiles { ends[tile.x] += 1 }
-  for column in 1..@width { ends[column] += ends[column - 1] }
+  for at, tile in @tiles {
+    invariant ends.size == @width
+    invariant every column in 0..@width { ends[column] == in_column(@tiles[..at], column) }
+
+    ends[tile.x] += 1
+  }
+
+  for column in 1..@width {
+    invariant ends.size == @width
+    invariant every each in 0..@width {
+      ends[each] == if each < column { left_of(@tiles, each + 1) } else { in_column(@tiles, each) }
+    }
+
+    ends[column] += ends[column - 1]
+  }
 
   var tiles = List.filled(@tiles.size, Tile { x: 0, y: 0 })
-  for tile in @tiles {
+  for at, tile in @tiles {
+    invariant ends.size == @width and tiles.size == @tiles.size
+    invariant every column in 0..@width {
+      ends[column] == left_of(@tiles, column + 1) - in_column(@tiles[..at], column)
+    }
+
+    invariant every done in 0..at { @moves(@tiles[done], tiles[new_place(@tiles, done)], :east) }
+
+    prove every done in 0..at { new_place(@tiles, done) != new_place(@tiles, at) } by {
+      places_are_in_order(@tiles, done, at)
+    }
+
     ends[tile.x] -= 1
+    prove ends[tile.x] == new_place(@tiles, at)
     tiles[ends[tile.x]] = Tile { ..tile, x: @height - 1 - tile.y, y: tile.x }
   }
 
+  proof placed_tiles_are_turned(self, tiles)
+  proof sides_stay_touched(self, tiles, :east)
   Footprint { width: @height, height: @width, tiles }
 }
 
