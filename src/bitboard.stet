@@ -236,7 +236,7 @@ pub fn Bitboard.is_on_map(self, x: Int, y: Int) -> Bool { 0 <= x < @width and 0 
 // Sets or clears every cell of an area.
 pub fn Bitboard.fill(edit self, area: Area, is_set: Bool = true) fails OffMap {
   claim fails == not area.is_within(@width, @height)
-  claim if fails { self == old self }
+  claim if fails { identical(self, old self) }
   claim @is_size_of(old self)
   claim if succeeds {
     every x: Int, y: Int {

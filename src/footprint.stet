@@ -219,6 +219,10 @@ fn Footprint.quarter_turned(self) -> Footprint {
   Footprint { width: @height, height: @width, tiles }
 }
 
+pub spec fn has_role_at(tiles: [Tile], role: Role, x: Int, y: Int) -> Bool {
+  any tile in tiles { tile.role == role and tile.x == x and tile.y == y }
+}
+
 // Returns the solid cells, in reading order. Each strip starts at a multiple of 64.
 internal fn Footprint.solids(self) -> List<Strip> {
   var solids = List<Strip>(), strip = Strip.at(0, 0, 0)

@@ -7,17 +7,13 @@ part of town
 const first_margin = 3
 const margin_growth = 4
 
-// What holds of any town that a caller can make: its boards are the map's size, and `reached` is
-// what a flood of the whole map finds.
-spec fn Town.is_intact(self) -> Bool {
-  @square.is_within(@width, @height)
-    and @layers.size == Layer.all.size
-    and (every layer in @layers { layer.width == @width and layer.height == @height })
-    and @reached == @flood_from_square()
-}
+// `reached` is what a flood of the whole map finds.
+spec fn Town.is_intact(self) -> Bool { @reached == @flood_from_square() }
 
 // Works out the cells that can be reached, without looking at `reached`.
 simd fn Town.flood_from_square(self) -> Bitboard {
+  claim result.width == @width and result.height == @height
+
   walkable = @walkable_in(@rect())
   var unseen = copy walkable, pending = List<Strip>()
   unseen.flood_from(@square.x, @square.y, edit pending, _ => {})
@@ -29,6 +25,8 @@ simd fn Town.flood_from_square(self) -> Bitboard {
 
 // Brings `reached` up to date after an edit that may have let people onto some of these cells.
 fn Town.open_up(edit self, edited: Rect) {
+  claim identical(@layers, old @layers)
+
   if edited.size() > 1 { return @flood_around(edited) }
 
   // A map may be painted a cell at a time, so one cell is settled by its neighbors if it can be.
@@ -56,6 +54,8 @@ inline fn Town.is_out_of_reach(self, x: Int, y: Int) -> Bool {
 
 // Adds what can be walked to from the reached cells in and around a rectangle.
 simd fn Town.flood_around(edit self, edited: Rect) {
+  claim identical(@layers, old @layers)
+
   var search = edited, margin = 1, pending = List<Strip>()
   while @reached.has_any(search.grown(1).within(@rect())) {
     window = search.grown(margin).within(@rect())
@@ -78,6 +78,8 @@ simd fn Town.flood_around(edit self, edited: Rect) {
 
 // Brings `reached` up to date after an edit that may have shut people out of some of these cells.
 fn Town.close_off(edit self, edited: Rect) {
+  claim identical(@layers, old @layers)
+
   if not @reached.has_any(edited) { return }
 
   walkable = @walkable_in(edited)

@@ -23,6 +23,12 @@ Refused is Shown {
 // Lists all that prevents building at a site: first what's wrong under the footprint, and then the
 // doors that would be cut off, each in reading order.
 pub fn Town.obstacles(self, footprint: Footprint, site: Site) -> List<Obstacle> {
+  claim every found: Obstacle {
+    if found.reason is not :cuts_off_door {
+      result.has(found) == @is_under(footprint.turned(site.rotation).tiles, site, found)
+    }
+  }
+
   claim if result.is_empty() {
     every tile in footprint.turned(site.rotation).tiles {
       @suits(tile, site.x + tile.x, site.y + tile.y)
@@ -32,6 +38,10 @@ pub fn Town.obstacles(self, footprint: Footprint, site: Site) -> List<Obstacle> 
   turned = footprint.turned(site.rotation)
   var obstacles = List<Obstacle>()
   for index, tile in turned.tiles {
+    invariant every found: Obstacle {
+      obstacles.has(found) == @is_under(turned.tiles[..index], site, found)
+    }
+
     invariant if obstacles.is_empty() {
       every done in turned.tiles[..index] { @suits(done, site.x + done.x, site.y + done.y) }
     }
@@ -39,7 +49,13 @@ pub fn Town.obstacles(self, footprint: Footprint, site: Site) -> List<Obstacle> 
     @object_to(tile, site.x + tile.x, site.y + tile.y, edit obstacles)
   }
 
+  spec under = obstacles
   for door in @doors_cut_off(turned, site) {
+    invariant obstacles.size >= under.size
+    invariant every found: Obstacle {
+      if found.reason is not :cuts_off_door { obstacles.has(found) == under.has(found) }
+    }
+
     obstacles.push(Obstacle { x: door.x, y: door.y, reason: :cuts_off_door })
   }
 
@@ -50,6 +66,10 @@ pub fn Town.obstacles(self, footprint: Footprint, site: Site) -> List<Obstacle> 
 pub fn Town.build(edit self, footprint: Footprint, site: Site) fails Refused {
   claim fails == not (old self).obstacles(footprint, site).is_empty()
   claim if fails { identical(self, old self) }
+  claim if fails refused { refused.obstacles == (old self).obstacles(footprint, site) }
+  claim if succeeds {
+    @adds_to(old self, footprint.turned(site.rotation).tiles, site)
+  }
 
   // No door that could be reached is lost, and the record of what can be reached stays right.
   tested claim if (old self).is_intact() {
@@ -61,7 +81,9 @@ pub fn Town.build(edit self, footprint: Footprint, site: Site) fails Refused {
   if not obstacles.is_empty() { fail Refused { obstacles } }
 
   turned = footprint.turned(site.rotation)
-  for tile in turned.tiles {
+  for index, tile in turned.tiles {
+    invariant @adds_to(old self, turned.tiles[..index], site)
+
     cell = Area { x: site.x + tile.x, y: site.y + tile.y }
     match tile.role {
       :solid => @layers[Int(Layer.built)].fill_within(cell, true)
@@ -75,6 +97,12 @@ pub fn Town.build(edit self, footprint: Footprint, site: Site) fails Refused {
 
 // Adds an obstacle for each reason that a tile can't go on a cell.
 inline fn Town.object_to(self, tile: Tile, x: Int, y: Int, edit obstacles: List<Obstacle>) {
+  claim every found: Obstacle {
+    obstacles.has(found)
+      == ((old obstacles).has(found)
+        or (found.x == x and found.y == y and @objects_to(tile, x, y, found.reason)))
+  }
+
   claim obstacles.size >= old obstacles.size
   claim (obstacles.size == old obstacles.size) == @suits(tile, x, y)
 
@@ -118,6 +146,47 @@ fn Town.doors_cut_off(self, turned: Footprint, site: Site) -> List<Cell> {
   }
 
   doors.sorted_by(door => (door.y, door.x))
+}
+
+// Whether this is a reason that one of the tiles can't go where it would lie.
+pub spec fn Town.is_under(self, tiles: [Tile], site: Site, found: Obstacle) -> Bool {
+  any tile in tiles {
+    found.x == site.x + tile.x
+      and found.y == site.y + tile.y
+      and @objects_to(tile, found.x, found.y, found.reason)
+  }
+}
+
+pub spec fn Town.objects_to(self, tile: Tile, x: Int, y: Int, reason: Reason) -> Bool {
+  is_on_map = 0 <= x < @width and 0 <= y < @height
+  match reason {
+    :off_map => not is_on_map
+    :lacks(layer) => is_on_map and asks_for(tile, layer) and not @holds(layer, x, y)
+    :occupied => @holds(:built, x, y)
+    :covers_square => tile.role is :solid and @square.holds(x, y)
+    :covers_door => tile.role is :solid and @holds(:door, x, y)
+    :cuts_off_door => false
+  }
+}
+
+pub spec fn asks_for(tile: Tile, layer: Layer) -> Bool {
+  match layer {
+    :land => tile.needs.land
+    :water => tile.needs.water
+    :level => tile.needs.level
+    :road => tile.needs.road
+    :built | :door => false
+  }
+}
+
+// It has the layers of the earlier town, with the solid tiles and the doors added.
+pub spec fn Town.adds_to(self, before: Town, tiles: [Tile], site: Site) -> Bool {
+  every layer: Layer, x: Int, y: Int {
+    @holds(layer, x, y)
+      == (before.holds(layer, x, y)
+        or (layer is :built and has_role_at(tiles, :solid, x - site.x, y - site.y))
+        or (layer is :door and has_role_at(tiles, :door, x - site.x, y - site.y)))
+  }
 }
 
 // The cell is on the map, has all that the tile needs, and has nothing in its way.

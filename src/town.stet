@@ -3,7 +3,7 @@ part paths, placement
 
 import ./bitboard { Bitboard }
 import ./bits
-import ./footprint { Footprint, Rotation, Tile }
+import ./footprint { Footprint, Rotation, Tile, has_role_at }
 import ./geometry { Area, Cell, Coordinate, OffMap, Rect, Side, Strip }
 import ./grid { Grid }
 
@@ -21,8 +21,29 @@ pub type Town {
   // The cells that people can walk to. Every edit keeps it exact.
   internal readonly reached: Bitboard,
 }
+  claim @square.is_within(@width, @height)
+  claim @layers.size == 6
+  claim every cells in @layers { cells.width == @width and cells.height == @height }
+  claim @reached.width == @width and @reached.height == @height
+  claim every method {
+    @width == old @width and @height == old @height and @square == old @square
+  }
 
 Town is Equal
+
+// Whether a layer has a cell.
+pub spec fn Town.holds(self, layer: Layer, x: Int, y: Int) -> Bool {
+  @layers[Int(layer)].holds(x, y)
+}
+
+// It has the layers of the earlier town, but for an area of one of them that's all set or all
+// clear.
+pub spec fn Town.is_edit_of(self, before: Town, edited: Layer, area: Area, is_set: Bool) -> Bool {
+  every layer: Layer, x: Int, y: Int {
+    @holds(layer, x, y)
+      == if layer == edited and area.holds(x, y) { is_set } else { before.holds(layer, x, y) }
+  }
+}
 
 // A layer wasn't the size of the map.
 pub data WrongSize { width: Side, height: Side }
@@ -35,17 +56,40 @@ WrongSize is Shown {
 
 // Returns a town whose layers are all empty.
 pub fn Town.new(width: Side, height: Side, square: Area) -> Town fails OffMap {
+  claim fails == not square.is_within(width, height)
+  claim if succeeds {
+    result.width == width and result.height == height and result.square == square
+  }
+
+  claim if succeeds {
+    every layer: Layer, x: Int, y: Int { not result.holds(layer, x, y) }
+  }
+
   if not square.is_within(width, height) { fail OffMap { area: square } }
   empty = Bitboard.new(width, height)
   var reached = copy empty
   reached.fill_within(square, true)
-  Town { width, height, square, layers: Layer.all.map(_ => empty), reached }
+  Town { width, height, square, layers: List.filled(Layer.all.size, empty), reached }
 }
 
-pub fn Town.layer(self, layer: Layer) -> read Bitboard { @layers[Int(layer)] }
+pub fn Town.layer(self, layer: Layer) -> read Bitboard {
+  claim result.width == @width and result.height == @height
+  claim every x: Int, y: Int { result.holds(x, y) == @holds(layer, x, y) }
+
+  @layers[Int(layer)]
+}
 
 // Replaces a whole layer.
 pub fn Town.set_layer(edit self, layer: Layer, take cells: Bitboard) fails WrongSize {
+  claim fails == (cells.width != @width or cells.height != @height)
+  claim if fails { identical(self, old self) }
+  claim if succeeds {
+    every other: Layer, x: Int, y: Int {
+      @holds(other, x, y)
+        == if other == layer { cells.holds(x, y) } else { (old self).holds(other, x, y) }
+    }
+  }
+
   if cells.width != @width or cells.height != @height {
     fail WrongSize { width: cells.width, height: cells.height }
   }
@@ -57,6 +101,9 @@ pub fn Town.set_layer(edit self, layer: Layer, take cells: Bitboard) fails Wrong
 
 // Adds an area to a layer. Like any change to the terrain, this may cut doors off.
 pub fn Town.paint(edit self, layer: Layer, area: Area) fails OffMap {
+  claim fails == not area.is_within(@width, @height)
+  claim if fails { identical(self, old self) } else { @is_edit_of(old self, layer, area, true) }
+
   @layers[Int(layer)].fill(area, true)
   match layer {
     :land | :road => @open_up(area.rect())
@@ -67,6 +114,9 @@ pub fn Town.paint(edit self, layer: Layer, area: Area) fails OffMap {
 
 // Removes an area from a layer.
 pub fn Town.erase(edit self, layer: Layer, area: Area) fails OffMap {
+  claim fails == not area.is_within(@width, @height)
+  claim if fails { identical(self, old self) } else { @is_edit_of(old self, layer, area, false) }
+
   @layers[Int(layer)].fill(area, false)
   match layer {
     :land | :road => @close_off(area.rect())
