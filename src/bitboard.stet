@@ -5,7 +5,7 @@
 part proofs/counting
 
 import ./bands { Bands, ones_add_up }
-import ./bits
+import ./bits { Merge }
 import ./geometry { Area, Cell, OffMap, Rect, Side, Strip }
 
 internal const band_height = 16
@@ -362,6 +362,48 @@ internal inline fn Bitboard.each_strip(self, rect: Rect, visit: fn(Int, Int, u64
       }
     }
   })
+}
+
+// Combines each word of `out` with the 64 cells from x on in one row, from `top` down. It only
+// takes the cells before `right`, and the rows have to be in one band.
+internal inline fn Bitboard.merge_into(
+  self,
+  edit out: [u64],
+  x: Size,
+  right: Int,
+  top: Size,
+  how: Merge,
+) {
+  require x < right <= @width and top % band_height + out.size <= band_height
+  claim every row in 0..out.size, bit in 0..64 {
+    has_bit(out[row], bit)
+      == how.of_cells(has_bit((old out)[row], bit), x + bit < right and @holds(x + bit, top + row))
+  }
+
+  (stride, shift, cells) = (@stride(), x & 63, bits.between(0, right - x))
+  words = @bands.words(top / band_height)
+
+  // A second word is only read if some of the cells are in it.
+  next = Int(shift + min(right - x, 64) > 64)
+  var index = top % band_height * stride + (x >> 6)
+  for row in 0..out.size {
+    invariant index == (top + row) % band_height * stride + (x >> 6) or row == out.size
+    invariant every at in row..out.size { out[at] == (old out)[at] }
+    invariant every at in 0..row, bit in 0..64 {
+      has_bit(out[at], bit)
+        == how.of_cells(has_bit((old out)[at], bit), x + bit < right and @holds(x + bit, top + at))
+    }
+
+    theirs = bits.window(words[index], words[index + next], shift) & cells
+    prove words[index] == @word_at(x >> 6, top + row)
+      and words[index + next] == @word_at((x >> 6) + next, top + row)
+    prove every bit in 0..64 {
+      has_bit(theirs, bit) == (x + bit < right and @holds(x + bit, top + row))
+    }
+
+    out[row] = how.of_words(out[row], theirs)
+    index += stride
+  }
 }
 
 // Calls `visit` with the word that has column x in each of some rows, and its place among them.

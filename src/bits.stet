@@ -9,6 +9,31 @@ internal inline fn has(words: [u64], at: Size) -> Bool { ((words[at >> 6] >> (at
 // The number of set bits.
 internal spec fn ones(words: [u64]) -> Int { words.sum(word => word.count_ones()) }
 
+// A way to combine two sets of cells.
+internal type Merge = union | intersection | difference | mismatch
+
+internal spec fn Merge.of_cells(self, ours: Bool, theirs: Bool) -> Bool {
+  match self {
+    :union => ours or theirs
+    :intersection => ours and theirs
+    :difference => ours and not theirs
+    :mismatch => ours != theirs
+  }
+}
+
+internal inline fn Merge.of_words(self, ours: u64, theirs: u64) -> u64 {
+  claim every bit in 0..64 {
+    has_bit(result, bit) == @of_cells(has_bit(ours, bit), has_bit(theirs, bit))
+  }
+
+  match self {
+    :union => ours | theirs
+    :intersection => ours & theirs
+    :difference => ours & ~theirs
+    :mismatch => ours ^ theirs
+  }
+}
+
 // Returns a word whose lowest `count` bits are set.
 internal inline fn low_bits(count: Shift) -> u64 {
   claim every bit in 0..64 { (((result >> bit) & 1) == 1) == (bit < count) }
@@ -64,6 +89,12 @@ internal inline fn fill(edit words: [u64], start: Size, end: Size, is_set: Bool)
   }
 }
 
+internal inline fn add_to_each(edit words: [u64], added: u64) {
+  claim every at in 0..words.size { words[at] == (old words)[at] | added }
+
+  for edit word in words { word |= added }
+}
+
 // Returns the bits of word `index` that are set and come right after a clear one.
 internal inline fn run_starts(words: [u64], index: Size) -> u64 {
   words[index] & ~window(words[index - 1], words[index], 63)
@@ -110,5 +141,11 @@ internal proof fn lowest_is_first(word: u64) {
   claim every bit in 0..word.trailing_zeros() { not has_bit(word, bit) }
   claim every bit in 0..64 {
     has_bit(word & (word - 1), bit) == (has_bit(word, bit) and bit != word.trailing_zeros())
+  }
+}
+
+internal proof fn ends_bound(word: u64) {
+  claim every bit in 0..64 {
+    if has_bit(word, bit) { word.trailing_zeros() <= bit < word.bit_width() }
   }
 }

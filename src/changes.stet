@@ -53,14 +53,14 @@ type Rim { cells: List<Strip>, have_doors_changed: Bool }
 
 inline fn Rim.new(before: Town, after: Town, around: Rect) -> Rim {
   var changed = Grid.of(before.reached, around)
-  changed.combine(after.reached, (was, is_now) => was ^ is_now)
+  changed.combine(after.reached, :mismatch)
   var rim = Rim { cells: [], have_doors_changed: false }
   after.reached.each_strip(around, (x, y, reached) => {
     index = changed.index(x, y)
     was_reached = reached ^ changed.words[index]
     doors = (before.layer(:door).bits_at(x, y) & was_reached)
       ^ (after.layer(:door).bits_at(x, y) & reached)
-    cells = (changed.neighbors(index) | doors) & reached & was_reached
+    cells = (changed.neighbors(x, y) | doors) & reached & was_reached
     if doors != 0 { rim.have_doors_changed = true }
     if cells != 0 { rim.cells.push(Strip.at(x, y, cells)) }
   })
@@ -70,7 +70,7 @@ inline fn Rim.new(before: Town, after: Town, around: Rect) -> Rim {
 
 inline fn Rim.is_joined(self, before: Town, after: Town, window: Rect) -> Bool {
   var unseen = Grid.of(before.reached, window), pending = List<Strip>()
-  unseen.combine(after.reached, (was, is_now) => was & is_now)
+  unseen.combine(after.reached, :intersection)
 
   first = @cells[0].bounds()
   var is_anchored = not @have_doors_changed

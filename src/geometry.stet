@@ -62,6 +62,8 @@ internal spec fn Rect.holds(self, x: Int, y: Int) -> Bool {
 
 // Returns those of the 64 cells from (x, y) to the right that are in the rectangle.
 internal inline fn Rect.bits_at(self, x: Int, y: Int) -> u64 {
+  claim every bit in 0..64 { has_bit(result, bit) == @holds(x + bit, y) }
+
   if @top <= y < @bottom { bits.between(@left - x, @right - x) } else { 0 }
 }
 
@@ -145,14 +147,26 @@ internal inline fn Strip.at(x: Int, y: Int, bits: u64) -> Strip {
 }
 
 internal inline fn Strip.has(self, x: Int, y: Int) -> Bool {
+  claim result == @holds(x, y)
+
   y == @y and 0 <= x - @x < 64 and ((@bits >> (x - @x)) & 1) == 1
 }
 
 // The same, for claims.
 internal spec fn Strip.holds(self, x: Int, y: Int) -> Bool { y == @y and has_bit(@bits, x - @x) }
 
+// Whether any of the strips has a cell.
+internal spec fn is_listed(strips: [Strip], x: Int, y: Int) -> Bool {
+  any strip in strips { strip.holds(x, y) }
+}
+
 // Returns the smallest rectangle around its cells, of which it has to have one.
 internal inline fn Strip.bounds(self) -> Rect {
+  claim every x: Int, y: Int {
+    if @holds(x, y) { result.holds(x, y) }
+  }
+
+  proof bits.ends_bound(@bits)
   (x, y) = (Int(@x), Int(@y))
   Rect { left: x + @bits.trailing_zeros(), top: y, right: x + @bits.bit_width(), bottom: y + 1 }
 }

@@ -2,9 +2,11 @@
 //
 // It's stored as columns of words, so the rows of a small neighborhood lie side by side in memory.
 // There's a border of clear words all around, so each cell's neighbors can be read.
-import ./bitboard { Bitboard }
-import ./bits { Shift }
-import ./geometry { Rect, Strip }
+part proofs/layout
+
+import ./bitboard { Bitboard, band_height }
+import ./bits { Merge, Shift }
+import ./geometry { Rect, Strip, is_listed, max_side }
 
 // The number of rows that are read at once.
 internal const lanes = 8
@@ -22,29 +24,162 @@ internal type Grid {
   internal words: List<u64>,
 }
 
+// Whether a cell is set.
+internal spec fn Grid.holds(self, x: Int, y: Int) -> Bool {
+  has_bit(@word_at((x - @rect.left) >> 6, y), (x - @rect.left) & 63)
+}
+
+// It's a grid of this rectangle, and nothing is set outside that.
+internal spec fn Grid.is_of(self, rect: Rect) -> Bool { @rect == rect and @is_tidy() }
+
 // Returns a grid with every cell clear.
 internal fn Grid.new(rect: Rect) -> Grid {
+  require 0 <= rect.left <= rect.right <= max_side + 1 and 0 <= rect.top <= rect.bottom <= max_side
+  claim result.is_of(rect)
+  claim every x: Int, y: Int { not result.holds(x, y) }
+
   pitch = rect.height() + 1
   size = (rect.width().ceil_div(64) + 2) * pitch + 1 + lanes
   Grid { rect, pitch, words: List.filled(size, u64(0)) }
 }
 
 internal inline fn Grid.of(board: Bitboard, rect: Rect) -> Grid {
+  claim result.is_of(rect)
+  claim every x: Int, y: Int {
+    result.holds(x, y) == (rect.holds(x, y) and board.holds(x, y))
+  }
+
   var grid = Grid.new(rect)
-  grid.combine(board, (_, theirs) => theirs)
+  grid.combine(board, :union)
   grid
 }
 
-// Combines each word with the same cells of a board.
-internal inline fn Grid.combine(edit self, board: Bitboard, operation: fn(u64, u64) -> u64) {
-  board.each_strip(copy @rect, (x, y, theirs) => {
-    index = @index(x, y)
-    @words[index] = operation(@words[index], theirs)
-  })
+// Combines each cell with the same one of a board.
+internal inline fn Grid.combine(edit self, board: Bitboard, how: Merge) {
+  proved require @is_tidy()
+  claim @is_of(old @rect)
+  claim every x: Int, y: Int {
+    @holds(x, y) == (@rect.holds(x, y) and how.of_cells((old self).holds(x, y), board.holds(x, y)))
+  }
+
+  rect = @rect
+  var top = rect.top
+  while top < rect.bottom {
+    invariant @is_of(rect) and rect.top <= top <= rect.bottom
+    invariant every x: Int, y: Int {
+      @holds(x, y)
+        == if rect.holds(x, y) and y < top {
+          how.of_cells((old self).holds(x, y), board.holds(x, y))
+        } else {
+          (old self).holds(x, y)
+        }
+    }
+
+    bottom = min((top / band_height + 1) * band_height, rect.bottom)
+    for column in 0..rect.width().ceil_div(64) {
+      invariant @is_of(rect)
+      invariant every x: Int, y: Int {
+        @holds(x, y)
+          == if rect.holds(x, y) and (y < top or (y < bottom and x < rect.left + column * 64)) {
+            how.of_cells((old self).holds(x, y), board.holds(x, y))
+          } else {
+            (old self).holds(x, y)
+          }
+      }
+
+      @combine_rows(board, how, rect.left + column * 64, top, bottom)
+    }
+
+    top = bottom
+  }
+}
+
+// The same, for one word in each of some rows of a band.
+inline fn Grid.combine_rows(
+  edit self,
+  board: Bitboard,
+  how: Merge,
+  left: Int,
+  top: Int,
+  bottom: Int,
+) {
+  proved require @is_tidy() and @starts_word(left, top) and top < bottom <= @rect.bottom
+  claim @is_of(old @rect)
+  claim every x: Int, y: Int {
+    @holds(x, y)
+      == if left <= x < min(left + 64, @rect.right) and top <= y < bottom {
+        how.of_cells((old self).holds(x, y), board.holds(x, y))
+      } else {
+        (old self).holds(x, y)
+      }
+  }
+
+  index = @index(left, top)
+  board.merge_into(edit @words[index..index + bottom - top], left, @rect.right, top, how)
+  proof rows_written(old self, self, left, top, bottom)
+}
+
+// Clears the cells that another grid of the same rectangle has.
+internal inline fn Grid.subtract(edit self, other: Grid) {
+  proved require @is_tidy() and other.is_of(@rect)
+  claim @is_of(old @rect)
+  claim every x: Int, y: Int {
+    @holds(x, y) == ((old self).holds(x, y) and not other.holds(x, y))
+  }
+
+  for index, word in other.words {
+    invariant @rect == old @rect and @pitch == old @pitch and @words.size == old @words.size
+    invariant every at in 0..@words.size {
+      @words[at] == if at < index { (old @words)[at] & ~other.words[at] } else { (old @words)[at] }
+    }
+
+    @words[index] &= ~word
+  }
+
+  prove every column: Int, y: Int {
+    @word_at(column, y) == (old self).word_at(column, y) & ~other.word_at(column, y)
+  }
+}
+
+// Returns the 64 cells from one that starts a word.
+internal inline fn Grid.word(self, x: Int, y: Int) -> u64 {
+  claim if @is_tidy() and @starts_word(x, y) {
+    every bit in 0..64 { has_bit(result, bit) == @holds(x + bit, y) }
+  }
+
+  proof if @is_tidy() and @starts_word(x, y) { words_around(self, x, y) }
+  @words[@index(x, y)]
+}
+
+// Lists the words that have a set cell.
+internal inline fn Grid.strips(self) -> List<Strip> {
+  proved require @is_tidy()
+  claim every x: Int, y: Int { is_listed(result, x, y) == @holds(x, y) }
+
+  var strips = List<Strip>()
+  for column in 0..@rect.width().ceil_div(64) {
+    invariant every a: Int, b: Int {
+      is_listed(strips, a, b) == (@holds(a, b) and a < @rect.left + column * 64)
+    }
+
+    x = @rect.left + column * 64
+    for y in @rect.top..@rect.bottom {
+      invariant every a: Int, b: Int {
+        is_listed(strips, a, b) == (@holds(a, b) and (a < x or (a < x + 64 and b < y)))
+      }
+
+      cells = @word(x, y)
+      if cells != 0 { strips.push(Strip.at(x, y, cells)) }
+    }
+  }
+
+  strips
 }
 
 // Returns the index of the word that has a cell.
 internal inline fn Grid.index(self, x: Int, y: Int) -> Int {
+  claim result == @place((x - @rect.left) >> 6, y)
+
   (((x - @rect.left) >> 6) + 1) * @pitch + y - @rect.top + 1
 }
 
@@ -125,28 +260,97 @@ internal inline fn Grid.each_word(self, rect: Rect, visit: fn(Int, Strip)) {
 
 // Sets those cells of a rectangle that are in the grid.
 internal inline fn Grid.fill(edit self, rect: Rect) {
+  claim if (old self).is_tidy() {
+    @is_of(old @rect) and every x: Int, y: Int {
+      @holds(x, y) == ((old self).holds(x, y) or (rect.holds(x, y) and @rect.holds(x, y)))
+    }
+  }
+
   part = rect.within(@rect)
   if part.is_empty() { return }
-  for x in @word_start(part.left)..part.right by 64 {
-    cells = bits.between(part.left - x, part.right - x)
-    for edit word in @words[@index(x, part.top)..][..part.height()] { word |= cells }
+  for column in (part.left - @rect.left) >> 6..(part.right - @rect.left).ceil_div(64) {
+    invariant @rect == old @rect
+    invariant if (old self).is_tidy() {
+      @is_tidy() and every x: Int, y: Int {
+        @holds(x, y)
+          == ((old self).holds(x, y) or (part.holds(x, y) and x < @rect.left + column * 64))
+      }
+    }
+
+    @fill_column(@rect.left + column * 64, part)
   }
+}
+
+// The same, for the words that start at `left`.
+inline fn Grid.fill_column(edit self, left: Int, part: Rect) {
+  proved require @starts_word(left, part.top)
+    and part.top < part.bottom <= @rect.bottom
+    and part.right <= @rect.right
+  claim @rect == old @rect
+  claim if (old self).is_tidy() {
+    @is_tidy() and every x: Int, y: Int {
+      @holds(x, y) == ((old self).holds(x, y) or (part.holds(x, y) and left <= x < left + 64))
+    }
+  }
+
+  (index, cells) = (@index(left, part.top), bits.between(part.left - left, part.right - left))
+  bits.add_to_each(edit @words[index..index + part.height()], cells)
+  proof if (old self).is_tidy() { rows_written(old self, self, left, part.top, part.bottom) }
 }
 
 // Sets the cells of a strip, which have to be in the grid.
 internal inline fn Grid.add(edit self, strip: Strip) {
-  (index, shift) = (@index(strip.x, strip.y), (strip.x - @rect.left) & 63)
-  @words[index] |= strip.bits <<% shift
-  @words[index + @pitch] |= (strip.bits >> 1) >> (63 - shift)
+  proved require @is_tidy() and every x: Int, y: Int {
+    if strip.holds(x, y) { @rect.holds(x, y) }
+  }
+
+  claim @is_of(old @rect)
+  claim every x: Int, y: Int {
+    @holds(x, y) == ((old self).holds(x, y) or strip.holds(x, y))
+  }
+
+  (x, shift) = (@word_start(strip.x), (strip.x - @rect.left) & 63)
+  proof bits.split_matches(strip.bits, shift)
+  @add_word(x, strip.y, strip.bits <<% shift)
+  @add_word(x + 64, strip.y, (strip.bits >> 1) >> (63 - shift))
 }
 
-// Returns the cells of a word that have a set cell above, below or beside them.
-internal inline fn Grid.neighbors(self, index: Int) -> u64 {
+inline fn Grid.add_word(edit self, x: Int, y: Int, cells: u64) {
+  proved require @is_tidy() and (x - @rect.left) & 63 == 0
+  proved require every bit in 0..64 {
+    if has_bit(cells, bit) { @rect.holds(x + bit, y) }
+  }
+
+  claim @is_of(old @rect)
+  claim every a: Int, b: Int {
+    @holds(a, b) == ((old self).holds(a, b) or (b == y and has_bit(cells, a - x)))
+  }
+
+  if cells == 0 { return }
+  proof bits.lowest_is_first(cells)
+  index = @index(x, y)
+  @words[index] |= cells
+  proof rows_written(old self, self, x, y, y + 1)
+}
+
+// Returns those of the 64 cells from (x, y) that have a set cell above, below or beside them. It
+// has to start a word.
+internal inline fn Grid.neighbors(self, x: Int, y: Int) -> u64 {
+  claim if @is_tidy() and @starts_word(x, y) {
+    every bit in 0..64 { has_bit(result, bit) == @has_neighbor(x + bit, y) }
+  }
+
+  proof if @is_tidy() and @starts_word(x, y) { words_around(self, x, y) }
+  index = @index(x, y)
   here = @words[index]
   bits.window(@words[index - @pitch], here, 63)
     | bits.window(here, @words[index + @pitch], 1)
     | @words[index - 1]
     | @words[index + 1]
+}
+
+internal spec fn Grid.has_neighbor(self, x: Int, y: Int) -> Bool {
+  @holds(x - 1, y) or @holds(x + 1, y) or @holds(x, y - 1) or @holds(x, y + 1)
 }
 
 // Returns the set cells of a word whose eight neighbors are all set too.

@@ -61,9 +61,9 @@ simd fn Town.flood_around(edit self, edited: Rect) {
     window = search.grown(margin).within(@rect())
     reached = Grid.of(@reached, window)
     var unseen = @walkable_in(window), found = search
-    for index, word in reached.words { unseen.words[index] &= ~word }
+    unseen.subtract(reached)
     reached.each_word(window, (index, cells) => {
-      seeds = reached.neighbors(index) & unseen.words[index]
+      seeds = reached.neighbors(cells.x, cells.y) & unseen.words[index]
       if seeds == 0 { return }
       unseen.flood(Strip { ..cells, bits: seeds }, edit pending, strip => {
         @reached.flip(strip)
@@ -130,7 +130,7 @@ inline fn Town.cut_off_within(self, closed: [Strip], bounds: Rect, window: Rect)
   // Some region still leads to the square: the one that has it, or else one that leaves the window.
   var lost = List<Strip>(), pending = List<Strip>(), candidates = 0
   removed.each_word(bounds.grown(1), (index, cells) => {
-    beside = removed.neighbors(index)
+    beside = removed.neighbors(cells.x, cells.y)
     while (beside & unseen.words[index]) != 0 and candidates < 2 {
       seed = Strip { ..cells, bits: bits.lowest(beside & unseen.words[index]) }
       var region = seed.bounds(), has_square = false
@@ -166,8 +166,8 @@ inline fn Town.may_leave(self, region: Rect, window: Rect) -> Bool {
 // People walk on land and roads that aren't built on, and on the square whatever its layers say.
 inline fn Town.walkable_in(self, rect: Rect) -> Grid {
   var cells = Grid.of(@layer(:land), rect)
-  cells.combine(@layer(:road), (land, road) => land | road)
-  cells.combine(@layer(:built), (ground, built) => ground & ~built)
+  cells.combine(@layer(:road), :union)
+  cells.combine(@layer(:built), :difference)
   cells.fill(@square.rect())
   cells
 }
