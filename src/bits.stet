@@ -63,6 +63,14 @@ internal inline fn lowest(word: u64) -> u64 { word & (0 -% word) }
 
 // Returns the runs of set bits in `word` that have a seed. Each seed has to be one of its bits.
 internal inline fn runs_with(word: u64, seeds: u64) -> u64 {
+  claim if (seeds & ~word) == 0 {
+    (seeds & ~result) == 0 and (result & ~word) == 0 and is_whole_runs(result, word)
+  }
+
+  claim every runs: u64 {
+    if (seeds & ~(word & runs)) == 0 and is_whole_runs(runs, word) { (result & ~runs) == 0 }
+  }
+
   // A carry goes up from each seed to the end of its run.
   var runs = (((word +% seeds) ^ word) & word) | seeds
   if ((runs >> 1) & word & ~runs) == 0 { return runs }
@@ -74,6 +82,23 @@ internal inline fn runs_with(word: u64, seeds: u64) -> u64 {
   }
 
   runs
+}
+
+// No bit of `word` is beside the part without being in it.
+internal spec fn is_whole_runs(part: u64, word: u64) -> Bool {
+  (((part >> 1) | (part <<% 1)) & word & ~part) == 0
+}
+
+// The word whose set bits are those below `count` that pass a test.
+internal spec fn word_where(count: Int, test: fn(Int) -> Bool) -> u64 {
+  opaque
+
+  require 0 <= count <= 64
+  claim every bit in 0..64 { has_bit(result, bit) == (bit < count and test(bit)) }
+
+  if count == 0 { return 0 }
+  set_bit_if(word_where(count - 1, test), count - 1, test(count - 1))
+  word_where(count - 1, test) | if test(count - 1) { u64(1) <<% (count - 1) } else { 0 }
 }
 
 // Sets or clears the bits in `start..end`.
@@ -147,5 +172,18 @@ internal proof fn lowest_is_first(word: u64) {
 internal proof fn ends_bound(word: u64) {
   claim every bit in 0..64 {
     if has_bit(word, bit) { word.trailing_zeros() <= bit < word.bit_width() }
+  }
+}
+
+// What `runs_with` claims of whole words, a bit at a time.
+internal proof fn whole_runs_by_bits(part: u64, word: u64, seeds: u64) {
+  claim ((seeds & ~part) == 0)
+    == every bit in 0..64 { not has_bit(seeds, bit) or has_bit(part, bit) }
+  claim ((part & ~word) == 0) == every bit in 0..64 { not has_bit(part, bit) or has_bit(word, bit) }
+  claim if (part & ~word) == 0 {
+    is_whole_runs(part, word) == every bit in 0..63 {
+      not (has_bit(word, bit) and has_bit(word, bit + 1))
+        or has_bit(part, bit) == has_bit(part, bit + 1)
+    }
   }
 }

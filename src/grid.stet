@@ -2,11 +2,12 @@
 //
 // It's stored as columns of words, so the rows of a small neighborhood lie side by side in memory.
 // There's a border of clear words all around, so each cell's neighbors can be read.
-part proofs/layout
+part proofs/flooding, proofs/layout
 
 import ./bitboard { Bitboard, band_height }
 import ./bits { Merge, Shift }
-import ./geometry { Rect, Strip, is_listed, max_side }
+import ./geometry { Cell, Rect, Strip, is_listed, max_side }
+import ./walks { Cells, are_beside, cells_where, has_cell }
 
 // The number of rows that are read at once.
 internal const lanes = 8
@@ -363,47 +364,264 @@ inline fn Grid.upright(self, index: Int) -> u64 {
   @words[index - 1] & @words[index] & @words[index + 1]
 }
 
-// Clears every set cell that's joined to the seeds by steps up, down, left and right, and passes
-// them to `visit`. The seeds have to start where a word does. `pending` is scratch space.
-internal inline fn Grid.flood(
-  edit self,
-  seeds: Strip,
-  edit pending: List<Strip>,
-  visit: fn(Strip),
-) {
-  pending.push(seeds)
-  while pending.pop() is some(next) {
-    (x, pitch) = (Int(next.x), @pitch)
-    var y = Int(next.y), index = @index(x, y), entries = next.bits, previous: u64 = 0
-
-    // It follows the column for as long as it can, and leaves the other ways for later.
-    step = if (entries & @words[index]) != 0 and @words[index + 1] == 0 { -1 } else { 1 }
-    while (entries & @words[index]) != 0 {
-      runs = bits.runs_with(@words[index], entries & @words[index])
-      @words[index] ^= runs
-      visit(Strip.at(x, y, runs))
-      if (runs & @words[index - step]) != 0 { pending.push(Strip.at(x, y - step, runs)) }
-
-      // A way to the side that's next to the last row's leads to the same place.
-      sides = runs & ((@words[index - pitch] >> 63) | (@words[index + pitch] <<% 63))
-      if (sides & ~previous) != 0 {
-        if (sides & 1) != 0 { pending.push(Strip.at(x - 64, y, u64(1) << 63)) }
-        if (sides >> 63) != 0 { pending.push(Strip.at(x + 64, y, 1)) }
-      }
-
-      (y, index, entries, previous) = (y + step, index + step, runs, sides)
+// No step from one set cell to another leaves the region.
+internal spec fn Grid.seals(self, region: Cells) -> Bool {
+  opaque
+  every a: Cell, b: Cell {
+    if region.has(a) and are_beside(a, b) and @holds(a.x, a.y) and @holds(b.x, b.y) {
+      region.has(b)
     }
   }
 }
 
-// The same, from one cell.
+// A region for a flood whose reach no claim is about.
+internal inline fn Grid.anywhere(self) -> ProofOnly<Cells> {
+  proved require @is_tidy()
+  claim @seals(result) and every cell: Cell { result.has(cell) == @rect.holds(cell.x, cell.y) }
+
+  proof_only(cells_where(@rect, _ => true))
+}
+
+// It's an earlier grid with some cells cleared, and no cell that's left is beside one of those.
+internal spec fn Grid.is_flood_of(self, start: Grid) -> Bool {
+  @is_of(start.rect)
+    and (every x: Int, y: Int {
+      if @holds(x, y) { start.holds(x, y) }
+    })
+    and every a: Cell, b: Cell {
+      if start.holds(a.x, a.y) and are_beside(a, b) and @holds(b.x, b.y) { @holds(a.x, a.y) }
+    }
+}
+
+// Clears every set cell that's joined to the seeds by steps up, down, left and right. If `lists` is
+// true, it adds them to `cleared`. `pending` is scratch space.
+//
+// `region` can be any sealed one that has the seeds, and the claims say that the flood stays in it.
+internal inline fn Grid.flood(
+  edit self,
+  seeds: Strip,
+  edit pending: List<Strip>,
+  edit cleared: List<Strip>,
+  lists: Bool,
+  region: ProofOnly<Cells>,
+) {
+  spec start = old self
+
+  proved require @is_tidy() and @starts_word(seeds.x, seeds.y) and @seals(region)
+  proved require every cell: Cell {
+    if seeds.holds(cell.x, cell.y) and @holds(cell.x, cell.y) { region.has(cell) }
+  }
+
+  claim @is_flood_of(start)
+  claim every x: Int, y: Int {
+    if seeds.holds(x, y) { not @holds(x, y) }
+  }
+
+  claim every cell: Cell {
+    if start.holds(cell.x, cell.y) and not @holds(cell.x, cell.y) { region.has(cell) }
+  }
+
+  claim if lists { extends(cleared, old cleared, start, self) }
+
+  pending.clear()
+  pending.push(seeds)
+  proof flood_begins(start, seeds, region)
+  while not pending.is_empty() {
+    invariant @is_of(start.rect) and every strip in pending { start.starts_word(strip.x, strip.y) }
+    invariant is_under_way(start, self, seeds, region, Front { pending })
+    invariant if lists { extends(cleared, old cleared, start, self) }
+
+    spec waiting = pending
+    next = pending.pop() else panic("the list isn't empty")
+    (x, pitch) = (Int(next.x), @pitch)
+    var y = Int(next.y), index = @index(x, y), entries = next.bits, previous: u64 = 0
+    proof front_moves(
+      start,
+      self,
+      seeds,
+      region,
+      Front { pending: waiting },
+      Front { pending, x, y, entries },
+    )
+
+    // It follows the column for as long as it can, and leaves the other ways for later.
+    step = if (entries & @words[index]) != 0 and @words[index + 1] == 0 { -1 } else { 1 }
+    proof words_around(self, x, y)
+    while (entries & @words[index]) != 0 {
+      invariant @is_of(start.rect)
+        and @pitch == pitch
+        and every strip in pending { start.starts_word(strip.x, strip.y) }
+      invariant index == @place((x - @rect.left) >> 6, y) and @keeps(index, x, y)
+      invariant is_under_way(start, self, seeds, region, Front { pending, x, y, entries })
+      invariant sides_are_promised(
+        start,
+        self,
+        Front { pending, x, y, entries },
+        y - step,
+        previous,
+      )
+      invariant if lists { extends(cleared, old cleared, start, self) }
+
+      spec (before, front, listed) = (self, Front { pending, x, y, entries }, cleared)
+      proof bits.lowest_is_first(entries & @words[index])
+      proof entries_are_in_region(start, self, seeds, region, front)
+      runs = @clear_runs(index, x, y, entries, region)
+      if lists { cleared.push(Strip.at(x, y, runs)) }
+      proof if lists {
+        list_grows(cleared, listed, old cleared, start, before, self)
+      }
+
+      sides = @note_ways(index, x, y, step, runs, previous, edit pending)
+      proof flood_goes_on(
+        start, before, self, seeds, region, front, pending, step, runs, previous, sides,
+      )
+      proof words_around(self, x, y)
+      (y, index, entries, previous) = (y + step, index + step, runs, sides)
+    }
+
+    proof front_moves(
+      start,
+      self,
+      seeds,
+      region,
+      Front { pending, x, y, entries },
+      Front { pending },
+    )
+  }
+
+  proof flood_ends(start, self, seeds, region, Front { pending })
+}
+
+// The list is an earlier one, and then the cells that have been cleared since `start`.
+internal spec fn extends(list: [Strip], earlier: [Strip], start: Grid, now: Grid) -> Bool {
+  opaque
+  list.size >= earlier.size and list[..earlier.size] == earlier and every x: Int, y: Int {
+    is_listed(list[earlier.size..], x, y) == (start.holds(x, y) and not now.holds(x, y))
+  }
+}
+
+// Clears the runs of one word that have an entry, and returns them.
+inline fn Grid.clear_runs(
+  edit self,
+  index: Int,
+  x: Int,
+  y: Int,
+  entries: u64,
+  region: ProofOnly<Cells>,
+) -> u64 {
+  proved require @is_tidy()
+    and @starts_word(x, y)
+    and index == @place((x - @rect.left) >> 6, y)
+    and @seals(region)
+  proved require every cell: Cell {
+    if cell.y == y and has_bit(entries, cell.x - x) and @holds(cell.x, y) { region.has(cell) }
+  }
+
+  claim @is_of(old @rect) and @pitch == old @pitch
+  claim takes_runs(old self, self, region, x, y, entries, result)
+
+  spec word = @words[index]
+  spec inside = bits.word_where(64, bit => has_bit(word, bit) and has_cell(region, x + bit, y))
+  proof words_around(self, x, y)
+  prove every bit in 0..63 {
+    if has_bit(word, bit) and has_bit(word, bit + 1) {
+      has_bit(inside, bit) == has_bit(inside, bit + 1)
+    }
+  } by {
+    prove are_beside(Cell { x: x + bit, y }, Cell { x: x + bit + 1, y })
+    prove are_beside(Cell { x: x + bit + 1, y }, Cell { x: x + bit, y })
+  }
+
+  prove every bit in 0..64 {
+    if has_bit(inside, bit) { has_bit(word, bit) }
+  }
+
+  prove every bit in 0..64 {
+    if has_bit(entries & word, bit) { has_bit(inside, bit) }
+  }
+
+  proof bits.whole_runs_by_bits(inside, word, entries & word)
+
+  runs = bits.runs_with(@words[index], entries & @words[index])
+  proof bits.whole_runs_by_bits(runs, word, entries & word)
+  prove (runs & ~inside) == 0
+  prove every bit in 0..64 {
+    if has_bit(runs, bit) { has_bit(inside, bit) }
+  }
+
+  @words[index] ^= runs
+  proof rows_written(old self, self, x, y, y + 1)
+  runs
+}
+
+// Leaves the ways back and to the sides from some runs for later. Returns those to the sides.
+inline fn Grid.note_ways(
+  self,
+  index: Int,
+  x: Int,
+  y: Int,
+  step: Int,
+  runs: u64,
+  previous: u64,
+  edit pending: List<Strip>,
+) -> u64 {
+  proved require @is_tidy() and @starts_word(x, y) and index == @place((x - @rect.left) >> 6, y)
+  proved require (step == 1 or step == -1)
+    and every strip in pending { @starts_word(strip.x, strip.y) }
+  claim every strip in pending { @starts_word(strip.x, strip.y) }
+  claim notes_ways(self, old pending, pending, x, y, step, runs, previous, result)
+
+  proof words_around(self, x, y)
+  if (runs & @words[index - step]) != 0 {
+    proof bits.lowest_is_first(runs & @words[index - step])
+    push(edit pending, x, y - step, runs)
+  }
+
+  // A way to the side that's next to the last row's leads to the same place.
+  sides = runs & ((@words[index - @pitch] >> 63) | (@words[index + @pitch] <<% 63))
+  prove has_bit(sides, 0) == (has_bit(runs, 0) and @holds(x - 1, y))
+  prove has_bit(sides, 63) == (has_bit(runs, 63) and @holds(x + 64, y))
+  prove every bit in 0..64 {
+    has_bit(u64(1) << 63, bit) == (bit == 63) and has_bit(1, bit) == (bit == 0)
+  }
+
+  prove ((sides & 1) != 0) == has_bit(sides, 0) and ((sides >> 63) != 0) == has_bit(sides, 63)
+  if (sides & ~previous) != 0 {
+    if (sides & 1) != 0 { push(edit pending, x - 64, y, u64(1) << 63) }
+    if (sides >> 63) != 0 { push(edit pending, x + 64, y, 1) }
+  }
+
+  sides
+}
+
+inline fn push(edit strips: List<Strip>, x: Int, y: Int, cells: u64) {
+  claim strips == old strips + [Strip.at(x, y, cells)]
+  claim every a: Int, b: Int {
+    is_listed(strips, a, b) == (is_listed(old strips, a, b) or (b == y and has_bit(cells, a - x)))
+  }
+
+  strips.push(Strip.at(x, y, cells))
+}
+
+// The same, from one cell of the grid.
 internal inline fn Grid.flood_from(
   edit self,
   x: Int,
   y: Int,
-  edit pending: List<Strip>,
-  visit: fn(Strip),
+  edit cleared: List<Strip>,
+  lists: Bool,
+  region: ProofOnly<Cells>,
 ) {
+  require @rect.left <= x < @rect.right and @rect.top <= y < @rect.bottom
+  proved require @is_tidy() and @seals(region) and (region.has(Cell { x, y }) or not @holds(x, y))
+  claim @is_flood_of(old self) and not @holds(x, y)
+  claim every cell: Cell {
+    if (old self).holds(cell.x, cell.y) and not @holds(cell.x, cell.y) { region.has(cell) }
+  }
+
+  var pending = List<Strip>()
   start = @word_start(x)
-  @flood(Strip.at(start, y, u64(1) << (x - start)), edit pending, visit)
+  seed = Strip.at(start, y, u64(1) << (x - start))
+  prove every a: Int, b: Int { seed.holds(a, b) == (a == x and b == y) }
+  @flood(seed, edit pending, edit cleared, lists, region)
 }

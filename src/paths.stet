@@ -15,8 +15,8 @@ simd fn Town.flood_from_square(self) -> Bitboard {
   claim result.width == @width and result.height == @height
 
   walkable = @walkable_in(@rect())
-  var unseen = copy walkable, pending = List<Strip>()
-  unseen.flood_from(@square.x, @square.y, edit pending, _ => {})
+  var unseen = copy walkable, unlisted = List<Strip>()
+  unseen.flood_from(@square.x, @square.y, edit unlisted, false, walkable.anywhere())
   Bitboard.of_words(@width, @height, (x, y) => {
     index = walkable.index(x, y)
     walkable.words[index] ^ unseen.words[index]
@@ -65,10 +65,18 @@ simd fn Town.flood_around(edit self, edited: Rect) {
     reached.each_word(window, (index, cells) => {
       seeds = reached.neighbors(cells.x, cells.y) & unseen.words[index]
       if seeds == 0 { return }
-      unseen.flood(Strip { ..cells, bits: seeds }, edit pending, strip => {
+      var opened = List<Strip>()
+      unseen.flood(
+        Strip { ..cells, bits: seeds },
+        edit pending,
+        edit opened,
+        true,
+        unseen.anywhere(),
+      )
+      for strip in opened {
         @reached.flip(strip)
         found = found.joined(strip.bounds())
-      })
+      }
     })
 
     if not @may_leave(found, window) { return }
@@ -135,7 +143,7 @@ inline fn Town.cut_off_within(self, closed: [Strip], bounds: Rect, window: Rect)
       seed = Strip { ..cells, bits: bits.lowest(beside & unseen.words[index]) }
       var region = seed.bounds(), has_square = false
       start = lost.size
-      unseen.flood(seed, edit pending, strip => lost.push(strip))
+      unseen.flood(seed, edit pending, edit lost, true, unseen.anywhere())
       for strip in lost[start..] {
         region = region.joined(strip.bounds())
         has_square = has_square or strip.has(@square.x, @square.y)
