@@ -6,7 +6,7 @@ part proofs/counting
 
 import ./bands { Bands, ones_add_up }
 import ./bits { Merge }
-import ./geometry { Area, Cell, OffMap, Rect, Side, Strip }
+import ./geometry { Area, Cell, OffMap, Rect, Side, Strip, is_listed }
 
 internal const band_height = 16
 
@@ -451,9 +451,49 @@ internal inline fn each_band(rect: Rect, visit: fn(Size, Size, Size)) {
 }
 
 internal inline fn Bitboard.has_any(self, rect: Rect) -> Bool {
-  var seen: u64 = 0
-  @each_strip(rect, (_, _, cells) => { seen |= cells })
-  seen != 0
+  claim result or every x: Int, y: Int { not (rect.holds(x, y) and @holds(x, y)) }
+
+  for y in rect.top..rect.bottom {
+    invariant every a: Int, b: Int { not (rect.holds(a, b) and @holds(a, b) and b < y) }
+
+    for column in 0..rect.width().ceil_div(64) {
+      invariant every a: Int {
+        not (rect.holds(a, y) and @holds(a, y) and a < rect.left + column * 64)
+      }
+
+      x = rect.left + column * 64
+      if (@bits_at(x, y) & bits.between(0, rect.right - x)) != 0 { return true }
+    }
+  }
+
+  false
+}
+
+// Sets or clears the cells of some strips, which have to be on the map.
+internal inline fn Bitboard.fill_strips(edit self, strips: [Strip], is_set: Bool) {
+  claim @is_size_of(old self)
+  claim every x: Int, y: Int {
+    @holds(x, y) == if is_listed(strips, x, y) { is_set } else { (old self).holds(x, y) }
+  }
+
+  for at, strip in strips {
+    invariant @is_size_of(old self)
+    invariant every x: Int, y: Int {
+      @holds(x, y) == if is_listed(strips[..at], x, y) { is_set } else { (old self).holds(x, y) }
+    }
+
+    @fill_strip(strip, is_set)
+  }
+}
+
+inline fn Bitboard.fill_strip(edit self, strip: Strip, is_set: Bool) {
+  claim @is_size_of(old self)
+  claim every x: Int, y: Int {
+    @holds(x, y) == if strip.holds(x, y) { is_set } else { (old self).holds(x, y) }
+  }
+
+  cells = @bits_at(strip.x, strip.y)
+  @flip(Strip { ..strip, bits: strip.bits & if is_set { ~cells } else { cells } })
 }
 
 // Takes the cells of a part of the map from `word_at`, which gets the x and y of a word's first

@@ -69,12 +69,12 @@ inline fn Rim.new(before: Town, after: Town, around: Rect) -> Rim {
 }
 
 inline fn Rim.is_joined(self, before: Town, after: Town, window: Rect) -> Bool {
-  var unseen = Grid.of(before.reached, window), joined = List<Strip>()
+  var unseen = Grid.of(before.reached, window), pending = List<Strip>(), joined = List<Strip>()
   unseen.combine(after.reached, :intersection)
 
   first = @cells[0].bounds()
   region = unseen.anywhere()
-  unseen.flood_from(first.left, first.top, edit joined, @have_doors_changed, region)
+  unseen.flood_from(first.left, first.top, edit pending, edit joined, @have_doors_changed, region)
   is_anchored = not @have_doors_changed
     or joined.any(strip => (strip.bits & lasting_endpoints(before, after, strip)) != 0)
   is_anchored and @cells.all(strip => (strip.bits & unseen.bits_at(strip.x, strip.y)) == 0)

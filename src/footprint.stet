@@ -1,7 +1,7 @@
 // The shape of a building, and what each of its cells needs from the ground.
 part proofs/turning
 
-import ./geometry { Side, Strip, max_side }
+import ./geometry { Side, Strip, is_listed, max_side }
 
 // A cell needs all the layers that are true here.
 pub data Needs { land: Bool = false, water: Bool = false, level: Bool = false, road: Bool = false }
@@ -225,9 +225,15 @@ pub spec fn has_role_at(tiles: [Tile], role: Role, x: Int, y: Int) -> Bool {
 
 // Returns the solid cells, in reading order. Each strip starts at a multiple of 64.
 internal fn Footprint.solids(self) -> List<Strip> {
+  claim every x: Int, y: Int { is_listed(result, x, y) == has_role_at(@tiles, :solid, x, y) }
+
   var solids = List<Strip>(), strip = Strip.at(0, 0, 0)
   solids.reserve(@height)
-  for tile in @tiles {
+  for at, tile in @tiles {
+    invariant every x: Int, y: Int {
+      (is_listed(solids, x, y) or strip.holds(x, y)) == has_role_at(@tiles[..at], :solid, x, y)
+    }
+
     if tile.role is not :solid { continue }
     x = tile.x - tile.x % 64
     if strip.x != x or strip.y != tile.y {

@@ -155,6 +155,29 @@ internal inline fn Strip.has(self, x: Int, y: Int) -> Bool {
 // The same, for claims.
 internal spec fn Strip.holds(self, x: Int, y: Int) -> Bool { y == @y and has_bit(@bits, x - @x) }
 
+// Adds its cells to a list, from left to right.
+internal inline fn Strip.list(self, edit cells: List<Cell>) {
+  claim every cell: Cell {
+    cells.has(cell) == ((old cells).has(cell) or @holds(cell.x, cell.y))
+  }
+
+  var rest = @bits
+  while rest != 0 {
+    invariant every bit in 0..64 {
+      if has_bit(rest, bit) { has_bit(@bits, bit) }
+    }
+
+    invariant every cell: Cell {
+      cells.has(cell)
+        == ((old cells).has(cell) or (@holds(cell.x, cell.y) and not has_bit(rest, cell.x - @x)))
+    }
+
+    proof bits.lowest_is_first(rest)
+    cells.push(Cell { x: @x + rest.trailing_zeros(), y: @y })
+    rest &= rest - 1
+  }
+}
+
 // Whether any of the strips has a cell.
 internal spec fn is_listed(strips: [Strip], x: Int, y: Int) -> Bool {
   any strip in strips { strip.holds(x, y) }
@@ -169,6 +192,32 @@ internal inline fn Strip.bounds(self) -> Rect {
   proof bits.ends_bound(@bits)
   (x, y) = (Int(@x), Int(@y))
   Rect { left: x + @bits.trailing_zeros(), top: y, right: x + @bits.bit_width(), bottom: y + 1 }
+}
+
+// Returns the smallest rectangle around this one and some strips.
+internal inline fn Rect.joined_with(self, strips: [Strip]) -> Rect {
+  claim result.left <= @left
+    and result.top <= @top
+    and @right <= result.right
+    and @bottom <= result.bottom
+  claim every x: Int, y: Int {
+    if is_listed(strips, x, y) { result.holds(x, y) }
+  }
+
+  var all = self
+  for at, strip in strips {
+    invariant all.left <= @left
+      and all.top <= @top
+      and @right <= all.right
+      and @bottom <= all.bottom
+    invariant every x: Int, y: Int {
+      if is_listed(strips[..at], x, y) { all.holds(x, y) }
+    }
+
+    all = all.joined(strip.bounds())
+  }
+
+  all
 }
 
 // An edit reached past the edge of the map.

@@ -55,6 +55,29 @@ internal inline fn Grid.of(board: Bitboard, rect: Rect) -> Grid {
   grid
 }
 
+internal inline fn Grid.of_strips(strips: [Strip], rect: Rect) -> Grid {
+  proved require every x: Int, y: Int {
+    if is_listed(strips, x, y) { rect.holds(x, y) }
+  }
+
+  claim result.is_of(rect)
+  claim every x: Int, y: Int { result.holds(x, y) == is_listed(strips, x, y) }
+
+  var grid = Grid.new(rect)
+  for at, strip in strips {
+    invariant grid.is_of(rect)
+    invariant every x: Int, y: Int { grid.holds(x, y) == is_listed(strips[..at], x, y) }
+
+    prove every x: Int, y: Int {
+      if strip.holds(x, y) { is_listed(strips, x, y) }
+    }
+
+    grid.add(strip)
+  }
+
+  grid
+}
+
 // Combines each cell with the same one of a board.
 internal inline fn Grid.combine(edit self, board: Bitboard, how: Merge) {
   proved require @is_tidy()
@@ -300,7 +323,7 @@ inline fn Grid.fill_column(edit self, left: Int, part: Rect) {
 }
 
 // Sets the cells of a strip, which have to be in the grid.
-internal inline fn Grid.add(edit self, strip: Strip) {
+inline fn Grid.add(edit self, strip: Strip) {
   proved require @is_tidy() and every x: Int, y: Int {
     if strip.holds(x, y) { @rect.holds(x, y) }
   }
@@ -608,6 +631,7 @@ internal inline fn Grid.flood_from(
   edit self,
   x: Int,
   y: Int,
+  edit pending: List<Strip>,
   edit cleared: List<Strip>,
   lists: Bool,
   region: ProofOnly<Cells>,
@@ -619,7 +643,8 @@ internal inline fn Grid.flood_from(
     if (old self).holds(cell.x, cell.y) and not @holds(cell.x, cell.y) { region.has(cell) }
   }
 
-  var pending = List<Strip>()
+  claim if lists { extends(cleared, old cleared, old self, self) }
+
   start = @word_start(x)
   seed = Strip.at(start, y, u64(1) << (x - start))
   prove every a: Int, b: Int { seed.holds(a, b) == (a == x and b == y) }

@@ -24,9 +24,7 @@ Refused is Shown {
 // doors that would be cut off, each in reading order.
 pub fn Town.obstacles(self, footprint: Footprint, site: Site) -> List<Obstacle> {
   claim every found: Obstacle {
-    if found.reason is not :cuts_off_door {
-      result.has(found) == @is_under(footprint.turned(site.rotation).tiles, site, found)
-    }
+    result.has(found) == @prevents(footprint.turned(site.rotation).tiles, site, found)
   }
 
   claim if result.is_empty() {
@@ -49,11 +47,16 @@ pub fn Town.obstacles(self, footprint: Footprint, site: Site) -> List<Obstacle> 
     @object_to(tile, site.x + tile.x, site.y + tile.y, edit obstacles)
   }
 
-  spec under = obstacles
-  for door in @doors_cut_off(turned, site) {
-    invariant obstacles.size >= under.size
+  doors = @doors_cut_off(turned, site)
+  for at, door in doors {
     invariant every found: Obstacle {
-      if found.reason is not :cuts_off_door { obstacles.has(found) == under.has(found) }
+      obstacles.has(found)
+        == (@is_under(turned.tiles, site, found)
+          or (found.reason is :cuts_off_door and doors[..at].has(Cell { x: found.x, y: found.y })))
+    }
+
+    invariant if obstacles.is_empty() {
+      every tile in turned.tiles { @suits(tile, site.x + tile.x, site.y + tile.y) }
     }
 
     obstacles.push(Obstacle { x: door.x, y: door.y, reason: :cuts_off_door })
@@ -68,21 +71,22 @@ pub fn Town.build(edit self, footprint: Footprint, site: Site) fails Refused {
   claim if fails { identical(self, old self) }
   claim if fails refused { refused.obstacles == (old self).obstacles(footprint, site) }
   claim if succeeds {
-    @adds_to(old self, footprint.turned(site.rotation).tiles, site)
+    adds_to(@layers, old @layers, footprint.turned(site.rotation).tiles, site)
   }
 
-  // No door that could be reached is lost, and the record of what can be reached stays right.
-  tested claim if (old self).is_intact() {
-    @is_intact()
-      and every door in (old self).reachable_doors().cells() { @reachable().has(door.x, door.y) }
+  // No door that could be reached is lost.
+  claim every door: Cell {
+    if (old self).holds(:door, door.x, door.y) and (old self).can_reach(door) { @can_reach(door) }
   }
 
   obstacles = @obstacles(footprint, site)
   if not obstacles.is_empty() { fail Refused { obstacles } }
 
   turned = footprint.turned(site.rotation)
+  spec before = self
   for index, tile in turned.tiles {
-    invariant @adds_to(old self, turned.tiles[..index], site)
+    invariant @layers.size == 6 and every cells in @layers { cells.is_size_of(@reached) }
+    invariant adds_to(@layers, before.layers, turned.tiles[..index], site)
 
     cell = Area { x: site.x + tile.x, y: site.y + tile.y }
     match tile.role {
@@ -92,7 +96,18 @@ pub fn Town.build(edit self, footprint: Footprint, site: Site) fails Refused {
     }
   }
 
-  @close_off(Rect.at(site.x, site.y, turned.width, turned.height))
+  (ground, box) =
+    (ground_of(@layers, @square), Rect.at(site.x, site.y, turned.width, turned.height))
+  proof ground_changed(@reached, ground_in(before.layers, @square), ground.cells(), @square, box)
+  ground.close_off(edit @reached, box)
+  proof same_ground(ground.cells(), before.ground_around(turned.tiles, site), @square)
+  prove every door: Cell { not before.loses_door(turned.tiles, site, door) } by {
+    prove not before.prevents(turned.tiles, site, Obstacle {
+      x: door.x,
+      y: door.y,
+      reason: :cuts_off_door,
+    })
+  }
 }
 
 // Adds an obstacle for each reason that a tile can't go on a cell.
@@ -126,26 +141,106 @@ fn lack(layer: Layer, x: Int, y: Int) -> Obstacle { Obstacle { x, y, reason: :la
 // Lists the doors that can be reached now, and couldn't with the building there. Those right under
 // it are left to `object_to`.
 fn Town.doors_cut_off(self, turned: Footprint, site: Site) -> List<Cell> {
-  solids = turned.solids()
-  var covered = List<Strip>(), doors = List<Cell>()
+  spec before = ground_in(@layers, @square)
+  spec after = @ground_around(turned.tiles, site)
+
+  claim every cell: Cell { result.has(cell) == @loses_door(turned.tiles, site, cell) }
+
+  covered = @reached_under(turned.solids(), site)
+  proof ground_changed(@reached, before, after, @square, largest_map)
+  prove every cell: Cell { @reached.holds(cell.x, cell.y) == @can_reach(cell) }
+  @doors_in(cut_off_by(@reached, @square, covered, proof_only(after)))
+}
+
+// Returns the reached cells that a building's solid ones would take out of the ground.
+inline fn Town.reached_under(self, solids: [Strip], site: Site) -> List<Strip> {
+  claim every x: Int, y: Int {
+    is_listed(result, x, y)
+      == (is_listed(solids, x - site.x, y - site.y)
+        and @reached.holds(x, y)
+        and not @square.holds(x, y))
+  }
+
+  var covered = List<Strip>()
   covered.reserve(solids.size)
-  for solid in solids {
+  for at, solid in solids {
+    invariant every x: Int, y: Int {
+      is_listed(covered, x, y)
+        == (is_listed(solids[..at], x - site.x, y - site.y)
+          and @reached.holds(x, y)
+          and not @square.holds(x, y))
+    }
+
     // What hangs over the left edge is shifted out.
     (left, y) = (site.x + solid.x, site.y + solid.y)
     x = max(left, 0)
     if x - left >= 64 or not @reached.is_on_map(x, y) { continue }
 
     cells = (solid.bits >> (x - left)) & @reached.bits_at(x, y) & ~@square.rect().bits_at(x, y)
+    prove every bit in 0..64 {
+      has_bit(cells, bit)
+        == (has_bit(solid.bits, x + bit - left)
+          and @reached.holds(x + bit, y)
+          and not @square.holds(x + bit, y))
+    }
+
     if cells != 0 { covered.push(Strip.at(x, y, cells)) }
   }
 
-  for strip in @cut_off_by(covered) {
-    bits.each_set(0, strip.bits & @layer(:door).bits_at(strip.x, strip.y), bit => {
-      doors.push(Cell { x: strip.x + bit, y: strip.y })
-    })
+  covered
+}
+
+// Lists the doors that some strips have, in reading order.
+inline fn Town.doors_in(self, strips: [Strip]) -> List<Cell> {
+  claim every cell: Cell {
+    result.has(cell) == (is_listed(strips, cell.x, cell.y) and @holds(:door, cell.x, cell.y))
+  }
+
+  var doors = List<Cell>()
+  for at, strip in strips {
+    invariant every cell: Cell {
+      doors.has(cell) == (is_listed(strips[..at], cell.x, cell.y) and @holds(:door, cell.x, cell.y))
+    }
+
+    Strip { ..strip, bits: strip.bits & @layer(:door).bits_at(strip.x, strip.y) }.list(edit doors)
   }
 
   doors.sorted_by(door => (door.y, door.x))
+}
+
+// Whether this prevents putting some tiles at a site.
+pub spec fn Town.prevents(self, tiles: [Tile], site: Site, found: Obstacle) -> Bool {
+  if found.reason is :cuts_off_door {
+    @loses_door(tiles, site, Cell { x: found.x, y: found.y })
+  } else {
+    @is_under(tiles, site, found)
+  }
+}
+
+// Whether a cell is a door that can be reached, and that the tiles would cut off without covering.
+pub spec fn Town.loses_door(self, tiles: [Tile], site: Site, cell: Cell) -> Bool {
+  ground = @ground_around(tiles, site)
+  @holds(:door, cell.x, cell.y)
+    and @can_reach(cell)
+    and ground.has(cell)
+    and not is_reached(ground, @square, cell)
+}
+
+// The cells that people could stand on with the tiles at a site.
+pub spec fn Town.ground_around(self, tiles: [Tile], site: Site) -> Cells {
+  opaque
+
+  claim every cell: Cell {
+    result.has(cell)
+      == (ground_in(@layers, @square).has(cell)
+        and (@square.holds(cell.x, cell.y)
+          or not has_role_at(tiles, :solid, cell.x - site.x, cell.y - site.y)))
+  }
+
+  ground_in(@layers, @square).filter(cell => {
+    @square.holds(cell.x, cell.y)
+      or not has_role_at(tiles, :solid, cell.x - site.x, cell.y - site.y)
+  })
 }
 
 // Whether this is a reason that one of the tiles can't go where it would lie.
@@ -179,11 +274,11 @@ pub spec fn asks_for(tile: Tile, layer: Layer) -> Bool {
   }
 }
 
-// It has the layers of the earlier town, with the solid tiles and the doors added.
-pub spec fn Town.adds_to(self, before: Town, tiles: [Tile], site: Site) -> Bool {
-  every layer: Layer, x: Int, y: Int {
-    @holds(layer, x, y)
-      == (before.holds(layer, x, y)
+// The layers are the earlier ones, with the solid tiles and the doors added.
+pub spec fn adds_to(layers: [Bitboard], before: [Bitboard], tiles: [Tile], site: Site) -> Bool {
+  layers.size == 6 and before.size == 6 and every layer: Layer, x: Int, y: Int {
+    layers[Int(layer)].holds(x, y)
+      == (before[Int(layer)].holds(x, y)
         or (layer is :built and has_role_at(tiles, :solid, x - site.x, y - site.y))
         or (layer is :door and has_role_at(tiles, :door, x - site.x, y - site.y)))
   }

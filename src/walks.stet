@@ -1,5 +1,5 @@
 // What it means to walk from one place to another. This is only for claims, and none of it runs.
-import ./geometry { Area, Cell, Rect }
+import ./geometry { Area, Cell, Rect, max_side }
 
 pub type Cells = SpecSet<Cell>
 
@@ -35,6 +35,24 @@ pub spec fn leads_within(ground: Cells, starts: Cells, end: Cell, steps: Int) ->
       or (steps > 0 and any last: Cell {
         are_beside(last, end) and leads_within(ground, starts, last, steps - 1)
       }))
+}
+
+// Whether there's a walk to a cell from the town square.
+pub spec fn is_reached(ground: Cells, square: Area, cell: Cell) -> Bool {
+  leads_to(ground, cells_of(square), cell)
+}
+
+// It has the cells of any map.
+pub const largest_map = Rect { left: 0, top: 0, right: max_side, bottom: max_side }
+
+pub spec fn cells_of(area: Area) -> Cells {
+  opaque
+
+  claim every cell: Cell {
+    result.has(cell) == (largest_map.holds(cell.x, cell.y) and area.holds(cell.x, cell.y))
+  }
+
+  cells_where(largest_map, cell => area.holds(cell.x, cell.y))
 }
 
 // The cells of a rectangle that pass a test.
@@ -158,4 +176,55 @@ proof fn steps_keep(ground: Cells, starts: Cells, fact: fn(Cell) -> Bool, steps:
   } by {
     unfold leads_within(ground, starts, cell, steps)
   }
+}
+
+// What's the same for any two cells of an area that are side by side is the same all over it.
+internal proof fn area_is_one_piece(area: Area, fact: fn(Cell) -> Bool) {
+  require 0 <= area.x <= max_side and 0 <= area.y <= max_side
+  require every a: Cell, b: Cell {
+    if area.holds(a.x, a.y) and area.holds(b.x, b.y) and are_beside(a, b) { fact(a) == fact(b) }
+  }
+
+  claim every cell: Cell {
+    if area.holds(cell.x, cell.y) { fact(cell) == fact(Cell { x: area.x, y: area.y }) }
+  }
+
+  prove every cell: Cell {
+    if area.holds(cell.x, cell.y) { fact(cell) == fact(Cell { x: area.x, y: area.y }) }
+  } by {
+    leads_to_corner(area, fact, cell)
+  }
+}
+
+proof fn leads_to_corner(area: Area, fact: fn(Cell) -> Bool, cell: Cell) {
+  require area.holds(cell.x, cell.y)
+  require every a: Cell, b: Cell {
+    if area.holds(a.x, a.y) and area.holds(b.x, b.y) and are_beside(a, b) { fact(a) == fact(b) }
+  }
+
+  decreases cell.x - area.x + cell.y - area.y
+  claim fact(cell) == fact(Cell { x: area.x, y: area.y })
+
+  if cell.x > area.x or cell.y > area.y {
+    nearer = if cell.x > area.x {
+      Cell { x: cell.x - 1, y: cell.y }
+    } else {
+      Cell { x: cell.x, y: cell.y - 1 }
+    }
+
+    leads_to_corner(area, fact, nearer)
+    prove are_beside(nearer, cell)
+  }
+}
+
+internal proof fn same_ground(ground: Cells, other: Cells, square: Area) {
+  require every cell: Cell { ground.has(cell) == other.has(cell) }
+  claim every cell: Cell {
+    is_reached(ground, square, cell) == is_reached(other, square, cell)
+  }
+
+  walks_go_on(ground, cells_of(square))
+  walks_go_on(other, cells_of(square))
+  walks_keep(ground, cells_of(square), cell => is_reached(other, square, cell))
+  walks_keep(other, cells_of(square), cell => is_reached(ground, square, cell))
 }
