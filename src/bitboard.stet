@@ -486,7 +486,7 @@ internal inline fn Bitboard.fill_strips(edit self, strips: [Strip], is_set: Bool
   }
 }
 
-inline fn Bitboard.fill_strip(edit self, strip: Strip, is_set: Bool) {
+internal inline fn Bitboard.fill_strip(edit self, strip: Strip, is_set: Bool) {
   claim @is_size_of(old self)
   claim every x: Int, y: Int {
     @holds(x, y) == if strip.holds(x, y) { is_set } else { (old self).holds(x, y) }

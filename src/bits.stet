@@ -114,6 +114,22 @@ internal inline fn fill(edit words: [u64], start: Size, end: Size, is_set: Bool)
   }
 }
 
+internal inline fn merge_all(edit ours: [u64], theirs: [u64], how: Merge) {
+  require ours.size == theirs.size
+  claim every at in 0..ours.size, bit in 0..64 {
+    has_bit(ours[at], bit) == how.of_cells(has_bit((old ours)[at], bit), has_bit(theirs[at], bit))
+  }
+
+  for index in 0..theirs.size {
+    invariant every at in index..ours.size { ours[at] == (old ours)[at] }
+    invariant every at in 0..index, bit in 0..64 {
+      has_bit(ours[at], bit) == how.of_cells(has_bit((old ours)[at], bit), has_bit(theirs[at], bit))
+    }
+
+    ours[index] = how.of_words(ours[index], theirs[index])
+  }
+}
+
 internal inline fn add_to_each(edit words: [u64], added: u64) {
   claim every at in 0..words.size { words[at] == (old words)[at] | added }
 
@@ -170,6 +186,10 @@ internal proof fn lowest_is_first(word: u64) {
 }
 
 internal proof fn ends_bound(word: u64) {
+  claim if word != 0 {
+    has_bit(word, word.trailing_zeros()) and has_bit(word, word.bit_width() - 1)
+  }
+
   claim every bit in 0..64 {
     if has_bit(word, bit) { word.trailing_zeros() <= bit < word.bit_width() }
   }

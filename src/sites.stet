@@ -3,7 +3,7 @@ import ./bitboard { Bitboard, band_height, put_word, word_of }
 import ./bits
 import ./erosion { Eroder }
 import ./footprint { Footprint }
-import ./geometry { Rect, Side, Strip }
+import ./geometry { Coordinate, Rect, Side, Strip }
 import ./nearest { Found, Point, Shadows, nearest_set }
 
 internal type Sites {
@@ -16,9 +16,18 @@ internal type Sites {
   // For each band, the sites that fit but would cut a door off. Strips start where words do.
   withheld_by_band: List<List<Strip>>,
 }
+  claim @offered.is_size_of(@fitting) and is_part_of(@offered, @fitting)
+  claim @shadows.covers(@fitting)
+
+internal spec fn is_part_of(part: Bitboard, whole: Bitboard) -> Bool {
+  every x: Int, y: Int {
+    if part.holds(x, y) { whole.holds(x, y) }
+  }
+}
 
 // Returns masks with no sites. `empty` is a clear board of the map's size.
 internal fn Sites.new(shape: Footprint, empty: Bitboard) -> Sites {
+  proved require every x: Int, y: Int { not empty.holds(x, y) }
   claim result.fitting == empty
 
   bands = empty.height.ceil_div(band_height)
@@ -52,12 +61,14 @@ internal simd fn Sites.load(edit self, rows: Rect, eroder: Eroder, shape: Size) 
   if sites.is_empty() { return }
   for band in sites.top / band_height..sites.bottom.ceil_div(band_height) {
     invariant @fitting.is_size_of(old @fitting)
+      and is_part_of(@offered, @fitting)
+      and @shadows.covers(@fitting)
     invariant @is_clear_from(min(band * band_height, sites.bottom))
 
     top = band * band_height
     count = min(band_height, sites.bottom - top)
     eroded = eroder.rows(shape, top, top + count)[..count * stride]
-    if not @shadows.cast(top, eroded) { continue }
+    if not @shadows.cast(top, eroded, stride) { continue }
 
     prove every column in 0..stride, row in count..band_height {
       word_of(eroded, stride, column, row) == 0
@@ -128,16 +139,40 @@ internal fn Sites.offer_all(edit self) { @offered = @fitting }
 internal fn Sites.reload(edit self, sites: Rect, eroder: Eroder, shape: Size) {
   if sites.is_empty() { return }
   @offered.replace(sites, (x, y) => eroder.word(shape, x, y))
-  @fitting.replace(sites, (x, y) => {
-    word = eroder.word(shape, x, y)
-    @shadows.add(x, y, word)
-    word
-  })
+  @fitting.replace(sites, (x, y) => eroder.word(shape, x, y))
+  cover(edit @shadows, @fitting, sites)
+}
+
+// Makes the shadows cover a board that has only changed in a rectangle.
+inline fn cover(edit shadows: Shadows, board: Bitboard, rect: Rect) {
+  proved require rect.right <= board.width
+  proved require every x: Int, y: Int {
+    if board.holds(x, y) and not rect.holds(x, y) { shadows.holds(x, y) }
+  }
+
+  claim shadows.covers(board)
+
+  for y in rect.top..rect.bottom {
+    invariant every a: Int, b: Int {
+      if board.holds(a, b) and not (rect.holds(a, b) and b >= y) { shadows.holds(a, b) }
+    }
+
+    for column in rect.left >> 6..(rect.right + 63) >> 6 {
+      invariant every a: Int, b: Int {
+        if board.holds(a, b)
+            and not (rect.holds(a, b) and (b > y or (b == y and a >> 6 >= column))) {
+          shadows.holds(a, b)
+        }
+      }
+
+      shadows.add(column * 64, y, board.word(column * 64, y))
+    }
+  }
 }
 
 // Stops offering some sites. The strip has to start where a word does.
 internal inline fn Sites.withhold(edit self, sites: Strip) {
-  @offered.flip(Strip { ..sites, bits: sites.bits & @offered.word(sites.x, sites.y) })
+  @offered.fill_strip(sites, false)
   @withheld_by_band[sites.y / band_height].push(sites)
 }
 
@@ -153,12 +188,16 @@ internal fn Sites.release(edit self, sites: Rect) {
   if sites.is_empty() { return }
   (first, end) = (sites.top / band_height, sites.bottom.ceil_div(band_height))
   for edit strips in @withheld_by_band[first..end] {
+    invariant @offered.is_size_of(@fitting) and is_part_of(@offered, @fitting)
+
     for edit strip in strips {
+      invariant @offered.is_size_of(@fitting) and is_part_of(@offered, @fitting)
+
       (x, y) = (Int(strip.x), Int(strip.y))
       released = strip.bits & sites.bits_at(x, y)
       if released == 0 { continue }
       strip.bits ^= released
-      @offered.flip(Strip.at(x, y, released & @fitting.word(x, y) & ~@offered.word(x, y)))
+      @offered.fill_strip(Strip.at(x, y, released & @fitting.bits_at(x, y)), true)
     }
 
     strips.retain(strip => strip.bits != 0)
@@ -167,6 +206,16 @@ internal fn Sites.release(edit self, sites: Rect) {
 
 // Returns the offered site that puts the middle of the box nearest to the middle of a cell, if
 // that's less than `best`, or else `best`.
-internal inline fn Sites.nearest(self, x: Int, y: Int, best: Found) -> Found {
+internal inline fn Sites.nearest(self, x: Coordinate, y: Coordinate, best: Found) -> Found {
+  claim result.improves_on(best, @offered, @point_for(x, y))
+  claim every a: Int, b: Int {
+    if @offered.holds(a, b) { result.beats(@point_for(x, y), a, b) }
+  }
+
   nearest_set(@offered, @shadows, Point { x: 2 * x + 1 - @width, y: 2 * y + 1 - @height }, best)
+}
+
+// Where the box's top left cell would be, if its middle were on the middle of a cell.
+internal spec fn Sites.point_for(self, x: Coordinate, y: Coordinate) -> Point {
+  Point { x: 2 * x + 1 - @width, y: 2 * y + 1 - @height }
 }
