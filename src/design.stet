@@ -1,8 +1,8 @@
 // A footprint, in the forms that a survey of one map needs.
 import ./access { Mass }
-import ./erosion { Plan }
 import ./footprint { Footprint, Rotation }
 import ./geometry { Rect }
+import ./plan { Plan }
 
 internal type Design {
   // The different shapes that it turns into, starting with the one that faces north.

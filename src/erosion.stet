@@ -9,95 +9,10 @@ import cpu/simd512
 
 import ./bitboard { Bitboard }
 import ./bits
-import ./footprint { Footprint, Needs, Tile }
-import ./geometry { Area, Rect }
+import ./geometry { Rect }
 import ./grid { lanes }
+import ./plan { Demand, Plan, Term }
 import ./town { Town }
-
-// Covers the chosen tiles with rectangles, each a stack of equal runs. The tiles have to be in
-// reading order.
-internal fn rectangles_of(tiles: [Tile], is_chosen: fn(Tile) -> Bool) -> List<Area> {
-  var rectangles = List<Area>(), latest = Map<(Int, Int), Size>()
-  for run in runs_of(tiles, is_chosen) {
-    columns: (Int, Int) = (run.x, run.width)
-    if latest.get(columns) is some(index)
-        and rectangles[index].y + rectangles[index].height == run.y {
-      rectangles[index].height += 1
-    } else {
-      latest[columns] = rectangles.size
-      rectangles.push(run)
-    }
-  }
-
-  rectangles
-}
-
-// Joins the chosen tiles that are side by side into areas of one row.
-internal fn runs_of(tiles: [Tile], is_chosen: fn(Tile) -> Bool) -> List<Area> {
-  var runs = List<Area>()
-  for tile in tiles {
-    if not is_chosen(tile) { continue }
-    if runs.last() is some(run) and run.y == tile.y and run.x + run.width == tile.x {
-      runs[runs.size - 1].width += 1
-    } else {
-      runs.push(Area { x: tile.x, y: tile.y })
-    }
-  }
-
-  runs
-}
-
-// A rectangle of one of a plan's shapes, and whether it's the first of that shape's to be applied.
-data Term { area: Area, shape: Size, is_first: Bool = false }
-
-// All the rectangles whose cells ask the same of the map, by width and then by height.
-data Demand { needs: Needs, is_solid: Bool, terms: List<Term> }
-
-// `width` and `height` are the greatest of any shape.
-internal type Plan {
-  shape_count: Size,
-  width: Int,
-  internal readonly height: Int,
-  demands: List<Demand>,
-}
-
-// It leaves out any shape that's too large for the map.
-internal fn Plan.new(shapes: [Footprint], map: Rect) -> Plan {
-  var demands = List<Demand>(), width = 1, height = 1
-  for index, shape in shapes {
-    if shape.width > map.width() or shape.height > map.height() { continue }
-    (width, height) = (max(width, shape.width), max(height, shape.height))
-    for tile in shape.tiles {
-      if demands.any(demand => demand.is_for(tile)) { continue }
-      demands.push(Demand { needs: tile.needs, is_solid: tile.role is :solid, terms: [] })
-    }
-
-    for edit demand in demands {
-      for area in rectangles_of(shape.tiles, tile => demand.is_for(tile)) {
-        demand.terms.push(Term { area, shape: index })
-      }
-    }
-  }
-
-  for edit demand in demands {
-    demand.terms.sort_by(term => (term.area.width, term.area.height))
-  }
-
-  // Water and roads are likeliest to rule out all the sites, and save the rest of the work.
-  demands.sort_by(demand => (not demand.needs.water, not demand.needs.road))
-  var is_started = List.filled(shapes.size, false)
-  for edit demand in demands {
-    for edit term in demand.terms {
-      term.is_first = not replace(edit is_started[term.shape], true)
-    }
-  }
-
-  Plan { shape_count: shapes.size, width, height, demands }
-}
-
-fn Demand.is_for(self, tile: Tile) -> Bool {
-  tile.needs == @needs and (tile.role is :solid) == @is_solid
-}
 
 // Scratch space. Each list has some rows of the map end to end, `stride` words apart, from the word
 // whose first cell is (`left`, `top`).
@@ -108,8 +23,9 @@ internal type Eroder {
   // The cells that meet a demand, eroded across, and then those eroded down too.
   across: List<u64> = [],
   down: List<u64> = [],
-  // The sites that each shape has left.
+  // The sites that each shape has left. Until it's started, its words are left over from before.
   sites: List<List<u64>> = [],
+  is_started: List<Bool> = [],
 }
 
 internal fn Eroder.new() -> Eroder { Eroder {} }
@@ -144,9 +60,11 @@ internal simd fn Eroder.erode(edit self, plan: Plan, town: Town, sites: Rect) {
   @down.grow_to(room, 0)
   @sites.grow_to(plan.shape_count, [])
   for edit words in @sites[..plan.shape_count] { words.grow_to(size, 0) }
-  for demand in plan.demands {
-    @load(demand, town, cells)
-    @apply(demand.terms, cells.height(), size)
+  @is_started.clear()
+  @is_started.grow_to(plan.shape_count, false)
+  for stage in plan.stages {
+    @load(stage.demand, town, cells)
+    @apply(stage.terms, cells.height(), size)
     if @sites[..plan.shape_count].all(words => words[..size].all(word => word == 0)) { return }
   }
 }
@@ -214,7 +132,7 @@ inline fn Eroder.apply(edit self, terms: [Term], rows: Int, size: Size) {
     corner = term.area.y * @stride * 64 + term.area.x
     edit sites = @sites[term.shape][..size]
     eroded = if height == 1 { @across[..] } else { @down[..] }
-    if term.is_first {
+    if not replace(edit @is_started[term.shape], true) {
       merge_shifted(edit sites, eroded, corner, (_, cells) => cells)
     } else {
       merge_shifted(edit sites, eroded, corner, (left, cells) => left & cells)

@@ -18,12 +18,12 @@
 // A wall that reaches the window's edge is *loose*. Two loose walls may be one, so a building that
 // touches two may need a larger window.
 import ./bits
-import ./erosion { runs_of }
 import ./footprint { Footprint }
 import ./forest { Forest, Link }
 import ./geometry { Rect }
 import ./grid { Grid }
 import ./hazards { Hazards }
+import ./plan { runs_of }
 import ./ranks { Ranks }
 
 const first_margin = 8

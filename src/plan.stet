@@ -1,0 +1,275 @@
+// Cuts a footprint's shapes into rectangles whose cells all ask the same of the map.
+import ./footprint { Footprint, Needs, Tile }
+import ./geometry { Area, Rect }
+
+// Covers the chosen tiles with rectangles, each a stack of equal runs. They're fewest if the tiles
+// are in reading order.
+fn rectangles_of(tiles: [Tile], is_chosen: fn(Tile) -> Bool) -> List<Area> {
+  claim every x: Int, y: Int {
+    is_covered(result, x, y)
+      == any tile in tiles { is_chosen(tile) and tile.x == x and tile.y == y }
+  }
+
+  var rectangles = List<Area>(), latest = Map<(Int, Int), Size>()
+  runs = runs_of(tiles, is_chosen)
+  for at, run in runs {
+    invariant every x: Int, y: Int { is_covered(rectangles, x, y) == is_covered(runs[..at], x, y) }
+    invariant every key, index in latest {
+      index < rectangles.size and key.0 == rectangles[index].x and key.1 == rectangles[index].width
+    }
+
+    columns: (Int, Int) = (run.x, run.width)
+    if latest.get(columns) is some(index)
+        and rectangles[index].y + rectangles[index].height == run.y {
+      spec before = rectangles
+      rectangles[index].height += 1
+      proof one_grows(before, rectangles, index, run)
+    } else {
+      latest[columns] = rectangles.size
+      rectangles.push(run)
+    }
+  }
+
+  rectangles
+}
+
+// Joins the chosen tiles that are side by side into areas of one row.
+internal fn runs_of(tiles: [Tile], is_chosen: fn(Tile) -> Bool) -> List<Area> {
+  claim every run in result { run.height == 1 }
+  claim every x: Int, y: Int {
+    is_covered(result, x, y)
+      == any tile in tiles { is_chosen(tile) and tile.x == x and tile.y == y }
+  }
+
+  var runs = List<Area>()
+  for at, tile in tiles {
+    invariant every run in runs { run.height == 1 }
+    invariant every x: Int, y: Int {
+      is_covered(runs, x, y)
+        == any done in tiles[..at] { is_chosen(done) and done.x == x and done.y == y }
+    }
+
+    if not is_chosen(tile) { continue }
+    if runs.last() is some(run) and run.y == tile.y and run.x + run.width == tile.x {
+      spec before = runs
+      runs[runs.size - 1].width += 1
+      proof one_grows(before, runs, runs.size - 1, Area { x: tile.x, y: tile.y })
+    } else {
+      runs.push(Area { x: tile.x, y: tile.y })
+    }
+  }
+
+  runs
+}
+
+spec fn is_covered(areas: [Area], x: Int, y: Int) -> Bool {
+  any area in areas { area.holds(x, y) }
+}
+
+proof fn one_grows(before: [Area], after: [Area], index: Int, added: Area) {
+  require 0 <= index < before.size, after == before.with_item_at(index, after[index])
+  require every x: Int, y: Int {
+    after[index].holds(x, y) == (before[index].holds(x, y) or added.holds(x, y))
+  }
+
+  claim every x: Int, y: Int {
+    is_covered(after, x, y) == (is_covered(before, x, y) or added.holds(x, y))
+  }
+}
+
+// What a tile asks of the cell that it lies on.
+internal data Demand { needs: Needs, is_solid: Bool }
+
+inline fn Demand.of(tile: Tile) -> Demand {
+  Demand { needs: tile.needs, is_solid: tile.role is :solid }
+}
+
+internal spec fn Demand.is_of(self, tile: Tile) -> Bool {
+  tile.needs == @needs and (tile.role is :solid) == @is_solid
+}
+
+// A rectangle of one of a plan's shapes.
+internal data Term { area: Area, shape: Size }
+
+// All the rectangles whose cells have one demand, by width and then by height.
+internal data Stage { demand: Demand, terms: List<Term> }
+
+// `width` and `height` are the greatest of any shape.
+internal type Plan {
+  internal readonly map: Rect,
+  internal readonly shapes: ProofOnly<List<Footprint>>,
+  internal readonly shape_count: Size,
+  internal readonly width: Int,
+  internal readonly height: Int,
+  internal readonly stages: List<Stage>,
+}
+  claim @shape_count == @shapes.size and @width >= 1 and @height >= 1
+  claim every shape in @shapes {
+    if has_room(@map, shape) { shape.width <= @width and shape.height <= @height }
+  }
+  claim every stage in @stages { stage.is_cut_from(@shapes, @map) }
+  claim has_every_demand(@stages, @shapes, @map)
+
+internal spec fn has_room(map: Rect, shape: Footprint) -> Bool {
+  shape.width <= map.right - map.left and shape.height <= map.bottom - map.top
+}
+
+// Each tile's demand has a stage.
+internal spec fn has_every_demand(stages: [Stage], shapes: [Footprint], map: Rect) -> Bool {
+  opaque
+  every shape in shapes, tile in shape.tiles {
+    if has_room(map, shape) {
+      any stage in stages { stage.demand.is_of(tile) }
+    }
+  }
+}
+
+// Its terms are in order, and cover just the tiles that have its demand.
+internal spec fn Stage.is_cut_from(self, shapes: [Footprint], map: Rect) -> Bool {
+  opaque
+  are_in_order(@terms) and are_cut_from(@terms, @demand, shapes, map)
+}
+
+internal spec fn are_in_order(terms: [Term]) -> Bool {
+  every at in 1..terms.size {
+    (earlier, area) = (terms[at - 1].area, terms[at].area)
+    earlier.width < area.width or (earlier.width == area.width and earlier.height <= area.height)
+  }
+}
+
+internal spec fn are_cut_from(
+  terms: [Term],
+  demand: Demand,
+  shapes: [Footprint],
+  map: Rect,
+) -> Bool {
+  (every term in terms {
+    term.shape < shapes.size
+      and has_room(map, shapes[term.shape])
+      and is_part(term.area, shapes[term.shape], demand)
+  })
+    and every index, shape in shapes {
+      if has_room(map, shape) { covers_tiles(terms, index, shape, demand) }
+    }
+}
+
+// Each cell of the area is a tile with this demand.
+internal spec fn is_part(area: Area, shape: Footprint, demand: Demand) -> Bool {
+  opaque
+  0 <= area.x <= shape.width - area.width
+    and 0 <= area.y <= shape.height - area.height
+    and every x: Int, y: Int {
+      if area.holds(x, y) {
+        any tile in shape.tiles { demand.is_of(tile) and tile.x == x and tile.y == y }
+      }
+    }
+}
+
+internal spec fn covers_tiles(terms: [Term], index: Int, shape: Footprint, demand: Demand) -> Bool {
+  every tile in shape.tiles {
+    if demand.is_of(tile) {
+      any term in terms { term.shape == index and term.area.holds(tile.x, tile.y) }
+    }
+  }
+}
+
+// It leaves out any shape that's too large for the map.
+internal fn Plan.new(shapes: [Footprint], map: Rect) -> Plan {
+  claim result.map == map and result.shapes == shapes
+
+  var demands = List<Demand>(), width = 1, height = 1
+  for index, shape in shapes {
+    invariant width >= 1 and height >= 1
+    invariant every done in shapes[..index] {
+      if has_room(map, done) {
+        done.width <= width and done.height <= height and are_listed(done.tiles, demands)
+      }
+    }
+
+    if not is_small_enough(shape, map) { continue }
+    (width, height) = (max(width, shape.width), max(height, shape.height))
+    list_demands(shape.tiles, edit demands)
+  }
+
+  // Water and roads are likeliest to rule out all the sites, and save the rest of the work.
+  demands.sort_by(demand => (not demand.needs.water, not demand.needs.road))
+  prove every shape in shapes {
+    if has_room(map, shape) { are_listed(shape.tiles, demands) }
+  }
+
+  var stages = List<Stage>()
+  for at, demand in demands {
+    invariant stages.size == at and every index, stage in stages {
+      stage.demand == demands[index] and stage.is_cut_from(shapes, map)
+    }
+
+    stages.push(Stage.new(demand, shapes, map))
+  }
+
+  prove every at, demand in demands { stages[at].demand == demand }
+  Plan { map, shapes: proof_only(shapes), shape_count: shapes.size, width, height, stages }
+}
+
+inline fn is_small_enough(shape: Footprint, map: Rect) -> Bool {
+  shape.width <= map.width() and shape.height <= map.height()
+}
+
+spec fn are_listed(tiles: [Tile], demands: [Demand]) -> Bool {
+  every tile in tiles {
+    demands.has(Demand { needs: tile.needs, is_solid: tile.role is :solid })
+  }
+}
+
+inline fn list_demands(tiles: [Tile], edit demands: List<Demand>) {
+  claim are_listed(tiles, demands) and every demand in old demands { demands.has(demand) }
+
+  for at, tile in tiles {
+    invariant are_listed(tiles[..at], demands)
+      and every demand in old demands { demands.has(demand) }
+
+    demands.push_unique(Demand.of(tile))
+  }
+}
+
+fn Stage.new(demand: Demand, shapes: [Footprint], map: Rect) -> Stage {
+  claim result.demand == demand and result.is_cut_from(shapes, map)
+
+  var terms = List<Term>()
+  for index, shape in shapes {
+    invariant are_cut_from(terms, demand, shapes[..index], map)
+
+    if not is_small_enough(shape, map) { continue }
+    more = terms_of(shape, index, demand)
+    spec before = terms
+    terms.extend(more)
+    prove (every term in before { terms.has(term) }) and every term in more { terms.has(term) }
+  }
+
+  spec unsorted = terms
+  terms.sort_by(term => (term.area.width, term.area.height))
+  prove (every term in unsorted { terms.has(term) }) and every term in terms { unsorted.has(term) }
+  Stage { demand, terms }
+}
+
+inline fn terms_of(shape: Footprint, index: Size, demand: Demand) -> List<Term> {
+  claim every term in result { term.shape == index and is_part(term.area, shape, demand) }
+  claim covers_tiles(result, index, shape, demand)
+
+  areas = rectangles_of(shape.tiles, tile => Demand.of(tile) == demand)
+  prove every area in areas { is_part(area, shape, demand) } by {
+    prove every x: Int, y: Int {
+      if area.holds(x, y) { is_covered(areas, x, y) }
+    }
+
+    prove is_covered(areas, area.x, area.y)
+    prove is_covered(areas, area.x + area.width - 1, area.y + area.height - 1)
+  }
+
+  prove every tile in shape.tiles {
+    if demand.is_of(tile) { is_covered(areas, tile.x, tile.y) }
+  }
+
+  terms = areas.map(area => Term { area, shape: index })
+  prove every at, area in areas { terms[at].area == area and terms[at].shape == index }
+  terms
+}
