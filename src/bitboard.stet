@@ -174,6 +174,11 @@ internal spec fn word_of(words: [u64], stride: Int, column: Int, row: Int) -> u6
   if 0 <= column < stride and 0 <= row { words.get(row * stride + column) else 0 } else { 0 }
 }
 
+// A cell of such rows.
+internal spec fn cell_of(words: [u64], stride: Int, x: Int, y: Int) -> Bool {
+  has_bit(word_of(words, stride, x >> 6, y), x & 63)
+}
+
 // Gives a band that's still empty its words.
 internal inline fn Bitboard.load_band(edit self, top: Size, take words: List<u64>) {
   require words.size == band_height * @stride()
@@ -425,18 +430,113 @@ internal inline fn Bitboard.each_in_column(
   })
 }
 
-// Lends the words that have a part of the map, in reading order, a stretch at a time. `visit` also
-// gets the number of words before the stretch.
-internal inline fn Bitboard.each_stretch(self, rect: Rect, visit: fn(Size, [u64])) {
-  (stride, first) = (@stride(), rect.left >> 6)
-  size = rect.right.ceil_div(64) - first
-  each_band(rect, (band, top, bottom) => {
-    words = @bands.words(band)[top % band_height * stride + first..]
-    rows = if size == stride { bottom - top } else { 1 }
-    for y in top..bottom by rows {
-      visit((y - rect.top) * size, words[(y - top) * stride..][..rows * size])
+// Combines `out` with the words that have a part of the map, which has to start where a word does.
+// `out` has as many words in each row as that takes, which is `size`.
+internal inline fn Bitboard.merge_rows_into(
+  self,
+  edit out: [u64],
+  size: Size,
+  rect: Rect,
+  how: Merge,
+) {
+  require rect.left % 64 == 0
+    and 0 < size <= @stride() - (rect.left >> 6)
+    and rect.top <= rect.bottom
+  claim every x: Int, y: Int {
+    if 0 <= x < size * 64 and 0 <= y < rect.bottom - rect.top {
+      cell_of(out, size, x, y)
+        == how.of_cells(cell_of(old out, size, x, y), @holds(rect.left + x, rect.top + y))
     }
-  })
+  }
+
+  var top = rect.top
+  while top < rect.bottom {
+    invariant rect.top <= top <= rect.bottom
+    invariant every x: Int, y: Int {
+      cell_of(out, size, x, y)
+        == if 0 <= x < size * 64 and 0 <= y < top - rect.top {
+          how.of_cells(cell_of(old out, size, x, y), @holds(rect.left + x, rect.top + y))
+        } else {
+          cell_of(old out, size, x, y)
+        }
+    }
+
+    // Whole rows lie end to end in a band too, so they're taken together.
+    rows = if size == @stride() {
+      min(band_height - top % band_height, rect.bottom - top)
+    } else {
+      1
+    }
+
+    @merge_stretch_into(edit out, size, top - rect.top, rows, rect.left, top, how)
+    top += rows
+  }
+}
+
+// The same, for some rows of `out` from `first` on, whose words are one stretch of a band.
+inline fn Bitboard.merge_stretch_into(
+  self,
+  edit out: [u64],
+  size: Size,
+  first: Size,
+  rows: Size,
+  left: Size,
+  top: Size,
+  how: Merge,
+) {
+  spec stride = (@width + 63) >> 6
+
+  proved require left % 64 == 0 and 0 < size <= stride - (left >> 6)
+  proved require (rows == 1 or size == stride) and top % band_height + rows <= band_height
+  claim every x: Int, y: Int {
+    cell_of(out, size, x, y)
+      == if 0 <= x < size * 64 and first <= y < first + rows {
+        how.of_cells(cell_of(old out, size, x, y), @holds(left + x, top + y - first))
+      } else {
+        cell_of(old out, size, x, y)
+      }
+  }
+
+  theirs =
+    @bands.words(top / band_height)[top % band_height * @stride() + (left >> 6)..][..rows * size]
+  prove every column in 0..size, row in 0..rows {
+    word_of(theirs, size, column, row) == @word_at((left >> 6) + column, top + row)
+  } by {
+    unfold word_in(@bands, stride, (left >> 6) + column, top + row)
+    prove (top + row) % band_height == top % band_height + row and row * size == row * stride
+    prove row * size + column < rows * size
+  }
+
+  merge_rows(edit out, size, first, rows, theirs, how)
+}
+
+inline fn merge_rows(
+  edit out: [u64],
+  size: Size,
+  first: Size,
+  rows: Size,
+  theirs: [u64],
+  how: Merge,
+) {
+  claim every column: Int, row: Int, bit: Int {
+    has_bit(word_of(out, size, column, row), bit)
+      == if 0 <= column < size and first <= row < first + rows and 0 <= bit < 64 {
+        how.of_cells(
+          has_bit(word_of(old out, size, column, row), bit),
+          has_bit(word_of(theirs, size, column, row - first), bit),
+        )
+      } else {
+        has_bit(word_of(old out, size, column, row), bit)
+      }
+  }
+
+  bits.merge_all(edit out[first * size..first * size + rows * size], theirs, how)
+  prove every column: Int, row: Int {
+    if 0 <= column < size {
+      (first * size <= row * size + column < first * size + rows * size)
+        == (first <= row < first + rows)
+    }
+  }
 }
 
 // Calls `visit` with the number of each band that has rows of a rectangle, and those rows.

@@ -6,11 +6,16 @@ internal const all_ones: u64 = 0xffff_ffff_ffff_ffff
 
 internal inline fn has(words: [u64], at: Size) -> Bool { ((words[at >> 6] >> (at & 63)) & 1) == 1 }
 
+// The same, for claims. Those past the last word are clear.
+internal spec fn holds(words: [u64], at: Int) -> Bool {
+  has_bit(words.get(at >> 6) else 0, at & 63)
+}
+
 // The number of set bits.
 internal spec fn ones(words: [u64]) -> Int { words.sum(word => word.count_ones()) }
 
-// A way to combine two sets of cells.
-internal type Merge = union | intersection | difference | mismatch
+// A way to combine two sets of cells. `complement` is that of theirs, and ignores ours.
+internal type Merge = union | intersection | difference | mismatch | complement
 
 internal spec fn Merge.of_cells(self, ours: Bool, theirs: Bool) -> Bool {
   match self {
@@ -18,6 +23,7 @@ internal spec fn Merge.of_cells(self, ours: Bool, theirs: Bool) -> Bool {
     :intersection => ours and theirs
     :difference => ours and not theirs
     :mismatch => ours != theirs
+    :complement => not theirs
   }
 }
 
@@ -31,6 +37,7 @@ internal inline fn Merge.of_words(self, ours: u64, theirs: u64) -> u64 {
     :intersection => ours & theirs
     :difference => ours & ~theirs
     :mismatch => ours ^ theirs
+    :complement => ~theirs
   }
 }
 
@@ -104,13 +111,20 @@ internal spec fn word_where(count: Int, test: fn(Int) -> Bool) -> u64 {
 // Sets or clears the bits in `start..end`.
 internal inline fn fill(edit words: [u64], start: Size, end: Size, is_set: Bool) {
   require start < end
+  claim every at: Int {
+    holds(words, at) == if start <= at < end { is_set } else { holds(old words, at) }
+  }
 
-  last = (end - 1) >> 6
-  var mask = ~low_bits(start & 63)
-  for index in (start >> 6)..=last {
-    if index == last { mask &= all_ones >> (63 - ((end - 1) & 63)) }
-    words[index] = if is_set { words[index] | mask } else { words[index] & ~mask }
-    mask = all_ones
+  for index in start >> 6..(end + 63) >> 6 {
+    invariant every at in index..words.size { words[at] == (old words)[at] }
+    invariant every at: Int {
+      holds(words, at)
+        == if start <= at < min(end, index * 64) { is_set } else { holds(old words, at) }
+    }
+
+    mask = between(start - index * 64, end - index * 64)
+    words[index] =
+      (if is_set { Merge.union } else { Merge.difference }).of_words(words[index], mask)
   }
 }
 
@@ -205,5 +219,13 @@ internal proof fn whole_runs_by_bits(part: u64, word: u64, seeds: u64) {
       not (has_bit(word, bit) and has_bit(word, bit + 1))
         or has_bit(part, bit) == has_bit(part, bit + 1)
     }
+  }
+}
+
+internal proof fn halves_join(low: u64, high: u64, shift: Int, bit: Int) {
+  require 0 <= shift < 64, 0 <= bit < 64
+  claim if shift > 0 {
+    has_bit((low >> shift) | (high <<% (64 - shift)), bit)
+      == (has_bit(low, bit + shift) or has_bit(high, bit + shift - 64))
   }
 }

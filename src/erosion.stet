@@ -5,13 +5,16 @@
 // rectangles. They're taken from the smallest up, in all rotations together, so that each starts
 // from the passes of the last. The passes don't know where rows end: the bits that wrapped around
 // land on sites that hang over the edge, which the caller leaves out.
+part proofs/eroding
+
 import cpu/simd512
 
-import ./bitboard { Bitboard }
+import ./bitboard { cell_of, word_of }
 import ./bits
-import ./geometry { Rect }
+import ./footprint { Footprint, Tile }
+import ./geometry { Area, Rect }
 import ./grid { lanes }
-import ./plan { Demand, Plan, Term }
+import ./plan { Demand, Plan, Stage, Term, are_in_order, has_room, is_part }
 import ./town { Town }
 
 // Scratch space. Each list has some rows of the map end to end, `stride` words apart, from the word
@@ -30,18 +33,68 @@ internal type Eroder {
 
 internal fn Eroder.new() -> Eroder { Eroder {} }
 
-// Lends the words of some rows of a shape's sites, from the last call of `erode`.
-internal inline fn Eroder.rows(self, shape: Size, top: Int, bottom: Int) -> [u64] {
-  @sites[shape][(top - @top) * @stride..(bottom - @top) * @stride]
+// Whether the last call of `erode` left a site to a shape.
+internal spec fn Eroder.holds(self, shape: Int, x: Int, y: Int) -> Bool {
+  0 <= shape < @sites.size and cell_of(@sites[shape], @stride, x - @left, y - @top)
+}
+
+// Of these sites, it has just those where each shape fits. That only goes for the sites which keep
+// the shape on the map.
+internal spec fn Eroder.has_fits(self, shapes: [Footprint], town: Town, sites: Rect) -> Bool {
+  opaque
+  every shape: Int, x: Int, y: Int {
+    if is_on_map(shapes, town, sites, shape, x, y) {
+      @holds(shape, x, y) == town.fits(shapes[shape].tiles, x, y)
+    }
+  }
+}
+
+internal spec fn is_on_map(
+  shapes: [Footprint],
+  town: Town,
+  sites: Rect,
+  shape: Int,
+  x: Int,
+  y: Int,
+) -> Bool {
+  0 <= shape < shapes.size
+    and sites.holds(x, y)
+    and 0 <= x <= town.width - shapes[shape].width
+    and 0 <= y <= town.height - shapes[shape].height
+}
+
+// Lends some whole rows of a shape's sites, each of `stride` words.
+internal inline fn Eroder.rows(self, shape: Size, top: Int, count: Size, stride: Size) -> [u64] {
+  require @left == 0 and @stride == stride and top >= @top
+  claim result.size == count * stride
+  claim every x: Int, y: Int {
+    cell_of(result, stride, x, y) == (0 <= y < count and @holds(shape, x, top + y))
+  }
+
+  words = @sites[shape][(top - @top) * stride..][..count * stride]
+  prove every column: Int, row: Int {
+    word_of(words, stride, column, row)
+      == if 0 <= row < count { word_of(@sites[shape], stride, column, top + row - @top) } else { 0 }
+  } by {
+    prove if 0 <= column < stride { (row * stride + column < count * stride) == (row < count) }
+  }
+
+  words
 }
 
 // Returns one of those words, by the place of its first cell.
 internal inline fn Eroder.word(self, shape: Size, x: Int, y: Int) -> u64 {
+  require (x - @left) & 63 == 0 and 0 <= (x - @left) >> 6 < @stride and y >= @top
+  claim every bit in 0..64 { has_bit(result, bit) == @holds(shape, x + bit, y) }
+
   @sites[shape][(y - @top) * @stride + ((x - @left) >> 6)]
 }
 
-// Works out a rectangle of sites for each shape. Only those that keep it on the map are right.
+// Works out a rectangle of sites for each shape.
 internal simd fn Eroder.erode(edit self, plan: Plan, town: Town, sites: Rect) {
+  require plan.map == town.rect() and town.rect().covers(sites) and not sites.is_empty()
+  claim @has_fits(plan.shapes, town, sites)
+
   simd512.enable()
   cells = Rect {
     left: sites.left - sites.left % 64,
@@ -62,90 +115,218 @@ internal simd fn Eroder.erode(edit self, plan: Plan, town: Town, sites: Rect) {
   for edit words in @sites[..plan.shape_count] { words.grow_to(size, 0) }
   @is_started.clear()
   @is_started.grow_to(plan.shape_count, false)
-  for stage in plan.stages {
-    @load(stage.demand, town, cells)
-    @apply(stage.terms, cells.height(), size)
-    if @sites[..plan.shape_count].all(words => words[..size].all(word => word == 0)) { return }
+  for done, stage in plan.stages {
+    invariant @is_set_up(plan, cells) and @has_done(plan.stages[..done], plan.shapes, town, sites)
+
+    spec before = self
+    load(edit @across, stride, stage.demand, town, cells)
+    spec loaded = self
+    proof terms_are_inside(plan, stage)
+    @apply(stage.terms, plan, cells.height(), sites.height(), size)
+    proof stage_is_done(before, loaded, self, plan, done, town, sites, cells)
+    if @has_none_left(size) {
+      proof none_can_fit(self, plan, done + 1, town, sites, cells, size)
+      return
+    }
   }
+
+  proof all_stages_are_done(self, plan, town, sites, cells)
 }
 
-// Puts the cells that meet a demand in `across`.
-inline fn Eroder.load(edit self, demand: Demand, town: Town, cells: Rect) {
-  edit words = @across[..cells.height() * @stride]
-  combine(edit words, town.layer(:built), cells, (_, built) => ~built)
+inline fn Eroder.has_none_left(self, size: Size) -> Bool {
+  claim if result {
+    every shape in 0..@is_started.size { @is_empty(shape, size) }
+  }
+
+  for shape, is_started in @is_started {
+    invariant every done in 0..shape { @is_empty(done, size) }
+
+    if not (is_started and @sites[shape][..size].all(word => word == 0)) { return false }
+  }
+
+  true
+}
+
+// Puts the cells that meet a demand in some rows of `stride` words.
+inline fn load(edit words: [u64], stride: Size, demand: Demand, town: Town, cells: Rect) {
+  proved require cells.right - cells.left <= stride * 64
+  claim is_loaded(words, stride, demand, town, cells)
+
+  town.layer(:built).merge_rows_into(edit words, stride, cells, :complement)
   if demand.needs.land {
-    combine(edit words, town.layer(:land), cells, (a, b) => a & b)
+    town.layer(:land).merge_rows_into(edit words, stride, cells, :intersection)
   }
 
   if demand.needs.water {
-    combine(edit words, town.layer(:water), cells, (a, b) => a & b)
+    town.layer(:water).merge_rows_into(edit words, stride, cells, :intersection)
   }
 
   if demand.needs.level {
-    combine(edit words, town.layer(:level), cells, (a, b) => a & b)
+    town.layer(:level).merge_rows_into(edit words, stride, cells, :intersection)
   }
 
   if demand.needs.road {
-    combine(edit words, town.layer(:road), cells, (a, b) => a & b)
+    town.layer(:road).merge_rows_into(edit words, stride, cells, :intersection)
   }
 
   if not demand.is_solid { return }
 
-  combine(edit words, town.layer(:door), cells, (a, door) => a & ~door)
-  square = town.square.rect().within(cells).moved(-cells.left, -cells.top)
-  if square.is_empty() { return }
-  for row in square.top..square.bottom {
-    start = row * @stride * 64
-    bits.fill(edit words, start + square.left, start + square.right, false)
-  }
+  town.layer(:door).merge_rows_into(edit words, stride, cells, :difference)
+  clear(edit words, stride, town.square.rect().within(cells).moved(-cells.left, -cells.top))
 }
 
-inline fn combine(edit words: [u64], board: Bitboard, cells: Rect, operation: fn(u64, u64) -> u64) {
-  board.each_stretch(cells, (start, theirs) => {
-    edit ours = words[start..][..theirs.size]
-    for index in 0..theirs.size { ours[index] = operation(ours[index], theirs[index]) }
-  })
+inline fn clear(edit words: [u64], stride: Size, rect: Rect) {
+  proved require rect.left >= 0 and rect.top >= 0 and rect.right <= stride * 64
+  claim every x: Int, y: Int {
+    cell_of(words, stride, x, y) == (cell_of(old words, stride, x, y) and not rect.holds(x, y))
+  }
+
+  if rect.is_empty() { return }
+  for row in rect.top..rect.bottom {
+    invariant every x: Int, y: Int {
+      cell_of(words, stride, x, y)
+        == (cell_of(old words, stride, x, y) and not (rect.holds(x, y) and y < row))
+    }
+
+    spec before = words
+    start = row * stride * 64
+    bits.fill(edit words, start + rect.left, start + rect.right, false)
+    proof row_is_cleared(before, words, stride, row, rect.left, rect.right)
+  }
 }
 
 // Clears the sites at which some term isn't all on the cells in `across`, which has that many rows.
-inline fn Eroder.apply(edit self, terms: [Term], rows: Int, size: Size) {
+// Each shape has `site_rows` rows of sites, in `size` words.
+inline fn Eroder.apply(
+  edit self,
+  terms: [Term],
+  plan: Plan,
+  rows: Size,
+  site_rows: Size,
+  size: Size,
+) {
+  spec sheet = Sheet { words: old @across, stride: old @stride, rows }
+
+  proved require are_in_order(terms) and are_inside(terms, plan.shapes)
+  proved require site_rows * @stride <= size
+    and size % lanes == 0
+    and @is_started.size <= @sites.size
+  claim @has_applied(old self, terms, plan.shapes, sheet, site_rows)
+
   var width = 1, height = 1
-  for term in terms {
-    while width < term.area.width {
-      more = doubling(width, term.area.width)
-      erode_in_place(edit @across, rows * @stride, more)
-      (width, height) = (width + more, 1)
-    }
-
-    while height < term.area.height {
-      more = doubling(height, term.area.height)
-      count = (rows - height - more + 1) * @stride
-      if height == 1 {
-        erode_into(edit @down, @across, count, @stride)
-      } else {
-        erode_in_place(edit @down, count, more * @stride * 64)
-      }
-
-      height += more
-    }
-
-    corner = term.area.y * @stride * 64 + term.area.x
-    edit sites = @sites[term.shape][..size]
-    eroded = if height == 1 { @across[..] } else { @down[..] }
-    if not replace(edit @is_started[term.shape], true) {
-      merge_shifted(edit sites, eroded, corner, (_, cells) => cells)
+  proof nothing_is_eroded(sheet)
+  for done, term in terms {
+    invariant @has_applied(old self, terms[..done], plan.shapes, sheet, site_rows)
+      and @is_eroded_by(sheet, width, height)
+    invariant if done == 0 {
+      width == 1 and height == 1
     } else {
-      merge_shifted(edit sites, eroded, corner, (left, cells) => left & cells)
+      width == terms[done - 1].area.width and height == terms[done - 1].area.height
     }
+
+    @stretch(width, height, term.area, rows, proof_only(sheet))
+    (width, height) = (term.area.width, term.area.height)
+    spec before = self
+    @merge(term, size, site_rows, proof_only(sheet))
+    proof term_is_applied(old self, before, self, terms, done, plan.shapes, sheet, site_rows)
   }
+}
+
+// Goes on from an erosion by one size to that by the size of an area, which can't come before it.
+inline fn Eroder.stretch(
+  edit self,
+  from_width: Int,
+  from_height: Int,
+  area: Area,
+  rows: Size,
+  sheet: ProofOnly<Sheet>,
+) {
+  proved require sheet.stride == @stride
+    and sheet.rows == rows
+    and @is_eroded_by(sheet, from_width, from_height)
+  proved require from_width < area.width
+    or (from_width == area.width and from_height <= area.height)
+  claim @is_eroded_by(sheet, area.width, area.height)
+
+  var width = from_width, height = from_height
+  while width < area.width {
+    invariant @is_eroded_by(sheet, width, height) and width <= area.width
+    invariant width < area.width or height <= area.height
+
+    spec before = @across
+    more = doubling(width, area.width)
+    erode_in_place(edit @across, rows * @stride, more)
+    proof erodes_across(before, @across, sheet, width, more)
+    (width, height) = (width + more, 1)
+  }
+
+  while height < area.height {
+    invariant @is_eroded_by(sheet, width, height) and height <= area.height
+
+    spec before = if height == 1 { @across } else { @down }
+    more = doubling(height, area.height)
+    count = (rows - height - more + 1) * @stride
+    if height == 1 {
+      erode_into(edit @down, @across, count, @stride)
+    } else {
+      erode_in_place(edit @down, count, more * @stride * 64)
+    }
+
+    proof erodes_down(before, @down, sheet, width, height, more)
+    height += more
+  }
+}
+
+// Clears the sites of a term's shape at which the term has no room, once the erosion is by its
+// size.
+inline fn Eroder.merge(
+  edit self,
+  term: Term,
+  size: Size,
+  site_rows: Size,
+  sheet: ProofOnly<Sheet>,
+) {
+  proved require sheet.stride == @stride and @is_eroded_by(sheet, term.area.width, term.area.height)
+  proved require site_rows * @stride <= size
+    and size % lanes == 0
+    and term.area.x >= 0
+    and term.area.y >= 0
+  claim @has_merged(old self, term, sheet, site_rows)
+
+  corner = term.area.y * @stride * 64 + term.area.x
+  eroded = if term.area.height == 1 { @across[..] } else { @down[..] }
+  if @is_started[term.shape] {
+    merge_shifted(edit @sites[term.shape], size, eroded, corner, false)
+  } else {
+    merge_shifted(edit @sites[term.shape], size, eroded, corner, true)
+  }
+
+  proof shift_places_term(
+    (old @sites)[term.shape],
+    @sites[term.shape],
+    size,
+    eroded,
+    not @is_started[term.shape],
+    term.area,
+    sheet,
+    site_rows,
+  )
+  @is_started[term.shape] = true
 }
 
 // Returns the next shift for stretching `covered` cells toward `length`.
 inline fn doubling(covered: Int, length: Int) -> Int { min(covered, length - covered) }
 
 inline fn erode_in_place(edit words: [u64], count: Int, shift: Size) {
+  claim is_shifted(words, old words, count, shift)
+
   (ahead, within) = (shift >> 6, shift & 63)
   for start in 0..count by lanes {
+    invariant every at in start..words.size { words[at] == (old words)[at] }
+    invariant start <= words.size and every at in 0..start {
+      words[at] == (old words)[at] & word_from(old words, at, shift)
+    }
+
     edit near = words[start..][..ahead + lanes + 1]
     var block = [u64(0); lanes]
     if within == 0 {
@@ -157,33 +338,70 @@ inline fn erode_in_place(edit words: [u64], count: Int, shift: Size) {
       }
     }
 
+    prove every lane in 0..lanes {
+      block[lane] == (old words)[start + lane] & word_from(old words, start + lane, shift)
+    }
+
     for lane in 0..lanes { near[lane] = block[lane] }
   }
+
+  proof words_are_shifted(words, old words, count, shift)
 }
 
 inline fn erode_into(edit out: [u64], words: [u64], count: Int, ahead: Size) {
+  claim is_shifted(out, words, count, ahead * 64)
+
   for start in 0..count by lanes {
+    invariant start <= out.size and start <= words.size
+    invariant every at in 0..start { out[at] == words[at] & word_from(words, at, ahead * 64) }
+
     near = words[start..][..ahead + lanes]
     edit eroded = out[start..][..lanes]
     for lane in 0..lanes { eroded[lane] = near[lane] & near[ahead + lane] }
   }
+
+  proof words_are_shifted(out, words, count, ahead * 64)
 }
 
-inline fn merge_shifted(edit sites: [u64], words: [u64], shift: Size, merge: fn(u64, u64) -> u64) {
-  (source, within) = (words[shift >> 6..][..sites.size + 1], shift & 63)
+// `size` has to be a whole number of blocks, so that no scalar loop is needed for the rest.
+inline fn merge_shifted(
+  edit all_sites: [u64],
+  size: Size,
+  words: [u64],
+  shift: Size,
+  is_first: Bool,
+) {
+  proved require size % lanes == 0
+  claim every at in 0..size * 64 {
+    bits.holds(all_sites, at)
+      == ((is_first or bits.holds(old all_sites, at)) and bits.holds(words, at + shift))
+  }
+
+  edit sites = all_sites[..size]
+  spec before = sites
+  (source, within) = (words[shift >> 6..][..size + 1], shift & 63)
+  kept = if is_first { bits.all_ones } else { 0 }
   if within == 0 {
-    each_in_blocks(sites.size, at => { sites[at] = merge(sites[at], source[at]) })
-  } else {
-    each_in_blocks(sites.size, at => {
-      sites[at] = merge(sites[at], (source[at] >> within) | (source[at + 1] <<% (64 - within)))
-    })
-  }
-}
+    for block in 0..size / lanes {
+      invariant has_merged_words(sites, before, words, shift, kept, block * lanes)
 
-// Visits the numbers below `size`, which has to be a whole number of blocks, so that no scalar loop
-// is needed for the rest.
-inline fn each_in_blocks(size: Size, visit: fn(Size)) {
-  for start in 0..size - lanes + 1 by lanes {
-    for lane in 0..lanes { visit(start + lane) }
+      for lane in 0..lanes {
+        at = block * lanes + lane
+        sites[at] = (sites[at] | kept) & source[at]
+      }
+    }
+  } else {
+    for block in 0..size / lanes {
+      invariant has_merged_words(sites, before, words, shift, kept, block * lanes)
+
+      for lane in 0..lanes {
+        at = block * lanes + lane
+        sites[at] =
+          (sites[at] | kept) & ((source[at] >> within) | (source[at + 1] <<% (64 - within)))
+      }
+    }
   }
+
+  prove has_merged_words(sites, before, words, shift, kept, size)
+  proof words_are_merged(sites, before, words, shift, is_first)
 }

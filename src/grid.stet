@@ -80,7 +80,7 @@ internal inline fn Grid.of_strips(strips: [Strip], rect: Rect) -> Grid {
 
 // Combines each cell with the same one of a board.
 internal inline fn Grid.combine(edit self, board: Bitboard, how: Merge) {
-  proved require @is_tidy()
+  proved require @is_tidy() and how is not :complement
   claim @is_of(old @rect)
   claim every x: Int, y: Int {
     @holds(x, y) == (@rect.holds(x, y) and how.of_cells((old self).holds(x, y), board.holds(x, y)))
@@ -127,6 +127,7 @@ inline fn Grid.combine_rows(
   top: Int,
   bottom: Int,
 ) {
+  proved require how is not :complement
   proved require @is_tidy() and @starts_word(left, top) and top < bottom <= @rect.bottom
   claim @is_of(old @rect)
   claim every x: Int, y: Int {

@@ -284,14 +284,20 @@ pub spec fn adds_to(layers: [Bitboard], before: [Bitboard], tiles: [Tile], site:
   }
 }
 
+// Whether each tile has what it needs with the top left of their box at (x, y), doors elsewhere
+// aside.
+pub spec fn Town.fits(self, tiles: [Tile], x: Int, y: Int) -> Bool {
+  every tile in tiles { @suits(tile, x + tile.x, y + tile.y) }
+}
+
 // The cell is on the map, has all that the tile needs, and has nothing in its way.
-spec fn Town.suits(self, tile: Tile, x: Int, y: Int) -> Bool {
+pub spec fn Town.suits(self, tile: Tile, x: Int, y: Int) -> Bool {
   0 <= x < @width
     and 0 <= y < @height
-    and (not tile.needs.land or @layer(:land).has(x, y))
-    and (not tile.needs.water or @layer(:water).has(x, y))
-    and (not tile.needs.level or @layer(:level).has(x, y))
-    and (not tile.needs.road or @layer(:road).has(x, y))
-    and not @layer(:built).has(x, y)
-    and not (tile.role is :solid and (@layer(:door).has(x, y) or @square.has(x, y)))
+    and (not tile.needs.land or @holds(:land, x, y))
+    and (not tile.needs.water or @holds(:water, x, y))
+    and (not tile.needs.level or @holds(:level, x, y))
+    and (not tile.needs.road or @holds(:road, x, y))
+    and not @holds(:built, x, y)
+    and not (tile.role is :solid and (@holds(:door, x, y) or @square.holds(x, y)))
 }

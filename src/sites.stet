@@ -67,7 +67,7 @@ internal simd fn Sites.load(edit self, rows: Rect, eroder: Eroder, shape: Size) 
 
     top = band * band_height
     count = min(band_height, sites.bottom - top)
-    eroded = eroder.rows(shape, top, top + count)[..count * stride]
+    eroded = eroder.rows(shape, top, count, stride)
     if not @shadows.cast(top, eroded, stride) { continue }
 
     prove every column in 0..stride, row in count..band_height {
