@@ -90,19 +90,14 @@ internal inline fn Bands.flip(edit self, band: Size, index: Size, changes: u64) 
   }
 }
 
-// Calls `visit` with the number of each band that differs from the other's.
-internal inline fn Bands.each_differing(self, other: Bands, visit: fn(Size)) {
-  match (self, other) {
-    (:owned(ours), :owned(theirs)) => each_unequal(ours, theirs, visit)
-    (:shared(ours), :shared(theirs)) => each_unequal(ours, theirs, visit)
-    else => panic("boards of one size are stored alike")
-  }
-}
+// Whether a band differs from the other's. This doesn't read the words of a Frozen that both have.
+internal inline fn Bands.differs_at(self, other: Bands, band: Size) -> Bool {
+  claim result or @at(band) == other.at(band)
 
-// This doesn't read the words of a Frozen that both lists have.
-inline fn each_unequal<T: Equal>(ours: [T], theirs: [T], visit: fn(Size)) {
-  for index, band in ours {
-    if band != theirs[index] { visit(index) }
+  match (self, other) {
+    (:owned(ours), :owned(theirs)) => ours[band] != theirs[band]
+    (:shared(ours), :shared(theirs)) => ours[band] != theirs[band]
+    else => panic("boards of one size are stored alike")
   }
 }
 

@@ -6,7 +6,7 @@ part proofs/counting
 
 import ./bands { Bands, ones_add_up }
 import ./bits { Merge }
-import ./geometry { Area, Cell, OffMap, Rect, Side, Strip, is_listed }
+import ./geometry { Area, Cell, OffMap, Rect, Side, Strip, is_in_any, is_listed }
 
 internal const band_height = 16
 
@@ -260,7 +260,27 @@ internal fn Bitboard.fill_within(edit self, area: Area, is_set: Bool) {
     @holds(x, y) == if area.holds(x, y) { is_set } else { (old self).holds(x, y) }
   }
 
-  @replace(area.rect(), (_, _) => if is_set { bits.all_ones } else { 0 })
+  (rect, word) = (area.rect(), if is_set { bits.all_ones } else { 0 })
+  for y in rect.top..rect.bottom {
+    invariant @is_size_of(old self)
+    invariant every a: Int, b: Int {
+      @holds(a, b) == if rect.holds(a, b) and b < y { is_set } else { (old self).holds(a, b) }
+    }
+
+    for column in rect.left >> 6..(rect.right + 63) >> 6 {
+      invariant @is_size_of(old self)
+      invariant every a: Int, b: Int {
+        @holds(a, b)
+          == if rect.holds(a, b) and (b < y or (b == y and a < column * 64)) {
+            is_set
+          } else {
+            (old self).holds(a, b)
+          }
+      }
+
+      @replace_word(column * 64, y, word, rect.bits_at(column * 64, y))
+    }
+  }
 }
 
 // Returns the number of set cells.
@@ -596,49 +616,8 @@ internal inline fn Bitboard.fill_strip(edit self, strip: Strip, is_set: Bool) {
   @flip(Strip { ..strip, bits: strip.bits & if is_set { ~cells } else { cells } })
 }
 
-// Takes the cells of a part of the map from `word_at`, which gets the x and y of a word's first
-// cell.
-internal inline fn Bitboard.replace(edit self, rect: Rect, word_at: fn(Int, Int) -> u64) {
-  require 0 <= rect.left and rect.right <= @width and 0 <= rect.top and rect.bottom <= @height
-  claim @is_size_of(old self)
-  claim every x: Int, y: Int {
-    if not rect.holds(x, y) { @holds(x, y) == (old self).holds(x, y) }
-  }
-
-  claim every y in rect.top..rect.bottom, x in rect.left..rect.right {
-    @holds(x, y) == has_bit(word_at(x - x % 64, y), x % 64)
-  }
-
-  for y in rect.top..rect.bottom {
-    invariant @is_size_of(old self)
-    invariant every a: Int, b: Int {
-      @holds(a, b)
-        == if rect.holds(a, b) and b < y {
-          has_bit(word_at(a - a % 64, b), a % 64)
-        } else {
-          (old self).holds(a, b)
-        }
-    }
-
-    for column in rect.left >> 6..(rect.right + 63) >> 6 {
-      invariant @is_size_of(old self)
-      invariant every a: Int, b: Int {
-        @holds(a, b)
-          == if rect.holds(a, b) and (b < y or (b == y and a >> 6 < column)) {
-            has_bit(word_at(a - a % 64, b), a % 64)
-          } else {
-            (old self).holds(a, b)
-          }
-      }
-
-      x = column * 64
-      @replace_word(x, y, word_at(x, y), bits.between(rect.left - x, rect.right - x))
-    }
-  }
-}
-
 // Takes some of the cells of a word from another.
-inline fn Bitboard.replace_word(edit self, x: Size, y: Size, word: u64, cells: u64) {
+internal inline fn Bitboard.replace_word(edit self, x: Size, y: Size, word: u64, cells: u64) {
   proved require x % 64 == 0 and x < @width and y < @height
   proved require every bit in 0..64 {
     if has_bit(cells, bit) { x + bit < @width }
@@ -705,23 +684,64 @@ inline fn Bitboard.flip_word(edit self, x: Size, y: Size, changes: u64) {
 // For each band that differs from that of another board of the same size, adds the smallest
 // rectangle around the cells that do.
 internal simd fn Bitboard.find_differences(self, other: Bitboard, edit found: List<Rect>) {
-  stride = @stride()
-  @bands.each_differing(other.bands, band => {
-    (ours, theirs) = (@bands.words(band), other.bands.words(band))
-    var bounds: Rect? = none
-    for row in 0..band_height {
-      (a, b) = (ours[row * stride..][..stride], theirs[row * stride..][..stride])
-      var differing: u64 = 0
-      for column in 0..stride { differing |= a[column] ^ b[column] }
-      if differing == 0 { continue }
+  proved require other.is_size_of(self)
+  claim every x: Int, y: Int {
+    if is_in_any(old found, x, y) or @holds(x, y) != other.holds(x, y) { is_in_any(found, x, y) }
+  }
 
-      for column in 0..stride {
-        if a[column] == b[column] { continue }
-        cells = Strip.at(column * 64, band * band_height + row, a[column] ^ b[column]).bounds()
-        bounds = (bounds else cells).joined(cells)
+  for band in 0..@height.ceil_div(band_height) {
+    invariant every x: Int, y: Int {
+      if is_in_any(old found, x, y)
+          or (@holds(x, y) != other.holds(x, y) and y < band * band_height) {
+        is_in_any(found, x, y)
       }
     }
 
-    found.push(bounds else panic("the bands differ"))
-  })
+    if @bands.differs_at(other.bands, band) {
+      found.push(@difference_in(other, band))
+    } else {
+      prove every column: Int, y: Int {
+        if y / band_height == band { @word_at(column, y) == other.word_at(column, y) }
+      }
+    }
+  }
+}
+
+// The same, for a band that does differ.
+inline fn Bitboard.difference_in(self, other: Bitboard, band: Size) -> Rect {
+  proved require other.is_size_of(self)
+  claim every x: Int, y: Int {
+    if @holds(x, y) != other.holds(x, y) and y / band_height == band { result.holds(x, y) }
+  }
+
+  var bounds: Rect? = none
+  for y in band * band_height..min((band + 1) * band_height, @height) {
+    invariant every a: Int, b: Int {
+      if @holds(a, b) != other.holds(a, b) and band * band_height <= b < y {
+        bounds is some(rect) and rect.holds(a, b)
+      }
+    }
+
+    (ours, theirs) = (@row(y), other.row(y))
+    if bits.are_equal(ours, theirs) { continue }
+    for column in 0..ours.size {
+      invariant every a: Int, b: Int {
+        if @holds(a, b) != other.holds(a, b)
+            and (band * band_height <= b < y or (b == y and a < column * 64)) {
+          bounds is some(rect) and rect.holds(a, b)
+        }
+      }
+
+      if ours[column] == theirs[column] { continue }
+      strip = Strip.at(column * 64, y, ours[column] ^ theirs[column])
+      prove every a in column * 64..column * 64 + 64 {
+        strip.holds(a, y) == (@holds(a, y) != other.holds(a, y))
+      }
+
+      cells = strip.bounds()
+      bounds = (bounds else cells).joined(cells)
+    }
+  }
+
+  bounds else panic("the bands differ")
 }

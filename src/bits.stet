@@ -128,6 +128,23 @@ internal inline fn fill(edit words: [u64], start: Size, end: Size, is_set: Bool)
   }
 }
 
+// This has no branch, so that it can be vectorized.
+internal inline fn are_equal(ours: [u64], theirs: [u64]) -> Bool {
+  require ours.size == theirs.size
+  claim if result { ours == theirs }
+
+  var differing: u64 = 0
+  for index in 0..ours.size {
+    invariant if differing == 0 {
+      every at in 0..index { ours[at] == theirs[at] }
+    }
+
+    differing |= ours[index] ^ theirs[index]
+  }
+
+  differing == 0
+}
+
 internal inline fn merge_all(edit ours: [u64], theirs: [u64], how: Merge) {
   require ours.size == theirs.size
   claim every at in 0..ours.size, bit in 0..64 {

@@ -5,7 +5,7 @@
 // after. Then any walk through the change can go around it within the window instead. And if a door
 // came or went, suppose that they're also joined there to one that stayed, or to the square. Then a
 // building that's outside the window cuts a door off after the change just if it did before.
-import ./geometry { Rect, Strip }
+import ./geometry { Rect, Strip, is_in_any }
 import ./grid { Grid }
 import ./town { Layer, Town }
 
@@ -16,13 +16,41 @@ internal data Change { cells: Rect, window: Rect? }
 // Returns rectangles that have every cell at which two towns of one size differ, in a layer or in
 // whether it can be reached. There's a row between any two of them.
 internal fn changed_cells(before: Town, after: Town) -> List<Rect> {
-  var found = List<Rect>(), merged = List<Rect>()
-  for layer in Layer.all {
+  proved require before.width == after.width and before.height == after.height
+  claim every layer: Layer, x: Int, y: Int {
+    if before.holds(layer, x, y) != after.holds(layer, x, y) { is_in_any(result, x, y) }
+  }
+
+  var found = List<Rect>()
+  for at, layer in Layer.all {
+    invariant every done: Layer, x: Int, y: Int {
+      if Int(done) < at and before.holds(done, x, y) != after.holds(done, x, y) {
+        is_in_any(found, x, y)
+      }
+    }
+
     after.layer(layer).find_differences(before.layer(layer), edit found)
   }
 
   after.reached.find_differences(before.reached, edit found)
-  for cells in found.sorted_by(cells => cells.top) {
+  spec unsorted = found
+  found.sort_by(cells => cells.top)
+  prove every cells in unsorted { found.has(cells) }
+  merge_rows(found)
+}
+
+// Joins those that have no row between them. They have to be in order from the top.
+inline fn merge_rows(rects: [Rect]) -> List<Rect> {
+  claim every x: Int, y: Int {
+    if is_in_any(rects, x, y) { is_in_any(result, x, y) }
+  }
+
+  var merged = List<Rect>()
+  for at, cells in rects {
+    invariant every x: Int, y: Int {
+      if is_in_any(rects[..at], x, y) { is_in_any(merged, x, y) }
+    }
+
     if merged.last() is some(last) and cells.top <= last.bottom {
       merged[merged.size - 1] = last.joined(cells)
     } else {
@@ -35,6 +63,8 @@ internal fn changed_cells(before: Town, after: Town) -> List<Rect> {
 
 // The towns have to have the same square, and `cells` has to be one of their `changed_cells`.
 internal simd fn Change.new(before: Town, after: Town, cells: Rect) -> Change {
+  claim result.cells == cells
+
   map = after.rect()
   rim = Rim.new(before, after, cells.grown(1).within(map))
   if rim.cells.is_empty() { return Change { cells, window: none } }

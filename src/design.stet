@@ -13,8 +13,19 @@ internal type Design {
   // These are in the order of the shapes.
   internal readonly masses: List<Mass?>,
 }
+  claim @shapes.size > 0 and @plan.shapes == @shapes
+  claim @shape_indexes.size == 4 and are_turns(@shapes[0], @shapes, @shape_indexes)
+
+// Each index names the shape that the rotation in its place gives.
+internal spec fn are_turns(footprint: Footprint, shapes: [Footprint], indexes: [Size]) -> Bool {
+  indexes.size <= 4 and every at, index in indexes {
+    index < shapes.size and footprint.turns_into(shapes[index], Rotation.all[at])
+  }
+}
 
 internal fn Design.new(footprint: Footprint, map: Rect) -> Design {
+  claim result.shapes[0] == footprint
+
   (shapes, shape_indexes) = distinct_turns(footprint)
   plan = Plan.new(shapes, map)
   Design { shapes, shape_indexes, plan, masses: shapes.map(shape => Mass.new(shape)) }
@@ -30,8 +41,14 @@ internal fn Design.screening_cost(self, cells: Rect) -> Int {
 
 // Returns the different shapes that a footprint turns into, and which of them each rotation gives.
 fn distinct_turns(footprint: Footprint) -> (List<Footprint>, List<Size>) {
+  claim result.0.size > 0 and result.0[0] == footprint
+  claim result.1.size == 4 and are_turns(footprint, result.0, result.1)
+
   var shapes = List<Footprint>(), indexes = List<Size>()
-  for rotation in Rotation.all {
+  for at, rotation in Rotation.all {
+    invariant indexes.size == at and are_turns(footprint, shapes, indexes)
+    invariant if at == 0 { shapes.size == 0 } else { shapes.size > 0 and shapes[0] == footprint }
+
     shape = footprint.turned(rotation)
     index = shapes.find(shape) else shapes.size
     if index == shapes.size { shapes.push(shape) }

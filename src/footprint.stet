@@ -126,6 +126,7 @@ table role_of(symbol: Char) -> Role {
 pub fn Footprint.turned(self, rotation: Rotation) -> Footprint {
   claim result.tiles.size == @tiles.size
   claim @turns_into(result, rotation)
+  claim if rotation is :north { result == self }
 
   match rotation {
     :north => self

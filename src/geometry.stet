@@ -60,6 +60,11 @@ internal spec fn Rect.holds(self, x: Int, y: Int) -> Bool {
   @left <= x < @right and @top <= y < @bottom
 }
 
+// Whether any of the rectangles has a cell.
+internal spec fn is_in_any(rects: [Rect], x: Int, y: Int) -> Bool {
+  any rect in rects { rect.holds(x, y) }
+}
+
 // Returns those of the 64 cells from (x, y) to the right that are in the rectangle.
 internal inline fn Rect.bits_at(self, x: Int, y: Int) -> u64 {
   claim every bit in 0..64 { has_bit(result, bit) == @holds(x + bit, y) }

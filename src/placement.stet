@@ -27,6 +27,8 @@ pub fn Town.obstacles(self, footprint: Footprint, site: Site) -> List<Obstacle> 
     result.has(found) == @prevents(footprint.turned(site.rotation).tiles, site, found)
   }
 
+  claim (every found in result { found.reason is :cuts_off_door })
+    == @fits(footprint.turned(site.rotation).tiles, site.x, site.y)
   claim if result.is_empty() {
     every tile in footprint.turned(site.rotation).tiles {
       @suits(tile, site.x + tile.x, site.y + tile.y)

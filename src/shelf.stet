@@ -37,6 +37,8 @@ internal fn Shelf.put(edit self, take record: Record) {
 }
 
 internal fn Shelf.remove(edit self, footprint: Footprint) -> Record? {
+  claim if result is some(record) { record.design.shapes[0] == footprint }
+
   @records.remove(try @records.find_where(record => record.design.is_of(footprint)))
 }
 

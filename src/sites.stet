@@ -7,13 +7,13 @@ import ./geometry { Coordinate, Rect, Side, Strip }
 import ./nearest { Found, Point, Shadows, nearest_set }
 
 internal type Sites {
-  width: Side,
-  height: Side,
+  internal readonly width: Side,
+  internal readonly height: Side,
   internal readonly fitting: Bitboard,
   // It shares the bands of `fitting` in which no site would cut a door off.
   internal readonly offered: Bitboard,
   shadows: Shadows,
-  // For each band, the sites that fit but would cut a door off. Strips start where words do.
+  // For each band, the sites that fit but would cut a door off.
   withheld_by_band: List<List<Strip>>,
 }
   claim @offered.is_size_of(@fitting) and is_part_of(@offered, @fitting)
@@ -28,7 +28,7 @@ internal spec fn is_part_of(part: Bitboard, whole: Bitboard) -> Bool {
 // Returns masks with no sites. `empty` is a clear board of the map's size.
 internal fn Sites.new(shape: Footprint, empty: Bitboard) -> Sites {
   proved require every x: Int, y: Int { not empty.holds(x, y) }
-  claim result.fitting == empty
+  claim result.fitting == empty and result.width == shape.width and result.height == shape.height
 
   bands = empty.height.ceil_div(band_height)
   Sites {
@@ -46,16 +46,39 @@ internal inline fn Sites.on_map(self) -> Rect {
   Rect.at(0, 0, @fitting.width - @width + 1, @fitting.height - @height + 1)
 }
 
+internal spec fn Sites.keeps_on_map(self, x: Int, y: Int) -> Bool {
+  0 <= x <= @fitting.width - @width and 0 <= y <= @fitting.height - @height
+}
+
+internal spec fn Sites.touches(self, cells: Rect, x: Int, y: Int) -> Bool {
+  @keeps_on_map(x, y)
+    and cells.left - @width < x < cells.right
+    and cells.top - @height < y < cells.bottom
+}
+
 // Returns those of them at which the footprint's box has a cell in a rectangle.
 internal inline fn Sites.touching(self, cells: Rect) -> Rect {
+  claim every x: Int, y: Int { result.holds(x, y) == @touches(cells, x, y) }
+
   cells.sites_touching(Rect.at(0, 0, @width, @height)).within(@on_map())
 }
 
 // Takes the fitting sites of some whole bands, which had none, from one of the eroder's shapes.
 internal simd fn Sites.load(edit self, rows: Rect, eroder: Eroder, shape: Size) {
-  require rows.top >= 0 and rows.top % band_height == 0
+  require rows.top >= 0
+    and rows.top % band_height == 0
+    and rows.left == 0
+    and rows.right == @fitting.width
   proved require @is_clear_from(rows.top)
-  claim @is_clear_from(max(rows.top, rows.bottom))
+  claim @is_clear_from(max(rows.top, rows.bottom)) and @fitting.is_size_of(old @fitting)
+  claim every x: Int, y: Int {
+    @fitting.holds(x, y)
+      == if rows.holds(x, y) and @keeps_on_map(x, y) {
+        eroder.holds(shape, x, y)
+      } else {
+        (old @fitting).holds(x, y)
+      }
+  }
 
   (sites, stride) = (@on_map().within(rows), @fitting.stride())
   if sites.is_empty() { return }
@@ -64,6 +87,14 @@ internal simd fn Sites.load(edit self, rows: Rect, eroder: Eroder, shape: Size) 
       and is_part_of(@offered, @fitting)
       and @shadows.covers(@fitting)
     invariant @is_clear_from(min(band * band_height, sites.bottom))
+    invariant every x: Int, y: Int {
+      @fitting.holds(x, y)
+        == if sites.holds(x, y) and y < band * band_height {
+          eroder.holds(shape, x, y)
+        } else {
+          (old @fitting).holds(x, y)
+        }
+    }
 
     top = band * band_height
     count = min(band_height, sites.bottom - top)
@@ -137,43 +168,73 @@ internal fn Sites.offer_all(edit self) { @offered = @fitting }
 
 // Takes the fitting sites in a rectangle from one of the eroder's shapes, and offers just those.
 internal fn Sites.reload(edit self, sites: Rect, eroder: Eroder, shape: Size) {
+  proved require 0 <= sites.left
+    and sites.right <= @fitting.width
+    and sites.bottom <= @fitting.height
+  claim @fitting.is_size_of(old @fitting)
+  claim every x: Int, y: Int {
+    @fitting.holds(x, y)
+      == if sites.holds(x, y) { eroder.holds(shape, x, y) } else { (old @fitting).holds(x, y) }
+  }
+
   if sites.is_empty() { return }
-  @offered.replace(sites, (x, y) => eroder.word(shape, x, y))
-  @fitting.replace(sites, (x, y) => eroder.word(shape, x, y))
-  cover(edit @shadows, @fitting, sites)
+  for y in sites.top..sites.bottom {
+    invariant @is_reloaded_before(old @fitting, sites, eroder, shape, 0, y)
+
+    for column in sites.left >> 6..(sites.right + 63) >> 6 {
+      invariant @is_reloaded_before(old @fitting, sites, eroder, shape, column * 64, y)
+
+      x = column * 64
+      @reload_word(x, y, eroder.word(shape, x, y), sites.bits_at(x, y))
+    }
+  }
 }
 
-// Makes the shadows cover a board that has only changed in a rectangle.
-inline fn cover(edit shadows: Shadows, board: Bitboard, rect: Rect) {
-  proved require rect.right <= board.width
-  proved require every x: Int, y: Int {
-    if board.holds(x, y) and not rect.holds(x, y) { shadows.holds(x, y) }
-  }
-
-  claim shadows.covers(board)
-
-  for y in rect.top..rect.bottom {
-    invariant every a: Int, b: Int {
-      if board.holds(a, b) and not (rect.holds(a, b) and b >= y) { shadows.holds(a, b) }
-    }
-
-    for column in rect.left >> 6..(rect.right + 63) >> 6 {
-      invariant every a: Int, b: Int {
-        if board.holds(a, b)
-            and not (rect.holds(a, b) and (b > y or (b == y and a >> 6 >= column))) {
-          shadows.holds(a, b)
-        }
+spec fn Sites.is_reloaded_before(
+  self,
+  was: Bitboard,
+  sites: Rect,
+  eroder: Eroder,
+  shape: Int,
+  x: Int,
+  y: Int,
+) -> Bool {
+  @fitting.is_size_of(was) and every a: Int, b: Int {
+    @fitting.holds(a, b)
+      == if sites.holds(a, b) and (b < y or (b == y and a < x)) {
+        eroder.holds(shape, a, b)
+      } else {
+        was.holds(a, b)
       }
-
-      shadows.add(column * 64, y, board.word(column * 64, y))
-    }
   }
 }
 
-// Stops offering some sites. The strip has to start where a word does.
-internal inline fn Sites.withhold(edit self, sites: Strip) {
-  @offered.fill_strip(sites, false)
-  @withheld_by_band[sites.y / band_height].push(sites)
+// The same, for some of the cells of one word.
+inline fn Sites.reload_word(edit self, x: Size, y: Size, word: u64, cells: u64) {
+  proved require x % 64 == 0 and x < @fitting.width and y < @fitting.height
+  proved require every bit in 0..64 {
+    if has_bit(cells, bit) { x + bit < @fitting.width }
+  }
+
+  claim @fitting.is_size_of(old @fitting)
+  claim every a: Int, b: Int {
+    @fitting.holds(a, b)
+      == if b == y and has_bit(cells, a - x) {
+        has_bit(word, a - x)
+      } else {
+        (old @fitting).holds(a, b)
+      }
+  }
+
+  @offered.replace_word(x, y, word, cells)
+  @fitting.replace_word(x, y, word, cells)
+  @shadows.add(x, y, word)
+}
+
+// Stops offering some sites.
+internal inline fn Sites.withhold(edit self, strips: [Strip]) {
+  @offered.fill_strips(strips, false)
+  for strip in strips { @withheld_by_band[strip.y / band_height].push(strip) }
 }
 
 internal fn Sites.withheld(self) -> List<Strip> {

@@ -1,19 +1,16 @@
 // All the sites for one footprint in one town, in every rotation.
 import ./access { Access, patch_height }
-import ./bitboard { Bitboard, band_height }
+import ./bitboard { Bitboard }
 import ./changes { Change, changed_cells }
 import ./design { Design }
 import ./erosion { Eroder }
-import ./footprint { Footprint, Rotation }
+import ./fitting { are_exact, fit_everywhere, fits_are_on_map, refit, touching }
+import ./footprint { Footprint, Rotation, turns_agree }
 import ./geometry { Coordinate, Rect, Strip }
 import ./nearest
 import ./shelf { Record, Shelf }
 import ./sites { Sites }
 import ./town { Site, Town }
-
-// The map is eroded about this many rows at a time, so that they stay in the cache for all of their
-// passes.
-const erosion_height = 32
 
 // It describes the town as it was when the survey was made or last refreshed.
 pub type Survey {
@@ -27,13 +24,26 @@ pub type Survey {
   shelf: Shelf,
   eroder: Eroder,
 }
+  claim @design.shapes[0] == @footprint
+  claim are_exact(@masks, @design.shapes, @town)
+
+// The town as it was when the survey was made or last refreshed.
+pub spec fn Survey.town_seen(self) -> Town { @town }
+
+// Whether `sites` has a site.
+pub spec fn Survey.offers(self, rotation: Rotation, x: Int, y: Int) -> Bool {
+  @masks[@design.shape_indexes[Int(rotation)]].offered.holds(x, y)
+}
 
 pub fn Survey.new(town: Town, take footprint: Footprint) -> Survey {
+  claim identical(result.town_seen(), town) and result.footprint == footprint
+
   access = Access.new(town)
   design = Design.new(footprint, town.rect())
   shelf = Shelf.new(town.rect())
-  var survey = Survey { town, footprint, access, design, masks: [], shelf, eroder: Eroder.new() }
-  survey.fit_everywhere()
+  var masks = List<Sites>(), eroder = Eroder.new()
+  fit_everywhere(edit masks, design, town, edit eroder)
+  var survey = Survey { town, footprint, access, design, masks, shelf, eroder }
   survey.screen(town.rect())
   survey
 }
@@ -41,6 +51,8 @@ pub fn Survey.new(town: Town, take footprint: Footprint) -> Survey {
 // Changes to another building. That's quicker than a new survey, since the paths are known, and
 // quicker still for a building that was chosen lately.
 pub fn Survey.choose(edit self, take footprint: Footprint) {
+  claim identical(@town_seen(), (old self).town_seen()) and @footprint == footprint
+
   if @design.is_of(footprint) { return }
 
   record = @shelf.remove(footprint) else @new_record(footprint)
@@ -51,9 +63,11 @@ pub fn Survey.choose(edit self, take footprint: Footprint) {
   })
 
   @footprint = footprint
-  @fit_everywhere()
+  fit_everywhere(edit @masks, @design, @town, edit @eroder)
   for index, strips in withheld {
-    for strip in strips { @masks[index].withhold(strip) }
+    invariant are_exact(@masks, @design.shapes, @town)
+
+    @masks[index].withhold(strips)
   }
 
   for cells in stale { @screen(cells) }
@@ -61,21 +75,26 @@ pub fn Survey.choose(edit self, take footprint: Footprint) {
 
 // Returns a record of a footprint about which nothing is known.
 fn Survey.new_record(self, footprint: Footprint) -> Record {
+  claim result.design.shapes[0] == footprint
+
   map = @town.rect()
   Record { design: Design.new(footprint, map), withheld: [], stale: [map] }
 }
 
 // Brings the survey up to date. Only the sites that an edit can matter to are worked out again.
 pub fn Survey.refresh(edit self, town: Town) {
+  claim identical(@town_seen(), town) and @footprint == old @footprint
+
   if town.width != @town.width or town.height != @town.height or town.square != @town.square {
     self = Survey.new(town, copy @footprint)
     return
   }
 
-  changes = changed_cells(@town, town).map(cells => Change.new(@town, town, cells))
+  changed = changed_cells(@town, town)
+  changes = changed.map(cells => Change.new(@town, town, cells))
+  refit(edit @masks, @design, proof_only(@town), town, changed, edit @eroder)
   @town = town
   @access.update(town, changes.filter_map(change => change.window.map(_ => change.cells)))
-  for change in changes { @fit(change.cells) }
 
   var stale = changes.map(change => change.window else change.cells)
   if stale.sum(cells => @design.screening_cost(cells)) > town.rect().size() {
@@ -88,92 +107,69 @@ pub fn Survey.refresh(edit self, town: Town) {
   }
 }
 
-// Makes new masks, which offer every site that fits.
-fn Survey.fit_everywhere(edit self) {
-  @masks.clear()
-  empty = Bitboard.new(@town.width, @town.height)
-  for shape in @design.shapes { @masks.push(Sites.new(shape, empty)) }
-
-  step = @erosion_step()
-  var top = 0
-  while top < @town.height {
-    invariant top >= 0 and top % band_height == 0
-    invariant every sites in @masks { sites.is_clear_from(top) }
-
-    rows = Rect.at(0, top, @town.width, step).within(@town.rect())
-    @eroder.erode(@design.plan, @town, rows)
-    for index, edit sites in @masks {
-      invariant every at, each in @masks {
-        each.is_clear_from(if at < index { top + step } else { top })
-      }
-
-      sites.load(rows, @eroder, index)
-    }
-
-    top += step
-  }
-
-  for edit sites in @masks { sites.offer_all() }
-}
-
-// Works out again which of the sites that touch a rectangle fit, and offers all of those.
-fn Survey.fit(edit self, cells: Rect) {
-  all = @touching(cells) else return
-  step = @erosion_step()
-  for top in all.top..all.bottom by step {
-    rows = Rect { ..all, top, bottom: min(top + step, all.bottom) }
-    @eroder.erode(@design.plan, @town, rows)
-    for index, edit sites in @masks {
-      sites.reload(sites.touching(cells).within(rows), @eroder, index)
-    }
-  }
-}
-
-// The passes also cover the rows that the footprint reaches below, so a tall one takes more rows.
-fn Survey.erosion_step(self) -> Int {
-  claim result > 0 and result % band_height == 0
-
-  max(erosion_height, @design.plan.height).round_up(band_height)
-}
-
 // Works out again which of the sites that touch a rectangle would cut a door off.
 fn Survey.screen(edit self, cells: Rect) {
-  all = @touching(cells) else return
-  for edit sites in @masks { sites.release(sites.touching(cells)) }
+  all = touching(@masks, cells) else return
+  for edit sites in @masks {
+    invariant are_exact(@masks, @design.shapes, @town)
+
+    sites.release(sites.touching(cells))
+  }
 
   // The rotations take turns at each place, since their suspects are near the same walls.
   var blocked = List<Strip>()
   for top in all.top..all.bottom by patch_height {
+    invariant are_exact(@masks, @design.shapes, @town)
+
     for left in all.left.round_down(64)..all.right by 64 {
+      invariant are_exact(@masks, @design.shapes, @town)
+
       for index, edit sites in @masks {
+        invariant are_exact(@masks, @design.shapes, @town)
+
         mass = @design.masses[index] else continue
         patch = Rect.at(left, top, 64, patch_height).within(sites.touching(cells))
         if patch.is_empty() or sites.fitting.count() == 0 { continue }
         @access.screen(mass, sites.fitting, patch, edit blocked)
-        while blocked.pop() is some(strip) { sites.withhold(strip) }
+        sites.withhold(blocked)
+        blocked.clear()
       }
     }
   }
 }
 
-// Returns a rectangle around the sites that touch this one, in any rotation.
-fn Survey.touching(self, cells: Rect) -> Rect? {
-  var all: Rect? = none
-  for sites in @masks {
-    own = sites.touching(cells)
-    if not own.is_empty() { all = (all else own).joined(own) }
-  }
-
-  all
-}
-
 // Returns the sites where the building can go. Each is the top left cell of the box around the
 // turned footprint.
-pub fn Survey.sites(self, rotation: Rotation) -> read Bitboard { @masks_of(rotation).offered }
+pub fn Survey.sites(self, rotation: Rotation) -> read Bitboard {
+  spec turned = @footprint.turned(rotation)
+
+  claim every x: Int, y: Int { result.holds(x, y) == @offers(rotation, x, y) }
+  claim every x: Int, y: Int {
+    if result.holds(x, y) { @town_seen().fits(turned.tiles, x, y) }
+  }
+
+  // No building hangs over an edge, or wraps around one.
+  claim every x: Int, y: Int {
+    if result.holds(x, y) {
+      0 <= x <= @town_seen().width - turned.width and 0 <= y <= @town_seen().height - turned.height
+    }
+  }
+
+  proof fits_are_on_map(@design.shapes, @town)
+  proof shape_is_turned(self, turned, rotation)
+  @masks_of(rotation).offered
+}
 
 // Returns the sites where the footprint has the ground that it needs and nothing is in its way,
 // whether or not it would cut a door off.
-pub fn Survey.fitting(self, rotation: Rotation) -> read Bitboard { @masks_of(rotation).fitting }
+pub fn Survey.fitting(self, rotation: Rotation) -> read Bitboard {
+  spec turned = @footprint.turned(rotation)
+
+  claim every x: Int, y: Int { result.holds(x, y) == @town_seen().fits(turned.tiles, x, y) }
+
+  proof shape_is_turned(self, turned, rotation)
+  @masks_of(rotation).fitting
+}
 
 // Returns the site that puts the middle of the building's box nearest to the middle of a cell, in a
 // straight line. The cell may be off the map. A tie goes to the first site in reading order, and
@@ -184,17 +180,108 @@ pub fn Survey.nearest(
   y: Coordinate,
   rotations: [Rotation] = Rotation.all,
 ) -> Site? {
+  claim (result is none) == every rotation in rotations { @offers_none(rotation) }
+  claim if result is some(site) {
+    @offers(site.rotation, site.x, site.y) and any chosen in 0..rotations.size {
+      rotations[chosen] == site.rotation
+        and every at, rotation in rotations { @is_nearest(site, x, y, rotation, at < chosen) }
+    }
+  }
+
   var best = nearest.nothing, site: Site? = none
-  for rotation in rotations {
+  spec var chosen = 0
+  for done, rotation in rotations {
+    invariant if site is some(held) {
+      0 <= chosen < done
+        and rotations[chosen] == held.rotation
+        and @offers(held.rotation, held.x, held.y)
+        and best.x == held.x
+        and best.y == held.y
+        and best.distance == @distance(held.rotation, held.x, held.y, x, y)
+        and every at in 0..done { @is_nearest(held, x, y, rotations[at], at < chosen) }
+    } else {
+      best == nearest.nothing and every at in 0..done { @offers_none(rotations[at]) }
+    }
+
+    proof distances_agree(self, rotation, x, y)
     found = @masks_of(rotation).nearest(x, y, best)
     if found < best {
       (best, site) = (found, Site { x: found.x, y: found.y, rotation })
+      spec chosen = done
     }
   }
 
   site
 }
 
+pub spec fn Survey.offers_none(self, rotation: Rotation) -> Bool {
+  every x: Int, y: Int { not @offers(rotation, x, y) }
+}
+
+// No offered site in this rotation is nearer to (x, y), or as near and earlier in reading order. If
+// the rotation `wins_ties`, none is as near in the same place either.
+pub spec fn Survey.is_nearest(
+  self,
+  site: Site,
+  x: Int,
+  y: Int,
+  rotation: Rotation,
+  wins_ties: Bool,
+) -> Bool {
+  own = @distance(site.rotation, site.x, site.y, x, y)
+  every a: Int, b: Int {
+    if @offers(rotation, a, b) {
+      other = @distance(rotation, a, b, x, y)
+      own < other
+        or (own == other
+          and (site.y < b or (site.y == b and (site.x < a or (site.x == a and not wins_ties)))))
+    }
+  }
+}
+
+// The squared distance, in half cells, from the middle of the box at (left, top) to that of a cell.
+pub spec fn Survey.distance(self, rotation: Rotation, left: Int, top: Int, x: Int, y: Int) -> Int {
+  (width, height) = if rotation is :north | :south {
+    (@footprint.width, @footprint.height)
+  } else {
+    (@footprint.height, @footprint.width)
+  }
+
+  nearest.square(2 * left + width - (2 * x + 1)) + nearest.square(2 * top + height - (2 * y + 1))
+}
+
 fn Survey.masks_of(self, rotation: Rotation) -> read Sites {
   @masks[@design.shape_indexes[Int(rotation)]]
+}
+
+proof fn shape_is_turned(survey: Survey, turned: Footprint, rotation: Rotation) {
+  spec shape = survey.design.shapes[survey.design.shape_indexes[Int(rotation)]]
+
+  require survey.footprint.turns_into(turned, rotation)
+
+  claim shape.width == turned.width and shape.height == turned.height
+  claim every x: Int, y: Int {
+    survey.town.fits(shape.tiles, x, y) == survey.town.fits(turned.tiles, x, y)
+  }
+
+  prove Rotation.all[Int(rotation)] == rotation
+  turns_agree(survey.footprint, shape, turned, rotation)
+}
+
+proof fn distances_agree(survey: Survey, rotation: Rotation, x: Coordinate, y: Coordinate) {
+  spec index = survey.design.shape_indexes[Int(rotation)]
+
+  claim every a: Int, b: Int {
+    survey.distance(rotation, a, b, x, y) == survey.masks[index].point_for(x, y).distance_to(a, b)
+  }
+
+  claim every a: Int, b: Int {
+    if survey.offers(rotation, a, b) {
+      survey.distance(rotation, a, b, x, y) < nearest.nothing.distance
+    }
+  }
+
+  prove Rotation.all[Int(rotation)] == rotation
+  unfold survey.footprint.turns_into(survey.design.shapes[index], rotation)
+  nearest.squares_fit()
 }

@@ -13,3 +13,11 @@ proof fn squares_grow(a: Int, b: Int) {
   about square(a), square(b)
   claim (a.abs() < b.abs()) == (square(a) < square(b))
 }
+
+internal proof fn squares_fit() {
+  claim every n: Int {
+    if n.abs() <= 2_100_000_000 { square(n) <= 4_410_000_000_000_000_000 }
+  }
+
+  prove square(2_100_000_000) == 4_410_000_000_000_000_000
+}

@@ -106,3 +106,23 @@ proof fn sides_stay_touched(footprint: Footprint, placed: [Tile], rotation: Rota
     touches_every_side(placed, footprint.height, footprint.width)
   }
 }
+
+internal proof fn box_is_tight(footprint: Footprint) {
+  claim (any tile in footprint.tiles { tile.x == 0 })
+    and any tile in footprint.tiles { tile.x == footprint.width - 1 }
+  claim (any tile in footprint.tiles { tile.y == 0 })
+    and any tile in footprint.tiles { tile.y == footprint.height - 1 }
+}
+
+// There's only one way to turn a footprint.
+internal proof fn turns_agree(
+  footprint: Footprint,
+  a: Footprint,
+  b: Footprint,
+  rotation: Rotation,
+) {
+  require footprint.turns_into(a, rotation), footprint.turns_into(b, rotation)
+  claim a.width == b.width and a.height == b.height
+  claim (every tile in a.tiles { b.tiles.has(tile) })
+    and every tile in b.tiles { a.tiles.has(tile) }
+}
