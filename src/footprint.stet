@@ -1,7 +1,7 @@
 // The shape of a building, and what each of its cells needs from the ground.
 part proofs/turning
 
-import ./geometry { Side, Strip, is_listed, max_side }
+import ./geometry { Cell, Side, Strip, is_listed, max_side }
 
 // A cell needs all the layers that are true here.
 pub data Needs { land: Bool = false, water: Bool = false, level: Bool = false, road: Bool = false }
@@ -63,9 +63,15 @@ BadFootprint is Shown {
 // Makes a footprint from tiles in any order, and moves them up and left as far as they go. They
 // don't have to touch each other.
 pub fn Footprint.new(tiles: [Tile]) -> Footprint fails BadFootprint {
+  claim fails == (tiles.is_empty() or not are_apart(tiles))
+  claim if succeeds {
+    result.tiles.size == tiles.size and any corner: Cell { are_moved(tiles, result.tiles, corner) }
+  }
+
   if tiles.is_empty() { fail :empty }
 
   ordered = in_reading_order(tiles)
+  prove are_apart(ordered) == are_apart(tiles)
   var left = ordered[0].x, right = ordered[0].x, top = ordered[0].y, bottom = ordered[0].y
   for index, tile in ordered {
     invariant every seen in ordered[..index] { left <= seen.x <= right and top <= seen.y <= bottom }
@@ -83,7 +89,27 @@ pub fn Footprint.new(tiles: [Tile]) -> Footprint fails BadFootprint {
 
   moved = ordered.map(tile => Tile { ..tile, x: tile.x - left, y: tile.y - top })
   prove every at, tile in ordered { moved[at].x == tile.x - left and moved[at].y == tile.y - top }
+  prove are_moved(tiles, moved, Cell { x: left, y: top })
   Footprint { width: right - left + 1, height: bottom - top + 1, tiles: moved }
+}
+
+// No two are on one cell.
+pub spec fn are_apart(tiles: [Tile]) -> Bool {
+  every later in 0..tiles.size, at in 0..later {
+    tiles[at].x != tiles[later].x or tiles[at].y != tiles[later].y
+  }
+}
+
+// Each tile is among the others, but counted from a corner.
+pub spec fn are_moved(tiles: [Tile], others: [Tile], corner: Cell) -> Bool {
+  every tile in tiles {
+    any other in others {
+      other.x == tile.x - corner.x
+        and other.y == tile.y - corner.y
+        and other.needs == tile.needs
+        and other.role == tile.role
+    }
+  }
 }
 
 // Reads a footprint from a picture with a line for each row, and a symbol for each cell:

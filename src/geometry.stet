@@ -21,6 +21,13 @@ pub data Area { x: Int, y: Int, width: Side = 1, height: Side = 1 }
 
 // Whether all of the area is on a map of this size.
 internal fn Area.is_within(self, width: Side, height: Side) -> Bool {
+  claim result
+    == (@x >= 0
+      and @y >= 0
+      and not any x: Int, y: Int { @holds(x, y) and (x >= width or y >= height) })
+
+  prove @holds(@x, @y)
+  prove if @x <= width and @y <= height { @holds(@x + @width - 1, @y + @height - 1) }
   0 <= @x <= width - @width and 0 <= @y <= height - @height
 }
 
