@@ -576,13 +576,11 @@ internal inline fn Bitboard.has_any(self, rect: Rect) -> Bool {
   for y in rect.top..rect.bottom {
     invariant every a: Int, b: Int { not (rect.holds(a, b) and @holds(a, b) and b < y) }
 
-    for column in 0..rect.width().ceil_div(64) {
-      invariant every a: Int {
-        not (rect.holds(a, y) and @holds(a, y) and a < rect.left + column * 64)
-      }
+    row = @row(y)
+    for column in rect.left >> 6..(rect.right + 63) >> 6 {
+      invariant every a: Int { not (rect.holds(a, y) and @holds(a, y) and a < column * 64) }
 
-      x = rect.left + column * 64
-      if (@bits_at(x, y) & bits.between(0, rect.right - x)) != 0 { return true }
+      if row[column] != 0 and (row[column] & rect.bits_at(column * 64, y)) != 0 { return true }
     }
   }
 
@@ -607,13 +605,17 @@ internal inline fn Bitboard.fill_strips(edit self, strips: [Strip], is_set: Bool
 }
 
 internal inline fn Bitboard.fill_strip(edit self, strip: Strip, is_set: Bool) {
+  require strip.x >= 0 and strip.x + strip.bits.bit_width() <= @width and strip.y < @height
   claim @is_size_of(old self)
   claim every x: Int, y: Int {
     @holds(x, y) == if strip.holds(x, y) { is_set } else { (old self).holds(x, y) }
   }
 
-  cells = @bits_at(strip.x, strip.y)
-  @flip(Strip { ..strip, bits: strip.bits & if is_set { ~cells } else { cells } })
+  (shift, word) = (strip.x & 63, if is_set { bits.all_ones } else { 0 })
+  (x, low, high) = (strip.x - shift, strip.bits <<% shift, (strip.bits >> 1) >> (63 - shift))
+  proof bits.split_matches(strip.bits, shift)
+  if low != 0 { @replace_word(x, strip.y, word, low) }
+  if high != 0 { @replace_word(x + 64, strip.y, word, high) }
 }
 
 // Takes some of the cells of a word from another.
@@ -634,20 +636,6 @@ internal inline fn Bitboard.replace_word(edit self, x: Size, y: Size, word: u64,
   }
 
   @flip_word(x, y, (@word(x, y) ^ word) & cells)
-}
-
-// Turns over the cells of a strip, which have to be on the map.
-internal inline fn Bitboard.flip(edit self, strip: Strip) {
-  require strip.x + strip.bits.bit_width() <= @width and strip.y < @height
-  claim @is_size_of(old self)
-  claim every x: Int, y: Int {
-    @holds(x, y) == ((old self).holds(x, y) != strip.holds(x, y))
-  }
-
-  shift = strip.x & 63
-  proof bits.split_matches(strip.bits, shift)
-  @flip_word(strip.x, strip.y, strip.bits <<% shift)
-  @flip_word(strip.x + 64, strip.y, (strip.bits >> 1) >> (63 - shift))
 }
 
 inline fn Bitboard.flip_word(edit self, x: Size, y: Size, changes: u64) {

@@ -15,13 +15,14 @@ internal spec fn holds(words: [u64], at: Int) -> Bool {
 internal spec fn ones(words: [u64]) -> Int { words.sum(word => word.count_ones()) }
 
 // A way to combine two sets of cells. `complement` is that of theirs, and ignores ours.
-internal type Merge = union | intersection | difference | mismatch | complement
+internal type Merge = union | intersection | difference | remainder | mismatch | complement
 
 internal spec fn Merge.of_cells(self, ours: Bool, theirs: Bool) -> Bool {
   match self {
     :union => ours or theirs
     :intersection => ours and theirs
     :difference => ours and not theirs
+    :remainder => theirs and not ours
     :mismatch => ours != theirs
     :complement => not theirs
   }
@@ -36,6 +37,7 @@ internal inline fn Merge.of_words(self, ours: u64, theirs: u64) -> u64 {
     :union => ours | theirs
     :intersection => ours & theirs
     :difference => ours & ~theirs
+    :remainder => theirs & ~ours
     :mismatch => ours ^ theirs
     :complement => ~theirs
   }

@@ -117,7 +117,7 @@ internal fn Ground.open_up(self, edit reached: Bitboard, edited: Rect) {
     or @is_out_of_reach(reached, x, y + 1)
   if has_way_on { return @flood_around(edit reached, edited) }
 
-  reached.flip(Strip.at(x, y, 1))
+  reached.fill_strip(Strip.at(x, y, 1), true)
   prove every a: Int, b: Int {
     reached.holds(a, b) == ((old reached).holds(a, b) or (a == x and b == y))
   }
@@ -210,8 +210,8 @@ internal fn Ground.close_off(self, edit reached: Bitboard, edited: Rect) {
     return
   }
 
-  var lost = Grid.of(reached, edited)
-  lost.subtract(@walkable_in(edited))
+  var lost = @walkable_in(edited)
+  lost.combine(reached, :remainder)
   closed = lost.strips()
   cut_off = cut_off_by(reached, @square, closed, proof_only(@cells()))
   reached.fill_strips(cut_off, false)
