@@ -161,3 +161,25 @@ test "a bridge is vital or not by what's far outside the first window" {
   town.paint(:door, Area { x: 280 - square_x, y: 20 })
   expect Survey.new(town, Footprint.parse("R")).sites(:north).count() == Int(has_ford)
 }
+
+test "the gate stays open in a wall that's too large to search for cups" {
+  var town = Town.new(200, 720, Area { x: 0, y: 0 })
+  town.paint(:land, Area { x: 0, y: 0, width: 200, height: 720 })
+  town.paint(:built, Area { x: 5, y: 5, width: 190, height: 710 })
+  town.erase(:built, Area { x: 6, y: 6, width: 188, height: 708 })
+  town.erase(:built, Area { x: 100, y: 5 })
+  town.paint(:door, Area { x: 50, y: 300 })
+  survey = Survey.new(town, Footprint.parse("L"))
+  expect survey.fitting(:north).count() - survey.sites(:north).count() == 3
+  expect not survey.sites(:north).has(100, each(4, 5, 6))
+}
+
+test "a door is followed out of a long bay, from either end" {
+  (bay, gate) = ("#" + ".".repeat(30) + "#", "#".repeat(30) + ".#")
+  footprint = Footprint.parse("{"#".repeat(32)}\n{bay}\n{gate}")
+  (rotation, door_x) = each((Rotation.north, 2), (Rotation.south, 31))
+  var town = Town.new(40, 6, Area { x: 0, y: 0 })
+  town.paint(:land, Area { x: 0, y: 0, width: 40, height: 6 })
+  town.paint(:door, Area { x: door_x, y: 2 })
+  expect Survey.new(town, footprint).sites(rotation).has(1, 1)
+}

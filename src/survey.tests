@@ -155,6 +155,14 @@ test "an edit reaches the sites in the band above it" {
   expect is_up_to_date(survey, town, footprint)
 }
 
+test "a survey follows a town that differs only in its square" {
+  square = each(Area { x: 0, y: 2 }, Area { x: 0, y: 0, width: 2 }, Area { x: 0, y: 0, height: 2 })
+  var town = Town.new(5, 5, square), survey = Survey.new(meadow(5, 5), Footprint.parse("L"))
+  town.paint(:land, Area { x: 0, y: 0, width: 5, height: 5 })
+  survey.refresh(town)
+  expect is_up_to_date(survey, town, Footprint.parse("L"))
+}
+
 test "a survey follows a town whose square is elsewhere" {
   footprint = Footprint.parse("L")
   var survey = Survey.new(town_of("S..D."), footprint)
@@ -274,4 +282,33 @@ test "the longest footprint fits the longest map" {
   expect survey.sites(across).count() == 0
   expect survey.nearest(-1_000_000_000, -1_000_000_000) == site
   expect town.obstacles(survey.footprint, site).is_empty()
+}
+
+test "a new door in the middle of a wide cup is protected, whichever way the cup opens" {
+  // The cup is three sides of a yard, and opens to the north or to the west.
+  is_turned = each(false, true)
+  var town = meadow(200, 200)
+  for (x, y, width, height) in [(20, 20, 1, 9), (28, 20, 1, 9), (20, 28, 9, 1)] {
+    town.paint(
+      :built,
+      if is_turned {
+        Area { x: y, y: x, width: height, height: width }
+      } else {
+        Area { x, y, width, height }
+      },
+    )
+  }
+
+  wall = block('L', 7, 1)
+  var survey = Survey.new(town, wall)
+  town.paint(:door, Area { x: 24, y: 24 })
+  survey.refresh(town)
+  Site { x, y, rotation } = if is_turned {
+    Site { x: 20, y: 21, rotation: :east }
+  } else {
+    Site { x: 21, y: 20 }
+  }
+
+  expect survey.fitting(rotation).has(x, y) and not survey.sites(rotation).has(x, y)
+  expect is_up_to_date(survey, town, wall)
 }
