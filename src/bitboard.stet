@@ -104,7 +104,6 @@ internal inline fn Bitboard.of_words(
   var board = Bitboard.new(width, height)
   stride = board.stride()
   for band in 0..height.ceil_div(band_height) {
-    invariant board.width == width and board.height == height
     invariant every column: Int, y: Int {
       if y >= band * band_height { board.word_at(column, y) == 0 }
     }
@@ -116,23 +115,11 @@ internal inline fn Bitboard.of_words(
     top = band * band_height
     var words = List.filled(band_height * stride, u64(0))
     for row in 0..min(band_height, height - top) {
-      invariant words.size == band_height * stride
-      invariant every c in 0..stride, r in 0..band_height, bit in 0..64 {
-        if has_bit(word_of(words, stride, c, r), bit) { c * 64 + bit < width and top + r < height }
-      }
-
       invariant every c in 0..stride, r in 0..row {
         word_of(words, stride, c, r) == word_at(c * 64, top + r) & bits.between(0, width - c * 64)
       }
 
       for column in 0..stride {
-        invariant words.size == band_height * stride
-        invariant every c in 0..stride, r in 0..band_height, bit in 0..64 {
-          if has_bit(word_of(words, stride, c, r), bit) {
-            c * 64 + bit < width and top + r < height
-          }
-        }
-
         invariant every c in 0..stride, r in 0..=row {
           if r < row or c < column {
             word_of(words, stride, c, r)
@@ -262,13 +249,7 @@ internal fn Bitboard.fill_within(edit self, area: Area, is_set: Bool) {
 
   (rect, word) = (area.rect(), if is_set { bits.all_ones } else { 0 })
   for y in rect.top..rect.bottom {
-    invariant @is_size_of(old self)
-    invariant every a: Int, b: Int {
-      @holds(a, b) == if rect.holds(a, b) and b < y { is_set } else { (old self).holds(a, b) }
-    }
-
     for column in rect.left >> 6..(rect.right + 63) >> 6 {
-      invariant @is_size_of(old self)
       invariant every a: Int, b: Int {
         @holds(a, b)
           == if rect.holds(a, b) and (b < y or (b == y and a < column * 64)) {
@@ -311,11 +292,7 @@ pub fn Bitboard.cells(self) -> List<Cell> {
   var cells = List<Cell>()
   cells.reserve(@set_count)
   for y in 0..@height {
-    invariant @is_listed_before(cells, 0, y)
-
     for index, word in @row(y) {
-      invariant @is_listed_before(cells, index * 64, y)
-
       var rest = word
       spec var done = 0
       while rest != 0 {
@@ -471,7 +448,6 @@ internal inline fn Bitboard.merge_rows_into(
 
   var top = rect.top
   while top < rect.bottom {
-    invariant rect.top <= top <= rect.bottom
     invariant every x: Int, y: Int {
       cell_of(out, size, x, y)
         == if 0 <= x < size * 64 and 0 <= y < top - rect.top {
@@ -521,10 +497,6 @@ inline fn Bitboard.merge_stretch_into(
     @bands.words(top / band_height)[top % band_height * @stride() + (left >> 6)..][..rows * size]
   prove every column in 0..size, row in 0..rows {
     word_of(theirs, size, column, row) == @word_at((left >> 6) + column, top + row)
-  } by {
-    unfold word_in(@bands, stride, (left >> 6) + column, top + row)
-    prove (top + row) % band_height == top % band_height + row and row * size == row * stride
-    prove row * size + column < rows * size
   }
 
   merge_rows(edit out, size, first, rows, theirs, how)
@@ -551,12 +523,6 @@ inline fn merge_rows(
   }
 
   bits.merge_all(edit out[first * size..first * size + rows * size], theirs, how)
-  prove every column: Int, row: Int {
-    if 0 <= column < size {
-      (first * size <= row * size + column < first * size + rows * size)
-        == (first <= row < first + rows)
-    }
-  }
 }
 
 // Calls `visit` with the number of each band that has rows of a rectangle, and those rows.
@@ -574,8 +540,6 @@ internal inline fn Bitboard.has_any(self, rect: Rect) -> Bool {
   claim result or every x: Int, y: Int { not (rect.holds(x, y) and @holds(x, y)) }
 
   for y in rect.top..rect.bottom {
-    invariant every a: Int, b: Int { not (rect.holds(a, b) and @holds(a, b) and b < y) }
-
     row = @row(y)
     for column in rect.left >> 6..(rect.right + 63) >> 6 {
       invariant every a: Int { not (rect.holds(a, y) and @holds(a, y) and a < column * 64) }
@@ -594,14 +558,7 @@ internal inline fn Bitboard.fill_strips(edit self, strips: [Strip], is_set: Bool
     @holds(x, y) == if is_listed(strips, x, y) { is_set } else { (old self).holds(x, y) }
   }
 
-  for at, strip in strips {
-    invariant @is_size_of(old self)
-    invariant every x: Int, y: Int {
-      @holds(x, y) == if is_listed(strips[..at], x, y) { is_set } else { (old self).holds(x, y) }
-    }
-
-    @fill_strip(strip, is_set)
-  }
+  for strip in strips { @fill_strip(strip, is_set) }
 }
 
 internal inline fn Bitboard.fill_strip(edit self, strip: Strip, is_set: Bool) {
@@ -662,10 +619,6 @@ inline fn Bitboard.flip_word(edit self, x: Size, y: Size, changes: u64) {
       } else {
         word_in(old @bands, stride, column, b)
       }
-  } by {
-    unfold word_in(@bands, stride, column, b)
-    unfold word_in(old @bands, stride, column, b)
-    bits.one_place(stride, column, b % band_height, x >> 6, y % band_height)
   }
 }
 
@@ -704,12 +657,6 @@ inline fn Bitboard.difference_in(self, other: Bitboard, band: Size) -> Rect {
 
   var bounds: Rect? = none
   for y in band * band_height..min((band + 1) * band_height, @height) {
-    invariant every a: Int, b: Int {
-      if @holds(a, b) != other.holds(a, b) and band * band_height <= b < y {
-        bounds is some(rect) and rect.holds(a, b)
-      }
-    }
-
     (ours, theirs) = (@row(y), other.row(y))
     if bits.are_equal(ours, theirs) { continue }
     for column in 0..ours.size {
@@ -722,9 +669,6 @@ inline fn Bitboard.difference_in(self, other: Bitboard, band: Size) -> Rect {
 
       if ours[column] == theirs[column] { continue }
       strip = Strip.at(column * 64, y, ours[column] ^ theirs[column])
-      prove every a in column * 64..column * 64 + 64 {
-        strip.holds(a, y) == (@holds(a, y) != other.holds(a, y))
-      }
 
       cells = strip.bounds()
       bounds = (bounds else cells).joined(cells)

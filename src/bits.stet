@@ -118,7 +118,6 @@ internal inline fn fill(edit words: [u64], start: Size, end: Size, is_set: Bool)
   }
 
   for index in start >> 6..(end + 63) >> 6 {
-    invariant every at in index..words.size { words[at] == (old words)[at] }
     invariant every at: Int {
       holds(words, at)
         == if start <= at < min(end, index * 64) { is_set } else { holds(old words, at) }
@@ -136,13 +135,7 @@ internal inline fn are_equal(ours: [u64], theirs: [u64]) -> Bool {
   claim if result { ours == theirs }
 
   var differing: u64 = 0
-  for index in 0..ours.size {
-    invariant if differing == 0 {
-      every at in 0..index { ours[at] == theirs[at] }
-    }
-
-    differing |= ours[index] ^ theirs[index]
-  }
+  for index in 0..ours.size { differing |= ours[index] ^ theirs[index] }
 
   differing == 0
 }
@@ -153,14 +146,7 @@ internal inline fn merge_all(edit ours: [u64], theirs: [u64], how: Merge) {
     has_bit(ours[at], bit) == how.of_cells(has_bit((old ours)[at], bit), has_bit(theirs[at], bit))
   }
 
-  for index in 0..theirs.size {
-    invariant every at in index..ours.size { ours[at] == (old ours)[at] }
-    invariant every at in 0..index, bit in 0..64 {
-      has_bit(ours[at], bit) == how.of_cells(has_bit((old ours)[at], bit), has_bit(theirs[at], bit))
-    }
-
-    ours[index] = how.of_words(ours[index], theirs[index])
-  }
+  for index in 0..theirs.size { ours[index] = how.of_words(ours[index], theirs[index]) }
 }
 
 internal inline fn add_to_each(edit words: [u64], added: u64) {

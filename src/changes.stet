@@ -33,9 +33,7 @@ internal fn changed_cells(before: Town, after: Town) -> List<Rect> {
   }
 
   after.reached.find_differences(before.reached, edit found)
-  spec unsorted = found
   found.sort_by(cells => cells.top)
-  prove every cells in unsorted { found.has(cells) }
   merge_rows(found)
 }
 
@@ -46,11 +44,7 @@ inline fn merge_rows(rects: [Rect]) -> List<Rect> {
   }
 
   var merged = List<Rect>()
-  for at, cells in rects {
-    invariant every x: Int, y: Int {
-      if is_in_any(rects[..at], x, y) { is_in_any(merged, x, y) }
-    }
-
+  for cells in rects {
     if merged.last() is some(last) and cells.top <= last.bottom {
       merged[merged.size - 1] = last.joined(cells)
     } else {

@@ -46,7 +46,6 @@ fn distinct_turns(footprint: Footprint) -> (List<Footprint>, List<Size>) {
 
   var shapes = List<Footprint>(), indexes = List<Size>()
   for at, rotation in Rotation.all {
-    invariant indexes.size == at and are_turns(footprint, shapes, indexes)
     invariant if at == 0 { shapes.size == 0 } else { shapes.size > 0 and shapes[0] == footprint }
 
     shape = footprint.turned(rotation)

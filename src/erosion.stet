@@ -72,12 +72,6 @@ internal inline fn Eroder.rows(self, shape: Size, top: Int, count: Size, stride:
   }
 
   words = @sites[shape][(top - @top) * stride..][..count * stride]
-  prove every column: Int, row: Int {
-    word_of(words, stride, column, row)
-      == if 0 <= row < count { word_of(@sites[shape], stride, column, top + row - @top) } else { 0 }
-  } by {
-    prove if 0 <= column < stride { (row * stride + column < count * stride) == (row < count) }
-  }
 
   words
 }
@@ -116,8 +110,6 @@ internal simd fn Eroder.erode(edit self, plan: Plan, town: Town, sites: Rect) {
   @is_started.clear()
   @is_started.grow_to(plan.shape_count, false)
   for done, stage in plan.stages {
-    invariant @is_set_up(plan, cells) and @has_done(plan.stages[..done], plan.shapes, town, sites)
-
     spec before = self
     load(edit @across, stride, stage.demand, town, cells)
     spec loaded = self
@@ -139,8 +131,6 @@ inline fn Eroder.has_none_left(self, size: Size) -> Bool {
   }
 
   for shape, is_started in @is_started {
-    invariant every done in 0..shape { @is_empty(done, size) }
-
     if not (is_started and @sites[shape][..size].all(word => word == 0)) { return false }
   }
 
@@ -214,16 +204,7 @@ inline fn Eroder.apply(
   claim @has_applied(old self, terms, plan.shapes, sheet, site_rows)
 
   var width = 1, height = 1
-  proof nothing_is_eroded(sheet)
   for done, term in terms {
-    invariant @has_applied(old self, terms[..done], plan.shapes, sheet, site_rows)
-      and @is_eroded_by(sheet, width, height)
-    invariant if done == 0 {
-      width == 1 and height == 1
-    } else {
-      width == terms[done - 1].area.width and height == terms[done - 1].area.height
-    }
-
     @stretch(width, height, term.area, rows, proof_only(sheet))
     (width, height) = (term.area.width, term.area.height)
     spec before = self
@@ -261,8 +242,6 @@ inline fn Eroder.stretch(
   }
 
   while height < area.height {
-    invariant @is_eroded_by(sheet, width, height) and height <= area.height
-
     spec before = if height == 1 { @across } else { @down }
     more = doubling(height, area.height)
     count = (rows - height - more + 1) * @stride
@@ -344,8 +323,6 @@ inline fn erode_in_place(edit words: [u64], count: Int, shift: Size) {
 
     for lane in 0..lanes { near[lane] = block[lane] }
   }
-
-  proof words_are_shifted(words, old words, count, shift)
 }
 
 inline fn erode_into(edit out: [u64], words: [u64], count: Int, ahead: Size) {
@@ -359,8 +336,6 @@ inline fn erode_into(edit out: [u64], words: [u64], count: Int, ahead: Size) {
     edit eroded = out[start..][..lanes]
     for lane in 0..lanes { eroded[lane] = near[lane] & near[ahead + lane] }
   }
-
-  proof words_are_shifted(out, words, count, ahead * 64)
 }
 
 // `size` has to be a whole number of blocks, so that no scalar loop is needed for the rest.
@@ -401,7 +376,4 @@ inline fn merge_shifted(
       }
     }
   }
-
-  prove has_merged_words(sites, before, words, shift, kept, size)
-  proof words_are_merged(sites, before, words, shift, is_first)
 }

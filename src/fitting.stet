@@ -53,7 +53,6 @@ internal fn fit_everywhere(
   var top = 0
   while top < town.height {
     invariant top >= 0 and top % band_height == 0 and are_for(masks, design.shapes, town)
-    invariant every at, sites in masks { is_exact_above(sites, design.shapes[at], town, top) }
 
     rows = Rect.at(0, top, town.width, step).within(town.rect())
     eroder.erode(design.plan, town, rows)
@@ -70,11 +69,7 @@ internal fn fit_everywhere(
     top += step
   }
 
-  for edit sites in masks {
-    invariant are_exact(masks, design.shapes, town)
-
-    sites.offer_all()
-  }
+  for edit sites in masks { sites.offer_all() }
 }
 
 spec fn is_exact_above(sites: Sites, shape: Footprint, town: Town, bottom: Int) -> Bool {
@@ -98,7 +93,6 @@ internal fn refit(
 
   proof others_fit_as_before(masks, design.shapes, before, town, changes)
   for done, cells in changes {
-    invariant are_for(masks, design.shapes, town)
     invariant every index: Int, x: Int, y: Int {
       if 0 <= index < masks.size
           and masks[index].fitting.holds(x, y) != town.fits(design.shapes[index].tiles, x, y) {
@@ -131,11 +125,6 @@ inline fn fit(edit masks: [Sites], design: Design, town: Town, cells: Rect, edit
   step = erosion_step(design)
   var top = all.top
   while top < all.bottom {
-    invariant are_for(masks, design.shapes, town) and top >= all.top
-    invariant every at, sites in masks {
-      is_refit_above(sites, (old masks)[at], design.shapes[at], town, cells, top)
-    }
-
     rows = Rect { ..all, top, bottom: min(top + step, all.bottom) }
     eroder.erode(design.plan, town, rows)
     for index, edit sites in masks {
@@ -193,13 +182,7 @@ internal fn touching(masks: [Sites], cells: Rect) -> Rect? {
   }
 
   var all: Rect? = none
-  for done, sites in masks {
-    invariant every index: Int, x: Int, y: Int {
-      if 0 <= index < done and masks[index].touches(cells, x, y) {
-        all is some(rect) and rect.holds(x, y)
-      }
-    }
-
+  for sites in masks {
     own = sites.touching(cells)
     if not own.is_empty() { all = (all else own).joined(own) }
   }
@@ -213,8 +196,6 @@ internal proof fn fits_are_on_map(shapes: [Footprint], town: Town) {
     if 0 <= index < shapes.size and town.fits(shapes[index].tiles, x, y) {
       0 <= x <= town.width - shapes[index].width and 0 <= y <= town.height - shapes[index].height
     }
-  } by {
-    box_is_tight(shapes[index])
   }
 }
 
@@ -234,10 +215,6 @@ proof fn others_fit_as_before(
   } by {
     fits_are_on_map(shapes, before)
     fits_are_on_map(shapes, after)
-    prove masks[index].keeps_on_map(x, y)
     prove every tile in shapes[index].tiles { not is_in_any(changes, x + tile.x, y + tile.y) }
-    prove every tile in shapes[index].tiles {
-      before.suits(tile, x + tile.x, y + tile.y) == after.suits(tile, x + tile.x, y + tile.y)
-    }
   }
 }

@@ -88,7 +88,6 @@ pub fn Footprint.new(tiles: [Tile]) -> Footprint fails BadFootprint {
   }
 
   moved = ordered.map(tile => Tile { ..tile, x: tile.x - left, y: tile.y - top })
-  prove every at, tile in ordered { moved[at].x == tile.x - left and moved[at].y == tile.y - top }
   prove are_moved(tiles, moved, Cell { x: left, y: top })
   Footprint { width: right - left + 1, height: bottom - top + 1, tiles: moved }
 }
@@ -195,9 +194,6 @@ fn Footprint.half_turned(self) -> Footprint {
     Tile { ..tile, x: @width - 1 - tile.x, y: @height - 1 - tile.y }
   })
 
-  prove every at, moved in tiles { @moves(@tiles[last - at], moved, :south) }
-  prove every at, tile in @tiles { @moves(tile, tiles[last - at], :south) }
-  proof sides_stay_touched(self, tiles, :south)
   Footprint { width: @width, height: @height, tiles }
 }
 
@@ -208,14 +204,12 @@ fn Footprint.quarter_turned(self) -> Footprint {
 
   var ends = List.filled(@width, 0)
   for at, tile in @tiles {
-    invariant ends.size == @width
     invariant every column in 0..@width { ends[column] == in_column(@tiles[..at], column) }
 
     ends[tile.x] += 1
   }
 
   for column in 1..@width {
-    invariant ends.size == @width
     invariant every each in 0..@width {
       ends[each] == if each < column { left_of(@tiles, each + 1) } else { in_column(@tiles, each) }
     }
@@ -225,7 +219,6 @@ fn Footprint.quarter_turned(self) -> Footprint {
 
   var tiles = List.filled(@tiles.size, Tile { x: 0, y: 0 })
   for at, tile in @tiles {
-    invariant ends.size == @width and tiles.size == @tiles.size
     invariant every column in 0..@width {
       ends[column] == left_of(@tiles, column + 1) - in_column(@tiles[..at], column)
     }
@@ -237,7 +230,6 @@ fn Footprint.quarter_turned(self) -> Footprint {
     }
 
     ends[tile.x] -= 1
-    prove ends[tile.x] == new_place(@tiles, at)
     tiles[ends[tile.x]] = Tile { ..tile, x: @height - 1 - tile.y, y: tile.x }
   }
 

@@ -184,7 +184,6 @@ internal inline fn Strip.list(self, edit cells: List<Cell>) {
         == ((old cells).has(cell) or (@holds(cell.x, cell.y) and not has_bit(rest, cell.x - @x)))
     }
 
-    proof bits.lowest_is_first(rest)
     cells.push(Cell { x: @x + rest.trailing_zeros(), y: @y })
     rest &= rest - 1
   }
@@ -201,7 +200,6 @@ internal inline fn Strip.bounds(self) -> Rect {
     if @holds(x, y) { result.holds(x, y) }
   }
 
-  proof bits.ends_bound(@bits)
   (x, y) = (Int(@x), Int(@y))
   Rect { left: x + @bits.trailing_zeros(), top: y, right: x + @bits.bit_width(), bottom: y + 1 }
 }
@@ -217,17 +215,7 @@ internal inline fn Rect.joined_with(self, strips: [Strip]) -> Rect {
   }
 
   var all = self
-  for at, strip in strips {
-    invariant all.left <= @left
-      and all.top <= @top
-      and @right <= all.right
-      and @bottom <= all.bottom
-    invariant every x: Int, y: Int {
-      if is_listed(strips[..at], x, y) { all.holds(x, y) }
-    }
-
-    all = all.joined(strip.bounds())
-  }
+  for strip in strips { all = all.joined(strip.bounds()) }
 
   all
 }

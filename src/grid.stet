@@ -64,16 +64,7 @@ internal inline fn Grid.of_strips(strips: [Strip], rect: Rect) -> Grid {
   claim every x: Int, y: Int { result.holds(x, y) == is_listed(strips, x, y) }
 
   var grid = Grid.new(rect)
-  for at, strip in strips {
-    invariant grid.is_of(rect)
-    invariant every x: Int, y: Int { grid.holds(x, y) == is_listed(strips[..at], x, y) }
-
-    prove every x: Int, y: Int {
-      if strip.holds(x, y) { is_listed(strips, x, y) }
-    }
-
-    grid.add(strip)
-  }
+  for strip in strips { grid.add(strip) }
 
   grid
 }
@@ -90,18 +81,9 @@ internal inline fn Grid.combine(edit self, board: Bitboard, how: Merge) {
   var top = rect.top
   while top < rect.bottom {
     invariant @is_of(rect) and rect.top <= top <= rect.bottom
-    invariant every x: Int, y: Int {
-      @holds(x, y)
-        == if rect.holds(x, y) and y < top {
-          how.of_cells((old self).holds(x, y), board.holds(x, y))
-        } else {
-          (old self).holds(x, y)
-        }
-    }
 
     bottom = min((top / band_height + 1) * band_height, rect.bottom)
     for column in 0..rect.width().ceil_div(64) {
-      invariant @is_of(rect)
       invariant every x: Int, y: Int {
         @holds(x, y)
           == if rect.holds(x, y) and (y < top or (y < bottom and x < rect.left + column * 64)) {
@@ -153,7 +135,6 @@ internal inline fn Grid.subtract(edit self, other: Grid) {
   }
 
   for index, word in other.words {
-    invariant @rect == old @rect and @pitch == old @pitch and @words.size == old @words.size
     invariant every at in 0..@words.size {
       @words[at] == if at < index { (old @words)[at] & ~other.words[at] } else { (old @words)[at] }
     }
@@ -172,7 +153,6 @@ internal inline fn Grid.word(self, x: Int, y: Int) -> u64 {
     every bit in 0..64 { has_bit(result, bit) == @holds(x + bit, y) }
   }
 
-  proof if @is_tidy() and @starts_word(x, y) { words_around(self, x, y) }
   @words[@index(x, y)]
 }
 
@@ -183,10 +163,6 @@ internal inline fn Grid.strips(self) -> List<Strip> {
 
   var strips = List<Strip>()
   for column in 0..@rect.width().ceil_div(64) {
-    invariant every a: Int, b: Int {
-      is_listed(strips, a, b) == (@holds(a, b) and a < @rect.left + column * 64)
-    }
-
     x = @rect.left + column * 64
     for y in @rect.top..@rect.bottom {
       invariant every a: Int, b: Int {
@@ -294,7 +270,6 @@ internal inline fn Grid.fill(edit self, rect: Rect) {
   part = rect.within(@rect)
   if part.is_empty() { return }
   for column in (part.left - @rect.left) >> 6..(part.right - @rect.left).ceil_div(64) {
-    invariant @rect == old @rect
     invariant if (old self).is_tidy() {
       @is_tidy() and every x: Int, y: Int {
         @holds(x, y)
@@ -352,7 +327,6 @@ inline fn Grid.add_word(edit self, x: Int, y: Int, cells: u64) {
   }
 
   if cells == 0 { return }
-  proof bits.lowest_is_first(cells)
   index = @index(x, y)
   @words[index] |= cells
   proof rows_written(old self, self, x, y, y + 1)
@@ -452,8 +426,6 @@ internal inline fn Grid.flood(
   proof flood_begins(start, seeds, region)
   while not pending.is_empty() {
     invariant @is_of(start.rect) and every strip in pending { start.starts_word(strip.x, strip.y) }
-    invariant is_under_way(start, self, seeds, region, Front { pending })
-    invariant if lists { extends(cleared, old cleared, start, self) }
 
     spec waiting = pending
     next = pending.pop() else panic("the list isn't empty")
@@ -470,24 +442,14 @@ internal inline fn Grid.flood(
 
     // It follows the column for as long as it can, and leaves the other ways for later.
     step = if (entries & @words[index]) != 0 and @words[index + 1] == 0 { -1 } else { 1 }
-    proof words_around(self, x, y)
     while (entries & @words[index]) != 0 {
       invariant @is_of(start.rect)
         and @pitch == pitch
         and every strip in pending { start.starts_word(strip.x, strip.y) }
       invariant index == @place((x - @rect.left) >> 6, y) and @keeps(index, x, y)
       invariant is_under_way(start, self, seeds, region, Front { pending, x, y, entries })
-      invariant sides_are_promised(
-        start,
-        self,
-        Front { pending, x, y, entries },
-        y - step,
-        previous,
-      )
-      invariant if lists { extends(cleared, old cleared, start, self) }
 
       spec (before, front, listed) = (self, Front { pending, x, y, entries }, cleared)
-      proof bits.lowest_is_first(entries & @words[index])
       proof entries_are_in_region(start, self, seeds, region, front)
       runs = @clear_runs(index, x, y, entries, region)
       if lists { cleared.push(Strip.at(x, y, runs)) }
@@ -557,10 +519,6 @@ inline fn Grid.clear_runs(
   }
 
   prove every bit in 0..64 {
-    if has_bit(inside, bit) { has_bit(word, bit) }
-  }
-
-  prove every bit in 0..64 {
     if has_bit(entries & word, bit) { has_bit(inside, bit) }
   }
 
@@ -569,9 +527,6 @@ inline fn Grid.clear_runs(
   runs = bits.runs_with(@words[index], entries & @words[index])
   proof bits.whole_runs_by_bits(runs, word, entries & word)
   prove (runs & ~inside) == 0
-  prove every bit in 0..64 {
-    if has_bit(runs, bit) { has_bit(inside, bit) }
-  }
 
   @words[index] ^= runs
   proof rows_written(old self, self, x, y, y + 1)

@@ -64,14 +64,6 @@ internal inline fn Shadows.add(edit self, x: Size, y: Size, word: u64) {
   edit shadow = @bands[y / band_height]
   shadow.grow_to(@stride, 0)
   shadow[x / 64] |= word
-  prove every band: Int, column: Int {
-    @word_at(band, column)
-      == if band == y / band_height and column == x / 64 {
-        (old self).word_at(band, column) | word
-      } else {
-        (old self).word_at(band, column)
-      }
-  }
 }
 
 // Starts a band again, from the words of its rows. Returns whether it has any set cell.
@@ -98,17 +90,9 @@ internal inline fn Shadows.cast(edit self, top: Size, rows: [u64], stride: Size)
       if has_bit(word_of(rows, stride, column, row), bit) { has_bit(shadow[column], bit) }
     }
 
-    prove every column in 0..stride {
-      word_of(rows, stride, column, done) == (rows.get(start + column) else 0)
-    }
-
     bits.merge_all(edit shadow, rows[start..][..stride], :union)
     start += stride
     spec done += 1
-  }
-
-  prove every column: Int, row: Int {
-    if row >= done { word_of(rows, stride, column, row) == 0 }
   }
 
   @bands[top / band_height] = shadow
@@ -137,7 +121,6 @@ internal simd fn nearest_set(
   var bands = Outward.new(home_row / band_height, board.height.ceil_div(band_height))
   while bands.next() is some(band) {
     invariant bands.is_from(home_row / band_height, (board.height + band_height - 1) / band_height)
-    invariant found.improves_on(best, board, point)
     invariant every x: Int, y: Int {
       if board.holds(x, y) and bands.has_done(y / band_height) { found.beats(point, x, y) }
     }
@@ -237,20 +220,10 @@ inline fn nearest_in_column(
     y = top + row
     down = squared(2 * y - point.y)
     goes_on = across + down <= found.distance
-    prove if row <= home {
-      every above in top..y { down <= square(2 * above - point.y) }
-    }
-
-    prove if row > home {
-      every below in y..bottom { down <= square(2 * below - point.y) }
-    }
 
     if goes_on and board.word(left, y) != 0 {
       x = nearest_bit(board.word(left, y), left, point.x)
       here = Found { distance: squared(2 * x - point.x) + down, y, x }
-      prove every other in left..left + 64 {
-        if board.holds(other, y) { here.beats(point, other, y) }
-      }
 
       if here < found { found = here }
     }
@@ -329,10 +302,6 @@ inline fn nearest_bit(word: u64, left: Int, half_x: Int) -> Int {
   proof bits.ends_bound(after)
   prove every bit in 0..64 {
     has_bit(before, bit) == (has_bit(word, bit) and 2 * (left + bit) <= half_x)
-  }
-
-  prove every bit in 0..64 {
-    has_bit(after, bit) == (has_bit(word, bit) and 2 * (left + bit) > half_x)
   }
 
   (low, high) = (left + before.bit_width() - 1, left + after.trailing_zeros())

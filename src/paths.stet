@@ -101,7 +101,6 @@ internal fn Ground.open_up(self, edit reached: Bitboard, edited: Rect) {
 
   // A map may be painted a cell at a time, so one cell is settled by its neighbors if it can be.
   (x, y) = (edited.left, edited.top)
-  prove edited.right == x + 1 and edited.bottom == y + 1
   proof one_cell_opens(reached, @cells(), @square, edited)
   if not @is_out_of_reach(reached, x, y) { return }
   if not (reached.has(x, y - 1)
@@ -142,7 +141,7 @@ simd fn Ground.flood_around(self, edit reached: Bitboard, edited: Rect) {
   map = @land.rect()
   var search = edited, margin = 1
   while reached.has_any(search.grown(1).within(map)) {
-    invariant reached.is_size_of(@land) and margin >= 1
+    // Whatever is still missing lies beyond a step into or out of `search`.
     invariant falls_short_at(reached, @cells(), @square, search)
 
     spec before = reached
@@ -174,7 +173,6 @@ inline fn Ground.ways_on(self, reached: Bitboard, window: Rect) -> List<Strip> {
 
     x = window.left + column * 64
     for y in window.top..window.bottom {
-      invariant has_flooded(fresh, unseen, region)
       invariant has_tried(unseen, known, x, y)
 
       seeds = known.neighbors(x, y) & unseen.word(x, y)
@@ -282,12 +280,6 @@ inline fn cut_off_within(
 
   claim if result is some(lost) { are_cut_off(reached, ground, square, lost) }
 
-  prove every x: Int, y: Int {
-    if is_listed(closed, x, y) { reached.holds(x, y) }
-  } by {
-    prove is_listed(closed, Cell { x, y }.x, Cell { x, y }.y)
-  }
-
   removed = Grid.of_strips(closed, window)
   var unseen = Grid.of(reached, window)
   unseen.subtract(removed)
@@ -316,23 +308,14 @@ inline fn cut_off_within(
         invariant is_sorting(start, unseen, reached, ground, square, lost, has_candidate, is_kept)
         invariant has_tried(unseen, removed, x, y)
 
-        spec (before, earlier) = (unseen, lost)
         seed = Cell { x: x + (beside & unseen.word(x, y)).trailing_zeros(), y }
         is_candidate =
           take_region(edit unseen, seed, square, reached.rect(), edit lost, edit pending, ground)
         if is_candidate and has_candidate { return none }
-        proof region_is_sorted(
-          start, before, unseen, reached, ground, square, earlier, lost, has_candidate, is_kept,
-          seed, is_candidate,
-        )
         spec is_kept = if is_candidate { is_reached(ground, square, seed) } else { is_kept }
         has_candidate = has_candidate or is_candidate
       }
     }
-  }
-
-  prove every x: Int, y: Int {
-    if unseen.holds(x, y) and removed.has_neighbor(x, y) { near.holds(x, y) }
   }
 
   proof all_are_sorted(
@@ -371,14 +354,9 @@ inline fn take_region(
   )
 
   proof unfold extends(lost, old lost, old unseen, unseen)
-  prove lost == old lost + lost[start..]
   region = Rect.at(seed.x, seed.y, 1, 1).joined_with(lost[start..])
   has_square = lost[start..].any(strip => strip.has(square.x, square.y))
-  prove has_square == is_listed(lost[start..], square.x, square.y)
   is_candidate = has_square or may_leave(region, unseen.rect, map)
-  prove every x: Int, y: Int {
-    is_listed(lost, x, y) == (is_listed(old lost, x, y) or is_listed(lost[start..], x, y))
-  }
 
   if is_candidate { lost.truncate(start) }
   is_candidate

@@ -57,10 +57,6 @@ pub fn Town.obstacles(self, footprint: Footprint, site: Site) -> List<Obstacle> 
           or (found.reason is :cuts_off_door and doors[..at].has(Cell { x: found.x, y: found.y })))
     }
 
-    invariant if obstacles.is_empty() {
-      every tile in turned.tiles { @suits(tile, site.x + tile.x, site.y + tile.y) }
-    }
-
     obstacles.push(Obstacle { x: door.x, y: door.y, reason: :cuts_off_door })
   }
 
@@ -150,7 +146,6 @@ fn Town.doors_cut_off(self, turned: Footprint, site: Site) -> List<Cell> {
 
   covered = @reached_under(turned.solids(), site)
   proof ground_changed(@reached, before, after, @square, largest_map)
-  prove every cell: Cell { @reached.holds(cell.x, cell.y) == @can_reach(cell) }
   @doors_in(cut_off_by(@reached, @square, covered, proof_only(after)))
 }
 
@@ -199,11 +194,7 @@ inline fn Town.doors_in(self, strips: [Strip]) -> List<Cell> {
   }
 
   var doors = List<Cell>()
-  for at, strip in strips {
-    invariant every cell: Cell {
-      doors.has(cell) == (is_listed(strips[..at], cell.x, cell.y) and @holds(:door, cell.x, cell.y))
-    }
-
+  for strip in strips {
     Strip { ..strip, bits: strip.bits & @layer(:door).bits_at(strip.x, strip.y) }.list(edit doors)
   }
 

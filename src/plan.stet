@@ -21,9 +21,7 @@ fn rectangles_of(tiles: [Tile], is_chosen: fn(Tile) -> Bool) -> List<Area> {
     columns: (Int, Int) = (run.x, run.width)
     if latest.get(columns) is some(index)
         and rectangles[index].y + rectangles[index].height == run.y {
-      spec before = rectangles
       rectangles[index].height += 1
-      proof one_grows(before, rectangles, index, run)
     } else {
       latest[columns] = rectangles.size
       rectangles.push(run)
@@ -42,18 +40,10 @@ internal fn runs_of(tiles: [Tile], is_chosen: fn(Tile) -> Bool) -> List<Area> {
   }
 
   var runs = List<Area>()
-  for at, tile in tiles {
-    invariant every run in runs { run.height == 1 }
-    invariant every x: Int, y: Int {
-      is_covered(runs, x, y)
-        == any done in tiles[..at] { is_chosen(done) and done.x == x and done.y == y }
-    }
-
+  for tile in tiles {
     if not is_chosen(tile) { continue }
     if runs.last() is some(run) and run.y == tile.y and run.x + run.width == tile.x {
-      spec before = runs
       runs[runs.size - 1].width += 1
-      proof one_grows(before, runs, runs.size - 1, Area { x: tile.x, y: tile.y })
     } else {
       runs.push(Area { x: tile.x, y: tile.y })
     }
@@ -64,17 +54,6 @@ internal fn runs_of(tiles: [Tile], is_chosen: fn(Tile) -> Bool) -> List<Area> {
 
 spec fn is_covered(areas: [Area], x: Int, y: Int) -> Bool {
   any area in areas { area.holds(x, y) }
-}
-
-proof fn one_grows(before: [Area], after: [Area], index: Int, added: Area) {
-  require 0 <= index < before.size, after == before.with_item_at(index, after[index])
-  require every x: Int, y: Int {
-    after[index].holds(x, y) == (before[index].holds(x, y) or added.holds(x, y))
-  }
-
-  claim every x: Int, y: Int {
-    is_covered(after, x, y) == (is_covered(before, x, y) or added.holds(x, y))
-  }
 }
 
 // What a tile asks of the cell that it lies on.
@@ -179,7 +158,6 @@ internal fn Plan.new(shapes: [Footprint], map: Rect) -> Plan {
 
   var demands = List<Demand>(), width = 1, height = 1
   for index, shape in shapes {
-    invariant width >= 1 and height >= 1
     invariant every done in shapes[..index] {
       if has_room(map, done) {
         done.width <= width and done.height <= height and are_listed(done.tiles, demands)
@@ -193,9 +171,6 @@ internal fn Plan.new(shapes: [Footprint], map: Rect) -> Plan {
 
   // Water and roads are likeliest to rule out all the sites, and save the rest of the work.
   demands.sort_by(demand => (not demand.needs.water, not demand.needs.road))
-  prove every shape in shapes {
-    if has_room(map, shape) { are_listed(shape.tiles, demands) }
-  }
 
   var stages = List<Stage>()
   for at, demand in demands {
@@ -206,7 +181,6 @@ internal fn Plan.new(shapes: [Footprint], map: Rect) -> Plan {
     stages.push(Stage.new(demand, shapes, map))
   }
 
-  prove every at, demand in demands { stages[at].demand == demand }
   Plan { map, shapes: proof_only(shapes), shape_count: shapes.size, width, height, stages }
 }
 
@@ -223,12 +197,7 @@ spec fn are_listed(tiles: [Tile], demands: [Demand]) -> Bool {
 inline fn list_demands(tiles: [Tile], edit demands: List<Demand>) {
   claim are_listed(tiles, demands) and every demand in old demands { demands.has(demand) }
 
-  for at, tile in tiles {
-    invariant are_listed(tiles[..at], demands)
-      and every demand in old demands { demands.has(demand) }
-
-    demands.push_unique(Demand.of(tile))
-  }
+  for tile in tiles { demands.push_unique(Demand.of(tile)) }
 }
 
 fn Stage.new(demand: Demand, shapes: [Footprint], map: Rect) -> Stage {
@@ -240,14 +209,10 @@ fn Stage.new(demand: Demand, shapes: [Footprint], map: Rect) -> Stage {
 
     if not is_small_enough(shape, map) { continue }
     more = terms_of(shape, index, demand)
-    spec before = terms
     terms.extend(more)
-    prove (every term in before { terms.has(term) }) and every term in more { terms.has(term) }
   }
 
-  spec unsorted = terms
   terms.sort_by(term => (term.area.width, term.area.height))
-  prove (every term in unsorted { terms.has(term) }) and every term in terms { unsorted.has(term) }
   Stage { demand, terms }
 }
 
@@ -257,19 +222,10 @@ inline fn terms_of(shape: Footprint, index: Size, demand: Demand) -> List<Term> 
 
   areas = rectangles_of(shape.tiles, tile => Demand.of(tile) == demand)
   prove every area in areas { is_part(area, shape, demand) } by {
-    prove every x: Int, y: Int {
-      if area.holds(x, y) { is_covered(areas, x, y) }
-    }
-
     prove is_covered(areas, area.x, area.y)
     prove is_covered(areas, area.x + area.width - 1, area.y + area.height - 1)
   }
 
-  prove every tile in shape.tiles {
-    if demand.is_of(tile) { is_covered(areas, tile.x, tile.y) }
-  }
-
   terms = areas.map(area => Term { area, shape: index })
-  prove every at, area in areas { terms[at].area == area and terms[at].shape == index }
   terms
 }

@@ -1,5 +1,5 @@
 // The masks of one rotation of a footprint.
-import ./bitboard { Bitboard, band_height, put_word, word_of }
+import ./bitboard { Bitboard, band_height, cell_of, put_word, word_of }
 import ./bits
 import ./erosion { Eroder }
 import ./footprint { Footprint }
@@ -105,7 +105,20 @@ internal simd fn Sites.load(edit self, rows: Rect, eroder: Eroder, shape: Size) 
       word_of(eroded, stride, column, row) == 0
     }
 
+    spec before = @fitting
     @fitting.load_band(top, band_of(eroded, stride, sites.right))
+
+    // The band has no cell that its new shadow was not cast from, and the other bands are as they
+    // were.
+    prove every x: Int, y: Int {
+      if @fitting.holds(x, y) {
+        if y / band_height == band {
+          cell_of(eroded, stride, x, y - top)
+        } else {
+          before.holds(x, y)
+        }
+      }
+    }
   }
 }
 
@@ -128,12 +141,8 @@ inline fn band_of(rows: [u64], stride: Size, right: Size) -> List<u64> {
   words.reserve_exact(band_height * stride)
   words.extend(rows)
   words.grow_to(band_height * stride, 0)
-  prove every c in 0..stride, r in 0..band_height {
-    word_of(words, stride, c, r) == word_of(rows, stride, c, r)
-  }
 
   for column in right / 64..stride {
-    invariant words.size == band_height * stride
     invariant every c in 0..stride, r in 0..band_height {
       word_of(words, stride, c, r)
         == if c < column {
@@ -145,7 +154,6 @@ inline fn band_of(rows: [u64], stride: Size, right: Size) -> List<u64> {
 
     on_map = bits.between(0, right - column * 64)
     for row in 0..band_height {
-      invariant words.size == band_height * stride
       invariant every c in 0..stride, r in 0..band_height {
         word_of(words, stride, c, r)
           == if c < column or (c == column and r < row) {
@@ -179,8 +187,6 @@ internal fn Sites.reload(edit self, sites: Rect, eroder: Eroder, shape: Size) {
 
   if sites.is_empty() { return }
   for y in sites.top..sites.bottom {
-    invariant @is_reloaded_before(old @fitting, sites, eroder, shape, 0, y)
-
     for column in sites.left >> 6..(sites.right + 63) >> 6 {
       invariant @is_reloaded_before(old @fitting, sites, eroder, shape, column * 64, y)
 
@@ -252,8 +258,6 @@ internal fn Sites.release(edit self, sites: Rect) {
     invariant @offered.is_size_of(@fitting) and is_part_of(@offered, @fitting)
 
     for edit strip in strips {
-      invariant @offered.is_size_of(@fitting) and is_part_of(@offered, @fitting)
-
       (x, y) = (Int(strip.x), Int(strip.y))
       released = strip.bits & sites.bits_at(x, y)
       if released == 0 { continue }

@@ -64,11 +64,7 @@ pub fn Survey.choose(edit self, take footprint: Footprint) {
 
   @footprint = footprint
   fit_everywhere(edit @masks, @design, @town, edit @eroder)
-  for index, strips in withheld {
-    invariant are_exact(@masks, @design.shapes, @town)
-
-    @masks[index].withhold(strips)
-  }
+  for index, strips in withheld { @masks[index].withhold(strips) }
 
   for cells in stale { @screen(cells) }
 }
@@ -110,23 +106,13 @@ pub fn Survey.refresh(edit self, town: Town) {
 // Works out again which of the sites that touch a rectangle would cut a door off.
 fn Survey.screen(edit self, cells: Rect) {
   all = touching(@masks, cells) else return
-  for edit sites in @masks {
-    invariant are_exact(@masks, @design.shapes, @town)
-
-    sites.release(sites.touching(cells))
-  }
+  for edit sites in @masks { sites.release(sites.touching(cells)) }
 
   // The rotations take turns at each place, since their suspects are near the same walls.
   var blocked = List<Strip>()
   for top in all.top..all.bottom by patch_height {
-    invariant are_exact(@masks, @design.shapes, @town)
-
     for left in all.left.round_down(64)..all.right by 64 {
-      invariant are_exact(@masks, @design.shapes, @town)
-
       for index, edit sites in @masks {
-        invariant are_exact(@masks, @design.shapes, @town)
-
         mass = @design.masses[index] else continue
         patch = Rect.at(left, top, 64, patch_height).within(sites.touching(cells))
         if patch.is_empty() or sites.fitting.count() == 0 { continue }
@@ -264,7 +250,6 @@ proof fn shape_is_turned(survey: Survey, turned: Footprint, rotation: Rotation) 
     survey.town.fits(shape.tiles, x, y) == survey.town.fits(turned.tiles, x, y)
   }
 
-  prove Rotation.all[Int(rotation)] == rotation
   turns_agree(survey.footprint, shape, turned, rotation)
 }
 

@@ -166,15 +166,7 @@ proof fn steps_keep(ground: Cells, starts: Cells, fact: fn(Cell) -> Bool, steps:
     steps_keep(ground, starts, fact, steps - 1)
     prove every cell: Cell {
       if leads_within(ground, starts, cell, steps - 1) { leads_to(ground, starts, cell) }
-    } by {
-      found_walk(ground, starts, cell, Steps { count: steps - 1 })
     }
-  }
-
-  prove every cell: Cell {
-    if leads_within(ground, starts, cell, steps) { fact(cell) }
-  } by {
-    unfold leads_within(ground, starts, cell, steps)
   }
 }
 
@@ -213,7 +205,6 @@ proof fn leads_to_corner(area: Area, fact: fn(Cell) -> Bool, cell: Cell) {
     }
 
     leads_to_corner(area, fact, nearer)
-    prove are_beside(nearer, cell)
   }
 }
 

@@ -57,16 +57,11 @@ proof fn rows_add_up(board: Bitboard, band: Int, rows: Int) {
   if rows > 0 {
     (stride, y) = ((board.width + 63) >> 6, band * band_height + rows - 1)
     rows_add_up(board, band, rows - 1)
-    prove rows * stride <= board.bands.at(band).size
     words = board.bands.at(band)[(rows - 1) * stride..rows * stride]
-    prove every column in 0..stride { words[column] == board.word_at(column, y) }
     words_add_up(board, y, words, stride)
     prove every x in board.width..stride * 64 + 1 {
       board.count_in_row(y, x) == board.count_in_row(y, board.width)
     }
-
-    prove board.bands.at(band)[..rows * stride]
-      == board.bands.at(band)[..(rows - 1) * stride] + words
   }
 }
 

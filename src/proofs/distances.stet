@@ -18,6 +18,4 @@ internal proof fn squares_fit() {
   claim every n: Int {
     if n.abs() <= 2_100_000_000 { square(n) <= 4_410_000_000_000_000_000 }
   }
-
-  prove square(2_100_000_000) == 4_410_000_000_000_000_000
 }

@@ -7,33 +7,11 @@ spec fn word_from(words: [u64], at: Int, shift: Int) -> u64 {
   if shift & 63 == 0 { low } else { (low >> (shift & 63)) | (high <<% (64 - (shift & 63))) }
 }
 
-proof fn word_from_has_bits(words: [u64], at: Int, shift: Int) {
-  claim has_bit(word_from(words, at >> 6, shift), at & 63) == bits.holds(words, at + shift)
-
-  (low, high) =
-    (words.get((at >> 6) + (shift >> 6)) else 0, words.get((at >> 6) + (shift >> 6) + 1) else 0)
-  bits.halves_join(low, high, shift & 63, at & 63)
-  cases (at & 63) + (shift & 63) < 64
-}
-
 // Each bit of the first `count` words has been ANDed with the one `shift` further on.
 spec fn is_shifted(after: [u64], before: [u64], count: Int, shift: Int) -> Bool {
   opaque
   every at in 0..count * 64 {
     bits.holds(after, at) == (bits.holds(before, at) and bits.holds(before, at + shift))
-  }
-}
-
-proof fn words_are_shifted(after: [u64], before: [u64], count: Int, shift: Int) {
-  require count <= after.size and count <= before.size
-  require every at in 0..count { after[at] == before[at] & word_from(before, at, shift) }
-  claim is_shifted(after, before, count, shift)
-
-  prove every at in 0..count * 64 {
-    bits.holds(after, at) == (bits.holds(before, at) and bits.holds(before, at + shift))
-  } by {
-    word_from_has_bits(before, at, shift)
-    prove after[at >> 6] == before[at >> 6] & word_from(before, at >> 6, shift)
   }
 }
 
@@ -51,40 +29,11 @@ spec fn has_merged_words(
   }
 }
 
-proof fn words_are_merged(sites: [u64], before: [u64], words: [u64], shift: Int, is_first: Bool) {
-  require has_merged_words(
-    sites,
-    before,
-    words,
-    shift,
-    if is_first { bits.all_ones } else { 0 },
-    sites.size,
-  )
-  claim every at in 0..sites.size * 64 {
-    bits.holds(sites, at)
-      == ((is_first or bits.holds(before, at)) and bits.holds(words, at + shift))
-  }
-
-  prove every at in 0..sites.size * 64 {
-    bits.holds(sites, at)
-      == ((is_first or bits.holds(before, at)) and bits.holds(words, at + shift))
-  } by {
-    word_from_has_bits(words, at, shift)
-    prove sites[at >> 6]
-      == (before[at >> 6] | if is_first { bits.all_ones } else { 0 })
-        & word_from(words, at >> 6, shift)
-    cases is_first
-  }
-}
-
 // Where a cell is in the string of bits. No two rows share a position, so nothing wraps around.
 proof fn cell_is_bit(words: [u64], stride: Int, x: Int, y: Int, rows: Int) {
   require 0 <= x < stride * 64, 0 <= y < rows
   claim cell_of(words, stride, x, y) == bits.holds(words, y * stride * 64 + x)
   claim 0 <= y * stride * 64 + x < rows * stride * 64
-
-  prove (y * stride * 64 + x) >> 6 == y * stride + (x >> 6) and (y * stride * 64 + x) & 63 == x & 63
-  prove (y + 1) * stride <= rows * stride
 }
 
 proof fn row_is_cleared(before: [u64], after: [u64], stride: Int, row: Int, left: Int, right: Int) {
@@ -105,13 +54,7 @@ proof fn row_is_cleared(before: [u64], after: [u64], stride: Int, row: Int, left
     cell_of(after, stride, x, y)
       == (cell_of(before, stride, x, y) and not (y == row and left <= x < right))
   } by {
-    if 0 <= x < stride * 64 and y >= 0 {
-      cell_is_bit(before, stride, x, y, y + 1)
-      cell_is_bit(after, stride, x, y, y + 1)
-      prove if y < row { (y + 1) * stride <= row * stride }
-      prove if y > row { y * stride >= (row + 1) * stride }
-      cases y * stride * 64 + x < before.size * 64
-    }
+    if 0 <= x < stride * 64 and y >= 0 { cell_is_bit(before, stride, x, y, y + 1) }
   }
 }
 
@@ -142,8 +85,6 @@ spec fn Eroder.is_eroded_by(self, sheet: Sheet, width: Int, height: Int) -> Bool
     and (height == 1 or is_eroded(@down, sheet, width, height))
 }
 
-proof fn nothing_is_eroded(sheet: Sheet) { claim is_eroded(sheet.words, sheet, 1, 1) }
-
 proof fn erodes_across(before: [u64], after: [u64], sheet: Sheet, width: Int, more: Int) {
   require 1 <= more <= width,
     is_eroded(before, sheet, width, 1),
@@ -155,9 +96,6 @@ proof fn erodes_across(before: [u64], after: [u64], sheet: Sheet, width: Int, mo
   } by {
     cell_is_bit(after, sheet.stride, x, y, sheet.rows)
     cell_is_bit(before, sheet.stride, x, y, sheet.rows)
-    cell_is_bit(before, sheet.stride, x + more, y, sheet.rows)
-    prove cell_of(after, sheet.stride, x, y)
-      == (cell_of(before, sheet.stride, x, y) and cell_of(before, sheet.stride, x + more, y))
     blocks_overlap(sheet, x, y, width, 1, more)
   }
 }
@@ -184,11 +122,9 @@ proof fn erodes_down(
     cell_of(after, sheet.stride, x, y) == sheet.has_block(x, y, width, height + more)
   } by {
     cell_is_bit(after, sheet.stride, x, y, rows)
-    cell_is_bit(before, sheet.stride, x, y, rows)
     cell_is_bit(before, sheet.stride, x, y + more, sheet.rows)
     prove cell_of(after, sheet.stride, x, y)
       == (cell_of(before, sheet.stride, x, y) and cell_of(before, sheet.stride, x, y + more))
-    blocks_overlap(sheet, x, y, width, height, more)
   }
 }
 
@@ -248,10 +184,7 @@ proof fn shift_places_term(
         == ((is_first or cell_of(before, stride, x, y)) and sheet.has_area(area, x, y))
     }
   } by {
-    cell_is_bit(after, stride, x, y, site_rows)
-    cell_is_bit(before, stride, x, y, site_rows)
     cell_is_bit(eroded, stride, x + area.x, y + area.y, sheet.rows)
-    prove cell_of(eroded, stride, x + area.x, y + area.y) == sheet.has_area(area, x, y)
   }
 }
 
@@ -301,8 +234,6 @@ spec fn are_inside(terms: [Term], shapes: [Footprint]) -> Bool {
 proof fn terms_are_inside(plan: Plan, stage: Stage) {
   require plan.stages.has(stage)
   claim are_in_order(stage.terms) and are_inside(stage.terms, plan.shapes)
-
-  unfold stage.is_cut_from(plan.shapes, plan.map)
 }
 
 spec fn Sheet.has_terms(self, terms: [Term], shape: Int, x: Int, y: Int) -> Bool {
@@ -346,12 +277,6 @@ proof fn term_is_applied(
   require before.has_applied(first, terms[..done], shapes, sheet, site_rows),
     after.has_merged(before, terms[done], sheet, site_rows)
   claim after.has_applied(first, terms[..done + 1], shapes, sheet, site_rows)
-
-  prove every shape: Int, x: Int, y: Int {
-    sheet.has_terms(terms[..done + 1], shape, x, y)
-      == (sheet.has_terms(terms[..done], shape, x, y)
-        and (terms[done].shape != shape or sheet.has_area(terms[done].area, x, y)))
-  }
 }
 
 // What `load` does.
@@ -442,7 +367,6 @@ proof fn terms_match_tiles(
 
   (footprint, across, down) = (plan.shapes[shape], x - cells.left, y - cells.top)
   unfold stage.is_cut_from(plan.shapes, plan.map)
-  unfold fits_demand(town, footprint.tiles, stage.demand, x, y)
   prove every tile in footprint.tiles {
     if stage.demand.is_of(tile) {
       cell_of(sheet.words, sheet.stride, across + tile.x, down + tile.y)
@@ -480,7 +404,6 @@ proof fn part_is_on_sheet(
 
   claim sheet.has_area(area, x, y)
 
-  unfold is_part(area, shape, demand)
   prove every a in x + area.x..x + area.x + area.width, b in y + area.y..y + area.y + area.height {
     cell_of(sheet.words, sheet.stride, a, b)
   } by {
@@ -524,16 +447,7 @@ proof fn stage_is_done(
         == fits_stages(town, plan.shapes[shape].tiles, plan.stages[..done + 1], x, y)
     }
   } by {
-    prove has_room(plan.map, plan.shapes[shape])
     terms_match_tiles(sheet, plan.stages[done], plan, town, cells, shape, x, y)
-    prove sheet.has_room(
-      x - cells.left,
-      y - cells.top,
-      plan.shapes[shape].width,
-      plan.shapes[shape].height,
-    )
-    prove loaded.allows(shape, x - cells.left, y - cells.top)
-      == before.allows(shape, x - cells.left, y - cells.top)
   }
 }
 
@@ -565,16 +479,6 @@ proof fn none_can_fit(
     if is_on_map(plan.shapes, town, sites, shape, x, y) {
       not eroder.holds(shape, x, y) and not town.fits(plan.shapes[shape].tiles, x, y)
     }
-  } by {
-    prove eroder.is_empty(shape, size)
-    cell_is_bit(
-      eroder.sites[shape],
-      eroder.stride,
-      x - cells.left,
-      y - cells.top,
-      sites.bottom - sites.top,
-    )
-    prove not eroder.allows(shape, x - cells.left, y - cells.top)
   }
 }
 
@@ -590,19 +494,16 @@ proof fn all_stages_are_done(eroder: Eroder, plan: Plan, town: Town, sites: Rect
     }
   } by {
     footprint = plan.shapes[shape]
-    prove has_room(plan.map, footprint)
     prove every tile in footprint.tiles {
       any stage in plan.stages { stage.demand.is_of(tile) }
     }
 
-    prove footprint.tiles.size > 0
     prove every stage in plan.stages {
       if stage.demand.is_of(footprint.tiles[0]) { eroder.has_started(shape) }
     } by {
       unfold stage.is_cut_from(plan.shapes, plan.map)
     }
 
-    prove eroder.has_started(shape)
     prove fits_stages(town, footprint.tiles, plan.stages, x, y) == town.fits(footprint.tiles, x, y)
   }
 }

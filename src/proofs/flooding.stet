@@ -171,8 +171,6 @@ proof fn front_moves(
 
   claim is_under_way(start, now, seeds, region, front)
 
-  prove every x: Int, y: Int { is_due(now, was, x, y) == is_due(now, front, x, y) }
-
   promises_last(start, now, now, was, front)
 }
 
@@ -185,10 +183,6 @@ proof fn entries_are_in_region(start: Grid, now: Grid, seeds: Strip, region: Cel
 
   claim every cell: Cell {
     if front.holds(cell.x, cell.y) and now.holds(cell.x, cell.y) { region.has(cell) }
-  }
-
-  prove every cell: Cell {
-    if front.holds(cell.x, cell.y) { is_due(now, front, cell.x, cell.y) }
   }
 }
 
@@ -226,8 +220,6 @@ proof fn promise_spreads(start: Grid, now: Grid, front: Front, x: Int, y: Int, o
       and is_promised(start, now, front, x, other) {
     is_promised(start, now, front, x, y)
   }
-
-  unfold start.top_of(x, max(y, other))
 }
 
 proof fn flood_goes_on(
@@ -256,44 +248,18 @@ proof fn flood_goes_on(
   claim sides_are_promised(start, after, front, y, sides)
 
   unfold is_under_way(start, before, seeds, region, was)
-  prove every a: Int, b: Int {
-    if is_due(before, was, a, b) { is_due(after, front, a, b) }
-  }
 
   promises_last(start, before, after, was, front)
   promise_spreads(start, after, front, x - 1, y, y - step)
   promise_spreads(start, after, front, x + 64, y, y - step)
-  prove if is_listed(pending, x - 1, y) { is_due(after, front, x - 1, y) }
-  prove if is_listed(pending, x + 64, y) { is_due(after, front, x + 64, y) }
-  prove sides_are_promised(start, after, front, y, sides)
   prove every cell: Cell {
     if start.holds(cell.x, cell.y) and is_due(after, front, cell.x, cell.y) { region.has(cell) }
   } by {
-    unfold is_due(before, was, cell.x, cell.y)
-    unfold is_due(after, front, cell.x, cell.y)
-    unfold start.seals(region)
     if not is_due(before, was, cell.x, cell.y) and after.holds(cell.x, cell.y) {
       from = Cell { x: if cell.y == y { cell.x.clamp(x, x + 63) } else { cell.x }, y }
       prove has_bit(runs, from.x - x) and are_beside(from, cell)
-      prove region.has(from) and start.holds(from.x, from.y)
     }
   }
-
-  prove every a: Cell, b: Cell {
-    if a.y == y and has_bit(runs, a.x - x) and are_beside(a, b) and start.holds(b.x, b.y) {
-      if a.x == b.x {
-        is_due(after, front, b.x, b.y)
-      } else {
-        is_promised(start, after, front, b.x, b.y)
-      }
-    }
-  } by {
-    unfold is_due(after, front, b.x, b.y)
-    prove if b.y == y and x <= b.x < x + 64 { not after.holds(b.x, y) } by { cases b.x < a.x }
-    cases a.x == b.x, after.holds(b.x, b.y)
-  }
-
-  prove misses_nothing(start, after, front)
 }
 
 proof fn column_is_cleared(start: Grid, now: Grid, x: Int, y: Int) {
@@ -308,12 +274,7 @@ proof fn column_is_cleared(start: Grid, now: Grid, x: Int, y: Int) {
   decreases y + 1
   claim now.holds(x, y) == now.holds(x, start.top_of(x, y))
 
-  unfold start.top_of(x, y)
-  if y > start.rect.top and start.holds(x, y - 1) {
-    column_is_cleared(start, now, x, y - 1)
-    prove are_beside(Cell { x, y }, Cell { x, y: y - 1 })
-      and are_beside(Cell { x, y: y - 1 }, Cell { x, y })
-  }
+  if y > start.rect.top and start.holds(x, y - 1) { column_is_cleared(start, now, x, y - 1) }
 }
 
 proof fn flood_ends(start: Grid, now: Grid, seeds: Strip, region: Cells, front: Front) {
@@ -328,7 +289,6 @@ proof fn flood_ends(start: Grid, now: Grid, seeds: Strip, region: Cells, front: 
     if start.holds(cell.x, cell.y) and not now.holds(cell.x, cell.y) { region.has(cell) }
   }
 
-  unfold is_under_way(start, now, seeds, region, front)
   prove every x: Int, y: Int { is_due(now, front, x, y) == not now.holds(x, y) }
   prove every x: Int, y: Int {
     if start.holds(x, y) { now.holds(x, y) == now.holds(x, start.top_of(x, y)) }

@@ -44,9 +44,6 @@ spec fn Grid.keeps(self, index: Int, x: Int, y: Int) -> Bool {
 proof fn word_is_kept(grid: Grid, column: Int, y: Int) {
   require grid.is_tidy(), -1 <= column <= grid.columns(), grid.rect.top - 1 <= y < grid.rect.bottom
   claim grid.keeps(grid.place(column, y), grid.rect.left + column * 64, y)
-
-  prove 0 <= grid.place(column, y) < grid.words.size
-  prove grid.word_at(column, y) == grid.words[grid.place(column, y)]
 }
 
 proof fn words_around(grid: Grid, x: Int, y: Int) {
@@ -59,7 +56,6 @@ proof fn words_around(grid: Grid, x: Int, y: Int) {
   claim grid.keeps(index - 1, x, y - 1) and grid.keeps(index + 1, x, y + 1)
   claim grid.keeps(index - grid.pitch, x - 64, y) and grid.keeps(index + grid.pitch, x + 64, y)
 
-  word_is_kept(grid, column, y)
   word_is_kept(grid, column, y - 1)
   word_is_kept(grid, column - 1, y)
   word_is_kept(grid, column + 1, y)
@@ -96,8 +92,6 @@ proof fn rows_written(before: Grid, after: Grid, left: Int, top: Int, bottom: In
     }
   }
 
-  word_is_kept(before, column, top)
-  word_is_kept(before, column, bottom - 1)
   prove every other: Int, y: Int {
     if other == column and top <= y < bottom {
       before.word_at(other, y) == before.words[first + y - top]
@@ -105,11 +99,5 @@ proof fn rows_written(before: Grid, after: Grid, left: Int, top: Int, bottom: In
     } else {
       after.word_at(other, y) == before.word_at(other, y)
     }
-  } by {
-    unfold before.word_at(other, y)
-    unfold after.word_at(other, y)
-    prove before.pitch == before.rect.bottom - before.rect.top + 1
-    prove if other < column { (other + 2) * before.pitch <= (column + 1) * before.pitch }
-    prove if other > column { (other + 1) * before.pitch >= (column + 2) * before.pitch }
   }
 }

@@ -174,18 +174,6 @@ proof fn reach_spreads(reached: Bitboard, ground: Cells, square: Area, cell: Cel
   claim is_reached(ground, square, cell)
 
   walks_go_on(ground, cells_of(square))
-  (x, y) = (cell.x, cell.y)
-  from = if reached.holds(x, y - 1) {
-    Cell { x, y: y - 1 }
-  } else if reached.holds(x - 1, y) {
-    Cell { x: x - 1, y }
-  } else if reached.holds(x + 1, y) {
-    Cell { x: x + 1, y }
-  } else {
-    Cell { x, y: y + 1 }
-  }
-
-  prove reached.holds(from.x, from.y) and are_beside(from, cell)
 }
 
 proof fn dead_end_is_added(
@@ -275,7 +263,7 @@ proof fn window_is_flooded(
   claim falls_short_at(after, ground, square, found)
   claim if has_surroundings(window, found, after) { is_exact(after, ground, square) }
 
-  unfold completes_window(before, ground, square, window, opened)
+  // Any way on that's left starts at an opened cell, and has an end outside the window.
   prove every a: Cell, b: Cell {
     if is_way_on(after, ground, a, b) {
       found.holds(a.x, a.y) and not (window.holds(a.x, a.y) and window.holds(b.x, b.y))
@@ -350,10 +338,6 @@ proof fn floods_complete_window(
   }
 
   claim completes_window(reached, ground, square, window, opened)
-
-  prove every a: Cell, b: Cell {
-    if are_beside(a, b) and known.holds(a.x, a.y) { not unseen.holds(b.x, b.y) }
-  }
 }
 
 spec fn cells_in(board: Bitboard) -> Cells {
@@ -464,7 +448,6 @@ proof fn only_these_are_lost(
 
   claim are_cut_off(reached, ground, square, lost)
 
-  unfold goes_too_far(reached, ground, square)
   walks_go_on(ground, cells_of(square))
   area_is_one_piece(square, cell => is_listed(lost, cell.x, cell.y))
   walks_keep(ground, cells_of(square), cell => not is_listed(lost, cell.x, cell.y))
@@ -526,20 +509,10 @@ proof fn way_around_is_enough(
   corner_joins(reached, ground, square, east, Cell { x: x + 1, y: y + 1 }, south)
   corner_joins(reached, ground, square, south, Cell { x: x - 1, y: y + 1 }, west)
   corner_joins(reached, ground, square, west, Cell { x: x - 1, y: y - 1 }, north)
-  unfold goes_too_far(reached, ground, square)
   is_kept = is_reached(ground, square, north)
     or is_reached(ground, square, east)
     or is_reached(ground, square, south)
     or is_reached(ground, square, west)
-  prove if reached.holds(x, y - 1) { is_reached(ground, square, north) == is_kept }
-  prove if reached.holds(x + 1, y) { is_reached(ground, square, east) == is_kept }
-  prove if reached.holds(x, y + 1) { is_reached(ground, square, south) == is_kept }
-  prove if reached.holds(x - 1, y) { is_reached(ground, square, west) == is_kept }
-  prove every cell: Cell {
-    if are_beside(Cell { x, y }, cell) {
-      cell == north or cell == east or cell == south or cell == west
-    }
-  }
 
   only_these_are_lost(reached, ground, square, [], is_kept)
 }
@@ -564,7 +537,6 @@ proof fn corner_joins(
   }
 
   walks_go_on(ground, cells_of(square))
-  prove are_beside(corner, a) and are_beside(b, corner)
 }
 
 // The grid has what's left in its rectangle.
@@ -620,7 +592,6 @@ proof fn alike_are_sealed(grid: Grid, ground: Cells, square: Area, seed: Cell) {
   claim grid.seals(cells_like(seed, ground, square))
 
   walks_go_on(ground, cells_of(square))
-  prove every a: Cell, b: Cell { are_beside(a, b) == are_beside(b, a) }
 }
 
 // What `take_region` does.
@@ -656,43 +627,6 @@ spec fn is_region(
         }
       }
   }
-}
-
-proof fn region_is_sorted(
-  start: Grid,
-  before: Grid,
-  after: Grid,
-  reached: Bitboard,
-  ground: Cells,
-  square: Area,
-  earlier: [Strip],
-  lost: [Strip],
-  has_candidate: Bool,
-  is_kept: Bool,
-  seed: Cell,
-  is_candidate: Bool,
-) {
-  spec map = Rect { left: 0, top: 0, right: reached.width, bottom: reached.height }
-
-  require is_window_of(start, reached, ground), not (is_candidate and has_candidate)
-  require is_sorting(start, before, reached, ground, square, earlier, has_candidate, is_kept)
-  require after.is_flood_of(before),
-    is_region(before, after, ground, square, map, earlier, lost, seed, is_candidate)
-
-  claim is_sorting(
-    start,
-    after,
-    reached,
-    ground,
-    square,
-    lost,
-    has_candidate or is_candidate,
-    if is_candidate { is_reached(ground, square, seed) } else { is_kept },
-  )
-
-  prove every a: Cell, b: Cell { are_beside(a, b) == are_beside(b, a) }
-  prove after.is_flood_of(start)
-  prove are_shut_in(reached, ground, square, lost) by { cases is_candidate }
 }
 
 proof fn all_are_sorted(

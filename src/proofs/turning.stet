@@ -28,14 +28,6 @@ proof fn places_are_in_order(tiles: [Tile], at: Int, later: Int) {
     new_place(tiles, at) > new_place(tiles, later)
   }
 
-  prove if tiles[at].x < tiles[later].x {
-    left_of(tiles, tiles[at].x + 1) <= left_of(tiles, tiles[later].x)
-  }
-
-  prove if tiles[at].x > tiles[later].x {
-    left_of(tiles, tiles[later].x + 1) <= left_of(tiles, tiles[at].x)
-  }
-
   prove in_column(tiles[..at], tiles[at].x) < in_column(tiles[..later], tiles[at].x)
 }
 
@@ -52,18 +44,11 @@ proof fn every_place_is_taken(tiles: [Tile]) {
 
   places =
     range_list(0, tiles.size).map(at => if 0 <= at < tiles.size { new_place(tiles, at) } else { 0 })
-  prove places.size == tiles.size
-    and every at in 0..tiles.size { places[at] == new_place(tiles, at) }
-  prove every later in 0..places.size, at in 0..later { places[at] != places[later] }
-  prove places.all_distinct(place => place)
   prove every place in places { range_list(0, tiles.size).has(place) } by {
     prove range_list(0, tiles.size)[place] == place
   }
 
   pigeonhole(places, place => place, range_list(0, tiles.size))
-  prove every place in 0..tiles.size { places.has(place) } by {
-    prove range_list(0, tiles.size)[place] == place
-  }
 }
 
 proof fn placed_tiles_are_turned(footprint: Footprint, placed: [Tile]) {
