@@ -54,7 +54,7 @@ A footprint may have courtyards and separate parts. None of its cells may be on 
 | `town.build(footprint, site)` | Builds, or fails with those cells. It checks the town as it is now. |
 
 ## Speed
-The layers are eroded by the footprint with doubling shifts (src/erosion.stet). Two bulk tests then settle whether most sites block anyone (src/access.stet), and the rest are judged by the loops of wall that they would close (src/walls.stet). A town keeps its reachable cells up to date (src/paths.stet), and a refresh looks only at a window around each change (src/changes.stet).
+The footprint is cut into rectangles (src/plan.stet), and the layers are eroded by those with doubling shifts (src/erosion.stet). Two bulk tests then settle whether most sites block anyone (src/access.stet), and the rest are judged by the loops of wall that they would close (src/walls.stet). A town keeps its reachable cells up to date (src/paths.stet), and a refresh looks only at a window around each change (src/changes.stet).
 
 These times are for one core of an Intel Xeon with AVX-512, on a map of 2048 by 2048. They're the best runs on a shared machine, where others took up to 1.7 times as long. With AVX2 alone they're about a tenth longer. To time your own machine, run `stet build bench/play.stet -o tmp/play && tmp/play`, or bench/main.stet for single calls.
 
@@ -78,15 +78,28 @@ These are slower:
 - An edit to `land`, `road` or `built` also updates the reachable cells. That's at least 40 ns for one cell, and a flood of the map if it opens or cuts off much of it. So load a map with `set_layer`.
 
 ## What's proved and what's tested
-These are proved, for calls that return:
-- `build` succeeds exactly when `obstacles` lists nothing, and a refused building changes nothing.
-- When `obstacles` lists nothing, every cell of the turned footprint is on the map, has the layers that it needs, and has nothing in its way. That the turning is right, and that a bitboard reads back what was written, is only tested.
+`stet prove` proves the following for every town, footprint and order of calls. The proofs cover the calls that return, so that none panics or runs forever is only tested.
 
-The rest is only tested:
-- That a survey offers exactly the right sites, that none wraps around an edge, that no accepted building cuts a door off, and that `nearest` and `obstacles` give the right answers. These are compared with a model that works a cell at a time (src/model.tests), on random towns and footprints.
-- That a town's record of its reachable cells stays right through edits. `obstacles` and `build` rely on it to find the doors that would be cut off.
-- That a refresh, or choosing a footprint again, matches a full recalculation, over random lists of edits.
+**Towns**
+- No building that `build` accepts cuts a door off: each door that people could walk to from the square, they still can. A walk is defined a step at a time (src/walks.stet), from the layers alone.
+- `reachable()` has exactly the cells that people can walk to, after any edits, and `reachable_doors()` exactly the doors among them.
+- `obstacles` lists every obstacle and no false one, including the doors that would be cut off. Their order, and that none is listed twice, are only tested.
+- `build` succeeds exactly when there's no obstacle. It then adds the solid cells to `built` and the doors to `door`, and leaves the layers otherwise alone. A refused building changes nothing, and comes with its obstacles.
+- `paint`, `erase` and `set_layer` change just the cells that they're given. They refuse exactly what doesn't fit the map, and then change nothing.
+
+**Surveys**
+- `fitting` has exactly the sites where every cell of the turned footprint has what it needs and nothing is in the way. That holds of the town that the survey last saw, after any `refresh` or `choose`, so those masks always match a full recalculation.
+- Every site that's offered is one of those, so none hangs over an edge or wraps around one.
+- `nearest` returns an offered site, no offered site in the rotations that were asked for is nearer, and ties go as NOTES.md says. It returns none only if none is offered.
+
+**Footprints and bitboards**
+- `turned` puts each tile where the rotation should, and adds none. `Footprint.new` keeps the tiles that it's given, and refuses only an empty list or two tiles on one cell. Reading a picture is only tested.
+- In both kinds of storage, a bitboard reads back what was written, and `count`, `cells` and `row` agree with `has`. For `Bitboard.of`, that's only proved for the closures that this repository passes it, apart from those that change something, as drawing a random number does.
+
+**Which of the fitting sites a survey withholds for the sake of a door is only tested,** both for a new survey and after a `refresh` or a `choose`. A mistake there would light up a site that `build` then refuses, or hide one that it would accept. It couldn't cut a door off, since `build` reads nothing of a survey. These tests check it:
+- On small random towns, the masks are compared with a model that works a cell at a time (src/model.tests), and with a new survey after random edits.
+- test/long_games.stet plays 24 games of 200 turns, on maps of up to 330 by 330 and one of 1100 by 960, with footprints of up to 24 by 16. In each turn it compares all the masks with a new survey's, and an area of them with `obstacles`. To play more, give it their number.
 - On maps of 1024 by 1024, test/large_maps.stet builds and refreshes, and checks samples of the sites against a plain flood of the whole map.
 - On maps of 2048 by 2048, test/spells.stet plays the benchmark's spell, and compares a digest of its answers with that of the package's first version.
 
-Indexes and sums that the compiler couldn't prove safe are checked at run time.
+Indexes, sums and the `require` lines of helpers are checked at run time, where the compiler couldn't prove them safe. The longer lemmas are in src/proofs/, and `stet doc FILE --code` prints a file without its proofs.
