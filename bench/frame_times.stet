@@ -1,6 +1,7 @@
 // Checks that a survey that follows a town's edits is never much slower than a new one, on maps of
 // 2048 by 2048. It only compares times with each other, so a slower machine passes too.
-import sitefit { Area, Footprint, Site, Survey, Town }
+import random
+import sitefit { Area, Bitboard, Footprint, Layer, Site, Survey, Town }
 import unix
 
 import ./buildings
@@ -75,10 +76,69 @@ fn settle_a_walled_quarter(edit keeper: Timekeeper, take town: Town) {
   keeper.choose("after settling a walled quarter", edit survey, town, castle)
 }
 
+// These are the edits that change much at once: what can be reached, what a wall surrounds, or
+// where the doors are.
+type Upheaval = flood | ebb | river | bridges | walls | clearance | settlers | storm | reload
+
+fn random_area(edit rng: random.Rng, longest: Int) -> Area {
+  (width, height) = (rng.between(longest / 2, longest), rng.between(longest / 2, longest))
+  Area { x: rng.below(side - width + 1), y: rng.below(side - height + 1), width, height }
+}
+
+// `map` is the town as the game began. Every river is in the same place, so that bridges cross it.
+fn Upheaval.strike(self, edit town: Town, map: Town, edit rng: random.Rng) {
+  count = 1 << rng.below(12)
+  match self {
+    :flood => town.erase(:land, random_area(edit rng, side / 2))
+    :ebb => town.set_layer(:land, map.layer(:land))
+    :river => for layer in [Layer.land, Layer.road] {
+      town.erase(layer, Area { x: side / 3, y: 0, width: 3, height: side })
+    }
+    :bridges => for _ in 0..min(count, 64) {
+      town.paint(:road, Area { x: side / 3 - 1, y: rng.below(side), width: 5 })
+    }
+    :walls => {
+      yard = random_area(edit rng, 330)
+      town.erase(:door, yard)
+      town.paint(:land, yard)
+      town.paint(:built, yard)
+      Area { x, y, width, height } = yard
+      town.erase(:built, Area { x: x + 1, y: y + 1, width: width - 2, height: height - 1 })
+    }
+    :clearance => town.set_layer([Layer.built, Layer.door][rng.below(2)], Bitboard.new(side, side))
+    :settlers => for _ in 0..count { town.paint(:door, random_area(edit rng, 2)) }
+    :storm => for _ in 0..count { town.erase(:land, random_area(edit rng, 2)) }
+    :reload => town = copy map
+  }
+}
+
+// Each turn takes up a building that the survey hasn't seen.
+fn play_game(edit keeper: Timekeeper, map: Town, seed: Int) {
+  var rng = random.new(seed), town = copy map, survey = Survey.new(town, hut)
+  var story = "in game {seed}, after"
+  for picture in buildings.pictures {
+    upheaval = Upheaval.all[rng.below(Upheaval.all.size)]
+    upheaval.strike(edit town, map, edit rng)
+    story.add(" {upheaval}")
+    survey.refresh(town)
+    keeper.choose(story, edit survey, town, Footprint.parse(picture))
+  }
+}
+
+// An argument gives the number of random games.
 fn main() -> u8 {
+  games = (Env.args().first().map(count => count.to_int()) else some(16)) else {
+    Log.line("the number of games has to be a number")
+    return 2
+  }
+
   (country, thicket) = (maps.make(:country, side), maps.make(:thicket, side))
   var keeper = Timekeeper.new(country)
   bridge_a_river(edit keeper, thicket)
   settle_a_walled_quarter(edit keeper, thicket)
+  for game in 0..games {
+    play_game(edit keeper, if game % 2 == 0 { country } else { thicket }, game)
+  }
+
   if keeper.late_calls == 0 { 0 } else { 1 }
 }
