@@ -19,6 +19,9 @@ import ./walls { Judge, Outline }
 // The most rows of sites that are screened together.
 internal const patch_height = 64
 
+// Less work than this takes too little time to be worth saving, however small the map is.
+const least_effort = 16_384
+
 // Some sites in up to 64 rows of one column of words. `rows` has a bit for each row with a site.
 type Patch {
   blocks: [Block; patch_height / lanes] = [[u64(0); lanes]; patch_height / lanes],
@@ -64,6 +67,8 @@ internal type Access {
   // The second leaves the islands out.
   judge: Judge = Judge.new(),
   trap_judge: Judge = Judge.new(),
+  // The cost of the sites judged since the last update, or none if there hasn't been one.
+  effort: Int? = none,
   // The rest is scratch space.
   flood: BayFlood = BayFlood.new(),
   places: List<Place> = [],
@@ -77,6 +82,16 @@ internal fn Access.update(edit self, town: Town, changes: [Rect]) {
   @hazards.update(town, changes)
   @judge.forget()
   @trap_judge.forget()
+  @effort = 0
+}
+
+// An update never takes back a trap or a cup, so all the trees of a bank that was once out of reach
+// stay traps, and any number of sites may be suspects for no reason. So this starts again once
+// judging has cost about as much as that will. `town` has to be the one that it last saw.
+internal inline fn Access.renew_if_worn(edit self, town: Town) {
+  if @effort is some(effort) and effort > max(town.rect().size() / 8, least_effort) {
+    self = Access.new(town)
+  }
 }
 
 // Adds to `blocked` those of the fitting sites in a rectangle that would cut a door off. The sites
@@ -168,6 +183,7 @@ inline fn Access.find_stranded(
 // A building that's in one piece closes any loop with a single wall. That can't be an island,
 // unless there's doubt about an endpoint in its bays.
 simd fn Access.cuts_off_door(edit self, mass: Mass, x: Int, y: Int, is_doubtful: Bool) -> Bool {
+  if edit @effort is some(effort) { effort += mass.outline.judging_cost() }
   if mass.outline.is_one_piece and not is_doubtful {
     @trap_judge.cuts_off_door(@hazards, @hazards.open, mass.outline, x, y)
   } else {

@@ -183,3 +183,23 @@ test "a door is followed out of a long bay, from either end" {
   town.paint(:door, Area { x: door_x, y: 2 })
   expect Survey.new(town, footprint).sites(rotation).has(1, 1)
 }
+
+test "a survey forgets the traps of a bank that was once out of reach, and keeps the real ones" {
+  var town = Town.new(200, 100, Area { x: 0, y: 0 })
+  town.set_layer(:land, Bitboard.of(200, 100, (x, y) => x != 20 and (x % 3 != 1 or y % 3 != 1)))
+  town.paint(:door, Area { x: 150, y: 50 })
+  var access = Access.new(town)
+  town.paint(:road, Area { x: 20, y: 50 })
+  access.update(town, [town.rect()])
+
+  shape = Footprint.parse("#####")
+  (mass, survey) = (Mass.new(shape) else panic("it's solid"), Survey.new(town, shape))
+  expect not access.hazards.open.has(100, 49)
+  for left in [64, 128] {
+    var blocked = List<Strip>()
+    access.screen(mass, survey.fitting(:north), Rect.at(left, 0, 64, 64), edit blocked)
+    access.renew_if_worn(town)
+  }
+
+  expect access.hazards.open.has(100, 49) and not access.hazards.open.has(20, 49)
+}

@@ -112,6 +112,7 @@ fn Survey.screen(edit self, cells: Rect) {
   var blocked = List<Strip>()
   for top in all.top..all.bottom by patch_height {
     for left in all.left.round_down(64)..all.right by 64 {
+      @access.renew_if_worn(@town)
       for index, edit sites in @masks {
         mass = @design.masses[index] else continue
         patch = Rect.at(left, top, 64, patch_height).within(sites.touching(cells))

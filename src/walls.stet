@@ -70,6 +70,9 @@ internal fn Outline.new(shape: Footprint, box: Rect) -> Outline {
   Outline { box, is_one_piece: pieces.flatten().all(link => link.parent == 0), fences, posts }
 }
 
+// Roughly what it costs to judge a site, in steps. Even the smallest needs its share of a window.
+internal inline fn Outline.judging_cost(self) -> Int { 16 + @fences.size + @posts.size }
+
 // The square counts as a door too, which changes no tally. `square` is none if it's not in the
 // window, and `total` counts the whole map.
 type Rays { doors: Ranks, square: Size?, total: u32 }
