@@ -43,6 +43,12 @@ fn Timekeeper.judge(edit self, call: Str, time: Int, new_time: Int) {
   @late_calls += 1
 }
 
+fn Timekeeper.refresh(edit self, story: Str, edit survey: Survey, town: Town) {
+  time = time_of(survey, spare => spare.refresh(town))
+  @judge("{story}, refresh", time, time_to_start_again(survey, town, survey.footprint))
+  survey.refresh(town)
+}
+
 // `town` is the one that the survey last saw.
 fn Timekeeper.choose(edit self, story: Str, edit survey: Survey, town: Town, footprint: Footprint) {
   time = time_of(survey, spare => spare.choose(footprint))
@@ -74,6 +80,21 @@ fn settle_a_walled_quarter(edit keeper: Timekeeper, take town: Town) {
   }
 
   keeper.choose("after settling a walled quarter", edit survey, town, castle)
+}
+
+fn lose_all_bridges_but_one(edit keeper: Timekeeper, take town: Town) {
+  town.erase(:land, Area { x: side / 3, y: 0, width: 3, height: side })
+  for y in 8..side by 32 { town.paint(:road, Area { x: side / 3 - 1, y, width: 5 }) }
+  var survey = Survey.new(town, hut)
+  town.erase(:road, Area { x: side / 3, y: 9, width: 3, height: side - 9 })
+  keeper.refresh("after losing all bridges but one", edit survey, town)
+}
+
+fn add_the_first_doors(edit keeper: Timekeeper, take town: Town) {
+  town.set_layer(:door, Bitboard.new(side, side))
+  var survey = Survey.new(town, hut)
+  for y in 5..side by 20 { town.paint(:door, Area { x: y * 37 % side, y }) }
+  keeper.refresh("after the first hundred doors", edit survey, town)
 }
 
 // These are the edits that change much at once: what can be reached, what a wall surrounds, or
@@ -136,6 +157,8 @@ fn main() -> u8 {
   var keeper = Timekeeper.new(country)
   bridge_a_river(edit keeper, thicket)
   settle_a_walled_quarter(edit keeper, thicket)
+  lose_all_bridges_but_one(edit keeper, thicket)
+  add_the_first_doors(edit keeper, thicket)
   for game in 0..games {
     play_game(edit keeper, if game % 2 == 0 { country } else { thicket }, game)
   }
