@@ -60,7 +60,7 @@ fn bridge_a_river(edit keeper: Timekeeper, take town: Town) {
   town.erase(:land, Area { x: side / 3, y: 0, width: 3, height: side })
   var survey = Survey.new(town, hut)
   town.paint(:road, Area { x: side / 3 - 1, y: 8, width: 5 })
-  survey.refresh(town)
+  keeper.refresh("after the first bridge", edit survey, town)
   keeper.choose("after the first bridge", edit survey, town, Footprint.parse("LLLLL\nLL.d."))
 }
 
@@ -141,7 +141,7 @@ fn play_game(edit keeper: Timekeeper, map: Town, seed: Int) {
     upheaval = Upheaval.all[rng.below(Upheaval.all.size)]
     upheaval.strike(edit town, map, edit rng)
     story.add(" {upheaval}")
-    survey.refresh(town)
+    keeper.refresh(story, edit survey, town)
     keeper.choose(story, edit survey, town, Footprint.parse(picture))
   }
 }
