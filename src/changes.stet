@@ -13,6 +13,9 @@ import ./town { Layer, Town }
 // doors that they lead to are as they were there.
 internal data Change { cells: Rect, window: Rect? }
 
+// The sites that touch this have to be screened again.
+internal fn Change.stale(self) -> Rect { @window else @cells }
+
 // Returns rectangles that have every cell at which two towns of one size differ, in a layer or in
 // whether it can be reached. There's a row between any two of them.
 internal fn changed_cells(before: Town, after: Town) -> List<Rect> {

@@ -12,6 +12,12 @@ import ./shelf { Record, Shelf }
 import ./sites { Sites }
 import ./town { Site, Town }
 
+// Apart from its screening, a changed cell costs about as much as this many cells of a new survey.
+const changed_cell_cost = 3
+
+// A refresh of this many cells takes too little time to be worth saving, however small the map is.
+const least_budget = 1 << 16
+
 // It describes the town as it was when the survey was made or last refreshed.
 pub type Survey {
   // Comparing the town with this copy finds every edit, however it was made.
@@ -77,30 +83,46 @@ fn Survey.new_record(self, footprint: Footprint) -> Record {
   Record { design: Design.new(footprint, map), withheld: [], stale: [map] }
 }
 
-// Brings the survey up to date. Only the sites that an edit can matter to are worked out again.
+// Brings the survey up to date. Only the sites that an edit can matter to are worked out again,
+// unless it's quicker to do them all.
 pub fn Survey.refresh(edit self, town: Town) {
   claim identical(@town_seen(), town) and @footprint == old @footprint
 
   if town.width != @town.width or town.height != @town.height or town.square != @town.square {
-    self = Survey.new(town, copy @footprint)
-    return
+    return @start_again(town)
   }
 
   changed = changed_cells(@town, town)
-  changes = changed.map(cells => Change.new(@town, town, cells))
+  changes = @affordable_changes(town, changed) else return @start_again(town)
   refit(edit @masks, @design, proof_only(@town), town, changed, edit @eroder)
   @town = town
   @access.update(town, changes.filter_map(change => change.window.map(_ => change.cells)))
+  for change in changes {
+    @screen(change.stale())
+    @shelf.spoil(change.stale())
+  }
+}
 
-  var stale = changes.map(change => change.window else change.cells)
-  if stale.sum(cells => @design.screening_cost(cells)) > town.rect().size() {
-    stale = [town.rect()]
+fn Survey.start_again(edit self, town: Town) {
+  claim identical(@town_seen(), town) and @footprint == old @footprint
+
+  self = Survey.new(town, copy @footprint)
+}
+
+// Finds the window of each changed rectangle, or returns none if a new survey would be quicker. Any
+// one search may flood the whole map, so it gives up as soon as it can.
+fn Survey.affordable_changes(self, town: Town, changed: [Rect]) -> List<Change>? {
+  var budget = max(town.rect().size(), least_budget), changes = List<Change>()
+  budget -= changed_cell_cost * changed.sum(cells => cells.size())
+  if budget < 0 { return none }
+  for cells in changed {
+    change = Change.new(@town, town, cells)
+    budget -= @design.screening_cost(change.stale())
+    if budget < 0 { return none }
+    changes.push(change)
   }
 
-  for cells in stale {
-    @screen(cells)
-    @shelf.spoil(cells)
-  }
+  changes
 }
 
 // Works out again which of the sites that touch a rectangle would cut a door off.

@@ -312,3 +312,21 @@ test "a new door in the middle of a wide cup is protected, whichever way the cup
   expect survey.fitting(rotation).has(x, y) and not survey.sites(rotation).has(x, y)
   expect is_up_to_date(survey, town, wall)
 }
+
+test "a survey that starts again keeps nothing from before, for any footprint" {
+  (hut, barn) = (Footprint.parse("L"), Footprint.parse("LL"))
+  var town = meadow(300, 300)
+  town.erase(:land, Area { x: 100, y: 1, height: 299 })
+  town.paint(:door, Area { x: 200, y: 200 })
+  var survey = Survey.new(town, barn)
+  survey.choose(hut)
+  expect not survey.sites(:north).has(100, 0)
+
+  // The way around each new ford is by the old one, which is most of the map away.
+  for y in [260, 280, 299] { town.paint(:land, Area { x: 100, y }) }
+  expect survey.affordable_changes(town, changed_cells(survey.town, town)) is none
+  survey.refresh(town)
+  expect is_up_to_date(survey, town, hut)
+  survey.choose(barn)
+  expect is_up_to_date(survey, town, barn)
+}
