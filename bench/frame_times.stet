@@ -12,6 +12,10 @@ const side = 2048
 const hut = Footprint.parse("LLL\nLLL\n.d.")
 const castle = Footprint.parse(buildings.pictures[11])
 
+const river = Area { x: side / 3, y: 0, width: 3, height: side }
+
+fn bridge_at(y: Int) -> Area { Area { x: river.x - 1, y, width: river.width + 2 } }
+
 // Returns the least processor time, in microseconds, that some work takes on a copy of a survey.
 fn time_of(survey: Survey, work: fn(edit Survey)) -> Int {
   var least = Int.max_value()
@@ -57,9 +61,9 @@ fn Timekeeper.choose(edit self, story: Str, edit survey: Survey, town: Town, foo
 }
 
 fn bridge_a_river(edit keeper: Timekeeper, take town: Town) {
-  town.erase(:land, Area { x: side / 3, y: 0, width: 3, height: side })
+  town.erase(:land, river)
   var survey = Survey.new(town, hut)
-  town.paint(:road, Area { x: side / 3 - 1, y: 8, width: 5 })
+  town.paint(:road, bridge_at(8))
   keeper.refresh("after the first bridge", edit survey, town)
   keeper.choose("after the first bridge", edit survey, town, Footprint.parse("LLLLL\nLL.d."))
 }
@@ -83,10 +87,10 @@ fn settle_a_walled_quarter(edit keeper: Timekeeper, take town: Town) {
 }
 
 fn lose_all_bridges_but_one(edit keeper: Timekeeper, take town: Town) {
-  town.erase(:land, Area { x: side / 3, y: 0, width: 3, height: side })
-  for y in 8..side by 32 { town.paint(:road, Area { x: side / 3 - 1, y, width: 5 }) }
+  town.erase(:land, river)
+  for y in 8..side by 32 { town.paint(:road, bridge_at(y)) }
   var survey = Survey.new(town, hut)
-  town.erase(:road, Area { x: side / 3, y: 9, width: 3, height: side - 9 })
+  town.erase(:road, Area { ..river, y: 9, height: side - 9 })
   keeper.refresh("after losing all bridges but one", edit survey, town)
 }
 
@@ -106,18 +110,14 @@ fn random_area(edit rng: random.Rng, longest: Int) -> Area {
   Area { x: rng.below(side - width + 1), y: rng.below(side - height + 1), width, height }
 }
 
-// `map` is the town as the game began. Every river is in the same place, so that bridges cross it.
+// `map` is the town as the game began.
 fn Upheaval.strike(self, edit town: Town, map: Town, edit rng: random.Rng) {
   count = 1 << rng.below(12)
   match self {
     :flood => town.erase(:land, random_area(edit rng, side / 2))
     :ebb => town.set_layer(:land, map.layer(:land))
-    :river => for layer in [Layer.land, Layer.road] {
-      town.erase(layer, Area { x: side / 3, y: 0, width: 3, height: side })
-    }
-    :bridges => for _ in 0..min(count, 64) {
-      town.paint(:road, Area { x: side / 3 - 1, y: rng.below(side), width: 5 })
-    }
+    :river => for layer in [Layer.land, Layer.road] { town.erase(layer, river) }
+    :bridges => for _ in 0..min(count, 64) { town.paint(:road, bridge_at(rng.below(side))) }
     :walls => {
       yard = random_area(edit rng, 330)
       town.erase(:door, yard)
