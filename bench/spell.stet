@@ -133,7 +133,7 @@ fn Game.demolish(edit self) {
     cell = Area { x: building.site.x + tile.x, y: building.site.y + tile.y }
     match tile.role {
       :solid => @town.erase(:built, cell)
-      :door => @town.erase(:door, cell)
+      :door | :entrance => @town.erase(:door, cell)
       :open => {}
     }
   }

@@ -7,8 +7,9 @@ import ./geometry { Cell, Side, Strip, is_listed, max_side }
 pub data Needs { land: Bool = false, water: Bool = false, level: Bool = false, road: Bool = false }
 
 // A solid cell is built on. An open one, such as a yard or a frontage, stays as it is. A door is an
-// open cell that becomes one of the town's doors.
-pub type Role = solid | open | door
+// open cell that becomes one of the town's doors, and an entrance is a door that people have to be
+// able to walk to once the building stands.
+pub type Role = solid | open | door | entrance
 
 pub type Offset = Int where 0 <= it < max_side
 
@@ -116,6 +117,7 @@ pub spec fn are_moved(tiles: [Tile], others: [Tile], corner: Cell) -> Bool {
 //     solid        #        L     F           W      R
 //     open         _        l     f           w      r
 //     door                  d                        e
+//     entrance     !
 // A dot or a space is no part of the footprint. For any other mix of needs, use `Footprint.new`.
 pub fn Footprint.parse(picture: Str) -> Footprint fails BadFootprint {
   var tiles = List<Tile>()
@@ -133,7 +135,7 @@ pub fn Footprint.parse(picture: Str) -> Footprint fails BadFootprint {
 }
 
 table needs_of(symbol: Char) -> Needs? {
-  '#' or '_'        => Needs {}
+  '#' or '_' or '!' => Needs {}
   'L' or 'l' or 'd' => Needs { land: true }
   'F' or 'f'        => Needs { land: true, level: true }
   'W' or 'w'        => Needs { water: true }
@@ -144,6 +146,7 @@ table needs_of(symbol: Char) -> Needs? {
 table role_of(symbol: Char) -> Role {
   '#' or 'A'..='Z' => :solid
   'd' or 'e'       => :door
+  '!'              => :entrance
   else             => :open
 }
 

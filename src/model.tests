@@ -1,6 +1,6 @@
 // The package's rules, worked out a cell at a time. This reads a town's layers and a footprint's
 // tiles, and calls nothing else of the package.
-import ./footprint { Footprint, Tile }
+import ./footprint { Footprint, Role, Tile }
 import ./town { Obstacle, Reason, Site, Town }
 
 pub fn is_square(town: Town, x: Int, y: Int) -> Bool {
@@ -40,7 +40,9 @@ pub fn laid_out(footprint: Footprint, site: Site) -> List<(Int, Int, Tile)> {
 
 pub fn obstacles(town: Town, footprint: Footprint, site: Site) -> List<Obstacle> {
   cells = laid_out(footprint, site)
-  obstacles_under(town, cells).sorted_by(found => (found.y, found.x)) + lost_doors(town, cells)
+  obstacles_under(town, cells).sorted_by(found => (found.y, found.x))
+    + lost_doors(town, cells)
+    + missing_ways_in(town, cells)
 }
 
 // Whether the footprint has what it needs at a site, doors elsewhere aside.
@@ -49,7 +51,10 @@ pub fn fits(town: Town, footprint: Footprint, site: Site) -> Bool {
 }
 
 pub fn is_offered(town: Town, footprint: Footprint, site: Site) -> Bool {
-  fits(town, footprint, site) and lost_doors(town, laid_out(footprint, site)).is_empty()
+  cells = laid_out(footprint, site)
+  fits(town, footprint, site)
+    and lost_doors(town, cells).is_empty()
+    and missing_ways_in(town, cells).is_empty()
 }
 
 fn obstacles_under(town: Town, cells: [(Int, Int, Tile)]) -> List<Obstacle> {
@@ -80,7 +85,7 @@ fn obstacles_under(town: Town, cells: [(Int, Int, Tile)]) -> List<Obstacle> {
 }
 
 fn lost_doors(town: Town, cells: [(Int, Int, Tile)]) -> List<Obstacle> {
-  covered = cells.filter(cell => cell.2.role == :solid).map(cell => (cell.0, cell.1))
+  covered = with_role(cells, :solid)
   (before, after) = (reachable(town, []), reachable(town, covered))
   var found = List<Obstacle>()
   for index in 0..before.size {
@@ -91,6 +96,20 @@ fn lost_doors(town: Town, cells: [(Int, Int, Tile)]) -> List<Obstacle> {
 
   found
 }
+
+fn missing_ways_in(town: Town, cells: [(Int, Int, Tile)]) -> List<Obstacle> {
+  entrances = with_role(cells, :entrance).filter(((x, y)) => is_on_map(town, x, y))
+  if entrances.is_empty() { return [] }
+  after = reachable(town, with_role(cells, :solid))
+  blamed = entrances.filter(((x, y)) => not after[y * town.width + x])
+  blamed.sorted_by(((x, y)) => (y, x)).map(((x, y)) => Obstacle { x, y, reason: :no_way_in })
+}
+
+fn with_role(cells: [(Int, Int, Tile)], role: Role) -> List<(Int, Int)> {
+  cells.filter(cell => cell.2.role == role).map(cell => (cell.0, cell.1))
+}
+
+fn is_on_map(town: Town, x: Int, y: Int) -> Bool { 0 <= x < town.width and 0 <= y < town.height }
 
 // Returns the squared distance, in half cells, from the middle of a cell to that of a building.
 pub fn distance(footprint: Footprint, site: Site, x: Int, y: Int) -> Int {

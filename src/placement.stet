@@ -5,7 +5,14 @@ part of town
 // x and y are the top left cell of the box around the turned footprint.
 pub data Site { x: Coordinate, y: Coordinate, rotation: Rotation = :north }
 
-pub type Reason = off_map | lacks(Layer) | occupied | covers_square | covers_door | cuts_off_door
+pub type Reason =
+  | off_map
+  | lacks(Layer)
+  | occupied
+  | covers_square
+  | covers_door
+  | cuts_off_door
+  | no_way_in
 
 // A cell that prevents a placement. For `cuts_off_door` it's the door, which may be far away.
 pub data Obstacle { x: Int, y: Int, reason: Reason }
@@ -20,14 +27,15 @@ Refused is Shown {
   }
 }
 
-// Lists all that prevents building at a site: first what's wrong under the footprint, and then the
-// doors that would be cut off, each in reading order.
+// Lists all that prevents building at a site: first what's wrong under the footprint, then the
+// doors that would be cut off, and then the building's own that are no way in, each in reading
+// order.
 pub fn Town.obstacles(self, footprint: Footprint, site: Site) -> List<Obstacle> {
   claim every found: Obstacle {
     result.has(found) == @prevents(footprint.turned(site.rotation).tiles, site, found)
   }
 
-  claim (every found in result { found.reason is :cuts_off_door })
+  claim (every found in result { found.reason is :cuts_off_door | :no_way_in })
     == @fits(footprint.turned(site.rotation).tiles, site.x, site.y)
   claim if result.is_empty() {
     every tile in footprint.turned(site.rotation).tiles {
@@ -49,7 +57,8 @@ pub fn Town.obstacles(self, footprint: Footprint, site: Site) -> List<Obstacle> 
     @object_to(tile, site.x + tile.x, site.y + tile.y, edit obstacles)
   }
 
-  doors = @doors_cut_off(turned, site)
+  cut_off = @cells_cut_off(turned, site)
+  doors = @doors_in(cut_off)
   for at, door in doors {
     invariant every found: Obstacle {
       obstacles.has(found)
@@ -58,6 +67,14 @@ pub fn Town.obstacles(self, footprint: Footprint, site: Site) -> List<Obstacle> 
     }
 
     obstacles.push(Obstacle { x: door.x, y: door.y, reason: :cuts_off_door })
+  }
+
+  for tile in turned.tiles {
+    if tile.role is not :entrance { continue }
+    (x, y) = (site.x + tile.x, site.y + tile.y)
+    if @reached.is_on_map(x, y) and not @still_reaches(cut_off, x, y) {
+      obstacles.push(Obstacle { x, y, reason: :no_way_in })
+    }
   }
 
   obstacles
@@ -89,7 +106,7 @@ pub fn Town.build(edit self, footprint: Footprint, site: Site) fails Refused {
     cell = Area { x: site.x + tile.x, y: site.y + tile.y }
     match tile.role {
       :solid => @layers[Int(Layer.built)].fill_within(cell, true)
-      :door => @layers[Int(Layer.door)].fill_within(cell, true)
+      :door | :entrance => @layers[Int(Layer.door)].fill_within(cell, true)
       :open => {}
     }
   }
@@ -136,17 +153,27 @@ inline fn Town.object_to(self, tile: Tile, x: Int, y: Int, edit obstacles: List<
 
 fn lack(layer: Layer, x: Int, y: Int) -> Obstacle { Obstacle { x, y, reason: :lacks(layer) } }
 
-// Lists the doors that can be reached now, and couldn't with the building there. Those right under
-// it are left to `object_to`.
-fn Town.doors_cut_off(self, turned: Footprint, site: Site) -> List<Cell> {
+// Returns the cells that can be reached now, and couldn't with the building there. Those right
+// under it are left out.
+fn Town.cells_cut_off(self, turned: Footprint, site: Site) -> List<Strip> {
   spec before = ground_in(@layers, @square)
   spec after = @ground_around(turned.tiles, site)
 
-  claim every cell: Cell { result.has(cell) == @loses_door(turned.tiles, site, cell) }
+  claim every cell: Cell {
+    is_listed(result, cell.x, cell.y)
+      == (@can_reach(cell) and after.has(cell) and not is_reached(after, @square, cell))
+  }
 
   covered = @reached_under(turned.solids(), site)
   proof ground_changed(@reached, before, after, @square, largest_map)
-  @doors_in(cut_off_by(@reached, @square, covered, proof_only(after)))
+  cut_off_by(@reached, @square, covered, proof_only(after))
+}
+
+// Whether people could still walk to a cell that a building doesn't cover, if it cuts these off.
+fn Town.still_reaches(self, cut_off: [Strip], x: Int, y: Int) -> Bool {
+  claim result == (@reached.holds(x, y) and not is_listed(cut_off, x, y))
+
+  @reached.has(x, y) and not cut_off.any(strip => strip.has(x, y))
 }
 
 // Returns the reached cells that a building's solid ones would take out of the ground.
@@ -203,11 +230,26 @@ inline fn Town.doors_in(self, strips: [Strip]) -> List<Cell> {
 
 // Whether this prevents putting some tiles at a site.
 pub spec fn Town.prevents(self, tiles: [Tile], site: Site, found: Obstacle) -> Bool {
-  if found.reason is :cuts_off_door {
-    @loses_door(tiles, site, Cell { x: found.x, y: found.y })
-  } else {
-    @is_under(tiles, site, found)
+  match found.reason {
+    :cuts_off_door => @loses_door(tiles, site, Cell { x: found.x, y: found.y })
+    :no_way_in => @is_no_way_in(tiles, site, found.x, found.y)
+    else => @is_under(tiles, site, found)
   }
+}
+
+// Whether a cell of the map is an entrance that people couldn't walk to.
+pub spec fn Town.is_no_way_in(self, tiles: [Tile], site: Site, x: Int, y: Int) -> Bool {
+  0 <= x < @width
+    and 0 <= y < @height
+    and has_role_at(tiles, :entrance, x - site.x, y - site.y)
+    and not @would_reach(tiles, site, x, y)
+}
+
+// Whether people could walk to a cell with the tiles at a site.
+pub spec fn Town.would_reach(self, tiles: [Tile], site: Site, x: Int, y: Int) -> Bool {
+  0 <= x < @width
+    and 0 <= y < @height
+    and is_reached(@ground_around(tiles, site), @square, Cell { x, y })
 }
 
 // Whether a cell is a door that can be reached, and that the tiles would cut off without covering.
@@ -253,7 +295,7 @@ pub spec fn Town.objects_to(self, tile: Tile, x: Int, y: Int, reason: Reason) ->
     :occupied => @holds(:built, x, y)
     :covers_square => tile.role is :solid and @square.holds(x, y)
     :covers_door => tile.role is :solid and @holds(:door, x, y)
-    :cuts_off_door => false
+    :cuts_off_door | :no_way_in => false
   }
 }
 
@@ -273,7 +315,8 @@ pub spec fn adds_to(layers: [Bitboard], before: [Bitboard], tiles: [Tile], site:
     layers[Int(layer)].holds(x, y)
       == (before[Int(layer)].holds(x, y)
         or (layer is :built and has_role_at(tiles, :solid, x - site.x, y - site.y))
-        or (layer is :door and has_role_at(tiles, :door, x - site.x, y - site.y)))
+        or (layer is :door and has_role_at(tiles, :door, x - site.x, y - site.y))
+        or (layer is :door and has_role_at(tiles, :entrance, x - site.x, y - site.y)))
   }
 }
 

@@ -29,6 +29,13 @@ table symbols(layer: Layer) -> Str {
   :door  => "D"
 }
 
+// It's all land, and its square is the top left cell.
+pub fn meadow(width: Int, height: Int) -> Town {
+  var town = Town.new(width, height, Area { x: 0, y: 0 })
+  town.paint(:land, Area { x: 0, y: 0, width, height })
+  town
+}
+
 // Returns a small town whose rows often end near the end of a word.
 pub fn random_town(edit rng: random.Rng) -> Town {
   if rng.chance(0.7) {
@@ -86,6 +93,13 @@ pub fn random_footprint(edit rng: random.Rng) -> Footprint {
     }
   }
 
+  Footprint.new(tiles)
+}
+
+// The same, but some of its cells are ways in.
+pub fn random_house(edit rng: random.Rng) -> Footprint {
+  var tiles = copy random_footprint(edit rng).tiles
+  for _ in 0..=rng.below(3) { tiles[rng.below(tiles.size)].role = :entrance }
   Footprint.new(tiles)
 }
 

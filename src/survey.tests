@@ -3,15 +3,9 @@ import random
 import ./geometry { Area, Cell }
 import ./model
 import ./samples {
-  random_area, random_footprint, random_site, random_town, random_town_of, town_of,
+  meadow, random_area, random_footprint, random_site, random_town, random_town_of, town_of,
 }
 import ./town { Layer }
-
-fn meadow(width: Int, height: Int) -> Town {
-  var town = Town.new(width, height, Area { x: 0, y: 0 })
-  town.paint(:land, Area { x: 0, y: 0, width, height })
-  town
-}
 
 fn block(symbol: Char, width: Int, height: Int) -> Footprint {
   Footprint.parse(("{symbol}".repeat(width) + "\n").repeat(height))

@@ -2,7 +2,8 @@ import random
 
 import ./model
 import ./samples {
-  random_area, random_footprint, random_site, random_town, random_town_of, town_of,
+  meadow, random_area, random_footprint, random_house, random_site, random_town, random_town_of,
+  town_of,
 }
 
 test "people cross bridges, but not water, cliffs, buildings or corners" {
@@ -137,4 +138,34 @@ test "however the town fills up, a door that could be reached still can" (seed: 
 
 test "only the doors that can be reached are listed as reachable" {
   expect town_of("SD~D").reachable_doors().cells() == [Cell { x: 1, y: 0 }]
+}
+
+fn no_way_in(x: Int, y: Int) -> Obstacle { Obstacle { x, y, reason: :no_way_in } }
+
+test "a building can't block its own entrance, though it may a plain door" {
+  var town = meadow(5, 1)
+  site = Site { x: 2, y: 0 }
+  expect town.obstacles(Footprint.parse("L!"), site) == [no_way_in(3, 0)]
+  expect town.obstacles(Footprint.parse("Ld"), site).is_empty()
+  town.build(Footprint.parse("L!"), Site { ..site, rotation: :south })
+  expect town.layer(:door).cells() == [Cell { x: 2, y: 0 }]
+}
+
+test "each entrance that can't be reached is named, unless it's off the map" {
+  expect town_of("S.B.~").obstacles(Footprint.parse("!!!!!!"), Site { x: 0, y: 0 }) == [
+    Obstacle { x: 2, y: 0, reason: :occupied },
+    Obstacle { x: 5, y: 0, reason: :off_map },
+    no_way_in(2, 0),
+    no_way_in(3, 0),
+    no_way_in(4, 0),
+  ]
+}
+
+test "the obstacles of a footprint with ways in are those that the model finds" (seed: u64) {
+  var rng = random.new(seed)
+  town = random_town(edit rng)
+  for _ in 0..10 {
+    (house, site) = (random_house(edit rng), random_site(edit rng, town))
+    expect town.obstacles(house, site) == model.obstacles(town, house, site)
+  }
 }
