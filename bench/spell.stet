@@ -134,7 +134,7 @@ fn Game.demolish(edit self) {
     match tile.role {
       :solid => @town.erase(:built, cell)
       :door | :entrance => @town.erase(:door, cell)
-      :open => {}
+      :open | :possible_door => {}
     }
   }
 }

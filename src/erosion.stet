@@ -143,6 +143,10 @@ inline fn load(edit words: [u64], stride: Size, demand: Demand, town: Town, cell
   claim is_loaded(words, stride, demand, town, cells)
 
   town.layer(:built).merge_rows_into(edit words, stride, cells, :complement)
+  if demand.allows_building {
+    town.layer(:built).merge_rows_into(edit words, stride, cells, :union)
+  }
+
   if demand.needs.land {
     town.layer(:land).merge_rows_into(edit words, stride, cells, :intersection)
   }

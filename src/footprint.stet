@@ -8,8 +8,9 @@ pub data Needs { land: Bool = false, water: Bool = false, level: Bool = false, r
 
 // A solid cell is built on. An open one, such as a yard or a frontage, stays as it is. A door is an
 // open cell that becomes one of the town's doors, and an entrance is a door that people have to be
-// able to walk to once the building stands.
-pub type Role = solid | open | door | entrance
+// able to walk to once the building stands. A possible door is one of several places where such a
+// door could go. The building takes the first that serves, and the others prevent nothing.
+pub type Role = solid | open | door | entrance | possible_door
 
 pub type Offset = Int where 0 <= it < max_side
 
@@ -113,11 +114,12 @@ pub spec fn are_moved(tiles: [Tile], others: [Tile], corner: Cell) -> Bool {
 }
 
 // Reads a footprint from a picture with a line for each row, and a symbol for each cell:
-//     needs        nothing  land  level land  water  road
-//     solid        #        L     F           W      R
-//     open         _        l     f           w      r
-//     door                  d                        e
-//     entrance     !
+//     needs          nothing  land  level land  water  road
+//     solid          #        L     F           W      R
+//     open           _        l     f           w      r
+//     door                    d                        e
+//     entrance       !
+//     possible door  *                                 +
 // A dot or a space is no part of the footprint. For any other mix of needs, use `Footprint.new`.
 pub fn Footprint.parse(picture: Str) -> Footprint fails BadFootprint {
   var tiles = List<Tile>()
@@ -135,18 +137,19 @@ pub fn Footprint.parse(picture: Str) -> Footprint fails BadFootprint {
 }
 
 table needs_of(symbol: Char) -> Needs? {
-  '#' or '_' or '!' => Needs {}
-  'L' or 'l' or 'd' => Needs { land: true }
-  'F' or 'f'        => Needs { land: true, level: true }
-  'W' or 'w'        => Needs { water: true }
-  'R' or 'r' or 'e' => Needs { road: true }
-  else              => none
+  '#' or '_' or '!' or '*' => Needs {}
+  'L' or 'l' or 'd'        => Needs { land: true }
+  'F' or 'f'               => Needs { land: true, level: true }
+  'W' or 'w'               => Needs { water: true }
+  'R' or 'r' or 'e' or '+' => Needs { road: true }
+  else                     => none
 }
 
 table role_of(symbol: Char) -> Role {
   '#' or 'A'..='Z' => :solid
   'd' or 'e'       => :door
   '!'              => :entrance
+  '*' or '+'       => :possible_door
   else             => :open
 }
 

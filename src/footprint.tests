@@ -19,6 +19,14 @@ test "each symbol has its needs and its role" {
   ]
 }
 
+test "so do the symbols of the ways in" {
+  expect Footprint.parse("!*+").tiles == [
+    Tile { x: 0, y: 0, role: :entrance },
+    Tile { x: 1, y: 0, role: :possible_door },
+    Tile { x: 2, y: 0, needs: Needs { road: true }, role: :possible_door },
+  ]
+}
+
 test "blank margins are no part of a footprint" {
   footprint = Footprint.parse("....\n..L.\n.LW.\n\n")
   expect footprint == Footprint.parse(".L\nLW")

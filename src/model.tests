@@ -65,23 +65,26 @@ fn obstacles_under(town: Town, cells: [(Int, Int, Tile)]) -> List<Obstacle> {
       continue
     }
 
-    (needs, is_solid) = (tile.needs, tile.role == :solid)
-    checks: [(Bool, Reason); 7] = [
-      (needs.land and not town.layer(:land).has(x, y), :lacks(:land)),
-      (needs.water and not town.layer(:water).has(x, y), :lacks(:water)),
-      (needs.level and not town.layer(:level).has(x, y), :lacks(:level)),
-      (needs.road and not town.layer(:road).has(x, y), :lacks(:road)),
-      (town.layer(:built).has(x, y), :occupied),
-      (is_solid and is_square(town, x, y), :covers_square),
-      (is_solid and town.layer(:door).has(x, y), :covers_door),
-    ]
-
-    for (is_wrong, reason) in checks {
-      if is_wrong { found.push(Obstacle { x, y, reason }) }
-    }
+    if tile.role == :possible_door { continue }
+    for reason in faults(town, x, y, tile) { found.push(Obstacle { x, y, reason }) }
   }
 
   found
+}
+
+fn faults(town: Town, x: Int, y: Int, tile: Tile) -> List<Reason> {
+  (needs, is_solid) = (tile.needs, tile.role == :solid)
+  checks: [(Bool, Reason); 7] = [
+    (needs.land and not town.layer(:land).has(x, y), :lacks(:land)),
+    (needs.water and not town.layer(:water).has(x, y), :lacks(:water)),
+    (needs.level and not town.layer(:level).has(x, y), :lacks(:level)),
+    (needs.road and not town.layer(:road).has(x, y), :lacks(:road)),
+    (town.layer(:built).has(x, y), :occupied),
+    (is_solid and is_square(town, x, y), :covers_square),
+    (is_solid and town.layer(:door).has(x, y), :covers_door),
+  ]
+
+  checks.filter(check => check.0).map(check => check.1)
 }
 
 fn lost_doors(town: Town, cells: [(Int, Int, Tile)]) -> List<Obstacle> {
@@ -98,11 +101,24 @@ fn lost_doors(town: Town, cells: [(Int, Int, Tile)]) -> List<Obstacle> {
 }
 
 fn missing_ways_in(town: Town, cells: [(Int, Int, Tile)]) -> List<Obstacle> {
-  entrances = with_role(cells, :entrance).filter(((x, y)) => is_on_map(town, x, y))
-  if entrances.is_empty() { return [] }
+  if not cells.any(cell => cell.2.role is :entrance | :possible_door) { return [] }
   after = reachable(town, with_role(cells, :solid))
-  blamed = entrances.filter(((x, y)) => not after[y * town.width + x])
+  var blamed = with_role(cells, :entrance)
+  blamed.retain(((x, y)) => is_on_map(town, x, y) and not after[y * town.width + x])
+  if serving(town, cells, after).is_empty() {
+    blamed.extend(with_role(cells, :possible_door).filter(((x, y)) => is_on_map(town, x, y)))
+  }
+
   blamed.sorted_by(((x, y)) => (y, x)).map(((x, y)) => Obstacle { x, y, reason: :no_way_in })
+}
+
+// Lists the possible doors that serve. `after` has the cells that could be walked to.
+fn serving(town: Town, cells: [(Int, Int, Tile)], after: [Bool]) -> List<(Int, Int)> {
+  usable = cells.filter(((x, y, tile)) => {
+    is_on_map(town, x, y) and faults(town, x, y, tile).is_empty() and after[y * town.width + x]
+  })
+
+  with_role(usable, :possible_door)
 }
 
 fn with_role(cells: [(Int, Int, Tile)], role: Role) -> List<(Int, Int)> {

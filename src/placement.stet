@@ -69,14 +69,7 @@ pub fn Town.obstacles(self, footprint: Footprint, site: Site) -> List<Obstacle> 
     obstacles.push(Obstacle { x: door.x, y: door.y, reason: :cuts_off_door })
   }
 
-  for tile in turned.tiles {
-    if tile.role is not :entrance { continue }
-    (x, y) = (site.x + tile.x, site.y + tile.y)
-    if @reached.is_on_map(x, y) and not @still_reaches(cut_off, x, y) {
-      obstacles.push(Obstacle { x, y, reason: :no_way_in })
-    }
-  }
-
+  @blame_ways_in(turned, site, cut_off, edit obstacles)
   obstacles
 }
 
@@ -98,6 +91,12 @@ pub fn Town.build(edit self, footprint: Footprint, site: Site) fails Refused {
   if not obstacles.is_empty() { fail Refused { obstacles } }
 
   turned = footprint.turned(site.rotation)
+  taken = if turned.tiles.any(tile => tile.role is :possible_door) {
+    @door_to_take(turned, site, @cells_cut_off(turned, site))
+  } else {
+    none
+  }
+
   spec before = self
   for index, tile in turned.tiles {
     invariant @layers.size == 6 and every cells in @layers { cells.is_size_of(@reached) }
@@ -107,6 +106,7 @@ pub fn Town.build(edit self, footprint: Footprint, site: Site) fails Refused {
     match tile.role {
       :solid => @layers[Int(Layer.built)].fill_within(cell, true)
       :door | :entrance => @layers[Int(Layer.door)].fill_within(cell, true)
+      :possible_door => if taken == tile { @layers[Int(Layer.door)].fill_within(cell, true) }
       :open => {}
     }
   }
@@ -141,6 +141,7 @@ inline fn Town.object_to(self, tile: Tile, x: Int, y: Int, edit obstacles: List<
     return
   }
 
+  if tile.role is :possible_door { return }
   if tile.needs.land and not @layer(:land).has(x, y) { obstacles.push(lack(:land, x, y)) }
   if tile.needs.water and not @layer(:water).has(x, y) { obstacles.push(lack(:water, x, y)) }
   if tile.needs.level and not @layer(:level).has(x, y) { obstacles.push(lack(:level, x, y)) }
@@ -167,6 +168,46 @@ fn Town.cells_cut_off(self, turned: Footprint, site: Site) -> List<Strip> {
   covered = @reached_under(turned.solids(), site)
   proof ground_changed(@reached, before, after, @square, largest_map)
   cut_off_by(@reached, @square, covered, proof_only(after))
+}
+
+// Adds an obstacle for each entrance that couldn't be reached, and for each possible door if none
+// serves.
+inline fn Town.blame_ways_in(
+  self,
+  turned: Footprint,
+  site: Site,
+  cut_off: [Strip],
+  edit obstacles: List<Obstacle>,
+) {
+  has_door = @door_to_take(turned, site, cut_off) is not none
+  for tile in turned.tiles {
+    if tile.role is not :entrance | :possible_door { continue }
+    (x, y) = (site.x + tile.x, site.y + tile.y)
+    has_way_in = if tile.role is :entrance { @still_reaches(cut_off, x, y) } else { has_door }
+    if @reached.is_on_map(x, y) and not has_way_in {
+      obstacles.push(Obstacle { x, y, reason: :no_way_in })
+    }
+  }
+}
+
+// Returns the first possible door that serves.
+inline fn Town.door_to_take(self, turned: Footprint, site: Site, cut_off: [Strip]) -> Tile? {
+  for tile in turned.tiles {
+    if tile.role is not :possible_door { continue }
+    (x, y) = (site.x + tile.x, site.y + tile.y)
+    if @is_free_with(tile.needs, x, y) and @still_reaches(cut_off, x, y) { return tile }
+  }
+
+  none
+}
+
+// Whether a cell has some terrain, and isn't on a building.
+fn Town.is_free_with(self, needs: Needs, x: Int, y: Int) -> Bool {
+  (not needs.land or @layer(:land).has(x, y))
+    and (not needs.water or @layer(:water).has(x, y))
+    and (not needs.level or @layer(:level).has(x, y))
+    and (not needs.road or @layer(:road).has(x, y))
+    and not @layer(:built).has(x, y)
 }
 
 // Whether people could still walk to a cell that a building doesn't cover, if it cuts these off.
@@ -237,12 +278,27 @@ pub spec fn Town.prevents(self, tiles: [Tile], site: Site, found: Obstacle) -> B
   }
 }
 
-// Whether a cell of the map is an entrance that people couldn't walk to.
+// Whether a cell of the map is an entrance that people couldn't walk to, or a possible door when
+// none serves.
 pub spec fn Town.is_no_way_in(self, tiles: [Tile], site: Site, x: Int, y: Int) -> Bool {
-  0 <= x < @width
-    and 0 <= y < @height
-    and has_role_at(tiles, :entrance, x - site.x, y - site.y)
-    and not @would_reach(tiles, site, x, y)
+  0 <= x < @width and 0 <= y < @height and any tile in tiles {
+    x == site.x + tile.x and y == site.y + tile.y and @is_blamed(tiles, site, tile)
+  }
+}
+
+pub spec fn Town.is_blamed(self, tiles: [Tile], site: Site, tile: Tile) -> Bool {
+  match tile.role {
+    :entrance => not @would_reach(tiles, site, site.x + tile.x, site.y + tile.y)
+    :possible_door => not any other in tiles { @serves(tiles, site, other) }
+    :solid | :open | :door => false
+  }
+}
+
+// Whether one of the tiles is a possible door that has the terrain that it needs, isn't on a
+// building, and could be walked to.
+pub spec fn Town.serves(self, tiles: [Tile], site: Site, tile: Tile) -> Bool {
+  (x, y) = (site.x + tile.x, site.y + tile.y)
+  tile.role is :possible_door and @is_clear_for(tile, x, y) and @would_reach(tiles, site, x, y)
 }
 
 // Whether people could walk to a cell with the tiles at a site.
@@ -289,6 +345,7 @@ pub spec fn Town.is_under(self, tiles: [Tile], site: Site, found: Obstacle) -> B
 
 pub spec fn Town.objects_to(self, tile: Tile, x: Int, y: Int, reason: Reason) -> Bool {
   is_on_map = 0 <= x < @width and 0 <= y < @height
+  if tile.role is :possible_door { return reason is :off_map and not is_on_map }
   match reason {
     :off_map => not is_on_map
     :lacks(layer) => is_on_map and asks_for(tile, layer) and not @holds(layer, x, y)
@@ -326,11 +383,16 @@ pub spec fn Town.fits(self, tiles: [Tile], x: Int, y: Int) -> Bool {
   every tile in tiles { @suits(tile, x + tile.x, y + tile.y) }
 }
 
-// The cell is on the map, has all that the tile needs, and has nothing in its way.
+// The cell is on the map, and unless the tile is a possible door, it's clear for it.
 pub spec fn Town.suits(self, tile: Tile, x: Int, y: Int) -> Bool {
   0 <= x < @width
     and 0 <= y < @height
-    and (not tile.needs.land or @holds(:land, x, y))
+    and (tile.role is :possible_door or @is_clear_for(tile, x, y))
+}
+
+// The cell has all that the tile needs, and has nothing in its way.
+pub spec fn Town.is_clear_for(self, tile: Tile, x: Int, y: Int) -> Bool {
+  (not tile.needs.land or @holds(:land, x, y))
     and (not tile.needs.water or @holds(:water, x, y))
     and (not tile.needs.level or @holds(:level, x, y))
     and (not tile.needs.road or @holds(:road, x, y))

@@ -56,15 +56,22 @@ spec fn is_covered(areas: [Area], x: Int, y: Int) -> Bool {
   any area in areas { area.holds(x, y) }
 }
 
-// What a tile asks of the cell that it lies on.
-internal data Demand { needs: Needs, is_solid: Bool }
+// What a tile asks of the cell that it lies on, for its footprint to fit. A possible door asks
+// nothing, not even that there's no building.
+internal data Demand { needs: Needs, is_solid: Bool, allows_building: Bool }
 
 inline fn Demand.of(tile: Tile) -> Demand {
-  Demand { needs: tile.needs, is_solid: tile.role is :solid }
+  claim every demand: Demand { demand.is_of(tile) == (demand == result) }
+
+  allows_building = tile.role is :possible_door
+  needs = if allows_building { Needs {} } else { tile.needs }
+  Demand { needs, is_solid: tile.role is :solid, allows_building }
 }
 
 internal spec fn Demand.is_of(self, tile: Tile) -> Bool {
-  tile.needs == @needs and (tile.role is :solid) == @is_solid
+  @needs == (if tile.role is :possible_door { Needs {} } else { tile.needs })
+    and @is_solid == (tile.role is :solid)
+    and @allows_building == (tile.role is :possible_door)
 }
 
 // A rectangle of one of a plan's shapes.
@@ -190,7 +197,7 @@ inline fn is_small_enough(shape: Footprint, map: Rect) -> Bool {
 
 spec fn are_listed(tiles: [Tile], demands: [Demand]) -> Bool {
   every tile in tiles {
-    demands.has(Demand { needs: tile.needs, is_solid: tile.role is :solid })
+    any demand in demands { demand.is_of(tile) }
   }
 }
 

@@ -99,7 +99,13 @@ pub fn random_footprint(edit rng: random.Rng) -> Footprint {
 // The same, but some of its cells are ways in.
 pub fn random_house(edit rng: random.Rng) -> Footprint {
   var tiles = copy random_footprint(edit rng).tiles
-  for _ in 0..=rng.below(3) { tiles[rng.below(tiles.size)].role = :entrance }
+  share_of_entrances = [0.0, 0.3, 1.0][rng.below(3)]
+  for _ in 0..=rng.below(4) {
+    edit tile = tiles[rng.below(tiles.size)]
+    tile.role = if rng.chance(share_of_entrances) { :entrance } else { :possible_door }
+    if rng.chance(0.1) { tile.needs.road = true }
+  }
+
   Footprint.new(tiles)
 }
 

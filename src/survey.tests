@@ -3,7 +3,8 @@ import random
 import ./geometry { Area, Cell }
 import ./model
 import ./samples {
-  meadow, random_area, random_footprint, random_site, random_town, random_town_of, town_of,
+  meadow, random_area, random_footprint, random_house, random_site, random_town, random_town_of,
+  town_of,
 }
 import ./town { Layer }
 
@@ -48,6 +49,24 @@ test "the fitting sites are those that the model finds" (seed: u64) {
 
     expect survey.fitting(rotation) == expected
   }
+}
+
+test "so are those of a footprint with ways in" (seed: u64) {
+  var rng = random.new(seed)
+  town = random_town(edit rng)
+  (house, rotation) = (random_house(edit rng), Rotation.all[rng.below(4)])
+  expect Survey.new(town, house).fitting(rotation)
+    == Bitboard.of(town.width, town.height, (x, y) => model.fits(town, house, Site {
+      x,
+      y,
+      rotation,
+    }))
+}
+
+test "a possible door fits anywhere on the map, but an entrance not on a building" {
+  town = town_of("SB~^D")
+  expect Survey.new(town, Footprint.parse(each("*", "+"))).fitting(:north).count() == 5
+  expect Survey.new(town, Footprint.parse("!")).fitting(:north).count() == 4
 }
 
 test "the nearest site centers the building on the cell if it can" {

@@ -169,3 +169,44 @@ test "the obstacles of a footprint with ways in are those that the model finds" 
     expect town.obstacles(house, site) == model.obstacles(town, house, site)
   }
 }
+
+test "only the first possible door that serves is taken, and then protected" {
+  var town = meadow(5, 3)
+  hut = Footprint.parse("L")
+  town.build(Footprint.parse("*L*"), Site { x: 1, y: 1, rotation: each(Rotation.north, :south) })
+  expect town.layer(:door).cells() == [Cell { x: 1, y: 1 }]
+  expect town.build(hut, Site { x: 1, y: 1 }) fails Refused {
+    obstacles: [Obstacle { x: 1, y: 1, reason: :covers_door }],
+  }
+
+  town.build(hut, Site { x: 3, y: 1 })
+}
+
+test "a possible door on a building doesn't serve, even where people can walk on the square" {
+  var town = meadow(3, 1)
+  town.paint(:built, town.square)
+  expect town.obstacles(Footprint.parse("*L"), Site { x: 0, y: 0 }) == [no_way_in(0, 0)]
+  town.build(Footprint.parse("**L"), Site { x: 0, y: 0 })
+  expect town.layer(:door).cells() == [Cell { x: 1, y: 0 }]
+}
+
+test "the way in is judged as if the building stood, whatever else is wrong" {
+  var town = meadow(6, 1)
+  town.paint(:door, Area { x: 5, y: 0 })
+  (before, house, site) = (copy town, Footprint.parse("*F!"), Site { x: 1, y: 0 })
+  obstacles: List<Obstacle> = [
+    Obstacle { x: 2, y: 0, reason: :lacks(:level) },
+    Obstacle { x: 5, y: 0, reason: :cuts_off_door },
+    no_way_in(3, 0),
+  ]
+
+  expect town.obstacles(house, site) == obstacles
+  refused = {
+    town.build(house, site)
+    Refused { obstacles: [] }
+  } catch e {
+    e
+  }
+
+  expect refused.obstacles == obstacles and town == before
+}

@@ -293,7 +293,7 @@ spec fn meets(town: Town, demand: Demand, x: Int, y: Int) -> Bool {
     and (not demand.needs.water or town.holds(:water, x, y))
     and (not demand.needs.level or town.holds(:level, x, y))
     and (not demand.needs.road or town.holds(:road, x, y))
-    and not town.holds(:built, x, y)
+    and (demand.allows_building or not town.holds(:built, x, y))
     and not (demand.is_solid and (town.holds(:door, x, y) or town.square.holds(x, y)))
 }
 
