@@ -1,6 +1,7 @@
 // The package's rules, worked out a cell at a time. This reads a town's layers and a footprint's
 // tiles, and calls nothing else of the package.
 import ./footprint { Footprint, Role, Tile }
+import ./geometry { Cell }
 import ./town { Obstacle, Reason, Site, Town }
 
 pub fn is_square(town: Town, x: Int, y: Int) -> Bool {
@@ -55,6 +56,15 @@ pub fn is_offered(town: Town, footprint: Footprint, site: Site) -> Bool {
   fits(town, footprint, site)
     and lost_doors(town, cells).is_empty()
     and missing_ways_in(town, cells).is_empty()
+}
+
+pub fn preview(town: Town, footprint: Footprint, site: Site) -> List<Cell> {
+  if not is_offered(town, footprint, site) { return [] }
+  cells = laid_out(footprint, site)
+  choices = serving(town, cells, reachable(town, with_role(cells, :solid)))
+  var doors = with_role(cells, :door) + with_role(cells, :entrance)
+  if choices.min_by(((x, y)) => (y, x)) is some(first) { doors.push(first) }
+  doors.sorted_by(((x, y)) => (y, x)).map(((x, y)) => Cell { x, y })
 }
 
 fn obstacles_under(town: Town, cells: [(Int, Int, Tile)]) -> List<Obstacle> {

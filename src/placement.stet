@@ -73,13 +73,32 @@ pub fn Town.obstacles(self, footprint: Footprint, site: Site) -> List<Obstacle> 
   obstacles
 }
 
+// Lists the cells that a building would have as its doors at a site, in reading order, including
+// those that it would share. It's empty if the site would be refused.
+pub fn Town.preview(self, footprint: Footprint, site: Site) -> List<Cell> {
+  claim every cell: Cell {
+    result.has(cell)
+      == (@obstacles(footprint, site).is_empty()
+        and @gives_door(footprint.turned(site.rotation).tiles, site, cell.x, cell.y))
+  }
+
+  if not @obstacles(footprint, site).is_empty() { return [] }
+  @doors_of(footprint.turned(site.rotation), site)
+}
+
 // Adds a building's solid cells to the `built` layer, and its doors to the `door` layer.
 pub fn Town.build(edit self, footprint: Footprint, site: Site) fails Refused {
   claim fails == not (old self).obstacles(footprint, site).is_empty()
   claim if fails { identical(self, old self) }
   claim if fails refused { refused.obstacles == (old self).obstacles(footprint, site) }
   claim if succeeds {
-    adds_to(@layers, old @layers, footprint.turned(site.rotation).tiles, site)
+    adds_to(
+      @layers,
+      old @layers,
+      footprint.turned(site.rotation).tiles,
+      site,
+      (old self).preview(footprint, site),
+    )
   }
 
   // No door that could be reached is lost.
@@ -91,24 +110,21 @@ pub fn Town.build(edit self, footprint: Footprint, site: Site) fails Refused {
   if not obstacles.is_empty() { fail Refused { obstacles } }
 
   turned = footprint.turned(site.rotation)
-  taken = if turned.tiles.any(tile => tile.role is :possible_door) {
-    @door_to_take(turned, site, @cells_cut_off(turned, site))
-  } else {
-    none
-  }
-
+  doors = @doors_of(turned, site)
   spec before = self
   for index, tile in turned.tiles {
     invariant @layers.size == 6 and every cells in @layers { cells.is_size_of(@reached) }
-    invariant adds_to(@layers, before.layers, turned.tiles[..index], site)
+    invariant adds_to(@layers, before.layers, turned.tiles[..index], site, doors[..0])
 
-    cell = Area { x: site.x + tile.x, y: site.y + tile.y }
-    match tile.role {
-      :solid => @layers[Int(Layer.built)].fill_within(cell, true)
-      :door | :entrance => @layers[Int(Layer.door)].fill_within(cell, true)
-      :possible_door => if taken == tile { @layers[Int(Layer.door)].fill_within(cell, true) }
-      :open => {}
-    }
+    if tile.role is not :solid { continue }
+    @layers[Int(Layer.built)].fill_within(Area { x: site.x + tile.x, y: site.y + tile.y }, true)
+  }
+
+  for index, door in doors {
+    invariant @layers.size == 6 and every cells in @layers { cells.is_size_of(@reached) }
+    invariant adds_to(@layers, before.layers, turned.tiles, site, doors[..index])
+
+    @layers[Int(Layer.door)].fill_within(Area { x: door.x, y: door.y }, true)
   }
 
   (ground, box) =
@@ -188,6 +204,24 @@ inline fn Town.blame_ways_in(
       obstacles.push(Obstacle { x, y, reason: :no_way_in })
     }
   }
+}
+
+// Lists the doors that a building gets at a site.
+fn Town.doors_of(self, turned: Footprint, site: Site) -> List<Cell> {
+  taken = if turned.tiles.any(tile => tile.role is :possible_door) {
+    @door_to_take(turned, site, @cells_cut_off(turned, site))
+  } else {
+    none
+  }
+
+  var doors = List<Cell>()
+  for tile in turned.tiles {
+    if tile.role is :door | :entrance or taken == tile {
+      doors.push(Cell { x: site.x + tile.x, y: site.y + tile.y })
+    }
+  }
+
+  doors
 }
 
 // Returns the first possible door that serves.
@@ -366,14 +400,35 @@ pub spec fn asks_for(tile: Tile, layer: Layer) -> Bool {
   }
 }
 
+// Whether a cell would be one of the doors of the tiles at a site.
+pub spec fn Town.gives_door(self, tiles: [Tile], site: Site, x: Int, y: Int) -> Bool {
+  any tile in tiles {
+    x == site.x + tile.x
+      and y == site.y + tile.y
+      and (tile.role is :door | :entrance or @takes(tiles, site, tile))
+  }
+}
+
+// Whether a tile is the first possible door that serves, in reading order.
+pub spec fn Town.takes(self, tiles: [Tile], site: Site, tile: Tile) -> Bool {
+  @serves(tiles, site, tile) and not any other in tiles {
+    @serves(tiles, site, other) and (other.y < tile.y or (other.y == tile.y and other.x < tile.x))
+  }
+}
+
 // The layers are the earlier ones, with the solid tiles and the doors added.
-pub spec fn adds_to(layers: [Bitboard], before: [Bitboard], tiles: [Tile], site: Site) -> Bool {
+pub spec fn adds_to(
+  layers: [Bitboard],
+  before: [Bitboard],
+  tiles: [Tile],
+  site: Site,
+  doors: [Cell],
+) -> Bool {
   layers.size == 6 and before.size == 6 and every layer: Layer, x: Int, y: Int {
     layers[Int(layer)].holds(x, y)
       == (before[Int(layer)].holds(x, y)
         or (layer is :built and has_role_at(tiles, :solid, x - site.x, y - site.y))
-        or (layer is :door and has_role_at(tiles, :door, x - site.x, y - site.y))
-        or (layer is :door and has_role_at(tiles, :entrance, x - site.x, y - site.y)))
+        or (layer is :door and any door in doors { door.x == x and door.y == y }))
   }
 }
 

@@ -173,7 +173,10 @@ test "the obstacles of a footprint with ways in are those that the model finds" 
 test "only the first possible door that serves is taken, and then protected" {
   var town = meadow(5, 3)
   hut = Footprint.parse("L")
-  town.build(Footprint.parse("*L*"), Site { x: 1, y: 1, rotation: each(Rotation.north, :south) })
+  (house, site) =
+    (Footprint.parse("*L*"), Site { x: 1, y: 1, rotation: each(Rotation.north, :south) })
+  expect town.preview(house, site) == [Cell { x: 1, y: 1 }]
+  town.build(house, site)
   expect town.layer(:door).cells() == [Cell { x: 1, y: 1 }]
   expect town.build(hut, Site { x: 1, y: 1 }) fails Refused {
     obstacles: [Obstacle { x: 1, y: 1, reason: :covers_door }],
@@ -209,4 +212,32 @@ test "the way in is judged as if the building stood, whatever else is wrong" {
   }
 
   expect refused.obstacles == obstacles and town == before
+}
+
+test "the preview lists doors of every kind in reading order, shared or not" {
+  town = town_of("S....\n.D.D.\n..B..")
+  house = Footprint.parse("+!Ld\n..**!")
+  expect town.preview(house, Site { x: 1, y: 1 }).is_empty()
+  expect town.preview(house, Site { x: 0, y: 1 }).map(door => (door.x, door.y))
+    == [(1, 1), (3, 1), (3, 2), (4, 2)]
+}
+
+test "a building gets just the doors of its preview, and people can walk to its ways in" (
+  seed: u64,
+) {
+  var rng = random.new(seed), town = random_town(edit rng)
+  for _ in 0..20 {
+    (house, site) = (random_house(edit rng), random_site(edit rng, town))
+    (preview, doors) = (town.preview(house, site), town.layer(:door).cells())
+    expect preview == model.preview(town, house, site)
+    town.build(house, site) catch _ { continue }
+    expect Set.of(town.layer(:door).cells()) == Set.of(doors + preview)
+
+    reached = model.reachable(town, [])
+    for (x, y, tile) in model.laid_out(house, site) {
+      if tile.role is :entrance or (tile.role is :possible_door and preview.has(Cell { x, y })) {
+        expect reached[y * town.width + x]
+      }
+    }
+  }
 }
