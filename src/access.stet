@@ -1,4 +1,4 @@
-// Finds the sites where a building would cut a door off from the square.
+// Finds the sites where a building would cut a door off from the square, or its own way in.
 //
 // Most sites are settled in bulk. One is harmless if people can walk around its
 // box (ring.stet), and can get out of the box from any door that's inside it (bays.stet). The rest
@@ -8,6 +8,7 @@ import cpu/simd512
 import ./bays { BayFlood, Bays, Place, bay_bounds }
 import ./bitboard { Bitboard }
 import ./bits
+import ./entry { Doorway, Entry }
 import ./footprint { Footprint }
 import ./geometry { Cell, Rect, Strip }
 import ./grid { Block, Grid, is_clear, lanes, rows_in }
@@ -189,6 +190,74 @@ simd fn Access.cuts_off_door(edit self, mass: Mass, x: Int, y: Int, is_doubtful:
   } else {
     @judge.cuts_off_door(@hazards, @hazards.reached, mass.outline, x, y)
   }
+}
+
+// Adds to `blocked` those of the offered sites in a rectangle at which the building would cut off
+// its own way in. The sites have to be within a patch, and to be ones where its entry is `usable`.
+internal simd fn Access.screen_entry(
+  edit self,
+  mass: Mass,
+  entry: Entry,
+  town: Town,
+  offered: Bitboard,
+  sites: Rect,
+  edit blocked: List<Strip>,
+) {
+  simd512.enable()
+  x = @hazards.open.word_start(sites.left)
+  columns = bits.between(sites.left - x, sites.right - x)
+  for y in sites.top..sites.bottom by lanes {
+    var all = [u64(0); lanes]
+    offered.each_in_column(x, y, min(y + lanes, sites.bottom), (row, cells) => {
+      all[row] = cells & columns
+    })
+
+    if is_clear(all) { continue }
+    var open = all, wanting = [u64(0); lanes]
+    for entrance in entry.entrances { open = @reaching(mass, entrance, x, y, open) }
+    if not entry.possible_doors.is_empty() { wanting = copy open }
+    for door in entry.possible_doors {
+      var usable = [u64(0); lanes]
+      bits.each_set(0, rows_in(wanting), row => {
+        usable[row] = wanting[row] & door.usable(town, x, y + row)
+      })
+
+      if is_clear(usable) { continue }
+      served = @reaching(mass, door, x, y, usable)
+      for lane in 0..lanes { wanting[lane] &= ~served[lane] }
+    }
+
+    for row in 0..lanes {
+      shut = (all[row] & ~open[row]) | wanting[row]
+      if shut != 0 { blocked.push(Strip.at(x, y + row, shut)) }
+    }
+  }
+}
+
+// Of some sites in the block from (x, y) at which a doorway can be reached now, returns those where
+// it still could with the building there.
+inline fn Access.reaching(
+  edit self,
+  mass: Mass,
+  doorway: Doorway,
+  x: Int,
+  y: Int,
+  sites: Block,
+) -> Block {
+  var open = sites
+  bits.each_set(0, rows_in(sites), row => {
+    bits.each_set(0, sites[row], bit => {
+      if @cuts_off_doorway(mass, doorway, x + bit, y + row) { open[row] ^= u64(1) << bit }
+    })
+  })
+
+  open
+}
+
+simd fn Access.cuts_off_doorway(edit self, mass: Mass, doorway: Doorway, x: Int, y: Int) -> Bool {
+  if edit @effort is some(effort) { effort += mass.outline.judging_cost() }
+  cell = Cell { x: x + doorway.x, y: y + doorway.y }
+  @judge.cuts_off_cell(@hazards, @hazards.reached, mass.outline, x, y, cell)
 }
 
 // Returns the sites of the block from (x, y) at which a part of the footprint has a set cell.

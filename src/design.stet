@@ -1,5 +1,6 @@
 // A footprint, in the forms that a survey of one map needs.
 import ./access { Mass }
+import ./entry { Entry }
 import ./footprint { Footprint, Rotation }
 import ./geometry { Rect }
 import ./plan { Plan }
@@ -12,6 +13,7 @@ internal type Design {
   internal readonly plan: Plan,
   // These are in the order of the shapes.
   internal readonly masses: List<Mass?>,
+  internal readonly entries: List<Entry?>,
 }
   claim @shapes.size > 0 and @plan.shapes == @shapes
   claim @shape_indexes.size == 4 and are_turns(@shapes[0], @shapes, @shape_indexes)
@@ -28,7 +30,8 @@ internal fn Design.new(footprint: Footprint, map: Rect) -> Design {
 
   (shapes, shape_indexes) = distinct_turns(footprint)
   plan = Plan.new(shapes, map)
-  Design { shapes, shape_indexes, plan, masses: shapes.map(shape => Mass.new(shape)) }
+  (masses, entries) = (shapes.map(shape => Mass.new(shape)), shapes.map(shape => Entry.new(shape)))
+  Design { shapes, shape_indexes, plan, masses, entries }
 }
 
 internal fn Design.is_of(self, footprint: Footprint) -> Bool { @shapes[0] == footprint }

@@ -31,6 +31,10 @@ internal inline fn Forest.join(edit self, from: u32, to: u32, gain: u32) -> Bool
   true
 }
 
+internal inline fn Forest.are_joined(edit self, a: u32, b: u32) -> Bool {
+  @link_to_root(a).parent == @link_to_root(b).parent
+}
+
 // Halves the path as it goes, which keeps the trees shallow.
 inline fn Forest.link_to_root(edit self, item: u32) -> Link {
   var found = Link { parent: item, gain: 0 }

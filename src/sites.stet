@@ -10,10 +10,10 @@ internal type Sites {
   internal readonly width: Side,
   internal readonly height: Side,
   internal readonly fitting: Bitboard,
-  // It shares the bands of `fitting` in which no site would cut a door off.
+  // It shares the bands of `fitting` in which every site is offered.
   internal readonly offered: Bitboard,
   shadows: Shadows,
-  // For each band, the sites that fit but would cut a door off.
+  // For each band, the sites that fit but would cut a door or their own way in off.
   withheld_by_band: List<List<Strip>>,
 }
   claim @offered.is_size_of(@fitting) and is_part_of(@offered, @fitting)
@@ -244,6 +244,21 @@ inline fn Sites.reload_word(edit self, x: Size, y: Size, word: u64, cells: u64) 
   @shadows.add(x, y, word)
 }
 
+// Stops offering the sites in a rectangle that a quick test rules out. That gets the place of a
+// word's first site and those to test, and returns the ones to keep. The others may be very many,
+// so they aren't listed as withheld, and only `reload` offers them again.
+internal inline fn Sites.sift(edit self, sites: Rect, kept: fn(Size, Size, u64) -> u64) {
+  if sites.is_empty() or @offered.count() == 0 { return }
+  for y in sites.top..sites.bottom {
+    for x in sites.left.round_down(64)..sites.right by 64 {
+      offered = @offered.word(x, y) & sites.bits_at(x, y)
+      if offered != 0 {
+        @offered.fill_strip(Strip.at(x, y, offered & ~kept(x, y, offered)), false)
+      }
+    }
+  }
+}
+
 // Stops offering some sites.
 internal inline fn Sites.withhold(edit self, strips: [Strip]) {
   @offered.fill_strips(strips, false)
@@ -257,7 +272,7 @@ internal fn Sites.withheld(self) -> List<Strip> {
   all
 }
 
-// Offers every site in a rectangle that fits.
+// Offers every withheld site in a rectangle that fits.
 internal fn Sites.release(edit self, sites: Rect) {
   if sites.is_empty() { return }
   (first, end) = (sites.top / band_height, sites.bottom.ceil_div(band_height))

@@ -71,6 +71,7 @@ pub fn Survey.choose(edit self, take footprint: Footprint) {
   @footprint = footprint
   fit_everywhere(edit @masks, @design, @town, edit @eroder)
   for index, strips in withheld { @masks[index].withhold(strips) }
+  if not withheld.is_empty() { @sift(@town.rect()) }
 
   for cells in stale { @screen(cells) }
 }
@@ -125,10 +126,12 @@ fn Survey.affordable_changes(self, town: Town, changed: [Rect]) -> List<Change>?
   changes
 }
 
-// Works out again which of the sites that touch a rectangle would cut a door off.
+// Works out again which of the sites that touch a rectangle would cut a door off, or have no way
+// in.
 fn Survey.screen(edit self, cells: Rect) {
   all = touching(@masks, cells) else return
   for edit sites in @masks { sites.release(sites.touching(cells)) }
+  @sift(cells)
 
   // The rotations take turns at each place, since their suspects are near the same walls.
   var blocked = List<Strip>()
@@ -138,12 +141,26 @@ fn Survey.screen(edit self, cells: Rect) {
       for index, edit sites in @masks {
         mass = @design.masses[index] else continue
         patch = Rect.at(left, top, 64, patch_height).within(sites.touching(cells))
-        if patch.is_empty() or sites.fitting.count() == 0 { continue }
-        @access.screen(mass, sites.fitting, patch, edit blocked)
+        if patch.is_empty() or sites.offered.count() == 0 { continue }
+        @access.screen(mass, sites.offered, patch, edit blocked)
+        sites.withhold(blocked)
+        blocked.clear()
+
+        entry = @design.entries[index] else continue
+        @access.screen_entry(mass, entry, @town, sites.offered, patch, edit blocked)
         sites.withhold(blocked)
         blocked.clear()
       }
     }
+  }
+}
+
+// Of the sites that touch a rectangle, rules out those that lack a way in even before they're built
+// on. That only depends on the cells under the footprint.
+simd fn Survey.sift(edit self, cells: Rect) {
+  for index, edit sites in @masks {
+    entry = @design.entries[index] else continue
+    sites.sift(sites.touching(cells), (x, y, offered) => entry.usable(@town, x, y, offered))
   }
 }
 
@@ -170,7 +187,7 @@ pub fn Survey.sites(self, rotation: Rotation) -> read Bitboard {
 }
 
 // Returns the sites where the footprint has the ground that it needs and nothing is in its way,
-// whether or not it would cut a door off.
+// whether or not it would cut a door off or have its way in.
 pub fn Survey.fitting(self, rotation: Rotation) -> read Bitboard {
   spec turned = @footprint.turned(rotation)
 

@@ -17,14 +17,20 @@
 //
 // A wall that reaches the window's edge is *loose*. Two loose walls may be one, so a building that
 // touches two may need a larger window.
+//
+// The building's own doorways are somewhere else at each site, so no tally that's worked out ahead
+// can count them. For one of those, only it and the square send a ray, to the end of its row, and a
+// loop is between them if it crosses an odd number. A tour of the wall (tour.stet) gives that
+// tally.
 import ./bits
 import ./footprint { Footprint }
 import ./forest { Forest, Link }
-import ./geometry { Rect }
+import ./geometry { Cell, Rect }
 import ./grid { Grid }
 import ./hazards { Hazards }
 import ./plan { runs_of }
 import ./ranks { Ranks }
+import ./tour { Edge, Tour }
 
 const first_margin = 8
 const margin_growth = 3
@@ -88,6 +94,7 @@ inline fn Rays.crossed(self, corner: Size) -> u32 {
 type Walls {
   window: Rect,
   pitch: Size,
+  blocked: List<u64>,
   rays: Rays,
   ends: Ranks,
   links: List<Link>,
@@ -137,7 +144,7 @@ simd fn Walls.new(hazards: Hazards, open: Grid, window: Rect) -> Walls {
 
   links = forest.flatten()
   is_loose = find_loose(blocked, ends, links, window, pitch)
-  Walls { window, pitch, rays, ends, links, is_loose }
+  Walls { window, pitch, blocked, rays, ends, links, is_loose }
 }
 
 inline fn find_loose(
@@ -162,6 +169,45 @@ inline fn find_loose(
   is_loose
 }
 
+// The posts of a window's walls, numbered in reading order, and a tour whose edges they are.
+type Posts { starts: Ranks, tour: Tour }
+
+simd fn Posts.new(walls: Walls) -> Posts {
+  var edges = List<Edge>()
+  starts = Ranks.new(walls.blocked.size, index => {
+    corners = if index == 0 { 0 } else { bits.run_starts(walls.blocked, index) }
+    bits.each_set(index, corners, corner => {
+      (above, below) = (walls.ends.before(corner) / 2, walls.ends.before(corner + walls.pitch) / 2)
+      edges.push(Edge { from: above, to: below })
+    })
+
+    corners
+  })
+
+  Posts { starts, tour: Tour.new(walls.links.size, edges) }
+}
+
+// One cell's ray. It crosses the posts that start at the corners in `start..end`.
+data Ray { start: Size, end: Size }
+
+// A cell that's outside the window is outside all of its loops, so its ray is empty.
+inline fn Walls.ray_from(self, cell: Cell) -> Ray {
+  if not @window.has(cell) { return Ray { start: 0, end: 0 } }
+  row = (cell.y - @window.top + 1) * @pitch
+  Ray { start: row + cell.x - @window.left + 1, end: row + @pitch }
+}
+
+inline fn Ray.crosses(self, corner: Size) -> Bool { @start <= corner < @end }
+
+// This differs for two fences of one wall just if the way between them crosses the ray an odd
+// number of times.
+inline fn Posts.side(self, fence: Size, ray: Ray) -> Bool {
+  @tour.side(fence, @starts.before(ray.start), @starts.before(ray.end))
+}
+
+// Two of these add up to nothing, since tallies are modulo 2^32.
+inline fn odd_tally(is_odd: Bool) -> u32 { u32(Int(is_odd)) << 31 }
+
 // Where a building first touches a wall: its own fence, and that fence's tally in the wall.
 data Contact { wall: u32, fence: u32, tally: u32 }
 
@@ -171,14 +217,23 @@ type Verdict = harmless | cuts_off_door | unknown
 // it, so the slots never have to be cleared.
 type Trial { forest: Forest, contacts: List<Contact> = [], slots: List<u32> = [] }
 
-// The window has to have the building's box at this site, and the cells around that.
-inline fn Trial.run(edit self, walls: Walls, outline: Outline, x: Int, y: Int) -> Verdict {
+// The window has to have the building's box at this site, and the cells around that. The
+// closures give the tally of a post that starts at a corner, and that of a fence within its wall.
+inline fn Trial.run(
+  edit self,
+  walls: Walls,
+  outline: Outline,
+  x: Int,
+  y: Int,
+  post_tally: fn(Size) -> u32,
+  fence_tally: fn(Size, Link) -> u32,
+) -> Verdict {
   pitch = walls.pitch
   site = (y - walls.window.top + 1) * pitch + x - walls.window.left
   @forest.reset(outline.fences.size)
   for post in outline.posts {
     // A contradiction here means that the building has closed a loop by itself.
-    gain = walls.rays.crossed(site + post.y * pitch + post.x)
+    gain = post_tally(site + post.y * pitch + post.x)
     if not @forest.join(post.above, post.below, gain) { return :cuts_off_door }
   }
 
@@ -188,8 +243,13 @@ inline fn Trial.run(edit self, walls: Walls, outline: Outline, x: Int, y: Int) -
     row = site + fence.y * pitch
     first = walls.ends.before(row + fence.first) / 2
     end = (walls.ends.before(row + fence.last + 1) + 1) / 2
-    for link in walls.links[first..end] {
-      contact = Contact { wall: link.parent, fence: u32(index), tally: link.gain }
+    for at, link in walls.links[first..end] {
+      contact = Contact {
+        wall: link.parent,
+        fence: u32(index),
+        tally: fence_tally(first + at, link),
+      }
+
       if not @touch(contact) { return :cuts_off_door }
     }
   }
@@ -209,12 +269,13 @@ inline fn Trial.touch(edit self, contact: Contact) -> Bool {
 }
 
 // Keeps the last window, since suspects come in crowds. `spent` counts the cells of those so far.
-internal type Judge { walls: Walls? = none, spent: Int = 0, trial: Trial }
+// Its `posts` are only worked out if they're needed.
+internal type Judge { walls: Walls? = none, posts: Posts? = none, spent: Int = 0, trial: Trial }
 
 internal fn Judge.new() -> Judge { Judge { trial: Trial { forest: Forest.new() } } }
 
 // This has to be called when the hazards change.
-internal fn Judge.forget(edit self) { (@walls, @spent) = (none, 0) }
+internal fn Judge.forget(edit self) { (@walls, @posts, @spent) = (none, none, 0) }
 
 // `open` has to be the same one of the hazards' grids each time, and its clear cells are the walls.
 // The building has to be on the map at this site, with no solid cell on a door or the square.
@@ -226,12 +287,49 @@ internal inline fn Judge.cuts_off_door(
   x: Int,
   y: Int,
 ) -> Bool {
-  box = outline.box.moved(x, y)
+  @decide(hazards, open, outline.box.moved(x, y), (edit trial, walls, edit _posts) => {
+    trial.run(walls, outline, x, y, corner => walls.rays.crossed(corner), (_, link) => link.gain)
+  })
+}
+
+// The same, for one cell that can be reached now, and that the building doesn't cover.
+internal inline fn Judge.cuts_off_cell(
+  edit self,
+  hazards: Hazards,
+  open: Grid,
+  outline: Outline,
+  x: Int,
+  y: Int,
+  cell: Cell,
+) -> Bool {
+  @decide(hazards, open, outline.box.moved(x, y), (edit trial, walls, edit known) => {
+    if known is none { known = Posts.new(walls) }
+    posts = known else panic("the posts have been worked out")
+    (own, square) = (walls.ray_from(cell), walls.ray_from(hazards.square))
+    trial.run(
+      walls,
+      outline,
+      x,
+      y,
+      corner => odd_tally(own.crosses(corner) != square.crosses(corner)),
+      (fence, _) => odd_tally(posts.side(fence, own) != posts.side(fence, square)),
+    )
+  })
+}
+
+// Tries ever larger windows around a building's box, until one gives a verdict.
+inline fn Judge.decide(
+  edit self,
+  hazards: Hazards,
+  open: Grid,
+  box: Rect,
+  try_in: fn(edit Trial, Walls, edit Posts?) -> Verdict,
+) -> Bool {
   var margin = first_margin
   if not @sees(box.grown(1)) { @look_at(hazards, open, box.grown(margin)) }
   loop {
     walls = @walls else panic("a window has been looked at")
-    verdict = @trial.run(walls, outline, x, y)
+    verdict = try_in(edit @trial, walls, edit @posts)
     if verdict is not :unknown { return verdict is :cuts_off_door }
     if @sees(hazards.map.grown(1)) { panic("only one wall is loose in a window of the whole map") }
 
@@ -251,6 +349,6 @@ fn Judge.look_at(edit self, hazards: Hazards, open: Grid, cells: Rect) {
   // A row takes a whole number of words, with one bit to spare.
   window = cells.widened(63 - cells.width() % 64).within(whole)
   @spent += window.size()
-  @walls = none
+  (@walls, @posts) = (none, none)
   @walls = Walls.new(hazards, open, if @spent > whole.size() { whole } else { window })
 }
