@@ -2,9 +2,11 @@
 //
 // Most sites are settled in bulk. One is harmless if people can walk around its
 // box (ring.stet), and can get out of the box from any door that's inside it (bays.stet). The rest
-// are the suspects, and walls.stet judges each of those exactly.
+// are the suspects, and walls.stet judges each of those exactly. In the same way, a doorway is safe
+// if people can walk around the box, and can get from the doorway to open ground (approach.stet).
 import cpu/simd512
 
+import ./approach { ApproachFlood }
 import ./bays { BayFlood, Bays, Place, bay_bounds }
 import ./bitboard { Bitboard }
 import ./bits
@@ -73,6 +75,7 @@ internal type Access {
   // The rest is scratch space.
   flood: BayFlood = BayFlood.new(),
   places: List<Place> = [],
+  approach_flood: ApproachFlood = ApproachFlood.new(),
 }
 
 internal fn Access.new(town: Town) -> Access { Access { hazards: Hazards.new(town) } }
@@ -213,8 +216,15 @@ internal simd fn Access.screen_entry(
     })
 
     if is_clear(all) { continue }
+    block = Rect { ..sites, top: y, bottom: min(y + lanes, sites.bottom) }
+    pinched = if @has_trap_near(mass, block) {
+      broken_rings(@hazards.open, mass.box, x, y)
+    } else {
+      [u64(0); lanes]
+    }
+
     var open = all, wanting = [u64(0); lanes]
-    for entrance in entry.entrances { open = @reaching(mass, entrance, x, y, open) }
+    for entrance in entry.entrances { open = @reaching(mass, entrance, x, y, open, pinched) }
     if not entry.possible_doors.is_empty() { wanting = copy open }
     for door in entry.possible_doors {
       var usable = [u64(0); lanes]
@@ -223,7 +233,7 @@ internal simd fn Access.screen_entry(
       })
 
       if is_clear(usable) { continue }
-      served = @reaching(mass, door, x, y, usable)
+      served = @reaching(mass, door, x, y, usable, pinched)
       for lane in 0..lanes { wanting[lane] &= ~served[lane] }
     }
 
@@ -235,7 +245,7 @@ internal simd fn Access.screen_entry(
 }
 
 // Of some sites in the block from (x, y) at which a doorway can be reached now, returns those where
-// it still could with the building there.
+// it still could with the building there. `pinched` has those with a broken ring.
 inline fn Access.reaching(
   edit self,
   mass: Mass,
@@ -243,21 +253,53 @@ inline fn Access.reaching(
   x: Int,
   y: Int,
   sites: Block,
+  pinched: Block,
 ) -> Block {
-  var open = sites
-  bits.each_set(0, rows_in(sites), row => {
-    bits.each_set(0, sites[row], bit => {
-      if @cuts_off_doorway(mass, doorway, x + bit, y + row) { open[row] ^= u64(1) << bit }
+  var outcome = @approach_flood.run(doorway.approach, @hazards, x, y, sites)
+
+  // The square may be shut in too, with the doorway or without it.
+  around_square =
+    Rect.at(@hazards.square.x, @hazards.square.y, 1, 1).sites_touching(doorway.approach.bounds)
+  if not around_square.within(Rect.at(x, y, 64, lanes)).is_empty() {
+    for row in 0..lanes {
+      outcome.doubtful[row] |= sites[row] & around_square.bits_at(x, y + row)
+    }
+  }
+
+  var open = [u64(0); lanes], suspects = [u64(0); lanes]
+  for lane in 0..lanes {
+    suspects[lane] = outcome.doubtful[lane] | (outcome.escaped[lane] & pinched[lane])
+    open[lane] = outcome.escaped[lane] | suspects[lane]
+  }
+
+  bits.each_set(0, rows_in(suspects), row => {
+    bits.each_set(0, suspects[row], bit => {
+      is_doubtful = ((outcome.doubtful[row] >> bit) & 1) == 1
+      if @cuts_off_doorway(mass, doorway, x + bit, y + row, is_doubtful) {
+        open[row] ^= u64(1) << bit
+      }
     })
   })
 
   open
 }
 
-simd fn Access.cuts_off_doorway(edit self, mass: Mass, doorway: Doorway, x: Int, y: Int) -> Bool {
+// As for a door, the islands only matter if the building has several pieces, or there's doubt.
+simd fn Access.cuts_off_doorway(
+  edit self,
+  mass: Mass,
+  doorway: Doorway,
+  x: Int,
+  y: Int,
+  is_doubtful: Bool,
+) -> Bool {
   if edit @effort is some(effort) { effort += mass.outline.judging_cost() }
   cell = Cell { x: x + doorway.x, y: y + doorway.y }
-  @judge.cuts_off_cell(@hazards, @hazards.reached, mass.outline, x, y, cell)
+  if mass.outline.is_one_piece and not is_doubtful {
+    @trap_judge.cuts_off_cell(@hazards, @hazards.open, mass.outline, x, y, cell)
+  } else {
+    @judge.cuts_off_cell(@hazards, @hazards.reached, mass.outline, x, y, cell)
+  }
 }
 
 // Returns the sites of the block from (x, y) at which a part of the footprint has a set cell.

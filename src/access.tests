@@ -1,9 +1,9 @@
 import random
 
-import ./footprint { Footprint, Rotation }
+import ./footprint { Footprint, Role, Rotation, Tile }
 import ./geometry { Area }
 import ./model
-import ./samples { random_footprint, random_town, random_town_of, town_of }
+import ./samples { meadow, random_footprint, random_town, random_town_of, town_of }
 import ./survey { Survey }
 import ./town { Site }
 
@@ -104,6 +104,45 @@ test "so it is for a large courtyard" (seed: u64) {
   var town = random_town_of(edit rng, 60 + rng.below(45), 12)
   town.erase(:built, Area { x: 0, y: 0, width: town.width, height: town.height })
   expect agrees_with_obstacles(town, random_courtyard(edit rng), :north)
+}
+
+test "and for one with ways in, which may be in the wall, inside it or outside" (seed: u64) {
+  var rng = random.new(seed)
+  var town = random_town_of(edit rng, 40 + rng.below(35), 16)
+  town.erase(:built, Area { x: 0, y: 0, width: town.width, height: town.height })
+  courtyard = random_courtyard(edit rng)
+  var tiles = courtyard.tiles.map(tile => Tile { ..tile, x: tile.x + 1, y: tile.y + 1 })
+  for _ in 0..=rng.below(3) {
+    (x, y) = (rng.below(courtyard.width + 2), rng.below(courtyard.height + 2))
+    tiles.retain(tile => tile.x != x or tile.y != y)
+    tiles.push(Tile { x, y, role: [Role.entrance, Role.possible_door][rng.below(2)] })
+  }
+
+  expect agrees_with_obstacles(town, Footprint.new(tiles), :north)
+}
+
+test "an entrance can be deep in an island's cup, which the building closes" {
+  (depth, is_open) = (each(1, 5, 20), each(false, true))
+  var town = meadow(30, 30)
+  town.erase(:land, Area { x: 4, y: 5, width: 3, height: depth + 2 })
+  town.paint(:land, Area { x: 5, y: 5, height: depth + 1 + Int(is_open) })
+  house = Footprint.parse("L\n!")
+  expect Survey.new(town, house).sites(:north).has(5, 5) == is_open
+  expect agrees_with_obstacles(town, house, :north)
+}
+
+test "a box that's too large to search still has its way in judged" {
+  house = Footprint.new([
+    Tile { x: 0, y: 0 },
+    Tile { x: 1, y: 1, role: :entrance },
+    Tile { x: 1, y: 2 },
+    Tile { x: 1025, y: 1025 },
+  ])
+
+  var town = meadow(1028, 1028)
+  for (x, y) in [(1, 2), (2, 1), (3, 2)] { town.erase(:land, Area { x, y }) }
+  expect not Survey.new(town, house).sites(:north).has(1, 1)
+  expect agrees_with_obstacles(town, house, :north)
 }
 
 test "a gate can be stopped up from either side, or by a cup in front of it" {

@@ -1,24 +1,35 @@
 // The ways into a turned footprint, and the sites at which they're of use before it's built.
-import ./bits
+import ./approach { Approach, Yard }
 import ./footprint { Footprint, Needs, Role }
+import ./geometry { Cell }
 import ./town { Town }
 
 // An entrance or a possible door.
-internal data Doorway { x: Size, y: Size, needs: Needs }
+internal data Doorway { x: Size, y: Size, needs: Needs, approach: Approach }
 
 internal data Entry { entrances: List<Doorway>, possible_doors: List<Doorway> }
 
 // Returns none for a shape that needs no way in.
 internal fn Entry.new(shape: Footprint) -> Entry? {
-  (entrances, possible_doors) = (doorways(shape, :entrance), doorways(shape, :possible_door))
-  if entrances.is_empty() and possible_doors.is_empty() { return none }
-  Entry { entrances, possible_doors }
+  if not shape.tiles.any(tile => tile.role is :entrance | :possible_door) { return none }
+  yard = Yard.new(shape)
+  Entry {
+    entrances: doorways(shape, yard, :entrance),
+    possible_doors: doorways(shape, yard, :possible_door),
+  }
 }
 
-fn doorways(shape: Footprint, role: Role) -> List<Doorway> {
-  shape.tiles
-    .filter(tile => tile.role == role)
-    .map(tile => Doorway { x: tile.x, y: tile.y, needs: tile.needs })
+fn doorways(shape: Footprint, yard: Yard, role: Role) -> List<Doorway> {
+  shape.tiles.filter(tile => tile.role == role).map(tile => {
+    approach = Approach.new(yard, Cell { x: tile.x, y: tile.y })
+    Doorway { x: tile.x, y: tile.y, needs: tile.needs, approach }
+  })
+}
+
+// Roughly its size in memory, in strips.
+internal fn Entry.weight(self) -> Int {
+  @entrances.sum(entrance => entrance.approach.weight())
+    + @possible_doors.sum(door => door.approach.weight())
 }
 
 // Of some fitting sites among the 64 from (x, y), returns those that would have their way in if the

@@ -219,6 +219,16 @@ internal inline fn Column.block(self, row: Size) -> Block {
   block
 }
 
+// Returns the block from (x, y), which may be anywhere but more than a word to the left of the
+// grid. The cells that are outside the grid are clear.
+internal inline fn Grid.block_near(self, x: Int, y: Int) -> Block {
+  var block = [u64(0); lanes]
+  if x >= @rect.right { return block }
+  if @rect.top <= y <= @rect.bottom - lanes { return @column(x, y, lanes).block(0) }
+  for row in max(y, @rect.top)..min(y + lanes, @rect.bottom) { block[row - y] = @bits_at(x, row) }
+  block
+}
+
 // Returns a bit for each row of a block that has a set cell.
 internal inline fn rows_in(block: Block) -> u64 {
   var rows: u8 = 0

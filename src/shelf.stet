@@ -18,7 +18,9 @@ internal data Record {
 
 // Roughly its size in memory, in strips.
 fn Record.weight(self) -> Int {
-  @withheld.sum(strips => strips.size) + @design.shapes.sum(shape => shape.tiles.size)
+  @withheld.sum(strips => strips.size)
+    + @design.shapes.sum(shape => shape.tiles.size)
+    + @design.entries.sum(entry => entry?.weight() else 0)
 }
 
 // The oldest record is first.
