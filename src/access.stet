@@ -13,7 +13,7 @@ import ./bits
 import ./entry { Doorway, Entry }
 import ./footprint { Footprint }
 import ./geometry { Cell, Rect, Strip }
-import ./grid { Block, Grid, is_clear, lanes, rows_in }
+import ./grid { Block, Grid, both, either, is_clear, lanes, rows_in, without }
 import ./hazards { Hazards }
 import ./ring { broken_rings }
 import ./town { Town }
@@ -114,11 +114,7 @@ internal simd fn Access.screen(
   if not has_traps and not has_doors { return }
 
   (x, y) = (@hazards.open.word_start(sites.left), sites.top)
-  columns = bits.between(sites.left - x, sites.right - x)
-  var fits = [[u64(0); lanes]; patch_height / lanes]
-  fitting.each_in_column(x, y, sites.bottom, (row, cells) => {
-    fits[row / lanes][row % lanes] = cells & columns
-  })
+  fits = blocks_of(fitting, x, sites)
 
   // These are the sites with a broken ring, and those with an endpoint in a bay.
   var pinched = Patch {}, holding = Patch {}
@@ -149,6 +145,17 @@ internal simd fn Access.screen(
 
     if cutting != 0 { blocked.push(Strip.at(x, y + row, cutting)) }
   })
+}
+
+// Returns a board's sites within a patch, whose words start at x.
+inline fn blocks_of(board: Bitboard, x: Int, sites: Rect) -> [Block; patch_height / lanes] {
+  columns = bits.between(sites.left - x, sites.right - x)
+  var blocks = [[u64(0); lanes]; patch_height / lanes]
+  board.each_in_column(x, sites.top, sites.bottom, (row, cells) => {
+    blocks[row / lanes][row % lanes] = cells & columns
+  })
+
+  blocks
 }
 
 inline fn Access.has_trap_near(self, mass: Mass, sites: Rect) -> Bool {
@@ -208,16 +215,12 @@ internal simd fn Access.screen_entry(
 ) {
   simd512.enable()
   x = @hazards.open.word_start(sites.left)
-  columns = bits.between(sites.left - x, sites.right - x)
-  for y in sites.top..sites.bottom by lanes {
-    var all = [u64(0); lanes]
-    offered.each_in_column(x, y, min(y + lanes, sites.bottom), (row, cells) => {
-      all[row] = cells & columns
-    })
-
+  (blocks, has_traps) = (blocks_of(offered, x, sites), @has_trap_near(mass, sites))
+  for part in 0..sites.height().ceil_div(lanes) {
+    (all, y) = (blocks[part], sites.top + part * lanes)
     if is_clear(all) { continue }
     block = Rect { ..sites, top: y, bottom: min(y + lanes, sites.bottom) }
-    pinched = if @has_trap_near(mass, block) {
+    pinched = if has_traps and @has_trap_near(mass, block) {
       broken_rings(@hazards.open, mass.box, x, y)
     } else {
       [u64(0); lanes]
@@ -233,14 +236,11 @@ internal simd fn Access.screen_entry(
       })
 
       if is_clear(usable) { continue }
-      served = @reaching(mass, door, x, y, usable, pinched)
-      for lane in 0..lanes { wanting[lane] &= ~served[lane] }
+      wanting = without(wanting, @reaching(mass, door, x, y, usable, pinched))
     }
 
-    for row in 0..lanes {
-      shut = (all[row] & ~open[row]) | wanting[row]
-      if shut != 0 { blocked.push(Strip.at(x, y + row, shut)) }
-    }
+    shut = either(without(all, open), wanting)
+    bits.each_set(0, rows_in(shut), row => blocked.push(Strip.at(x, y + row, shut[row])))
   }
 }
 
@@ -266,12 +266,8 @@ inline fn Access.reaching(
     }
   }
 
-  var open = [u64(0); lanes], suspects = [u64(0); lanes]
-  for lane in 0..lanes {
-    suspects[lane] = outcome.doubtful[lane] | (outcome.escaped[lane] & pinched[lane])
-    open[lane] = outcome.escaped[lane] | suspects[lane]
-  }
-
+  suspects = either(outcome.doubtful, both(outcome.escaped, pinched))
+  var open = either(outcome.escaped, suspects)
   bits.each_set(0, rows_in(suspects), row => {
     bits.each_set(0, suspects[row], bit => {
       is_doubtful = ((outcome.doubtful[row] >> bit) & 1) == 1

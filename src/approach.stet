@@ -1,19 +1,23 @@
-// Finds out in bulk whether people could get from a doorway to open ground, which is a cell that's
-// outside the box around the building and that no island cups (hazards.stet). Only a trap can help
-// the building to cut such a cell off.
+// Finds out in bulk whether people could get from a doorway to open ground, where only a trap
+// (hazards.stet) can help the building to cut them off. That's any cell outside the box around the
+// building, if no island cups it or if people can walk around the box.
 //
-// It floods from the doorway at a block of sites at once, with a bit for each. The flood starts on
-// the shortest way out of the box, and takes in one more ring of cells around that in each pass.
+// It works on a block of sites at once, with a bit for each. At most of them, the shortest way out
+// of the box is clear. At the rest, a flood starts on that way, and takes in one more layer of
+// cells around it in each pass.
 import arrays
 
 import ./footprint { Footprint }
+import ./forest { Forest, Link }
 import ./geometry { Cell, Rect }
-import ./grid { Block, is_clear, lanes }
+import ./grid { Block, Grid, both, either, is_clear, lanes, without }
 import ./hazards { Hazards }
+import ./ring { broken_rings }
 
-const ring_count = 6
+const layer_count = 6
 
 const clear: Block = [u64(0); lanes]
+const ones: Block = [u64.max_value(); lanes]
 
 // No way out is looked for in a box with more cells than this, so the flood stays by the doorway.
 const largest_box = 1 << 20
@@ -21,8 +25,18 @@ const largest_box = 1 << 20
 const no_way_out = Int.max_value()
 
 // The box around a footprint's solid cells. For each of its cells in reading order, `distances` has
-// the number of steps to leave it.
-internal type Yard { box: Rect, solids: Set<Cell>, distances: List<Int> = [] }
+// the number of steps to leave it, and `bays` has a link to the first cell that it's joined to
+// there.
+internal type Yard {
+  box: Rect,
+  solids: Set<Cell>,
+  distances: List<Int> = [],
+  bays: List<Link> = [],
+  gates: List<Gate> = [],
+}
+
+// A step out of the box.
+data Gate { inside: Cell, outside: Cell }
 
 // A shape with no solid cells has an empty box.
 internal fn Yard.new(shape: Footprint) -> Yard {
@@ -35,7 +49,8 @@ internal fn Yard.new(shape: Footprint) -> Yard {
 
 fn Yard.measure(edit self) {
   @distances = List.filled(@box.size(), no_way_out)
-  var queue = Deque<Cell>()
+  var queue = Deque<Cell>(), bays = Forest.new()
+  bays.reset(@box.size())
   for edge in @box.grown(1).edges() {
     for y in edge.top..edge.bottom {
       for x in edge.left..edge.right { queue.push_back(Cell { x, y }) }
@@ -44,11 +59,20 @@ fn Yard.measure(edit self) {
 
   while queue.pop_front() is some(cell) {
     for next in beside(cell) {
-      if @distance(next) != no_way_out or @solids.has(next) { continue }
+      if not @box.has(next) or @solids.has(next) { continue }
+      if @box.has(cell) {
+        _ = bays.join(u32(@index(cell)), u32(@index(next)), 0)
+      } else {
+        @gates.push(Gate { inside: next, outside: cell })
+      }
+
+      if @distance(next) != no_way_out { continue }
       @distances[@index(next)] = @distance(cell) + 1
       queue.push_back(next)
     }
   }
+
+  @bays = bays.flatten()
 }
 
 fn Yard.index(self, cell: Cell) -> Size { (cell.y - @box.top) * @box.width() + cell.x - @box.left }
@@ -71,6 +95,12 @@ fn Yard.way_out(self, from: Cell) -> List<Cell> {
   way
 }
 
+// Lists the gates that a cell in the box leads to. None are known for one outside it.
+fn Yard.gates_of(self, cell: Cell) -> List<Gate> {
+  if @bays.is_empty() or not @box.has(cell) { return [] }
+  @gates.filter(gate => @bays[@index(gate.inside)].parent == @bays[@index(cell)].parent)
+}
+
 fn beside(cell: Cell) -> [Cell; 4] {
   arrays.map([(0, -1), (-1, 0), (1, 0), (0, 1)], ((x, y)) => Cell { x: cell.x + x, y: cell.y + y })
 }
@@ -85,15 +115,22 @@ fn bounds_of(cells: [Cell]) -> Rect {
 // A cell that the flood may take. A neighbor that it may not has a number past the last step's.
 data Step { cell: Cell, neighbors: [Size; 4], is_outside: Bool }
 
-// The first step is the doorway, and each pass takes the steps up to one of the `ends`. `bounds`
-// has all of them, and the box.
-internal type Approach { steps: List<Step>, ends: List<Size>, internal readonly bounds: Rect }
+// The first step is the doorway, and each pass takes the steps up to one of the `ends`. Those
+// before the first are the way out. If there are `gates`, any way out is by one of them. `bounds`
+// has all the steps, and the box.
+internal type Approach {
+  box: Rect,
+  steps: List<Step>,
+  ends: List<Size>,
+  gates: List<Gate>,
+  internal readonly bounds: Rect,
+}
 
 internal fn Approach.new(yard: Yard, doorway: Cell) -> Approach {
   var cells = yard.way_out(doorway), ends: List<Size> = [cells.size], numbers = Map<Cell, Size>()
   for number, cell in cells { numbers[cell] = number }
   var done = 0
-  for _ in 0..ring_count {
+  for _ in 0..layer_count {
     for at in replace(edit done, cells.size)..done {
       for next in beside(cells[at]) {
         if numbers.has(next) or yard.solids.has(next) { continue }
@@ -111,11 +148,17 @@ internal fn Approach.new(yard: Yard, doorway: Cell) -> Approach {
     is_outside: not yard.box.has(cell),
   })
 
-  Approach { steps, ends, bounds: yard.box.joined(bounds_of(cells)) }
+  Approach {
+    box: yard.box,
+    steps,
+    ends,
+    gates: yard.gates_of(doorway),
+    bounds: yard.box.joined(bounds_of(cells)),
+  }
 }
 
 // Roughly its size in memory, in strips.
-internal fn Approach.weight(self) -> Int { 4 * @steps.size }
+internal fn Approach.weight(self) -> Int { 4 * @steps.size + 2 * @gates.size }
 
 // The sites where the flood got to open ground, and those where it was still going. At the rest,
 // the doorway is shut in, though the square may be with it.
@@ -131,7 +174,7 @@ internal type ApproachFlood {
 
 internal fn ApproachFlood.new() -> ApproachFlood { ApproachFlood {} }
 
-// Floods at some sites of the block from (x, y), at which the doorway can be reached now.
+// Tries some sites of the block from (x, y), at which the doorway can be reached now.
 internal inline fn ApproachFlood.run(
   edit self,
   approach: Approach,
@@ -140,49 +183,89 @@ internal inline fn ApproachFlood.run(
   y: Int,
   sites: Block,
 ) -> Outcome {
-  var outcome = Outcome { escaped: clear, doubtful: clear }, spreading = sites
-  if approach.steps.is_empty() { return outcome }
+  way = approach.steps[..approach.ends[0]]
+  exit = way.last() else return Outcome { escaped: clear, doubtful: clear }
+  var escaped = if exit.is_outside { sites } else { clear }
+  for step in way[1..] {
+    escaped = both(escaped, block_of(hazards.reached, step.cell, x, y))
+  }
 
+  cupped = both(escaped, block_of(hazards.cupped, exit.cell, x, y))
+  if is_clear(cupped) and is_clear(without(sites, escaped)) {
+    return Outcome { escaped, doubtful: clear }
+  }
+
+  rest = approach.with_open_gate(hazards, x, y, without(sites, escaped))
+  broken = if is_clear(cupped) { ones } else { broken_rings(hazards.reached, approach.box, x, y) }
+  escaped = without(escaped, both(cupped, broken))
+  pending = either(rest, both(cupped, broken))
+  if is_clear(pending) { return Outcome { escaped, doubtful: clear } }
+  outcome = @flood(approach, hazards, x, y, pending, broken)
+  Outcome { ..outcome, escaped: either(escaped, outcome.escaped) }
+}
+
+// Leaves out the sites where no gate can be walked through. A flood would have to fill the whole
+// courtyard to find that out.
+inline fn Approach.with_open_gate(self, hazards: Hazards, x: Int, y: Int, sites: Block) -> Block {
+  if @gates.is_empty() { return sites }
+  var shut = sites
+  for gate in @gates {
+    if is_clear(shut) { break }
+    shut = without(
+      shut,
+      both(
+        block_of(hazards.reached, gate.inside, x, y),
+        block_of(hazards.reached, gate.outside, x, y),
+      ),
+    )
+  }
+
+  without(sites, shut)
+}
+
+inline fn block_of(grid: Grid, cell: Cell, x: Int, y: Int) -> Block {
+  grid.block_near(x + cell.x, y + cell.y)
+}
+
+// `broken` has the sites where people may not be able to walk around the box.
+inline fn ApproachFlood.flood(
+  edit self,
+  approach: Approach,
+  hazards: Hazards,
+  x: Int,
+  y: Int,
+  sites: Block,
+  broken: Block,
+) -> Outcome {
+  var outcome = Outcome { escaped: clear, doubtful: clear }, spreading = sites
   @ground.clear()
   @exits.clear()
   @wet.clear()
   @wet.push(sites)
   for end in approach.ends {
     for step in approach.steps[@ground.size..end] {
-      (left, top) = (x + step.cell.x, y + step.cell.y)
-      var exits = clear
-      if step.is_outside {
-        cupped = hazards.cupped.block_near(left, top)
-        for lane in 0..lanes { exits[lane] = ~cupped[lane] }
-      }
-
-      @ground.push(hazards.reached.block_near(left, top))
-      @exits.push(exits)
+      @ground.push(block_of(hazards.reached, step.cell, x, y))
+      @exits.push(
+        if step.is_outside {
+          without(ones, both(block_of(hazards.cupped, step.cell, x, y), broken))
+        } else {
+          clear
+        }
+      )
       @wet.push(clear)
     }
 
     for at, step in approach.steps[..end] {
-      var near = clear, wet = @wet[at]
-      for neighbor in step.neighbors {
-        theirs = @wet[min(neighbor, end)]
-        for lane in 0..lanes { near[lane] |= theirs[lane] }
-      }
-
-      (ground, exits) = (@ground[at], @exits[at])
-      for lane in 0..lanes {
-        spreading[lane] |= near[lane] & ground[lane] & ~wet[lane]
-        wet[lane] |= near[lane] & ground[lane]
-        outcome.escaped[lane] |= wet[lane] & exits[lane]
-      }
-
-      @wet[at] = wet
+      var near = clear
+      for neighbor in step.neighbors { near = either(near, @wet[min(neighbor, end)]) }
+      fresh = without(both(near, @ground[at]), @wet[at])
+      @wet[at] = either(@wet[at], fresh)
+      spreading = either(spreading, fresh)
+      outcome.escaped = either(outcome.escaped, both(fresh, @exits[at]))
     }
 
-    // A flood that a new ring has added nothing to has nowhere left to go.
-    for lane in 0..lanes {
-      outcome.doubtful[lane] = spreading[lane] & ~outcome.escaped[lane]
-    }
-
+    // A flood that a new layer has added nothing to has nowhere left to go.
+    outcome.doubtful = without(spreading, outcome.escaped)
     if is_clear(outcome.doubtful) { break }
     spreading = clear
   }

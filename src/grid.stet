@@ -241,6 +241,18 @@ internal inline fn rows_in(block: Block) -> u64 {
 
 internal inline fn is_clear(block: Block) -> Bool { rows_in(block) == 0 }
 
+internal inline fn both(a: Block, b: Block) -> Block { merged(a, b, :intersection) }
+
+internal inline fn either(a: Block, b: Block) -> Block { merged(a, b, :union) }
+
+internal inline fn without(a: Block, b: Block) -> Block { merged(a, b, :difference) }
+
+inline fn merged(a: Block, b: Block, how: Merge) -> Block {
+  var block = [u64(0); lanes]
+  for lane in 0..lanes { block[lane] = how.of_words(a[lane], b[lane]) }
+  block
+}
+
 // Returns true if a rectangle has a cell that's as given, and perhaps if the rows just below it do.
 // It may reach one cell into the border.
 internal inline fn Grid.may_have(self, rect: Rect, is_set: Bool) -> Bool {
