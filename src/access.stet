@@ -203,7 +203,7 @@ simd fn Access.cuts_off_door(edit self, mass: Mass, x: Int, y: Int, is_doubtful:
 }
 
 // Adds to `blocked` those of the offered sites in a rectangle at which the building would cut off
-// its own way in. The sites have to be within a patch, and to be ones where its entry is `usable`.
+// its own way in. The sites have to be within a patch, and to have been sifted.
 internal simd fn Access.screen_entry(
   edit self,
   mass: Mass,
@@ -230,9 +230,9 @@ internal simd fn Access.screen_entry(
     for entrance in entry.entrances { open = @reaching(mass, entrance, x, y, open, pinched) }
     if not entry.possible_doors.is_empty() { wanting = copy open }
     for door in entry.possible_doors {
-      var usable = [u64(0); lanes]
+      var usable = copy wanting
       bits.each_set(0, rows_in(wanting), row => {
-        usable[row] = wanting[row] & door.usable(town, x, y + row)
+        door.keep_usable(town, x, y + row, edit usable[row..row + 1])
       })
 
       if is_clear(usable) { continue }

@@ -1,5 +1,7 @@
 // The ways into a turned footprint, and the sites at which they're of use before it's built.
 import ./approach { Approach, Yard }
+import ./bitboard { Bitboard }
+import ./bits { Merge }
 import ./footprint { Footprint, Needs, Role }
 import ./geometry { Cell }
 import ./town { Town }
@@ -32,30 +34,73 @@ internal fn Entry.weight(self) -> Int {
     + @possible_doors.sum(door => door.approach.weight())
 }
 
-// Of some fitting sites among the 64 from (x, y), returns those that would have their way in if the
-// building were in nobody's way.
-internal inline fn Entry.usable(self, town: Town, x: Size, y: Size, sites: u64) -> u64 {
-  var open = sites
-  for entrance in @entrances { open &= town.reached.bits_at(x + entrance.x, y + entrance.y) }
-  if @possible_doors.is_empty() { return open }
+// Scratch space for a row of sites.
+internal type Sieve { wanting: List<u64> = [], served: List<u64> = [] }
 
-  var wanting = open
-  for door in @possible_doors {
-    if wanting == 0 { break }
-    wanting &= ~door.usable(town, x, y)
+internal fn Sieve.new() -> Sieve { Sieve {} }
+
+// Of some fitting sites in the words from (x, y) on, keeps those that would have their way in if
+// the building were in nobody's way. The first site of each word has to keep it on the map.
+internal inline fn Sieve.run(
+  edit self,
+  entry: Entry,
+  town: Town,
+  x: Size,
+  y: Size,
+  edit sites: [u64],
+) {
+  for entrance in entry.entrances {
+    merge_row(edit sites, town.reached, x + entrance.x, y + entrance.y, :intersection)
   }
 
-  open & ~wanting
+  if entry.possible_doors.is_empty() { return }
+  @wanting.clear()
+  @wanting.extend(sites)
+  for door in entry.possible_doors {
+    @served.clear()
+    @served.extend(@wanting)
+    door.keep_usable(town, x, y, edit @served)
+    bits.merge_all(edit @wanting, @served, :difference)
+    if @wanting.all(word => word == 0) { return }
+  }
+
+  bits.merge_all(edit sites, @wanting, :difference)
 }
 
-// Returns those of the 64 sites from (x, y) at which it has the terrain that it needs, isn't on a
-// building, and can be reached now. The first site has to keep it on the map.
-internal inline fn Doorway.usable(self, town: Town, x: Size, y: Size) -> u64 {
+// The same, for the sites at which one doorway has the terrain that it needs, isn't on a building,
+// and can be reached now.
+internal inline fn Doorway.keep_usable(self, town: Town, x: Size, y: Size, edit sites: [u64]) {
   (left, top) = (x + @x, y + @y)
-  var sites = town.reached.bits_at(left, top) & ~town.layer(:built).bits_at(left, top)
-  if @needs.land { sites &= town.layer(:land).bits_at(left, top) }
-  if @needs.water { sites &= town.layer(:water).bits_at(left, top) }
-  if @needs.level { sites &= town.layer(:level).bits_at(left, top) }
-  if @needs.road { sites &= town.layer(:road).bits_at(left, top) }
-  sites
+  merge_row(edit sites, town.reached, left, top, :intersection)
+
+  // Only on the square can a cell that's built on be reached.
+  if town.square.has(town.square.x, top) {
+    merge_row(edit sites, town.layer(:built), left, top, :difference)
+  }
+
+  if @needs.land {
+    merge_row(edit sites, town.layer(:land), left, top, :intersection)
+  }
+
+  if @needs.water {
+    merge_row(edit sites, town.layer(:water), left, top, :intersection)
+  }
+
+  if @needs.level {
+    merge_row(edit sites, town.layer(:level), left, top, :intersection)
+  }
+
+  if @needs.road {
+    merge_row(edit sites, town.layer(:road), left, top, :intersection)
+  }
+}
+
+// Combines some words with a board's cells from (x, y) to the right.
+inline fn merge_row(edit words: [u64], board: Bitboard, x: Size, y: Size, how: Merge) {
+  (row, last) = (board.row(y)[x >> 6..][..words.size], words.size - 1)
+  for at in 0..last {
+    words[at] = how.of_words(words[at], bits.window(row[at], row[at + 1], x & 63))
+  }
+
+  words[last] = how.of_words(words[last], board.bits_at(x + 64 * last, y))
 }

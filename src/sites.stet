@@ -1,10 +1,12 @@
 // The masks of one rotation of a footprint.
 import ./bitboard { Bitboard, band_height, cell_of, put_word, word_of }
 import ./bits
+import ./entry { Entry, Sieve }
 import ./erosion { Eroder }
 import ./footprint { Footprint }
 import ./geometry { Coordinate, Rect, Side, Strip }
 import ./nearest { Found, Point, Shadows, nearest_set }
+import ./town { Town }
 
 internal type Sites {
   internal readonly width: Side,
@@ -244,18 +246,24 @@ inline fn Sites.reload_word(edit self, x: Size, y: Size, word: u64, cells: u64) 
   @shadows.add(x, y, word)
 }
 
-// Stops offering the sites in a rectangle that a quick test rules out. That gets the place of a
-// word's first site and those to test, and returns the ones to keep. The others may be very many,
-// so they aren't listed as withheld, and only `reload` offers them again.
-internal inline fn Sites.sift(edit self, sites: Rect, kept: fn(Size, Size, u64) -> u64) {
+// Stops offering the sites in a rectangle that lack a way in even before they're built on. That
+// only depends on the cells under the footprint. There may be very many, so they aren't listed as
+// withheld, and only `reload` offers them again.
+internal simd fn Sites.sift(edit self, sites: Rect, entry: Entry, town: Town) {
   if sites.is_empty() or @offered.count() == 0 { return }
+  (first, end) = (sites.left >> 6, sites.right.ceil_div(64))
+  var kept = List<u64>(), sieve = Sieve.new(), lost = List<Strip>()
   for y in sites.top..sites.bottom {
-    for x in sites.left.round_down(64)..sites.right by 64 {
-      offered = @offered.word(x, y) & sites.bits_at(x, y)
-      if offered != 0 {
-        @offered.fill_strip(Strip.at(x, y, offered & ~kept(x, y, offered)), false)
-      }
+    offered = @offered.row(y)[first..end]
+    kept.clear()
+    kept.extend(offered)
+    sieve.run(entry, town, first * 64, y, edit kept)
+    for at, word in offered {
+      if word != kept[at] { lost.push(Strip.at((first + at) * 64, y, word & ~kept[at])) }
     }
+
+    @offered.fill_strips(lost, false)
+    lost.clear()
   }
 }
 

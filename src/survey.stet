@@ -155,12 +155,10 @@ fn Survey.screen(edit self, cells: Rect) {
   }
 }
 
-// Of the sites that touch a rectangle, rules out those that lack a way in even before they're built
-// on. That only depends on the cells under the footprint.
-simd fn Survey.sift(edit self, cells: Rect) {
+// Of the sites that touch a rectangle, rules out those whose way in is of no use in any case.
+fn Survey.sift(edit self, cells: Rect) {
   for index, edit sites in @masks {
-    entry = @design.entries[index] else continue
-    sites.sift(sites.touching(cells), (x, y, offered) => entry.usable(@town, x, y, offered))
+    if @design.entries[index] is some(entry) { sites.sift(sites.touching(cells), entry, @town) }
   }
 }
 
