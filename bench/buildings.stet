@@ -1,4 +1,5 @@
 // A dozen odd-shaped footprints, from 1 by 1 to 24 by 16.
+import sitefit { Footprint }
 
 pub const pictures: [Str; 12] = [
   // A cottage.
@@ -72,3 +73,13 @@ pub const pictures: [Str; 12] = [
     LLL.......LllL.......LLL
     """,
 ]
+
+// If they need ways in, their doors are entrances, but for the shop's, which is a possible door on
+// a road. The well then has four possible doors.
+pub fn footprints(need_ways_in: Bool) -> List<Footprint> {
+  pictures.map(picture => {
+    if not need_ways_in { return Footprint.parse(picture) }
+    if picture == "L" { return Footprint.parse(".*.\n*L*\n.*.") }
+    Footprint.parse(picture.replace("d", "!").replace("e", "+"))
+  })
+}

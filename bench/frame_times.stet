@@ -10,6 +10,7 @@ import ./maps
 const side = 2048
 
 const hut = Footprint.parse("LLL\nLLL\n.d.")
+const home = Footprint.parse("LL\n!.")
 const castle = Footprint.parse(buildings.pictures[11])
 
 const river = Area { x: side / 3, y: 0, width: 3, height: side }
@@ -101,6 +102,34 @@ fn add_the_first_doors(edit keeper: Timekeeper, take town: Town) {
   keeper.refresh("after the first hundred doors", edit survey, town)
 }
 
+fn open_a_bank_to_entrances(edit keeper: Timekeeper, take town: Town, width: Int) {
+  stream = Area { x: side - width, y: 0, height: side }
+  for layer in [Layer.land, Layer.road] { town.erase(layer, stream) }
+  var survey = Survey.new(town, home)
+  for y in [8, side - 8] {
+    town.paint(:road, Area { x: stream.x - 1, y, width: 3 })
+    keeper.refresh("after a bridge to entrances {width} from the edge", edit survey, town)
+  }
+
+  town.erase(:road, stream)
+  keeper.refresh("after losing the bridges to entrances {width} from the edge", edit survey, town)
+}
+
+// A refresh after one edit is so quick that a hundred together are held to the limit for one.
+fn settle_with_entrances(edit keeper: Timekeeper, map: Town) {
+  start = Survey.new(map, home)
+  time = time_of(start, survey => {
+    var town = copy map
+    for turn in 0..100 {
+      site = survey.nearest(turn * 20, turn * 20) else panic("the map has room")
+      town.build(home, site) catch e { panic("{e}") }
+      survey.refresh(town)
+    }
+  })
+
+  keeper.judge("a hundred homes with entrances", time, time_to_start_again(start, map, home))
+}
+
 // These are the edits that change much at once: what can be reached, what a wall surrounds, or
 // where the doors are.
 type Upheaval = flood | ebb | river | bridges | walls | clearance | settlers | storm | reload
@@ -134,19 +163,19 @@ fn Upheaval.strike(self, edit town: Town, map: Town, edit rng: random.Rng) {
 }
 
 // Each turn takes up a building that the survey hasn't seen.
-fn play_game(edit keeper: Timekeeper, map: Town, seed: Int) {
+fn play_game(edit keeper: Timekeeper, map: Town, seed: Int, needs_ways_in: Bool) {
   var rng = random.new(seed), town = copy map, survey = Survey.new(town, hut)
-  var story = "in game {seed}, after"
-  for picture in buildings.pictures {
+  var story = "in game {seed}{if needs_ways_in { " with ways in" } else { "" }}, after"
+  for footprint in buildings.footprints(needs_ways_in) {
     upheaval = Upheaval.all[rng.below(Upheaval.all.size)]
     upheaval.strike(edit town, map, edit rng)
     story.add(" {upheaval}")
     keeper.refresh(story, edit survey, town)
-    keeper.choose(story, edit survey, town, Footprint.parse(picture))
+    keeper.choose(story, edit survey, town, footprint)
   }
 }
 
-// An argument gives the number of random games.
+// An argument gives the number of random games. Half of them are played again with ways in.
 fn main() -> u8 {
   games = (Env.args().first().map(count => count.to_int()) else some(16)) else {
     Log.line("the number of games has to be a number")
@@ -159,8 +188,15 @@ fn main() -> u8 {
   settle_a_walled_quarter(edit keeper, thicket)
   lose_all_bridges_but_one(edit keeper, thicket)
   add_the_first_doors(edit keeper, thicket)
+  for map in [country, thicket] {
+    for width in [100, 500, 1000] { open_a_bank_to_entrances(edit keeper, map, width) }
+    settle_with_entrances(edit keeper, map)
+  }
+
   for game in 0..games {
-    play_game(edit keeper, if game % 2 == 0 { country } else { thicket }, game)
+    map = if game % 2 == 0 { country } else { thicket }
+    play_game(edit keeper, map, game, needs_ways_in: false)
+    if game < games / 2 { play_game(edit keeper, map, game, needs_ways_in: true) }
   }
 
   if keeper.late_calls == 0 { 0 } else { 1 }

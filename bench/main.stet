@@ -3,11 +3,15 @@ import sitefit { Area, Footprint, Layer, Rotation, Site, Survey, Town }
 
 import ./maps
 
-const buildings: [(Str, Str); 4] = [
+const buildings: [(Str, Str); 8] = [
   ("well", "L"),
   ("inn", "FFFFF\nFFFFF\nFF.d.\nFF..."),
   ("dock", "LLWWWW\ndL...W"),
   ("keep", "LLLLLLLLLLLL\nLLLLLLLLLLLL\nLL........LL\nLL........LL\nLL........LL\nLLLLL.dLLLLL"),
+  ("cottage !", "FFF\nFFF\n.!."),
+  ("house *", ".***.\n*LLL*\n*LLL*\n.***."),
+  ("stall +", ".+.\n+L+\n.+."),
+  ("keep !", "LLLLLLLLLLLL\nLLLLLLLLLLLL\nLL........LL\nLL........LL\nLL........LL\nLLLLL.!LLLLL"),
 ]
 
 // Returns the median time of several runs, in milliseconds.

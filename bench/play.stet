@@ -1,5 +1,6 @@
 // Times long spells of building on two large maps. The arguments are the number of spells on each,
-// and then `whole` to read every word of the masks in each turn.
+// and then `whole` to read every word of the masks in each turn, or `ways-in` for footprints that
+// need one.
 import ./maps
 import ./spell { Part, Reading }
 
@@ -7,6 +8,7 @@ fn main() -> u8 {
   arguments = Env.args()
   spells = (if arguments.first() is some(count) { count.to_int() } else { 20 }) else 0
   reading: Reading = if arguments is [_, word] and word == "whole" { :whole } else { :screen }
+  needs_ways_in = arguments is [_, word] and word == "ways-in"
   if spells < 1 {
     Log.line("the number of spells has to be 1 or more")
     return 2
@@ -14,7 +16,7 @@ fn main() -> u8 {
 
   for kind in [maps.Kind.country, maps.Kind.thicket] {
     map = maps.make(kind, 2048)
-    reports = List.filled_by(spells, seed => spell.play(map, 500, reading, seed))
+    reports = List.filled_by(spells, seed => spell.play(map, 500, reading, seed, needs_ways_in))
     var digest: u64 = 0, total = 0s, parts = List<Text>()
     for report in reports { digest ^= report.digest }
     for part in Part.all {

@@ -15,7 +15,7 @@ pub type Reading = screen | whole
 
 const screen_height = 64
 
-data Building { footprint: Size, site: Site }
+data Building { footprint: Size, site: Site, doors: List<Cell> }
 
 type Game {
   town: Town,
@@ -32,8 +32,14 @@ type Game {
 }
 
 // Loads a copy of the map, and plays that many turns on it.
-pub fn play(map: Town, turns: Int, reading: Reading, seed: Int) -> Report {
-  footprints = buildings.pictures.map(picture => Footprint.parse(picture))
+pub fn play(
+  map: Town,
+  turns: Int,
+  reading: Reading,
+  seed: Int,
+  needs_ways_in: Bool = false,
+) -> Report {
+  footprints = buildings.footprints(needs_ways_in)
   doors = map.layer(:door).cells()
 
   start = Clock.monotonic()
@@ -115,8 +121,9 @@ fn Game.make_change(edit self) {
     3 => @town.paint(:level, @area_here(@rng.between(1, 8), @rng.between(1, 8)))
     else => {
       site = @survey.nearest(@pointer.x, @pointer.y) else return
+      doors = @town.preview(@footprints[@chosen], site)
       @town.build(@footprints[@chosen], site)
-      @built.push(Building { footprint: @chosen, site })
+      @built.push(Building { footprint: @chosen, site, doors })
     }
   }
 }
@@ -130,13 +137,11 @@ fn Game.demolish(edit self) {
   if @built.is_empty() { return }
   building = @built.swap_remove(@rng.below(@built.size))
   for tile in @footprints[building.footprint].turned(building.site.rotation).tiles {
-    cell = Area { x: building.site.x + tile.x, y: building.site.y + tile.y }
-    match tile.role {
-      :solid => @town.erase(:built, cell)
-      :door | :entrance => @town.erase(:door, cell)
-      :open | :possible_door => {}
-    }
+    if tile.role is not :solid { continue }
+    @town.erase(:built, Area { x: building.site.x + tile.x, y: building.site.y + tile.y })
   }
+
+  for door in building.doors { @town.erase(:door, Area { x: door.x, y: door.y }) }
 }
 
 // A tree is a cell with neither land nor water. This fells the first one from the pointer on.

@@ -246,9 +246,9 @@ inline fn Sites.reload_word(edit self, x: Size, y: Size, word: u64, cells: u64) 
   @shadows.add(x, y, word)
 }
 
-// Stops offering the sites in a rectangle that lack a way in even before they're built on. That
-// only depends on the cells under the footprint. There may be very many, so they aren't listed as
-// withheld, and only `reload` offers them again.
+// Stops offering the sites in a rectangle's words that lack a way in even before they're built on.
+// That only depends on the cells under the footprint. There may be very many, so they aren't listed
+// as withheld, and only `reload` offers them again.
 internal simd fn Sites.sift(edit self, sites: Rect, entry: Entry, town: Town) {
   if sites.is_empty() or @offered.count() == 0 { return }
   (first, end) = (sites.left >> 6, sites.right.ceil_div(64))
