@@ -45,3 +45,25 @@ test "failures say what was wrong" {
   expect message(() => { _ = Footprint.new([tile, tile]) })
     == "the footprint has two tiles at (1, 2)"
 }
+
+test "one bridge opens a whole bank to entrances, and closes it again" {
+  var town = Town.new(2048, 2048, Area { x: 0, y: 0 })
+  (river, bridge) = (Area { x: 1024, y: 0, height: 2048 }, Area { x: 1024, y: 2047 })
+  town.paint(:land, Area { x: 0, y: 0, width: 2048, height: 2048 })
+  town.erase(:land, river)
+  town.paint(:water, river)
+  var survey = Survey.new(town, Footprint.parse("LL\n!."))
+  expect survey.fitting(:north).count() == 4_186_114
+  expect survey.sites(:north).count() == 2_094_080
+  for y in 0..2048 {
+    expect survey.sites(:north).row(y)[16..].all(word => word == 0)
+  }
+
+  town.paint(:road, bridge)
+  survey.refresh(town)
+  expect survey.sites(:north).count() == 4_186_114
+
+  town.erase(:road, bridge)
+  survey.refresh(town)
+  expect survey.sites(:north).count() == 2_094_080
+}

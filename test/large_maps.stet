@@ -1,16 +1,19 @@
 // Checks surveys, obstacles and reachable cells on large maps against a plain flood of the whole
 // map, which shares none of the package's shortcuts.
 import random
-import sitefit { Bitboard, Cell, Footprint, Rotation, Site, Survey, Town }
+import sitefit { Bitboard, Cell, Footprint, Role, Rotation, Site, Survey, Town }
 
 import ../bench/maps
 
-const pictures: [Str; 5] = [
+const pictures: [Str; 8] = [
   "L",
   "LLLLL\nLLLLL\nLL.d.\nLL...",
   "#######\n#.....#\n#.....#\n#######",
   "LLLLLLL\nL.....L\nL.LL..L\nLLLLd.L",
   "##......\n......##\n......##\n#.......",
+  "#!",
+  ".*.\n*L*\n.*.",
+  "#######\n#..!..#\n#.....#\n####.##",
 ]
 
 data Mismatch { what: Text }
@@ -47,9 +50,17 @@ fn plain_flood(town: Town, covered: [Cell]) -> List<Bool> {
   reached
 }
 
-fn reachable_doors(town: Town, covered: [Cell]) -> List<Cell> {
-  reached = plain_flood(town, covered)
+fn reachable_doors(town: Town) -> List<Cell> {
+  reached = plain_flood(town, [])
   town.layer(:door).cells().filter(door => reached[door.y * town.width + door.x])
+}
+
+// Lists the cells of the map that a footprint's tiles with one role lie on.
+fn cells_with(role: Role, footprint: Footprint, site: Site, town: Town) -> List<Cell> {
+  footprint.turned(site.rotation).tiles
+    .filter(tile => tile.role == role)
+    .map(tile => Cell { x: site.x + tile.x, y: site.y + tile.y })
+    .filter(cell => town.layer(:land).is_on_map(cell.x, cell.y))
 }
 
 // `doors` has those that can be reached now.
@@ -60,22 +71,37 @@ fn check_site(survey: Survey, town: Town, doors: [Cell], site: Site) {
     fail Mismatch { what: "{site} is {if is_offered { "offered" } else { "withheld" }} wrongly" }
   }
 
-  covered = survey.footprint.turned(site.rotation).tiles
-    .filter(tile => tile.role is :solid)
-    .map(tile => Cell { x: site.x + tile.x, y: site.y + tile.y })
-    .filter(cell => town.layer(:land).is_on_map(cell.x, cell.y))
-  kept = Set.of(reachable_doors(town, covered) + covered)
+  covered = cells_with(:solid, survey.footprint, site, town)
+  reached = plain_flood(town, covered)
+  kept = Set.of(doors.filter(door => reached[door.y * town.width + door.x]) + covered)
   listed = obstacles.filter(found => found.reason is :cuts_off_door)
   if listed.map(found => Cell { x: found.x, y: found.y })
       != doors.filter(door => not kept.has(door)) {
     fail Mismatch { what: "the wrong doors are listed at {site}" }
+  }
+
+  // These footprints' possible doors need no terrain, and none of them has entrances too.
+  choices = cells_with(:possible_door, survey.footprint, site, town)
+  ways_in = cells_with(:entrance, survey.footprint, site, town) + choices
+  has_door = choices.any(
+    cell => reached[cell.y * town.width + cell.x] and not town.layer(:built).has(cell.x, cell.y)
+  )
+  blamed = obstacles
+    .filter(found => found.reason is :no_way_in)
+    .map(found => Cell { x: found.x, y: found.y })
+  if blamed != ways_in.filter(cell => if choices.is_empty() {
+    not reached[cell.y * town.width + cell.x]
+  } else {
+    not has_door
+  }) {
+    fail Mismatch { what: "the wrong ways in are blamed at {site}" }
   }
 }
 
 // Sites that cut a door off are rare, so half of those tried are beside one, where mistakes would
 // be.
 fn check_samples(survey: Survey, town: Town, edit rng: random.Rng) {
-  doors = reachable_doors(town, [])
+  doors = reachable_doors(town)
   for rotation in Rotation.all {
     offered = survey.sites(rotation)
     blocking = survey.fitting(rotation).cells().filter(cell => not offered.has(cell.x, cell.y))
@@ -95,7 +121,7 @@ fn check_samples(survey: Survey, town: Town, edit rng: random.Rng) {
 
 // Crowds buildings around the square, which is where they would cut the most doors off.
 fn crowd_square(edit survey: Survey, edit town: Town) {
-  doors = reachable_doors(town, [])
+  doors = reachable_doors(town)
   for _ in 0..25 {
     site = survey.nearest(town.square.x, town.square.y) else break
     town.build(survey.footprint, site)

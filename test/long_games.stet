@@ -1,10 +1,9 @@
 // Plays long games on crowded maps, with footprints of up to 24 by 16. One survey lives through
 // each game, so its windows, patches and remembered footprints have time to go stale. An argument
-// gives the number of games.
+// gives the number of games, and there are half as many again in which most footprints need a way
+// in.
 import random
 import sitefit { Area, Bitboard, Footprint, Layer, Needs, Role, Rotation, Site, Survey, Tile, Town }
-
-const turns = 200
 
 data Mismatch { what: Text }
 
@@ -68,6 +67,27 @@ fn random_footprint(edit rng: random.Rng) -> Footprint {
   Footprint.new(tiles)
 }
 
+// Makes entrances and possible doors of a few cells in the footprint's box or just outside it.
+fn with_ways_in(footprint: Footprint, edit rng: random.Rng) -> Footprint {
+  var tiles = footprint.tiles.map(tile => Tile { ..tile, x: tile.x + 2, y: tile.y + 2 })
+  share_of_entrances = [0.0, 0.3, 1.0][rng.below(3)]
+  for _ in 0..rng.below(5) {
+    (x, y) = (rng.below(footprint.width + 4), rng.below(footprint.height + 4))
+    needs = Needs {
+      land: rng.chance(0.2),
+      level: rng.chance(0.2),
+      water: rng.chance(0.02),
+      road: rng.chance(0.05),
+    }
+
+    role: Role = if rng.chance(share_of_entrances) { :entrance } else { :possible_door }
+    tiles.retain(tile => tile.x != x or tile.y != y)
+    tiles.push(Tile { x, y, needs, role })
+  }
+
+  Footprint.new(tiles)
+}
+
 // Makes one edit. The survey may be out of date, so a building may be refused.
 fn edit_town(edit town: Town, survey: Survey, earlier: Town, edit rng: random.Rng) {
   spot = random_area(edit rng, town, 1, 1)
@@ -108,7 +128,7 @@ fn check_against_obstacles(survey: Survey, town: Town, area: Area, rotation: Rot
     for x in area.x..area.x + area.width {
       site = Site { x, y, rotation }
       obstacles = town.obstacles(survey.footprint, site)
-      fits = obstacles.all(found => found.reason is :cuts_off_door)
+      fits = obstacles.all(found => found.reason is :cuts_off_door | :no_way_in)
       if survey.fitting(rotation).has(x, y) != fits
           or survey.sites(rotation).has(x, y) != obstacles.is_empty() {
         fail Mismatch { what: "the survey and the obstacles disagree about {site}" }
@@ -131,11 +151,22 @@ fn check_nearest(survey: Survey, x: Int, y: Int, rotation: Rotation) {
   }
 }
 
-fn play(edit rng: random.Rng, width: Int, height: Int, edit turn: Int) {
+fn play(
+  edit rng: random.Rng,
+  width: Int,
+  height: Int,
+  needs_ways_in: Bool,
+  turns: Int,
+  edit turn: Int,
+) {
   var town = random_town(edit rng, width, height), earlier = copy town
 
   // Some games have more footprints than a survey remembers.
-  footprints = List.filled_by([2, 4, 8, 40][rng.below(4)], _ => random_footprint(edit rng))
+  footprints = List.filled_by([2, 4, 8, 40][rng.below(4)], _ => {
+    footprint = random_footprint(edit rng)
+    if needs_ways_in { with_ways_in(footprint, edit rng) } else { footprint }
+  })
+
   var survey = Survey.new(town, footprints[0])
   while turn < turns {
     turn += 1
@@ -158,17 +189,19 @@ fn main() -> u8 {
     return 2
   }
 
-  for game in 0..games {
+  for game in 0..games + games / 2 {
     var rng = random.new(game), turn = 0
 
-    // The first map is large enough for its copies to share their bands.
-    (width, height) = if game == 0 {
+    // The first map of each kind is large enough for its copies to share their bands.
+    (width, height) = if game % games == 0 {
       (1100, 960)
     } else {
       (rng.between(50, 330), rng.between(50, 330))
     }
 
-    play(edit rng, width, height, edit turn) catch e {
+    // With ways in, a new survey of that one takes long enough to slow each turn.
+    turns = if game == games { 30 } else { 200 }
+    play(edit rng, width, height, game >= games, turns, edit turn) catch e {
       Log.line("in turn {turn} of game {game}, {e}")
       return 1
     }
