@@ -82,12 +82,16 @@ pub fn Town.preview(self, footprint: Footprint, site: Site) -> List<Cell> {
         and @gives_door(footprint.turned(site.rotation).tiles, site, cell.x, cell.y))
   }
 
+  claim are_in_reading_order(result)
+
   if not @obstacles(footprint, site).is_empty() { return [] }
   @doors_of(footprint.turned(site.rotation), site)
 }
 
 // Adds a building's solid cells to the `built` layer, and its doors to the `door` layer.
 pub fn Town.build(edit self, footprint: Footprint, site: Site) fails Refused {
+  spec tiles = footprint.turned(site.rotation).tiles
+
   claim fails == not (old self).obstacles(footprint, site).is_empty()
   claim if fails { identical(self, old self) }
   claim if fails refused { refused.obstacles == (old self).obstacles(footprint, site) }
@@ -106,11 +110,26 @@ pub fn Town.build(edit self, footprint: Footprint, site: Site) fails Refused {
     if (old self).holds(:door, door.x, door.y) and (old self).can_reach(door) { @can_reach(door) }
   }
 
+  // The building has a way in: each entrance is a door that people can walk to, and so is the
+  // possible door that it took. If it has any possible doors, it took one.
+  claim if succeeds {
+    every tile in tiles {
+      if tile.role is :entrance or (old self).takes(tiles, site, tile) {
+        @has_way_in_at(site.x + tile.x, site.y + tile.y)
+      }
+    }
+  }
+
+  claim if succeeds and (any tile in tiles { tile.role is :possible_door }) {
+    any tile in tiles { (old self).takes(tiles, site, tile) }
+  }
+
   obstacles = @obstacles(footprint, site)
   if not obstacles.is_empty() { fail Refused { obstacles } }
 
   turned = footprint.turned(site.rotation)
   doors = @doors_of(turned, site)
+  proof nothing_is_blamed(self, turned.tiles, site)
   spec before = self
   for index, tile in turned.tiles {
     invariant @layers.size == 6 and every cells in @layers { cells.is_size_of(@reached) }
@@ -137,6 +156,30 @@ pub fn Town.build(edit self, footprint: Footprint, site: Site) fails Refused {
       x: door.x,
       y: door.y,
       reason: :cuts_off_door,
+    })
+  }
+
+  prove every tile in turned.tiles {
+    if tile.role is :entrance or before.takes(turned.tiles, site, tile) {
+      @has_way_in_at(site.x + tile.x, site.y + tile.y)
+    }
+  } by {
+    prove before.would_reach(turned.tiles, site, site.x + tile.x, site.y + tile.y)
+    prove before.gives_door(turned.tiles, site, site.x + tile.x, site.y + tile.y)
+    prove doors.has(Cell { x: site.x + tile.x, y: site.y + tile.y })
+    prove @holds(:door, site.x + tile.x, site.y + tile.y)
+  }
+}
+
+// Where there's no obstacle, people could walk to each entrance, and some possible door serves.
+proof fn nothing_is_blamed(town: Town, tiles: [Tile], site: Site) {
+  require town.fits(tiles, site.x, site.y),
+    every found: Obstacle { not town.prevents(tiles, site, found) }
+  claim every tile in tiles { not town.is_blamed(tiles, site, tile) } by {
+    prove not town.prevents(tiles, site, Obstacle {
+      x: site.x + tile.x,
+      y: site.y + tile.y,
+      reason: :no_way_in,
     })
   }
 }
@@ -181,6 +224,9 @@ fn Town.cells_cut_off(self, turned: Footprint, site: Site) -> List<Strip> {
       == (@can_reach(cell) and after.has(cell) and not is_reached(after, @square, cell))
   }
 
+  claim @are_cut_off(turned.tiles, site, result)
+
+  proof tiles_are_in_order(turned)
   covered = @reached_under(turned.solids(), site)
   proof ground_changed(@reached, before, after, @square, largest_map)
   cut_off_by(@reached, @square, covered, proof_only(after))
@@ -195,8 +241,28 @@ inline fn Town.blame_ways_in(
   cut_off: [Strip],
   edit obstacles: List<Obstacle>,
 ) {
+  proved require @are_cut_off(turned.tiles, site, cut_off)
+  claim every found: Obstacle {
+    obstacles.has(found)
+      == ((old obstacles).has(found)
+        or (found.reason is :no_way_in and @is_no_way_in(turned.tiles, site, found.x, found.y)))
+  }
+
   has_door = @door_to_take(turned, site, cut_off) is not none
-  for tile in turned.tiles {
+  for index, tile in turned.tiles {
+    invariant every found: Obstacle {
+      obstacles.has(found)
+        == ((old obstacles).has(found)
+          or (found.reason is :no_way_in
+            and 0 <= found.x < @width
+            and 0 <= found.y < @height
+            and any done in turned.tiles[..index] {
+              found.x == site.x + done.x
+                and found.y == site.y + done.y
+                and @is_blamed(turned.tiles, site, done)
+            }))
+    }
+
     if tile.role is not :entrance | :possible_door { continue }
     (x, y) = (site.x + tile.x, site.y + tile.y)
     has_way_in = if tile.role is :entrance { @still_reaches(cut_off, x, y) } else { has_door }
@@ -208,14 +274,38 @@ inline fn Town.blame_ways_in(
 
 // Lists the doors that a building gets at a site.
 fn Town.doors_of(self, turned: Footprint, site: Site) -> List<Cell> {
+  claim every cell: Cell {
+    result.has(cell) == @gives_door(turned.tiles, site, cell.x, cell.y)
+  }
+
+  claim are_in_reading_order(result)
+  claim if (any tile in turned.tiles { @serves(turned.tiles, site, tile) }) {
+    any tile in turned.tiles { @takes(turned.tiles, site, tile) }
+  }
+
+  proof tiles_are_in_order(turned)
   taken = if turned.tiles.any(tile => tile.role is :possible_door) {
     @door_to_take(turned, site, @cells_cut_off(turned, site))
   } else {
     none
   }
 
+  prove every tile in turned.tiles { (taken == tile) == @takes(turned.tiles, site, tile) }
   var doors = List<Cell>()
-  for tile in turned.tiles {
+  for index, tile in turned.tiles {
+    invariant every cell: Cell {
+      doors.has(cell) == any done in turned.tiles[..index] {
+        cell.x == site.x + done.x
+          and cell.y == site.y + done.y
+          and (done.role is :door | :entrance or taken == done)
+      }
+    }
+
+    invariant are_in_reading_order(doors)
+    invariant every door in doors, later in index..turned.tiles.size {
+      door.is_before(site.x + turned.tiles[later].x, site.y + turned.tiles[later].y)
+    }
+
     if tile.role is :door | :entrance or taken == tile {
       doors.push(Cell { x: site.x + tile.x, y: site.y + tile.y })
     }
@@ -226,7 +316,17 @@ fn Town.doors_of(self, turned: Footprint, site: Site) -> List<Cell> {
 
 // Returns the first possible door that serves.
 inline fn Town.door_to_take(self, turned: Footprint, site: Site, cut_off: [Strip]) -> Tile? {
-  for tile in turned.tiles {
+  proved require @are_cut_off(turned.tiles, site, cut_off)
+  claim if result is some(door) {
+    turned.tiles.has(door) and @takes(turned.tiles, site, door)
+  } else {
+    every tile in turned.tiles { not @serves(turned.tiles, site, tile) }
+  }
+
+  proof tiles_are_in_order(turned)
+  for index, tile in turned.tiles {
+    invariant every done in turned.tiles[..index] { not @serves(turned.tiles, site, done) }
+
     if tile.role is not :possible_door { continue }
     (x, y) = (site.x + tile.x, site.y + tile.y)
     if @is_free_with(tile.needs, x, y) and @still_reaches(cut_off, x, y) { return tile }
@@ -397,6 +497,27 @@ pub spec fn asks_for(tile: Tile, layer: Layer) -> Bool {
     :level => tile.needs.level
     :road => tile.needs.road
     :built | :door => false
+  }
+}
+
+// People could walk to one of the tiles that stay open just if they can now, and it's not listed.
+spec fn Town.are_cut_off(self, tiles: [Tile], site: Site, cells: [Strip]) -> Bool {
+  every tile in tiles {
+    (x, y) = (site.x + tile.x, site.y + tile.y)
+    tile.role is :solid
+      or @would_reach(tiles, site, x, y) == (@reached.holds(x, y) and not is_listed(cells, x, y))
+  }
+}
+
+// Whether a cell is a door that people can walk to.
+pub spec fn Town.has_way_in_at(self, x: Int, y: Int) -> Bool {
+  0 <= x < @width and 0 <= y < @height and @holds(:door, x, y) and @can_reach(Cell { x, y })
+}
+
+// So none is listed twice.
+pub spec fn are_in_reading_order(cells: [Cell]) -> Bool {
+  every later in 0..cells.size, at in 0..later {
+    cells[at].is_before(cells[later].x, cells[later].y)
   }
 }
 

@@ -3,7 +3,7 @@ part placement
 
 import ./bitboard { Bitboard }
 import ./bits
-import ./footprint { Footprint, Needs, Rotation, Tile, has_role_at }
+import ./footprint { Footprint, Needs, Rotation, Tile, has_role_at, tiles_are_in_order }
 import ./geometry { Area, Cell, Coordinate, OffMap, Rect, Side, Strip, is_listed }
 import ./paths { Ground, cut_off_by, ground_changed, is_exact, walkable_cells }
 import ./walks { Cells, cells_where, is_reached, largest_map, same_ground }

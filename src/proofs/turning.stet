@@ -99,6 +99,14 @@ internal proof fn box_is_tight(footprint: Footprint) {
     and any tile in footprint.tiles { tile.y == footprint.height - 1 }
 }
 
+internal proof fn tiles_are_in_order(footprint: Footprint) {
+  spec tiles = footprint.tiles
+
+  claim every later in 0..tiles.size, at in 0..later {
+    tiles[at].y < tiles[later].y or (tiles[at].y == tiles[later].y and tiles[at].x < tiles[later].x)
+  }
+}
+
 // There's only one way to turn a footprint.
 internal proof fn turns_agree(
   footprint: Footprint,
