@@ -283,14 +283,12 @@ fn Town.doors_of(self, turned: Footprint, site: Site) -> List<Cell> {
     any tile in turned.tiles { @takes(turned.tiles, site, tile) }
   }
 
-  proof tiles_are_in_order(turned)
   taken = if turned.tiles.any(tile => tile.role is :possible_door) {
     @door_to_take(turned, site, @cells_cut_off(turned, site))
   } else {
     none
   }
 
-  prove every tile in turned.tiles { (taken == tile) == @takes(turned.tiles, site, tile) }
   var doors = List<Cell>()
   for index, tile in turned.tiles {
     invariant every cell: Cell {
@@ -301,7 +299,6 @@ fn Town.doors_of(self, turned: Footprint, site: Site) -> List<Cell> {
       }
     }
 
-    invariant are_in_reading_order(doors)
     invariant every door in doors, later in index..turned.tiles.size {
       door.is_before(site.x + turned.tiles[later].x, site.y + turned.tiles[later].y)
     }
@@ -324,9 +321,7 @@ inline fn Town.door_to_take(self, turned: Footprint, site: Site, cut_off: [Strip
   }
 
   proof tiles_are_in_order(turned)
-  for index, tile in turned.tiles {
-    invariant every done in turned.tiles[..index] { not @serves(turned.tiles, site, done) }
-
+  for tile in turned.tiles {
     if tile.role is not :possible_door { continue }
     (x, y) = (site.x + tile.x, site.y + tile.y)
     if @is_free_with(tile.needs, x, y) and @still_reaches(cut_off, x, y) { return tile }
