@@ -1,6 +1,6 @@
 # sitefit
 
-A Stet package for settlement games. It finds every site on a map where an odd-shaped building can go, in all four rotations, and leaves out those that would cut an existing door off from the town square.
+A Stet package for settlement games. It finds every site on a map where an odd-shaped building can go, in all four rotations, and leaves out those that would cut an existing door off from the town square. A footprint can also require a way in, and is then offered only where people could walk to its door.
 
 Add it with `stet add DIR games/sitefit`, where DIR is this folder.
 
@@ -38,23 +38,32 @@ People walk up, down, left and right, on the square, and on land or road that is
 | and is built on | `#` | `L` | `F` | `W` | `R` |
 | and stays open | `_` | `l` | `f` | `w` | `r` |
 | and becomes a door | | `d` | | | `e` |
+| and is an entrance | `!` | | | | |
+| and is a possible door | `*` | | | | `+` |
 
-A footprint may have courtyards and separate parts. None of its cells may be on a building, and those that are built on may not be on a door or the square. A `Site` is a rotation, and the top left cell of the box around the turned footprint.
+A footprint may have courtyards and separate parts. None of its cells may be on a building, apart from possible doors, and those that are built on may not be on a door or the square. A `Site` is a rotation, and the top left cell of the box around the turned footprint.
+
+A plain door needn't be reachable. To require a way in, use either or both of these, which in a list of tiles have the roles `entrance` and `possible_door`:
+- An **entrance** is a door that people must be able to walk to from the square once the building stands.
+- A **possible door** is one of several places where the door could go. It *serves* if it has the terrain that it needs, isn't on a building, and can be walked to once the building stands. At least one must, and the first in reading order on the map becomes the door. The others only have to be on the map, so houses such as `*L*` can stand wall to wall.
+
+A site that lacks its way in has obstacles with the reason `no_way_in`.
 
 ## Calls
 | Call | What it does |
 |-|-|
 | `Survey.new(town, footprint)` | Finds all the sites. |
 | `survey.sites(rotation)` | Returns their mask, which has `has(x, y)`, `count()`, `cells()`, and `row(y)` for the raw words. |
-| `survey.fitting(rotation)` | The same, but with the sites that would cut a door off too. |
+| `survey.fitting(rotation)` | The same, but with the sites that would cut a door off, or have no way in, too. |
 | `survey.nearest(x, y)` | Returns the site that centers the building nearest to a cell. A third argument lists the rotations to try. |
 | `survey.refresh(town)` | Catches up with any edits. Until then, a survey describes the town as it was. |
 | `survey.choose(footprint)` | Changes to another building. It reuses what's known about the paths, and about buildings that were chosen lately. |
 | `town.obstacles(footprint, site)` | Lists the cells that prevent a placement, each with its reason. |
+| `town.preview(footprint, site)` | Lists the cells that the building would have as its doors, in reading order. It's empty if the site would be refused. |
 | `town.build(footprint, site)` | Builds, or fails with those cells. It checks the town as it is now. |
 
 ## Speed
-The footprint is cut into rectangles (src/plan.stet), and the layers are eroded by those with doubling shifts (src/erosion.stet). Two bulk tests then settle whether most sites block anyone (src/access.stet), and the rest are judged by the loops of wall that they would close (src/walls.stet). A town keeps its reachable cells up to date (src/paths.stet), and a refresh looks only at a window around each change (src/changes.stet), or starts again if that's quicker.
+The footprint is cut into rectangles (src/plan.stet), and the layers are eroded by those with doubling shifts (src/erosion.stet). Two bulk tests then settle whether most sites block anyone (src/access.stet), and the rest are judged by the loops of wall that they would close (src/walls.stet). For a way in, the sites whose doorways are out of reach already are sifted out (src/entry.stet), and a small flood settles most others (src/approach.stet), before the loops do. A town keeps its reachable cells up to date (src/paths.stet), and a refresh looks only at a window around each change (src/changes.stet), or starts again if that's quicker.
 
 These times are for one core of an Intel Xeon with AVX-512, on a map of 2048 by 2048. They're the best runs on a shared machine, where others took up to 1.7 times as long. With AVX2 alone they're about a tenth longer. To time your own machine, run `stet build bench/play.stet -o tmp/play && tmp/play`, or bench/main.stet for single calls.
 
@@ -71,11 +80,29 @@ These times are for one core of an Intel Xeon with AVX-512, on a map of 2048 by 
 
 That whole program peaks at 14 MB. Reading every word of all four masks in each turn adds about 25 ms to a spell. A survey of the largest map took 2 seconds and under 2 GB.
 
+Footprints that need a way in take longer to survey, and their refreshes keep to the same limits. These times are for the same dozen with entrances or possible doors (`tmp/play 20 ways-in`), on one core of an AMD EPYC with AVX-512, where the spells above take 112 and 79 ms.
+
+| With a way in | Lakes, woods and villages | Scattered trees |
+|-|-|-|
+| A spell of 500 turns | 300 ms | 225 ms |
+| A new survey | 7 to 26 ms, and 39 for the 24 by 16 castle | 1 to 24 ms |
+| `choose`, the first time for a footprint | 3 to 22 ms, and 35 for the castle | 0.1 to 23 ms |
+| `choose`, after that | 0.5 to 3 ms | 0.1 to 3 ms |
+| `refresh` after one edit | 24 µs | 18 µs |
+| `refresh` after a bridge opens half the map | 7 to 31 ms, and 45 for the castle | 1 to 31 ms |
+| `obstacles` | 1.6 µs | 1.3 µs |
+| `preview` | 0.1 to 2 µs | 0.1 to 3 µs |
+| `nearest` | 0.7 µs | 0.7 µs |
+
+On an open meadow of that size, such a bridge takes 4 ms to refresh for `LL/!.`. On the largest map it took up to 2 seconds, and that program peaked at 4 GB.
+
 Copies of a map with more cells than 1024 by 1024 share their memory until they're edited, so **such a bitboard, town or survey can't be a `const`**. A smaller one can, and its refresh takes up to 0.1 ms, to compare the towns word by word.
 
 These are slower:
 - A refresh after many edits, or after one that matters far away, such as a river's second bridge, can take as long as a new survey and about half a frame more. So can a `choose` after such edits, or twice as long for a footprint that was last chosen thousands of edits ago.
-- Where nearly every site needs the exact check, a survey takes far more than a frame. In a maze it's 80 ms for 1 by 1, and 700 ms for a small footprint that may be built over the walls. A refresh there can take as long, even after an edit to one cell. A footprint of 64 by 40 with a courtyard, which may be built over anything, takes seconds.
+- Where nearly every site needs the exact check, a survey takes far more than a frame. In a maze it's 80 ms for 1 by 1, and 700 ms for a small footprint that may be built over the walls. A refresh there can take as long, even after an edit to one cell. A footprint of 64 by 40 with a courtyard, which may be built over anything, takes seconds. With an entrance, a maze takes 0.7 seconds for `L!`, and 1.5 for `##/#!`.
+- `nearest` takes 0.3 ms from the far side of half a map whose sites fit but have no way in.
+- A survey has limited room for the sites that it has withheld. A footprint that often blocks its own way in, as a narrow gateway among trees does, may be worked out again each time that it's chosen, or crowd out the others.
 - An edit to `land`, `road` or `built` also updates the reachable cells. That's at least 40 ns for one cell, and a flood of the map if it opens or cuts off much of it. So load a map with `set_layer`.
 
 ## What's proved and what's tested
@@ -84,12 +111,14 @@ These are slower:
 **Towns**
 - No building that `build` accepts cuts a door off: each door that people could walk to from the square, they still can. A walk is defined a step at a time (src/walks.stet), from the layers alone.
 - `reachable()` has exactly the cells that people can walk to, after any edits, and `reachable_doors()` exactly the doors among them.
-- `obstacles` lists every obstacle and no false one, including the doors that would be cut off. Their order, and that none is listed twice, are only tested.
-- `build` succeeds exactly when there's no obstacle. It then adds the solid cells to `built` and the doors to `door`, and leaves the layers otherwise alone. A refused building changes nothing, and comes with its obstacles.
+- `obstacles` lists every obstacle and no false one, including the doors that would be cut off and the ways in that are missing. Their order, and that none is listed twice, are only tested.
+- `build` succeeds exactly when there's no obstacle. It then adds the solid cells to `built` and just the cells of its preview to `door`, and leaves the layers otherwise alone. A refused building changes nothing, and comes with its obstacles.
+- Once `build` accepts a building, each of its entrances is a door that people can walk to. If it has possible doors, it took one, and people can walk to that too.
+- `preview` lists just the plain doors, the entrances and the first possible door that serves, in reading order, or nothing if there's an obstacle.
 - `paint`, `erase` and `set_layer` change just the cells that they're given. They refuse exactly what doesn't fit the map, and then change nothing.
 
 **Surveys**
-- `fitting` has exactly the sites where every cell of the turned footprint has what it needs and nothing is in the way. That holds of the town that the survey last saw, after any `refresh` or `choose`, so those masks always match a full recalculation.
+- `fitting` has exactly the sites where every cell of the turned footprint has what it needs and nothing is in the way, where a possible door only needs to be on the map. That holds of the town that the survey last saw, after any `refresh` or `choose`, so those masks always match a full recalculation.
 - Every site that's offered is one of those, so none hangs over an edge or wraps around one.
 - `nearest` returns an offered site, no offered site in the rotations that were asked for is nearer, and ties go as NOTES.md says. It returns none only if none is offered.
 
@@ -97,12 +126,12 @@ These are slower:
 - `turned` puts each tile where the rotation should, and adds none. `Footprint.new` keeps the tiles that it's given, and refuses only an empty list or two tiles on one cell. Reading a picture is only tested.
 - In both kinds of storage, a bitboard reads back what was written, and `count`, `cells` and `row` agree with `has`. For `Bitboard.of`, that's only proved for the closures that this repository passes it, apart from those that change something, as drawing a random number does.
 
-**Which of the fitting sites a survey withholds for the sake of a door is only tested,** both for a new survey and after a `refresh` or a `choose`. A mistake there would light up a site that `build` then refuses, or hide one that it would accept. It couldn't cut a door off, since `build` reads nothing of a survey. These tests check it:
+**Which of the fitting sites a survey withholds for the sake of a door or a way in is only tested,** both for a new survey and after a `refresh` or a `choose`. A mistake there would light up a site that `build` then refuses, or hide one that it would accept. It couldn't cut a door off, or let in a building with no way in, since `build` reads nothing of a survey. These tests check it:
 - On small random towns, the masks are compared with a model that works a cell at a time (src/model.tests), and with a new survey after random edits.
-- test/long_games.stet plays 24 games of 200 turns, on maps of up to 330 by 330 and one of 1100 by 960, with footprints of up to 24 by 16. In each turn it compares all the masks with a new survey's, and an area of them with `obstacles`. To play more, give it their number.
+- test/long_games.stet plays 24 games of 200 turns, on maps of up to 330 by 330 and one of 1100 by 960, with footprints of up to 24 by 16. It plays 12 more with ways in, of which the one on the large map has 30 turns. In each turn it compares all the masks with a new survey's, and an area of them with `obstacles`. To play more, give it their number.
 - On maps of 1024 by 1024, test/large_maps.stet builds and refreshes, and checks samples of the sites against a plain flood of the whole map.
 - On maps of 2048 by 2048, test/spells.stet plays the benchmark's spell, and compares a digest of its answers with that of the package's first version.
 
-Speed is only tested. On maps of 2048 by 2048, test/frame_times.sh plays games with floods, rivers and walls, and checks that no `refresh` or `choose` takes more than twice as long as a new survey, plus about half a frame.
+Speed is only tested. On maps of 2048 by 2048, test/frame_times.sh plays games with floods, rivers and walls, with and without ways in, and checks that no `refresh` or `choose` takes more than twice as long as a new survey, plus about half a frame.
 
 Indexes, sums and the `require` lines of helpers are checked at run time, where the compiler couldn't prove them safe. The longer lemmas are in src/proofs/, and `stet doc FILE --code` prints a file without its proofs.

@@ -1,4 +1,5 @@
-// Finds every site on a map where a building fits without cutting a door off from the town square.
+// Finds every site on a map where a building fits without cutting a door off from the town square,
+// and where it would have the way in that it asks for.
 
 pub module
 
