@@ -5,8 +5,6 @@
 // It works on a block of sites at once, with a bit for each. At most of them, the shortest way out
 // of the box is clear. At the rest, a flood starts on that way, and takes in one more layer of
 // cells around it in each pass.
-import arrays
-
 import ./footprint { Footprint }
 import ./forest { Forest, Link }
 import ./geometry { Cell, Rect }
@@ -102,7 +100,8 @@ fn Yard.gates_of(self, cell: Cell) -> List<Gate> {
 }
 
 fn beside(cell: Cell) -> [Cell; 4] {
-  arrays.map([(0, -1), (-1, 0), (1, 0), (0, 1)], ((x, y)) => Cell { x: cell.x + x, y: cell.y + y })
+  Cell { x, y } = cell
+  [Cell { x, y: y - 1 }, Cell { x: x - 1, y }, Cell { x: x + 1, y }, Cell { x, y: y + 1 }]
 }
 
 fn bounds_of(cells: [Cell]) -> Rect {
@@ -142,10 +141,10 @@ internal fn Approach.new(yard: Yard, doorway: Cell) -> Approach {
     ends.push(cells.size)
   }
 
-  steps = cells.map(cell => Step {
-    cell,
-    neighbors: arrays.map(beside(cell), next => numbers.get(next) else cells.size),
-    is_outside: not yard.box.has(cell),
+  steps = cells.map(cell => {
+    var neighbors: [Size; 4] = [0; 4]
+    for side, next in beside(cell) { neighbors[side] = numbers.get(next) else cells.size }
+    Step { cell, neighbors, is_outside: not yard.box.has(cell) }
   })
 
   Approach {
