@@ -9,8 +9,12 @@ pub data Needs { land: Bool = false, water: Bool = false, level: Bool = false, r
 // A solid cell is built on. An open one, such as a yard or a frontage, stays as it is. A door is an
 // open cell that becomes one of the town's doors, and an entrance is a door that people have to be
 // able to walk to once the building stands. A possible door is one of several places where such a
-// door could go. The building takes the first that serves, and the others prevent nothing.
-pub type Role = solid | open | door | entrance | possible_door
+// door could go. The building takes the first that serves, and the others prevent nothing. A
+// dug cell becomes water, as a pond or a moat does.
+pub type Role = solid | open | door | entrance | possible_door | dug
+
+// Whether nobody can walk on such a cell once the building stands.
+internal inline fn Role.is_barrier(self) -> Bool { self is :solid | :dug }
 
 pub type Offset = Int where 0 <= it < max_side
 
@@ -120,6 +124,7 @@ pub spec fn are_moved(tiles: [Tile], others: [Tile], corner: Cell) -> Bool {
 //     door                    d                        e
 //     entrance       !
 //     possible door  *                                 +
+//     dug                     ~
 // A dot or a space is no part of the footprint. For any other mix of needs, use `Footprint.new`.
 pub fn Footprint.parse(picture: Str) -> Footprint fails BadFootprint {
   var tiles = List<Tile>()
@@ -138,7 +143,7 @@ pub fn Footprint.parse(picture: Str) -> Footprint fails BadFootprint {
 
 table needs_of(symbol: Char) -> Needs? {
   '#' or '_' or '!' or '*' => Needs {}
-  'L' or 'l' or 'd'        => Needs { land: true }
+  'L' or 'l' or 'd' or '~' => Needs { land: true }
   'F' or 'f'               => Needs { land: true, level: true }
   'W' or 'w'               => Needs { water: true }
   'R' or 'r' or 'e' or '+' => Needs { road: true }
@@ -150,6 +155,7 @@ table role_of(symbol: Char) -> Role {
   'd' or 'e'       => :door
   '!'              => :entrance
   '*' or '+'       => :possible_door
+  '~'              => :dug
   else             => :open
 }
 

@@ -27,6 +27,14 @@ test "so do the symbols of the ways in" {
   ]
 }
 
+test "a dug cell needs land, counts toward the box and turns with the rest" {
+  expect Footprint.parse("~").tiles
+    == [Tile { x: 0, y: 0, needs: Needs { land: true }, role: :dug }]
+  mill = Footprint.parse("LL~\nd..")
+  expect (mill.width, mill.height) == (3, 2)
+  expect mill.turned(:east) == Footprint.parse("dL\n.L\n.~")
+}
+
 test "blank margins are no part of a footprint" {
   footprint = Footprint.parse("....\n..L.\n.LW.\n\n")
   expect footprint == Footprint.parse(".L\nLW")

@@ -90,7 +90,7 @@ fn faults(town: Town, x: Int, y: Int, tile: Tile) -> List<Reason> {
     (needs.level and not town.layer(:level).has(x, y), :lacks(:level)),
     (needs.road and not town.layer(:road).has(x, y), :lacks(:road)),
     (town.layer(:built).has(x, y), :occupied),
-    (is_solid and is_square(town, x, y), :covers_square),
+    ((is_solid or tile.role == :dug) and is_square(town, x, y), :covers_square),
     (is_solid and town.layer(:door).has(x, y), :covers_door),
   ]
 

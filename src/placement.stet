@@ -206,8 +206,9 @@ inline fn Town.object_to(self, tile: Tile, x: Int, y: Int, edit obstacles: List<
   if tile.needs.level and not @layer(:level).has(x, y) { obstacles.push(lack(:level, x, y)) }
   if tile.needs.road and not @layer(:road).has(x, y) { obstacles.push(lack(:road, x, y)) }
   if @layer(:built).has(x, y) { obstacles.push(Obstacle { x, y, reason: :occupied }) }
-  if tile.role is not :solid { return }
+  if not tile.role.is_barrier() { return }
   if @square.has(x, y) { obstacles.push(Obstacle { x, y, reason: :covers_square }) }
+  if tile.role is not :solid { return }
   if @layer(:door).has(x, y) { obstacles.push(Obstacle { x, y, reason: :covers_door }) }
 }
 
@@ -419,7 +420,7 @@ pub spec fn Town.is_blamed(self, tiles: [Tile], site: Site, tile: Tile) -> Bool 
   match tile.role {
     :entrance => not @would_reach(tiles, site, site.x + tile.x, site.y + tile.y)
     :possible_door => not any other in tiles { @serves(tiles, site, other) }
-    :solid | :open | :door => false
+    :solid | :open | :door | :dug => false
   }
 }
 
@@ -479,7 +480,7 @@ pub spec fn Town.objects_to(self, tile: Tile, x: Int, y: Int, reason: Reason) ->
     :off_map => not is_on_map
     :lacks(layer) => is_on_map and asks_for(tile, layer) and not @holds(layer, x, y)
     :occupied => @holds(:built, x, y)
-    :covers_square => tile.role is :solid and @square.holds(x, y)
+    :covers_square => tile.role is :solid | :dug and @square.holds(x, y)
     :covers_door => tile.role is :solid and @holds(:door, x, y)
     :cuts_off_door | :no_way_in => false
   }
@@ -568,5 +569,6 @@ pub spec fn Town.is_clear_for(self, tile: Tile, x: Int, y: Int) -> Bool {
     and (not tile.needs.level or @holds(:level, x, y))
     and (not tile.needs.road or @holds(:road, x, y))
     and not @holds(:built, x, y)
-    and not (tile.role is :solid and (@holds(:door, x, y) or @square.holds(x, y)))
+    and not (tile.role is :solid and @holds(:door, x, y))
+    and not (tile.role is :solid | :dug and @square.holds(x, y))
 }

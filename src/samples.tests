@@ -29,6 +29,13 @@ table symbols(layer: Layer) -> Str {
   :door  => "D"
 }
 
+// It's all level land, and its square is the top left cell.
+pub fn level_meadow(width: Int, height: Int) -> Town {
+  var town = meadow(width, height)
+  town.paint(:level, Area { x: 0, y: 0, width, height })
+  town
+}
+
 // It's all land, and its square is the top left cell.
 pub fn meadow(width: Int, height: Int) -> Town {
   var town = Town.new(width, height, Area { x: 0, y: 0 })
@@ -106,6 +113,19 @@ pub fn random_house(edit rng: random.Rng) -> Footprint {
     if rng.chance(0.1) { tile.needs.road = true }
   }
 
+  Footprint.new(tiles)
+}
+
+// Returns either kind, with anything from one to all of its solid cells dug instead.
+pub fn random_mill(edit rng: random.Rng) -> Footprint {
+  footprint = if rng.chance(0.5) { random_footprint(edit rng) } else { random_house(edit rng) }
+  var tiles = copy footprint.tiles
+  share = [0.0, 0.5, 1.0][rng.below(3)]
+  for edit tile in tiles {
+    if tile.role is :solid and rng.chance(share) { tile.role = :dug }
+  }
+
+  tiles[rng.below(tiles.size)].role = :dug
   Footprint.new(tiles)
 }
 
