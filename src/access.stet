@@ -52,7 +52,7 @@ internal type Mass { box: Rect, bay_bounds: Rect?, bays: Bays?, outline: Outline
 
 // Returns none for a shape with no solid cells, which is in nobody's way.
 internal fn Mass.new(shape: Footprint) -> Mass? {
-  solids = shape.solids()
+  solids = shape.strips_of(tile => tile.role is :solid)
   var box = (try solids.first()).bounds()
   for strip in solids { box = box.joined(strip.bounds()) }
   bounds = bay_bounds(solids, box)

@@ -3,10 +3,11 @@ import random
 
 import ./bitboard { Bitboard }
 import ./footprint { Footprint, Needs, Rotation, Tile }
+import ./geometry { Area, Cell }
 import ./model
-import ./samples { level_meadow, random_mill, random_town, town_of }
+import ./samples { level_meadow, random_mill, random_site, random_town, town_of }
 import ./survey { Survey }
-import ./town { Obstacle, Site }
+import ./town { Layer, Obstacle, Refused, Site, Town }
 
 fn listed(cells: Bitboard) -> List<(Int, Int)> { cells.cells().map(cell => (cell.x, cell.y)) }
 
@@ -32,4 +33,117 @@ test "the fitting sites of a footprint with dug cells are those that the model f
     == Bitboard.of(town.width, town.height, (x, y) => {
       model.fits(town, mill, Site { x, y, rotation })
     })
+}
+
+fn terrain_at(town: Town, x: Int, y: Int) -> List<Layer> {
+  [Layer.land, Layer.water, Layer.level, Layer.road].filter(layer => town.layer(layer).has(x, y))
+}
+
+test "a pond is ordinary water once it's dug, and a refused building digs nothing" {
+  var town = level_meadow(5, 3)
+  town.paint(:road, Area { x: 0, y: 1, width: 5 })
+  mill = Footprint.parse("L~~")
+  var survey = Survey.new(town, Footprint.parse("W"))
+  expect survey.nearest(0, 0) is none
+
+  town.build(mill, Site { x: 1, y: 1 })
+  expect listed(town.layer(:built)) == [(1, 1)] and terrain_at(town, 1, 1) == [:land, :level, :road]
+  expect listed(town.layer(:water)) == [(2, 1), (3, 1)]
+  expect terrain_at(town, 2, 1) == [:water] and terrain_at(town, 3, 1) == [:water]
+  survey.refresh(town)
+  expect listed(survey.sites(:north)) == [(2, 1), (3, 1)]
+  expect town.obstacles(Footprint.parse("F"), Site { x: 2, y: 1 }) == [
+    Obstacle { x: 2, y: 1, reason: :lacks(:land) },
+    Obstacle { x: 2, y: 1, reason: :lacks(:level) },
+  ]
+
+  (before, across) = (copy town, Site { x: 1, y: 0, rotation: :east })
+  expect town.obstacles(mill, across) == [Obstacle { x: 1, y: 1, reason: :occupied }]
+  expect town.build(mill, across) fails Refused { .. }
+  expect terrain_at(town, 1, 2) == [:land, :level] and town == before
+}
+
+test "a pond turns with its building" {
+  var town = level_meadow(6, 6)
+  (mill, site) = (Footprint.parse("LL~\nd.."), Site { x: 2, y: 2, rotation: :east })
+  expect town.preview(mill, site) == [Cell { x: 2, y: 2 }]
+  town.build(mill, site)
+  expect listed(town.layer(:built)) == [(3, 2), (3, 3)]
+  expect listed(town.layer(:water)) == [(3, 4)] and listed(town.layer(:door)) == [(2, 2)]
+}
+
+test "a dug cell that needs nothing may be water already" {
+  var town = town_of("S..~.")
+  mill = Footprint.new([
+    Tile { x: 0, y: 0, needs: Needs { land: true } },
+    Tile { x: 1, y: 0, role: :dug },
+  ])
+
+  expect listed(Survey.new(town, Footprint.parse("L~")).sites(:north)) == [(1, 0)]
+  expect listed(Survey.new(town, mill).sites(:north)) == [(1, 0), (2, 0)]
+  town.build(mill, Site { x: 2, y: 0 })
+  expect listed(town.layer(:water)) == [(3, 0)]
+}
+
+test "a pond can't take the last way to a door, even if that's a bridge" {
+  var town = town_of("S.=..\n..~..\n..=.D")
+  pond = Footprint.new([Tile { x: 0, y: 0, role: :dug }])
+  town.build(pond, Site { x: 2, y: 0 })
+  expect town == town_of("S.~..\n..~..\n..=.D")
+  expect town.obstacles(pond, Site { x: 2, y: 2 })
+    == [Obstacle { x: 4, y: 2, reason: :cuts_off_door }]
+}
+
+test "digging a door cuts it off, unless it's cut off already or on the square" {
+  var town = town_of("SDDD^D")
+  town.paint(:door, town.square)
+  expect town.obstacles(Footprint.parse("~L~"), Site { x: 0, y: 0 }) == [
+    Obstacle { x: 0, y: 0, reason: :covers_square },
+    Obstacle { x: 1, y: 0, reason: :covers_door },
+    Obstacle { x: 2, y: 0, reason: :cuts_off_door },
+    Obstacle { x: 3, y: 0, reason: :cuts_off_door },
+  ]
+
+  town.build(Footprint.parse("~"), Site { x: 5, y: 0 })
+  expect terrain_at(town, 5, 0) == [:water] and town.layer(:door).has(5, 0)
+}
+
+test "a moat can't shut off its own way in" {
+  (town, site) = (level_meadow(6, 6), Site { x: 1, y: 1 })
+  expect town.obstacles(Footprint.parse("~~~~\n~L{each("!", "*")}~\n~~~~"), site)
+    == [Obstacle { x: 3, y: 2, reason: :no_way_in }]
+  expect town.preview(Footprint.parse("~~~~\n~*L*\n~~~~"), site) == [Cell { x: 4, y: 2 }]
+}
+
+test "the obstacles and the preview are those that the model finds" (seed: u64) {
+  var rng = random.new(seed)
+  town = random_town(edit rng)
+  for _ in 0..10 {
+    (mill, site) = (random_mill(edit rng), random_site(edit rng, town))
+    expect town.obstacles(mill, site) == model.obstacles(town, mill, site)
+    expect town.preview(mill, site) == model.preview(town, mill, site)
+  }
+}
+
+test "building changes the terrain of just its dug cells, and loses no door" (seed: u64) {
+  var rng = random.new(seed), town = random_town(edit rng)
+  for _ in 0..10 {
+    (before, mill, site) = (copy town, random_mill(edit rng), random_site(edit rng, town))
+    town.build(mill, site) catch _ {
+      expect town == before
+      continue
+    }
+
+    dug = model.laid_out(mill, site).filter(cell => cell.2.role is :dug).map(((x, y, _)) => (x, y))
+    reached = model.reachable(town, [])
+    for y in 0..town.height {
+      for x in 0..town.width {
+        expect terrain_at(town, x, y)
+          == if dug.has((x, y)) { [:water] } else { terrain_at(before, x, y) }
+        expect town.reached.has(x, y) == reached[y * town.width + x]
+      }
+    }
+
+    expect before.reachable_doors().cells().all(door => reached[door.y * town.width + door.x])
+  }
 }

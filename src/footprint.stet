@@ -254,29 +254,33 @@ pub spec fn has_role_at(tiles: [Tile], role: Role, x: Int, y: Int) -> Bool {
   any tile in tiles { tile.role == role and tile.x == x and tile.y == y }
 }
 
-// Returns the solid cells, in reading order. Each strip starts at a multiple of 64.
-internal fn Footprint.solids(self) -> List<Strip> {
-  claim every x: Int, y: Int { is_listed(result, x, y) == has_role_at(@tiles, :solid, x, y) }
+// Returns the cells of the chosen tiles, in reading order. Each strip starts at a multiple of 64.
+internal fn Footprint.strips_of(self, is_chosen: fn(Tile) -> Bool) -> List<Strip> {
+  claim every x: Int, y: Int {
+    is_listed(result, x, y)
+      == any tile in @tiles { is_chosen(tile) and tile.x == x and tile.y == y }
+  }
 
-  var solids = List<Strip>(), strip = Strip.at(0, 0, 0)
-  solids.reserve(@height)
+  var strips = List<Strip>(), strip = Strip.at(0, 0, 0)
+  strips.reserve(@height)
   for at, tile in @tiles {
     invariant every x: Int, y: Int {
-      (is_listed(solids, x, y) or strip.holds(x, y)) == has_role_at(@tiles[..at], :solid, x, y)
+      (is_listed(strips, x, y) or strip.holds(x, y))
+        == any done in @tiles[..at] { is_chosen(done) and done.x == x and done.y == y }
     }
 
-    if tile.role is not :solid { continue }
+    if not is_chosen(tile) { continue }
     x = tile.x - tile.x % 64
     if strip.x != x or strip.y != tile.y {
-      if strip.bits != 0 { solids.push(strip) }
+      if strip.bits != 0 { strips.push(strip) }
       strip = Strip.at(x, tile.y, 0)
     }
 
     strip.bits |= u64(1) << (tile.x % 64)
   }
 
-  if strip.bits != 0 { solids.push(strip) }
-  solids
+  if strip.bits != 0 { strips.push(strip) }
+  strips
 }
 
 fn in_reading_order(tiles: [Tile]) -> List<Tile> { tiles.sorted_by(tile => (tile.y, tile.x)) }

@@ -10,7 +10,7 @@ pub fn is_square(town: Town, x: Int, y: Int) -> Bool {
 }
 
 // Returns whether each cell, in reading order, can be walked to from the square once the `covered`
-// cells are built on.
+// cells are built on or dug.
 pub fn reachable(town: Town, covered: [(Int, Int)]) -> List<Bool> {
   var reached = List.filled(town.width * town.height, false)
   var pending: List<(Int, Int)> = [(town.square.x, town.square.y)]
@@ -28,6 +28,11 @@ pub fn reachable(town: Town, covered: [(Int, Int)]) -> List<Bool> {
   }
 
   reached
+}
+
+// The same, once a building stands. A dug cell is then neither land nor road.
+fn reachable_after(town: Town, cells: [(Int, Int, Tile)]) -> List<Bool> {
+  reachable(town, with_role(cells, :solid) + with_role(cells, :dug))
 }
 
 // Returns each tile with the cell that it lies on, by making one quarter turn at a time.
@@ -61,7 +66,7 @@ pub fn is_offered(town: Town, footprint: Footprint, site: Site) -> Bool {
 pub fn preview(town: Town, footprint: Footprint, site: Site) -> List<Cell> {
   if not is_offered(town, footprint, site) { return [] }
   cells = laid_out(footprint, site)
-  choices = serving(town, cells, reachable(town, with_role(cells, :solid)))
+  choices = serving(town, cells, reachable_after(town, cells))
   var doors = with_role(cells, :door) + with_role(cells, :entrance)
   if choices.min_by(((x, y)) => (y, x)) is some(first) { doors.push(first) }
   doors.sorted_by(((x, y)) => (y, x)).map(((x, y)) => Cell { x, y })
@@ -99,7 +104,7 @@ fn faults(town: Town, x: Int, y: Int, tile: Tile) -> List<Reason> {
 
 fn lost_doors(town: Town, cells: [(Int, Int, Tile)]) -> List<Obstacle> {
   covered = with_role(cells, :solid)
-  (before, after) = (reachable(town, []), reachable(town, covered))
+  (before, after) = (reachable(town, []), reachable_after(town, cells))
   var found = List<Obstacle>()
   for index in 0..before.size {
     (x, y) = (index % town.width, index / town.width)
@@ -112,7 +117,7 @@ fn lost_doors(town: Town, cells: [(Int, Int, Tile)]) -> List<Obstacle> {
 
 fn missing_ways_in(town: Town, cells: [(Int, Int, Tile)]) -> List<Obstacle> {
   if not cells.any(cell => cell.2.role is :entrance | :possible_door) { return [] }
-  after = reachable(town, with_role(cells, :solid))
+  after = reachable_after(town, cells)
   var blamed = with_role(cells, :entrance)
   blamed.retain(((x, y)) => is_on_map(town, x, y) and not after[y * town.width + x])
   if serving(town, cells, after).is_empty() {

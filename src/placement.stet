@@ -88,7 +88,8 @@ pub fn Town.preview(self, footprint: Footprint, site: Site) -> List<Cell> {
   @doors_of(footprint.turned(site.rotation), site)
 }
 
-// Adds a building's solid cells to the `built` layer, and its doors to the `door` layer.
+// Adds a building's solid cells to the `built` layer and its doors to the `door` layer, and turns
+// its dug cells into water that isn't land, level or road.
 pub fn Town.build(edit self, footprint: Footprint, site: Site) fails Refused {
   spec tiles = footprint.turned(site.rotation).tiles
 
@@ -135,8 +136,12 @@ pub fn Town.build(edit self, footprint: Footprint, site: Site) fails Refused {
     invariant @layers.size == 6 and every cells in @layers { cells.is_size_of(@reached) }
     invariant adds_to(@layers, before.layers, turned.tiles[..index], site, doors[..0])
 
-    if tile.role is not :solid { continue }
-    @layers[Int(Layer.built)].fill_within(Area { x: site.x + tile.x, y: site.y + tile.y }, true)
+    cell = Area { x: site.x + tile.x, y: site.y + tile.y }
+    match tile.role {
+      :solid => @layers[Int(Layer.built)].fill_within(cell, true)
+      :dug => dig(edit @layers, cell)
+      :open | :door | :entrance | :possible_door => {}
+    }
   }
 
   for index, door in doors {
@@ -169,6 +174,14 @@ pub fn Town.build(edit self, footprint: Footprint, site: Site) fails Refused {
     prove doors.has(Cell { x: site.x + tile.x, y: site.y + tile.y })
     prove @holds(:door, site.x + tile.x, site.y + tile.y)
   }
+}
+
+// This takes a town's layers, since it's needed in the middle of an edit.
+inline fn dig(edit layers: [Bitboard], cell: Area) {
+  layers[Int(Layer.water)].fill_within(cell, true)
+  layers[Int(Layer.land)].fill_within(cell, false)
+  layers[Int(Layer.level)].fill_within(cell, false)
+  layers[Int(Layer.road)].fill_within(cell, false)
 }
 
 // Where there's no obstacle, people could walk to each entrance, and some possible door serves.
@@ -214,23 +227,27 @@ inline fn Town.object_to(self, tile: Tile, x: Int, y: Int, edit obstacles: List<
 
 fn lack(layer: Layer, x: Int, y: Int) -> Obstacle { Obstacle { x, y, reason: :lacks(layer) } }
 
-// Returns the cells that can be reached now, and couldn't with the building there. Those right
-// under it are left out.
+// Returns the cells that can be reached now, and couldn't with the building there. That includes
+// those that it would dig, but not those that it would be built on.
 fn Town.cells_cut_off(self, turned: Footprint, site: Site) -> List<Strip> {
   spec before = ground_in(@layers, @square)
   spec after = @ground_around(turned.tiles, site)
 
   claim every cell: Cell {
     is_listed(result, cell.x, cell.y)
-      == (@can_reach(cell) and after.has(cell) and not is_reached(after, @square, cell))
+      == (@can_reach(cell)
+        and not has_role_at(turned.tiles, :solid, cell.x - site.x, cell.y - site.y)
+        and not is_reached(after, @square, cell))
   }
 
   claim @are_cut_off(turned.tiles, site, result)
 
   proof tiles_are_in_order(turned)
-  covered = @reached_under(turned.solids(), site)
+  covered = @reached_under(turned.strips_of(tile => tile.role.is_barrier()), site)
   proof ground_changed(@reached, before, after, @square, largest_map)
-  cut_off_by(@reached, @square, covered, proof_only(after))
+  beyond = cut_off_by(@reached, @square, covered, proof_only(after))
+  if not turned.tiles.any(tile => tile.role is :dug) { return beyond }
+  beyond + @reached_under(turned.strips_of(tile => tile.role is :dug), site)
 }
 
 // Adds an obstacle for each entrance that couldn't be reached, and for each possible door if none
@@ -340,41 +357,41 @@ fn Town.is_free_with(self, needs: Needs, x: Int, y: Int) -> Bool {
     and not @layer(:built).has(x, y)
 }
 
-// Whether people could still walk to a cell that a building doesn't cover, if it cuts these off.
+// Whether people could still walk to a cell that a building isn't built on, if it cuts these off.
 fn Town.still_reaches(self, cut_off: [Strip], x: Int, y: Int) -> Bool {
   claim result == (@reached.holds(x, y) and not is_listed(cut_off, x, y))
 
   @reached.has(x, y) and not cut_off.any(strip => strip.has(x, y))
 }
 
-// Returns the reached cells that a building's solid ones would take out of the ground.
-inline fn Town.reached_under(self, solids: [Strip], site: Site) -> List<Strip> {
+// Returns the reached cells that some of a building's barriers would take out of the ground.
+inline fn Town.reached_under(self, barriers: [Strip], site: Site) -> List<Strip> {
   claim every x: Int, y: Int {
     is_listed(result, x, y)
-      == (is_listed(solids, x - site.x, y - site.y)
+      == (is_listed(barriers, x - site.x, y - site.y)
         and @reached.holds(x, y)
         and not @square.holds(x, y))
   }
 
   var covered = List<Strip>()
-  covered.reserve(solids.size)
-  for at, solid in solids {
+  covered.reserve(barriers.size)
+  for at, barrier in barriers {
     invariant every x: Int, y: Int {
       is_listed(covered, x, y)
-        == (is_listed(solids[..at], x - site.x, y - site.y)
+        == (is_listed(barriers[..at], x - site.x, y - site.y)
           and @reached.holds(x, y)
           and not @square.holds(x, y))
     }
 
     // What hangs over the left edge is shifted out.
-    (left, y) = (site.x + solid.x, site.y + solid.y)
+    (left, y) = (site.x + barrier.x, site.y + barrier.y)
     x = max(left, 0)
     if x - left >= 64 or not @reached.is_on_map(x, y) { continue }
 
-    cells = (solid.bits >> (x - left)) & @reached.bits_at(x, y) & ~@square.rect().bits_at(x, y)
+    cells = (barrier.bits >> (x - left)) & @reached.bits_at(x, y) & ~@square.rect().bits_at(x, y)
     prove every bit in 0..64 {
       has_bit(cells, bit)
-        == (has_bit(solid.bits, x + bit - left)
+        == (has_bit(barrier.bits, x + bit - left)
           and @reached.holds(x + bit, y)
           and not @square.holds(x + bit, y))
     }
@@ -438,12 +455,13 @@ pub spec fn Town.would_reach(self, tiles: [Tile], site: Site, x: Int, y: Int) ->
     and is_reached(@ground_around(tiles, site), @square, Cell { x, y })
 }
 
-// Whether a cell is a door that can be reached, and that the tiles would cut off without covering.
+// Whether a cell is a door that can be reached, and that the tiles would cut off without being
+// built on it. Digging it is one way to.
 pub spec fn Town.loses_door(self, tiles: [Tile], site: Site, cell: Cell) -> Bool {
   ground = @ground_around(tiles, site)
   @holds(:door, cell.x, cell.y)
     and @can_reach(cell)
-    and ground.has(cell)
+    and not has_role_at(tiles, :solid, cell.x - site.x, cell.y - site.y)
     and not is_reached(ground, @square, cell)
 }
 
@@ -455,13 +473,16 @@ pub spec fn Town.ground_around(self, tiles: [Tile], site: Site) -> Cells {
     result.has(cell)
       == (ground_in(@layers, @square).has(cell)
         and (@square.holds(cell.x, cell.y)
-          or not has_role_at(tiles, :solid, cell.x - site.x, cell.y - site.y)))
+          or not has_barrier_at(tiles, cell.x - site.x, cell.y - site.y)))
   }
 
   ground_in(@layers, @square).filter(cell => {
-    @square.holds(cell.x, cell.y)
-      or not has_role_at(tiles, :solid, cell.x - site.x, cell.y - site.y)
+    @square.holds(cell.x, cell.y) or not has_barrier_at(tiles, cell.x - site.x, cell.y - site.y)
   })
+}
+
+pub spec fn has_barrier_at(tiles: [Tile], x: Int, y: Int) -> Bool {
+  has_role_at(tiles, :solid, x, y) or has_role_at(tiles, :dug, x, y)
 }
 
 // Whether this is a reason that one of the tiles can't go where it would lie.
@@ -496,7 +517,8 @@ pub spec fn asks_for(tile: Tile, layer: Layer) -> Bool {
   }
 }
 
-// People could walk to one of the tiles that stay open just if they can now, and it's not listed.
+// People could walk to one of the tiles that aren't solid just if they can now, and it's not
+// listed.
 spec fn Town.are_cut_off(self, tiles: [Tile], site: Site, cells: [Strip]) -> Bool {
   every tile in tiles {
     (x, y) = (site.x + tile.x, site.y + tile.y)
@@ -533,7 +555,8 @@ pub spec fn Town.takes(self, tiles: [Tile], site: Site, tile: Tile) -> Bool {
   }
 }
 
-// The layers are the earlier ones, with the solid tiles and the doors added.
+// The layers are the earlier ones, with the solid tiles and the doors added, and with water as the
+// only terrain of the dug tiles.
 pub spec fn adds_to(
   layers: [Bitboard],
   before: [Bitboard],
@@ -542,10 +565,14 @@ pub spec fn adds_to(
   doors: [Cell],
 ) -> Bool {
   layers.size == 6 and before.size == 6 and every layer: Layer, x: Int, y: Int {
-    layers[Int(layer)].holds(x, y)
-      == (before[Int(layer)].holds(x, y)
-        or (layer is :built and has_role_at(tiles, :solid, x - site.x, y - site.y))
-        or (layer is :door and any door in doors { door.x == x and door.y == y }))
+    was_set = before[Int(layer)].holds(x, y)
+    is_dug = has_role_at(tiles, :dug, x - site.x, y - site.y)
+    layers[Int(layer)].holds(x, y) == match layer {
+      :land | :level | :road => was_set and not is_dug
+      :water => was_set or is_dug
+      :built => was_set or has_role_at(tiles, :solid, x - site.x, y - site.y)
+      :door => was_set or any door in doors { door.x == x and door.y == y }
+    }
   }
 }
 
