@@ -67,3 +67,18 @@ test "one bridge opens a whole bank to entrances, and closes it again" {
   survey.refresh(town)
   expect survey.sites(:north).count() == 2_094_080
 }
+
+test "a moated keep is offered all over a large meadow, and digs its moat" {
+  var town = Town.new(2048, 2048, Area { x: 0, y: 0 })
+  for layer in [Layer.land, Layer.level] {
+    town.paint(layer, Area { x: 0, y: 0, width: 2048, height: 2048 })
+  }
+
+  keep = Footprint.parse("~~~~~\n~LLL~\n~LLL~\n~~d~~")
+  survey = Survey.new(town, keep)
+  for rotation in Rotation.all { expect survey.sites(rotation).count() == 4_179_979 }
+
+  town.build(keep, Site { x: 100, y: 100 })
+  expect town.layer(:water).count() == 13 and town.layer(:built).count() == 6
+  expect town.layer(:door).cells() == [Cell { x: 102, y: 103 }]
+}

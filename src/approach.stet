@@ -22,12 +22,12 @@ const largest_box = 1 << 20
 
 const no_way_out = Int.max_value()
 
-// The box around a footprint's solid cells. For each of its cells in reading order, `distances` has
+// The box around a footprint's barriers. For each of its cells in reading order, `distances` has
 // the number of steps to leave it, and `bays` has a link to the first cell that it's joined to
 // there.
 internal type Yard {
   box: Rect,
-  solids: Set<Cell>,
+  barriers: Set<Cell>,
   distances: List<Int> = [],
   bays: List<Link> = [],
   gates: List<Gate> = [],
@@ -36,11 +36,11 @@ internal type Yard {
 // A step out of the box.
 data Gate { inside: Cell, outside: Cell }
 
-// A shape with no solid cells has an empty box.
+// A shape with no barriers has an empty box.
 internal fn Yard.new(shape: Footprint) -> Yard {
-  solids =
-    shape.tiles.filter(tile => tile.role is :solid).map(tile => Cell { x: tile.x, y: tile.y })
-  var yard = Yard { box: bounds_of(solids), solids: Set.of(solids) }
+  barriers =
+    shape.tiles.filter(tile => tile.role.is_barrier()).map(tile => Cell { x: tile.x, y: tile.y })
+  var yard = Yard { box: bounds_of(barriers), barriers: Set.of(barriers) }
   if yard.box.size() <= largest_box { yard.measure() }
   yard
 }
@@ -57,7 +57,7 @@ fn Yard.measure(edit self) {
 
   while queue.pop_front() is some(cell) {
     for next in beside(cell) {
-      if not @box.has(next) or @solids.has(next) { continue }
+      if not @box.has(next) or @barriers.has(next) { continue }
       if @box.has(cell) {
         _ = bays.join(u32(@index(cell)), u32(@index(next)), 0)
       } else {
@@ -132,7 +132,7 @@ internal fn Approach.new(yard: Yard, doorway: Cell) -> Approach {
   for _ in 0..layer_count {
     for at in replace(edit done, cells.size)..done {
       for next in beside(cells[at]) {
-        if numbers.has(next) or yard.solids.has(next) { continue }
+        if numbers.has(next) or yard.barriers.has(next) { continue }
         numbers[next] = cells.size
         cells.push(next)
       }

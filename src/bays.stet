@@ -1,5 +1,5 @@
-// A bay is a cell of a building's box that isn't solid, as in a notch or a courtyard. This finds
-// out whether the doors in the bays can be walked to from outside the box.
+// A bay is a cell of a building's box that isn't a barrier, as in a notch or a courtyard. This
+// finds out whether the doors in the bays can be walked to from outside the box.
 //
 // It floods the bays of a batch of sites side by side, a row at a time.
 import ./bits
@@ -19,14 +19,14 @@ data Row { cells: u32, mouths: u32 }
 // The frame is the smallest rectangle around the bays and the mouths.
 internal type Bays { frame: Rect, rows: List<Row> }
 
-// Returns the smallest rectangle around a footprint's bays. `box` is that around its solid cells.
-internal fn bay_bounds(solids: [Strip], box: Rect) -> Rect? {
+// Returns the smallest rectangle around a footprint's bays. `box` is that around its barriers.
+internal fn bay_bounds(barriers: [Strip], box: Rect) -> Rect? {
   var bounds: Rect? = none, next = 0
   for y in box.top..box.bottom {
     for x in box.left.round_down(64)..box.right by 64 {
       var cells = box.bits_at(x, y)
-      if solids.get(next) is some(solid) and solid.x == x and solid.y == y {
-        cells &= ~solid.bits
+      if barriers.get(next) is some(strip) and strip.x == x and strip.y == y {
+        cells &= ~strip.bits
         next += 1
       }
 
@@ -52,7 +52,7 @@ internal fn Bays.new(shape: Footprint, box: Rect, bounds: Rect) -> Bays? {
 
   var bays = List.filled_by(frame.height(), row => bounds.bits_at(frame.left, frame.top + row))
   for tile in shape.tiles {
-    if tile.role is :solid and bounds.has(Cell { x: tile.x, y: tile.y }) {
+    if tile.role.is_barrier() and bounds.has(Cell { x: tile.x, y: tile.y }) {
       bays[tile.y - frame.top] &= ~(u64(1) << (tile.x - frame.left))
     }
   }

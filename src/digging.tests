@@ -5,7 +5,9 @@ import ./bitboard { Bitboard }
 import ./footprint { Footprint, Needs, Rotation, Tile }
 import ./geometry { Area, Cell }
 import ./model
-import ./samples { level_meadow, random_mill, random_site, random_town, town_of }
+import ./samples {
+  level_meadow, random_area, random_mill, random_site, random_town, random_town_of, town_of,
+}
 import ./survey { Survey }
 import ./town { Layer, Obstacle, Refused, Site, Town }
 
@@ -146,4 +148,77 @@ test "building changes the terrain of just its dug cells, and loses no door" (se
 
     expect before.reachable_doors().cells().all(door => reached[door.y * town.width + door.x])
   }
+}
+
+test "a site that would dig a door or the way to one fits, but isn't offered" {
+  var town = town_of("S.D.^D")
+  (pond, hut) = (Footprint.parse("~"), Footprint.parse("L"))
+  var survey = Survey.new(town, pond)
+  expect listed(survey.fitting(:north)) == [(1, 0), (2, 0), (3, 0), (5, 0)]
+  expect listed(survey.sites(:north)) == [(3, 0), (5, 0)]
+
+  // A bridge brings the far door within reach, while the pond is chosen or while it's remembered.
+  town.paint(:road, Area { x: 4, y: 0 })
+  survey.choose(each(pond, hut))
+  survey.refresh(town)
+  survey.choose(pond)
+  expect survey.sites(:north).count() == 0
+
+  town.erase(:road, Area { x: 4, y: 0 })
+  survey.refresh(town)
+  expect listed(survey.sites(:north)) == [(3, 0), (5, 0)]
+}
+
+test "one door rules out just the sites that would dig it, however large the pond" {
+  (across, down) = each((1, 1), (7, 9), (64, 2), (65, 66), (129, 3), (3, 70))
+  var town = level_meadow(200, 150)
+  town.paint(:door, Area { x: 131, y: 70 })
+  pond = Footprint.parse(("~".repeat(across) + "\n").repeat(down))
+  expect Survey.new(town, pond).sites(:north) == Bitboard.of(200, 150, (x, y) => {
+    digs_door = x <= 131 < x + across and y <= 70 < y + down
+    x + across <= 200 and y + down <= 150 and x + y > 0 and not digs_door
+  })
+}
+
+test "a moat is offered only where its causeway leads somewhere" {
+  closed = Survey.new(level_meadow(6, 6), Footprint.parse("~~~\n~!~\n~~~"))
+  expect closed.fitting(:north).count() == 15 and closed.nearest(3, 3) is none
+
+  open = Survey.new(level_meadow(6, 6), Footprint.parse("~~~\n~!~\n~.~"))
+  expect listed(open.sites(:north)) == listed(closed.fitting(:north)).filter(((_, y)) => y != 3)
+}
+
+test "the offered sites are those that the model finds" (seed: u64) {
+  var rng = random.new(seed)
+  town = random_town(edit rng)
+  (mill, rotation) = (random_mill(edit rng), Rotation.all[rng.below(4)])
+  expect Survey.new(town, mill).sites(rotation) == Bitboard.of(town.width, town.height, (x, y) => {
+    model.is_offered(town, mill, Site { x, y, rotation })
+  })
+}
+
+test "after edits, buildings and choices, a site is offered just when it has no obstacles" (
+  seed: u64,
+) {
+  var rng = random.new(seed)
+  var town = random_town_of(edit rng, 20 + rng.below(10), 20 + rng.below(10))
+  mills = List.filled_by(2, _ => random_mill(edit rng))
+  var survey = Survey.new(town, mills[0])
+  for _ in 0..6 {
+    area = random_area(edit rng, town.width, town.height, 1 + rng.below(6))
+    layer = Layer.all[rng.below(6)]
+    match rng.below(3) {
+      0 => town.paint(layer, area)
+      1 => town.erase(layer, area)
+      else => if survey.nearest(area.x, area.y) is some(site) { town.build(survey.footprint, site) }
+    }
+
+    survey.refresh(town)
+    survey.choose(mills[rng.below(2)])
+  }
+
+  rotation = Rotation.all[rng.below(4)]
+  expect survey.sites(rotation) == Bitboard.of(town.width, town.height, (x, y) => {
+    town.obstacles(survey.footprint, Site { x, y, rotation }).is_empty()
+  })
 }

@@ -13,7 +13,7 @@ pub data Needs { land: Bool = false, water: Bool = false, level: Bool = false, r
 // dug cell becomes water, as a pond or a moat does.
 pub type Role = solid | open | door | entrance | possible_door | dug
 
-// Whether nobody can walk on such a cell once the building stands.
+// A barrier is a cell that nobody can walk on once the building stands.
 internal inline fn Role.is_barrier(self) -> Bool { self is :solid | :dug }
 
 pub type Offset = Int where 0 <= it < max_side

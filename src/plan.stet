@@ -4,7 +4,7 @@ import ./geometry { Area, Rect }
 
 // Covers the chosen tiles with rectangles, each a stack of equal runs. They're fewest if the tiles
 // are in reading order.
-fn rectangles_of(tiles: [Tile], is_chosen: fn(Tile) -> Bool) -> List<Area> {
+internal fn rectangles_of(tiles: [Tile], is_chosen: fn(Tile) -> Bool) -> List<Area> {
   claim every x: Int, y: Int {
     is_covered(result, x, y)
       == any tile in tiles { is_chosen(tile) and tile.x == x and tile.y == y }

@@ -40,7 +40,7 @@ data Fence { y: u16, first: u16, last: u16 }
 
 data Post { x: u16, y: u16, above: u32, below: u32 }
 
-// The fences and posts of a footprint's solid cells, and the box around them.
+// The fences and posts of a footprint's barriers, and the box around them.
 internal type Outline {
   box: Rect,
   internal readonly is_one_piece: Bool,
@@ -49,7 +49,7 @@ internal type Outline {
 }
 
 internal fn Outline.new(shape: Footprint, box: Rect) -> Outline {
-  runs = runs_of(shape.tiles, tile => tile.role is :solid)
+  runs = runs_of(shape.tiles, tile => tile.role.is_barrier())
   sides = runs.flat_map(run => [run.y, run.y + 1].map(y => {
     Fence { y: u16(y), first: u16(run.x), last: u16(run.x + run.width) }
   }))
@@ -278,7 +278,7 @@ internal fn Judge.new() -> Judge { Judge { trial: Trial { forest: Forest.new() }
 internal fn Judge.forget(edit self) { (@walls, @posts, @spent) = (none, none, 0) }
 
 // `open` has to be the same one of the hazards' grids each time, and its clear cells are the walls.
-// The building has to be on the map at this site, with no solid cell on a door or the square.
+// The building has to be on the map at this site, with no barrier on an endpoint or the square.
 internal inline fn Judge.cuts_off_door(
   edit self,
   hazards: Hazards,
