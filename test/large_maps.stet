@@ -22,7 +22,7 @@ Mismatch is Shown {
   fn text(self) -> Text { @what }
 }
 
-// Returns whether each cell, in reading order, can be walked to once some more are built on.
+// Returns whether each cell, in reading order, can be walked to once some more are built on or dug.
 fn plain_flood(town: Town, covered: [Cell]) -> List<Bool> {
   (width, square) = (town.width, town.square)
   (land, road, built) = (town.layer(:land), town.layer(:road), town.layer(:built))
@@ -72,7 +72,7 @@ fn check_site(survey: Survey, town: Town, doors: [Cell], site: Site) {
   }
 
   covered = cells_with(:solid, survey.footprint, site, town)
-  reached = plain_flood(town, covered)
+  reached = plain_flood(town, covered + cells_with(:dug, survey.footprint, site, town))
   kept = Set.of(doors.filter(door => reached[door.y * town.width + door.x]) + covered)
   listed = obstacles.filter(found => found.reason is :cuts_off_door)
   if listed.map(found => Cell { x: found.x, y: found.y })
@@ -144,14 +144,16 @@ fn crowd_square(edit survey: Survey, edit town: Town) {
   }
 }
 
-fn main() {
+pub fn check_on_each_map(buildings: [Str]) {
   var rng = random.new(2)
   for kind in maps.Kind.all {
     var town = maps.make(kind, 1024)
-    for picture in pictures {
+    for picture in buildings {
       var survey = Survey.new(town, Footprint.parse(picture))
       crowd_square(edit survey, edit town)
       check_samples(survey, town, edit rng)
     }
   }
 }
+
+fn main() { check_on_each_map(pictures) }

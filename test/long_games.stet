@@ -88,6 +88,19 @@ fn with_ways_in(footprint: Footprint, edit rng: random.Rng) -> Footprint {
   Footprint.new(tiles)
 }
 
+// Digs a few of the footprint's solid cells instead, or half of them, or all.
+fn with_dug_cells(footprint: Footprint, edit rng: random.Rng) -> Footprint {
+  share = [0.1, 0.5, 1.0][rng.below(3)]
+  var tiles = copy footprint.tiles
+  for edit tile in tiles {
+    if tile.role is :solid and rng.chance(share) { tile.role = :dug }
+  }
+
+  Footprint.new(tiles)
+}
+
+pub type Kind = plain | ways_in | digging
+
 // Makes one edit. The survey may be out of date, so a building may be refused.
 fn edit_town(edit town: Town, survey: Survey, earlier: Town, edit rng: random.Rng) {
   spot = random_area(edit rng, town, 1, 1)
@@ -151,20 +164,17 @@ fn check_nearest(survey: Survey, x: Int, y: Int, rotation: Rotation) {
   }
 }
 
-fn play(
-  edit rng: random.Rng,
-  width: Int,
-  height: Int,
-  needs_ways_in: Bool,
-  turns: Int,
-  edit turn: Int,
-) {
+fn play(edit rng: random.Rng, width: Int, height: Int, kind: Kind, turns: Int, edit turn: Int) {
   var town = random_town(edit rng, width, height), earlier = copy town
 
   // Some games have more footprints than a survey remembers.
   footprints = List.filled_by([2, 4, 8, 40][rng.below(4)], _ => {
     footprint = random_footprint(edit rng)
-    if needs_ways_in { with_ways_in(footprint, edit rng) } else { footprint }
+    match kind {
+      :plain => footprint
+      :ways_in => with_ways_in(footprint, edit rng)
+      :digging => with_dug_cells(with_ways_in(footprint, edit rng), edit rng)
+    }
   })
 
   var survey = Survey.new(town, footprints[0])
@@ -183,29 +193,34 @@ fn play(
   }
 }
 
-fn main() -> u8 {
-  games = (Env.args().first().map(count => count.to_int()) else some(24)) else {
-    Log.line("the number of games has to be a number")
-    return 2
-  }
-
-  for game in 0..games + games / 2 {
+// Plays the game of each seed, and returns whether they all went well.
+pub fn play_games(kind: Kind, first_seed: Int, count: Int) -> Bool {
+  for game in first_seed..first_seed + count {
     var rng = random.new(game), turn = 0
 
-    // The first map of each kind is large enough for its copies to share their bands.
-    (width, height) = if game % games == 0 {
+    // The first map is large enough for its copies to share their bands.
+    (width, height) = if game == first_seed {
       (1100, 960)
     } else {
       (rng.between(50, 330), rng.between(50, 330))
     }
 
     // With ways in, a new survey of that one takes long enough to slow each turn.
-    turns = if game == games { 30 } else { 200 }
-    play(edit rng, width, height, game >= games, turns, edit turn) catch e {
+    turns = if game == first_seed and kind is not :plain { 30 } else { 200 }
+    play(edit rng, width, height, kind, turns, edit turn) catch e {
       Log.line("in turn {turn} of game {game}, {e}")
-      return 1
+      return false
     }
   }
 
-  0
+  true
+}
+
+fn main() -> u8 {
+  games = (Env.args().first().map(count => count.to_int()) else some(24)) else {
+    Log.line("the number of games has to be a number")
+    return 2
+  }
+
+  if play_games(:plain, 0, games) and play_games(:ways_in, games, games / 2) { 0 } else { 1 }
 }
