@@ -1,5 +1,5 @@
 // A dozen odd-shaped footprints, from 1 by 1 to 24 by 16.
-import sitefit { Footprint }
+import sitefit { Footprint, Needs, Tile }
 
 pub const pictures: [Str; 12] = [
   // A cottage.
@@ -74,12 +74,35 @@ pub const pictures: [Str; 12] = [
     """,
 ]
 
-// If they need ways in, their doors are entrances, but for the shop's, which is a possible door on
-// a road. The well then has four possible doors.
-pub fn footprints(need_ways_in: Bool) -> List<Footprint> {
-  pictures.map(picture => {
-    if not need_ways_in { return Footprint.parse(picture) }
-    if picture == "L" { return Footprint.parse(".*.\n*L*\n.*.") }
-    Footprint.parse(picture.replace("d", "!").replace("e", "+"))
+// With ways in, their doors are entrances, but for the shop's, which is a possible door on a road.
+// The well then has four possible doors.
+pub type Style = plain | ways_in | moats
+
+pub fn footprints(style: Style) -> List<Footprint> {
+  pictures.map(picture => match style {
+    :plain => Footprint.parse(picture)
+    :ways_in => with_ways_in(picture)
+    :moats => with_moat(Footprint.parse(picture))
   })
+}
+
+fn with_ways_in(picture: Str) -> Footprint {
+  if picture == "L" { return Footprint.parse(".*.\n*L*\n.*.") }
+  Footprint.parse(picture.replace("d", "!").replace("e", "+"))
+}
+
+// The moat is one cell away from the box, and has a causeway to the south.
+fn with_moat(footprint: Footprint) -> Footprint {
+  var tiles = footprint.tiles.map(tile => Tile { ..tile, x: tile.x + 2, y: tile.y + 2 })
+  (right, bottom) = (footprint.width + 3, footprint.height + 3)
+  for y in 0..=bottom {
+    for x in 0..=right {
+      is_rim = x == 0 or y == 0 or x == right or y == bottom
+      if is_rim and (x, y) != (right / 2, bottom) {
+        tiles.push(Tile { x, y, needs: Needs { land: true }, role: :dug })
+      }
+    }
+  }
+
+  Footprint.new(tiles)
 }

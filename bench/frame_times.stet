@@ -4,13 +4,14 @@ import random
 import sitefit { Area, Bitboard, Footprint, Layer, Site, Survey, Town }
 import unix
 
-import ./buildings
+import ./buildings { Style }
 import ./maps
 
 const side = 2048
 
 const hut = Footprint.parse("LLL\nLLL\n.d.")
 const home = Footprint.parse("LL\n!.")
+const keep = Footprint.parse("~~~~~\n~LLL~\n~LLL~\n~~!~~")
 const castle = Footprint.parse(buildings.pictures[11])
 
 const river = Area { x: side / 3, y: 0, width: 3, height: side }
@@ -102,10 +103,15 @@ fn add_the_first_doors(edit keeper: Timekeeper, take town: Town) {
   keeper.refresh("after the first hundred doors", edit survey, town)
 }
 
-fn open_a_bank_to_entrances(edit keeper: Timekeeper, take town: Town, width: Int) {
+fn open_a_bank_to_entrances(
+  edit keeper: Timekeeper,
+  take town: Town,
+  footprint: Footprint,
+  width: Int,
+) {
   stream = Area { x: side - width, y: 0, height: side }
   for layer in [Layer.land, Layer.road] { town.erase(layer, stream) }
-  var survey = Survey.new(town, home)
+  var survey = Survey.new(town, footprint)
   for y in [8, side - 8] {
     town.paint(:road, Area { x: stream.x - 1, y, width: 3 })
     keeper.refresh("after a bridge to entrances {width} from the edge", edit survey, town)
@@ -116,18 +122,18 @@ fn open_a_bank_to_entrances(edit keeper: Timekeeper, take town: Town, width: Int
 }
 
 // A refresh after one edit is so quick that a hundred together are held to the limit for one.
-fn settle_with_entrances(edit keeper: Timekeeper, map: Town) {
-  start = Survey.new(map, home)
+fn settle(edit keeper: Timekeeper, story: Str, map: Town, footprint: Footprint) {
+  start = Survey.new(map, footprint)
   time = time_of(start, survey => {
     var town = copy map
     for turn in 0..100 {
       site = survey.nearest(turn * 20, turn * 20) else panic("the map has room")
-      town.build(home, site) catch e { panic("{e}") }
+      town.build(footprint, site) catch e { panic("{e}") }
       survey.refresh(town)
     }
   })
 
-  keeper.judge("a hundred homes with entrances", time, time_to_start_again(start, map, home))
+  keeper.judge(story, time, time_to_start_again(start, map, footprint))
 }
 
 // These are the edits that change much at once: what can be reached, what a wall surrounds, or
@@ -163,10 +169,10 @@ fn Upheaval.strike(self, edit town: Town, map: Town, edit rng: random.Rng) {
 }
 
 // Each turn takes up a building that the survey hasn't seen.
-fn play_game(edit keeper: Timekeeper, map: Town, seed: Int, needs_ways_in: Bool) {
+fn play_game(edit keeper: Timekeeper, map: Town, seed: Int, style: Style) {
   var rng = random.new(seed), town = copy map, survey = Survey.new(town, hut)
-  var story = "in game {seed}{if needs_ways_in { " with ways in" } else { "" }}, after"
-  for footprint in buildings.footprints(needs_ways_in) {
+  var story = "in game {seed} ({style}), after"
+  for footprint in buildings.footprints(style) {
     upheaval = Upheaval.all[rng.below(Upheaval.all.size)]
     upheaval.strike(edit town, map, edit rng)
     story.add(" {upheaval}")
@@ -175,7 +181,8 @@ fn play_game(edit keeper: Timekeeper, map: Town, seed: Int, needs_ways_in: Bool)
   }
 }
 
-// An argument gives the number of random games. Half of them are played again with ways in.
+// An argument gives the number of random games. Half of them are played again with ways in, and a
+// quarter with moats.
 fn main() -> u8 {
   games = (Env.args().first().map(count => count.to_int()) else some(16)) else {
     Log.line("the number of games has to be a number")
@@ -189,14 +196,17 @@ fn main() -> u8 {
   lose_all_bridges_but_one(edit keeper, thicket)
   add_the_first_doors(edit keeper, thicket)
   for map in [country, thicket] {
-    for width in [100, 500, 1000] { open_a_bank_to_entrances(edit keeper, map, width) }
-    settle_with_entrances(edit keeper, map)
+    for width in [100, 500, 1000] { open_a_bank_to_entrances(edit keeper, map, home, width) }
+    open_a_bank_to_entrances(edit keeper, map, keep, 900)
+    settle(edit keeper, "a hundred homes with entrances", map, home)
+    settle(edit keeper, "a hundred keeps with moats", map, keep)
   }
 
   for game in 0..games {
     map = if game % 2 == 0 { country } else { thicket }
-    play_game(edit keeper, map, game, needs_ways_in: false)
-    if game < games / 2 { play_game(edit keeper, map, game, needs_ways_in: true) }
+    play_game(edit keeper, map, game, :plain)
+    if game < games / 2 { play_game(edit keeper, map, game, :ways_in) }
+    if game < games / 4 { play_game(edit keeper, map, game, :moats) }
   }
 
   if keeper.late_calls == 0 { 0 } else { 1 }

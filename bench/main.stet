@@ -3,7 +3,7 @@ import sitefit { Area, Footprint, Layer, Rotation, Site, Survey, Town }
 
 import ./maps
 
-const buildings: [(Str, Str); 8] = [
+const buildings: [(Str, Str); 10] = [
   ("well", "L"),
   ("inn", "FFFFF\nFFFFF\nFF.d.\nFF..."),
   ("dock", "LLWWWW\ndL...W"),
@@ -12,6 +12,8 @@ const buildings: [(Str, Str); 8] = [
   ("house *", ".***.\n*LLL*\n*LLL*\n.***."),
   ("stall +", ".+.\n+L+\n.+."),
   ("keep !", "LLLLLLLLLLLL\nLLLLLLLLLLLL\nLL........LL\nLL........LL\nLL........LL\nLLLLL.!LLLLL"),
+  ("mill ~", "LL~\nd.."),
+  ("keep ~", "~~~~~\n~LLL~\n~LLL~\n~~d~~"),
 ]
 
 // Returns the median time of several runs, in milliseconds.

@@ -1,6 +1,7 @@
 // Times long spells of building on two large maps. The arguments are the number of spells on each,
-// and then `whole` to read every word of the masks in each turn, or `ways-in` for footprints that
-// need one.
+// and then `whole` to read every word of the masks in each turn, `ways-in` for footprints that need
+// one, or `moats` for ones with a moat.
+import ./buildings { Style }
 import ./maps
 import ./spell { Part, Reading }
 
@@ -8,7 +9,12 @@ fn main() -> u8 {
   arguments = Env.args()
   spells = (if arguments.first() is some(count) { count.to_int() } else { 20 }) else 0
   reading: Reading = if arguments is [_, word] and word == "whole" { :whole } else { :screen }
-  needs_ways_in = arguments is [_, word] and word == "ways-in"
+  style: Style = match arguments {
+    [_, word] if word == "ways-in" => :ways_in
+    [_, word] if word == "moats" => :moats
+    else => :plain
+  }
+
   if spells < 1 {
     Log.line("the number of spells has to be 1 or more")
     return 2
@@ -16,7 +22,7 @@ fn main() -> u8 {
 
   for kind in [maps.Kind.country, maps.Kind.thicket] {
     map = maps.make(kind, 2048)
-    reports = List.filled_by(spells, seed => spell.play(map, 500, reading, seed, needs_ways_in))
+    reports = List.filled_by(spells, seed => spell.play(map, 500, reading, seed, style))
     var digest: u64 = 0, total = 0s, parts = List<Text>()
     for report in reports { digest ^= report.digest }
     for part in Part.all {

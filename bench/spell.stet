@@ -37,9 +37,9 @@ pub fn play(
   turns: Int,
   reading: Reading,
   seed: Int,
-  needs_ways_in: Bool = false,
+  style: buildings.Style = :plain,
 ) -> Report {
-  footprints = buildings.footprints(needs_ways_in)
+  footprints = buildings.footprints(style)
   doors = map.layer(:door).cells()
 
   start = Clock.monotonic()
