@@ -106,6 +106,13 @@ pub fn Town.build(edit self, footprint: Footprint, site: Site) fails Refused {
     )
   }
 
+  // Nothing of the square or of another building is dug.
+  claim every layer: Layer, x: Int, y: Int {
+    if layer is not :door and (@square.holds(x, y) or (old self).holds(:built, x, y)) {
+      @holds(layer, x, y) == (old self).holds(layer, x, y)
+    }
+  }
+
   // No door that could be reached is lost.
   claim every door: Cell {
     if (old self).holds(:door, door.x, door.y) and (old self).can_reach(door) { @can_reach(door) }
@@ -242,12 +249,21 @@ fn Town.cells_cut_off(self, turned: Footprint, site: Site) -> List<Strip> {
 
   claim @are_cut_off(turned.tiles, site, result)
 
+  proof one_role_to_a_cell(turned)
   proof tiles_are_in_order(turned)
   covered = @reached_under(turned.strips_of(tile => tile.role.is_barrier()), site)
   proof ground_changed(@reached, before, after, @square, largest_map)
   beyond = cut_off_by(@reached, @square, covered, proof_only(after))
   if not turned.tiles.any(tile => tile.role is :dug) { return beyond }
   beyond + @reached_under(turned.strips_of(tile => tile.role is :dug), site)
+}
+
+proof fn one_role_to_a_cell(footprint: Footprint) {
+  claim every x: Int, y: Int {
+    not (has_role_at(footprint.tiles, :solid, x, y) and has_role_at(footprint.tiles, :dug, x, y))
+  }
+
+  tiles_are_in_order(footprint)
 }
 
 // Adds an obstacle for each entrance that couldn't be reached, and for each possible door if none
