@@ -1,6 +1,6 @@
 # sitefit
 
-A Stet package for settlement games. It finds every site on a map where an odd-shaped building can go, in all four rotations, and leaves out those that would cut an existing door off from the town square. A footprint can also require a way in, and is then offered only where people could walk to its door.
+A Stet package for settlement games. It finds every site on a map where an odd-shaped building can go, in all four rotations, and leaves out those that would cut an existing door off from the town square. A footprint can also require a way in, and is then offered only where people could walk to its door. It can dig its own pond or moat, too.
 
 Add it with `stet add DIR games/sitefit`, where DIR is this folder.
 
@@ -40,6 +40,7 @@ People walk up, down, left and right, on the square, and on land or road that is
 | and becomes a door | | `d` | | | `e` |
 | and is an entrance | `!` | | | | |
 | and is a possible door | `*` | | | | `+` |
+| and is dug | | `~` | | | |
 
 A footprint may have courtyards and separate parts. None of its cells may be on a building, apart from possible doors, and those that are built on may not be on a door or the square. A `Site` is a rotation, and the top left cell of the box around the turned footprint.
 
@@ -48,6 +49,8 @@ A plain door needn't be reachable. To require a way in, use either or both of th
 - A **possible door** is one of several places where the door could go. It *serves* if it has the terrain that it needs, isn't on a building, and can be walked to once the building stands. At least one must, and the first in reading order on the map becomes the door. The others only have to be on the map, so houses such as `*L*` can stand wall to wall.
 
 A site that lacks its way in has obstacles with the reason `no_way_in`.
+
+A **dug** cell is part of a pond or a moat, as in `LL~`. Building turns it into ordinary water, which isn't land, level, road or built. In a list of tiles it has the role `dug` and any needs, which are judged before building, so a moat that needs nothing can run into a river. It may not be on the square. Nobody can walk on it afterward, so a site is refused if its dug cells would cut off a door or its way in. Digging a door that people can reach counts as cutting it off.
 
 ## Calls
 | Call | What it does |
@@ -96,11 +99,22 @@ Footprints that need a way in take longer to survey, and their refreshes keep to
 
 On an open meadow of that size, such a bridge takes 4 ms to refresh for `LL/!.`. On the largest map it took up to 2 seconds, and that program peaked at 4 GB.
 
+A dug cell costs as much to survey as a solid one, plus a pass to rule out the sites that would dig a door. That pass added up to 8 ms to a new survey, and `choose` repeats it. Refreshes keep to the same limits. These times are for the first dozen with a moat around each (`tmp/play 20 moats`), on a busy Intel Xeon where the spells without moats took 175 and 121 ms.
+
+| With a moat | Lakes, woods and villages | Scattered trees |
+|-|-|-|
+| A spell of 500 turns | 400 ms | 390 ms |
+| A new survey | 8 to 21 ms | 2 to 24 ms |
+| `choose`, for a footprint that's remembered | 1 to 6 ms | 1 to 9 ms |
+| `refresh` after one edit | 39 µs | 29 µs |
+| `obstacles` | 5 µs | 4 µs |
+
 Copies of a map with more cells than 1024 by 1024 share their memory until they're edited, so **such a bitboard, town or survey can't be a `const`**. A smaller one can, and its refresh takes up to 0.1 ms, to compare the towns word by word.
 
 These are slower:
 - A refresh after many edits, or after one that matters far away, such as a river's second bridge, can take as long as a new survey and about half a frame more. So can a `choose` after such edits, or twice as long for a footprint that was last chosen thousands of edits ago.
 - Where nearly every site needs the exact check, a survey takes far more than a frame. In a maze it's 80 ms for 1 by 1, and 700 ms for a small footprint that may be built over the walls. A refresh there can take as long, even after an edit to one cell. A footprint of 64 by 40 with a courtyard, which may be built over anything, takes seconds. With an entrance, a maze takes 0.7 seconds for `L!`, and 1.5 for `##/#!`.
+- A way in that leads along a narrow path inside a moat or a wall needs the exact check at many sites. With ways in, those moated footprints take up to 0.4 seconds to survey, and 0.6 if their moats need nothing. `~~~~~/~LLL~/~LLL~/~~!~~` takes under 30 ms.
 - `nearest` takes 0.3 ms from the far side of half a map whose sites fit but have no way in.
 - A survey has limited room for the sites that it has withheld. A footprint that often blocks its own way in, as a narrow gateway among trees does, may be worked out again each time that it's chosen, or crowd out the others.
 - An edit to `land`, `road` or `built` also updates the reachable cells. That's at least 40 ns for one cell, and a flood of the map if it opens or cuts off much of it. So load a map with `set_layer`.
@@ -112,7 +126,8 @@ These are slower:
 - No building that `build` accepts cuts a door off: each door that people could walk to from the square, they still can. A walk is defined a step at a time (src/walks.stet), from the layers alone.
 - `reachable()` has exactly the cells that people can walk to, after any edits, and `reachable_doors()` exactly the doors among them.
 - `obstacles` lists every obstacle and no false one, including the doors that would be cut off and the ways in that are missing. Their order, and that none is listed twice, are only tested.
-- `build` succeeds exactly when there's no obstacle. It then adds the solid cells to `built` and just the cells of its preview to `door`, and leaves the layers otherwise alone. A refused building changes nothing, and comes with its obstacles.
+- `build` succeeds exactly when there's no obstacle. It then adds the solid cells to `built` and just the cells of its preview to `door`, makes each dug cell water and takes it out of `land`, `level` and `road`, and leaves the layers otherwise alone. A refused building changes nothing, and comes with its obstacles.
+- `build` never changes the terrain of the square, or of a cell that's already built on.
 - Once `build` accepts a building, each of its entrances is a door that people can walk to. If it has possible doors, it took one, and people can walk to that too.
 - `preview` lists just the plain doors, the entrances and the first possible door that serves, in reading order, or nothing if there's an obstacle.
 - `paint`, `erase` and `set_layer` change just the cells that they're given. They refuse exactly what doesn't fit the map, and then change nothing.
@@ -128,10 +143,10 @@ These are slower:
 
 **Which of the fitting sites a survey withholds for the sake of a door or a way in is only tested,** both for a new survey and after a `refresh` or a `choose`. A mistake there would light up a site that `build` then refuses, or hide one that it would accept. It couldn't cut a door off, or let in a building with no way in, since `build` reads nothing of a survey. These tests check it:
 - On small random towns, the masks are compared with a model that works a cell at a time (src/model.tests), and with a new survey after random edits.
-- test/long_games.stet plays 24 games of 200 turns, on maps of up to 330 by 330 and one of 1100 by 960, with footprints of up to 24 by 16. It plays 12 more with ways in, of which the one on the large map has 30 turns. In each turn it compares all the masks with a new survey's, and an area of them with `obstacles`. To play more, give it their number.
-- On maps of 1024 by 1024, test/large_maps.stet builds and refreshes, and checks samples of the sites against a plain flood of the whole map.
+- test/long_games.stet plays 24 games of 200 turns, on maps of up to 330 by 330 and one of 1100 by 960, with footprints of up to 24 by 16. It plays 12 more with ways in, of which the one on the large map has 30 turns, and test/digging_games.stet plays 12 like those with dug cells. In each turn they compare all the masks with a new survey's, and an area of them with `obstacles`. To play more, give either script their number.
+- On maps of 1024 by 1024, test/large_maps.stet builds and refreshes, and checks samples of the sites against a plain flood of the whole map. test/large_moats.stet does the same for a pond and a moat.
 - On maps of 2048 by 2048, test/spells.stet plays the benchmark's spell, and compares a digest of its answers with that of the package's first version.
 
-Speed is only tested. On maps of 2048 by 2048, test/frame_times.sh plays games with floods, rivers and walls, with and without ways in, and checks that no `refresh` or `choose` takes more than twice as long as a new survey, plus about half a frame.
+Speed is only tested. On maps of 2048 by 2048, test/frame_times.sh plays games with floods, rivers and walls, with and without ways in or moats, and checks that no `refresh` or `choose` takes more than twice as long as a new survey, plus about half a frame.
 
 Indexes, sums and the `require` lines of helpers are checked at run time, where the compiler couldn't prove them safe. The longer lemmas are in src/proofs/, and `stet doc FILE --code` prints a file without its proofs.
