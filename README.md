@@ -120,12 +120,12 @@ These are slower:
 - An edit to `land`, `road` or `built` also updates the reachable cells. That's at least 40 ns for one cell, and a flood of the map if it opens or cuts off much of it. So load a map with `set_layer`.
 
 ## What's proved and what's tested
-`stet prove` proves the following for every town, footprint and order of calls. The proofs cover the calls that return, so that none panics or runs forever is only tested.
+`stet prove` proves the following for every town, footprint and order of calls. The proofs are about calls that return. It's only tested that no call panics or runs forever.
 
 **Towns**
 - No building that `build` accepts cuts a door off: each door that people could walk to from the square, they still can. A walk is defined a step at a time (src/walks.stet), from the layers alone.
 - `reachable()` has exactly the cells that people can walk to, after any edits, and `reachable_doors()` exactly the doors among them.
-- `obstacles` lists every obstacle and no false one, including the doors that would be cut off and the ways in that are missing. Their order, and that none is listed twice, are only tested.
+- `obstacles` lists every obstacle, including the doors that would be cut off and the ways in that are missing, and no false one. It's only tested that they're in order, with none listed twice.
 - `build` succeeds exactly when there's no obstacle. It then adds the solid cells to `built` and just the cells of its preview to `door`, makes each dug cell water and takes it out of `land`, `level` and `road`, and leaves the layers otherwise alone. A refused building changes nothing, and comes with its obstacles.
 - `build` never changes the terrain of the square, or of a cell that's already built on.
 - Once `build` accepts a building, each of its entrances is a door that people can walk to. If it has possible doors, it took one, and people can walk to that too.
@@ -133,20 +133,22 @@ These are slower:
 - `paint`, `erase` and `set_layer` change just the cells that they're given. They refuse exactly what doesn't fit the map, and then change nothing.
 
 **Surveys**
-- `fitting` has exactly the sites where every cell of the turned footprint has what it needs and nothing is in the way, where a possible door only needs to be on the map. That holds of the town that the survey last saw, after any `refresh` or `choose`, so those masks always match a full recalculation.
-- Every site that's offered is one of those, so none hangs over an edge or wraps around one.
+- `fitting` has exactly the sites where every cell of the turned footprint has what it needs and nothing is in the way. For this, a possible door only has to be on the map.
+- After any `refresh` or `choose`, `fitting` matches a full recalculation for the town that the survey last saw.
+- Every site that's offered is in `fitting`, so none hangs over an edge or wraps around one.
 - `nearest` returns an offered site, no offered site in the rotations that were asked for is nearer, and ties go as NOTES.md says. It returns none only if none is offered.
 
 **Footprints and bitboards**
 - `turned` puts each tile where the rotation should, and adds none. `Footprint.new` keeps the tiles that it's given, and refuses only an empty list or two tiles on one cell. Reading a picture is only tested.
-- In both kinds of storage, a bitboard reads back what was written, and `count`, `cells` and `row` agree with `has`. For `Bitboard.of`, that's only proved for the closures that this repository passes it, apart from those that change something, as drawing a random number does.
+- A bitboard of any size reads back what was written, and `count`, `cells` and `row` agree with `has`.
+- `Bitboard.of` sets just the cells that its closure picks. That's proved for this repository's closures that change nothing, and not for yours.
 
-**Which of the fitting sites a survey withholds for the sake of a door or a way in is only tested,** both for a new survey and after a `refresh` or a `choose`. A mistake there would light up a site that `build` then refuses, or hide one that it would accept. It couldn't cut a door off, or let in a building with no way in, since `build` reads nothing of a survey. These tests check it:
+**It's only tested that a survey offers a site exactly when `build` would accept it.** The unproved part is which fitting sites it withholds because they'd cut off a door or have no way in, whether the survey is new or has had a `refresh` or a `choose`. A mistake there would light up a site that `build` then refuses, or hide one that it would accept. It couldn't cut a door off, or let in a building with no way in, since `build` reads nothing of a survey. These tests check it:
 - On small random towns, the masks are compared with a model that works a cell at a time (src/model.tests), and with a new survey after random edits.
 - test/long_games.stet plays 24 games of 200 turns, on maps of up to 330 by 330 and one of 1100 by 960, with footprints of up to 24 by 16. It plays 12 more with ways in, of which the one on the large map has 30 turns, and test/digging_games.stet plays 12 like those with dug cells. In each turn they compare all the masks with a new survey's, and an area of them with `obstacles`. To play more, give either script their number.
 - On maps of 1024 by 1024, test/large_maps.stet builds and refreshes, and checks samples of the sites against a plain flood of the whole map. test/large_moats.stet does the same for a pond and a moat.
 - On maps of 2048 by 2048, test/spells.stet plays the benchmark's spell, and compares a digest of its answers with that of the package's first version.
 
-Speed is only tested. On maps of 2048 by 2048, test/frame_times.sh plays games with floods, rivers and walls, with and without ways in or moats, and checks that no `refresh` or `choose` takes more than twice as long as a new survey, plus about half a frame.
+Speed is only tested. On maps of 2048 by 2048, test/frame_times.sh plays games with floods, rivers and walls, with and without ways in or moats, and checks that no `refresh` or `choose` takes more than twice as long as a new survey, plus about half a frame. It only compares those times with each other, so no test checks that a call fits in a frame.
 
 Indexes, sums and the `require` lines of helpers are checked at run time, where the compiler couldn't prove them safe. The longer lemmas are in src/proofs/, and `stet doc FILE --code` prints a file without its proofs.
