@@ -110,6 +110,37 @@ test "digging a door cuts it off, unless it's cut off already or on the square" 
   expect terrain_at(town, 5, 0) == [:water] and town.layer(:door).has(5, 0)
 }
 
+test "a pond can't drown a door that a flood has cut off" {
+  var town = level_meadow(6, 3)
+  town.build(Footprint.parse("Ld"), Site { x: 2, y: 1 })
+  (pond, site, flood) = (Footprint.parse("~"), Site { x: 3, y: 1 }, Area { x: 1, y: 0, height: 3 })
+  expect town.obstacles(pond, site) == [Obstacle { x: 3, y: 1, reason: :covers_door }]
+
+  town.erase(:land, flood)
+  expect town.obstacles(pond, site) == [Obstacle { x: 3, y: 1, reason: :covers_door }]
+  expect town.build(pond, site) fails Refused { .. }
+  expect town.layer(:water).count() == 0
+  survey = Survey.new(town, pond)
+  expect survey.fitting(:north).count() == 12 and survey.sites(:north) == survey.fitting(:north)
+
+  town.paint(:land, flood)
+  expect listed(town.reachable_doors()) == [(3, 1)]
+}
+
+test "a dug door is blamed as covered, and those beyond it as cut off" {
+  var town = level_meadow(5, 1)
+  for x in [2, 4] { town.paint(:door, Area { x, y: 0 }) }
+  pond = Footprint.parse("~")
+  expect town.obstacles(pond, Site { x: 2, y: 0 }) == [
+    Obstacle { x: 2, y: 0, reason: :covers_door },
+    Obstacle { x: 4, y: 0, reason: :cuts_off_door },
+  ]
+
+  survey = Survey.new(town, pond)
+  expect listed(survey.fitting(:north)) == [(1, 0), (3, 0)]
+  expect Rotation.all.all(rotation => survey.sites(rotation).count() == 0)
+}
+
 test "a moat can't shut off its own way in" {
   (town, site) = (level_meadow(6, 6), Site { x: 1, y: 1 })
   expect town.obstacles(Footprint.parse("~~~~\n~L{each("!", "*")}~\n~~~~"), site)
