@@ -113,6 +113,11 @@ pub fn Town.build(edit self, footprint: Footprint, site: Site) fails Refused {
     }
   }
 
+  // No door is dug or built on, even if nobody can reach it for now.
+  claim every layer: Layer, x: Int, y: Int {
+    if (old self).holds(:door, x, y) { @holds(layer, x, y) == (old self).holds(layer, x, y) }
+  }
+
   // No door that could be reached is lost.
   claim every door: Cell {
     if (old self).holds(:door, door.x, door.y) and (old self).can_reach(door) { @can_reach(door) }
