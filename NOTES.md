@@ -1,7 +1,7 @@
 # Notes
 
 ## Open questions
-- May a dug cell lie on an existing door? The ticket for dug cells doesn't forbid it, but nobody could walk to that door afterward, which rule 2 does forbid. So if the door can be reached now, the site fits but is refused, with `cuts_off_door` at the door. A door that's already cut off may be dug, and stays in the `door` layer. If that should be refused too, a dug cell could be blamed with `covers_door` on any door, as a solid one is.
+None.
 
 ## Rules that must always hold
 1. A site is offered exactly when every cell of the footprint has what it needs there, nothing is in the way, no door would be cut off, and the building would have its way in. That's exactly when building there would succeed.
@@ -14,6 +14,7 @@
 8. The preview names exactly the doors that building at that site gives it.
 9. An accepted building turns exactly its dug cells into water, and leaves the terrain of every other cell as it was. A refused building digs nothing.
 10. The square is never dug.
+11. No accepted building digs a cell that has a door, whether or not people can reach it.
 
 ## Other rules
 - A building has its way in if, once it stands, people can walk to every entrance, and at least one of its possible doors serves, if it has any. One serves if it has the terrain that it needs, isn't on a building, and can be walked to.
@@ -22,7 +23,7 @@
 - `no_way_in` is given for each entrance on the map that couldn't be reached, and for each possible door on the map if none serves. It's judged as if the building stood, whatever else is wrong there. These come last, together in reading order.
 - Nobody can walk on a dug cell, even where it was a road or a bridge. So a pond or a moat counts like a wall in judging which doors would be cut off, and whether the building has its way in.
 - A plain door (`d` or `e`) needn't be reachable, so `build` accepts a house whose plain door is walled in.
-- A door that's already cut off refuses no site, apart from those that would put a solid cell on it. So a door can be walled in or dug during a flood, and stay cut off after it.
+- A door that's already cut off refuses no site, apart from those that would put a solid or a dug cell on it. So a door can be walled in during a flood, and stay cut off after it.
 - Buildings may share a door, and the town doesn't count how many do.
 - Only `build` protects doors. `paint`, `erase` and `set_layer` do as they're told, even if that cuts one off.
 - To demolish a building, erase its cells from `built` and its doors from `door`, but keep any door that another building shares. The town doesn't remember which possible door a building took, so keep its preview from just before it was built. Its dug cells stay water until they're repainted.

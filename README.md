@@ -42,7 +42,7 @@ People walk up, down, left and right, on the square, and on land or road that is
 | and is a possible door | `*` | | | | `+` |
 | and is dug | | `~` | | | |
 
-A footprint may have courtyards and separate parts. None of its cells may be on a building, apart from possible doors, and those that are built on may not be on a door or the square. A `Site` is a rotation, and the top left cell of the box around the turned footprint.
+A footprint may have courtyards and separate parts. None of its cells may be on a building, apart from possible doors, and those that are built on or dug may not be on a door or the square. A `Site` is a rotation, and the top left cell of the box around the turned footprint.
 
 A plain door needn't be reachable. To require a way in, use either or both of these, which in a list of tiles have the roles `entrance` and `possible_door`:
 - An **entrance** is a door that people must be able to walk to from the square once the building stands.
@@ -50,7 +50,7 @@ A plain door needn't be reachable. To require a way in, use either or both of th
 
 A site that lacks its way in has obstacles with the reason `no_way_in`.
 
-A **dug** cell is part of a pond or a moat, as in `LL~`. Building turns it into ordinary water, which isn't land, level, road or built. In a list of tiles it has the role `dug` and any needs, which are judged before building, so a moat that needs nothing can run into a river. It may not be on the square. Nobody can walk on it afterward, so a site is refused if its dug cells would cut off a door or its way in. Digging a door that people can reach counts as cutting it off.
+A **dug** cell is part of a pond or a moat, as in `LL~`. Building turns it into ordinary water, which isn't land, level, road or built. In a list of tiles it has the role `dug` and any needs, which are judged before building, so a moat that needs nothing can run into a river. It may not be on the square, or on any door, even one that's cut off. Nobody can walk on it afterward, so a site is refused if its dug cells would cut off a door or its way in.
 
 ## Calls
 | Call | What it does |
@@ -99,7 +99,7 @@ Footprints that need a way in take longer to survey, and their refreshes keep to
 
 On an open meadow of that size, such a bridge takes 4 ms to refresh for `LL/!.`. On the largest map it took up to 2 seconds, and that program peaked at 4 GB.
 
-A dug cell costs as much to survey as a solid one, plus a pass to rule out the sites that would dig a door. That pass added up to 8 ms to a new survey, and `choose` repeats it. Refreshes keep to the same limits. These times are for the first dozen with a moat around each (`tmp/play 20 moats`), on a busy Intel Xeon where the spells without moats took 175 and 121 ms.
+A dug cell costs as much to survey as a solid one, and refreshes keep to the same limits. These times are for the first dozen with a moat around each (`tmp/play 20 moats`), on a busy Intel Xeon where the spells without moats took 175 and 121 ms.
 
 | With a moat | Lakes, woods and villages | Scattered trees |
 |-|-|-|
@@ -127,7 +127,7 @@ These are slower:
 - `reachable()` has exactly the cells that people can walk to, after any edits, and `reachable_doors()` exactly the doors among them.
 - `obstacles` lists every obstacle, including the doors that would be cut off and the ways in that are missing, and no false one. It's only tested that they're in order, with none listed twice.
 - `build` succeeds exactly when there's no obstacle. It then adds the solid cells to `built` and just the cells of its preview to `door`, makes each dug cell water and takes it out of `land`, `level` and `road`, and leaves the layers otherwise alone. A refused building changes nothing, and comes with its obstacles.
-- `build` never changes the terrain of the square, or of a cell that's already built on.
+- `build` never changes the terrain of the square, of a cell that's already built on, or of one that has a door, even if that's cut off.
 - Once `build` accepts a building, each of its entrances is a door that people can walk to. If it has possible doors, it took one, and people can walk to that too.
 - `preview` lists just the plain doors, the entrances and the first possible door that serves, in reading order, or nothing if there's an obstacle.
 - `paint`, `erase` and `set_layer` change just the cells that they're given. They refuse exactly what doesn't fit the map, and then change nothing.

@@ -12,10 +12,9 @@ import ./bitboard { Bitboard }
 import ./bits
 import ./entry { Doorway, Entry }
 import ./footprint { Footprint }
-import ./geometry { Area, Cell, Rect, Strip }
+import ./geometry { Cell, Rect, Strip }
 import ./grid { Block, Grid, both, either, is_clear, lanes, rows_in, without }
 import ./hazards { Hazards }
-import ./plan { rectangles_of }
 import ./ring { broken_rings }
 import ./town { Town }
 import ./walls { Judge, Outline }
@@ -48,15 +47,8 @@ inline fn Patch.set(edit self, part: Size, sites: Block, fits: Block) {
 }
 
 // The barriers of a turned footprint, in the forms that the tests need. `box` is the smallest
-// rectangle around them, and `bay_bounds` that around the box's other cells. `dug` covers those
-// that are dug.
-internal type Mass {
-  box: Rect,
-  bay_bounds: Rect?,
-  bays: Bays?,
-  outline: Outline,
-  internal readonly dug: List<Area>,
-}
+// rectangle around them, and `bay_bounds` that around the box's other cells.
+internal type Mass { box: Rect, bay_bounds: Rect?, bays: Bays?, outline: Outline }
 
 // Returns none for a shape with no barriers, which is in nobody's way.
 internal fn Mass.new(shape: Footprint) -> Mass? {
@@ -69,7 +61,6 @@ internal fn Mass.new(shape: Footprint) -> Mass? {
     bay_bounds: bounds,
     bays: if bounds is some(rect) { Bays.new(shape, box, rect) } else { none },
     outline: Outline.new(shape, box),
-    dug: rectangles_of(shape.tiles, tile => tile.role is :dug),
   }
 }
 
@@ -107,34 +98,8 @@ internal inline fn Access.renew_if_worn(edit self, town: Town) {
   }
 }
 
-// Adds to `found` those of the offered sites in a rectangle that would dig a door that can be
-// reached. The sites have to be within a patch, and keep the footprint on the map.
-internal simd fn Access.find_dug_doors(
-  self,
-  mass: Mass,
-  offered: Bitboard,
-  sites: Rect,
-  edit found: List<Strip>,
-) {
-  simd512.enable()
-  if not @hazards.endpoints.may_have(mass.box.swept_over(sites), true) { return }
-
-  x = @hazards.open.word_start(sites.left)
-  for part, all in blocks_of(offered, x, sites) {
-    if is_clear(all) { continue }
-    y = sites.top + part * lanes
-    var digging = [u64(0); lanes]
-    for area in mass.dug {
-      digging = either(digging, any_in_box(@hazards.endpoints, x, y, area.rect()))
-    }
-
-    lost = both(all, digging)
-    bits.each_set(0, rows_in(lost), row => found.push(Strip.at(x, y + row, lost[row])))
-  }
-}
-
 // Adds to `blocked` those of the fitting sites in a rectangle that would cut a door off. The sites
-// have to be within a patch, keep the footprint on the map, and dig no door that can be reached.
+// have to be within a patch, and keep the footprint on the map.
 internal simd fn Access.screen(
   edit self,
   mass: Mass,

@@ -96,18 +96,19 @@ test "a pond can't take the last way to a door, even if that's a bridge" {
     == [Obstacle { x: 4, y: 2, reason: :cuts_off_door }]
 }
 
-test "digging a door cuts it off, unless it's cut off already or on the square" {
+test "no door may be dug, even if it's cut off already or on the square" {
   var town = town_of("SDDD^D")
   town.paint(:door, town.square)
   expect town.obstacles(Footprint.parse("~L~"), Site { x: 0, y: 0 }) == [
     Obstacle { x: 0, y: 0, reason: :covers_square },
+    Obstacle { x: 0, y: 0, reason: :covers_door },
     Obstacle { x: 1, y: 0, reason: :covers_door },
-    Obstacle { x: 2, y: 0, reason: :cuts_off_door },
+    Obstacle { x: 2, y: 0, reason: :covers_door },
     Obstacle { x: 3, y: 0, reason: :cuts_off_door },
   ]
 
-  town.build(Footprint.parse("~"), Site { x: 5, y: 0 })
-  expect terrain_at(town, 5, 0) == [:water] and town.layer(:door).has(5, 0)
+  expect town.build(Footprint.parse("~"), Site { x: 5, y: 0 }) fails Refused { .. }
+  expect terrain_at(town, 5, 0) == [:land, :level]
 }
 
 test "a pond can't drown a door that a flood has cut off" {
@@ -181,12 +182,12 @@ test "building changes the terrain of just its dug cells, and loses no door" (se
   }
 }
 
-test "a site that would dig a door or the way to one fits, but isn't offered" {
+test "a site that would dig the way to a door fits, but isn't offered" {
   var town = town_of("S.D.^D")
   (pond, hut) = (Footprint.parse("~"), Footprint.parse("L"))
   var survey = Survey.new(town, pond)
-  expect listed(survey.fitting(:north)) == [(1, 0), (2, 0), (3, 0), (5, 0)]
-  expect listed(survey.sites(:north)) == [(3, 0), (5, 0)]
+  expect listed(survey.fitting(:north)) == [(1, 0), (3, 0)]
+  expect listed(survey.sites(:north)) == [(3, 0)]
 
   // A bridge brings the far door within reach, while the pond is chosen or while it's remembered.
   town.paint(:road, Area { x: 4, y: 0 })
@@ -197,7 +198,7 @@ test "a site that would dig a door or the way to one fits, but isn't offered" {
 
   town.erase(:road, Area { x: 4, y: 0 })
   survey.refresh(town)
-  expect listed(survey.sites(:north)) == [(3, 0), (5, 0)]
+  expect listed(survey.sites(:north)) == [(3, 0)]
 }
 
 test "one door rules out just the sites that would dig it, however large the pond" {

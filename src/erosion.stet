@@ -163,11 +163,8 @@ inline fn load(edit words: [u64], stride: Size, demand: Demand, town: Town, cell
     town.layer(:road).merge_rows_into(edit words, stride, cells, :intersection)
   }
 
-  if demand.is_solid {
-    town.layer(:door).merge_rows_into(edit words, stride, cells, :difference)
-  }
-
   if not demand.is_barrier { return }
+  town.layer(:door).merge_rows_into(edit words, stride, cells, :difference)
   clear(edit words, stride, town.square.rect().within(cells).moved(-cells.left, -cells.top))
 }
 

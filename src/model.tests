@@ -88,22 +88,22 @@ fn obstacles_under(town: Town, cells: [(Int, Int, Tile)]) -> List<Obstacle> {
 }
 
 fn faults(town: Town, x: Int, y: Int, tile: Tile) -> List<Reason> {
-  (needs, is_solid) = (tile.needs, tile.role == :solid)
+  (needs, is_barrier) = (tile.needs, tile.role == :solid or tile.role == :dug)
   checks: [(Bool, Reason); 7] = [
     (needs.land and not town.layer(:land).has(x, y), :lacks(:land)),
     (needs.water and not town.layer(:water).has(x, y), :lacks(:water)),
     (needs.level and not town.layer(:level).has(x, y), :lacks(:level)),
     (needs.road and not town.layer(:road).has(x, y), :lacks(:road)),
     (town.layer(:built).has(x, y), :occupied),
-    ((is_solid or tile.role == :dug) and is_square(town, x, y), :covers_square),
-    (is_solid and town.layer(:door).has(x, y), :covers_door),
+    (is_barrier and is_square(town, x, y), :covers_square),
+    (is_barrier and town.layer(:door).has(x, y), :covers_door),
   ]
 
   checks.filter(check => check.0).map(check => check.1)
 }
 
 fn lost_doors(town: Town, cells: [(Int, Int, Tile)]) -> List<Obstacle> {
-  covered = with_role(cells, :solid)
+  covered = with_role(cells, :solid) + with_role(cells, :dug)
   (before, after) = (reachable(town, []), reachable_after(town, cells))
   var found = List<Obstacle>()
   for index in 0..before.size {

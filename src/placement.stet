@@ -233,14 +233,13 @@ inline fn Town.object_to(self, tile: Tile, x: Int, y: Int, edit obstacles: List<
   if @layer(:built).has(x, y) { obstacles.push(Obstacle { x, y, reason: :occupied }) }
   if not tile.role.is_barrier() { return }
   if @square.has(x, y) { obstacles.push(Obstacle { x, y, reason: :covers_square }) }
-  if tile.role is not :solid { return }
   if @layer(:door).has(x, y) { obstacles.push(Obstacle { x, y, reason: :covers_door }) }
 }
 
 fn lack(layer: Layer, x: Int, y: Int) -> Obstacle { Obstacle { x, y, reason: :lacks(layer) } }
 
-// Returns the cells that can be reached now, and couldn't with the building there. That includes
-// those that it would dig, but not those that it would be built on.
+// Returns the cells that can be reached now, and couldn't with the building there, apart from those
+// that it would dig or be built on.
 fn Town.cells_cut_off(self, turned: Footprint, site: Site) -> List<Strip> {
   spec before = ground_in(@layers, @square)
   spec after = @ground_around(turned.tiles, site)
@@ -248,27 +247,16 @@ fn Town.cells_cut_off(self, turned: Footprint, site: Site) -> List<Strip> {
   claim every cell: Cell {
     is_listed(result, cell.x, cell.y)
       == (@can_reach(cell)
-        and not has_role_at(turned.tiles, :solid, cell.x - site.x, cell.y - site.y)
+        and not has_barrier_at(turned.tiles, cell.x - site.x, cell.y - site.y)
         and not is_reached(after, @square, cell))
   }
 
   claim @are_cut_off(turned.tiles, site, result)
 
-  proof one_role_to_a_cell(turned)
   proof tiles_are_in_order(turned)
   covered = @reached_under(turned.strips_of(tile => tile.role.is_barrier()), site)
   proof ground_changed(@reached, before, after, @square, largest_map)
-  beyond = cut_off_by(@reached, @square, covered, proof_only(after))
-  if not turned.tiles.any(tile => tile.role is :dug) { return beyond }
-  beyond + @reached_under(turned.strips_of(tile => tile.role is :dug), site)
-}
-
-proof fn one_role_to_a_cell(footprint: Footprint) {
-  claim every x: Int, y: Int {
-    not (has_role_at(footprint.tiles, :solid, x, y) and has_role_at(footprint.tiles, :dug, x, y))
-  }
-
-  tiles_are_in_order(footprint)
+  cut_off_by(@reached, @square, covered, proof_only(after))
 }
 
 // Adds an obstacle for each entrance that couldn't be reached, and for each possible door if none
@@ -476,13 +464,13 @@ pub spec fn Town.would_reach(self, tiles: [Tile], site: Site, x: Int, y: Int) ->
     and is_reached(@ground_around(tiles, site), @square, Cell { x, y })
 }
 
-// Whether a cell is a door that can be reached, and that the tiles would cut off without being
-// built on it. Digging it is one way to.
+// Whether a cell is a door that can be reached, and that the tiles would cut off without digging it
+// or being built on it.
 pub spec fn Town.loses_door(self, tiles: [Tile], site: Site, cell: Cell) -> Bool {
   ground = @ground_around(tiles, site)
   @holds(:door, cell.x, cell.y)
     and @can_reach(cell)
-    and not has_role_at(tiles, :solid, cell.x - site.x, cell.y - site.y)
+    and not has_barrier_at(tiles, cell.x - site.x, cell.y - site.y)
     and not is_reached(ground, @square, cell)
 }
 
@@ -523,7 +511,7 @@ pub spec fn Town.objects_to(self, tile: Tile, x: Int, y: Int, reason: Reason) ->
     :lacks(layer) => is_on_map and asks_for(tile, layer) and not @holds(layer, x, y)
     :occupied => @holds(:built, x, y)
     :covers_square => tile.role is :solid | :dug and @square.holds(x, y)
-    :covers_door => tile.role is :solid and @holds(:door, x, y)
+    :covers_door => tile.role is :solid | :dug and @holds(:door, x, y)
     :cuts_off_door | :no_way_in => false
   }
 }
@@ -538,12 +526,12 @@ pub spec fn asks_for(tile: Tile, layer: Layer) -> Bool {
   }
 }
 
-// People could walk to one of the tiles that aren't solid just if they can now, and it's not
+// People could walk to one of the tiles that aren't barriers just if they can now, and it's not
 // listed.
 spec fn Town.are_cut_off(self, tiles: [Tile], site: Site, cells: [Strip]) -> Bool {
   every tile in tiles {
     (x, y) = (site.x + tile.x, site.y + tile.y)
-    tile.role is :solid
+    tile.role is :solid | :dug
       or @would_reach(tiles, site, x, y) == (@reached.holds(x, y) and not is_listed(cells, x, y))
   }
 }
@@ -617,6 +605,5 @@ pub spec fn Town.is_clear_for(self, tile: Tile, x: Int, y: Int) -> Bool {
     and (not tile.needs.level or @holds(:level, x, y))
     and (not tile.needs.road or @holds(:road, x, y))
     and not @holds(:built, x, y)
-    and not (tile.role is :solid and @holds(:door, x, y))
-    and not (tile.role is :solid | :dug and @square.holds(x, y))
+    and not (tile.role is :solid | :dug and (@holds(:door, x, y) or @square.holds(x, y)))
 }

@@ -58,24 +58,18 @@ spec fn is_covered(areas: [Area], x: Int, y: Int) -> Bool {
 
 // What a tile asks of the cell that it lies on, for its footprint to fit. A possible door asks
 // nothing, not even that there's no building.
-internal data Demand { needs: Needs, is_solid: Bool, is_barrier: Bool, allows_building: Bool }
+internal data Demand { needs: Needs, is_barrier: Bool, allows_building: Bool }
 
 inline fn Demand.of(tile: Tile) -> Demand {
   claim every demand: Demand { demand.is_of(tile) == (demand == result) }
 
   allows_building = tile.role is :possible_door
   needs = if allows_building { Needs {} } else { tile.needs }
-  Demand {
-    needs,
-    is_solid: tile.role is :solid,
-    is_barrier: tile.role.is_barrier(),
-    allows_building,
-  }
+  Demand { needs, is_barrier: tile.role.is_barrier(), allows_building }
 }
 
 internal spec fn Demand.is_of(self, tile: Tile) -> Bool {
   @needs == (if tile.role is :possible_door { Needs {} } else { tile.needs })
-    and @is_solid == (tile.role is :solid)
     and @is_barrier == (tile.role is :solid | :dug)
     and @allows_building == (tile.role is :possible_door)
 }

@@ -267,11 +267,6 @@ internal simd fn Sites.sift(edit self, sites: Rect, entry: Entry, town: Town) {
   }
 }
 
-// The same, for some sites that would dig a door.
-internal inline fn Sites.rule_out(edit self, strips: [Strip]) {
-  @offered.fill_strips(strips, false)
-}
-
 // Stops offering some sites.
 internal inline fn Sites.withhold(edit self, strips: [Strip]) {
   @offered.fill_strips(strips, false)

@@ -155,25 +155,10 @@ fn Survey.screen(edit self, cells: Rect) {
   }
 }
 
-// Of the sites that touch a rectangle, rules out those that the cells under the footprint settle:
-// their way in is of no use in any case, or they'd dig a door that can be reached.
+// Of the sites that touch a rectangle, rules out those whose way in is of no use in any case.
 fn Survey.sift(edit self, cells: Rect) {
   for index, edit sites in @masks {
-    all = sites.touching(cells)
-    if @design.entries[index] is some(entry) { sites.sift(all, entry, @town) }
-
-    mass = @design.masses[index] else continue
-    if mass.dug.is_empty() or all.is_empty() { continue }
-    var digging = List<Strip>()
-    for top in all.top..all.bottom by patch_height {
-      for left in all.left.round_down(64)..all.right by 64 {
-        patch = Rect.at(left, top, 64, patch_height).within(all)
-        @access.find_dug_doors(mass, sites.offered, patch, edit digging)
-      }
-
-      sites.rule_out(digging)
-      digging.clear()
-    }
+    if @design.entries[index] is some(entry) { sites.sift(sites.touching(cells), entry, @town) }
   }
 }
 

@@ -72,7 +72,8 @@ fn check_site(survey: Survey, town: Town, doors: [Cell], site: Site) {
   }
 
   covered = cells_with(:solid, survey.footprint, site, town)
-  reached = plain_flood(town, covered + cells_with(:dug, survey.footprint, site, town))
+    + cells_with(:dug, survey.footprint, site, town)
+  reached = plain_flood(town, covered)
   kept = Set.of(doors.filter(door => reached[door.y * town.width + door.x]) + covered)
   listed = obstacles.filter(found => found.reason is :cuts_off_door)
   if listed.map(found => Cell { x: found.x, y: found.y })

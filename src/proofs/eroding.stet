@@ -294,7 +294,7 @@ spec fn meets(town: Town, demand: Demand, x: Int, y: Int) -> Bool {
     and (not demand.needs.level or town.holds(:level, x, y))
     and (not demand.needs.road or town.holds(:road, x, y))
     and (demand.allows_building or not town.holds(:built, x, y))
-    and not (demand.is_solid and town.holds(:door, x, y))
+    and not (demand.is_barrier and town.holds(:door, x, y))
     and not (demand.is_barrier and town.square.holds(x, y))
 }
 
