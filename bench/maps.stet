@@ -1,6 +1,6 @@
 // Made-up maps of any size, which are the same on every run.
 import random
-import sitefit { Area, Bitboard, Town }
+import sitefit { Area, Bitboard, Layer, Town }
 
 // A country has lakes, hills, woods, roads and villages. A thicket has a tree on one cell in 25 and
 // doors all over. In a maze every cell is in a corridor, which is the hardest case.
@@ -13,6 +13,16 @@ pub fn make(kind: Kind, side: Int) -> Town {
     :country => lay_country(edit town, edit rng)
     :thicket => lay_thicket(edit town, edit rng)
     :maze => lay_maze(edit town, edit rng)
+  }
+
+  town
+}
+
+// It's all level land, with nothing on it.
+pub fn meadow(side: Int) -> Town {
+  var town = Town.new(side, side, Area { x: side / 2, y: side / 2, width: 4, height: 4 })
+  for layer in [Layer.land, Layer.level] {
+    town.paint(layer, Area { x: 0, y: 0, width: side, height: side })
   }
 
   town
