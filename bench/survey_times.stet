@@ -1,4 +1,5 @@
 // Checks that a footprint is never much slower to survey than a simpler one of its kind.
+import random
 import sitefit { Footprint, Site, Survey, Town }
 
 import ./maps
@@ -49,8 +50,47 @@ fn drag_out_a_wall(edit referee: Referee) {
   }
 }
 
+// These have room for other people's doors within their boxes.
+type Wall = diagonal | corner | round | closed | broken
+
+fn Wall.of_side(self, side: Int, seed: Int) -> Footprint {
+  var rng = random.new(seed)
+  drawn(side, (x, y) => {
+    is_rim = min(x, y) == 0 or max(x, y) == side - 1
+    from_middle = ((2 * x + 1 - side).pow(2) + (2 * y + 1 - side).pow(2)).isqrt()
+    is_wall = match self {
+      :diagonal => x == y
+      :corner => min(x, y) == 0
+      :round => side - 3 <= from_middle < side and x != side / 2
+      :closed => is_rim
+      :broken => is_rim and rng.chance(0.9)
+    }
+
+    if is_wall { 'L' } else { '.' }
+  })
+}
+
+// Each wall has at most 1.6 times as many cells in its box as the last.
+fn grow_each_wall(edit referee: Referee) {
+  town = scattered_houses(512)
+  for kind in Wall.all {
+    var last = Survey.new(town, kind.of_side(16, 0)), side = 16
+    while side < 130 {
+      side += side / 4
+      wall = kind.of_side(side, side)
+      referee.check_time(
+        "a {kind} wall of {side}",
+        () => time_to_survey(last, town, wall),
+        () => 4 * time_to_survey(last, town, last.footprint),
+      )
+      last = Survey.new(town, wall)
+    }
+  }
+}
+
 fn main() -> u8 {
   var referee = Referee.new()
   drag_out_a_wall(edit referee)
+  grow_each_wall(edit referee)
   if referee.faults == 0 { 0 } else { 1 }
 }
