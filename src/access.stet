@@ -12,6 +12,7 @@ import ./bitboard { Bitboard }
 import ./bits
 import ./entry { Doorway, Entry }
 import ./footprint { Footprint }
+import ./frame { Frame, FrameFlood }
 import ./geometry { Cell, Rect, Strip }
 import ./grid { Block, Grid, both, either, is_clear, lanes, rows_in, without }
 import ./hazards { Hazards }
@@ -47,8 +48,15 @@ inline fn Patch.set(edit self, part: Size, sites: Block, fits: Block) {
 }
 
 // The barriers of a turned footprint, in the forms that the tests need. `box` is the smallest
-// rectangle around them, and `bay_bounds` that around the box's other cells.
-internal type Mass { box: Rect, bay_bounds: Rect?, bays: Bays?, outline: Outline }
+// rectangle around them, and `bay_bounds` that around the box's other cells. `wide_bays` is for
+// those that are too wide to be `bays`.
+internal type Mass {
+  box: Rect,
+  bay_bounds: Rect?,
+  bays: Bays?,
+  wide_bays: Frame?,
+  outline: Outline,
+}
 
 // Returns none for a shape with no barriers, which is in nobody's way.
 internal fn Mass.new(shape: Footprint) -> Mass? {
@@ -56,10 +64,16 @@ internal fn Mass.new(shape: Footprint) -> Mass? {
   var box = (try barriers.first()).bounds()
   for strip in barriers { box = box.joined(strip.bounds()) }
   bounds = bay_bounds(barriers, box)
+  bays = if bounds is some(rect) { Bays.new(shape, box, rect) } else { none }
   Mass {
     box,
     bay_bounds: bounds,
-    bays: if bounds is some(rect) { Bays.new(shape, box, rect) } else { none },
+    bays,
+    wide_bays: if bays is none and bounds is some(rect) {
+      Frame.new(shape, box, rect.grown(1))
+    } else {
+      none
+    },
     outline: Outline.new(shape, box),
   }
 }
@@ -76,6 +90,7 @@ internal type Access {
   flood: BayFlood = BayFlood.new(),
   places: List<Place> = [],
   approach_flood: ApproachFlood = ApproachFlood.new(),
+  frame_flood: FrameFlood = FrameFlood.new(),
 }
 
 internal fn Access.new(town: Town) -> Access { Access { hazards: Hazards.new(town) } }
@@ -174,7 +189,13 @@ inline fn Access.find_stranded(
   edit doubtful: Patch,
 ) {
   bays = mass.bays else {
-    doubtful = holding
+    for part, sites in holding.blocks {
+      if is_clear(sites) { continue }
+      (stranded, lost) = @stranded_in_wide_bays(mass, x, y + part * lanes, sites)
+      shut_in.set(part, lost, sites)
+      doubtful.set(part, without(stranded, lost), sites)
+    }
+
     return
   }
 
@@ -189,6 +210,41 @@ inline fn Access.find_stranded(
     has_square = around_square.has(Cell { x: x + place.bit, y: y + place.row })
     if stranded is :shut_in and not has_square { shut_in.add(place) } else { doubtful.add(place) }
   })
+}
+
+// Of some sites in the block from (x, y), returns those where an endpoint in a bay may have no way
+// out, and those of them where it has none. A few sites are quicker to judge than to flood.
+inline fn Access.stranded_in_wide_bays(
+  edit self,
+  mass: Mass,
+  x: Int,
+  y: Int,
+  sites: Block,
+) -> (Block, Block) {
+  clear = [u64(0); lanes]
+  frame = mass.wide_bays else return (sites, clear)
+  if sites.sum(row => row.count_ones()) * mass.outline.judging_cost() < frame.cost() {
+    return (sites, clear)
+  }
+
+  bays = frame.rect.grown(-1)
+  @frame_flood.start(frame, @hazards, x, y, sites)
+  stranded = @frame_flood.misses(@hazards.endpoints, bays, x, y)
+  if is_clear(stranded) { return (clear, clear) }
+
+  // A door that's shut in with the square may still be reached from it.
+  @frame_flood.add_cups(frame, stranded)
+  lost = @frame_flood.misses(@hazards.endpoints, bays, x, y)
+  (stranded, without(lost, @with_square_in(mass.box, x, y)))
+}
+
+// Returns the sites of the block from (x, y) at which a part of the footprint has the square.
+inline fn Access.with_square_in(self, part: Rect, x: Int, y: Int) -> Block {
+  around = Rect.at(@hazards.square.x, @hazards.square.y, 1, 1).sites_touching(part)
+  var sites = [u64(0); lanes]
+  if around.within(Rect.at(x, y, 64, lanes)).is_empty() { return sites }
+  for row in 0..lanes { sites[row] = around.bits_at(x, y + row) }
+  sites
 }
 
 // A building that's in one piece closes any loop with a single wall. That can't be an island,
@@ -258,13 +314,8 @@ inline fn Access.reaching(
   var outcome = @approach_flood.run(doorway.approach, @hazards, x, y, sites)
 
   // The square may be shut in too, with the doorway or without it.
-  around_square =
-    Rect.at(@hazards.square.x, @hazards.square.y, 1, 1).sites_touching(doorway.approach.bounds)
-  if not around_square.within(Rect.at(x, y, 64, lanes)).is_empty() {
-    for row in 0..lanes {
-      outcome.doubtful[row] |= sites[row] & around_square.bits_at(x, y + row)
-    }
-  }
+  with_square = both(sites, @with_square_in(doorway.approach.bounds, x, y))
+  outcome.doubtful = either(outcome.doubtful, with_square)
 
   suspects = either(outcome.doubtful, both(outcome.escaped, pinched))
   var open = either(outcome.escaped, suspects)

@@ -85,8 +85,8 @@ test "on a larger map, a site is offered just when it has no obstacles" (seed: u
 }
 
 // Returns a wall with a few gaps, around a courtyard that has a few posts.
-fn random_courtyard(edit rng: random.Rng) -> Footprint {
-  (width, height) = (3 + rng.below(32), 3 + rng.below(8))
+fn random_courtyard(edit rng: random.Rng, width: Int) -> Footprint {
+  height = 3 + rng.below(8)
   rows = List.filled_by(height, y => {
     List
       .filled_by(width, x => {
@@ -99,18 +99,29 @@ fn random_courtyard(edit rng: random.Rng) -> Footprint {
   Footprint.parse(rows.join("\n"))
 }
 
+// Nothing is built in it, so a footprint that needs nothing fits at most sites.
+fn random_wood(edit rng: random.Rng, width: Int, height: Int) -> Town {
+  var town = random_town_of(edit rng, width, height)
+  town.erase(:built, Area { x: 0, y: 0, width, height })
+  town
+}
+
 test "so it is for a large courtyard" (seed: u64) {
   var rng = random.new(seed)
-  var town = random_town_of(edit rng, 60 + rng.below(45), 12)
-  town.erase(:built, Area { x: 0, y: 0, width: town.width, height: town.height })
-  expect agrees_with_obstacles(town, random_courtyard(edit rng), :north)
+  town = random_wood(edit rng, 60 + rng.below(45), 12)
+  expect agrees_with_obstacles(town, random_courtyard(edit rng, 3 + rng.below(32)), :north)
+}
+
+test "and for one that's too wide for a batch, among trees" (seed: u64) {
+  var rng = random.new(seed)
+  town = random_wood(edit rng, 70 + rng.below(70), 14)
+  expect agrees_with_obstacles(town, random_courtyard(edit rng, 31 + rng.below(36)), :north)
 }
 
 test "and for one with ways in, which may be in the wall, inside it or outside" (seed: u64) {
   var rng = random.new(seed)
-  var town = random_town_of(edit rng, 40 + rng.below(35), 16)
-  town.erase(:built, Area { x: 0, y: 0, width: town.width, height: town.height })
-  courtyard = random_courtyard(edit rng)
+  town = random_wood(edit rng, 40 + rng.below(35), 16)
+  courtyard = random_courtyard(edit rng, 3 + rng.below(32))
   var tiles = courtyard.tiles.map(tile => Tile { ..tile, x: tile.x + 1, y: tile.y + 1 })
   for _ in 0..=rng.below(3) {
     (x, y) = (rng.below(courtyard.width + 2), rng.below(courtyard.height + 2))
@@ -168,7 +179,7 @@ test "a door is followed out of a bay that winds to and fro" {
   expect agrees_with_obstacles(town, Footprint.parse(coil), :north)
 }
 
-test "a courtyard that's wider than a word, or too large to flood, still shuts doors in" {
+test "a courtyard that's wider than a word still shuts doors in" {
   (width, height) = each((70, 4), (131, 3), (68, 68))
   side = "#" + ".".repeat(width - 2) + "#\n"
   yard = Footprint.parse("#".repeat(width) + "\n" + side.repeat(height - 2) + "#".repeat(width))
