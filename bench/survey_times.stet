@@ -1,15 +1,17 @@
 // Checks that a footprint is never much slower to survey than a simpler one of its kind.
 import random
-import sitefit { Footprint, Site, Survey, Town }
+import sitefit { Footprint, Site, Survey, Tile, Town }
 
 import ./maps
 import ./timing { Referee, time_of }
 
-// Draws a square picture. The closure gives the symbol at (x, y).
-fn drawn(side: Int, symbol_at: fn(Int, Int) -> Char) -> Footprint {
+const well = Footprint.parse("L")
+
+// The closure gives the symbol at (x, y) of a picture.
+fn drawn(width: Int, height: Int, symbol_at: fn(Int, Int) -> Char) -> Footprint {
   var picture = ""
-  for y in 0..side {
-    for x in 0..side { picture.push_char(symbol_at(x, y)) }
+  for y in 0..height {
+    for x in 0..width { picture.push_char(symbol_at(x, y)) }
     picture.push('\n')
   }
 
@@ -17,7 +19,7 @@ fn drawn(side: Int, symbol_at: fn(Int, Int) -> Char) -> Footprint {
 }
 
 fn diagonal_wall(side: Int) -> Footprint {
-  drawn(side, (x, y) => if x == y { 'L' } else { '.' })
+  drawn(side, side, (x, y) => if x == y { 'L' } else { '.' })
 }
 
 fn scattered_houses(side: Int) -> Town {
@@ -55,7 +57,7 @@ type Wall = diagonal | corner | round | closed | broken
 
 fn Wall.of_side(self, side: Int, seed: Int) -> Footprint {
   var rng = random.new(seed)
-  drawn(side, (x, y) => {
+  drawn(side, side, (x, y) => {
     is_rim = min(x, y) == 0 or max(x, y) == side - 1
     from_middle = ((2 * x + 1 - side).pow(2) + (2 * y + 1 - side).pow(2)).isqrt()
     is_wall = match self {
@@ -88,9 +90,85 @@ fn grow_each_wall(edit referee: Referee) {
   }
 }
 
+// Holds a footprint to four times its form with one doorway, when it's surveyed, first chosen and
+// chosen again. Returns its survey, once it has been chosen again.
+fn compare_doorways(
+  edit referee: Referee,
+  name: Str,
+  town: Town,
+  many: Footprint,
+  one: Footprint,
+) -> Survey {
+  var survey = Survey.new(town, well), simple = copy survey
+  referee.check_time(
+    "surveying {name}",
+    () => time_to_survey(survey, town, many),
+    () => 4 * time_to_survey(simple, town, one),
+  )
+
+  for call in ["choosing", "going back to"] {
+    survey.choose(well)
+    simple.choose(well)
+    referee.check_time(
+      "{call} {name}",
+      () => time_of(survey, spare => spare.choose(many)),
+      () => 4 * time_of(simple, spare => spare.choose(one)),
+    )
+    survey.choose(many)
+    simple.choose(one)
+  }
+
+  survey
+}
+
+fn is_doorway(tile: Tile) -> Bool { tile.role is :entrance | :possible_door }
+
+fn with_first_doorway(footprint: Footprint) -> Footprint {
+  first = footprint.tiles.first_where(is_doorway) else panic("it has a doorway")
+  Footprint.new(footprint.tiles.filter(tile => not is_doorway(tile) or tile == first))
+}
+
+// Its walls that need nothing are dug instead.
+fn moated(footprint: Footprint) -> Footprint {
+  Footprint.new(footprint.tiles.map(tile => {
+    if tile.role is :solid and not tile.needs.land { Tile { ..tile, role: :dug } } else { tile }
+  }))
+}
+
+fn moated_keep(doorway_at: fn(Int, Int) -> Char) -> Footprint {
+  moated(drawn(24, 16, (x, y) => {
+    if (x is 0 | 23 or y is 0 | 15) and (x, y) != (12, 15) { return '#' }
+    if x is 8..=15 and y is 6..=9 { 'L' } else { doorway_at(x, y) }
+  }))
+}
+
+fn offer_many_doors(edit referee: Referee) {
+  town = maps.make(:country, 2048)
+  yard = drawn(24, 16, (x, y) => {
+    if (x, y) == (12, 15) { return '_' }
+    if x is 0 | 23 or y is 0 | 15 { '#' } else if x is 1 | 22 or y is 1 | 14 { '*' } else { '.' }
+  })
+
+  keep = moated_keep((x, y) => {
+    if (x is 8..=15 and y is 5 | 10) or (x is 7 | 16 and y is 6..=9) { '*' } else { '.' }
+  })
+
+  plain_keep = moated_keep((x, y) => if (x, y) == (12, 10) { '!' } else { '.' })
+  for (name, many, sites, one, sites_with_one) in [
+    ("the yard", yard, 7_385_755, with_first_doorway(yard), 6_037_728),
+    ("the keep", keep, 4_059_446, plain_keep, 4_014_410),
+  ] {
+    referee.check_count(name, Survey.new(town, many), sites)
+    referee.check_count("{name} with one doorway", Survey.new(town, one), sites_with_one)
+    chosen = compare_doorways(edit referee, name, town, many, one)
+    referee.check_count("{name}, chosen again,", chosen, sites)
+  }
+}
+
 fn main() -> u8 {
   var referee = Referee.new()
   drag_out_a_wall(edit referee)
   grow_each_wall(edit referee)
+  offer_many_doors(edit referee)
   if referee.faults == 0 { 0 } else { 1 }
 }
