@@ -91,19 +91,20 @@ fn grow_each_wall(edit referee: Referee) {
 }
 
 // Holds a footprint to four times its form with one doorway, when it's surveyed, first chosen and
-// chosen again. Returns its survey, once it has been chosen again.
+// chosen again, and `slack` more. Returns its survey, once it has been chosen again.
 fn compare_doorways(
   edit referee: Referee,
   name: Str,
   town: Town,
   many: Footprint,
   one: Footprint,
+  slack: Int = 0,
 ) -> Survey {
   var survey = Survey.new(town, well), simple = copy survey
   referee.check_time(
     "surveying {name}",
     () => time_to_survey(survey, town, many),
-    () => 4 * time_to_survey(simple, town, one),
+    () => 4 * time_to_survey(simple, town, one) + slack,
   )
 
   for call in ["choosing", "going back to"] {
@@ -112,7 +113,7 @@ fn compare_doorways(
     referee.check_time(
       "{call} {name}",
       () => time_of(survey, spare => spare.choose(many)),
-      () => 4 * time_of(simple, spare => spare.choose(one)),
+      () => 4 * time_of(simple, spare => spare.choose(one)) + slack,
     )
     survey.choose(many)
     simple.choose(one)
@@ -165,10 +166,48 @@ fn offer_many_doors(edit referee: Referee) {
   }
 }
 
+// Returns a wall or a moat with a gateway to the south, and dozens or hundreds of doorways inside.
+// It may have a keep there too, and some of them may be entrances.
+fn random_compound(edit rng: random.Rng) -> Footprint {
+  (width, height) = (rng.between(14, 36), rng.between(12, 20))
+  (gate, has_keep) = (rng.between(1, width - 2), rng.chance(0.5))
+  (doorways, entrances) = ([0.1, 0.3, 1.0][rng.below(3)], [0.0, 0.0, 0.1, 1.0][rng.below(4)])
+  compound = drawn(width, height, (x, y) => {
+    depth = min(min(x, width - 1 - x), min(y, height - 1 - y))
+    if depth == 0 {
+      return if (x, y) == (gate, height - 1) { '_' } else { '#' }
+    }
+
+    if depth > 4 and has_keep { return 'L' }
+    if not rng.chance(doorways) { '.' } else if rng.chance(entrances) { '!' } else { '*' }
+  })
+
+  if rng.chance(0.5) { moated(compound) } else { compound }
+}
+
+// Each doorway takes a little time to lay out and to sift by, so these get a frame more.
+fn offer_random_compounds(edit referee: Referee) {
+  frame = 2 * timing.half_a_frame()
+  towns = [maps.make(:country, 512), maps.make(:thicket, 512), scattered_houses(512)]
+  for seed in 0..24 {
+    var rng = random.new(seed)
+    (town, many) = (towns[seed % towns.size], random_compound(edit rng))
+    _ = compare_doorways(
+      edit referee,
+      "compound {seed}",
+      town,
+      many,
+      with_first_doorway(many),
+      frame,
+    )
+  }
+}
+
 fn main() -> u8 {
   var referee = Referee.new()
   drag_out_a_wall(edit referee)
   grow_each_wall(edit referee)
   offer_many_doors(edit referee)
+  offer_random_compounds(edit referee)
   if referee.faults == 0 { 0 } else { 1 }
 }

@@ -1,7 +1,9 @@
 // Holds the time of one call to a limit that another call's time sets, so that a slower machine
 // passes too.
-import sitefit { Rotation, Survey }
+import sitefit { Footprint, Rotation, Survey }
 import unix
+
+import ./maps
 
 // Other programs can only add to a time, so a call that seems late gets this many tries.
 const most_tries = 7
@@ -12,6 +14,14 @@ pub fn time_of(survey: Survey, work: fn(edit Survey)) -> Int {
   start = unix.Process.read_clock(:thread)
   work(edit spare)
   (unix.Process.read_clock(:thread) - start) / 1000
+}
+
+// It's about as long as a hut's survey of the country map.
+pub fn half_a_frame() -> Int {
+  (country, hut) = (maps.make(:country, 2048), Footprint.parse("LLL\nLLL\n.d."))
+  start = Survey.new(country, hut)
+  times = List.filled_by(3, _ => time_of(start, survey => { survey = Survey.new(country, hut) }))
+  times.min() else panic("there are three")
 }
 
 pub type Referee { pub readonly faults: Int = 0 }
