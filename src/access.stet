@@ -26,6 +26,9 @@ internal const patch_height = 64
 // Less work than this takes too little time to be worth saving, however small the map is.
 const least_effort = 16_384
 
+// Roughly what it costs to look at a doorway for a block of sites, in the steps of judging one.
+const doorway_cost = 32
+
 // Some sites in up to 64 rows of one column of words. `rows` has a bit for each row with a site.
 type Patch {
   blocks: [Block; patch_height / lanes] = [[u64(0); lanes]; patch_height / lanes],
@@ -91,6 +94,7 @@ internal type Access {
   places: List<Place> = [],
   approach_flood: ApproachFlood = ApproachFlood.new(),
   frame_flood: FrameFlood = FrameFlood.new(),
+  leads: List<Lead> = [],
 }
 
 internal fn Access.new(town: Town) -> Access { Access { hazards: Hazards.new(town) } }
@@ -282,17 +286,12 @@ internal simd fn Access.screen_entry(
       [u64(0); lanes]
     }
 
-    var open = all, wanting = [u64(0); lanes]
-    for entrance in entry.entrances { open = @reaching(mass, entrance, x, y, open, pinched) }
-    if not entry.possible_doors.is_empty() { wanting = copy open }
-    for door in entry.possible_doors {
-      var usable = copy wanting
-      bits.each_set(0, rows_in(wanting), row => {
-        door.keep_usable(town, x, y + row, edit usable[row..row + 1])
-      })
-
-      if is_clear(usable) { continue }
-      wanting = without(wanting, @reaching(mass, door, x, y, usable, pinched))
+    candidates = Candidates { x, y, sites: all, pinched }
+    open = @search(mass, entry, :closed_entrance, town, candidates)
+    wanting = if entry.possible_doors.is_empty() {
+      [u64(0); lanes]
+    } else {
+      @search(mass, entry, :serving_door, town, Candidates { ..candidates, sites: open })
     }
 
     shut = either(without(all, open), wanting)
@@ -300,35 +299,178 @@ internal simd fn Access.screen_entry(
   }
 }
 
-// Of some sites in the block from (x, y) at which a doorway can be reached now, returns those where
-// it still could with the building there. `pinched` has those with a broken ring.
+// Some sites of the block from (x, y). `pinched` has those with a broken ring.
+data Candidates { x: Int, y: Int, sites: Block, pinched: Block }
+
+// One doorway of either kind settles a site: an entrance that the building cuts off, or a possible
+// door that serves.
+type Sought = closed_entrance | serving_door
+
+// Returns the sites at which no doorway is as sought. The first few usually settle them all, so
+// they're tried one at a time, until that has cost as much as trying the rest together would.
+inline fn Access.search(
+  edit self,
+  mass: Mass,
+  entry: Entry,
+  sought: Sought,
+  town: Town,
+  candidates: Candidates,
+) -> Block {
+  doorways = if sought is :closed_entrance { entry.entrances[..] } else { entry.possible_doors[..] }
+  var rest = candidates, spent = 0
+  for at, doorway in doorways {
+    if is_clear(rest.sites) { break }
+    if entry.frame is some(frame)
+        and (doorway.approach is none
+          or (at < doorways.size - 1 and spent > frame.cost() + doorway_cost * doorways.size)) {
+      return @search_together(mass, frame, doorways[at..], sought, town, rest)
+    }
+
+    usable = if sought is :closed_entrance {
+      rest.sites
+    } else {
+      usable_at(doorway, town, rest, rest.sites)
+    }
+
+    spent += doorway_cost
+    if is_clear(usable) { continue }
+    open = @reaching(mass, doorway, Candidates { ..rest, sites: usable }, edit spent)
+    rest.sites = if sought is :closed_entrance { open } else { without(rest.sites, open) }
+  }
+
+  rest.sites
+}
+
+inline fn usable_at(door: Doorway, town: Town, candidates: Candidates, sites: Block) -> Block {
+  var usable = copy sites
+  bits.each_set(0, rows_in(sites), row => {
+    door.keep_usable(town, candidates.x, candidates.y + row, edit usable[row..row + 1])
+  })
+
+  usable
+}
+
+// Of some sites at which a doorway can be reached now, returns those where it still could with the
+// building there. It adds the cost of finding out to `spent`.
 inline fn Access.reaching(
+  edit self,
+  mass: Mass,
+  doorway: Doorway,
+  candidates: Candidates,
+  edit spent: Int,
+) -> Block {
+  Candidates { x, y, sites, pinched } = candidates
+  approach = doorway.approach else panic("only a doorway with an approach is tried by itself")
+  outcome = @approach_flood.run(approach, @hazards, x, y, sites)
+
+  // The square may be shut in too, with the doorway or without it.
+  doubtful = either(outcome.doubtful, both(sites, @with_square_in(approach.bounds, x, y)))
+  judged = either(doubtful, both(outcome.escaped, pinched))
+  if is_clear(judged) {
+    spent += outcome.cost
+    return outcome.escaped
+  }
+
+  spent += outcome.cost + judged.sum(row => row.count_ones()) * mass.outline.judging_cost()
+  without(either(outcome.escaped, judged), @cut_off_at(mass, doorway, x, y, judged, doubtful))
+}
+
+// Judges some sites of the block from (x, y), and returns those where a doorway would be cut off.
+inline fn Access.cut_off_at(
   edit self,
   mass: Mass,
   doorway: Doorway,
   x: Int,
   y: Int,
   sites: Block,
-  pinched: Block,
+  doubtful: Block,
 ) -> Block {
-  var outcome = @approach_flood.run(doorway.approach, @hazards, x, y, sites)
-
-  // The square may be shut in too, with the doorway or without it.
-  with_square = both(sites, @with_square_in(doorway.approach.bounds, x, y))
-  outcome.doubtful = either(outcome.doubtful, with_square)
-
-  suspects = either(outcome.doubtful, both(outcome.escaped, pinched))
-  var open = either(outcome.escaped, suspects)
-  bits.each_set(0, rows_in(suspects), row => {
-    bits.each_set(0, suspects[row], bit => {
-      is_doubtful = ((outcome.doubtful[row] >> bit) & 1) == 1
+  var lost = [u64(0); lanes]
+  bits.each_set(0, rows_in(sites), row => {
+    bits.each_set(0, sites[row], bit => {
+      is_doubtful = ((doubtful[row] >> bit) & 1) == 1
       if @cuts_off_doorway(mass, doorway, x + bit, y + row, is_doubtful) {
-        open[row] ^= u64(1) << bit
+        lost[row] |= u64(1) << bit
       }
     })
   })
 
-  open
+  lost
+}
+
+// The sites at which a doorway still has to be judged, and those where it leads to open ground.
+data Lead { unsettled: Block, escaped: Block }
+
+// The same as `search`, by one flood that comes in from outside the box.
+simd fn Access.search_together(
+  edit self,
+  mass: Mass,
+  frame: Frame,
+  doorways: [Doorway],
+  sought: Sought,
+  town: Town,
+  candidates: Candidates,
+) -> Block {
+  simd512.enable()
+  Candidates { x, y, sites, pinched } = candidates
+  with_square = @with_square_in(mass.box, x, y)
+  @frame_flood.start(frame, @hazards, x, y, sites)
+  @leads.clear()
+  var rest = copy sites
+  for doorway in doorways {
+    escaped = without(@frame_flood.wet_at(doorway.cell()), with_square)
+    safe = without(both(rest, escaped), pinched)
+    @leads.push(Lead { unsettled: without(rest, safe), escaped })
+    if sought is :serving_door {
+      rest = without(rest, usable_at(doorway, town, candidates, safe))
+    }
+  }
+
+  if is_clear(rest) { return rest }
+
+  // A doorway that's still dry is shut in, though the square may be with it.
+  @frame_flood.add_cups(frame, rest)
+  for at, doorway in doorways {
+    possible = both(rest, either(@frame_flood.wet_at(doorway.cell()), with_square))
+    if sought is :closed_entrance {
+      rest = possible
+    } else {
+      @leads[at].unsettled = usable_at(doorway, town, candidates, possible)
+    }
+  }
+
+  @judge_leads(mass, doorways, sought, x, y, rest)
+}
+
+// Doorways that are joined within the frame fare alike. So each round judges one at each site, and
+// floods from it to pass over the others.
+inline fn Access.judge_leads(
+  edit self,
+  mass: Mass,
+  doorways: [Doorway],
+  sought: Sought,
+  x: Int,
+  y: Int,
+  sites: Block,
+) -> Block {
+  if @leads.all(lead => is_clear(both(lead.unsettled, sites))) { return sites }
+  @frame_flood.drain()
+  var rest = copy sites
+  loop {
+    var judged = [u64(0); lanes]
+    for at, doorway in doorways {
+      Lead { unsettled, escaped } = @leads[at]
+      next = without(both(unsettled, rest), either(judged, @frame_flood.wet_at(doorway.cell())))
+      if is_clear(next) { continue }
+      lost = @cut_off_at(mass, doorway, x, y, next, without(next, escaped))
+      rest = without(rest, if sought is :closed_entrance { lost } else { without(next, lost) })
+      judged = either(judged, next)
+      @frame_flood.pour(doorway.cell(), both(next, rest))
+    }
+
+    if is_clear(both(judged, rest)) { return rest }
+    @frame_flood.spread()
+  }
 }
 
 // As for a door, the islands only matter if the building has several pieces, or there's doubt.

@@ -1,6 +1,6 @@
 import random
 
-import ./footprint { Footprint, Role, Rotation, Tile }
+import ./footprint { Footprint, Needs, Role, Rotation, Tile }
 import ./geometry { Area }
 import ./model
 import ./samples { meadow, random_footprint, random_town, random_town_of, town_of }
@@ -130,6 +130,42 @@ test "and for one with ways in, which may be in the wall, inside it or outside" 
   }
 
   expect agrees_with_obstacles(town, Footprint.new(tiles), :north)
+}
+
+test "and for one with dozens of ways in, behind a wall with few gaps" (seed: u64) {
+  var rng = random.new(seed)
+  town = random_wood(edit rng, 30 + rng.below(50), 16)
+  courtyard = random_courtyard(edit rng, 4 + rng.below(12))
+  (inside, outside) = (rng.float(), rng.float() * [0.0, 0.5][rng.below(2)])
+  entrances = [0.0, 0.05, 1.0][rng.below(3)]
+  var tiles = courtyard.tiles.map(tile => Tile { ..tile, x: tile.x + 1, y: tile.y + 1 })
+  for y in 0..courtyard.height + 2 {
+    for x in 0..courtyard.width + 2 {
+      is_inside = 1 <= x <= courtyard.width and 1 <= y <= courtyard.height
+      if tiles.any(tile => tile.x == x and tile.y == y) { continue }
+      if not rng.chance(if is_inside { inside } else { outside }) { continue }
+      role: Role = if rng.chance(entrances) { :entrance } else { :possible_door }
+      tiles.push(Tile {
+        x,
+        y,
+        needs: Needs { road: role is :possible_door and rng.chance(0.5) },
+        role,
+      })
+    }
+  }
+
+  expect agrees_with_obstacles(town, Footprint.new(tiles), :north)
+}
+
+test "the last of many possible doors can be the only one that serves, around the square too" {
+  // The others need a road. With no gap in the wall, the square has to be in the yard.
+  (has_gap, last) = (each(false, true), each("*", "+"))
+  yard = "#".repeat(22) + "\n#" + "+".repeat(19) + last + "#\n#" + "+".repeat(20) + "#\n"
+  footprint = Footprint.parse(yard + (if has_gap { "#_" } else { "##" }) + "#".repeat(20))
+  var town = Town.new(60, 12, Area { x: 30, y: 5 })
+  town.paint(:land, Area { x: 0, y: 0, width: 60, height: 12 })
+  expect (Survey.new(town, footprint).sites(:north).count() > 0) == (last == "*")
+  expect agrees_with_obstacles(town, footprint, :north)
 }
 
 test "an entrance can be deep in an island's cup, which the building closes" {

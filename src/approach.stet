@@ -26,7 +26,7 @@ const no_way_out = Int.max_value()
 // the number of steps to leave it, and `bays` has a link to the first cell that it's joined to
 // there.
 internal type Yard {
-  box: Rect,
+  internal readonly box: Rect,
   barriers: Set<Cell>,
   distances: List<Int> = [],
   bays: List<Link> = [],
@@ -75,8 +75,9 @@ fn Yard.measure(edit self) {
 
 fn Yard.index(self, cell: Cell) -> Size { (cell.y - @box.top) * @box.width() + cell.x - @box.left }
 
-fn Yard.distance(self, cell: Cell) -> Int {
-  if @box.has(cell) { @distances[@index(cell)] } else { 0 }
+// The number of steps to leave the box from a cell, or 0 if the box is too large to measure.
+internal fn Yard.distance(self, cell: Cell) -> Int {
+  if @box.has(cell) and not @distances.is_empty() { @distances[@index(cell)] } else { 0 }
 }
 
 // Lists the cells of a shortest way out of the box, or none if the building shuts the first one in.
@@ -156,12 +157,14 @@ internal fn Approach.new(yard: Yard, doorway: Cell) -> Approach {
   }
 }
 
+internal fn Approach.way_length(self) -> Size { @ends[0] }
+
 // Roughly its size in memory, in strips.
 internal fn Approach.weight(self) -> Int { 4 * @steps.size + 2 * @gates.size }
 
 // The sites where the flood got to open ground, and those where it was still going. At the rest,
-// the doorway is shut in, though the square may be with it.
-internal data Outcome { escaped: Block, doubtful: Block }
+// the doorway is shut in, though the square may be with it. `cost` counts the flood's steps.
+internal data Outcome { escaped: Block, doubtful: Block, cost: Int = 0 }
 
 // Scratch space. For each step, it has the sites where the flood may go, where it would then be on
 // open ground, and where it has gone. `wet` ends with a clear block.
@@ -262,6 +265,8 @@ inline fn ApproachFlood.flood(
       spreading = either(spreading, fresh)
       outcome.escaped = either(outcome.escaped, both(fresh, @exits[at]))
     }
+
+    outcome.cost += end
 
     // A flood that a new layer has added nothing to has nowhere left to go.
     outcome.doubtful = without(spreading, outcome.escaped)

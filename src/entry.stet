@@ -2,36 +2,53 @@
 import ./approach { Approach, Yard }
 import ./bitboard { Bitboard }
 import ./bits { Merge }
-import ./footprint { Footprint, Needs, Role }
-import ./geometry { Cell }
+import ./footprint { Footprint, Needs, Tile }
+import ./frame { Frame }
+import ./geometry { Cell, Rect }
 import ./town { Town }
 
-// An entrance or a possible door.
-internal data Doorway { x: Size, y: Size, needs: Needs, approach: Approach }
+// An entrance or a possible door. One with no `approach` is left to the flood of the whole frame.
+internal data Doorway { x: Size, y: Size, needs: Needs, approach: Approach? }
 
-internal data Entry { entrances: List<Doorway>, possible_doors: List<Doorway> }
+internal inline fn Doorway.cell(self) -> Cell { Cell { x: @x, y: @y } }
+
+// Those with the shortest way out of the building's box are first. `frame` has them all, and the
+// cells around the box.
+internal data Entry { entrances: List<Doorway>, possible_doors: List<Doorway>, frame: Frame? }
 
 // Returns none for a shape that needs no way in.
 internal fn Entry.new(shape: Footprint) -> Entry? {
-  if not shape.tiles.any(tile => tile.role is :entrance | :possible_door) { return none }
+  tiles = shape.tiles.filter(tile => tile.role is :entrance | :possible_door)
+  if tiles.is_empty() { return none }
   yard = Yard.new(shape)
+  var bounds = yard.box.grown(1)
+  for tile in tiles { bounds = bounds.joined(Rect.at(tile.x, tile.y, 1, 1)) }
+
+  frame = Frame.new(shape, yard.box, bounds)
   Entry {
-    entrances: doorways(shape, yard, :entrance),
-    possible_doors: doorways(shape, yard, :possible_door),
+    entrances: doorways(tiles.filter(tile => tile.role is :entrance), yard, frame),
+    possible_doors: doorways(tiles.filter(tile => tile.role is :possible_door), yard, frame),
+    frame,
   }
 }
 
-fn doorways(shape: Footprint, yard: Yard, role: Role) -> List<Doorway> {
-  shape.tiles.filter(tile => tile.role == role).map(tile => {
-    approach = Approach.new(yard, Cell { x: tile.x, y: tile.y })
-    Doorway { x: tile.x, y: tile.y, needs: tile.needs, approach }
-  })
+// They only get approaches until following those would cost more than a flood of the frame.
+fn doorways(tiles: [Tile], yard: Yard, frame: Frame?) -> List<Doorway> {
+  var found = List<Doorway>(), steps = 0
+  for tile in tiles.sorted_by(tile => yard.distance(Cell { x: tile.x, y: tile.y })) {
+    is_far = frame is some(whole) and steps > whole.cost()
+    approach = if is_far { none } else { Approach.new(yard, Cell { x: tile.x, y: tile.y }) }
+    steps += approach?.way_length() else 0
+    found.push(Doorway { x: tile.x, y: tile.y, needs: tile.needs, approach })
+  }
+
+  found
 }
 
 // Roughly its size in memory, in strips.
 internal fn Entry.weight(self) -> Int {
-  @entrances.sum(entrance => entrance.approach.weight())
-    + @possible_doors.sum(door => door.approach.weight())
+  @entrances.sum(entrance => entrance.approach?.weight() else 0)
+    + @possible_doors.sum(door => door.approach?.weight() else 0)
 }
 
 // Scratch space for a row of sites.

@@ -113,7 +113,10 @@ internal simd fn FrameFlood.misses(self, cells: Grid, part: Rect, x: Int, y: Int
   missed
 }
 
-inline fn FrameFlood.drain(edit self) {
+internal inline fn FrameFlood.wet_at(self, cell: Cell) -> Block { @wet[@index(cell.x, cell.y)] }
+
+// Dries every cell, and keeps the ground.
+internal inline fn FrameFlood.drain(edit self) {
   size = @index(@rect.left, @rect.bottom + 1)
   @wet.grow_to(size, clear)
   @wet[..size].fill(clear)
@@ -122,7 +125,7 @@ inline fn FrameFlood.drain(edit self) {
 }
 
 // Wets a cell at some sites, if the flood may go there.
-inline fn FrameFlood.pour(edit self, cell: Cell, sites: Block) {
+internal inline fn FrameFlood.pour(edit self, cell: Cell, sites: Block) {
   index = @index(cell.x, cell.y)
   fresh = without(both(sites, @ground[index]), @wet[index])
   if is_clear(fresh) { return }
@@ -131,7 +134,7 @@ inline fn FrameFlood.pour(edit self, cell: Cell, sites: Block) {
 }
 
 // Goes down and up the rows until the flood can go no further.
-simd fn FrameFlood.spread(edit self) {
+internal simd fn FrameFlood.spread(edit self) {
   simd512.enable()
   (width, height) = (@rect.width(), @rect.height())
   var is_downward = true

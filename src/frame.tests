@@ -46,7 +46,7 @@ test "a frame's flood goes where a plain one does, first from open ground and th
     )
 
     for cell in cells_in(frame.rect) {
-      expect (((flood.wet[flood.index(cell.x, cell.y)][row] >> x) & 1) == 1) == expected.has(cell)
+      expect (((flood.wet_at(cell)[row] >> x) & 1) == 1) == expected.has(cell)
     }
   }
 }

@@ -67,11 +67,12 @@ fn random_footprint(edit rng: random.Rng) -> Footprint {
   Footprint.new(tiles)
 }
 
-// Makes entrances and possible doors of a few cells in the footprint's box or just outside it.
-fn with_ways_in(footprint: Footprint, edit rng: random.Rng) -> Footprint {
+// Makes entrances and possible doors of some cells in the footprint's box or just outside it. There
+// are fewer than the limit.
+fn with_ways_in(footprint: Footprint, edit rng: random.Rng, limit: Int = 5) -> Footprint {
   var tiles = footprint.tiles.map(tile => Tile { ..tile, x: tile.x + 2, y: tile.y + 2 })
   share_of_entrances = [0.0, 0.3, 1.0][rng.below(3)]
-  for _ in 0..rng.below(5) {
+  for _ in 0..rng.below(limit) {
     (x, y) = (rng.below(footprint.width + 4), rng.below(footprint.height + 4))
     needs = Needs {
       land: rng.chance(0.2),
@@ -99,7 +100,7 @@ fn with_dug_cells(footprint: Footprint, edit rng: random.Rng) -> Footprint {
   Footprint.new(tiles)
 }
 
-pub type Kind = plain | ways_in | digging
+pub type Kind = plain | ways_in | digging | many_ways_in
 
 // Makes one edit. The survey may be out of date, so a building may be refused.
 fn edit_town(edit town: Town, survey: Survey, earlier: Town, edit rng: random.Rng) {
@@ -174,6 +175,7 @@ fn play(edit rng: random.Rng, width: Int, height: Int, kind: Kind, turns: Int, e
       :plain => footprint
       :ways_in => with_ways_in(footprint, edit rng)
       :digging => with_dug_cells(with_ways_in(footprint, edit rng), edit rng)
+      :many_ways_in => with_ways_in(footprint, edit rng, 60)
     }
   })
 
