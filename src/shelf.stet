@@ -28,13 +28,15 @@ internal type Shelf { map: Rect, records: List<Record> = [] }
 
 internal fn Shelf.new(map: Rect) -> Shelf { Shelf { map } }
 
-// Drops the oldest records if there are too many, or they'd take more memory than four masks.
+// Drops the oldest records if there are too many, or they'd take more memory than four masks. One
+// that takes more by itself is likely the slowest to make again, so the last of those is kept too.
 internal fn Shelf.put(edit self, take record: Record) {
   room = @map.size() / 32 + 4096
-  if record.weight() > room { return }
+  if record.weight() > room { @records.retain(kept => kept.weight() <= room) }
   @records.push(record)
-  while @records.size > most_footprints or @records.sum(kept => kept.weight()) > room {
-    @records.remove(0)
+  if @records.size > most_footprints { @records.remove(0) }
+  while @records.map(kept => kept.weight()).filter(weight => weight <= room).sum() > room {
+    @records.remove(@records.find_where(kept => kept.weight() <= room) else panic("one is light"))
   }
 }
 
