@@ -3,7 +3,7 @@ import random
 import sitefit { Footprint, Site, Survey, Tile, Town }
 
 import ./maps
-import ./timing { Referee, time_of }
+import ./timing { Referee, time_of, time_to_survey }
 
 const well = Footprint.parse("L")
 
@@ -30,11 +30,6 @@ fn scattered_houses(side: Int) -> Town {
   }
 
   town
-}
-
-// `start` is any survey of the town.
-fn time_to_survey(start: Survey, town: Town, footprint: Footprint) -> Int {
-  time_of(start, survey => { survey = Survey.new(town, footprint) })
 }
 
 fn drag_out_a_wall(edit referee: Referee) {
@@ -143,8 +138,7 @@ fn moated_keep(doorway_at: fn(Int, Int) -> Char) -> Footprint {
   }))
 }
 
-fn offer_many_doors(edit referee: Referee) {
-  town = maps.make(:country, 2048)
+fn offer_many_doors(edit referee: Referee, town: Town) {
   yard = drawn(24, 16, (x, y) => {
     if (x, y) == (12, 15) { return '_' }
     if x is 0 | 23 or y is 0 | 15 { '#' } else if x is 1 | 22 or y is 1 | 14 { '*' } else { '.' }
@@ -187,7 +181,7 @@ fn random_compound(edit rng: random.Rng) -> Footprint {
 
 // Each doorway takes a little time to lay out and to sift by, so these get a frame more.
 fn offer_random_compounds(edit referee: Referee) {
-  frame = 2 * timing.half_a_frame()
+  frame = 2 * referee.half_frame
   towns = [maps.make(:country, 512), maps.make(:thicket, 512), scattered_houses(512)]
   for seed in 0..24 {
     var rng = random.new(seed)
@@ -204,10 +198,11 @@ fn offer_random_compounds(edit referee: Referee) {
 }
 
 fn main() -> u8 {
-  var referee = Referee.new()
+  country = maps.make(:country, 2048)
+  var referee = Referee.new(country)
   drag_out_a_wall(edit referee)
   grow_each_wall(edit referee)
-  offer_many_doors(edit referee)
+  offer_many_doors(edit referee, country)
   offer_random_compounds(edit referee)
   if referee.faults == 0 { 0 } else { 1 }
 }

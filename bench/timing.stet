@@ -1,9 +1,7 @@
 // Holds the time of one call to a limit that another call's time sets, so that a slower machine
 // passes too.
-import sitefit { Footprint, Rotation, Survey }
+import sitefit { Footprint, Rotation, Survey, Town }
 import unix
-
-import ./maps
 
 // Other programs can only add to a time, so a call that seems late gets this many tries.
 const most_tries = 7
@@ -16,31 +14,63 @@ pub fn time_of(survey: Survey, work: fn(edit Survey)) -> Int {
   (unix.Process.read_clock(:thread) - start) / 1000
 }
 
-// It's about as long as a hut's survey of the country map.
-pub fn half_a_frame() -> Int {
-  (country, hut) = (maps.make(:country, 2048), Footprint.parse("LLL\nLLL\n.d."))
-  start = Survey.new(country, hut)
-  times = List.filled_by(3, _ => time_of(start, survey => { survey = Survey.new(country, hut) }))
-  times.min() else panic("there are three")
+// `start` is any survey.
+pub fn time_to_survey(start: Survey, town: Town, footprint: Footprint) -> Int {
+  time_of(start, survey => { survey = Survey.new(town, footprint) })
 }
 
-pub type Referee { pub readonly faults: Int = 0 }
+// `half_frame` is the time for a hut's survey of the country map, which is about that long.
+pub type Referee { pub readonly half_frame: Int, pub readonly faults: Int = 0 }
 
-pub fn Referee.new() -> Referee { Referee {} }
+pub fn Referee.new(country: Town) -> Referee {
+  hut = Footprint.parse("LLL\nLLL\n.d.")
+  start = Survey.new(country, hut)
+  times = List.filled_by(3, _ => time_to_survey(start, country, hut))
+  Referee { half_frame: times.min() else panic("there are three") }
+}
 
-// The closures each time some work, and the best time of the first has to be within the second's.
-pub fn Referee.check_time(edit self, call: Str, time: fn() -> Int, limit: fn() -> Int) {
-  var least_time = Int.max_value(), least_limit = limit()
-  for _ in 0..most_tries {
-    (least_time, least_limit) = (min(least_time, time()), min(least_limit, limit()))
-    if least_time <= least_limit { return }
+// The closures each time some work. They take turns, since a shared machine's speed comes and goes.
+pub fn Referee.check_time(edit self, call: Str, time_call: fn() -> Int, time_limit: fn() -> Int) {
+  for tries in 1..=most_tries {
+    (time, limit) = (time_call(), time_limit())
+    if time <= limit { return }
 
-    // No noise is as great as this, and such a call may take long to repeat.
-    if least_time > 3 * least_limit and least_time > 1_000_000 { break }
+    // No noise is as great as that, and such a call takes long to repeat.
+    if tries == most_tries or time > max(3 * limit, 1_000_000) {
+      Log.line("{call} took {time} µs, and its limit is {limit}")
+      @faults += 1
+      return
+    }
   }
+}
 
-  Log.line("{call} took {least_time} µs, and its limit is {least_limit}")
-  @faults += 1
+// A refresh may take as long as a new survey, and half a frame more. The eighth is for noise.
+pub fn Referee.refresh(edit self, story: Str, edit survey: Survey, town: Town) {
+  slack = @half_frame
+  @check_time(
+    "{story}, refresh",
+    () => time_of(survey, spare => spare.refresh(town)),
+    () => time_to_survey(survey, town, survey.footprint) * 9 / 8 + slack,
+  )
+  survey.refresh(town)
+}
+
+// A choice may take twice as long as a new survey, and half a frame more. `town` is the one that
+// the survey last saw.
+pub fn Referee.choose(
+  edit self,
+  story: Str,
+  edit survey: Survey,
+  town: Town,
+  footprint: Footprint,
+) {
+  slack = @half_frame
+  @check_time(
+    "{story}, choose",
+    () => time_of(survey, spare => spare.choose(footprint)),
+    () => 2 * time_to_survey(survey, town, footprint) + slack,
+  )
+  survey.choose(footprint)
 }
 
 // Counts the offered sites in all four rotations together.
