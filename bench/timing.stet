@@ -80,3 +80,9 @@ pub fn Referee.check_count(edit self, name: Str, survey: Survey, expected: Int) 
   Log.line("{name} has {count} sites, and should have {expected}")
   @faults += 1
 }
+
+pub fn Referee.check_sites(edit self, story: Str, survey: Survey, full: Survey) {
+  if Rotation.all.all(rotation => survey.sites(rotation) == full.sites(rotation)) { return }
+  Log.line("{story}, the sites aren't a new survey's")
+  @faults += 1
+}
