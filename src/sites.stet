@@ -280,16 +280,17 @@ internal fn Sites.withheld(self) -> List<Strip> {
   all
 }
 
-// Offers every withheld site in a rectangle that fits.
-internal fn Sites.release(edit self, sites: Rect) {
-  if sites.is_empty() { return }
-  (first, end) = (sites.top / band_height, sites.bottom.ceil_div(band_height))
+// Offers every withheld site in a row of patches that fits. There's a patch for each word of the
+// bounds.
+internal fn Sites.release(edit self, bounds: Rect, patches: [Rect]) {
+  (first, end) = (bounds.top / band_height, bounds.bottom.ceil_div(band_height))
   for edit strips in @withheld_by_band[first..end] {
     invariant @offered.is_size_of(@fitting) and is_part_of(@offered, @fitting)
 
     for edit strip in strips {
       (x, y) = (Int(strip.x), Int(strip.y))
-      released = strip.bits & sites.bits_at(x, y)
+      patch = patches.get((x - bounds.left) >> 6) else continue
+      released = strip.bits & patch.bits_at(x, y)
       if released == 0 { continue }
       strip.bits ^= released
       @offered.fill_strip(Strip.at(x, y, released & @fitting.bits_at(x, y)), true)

@@ -1,13 +1,14 @@
 // All the sites for one footprint in one town, in every rotation.
-import ./access { Access, patch_height }
+import ./access { Access }
 import ./bitboard { Bitboard }
 import ./changes { Change, changed_cells }
 import ./design { Design }
 import ./erosion { Eroder }
-import ./fitting { are_exact, fit_everywhere, fits_are_on_map, refit, touching }
+import ./fitting { are_exact, fit_everywhere, fits_are_on_map, refit }
 import ./footprint { Footprint, Rotation, turns_agree }
 import ./geometry { Coordinate, Rect, Strip }
 import ./nearest
+import ./patches { patches_touching }
 import ./shelf { Record, Shelf }
 import ./sites { Sites }
 import ./town { Site, Town }
@@ -50,7 +51,7 @@ pub fn Survey.new(town: Town, take footprint: Footprint) -> Survey {
   var masks = List<Sites>(), eroder = Eroder.new()
   fit_everywhere(edit masks, design, town, edit eroder)
   var survey = Survey { town, footprint, access, design, masks, shelf, eroder }
-  survey.screen(town.rect())
+  survey.screen([town.rect()], [town.rect()])
   survey
 }
 
@@ -71,9 +72,7 @@ pub fn Survey.choose(edit self, take footprint: Footprint) {
   @footprint = footprint
   fit_everywhere(edit @masks, @design, @town, edit @eroder)
   for index, strips in withheld { @masks[index].withhold(strips) }
-  if not withheld.is_empty() { @sift(@town.rect()) }
-
-  for cells in stale { @screen(cells) }
+  @screen([@town.rect()], stale)
 }
 
 // Returns a record of a footprint about which nothing is known.
@@ -98,10 +97,9 @@ pub fn Survey.refresh(edit self, town: Town) {
   refit(edit @masks, @design, proof_only(@town), town, changed, edit @eroder)
   @town = town
   @access.update(town, changes.filter_map(change => change.window.map(_ => change.cells)))
-  for change in changes {
-    @screen(change.stale())
-    @shelf.spoil(change.stale())
-  }
+  stale = changes.map(change => change.stale())
+  @screen(changed, stale)
+  for cells in stale { @shelf.spoil(cells) }
 }
 
 fn Survey.start_again(edit self, town: Town) {
@@ -126,21 +124,24 @@ fn Survey.affordable_changes(self, town: Town, changed: [Rect]) -> List<Change>?
   changes
 }
 
-// Works out again which of the sites that touch a rectangle would cut a door off, or have no way
-// in.
-fn Survey.screen(edit self, cells: Rect) {
-  all = touching(@masks, cells) else return
-  for edit sites in @masks { sites.release(sites.touching(cells)) }
-  @sift(cells)
+// Works out again which of the sites that touch a `stale` rectangle would cut a door off, or have
+// no way in. Those that touch a `refitted` one haven't been sifted since they were found to fit.
+fn Survey.screen(edit self, refitted: [Rect], stale: [Rect]) {
+  rows = patches_touching(@masks, stale)
+  for row in rows {
+    for index, edit sites in @masks { sites.release(row.bounds, row.of_shape(index)) }
+  }
+
+  for cells in refitted { @sift(cells) }
 
   // The rotations take turns at each place, since their suspects are near the same walls.
   var blocked = List<Strip>()
-  for top in all.top..all.bottom by patch_height {
-    for left in all.left.round_down(64)..all.right by 64 {
+  for row in rows {
+    for column in 0..row.columns() {
       @access.renew_if_worn(@town)
       for index, edit sites in @masks {
         mass = @design.masses[index] else continue
-        patch = Rect.at(left, top, 64, patch_height).within(sites.touching(cells))
+        patch = row.of_shape(index)[column]
         if patch.is_empty() or sites.offered.count() == 0 { continue }
         @access.screen(mass, sites.offered, patch, edit blocked)
         sites.withhold(blocked)

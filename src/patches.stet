@@ -1,0 +1,60 @@
+// Cuts the sites that touch some rectangles into patches that don't overlap. However many of the
+// rectangles a site touches, it's then screened once, as it is in a new survey.
+import ./access { patch_height }
+import ./fitting { touching }
+import ./geometry { Rect }
+import ./sites { Sites }
+
+// The patches that lie side by side in `bounds`, which starts where a word does. For each shape in
+// turn, there's one for each word, and it may be empty.
+internal type PatchRow { internal readonly bounds: Rect, patches: List<Rect> }
+
+internal inline fn PatchRow.columns(self) -> Size { @bounds.width().ceil_div(64) }
+
+internal inline fn PatchRow.of_shape(self, shape: Size) -> [Rect] {
+  @patches[shape * @columns()..][..@columns()]
+}
+
+// A patch is the smallest rectangle around its share of the sites. The rows are in order.
+internal fn patches_touching(masks: [Sites], stale: [Rect]) -> List<PatchRow> {
+  reaches = stale.map(cells => touching(masks, cells) else Rect.at(0, 0, 0, 0))
+  var all = Rect.at(0, 0, 0, 0), rows = List<PatchRow>(), near = List<Rect>()
+  for reach in reaches { all = around(all, reach) }
+  for top in all.top..all.bottom by patch_height {
+    band = Rect { ..all, top, bottom: top + patch_height }
+    var bounds = Rect.at(0, 0, 0, 0)
+    near.clear()
+    for at, reach in reaches {
+      if reach.bottom <= band.top or reach.top >= band.bottom { continue }
+      bounds = around(bounds, reach.within(band))
+      near.push(stale[at])
+    }
+
+    if not near.is_empty() { rows.push(PatchRow.new(masks, near, bounds)) }
+  }
+
+  rows
+}
+
+fn PatchRow.new(masks: [Sites], stale: [Rect], bounds: Rect) -> PatchRow {
+  var row = PatchRow { bounds: Rect { ..bounds, left: bounds.left.round_down(64) }, patches: [] }
+  row.patches.grow_to(masks.size * row.columns(), Rect.at(0, 0, 0, 0))
+  for shape, sites in masks {
+    for cells in stale {
+      own = sites.touching(cells).within(bounds)
+      if own.is_empty() { continue }
+      for left in own.left.round_down(64)..own.right by 64 {
+        at = shape * row.columns() + (left - row.bounds.left) / 64
+        row.patches[at] =
+          around(row.patches[at], own.within(Rect { ..own, left, right: left + 64 }))
+      }
+    }
+  }
+
+  row
+}
+
+// Returns the smallest rectangle around the cells of both, either of which may be empty.
+inline fn around(a: Rect, b: Rect) -> Rect {
+  if a.is_empty() { b } else if b.is_empty() { a } else { a.joined(b) }
+}
