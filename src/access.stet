@@ -87,8 +87,6 @@ internal type Access {
   // The second leaves the islands out.
   judge: Judge = Judge.new(),
   trap_judge: Judge = Judge.new(),
-  // The cost of the sites judged since the last update, or none if there hasn't been one.
-  effort: Int? = none,
   // The rest is scratch space.
   flood: BayFlood = BayFlood.new(),
   places: List<Place> = [],
@@ -103,23 +101,44 @@ internal fn Access.new(town: Town) -> Access { Access { hazards: Hazards.new(tow
 internal fn Access.update(edit self, town: Town, changes: [Rect]) {
   if changes.is_empty() { return }
   @hazards.update(town, changes)
-  @judge.forget()
-  @trap_judge.forget()
-  @effort = 0
+  allowance = max(town.rect().size() / 8, least_effort)
+  @judge.forget(allowance)
+  @trap_judge.forget(allowance)
 }
 
 // An update never takes back a trap or a cup, so all the trees of a bank that was once out of reach
-// stay traps, and any number of sites may be suspects for no reason. So this starts again once
-// judging has cost about as much as that will. `town` has to be the one that it last saw.
-internal inline fn Access.renew_if_worn(edit self, town: Town) {
-  if @effort is some(effort) and effort > max(town.rect().size() / 8, least_effort) {
-    self = Access.new(town)
-  }
+// stay traps, and any number of sites may be suspects for no reason. So the judges give up once
+// they've cost about as much as starting again will, and then this does that and the work anew.
+inline fn Access.renewing(
+  edit self,
+  town: Town,
+  edit blocked: List<Strip>,
+  work: fn(edit Access, edit List<Strip>),
+) {
+  start = blocked.size
+  work(edit self, edit blocked)
+  if not @judge.has_given_up() and not @trap_judge.has_given_up() { return }
+  self = Access.new(town)
+  blocked.truncate(start)
+  work(edit self, edit blocked)
 }
 
 // Adds to `blocked` those of the fitting sites in a rectangle that would cut a door off. The sites
-// have to be within a patch, and keep the footprint on the map.
-internal simd fn Access.screen(
+// have to be within a patch, and keep the footprint on the map. `town` is the one that it last saw.
+internal fn Access.screen(
+  edit self,
+  mass: Mass,
+  town: Town,
+  fitting: Bitboard,
+  sites: Rect,
+  edit blocked: List<Strip>,
+) {
+  @renewing(town, edit blocked, (edit access, edit found) => {
+    access.find_lost_doors(mass, fitting, sites, edit found)
+  })
+}
+
+simd fn Access.find_lost_doors(
   edit self,
   mass: Mass,
   fitting: Bitboard,
@@ -254,7 +273,6 @@ inline fn Access.with_square_in(self, part: Rect, x: Int, y: Int) -> Block {
 // A building that's in one piece closes any loop with a single wall. That can't be an island,
 // unless there's doubt about an endpoint in its bays.
 simd fn Access.cuts_off_door(edit self, mass: Mass, x: Int, y: Int, is_doubtful: Bool) -> Bool {
-  if edit @effort is some(effort) { effort += mass.outline.judging_cost() }
   if mass.outline.is_one_piece and not is_doubtful {
     @trap_judge.cuts_off_door(@hazards, @hazards.open, mass.outline, x, y)
   } else {
@@ -264,7 +282,21 @@ simd fn Access.cuts_off_door(edit self, mass: Mass, x: Int, y: Int, is_doubtful:
 
 // Adds to `blocked` those of the offered sites in a rectangle at which the building would cut off
 // its own way in. The sites have to be within a patch, and to have been sifted.
-internal simd fn Access.screen_entry(
+internal fn Access.screen_entry(
+  edit self,
+  mass: Mass,
+  entry: Entry,
+  town: Town,
+  offered: Bitboard,
+  sites: Rect,
+  edit blocked: List<Strip>,
+) {
+  @renewing(town, edit blocked, (edit access, edit found) => {
+    access.find_lost_ways_in(mass, entry, town, offered, sites, edit found)
+  })
+}
+
+simd fn Access.find_lost_ways_in(
   edit self,
   mass: Mass,
   entry: Entry,
@@ -482,7 +514,6 @@ simd fn Access.cuts_off_doorway(
   y: Int,
   is_doubtful: Bool,
 ) -> Bool {
-  if edit @effort is some(effort) { effort += mass.outline.judging_cost() }
   cell = Cell { x: x + doorway.x, y: y + doorway.y }
   if mass.outline.is_one_piece and not is_doubtful {
     @trap_judge.cuts_off_cell(@hazards, @hazards.open, mass.outline, x, y, cell)

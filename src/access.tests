@@ -3,7 +3,7 @@ import random
 import ./footprint { Footprint, Needs, Role, Rotation, Tile }
 import ./geometry { Area }
 import ./model
-import ./samples { meadow, random_footprint, random_town, random_town_of, town_of }
+import ./samples { meadow, random_footprint, random_house, random_town, random_town_of, town_of }
 import ./survey { Survey }
 import ./town { Site }
 
@@ -283,9 +283,32 @@ test "a survey forgets the traps of a bank that was once out of reach, and keeps
   expect not access.hazards.open.has(100, 49)
   for left in [64, 128] {
     var blocked = List<Strip>()
-    access.screen(mass, survey.fitting(:north), Rect.at(left, 0, 64, 64), edit blocked)
-    access.renew_if_worn(town)
+    access.screen(mass, town, survey.fitting(:north), Rect.at(left, 0, 64, 64), edit blocked)
   }
 
   expect access.hazards.open.has(100, 49) and not access.hazards.open.has(20, 49)
+}
+
+test "judges that give up part of the way through a patch leave no wrong verdict" (seed: u64) {
+  var rng = random.new(seed)
+  town = random_town_of(edit rng, 30, 30)
+  shape = random_house(edit rng)
+  mass = Mass.new(shape) else return
+  entry = Entry.new(shape) else panic("it has a way in")
+  survey = Survey.new(town, shape)
+
+  var access = Access.new(town), sites = copy survey.fitting(:north), blocked = List<Strip>()
+  for cell in sites.cells() {
+    is_usable = entry.entrances.all(door => town.reached.has(cell.x + door.x, cell.y + door.y))
+    if not is_usable { sites.fill(Area { x: cell.x, y: cell.y }, false) }
+  }
+
+  patch = Rect.at(0, 0, 31 - shape.width, 31 - shape.height)
+  access.trap_judge.forget(rng.below(5000))
+  access.screen(mass, town, sites, patch, edit blocked)
+  access.judge.forget(rng.below(2000))
+  access.trap_judge.forget(rng.below(5000))
+  access.screen_entry(mass, entry, town, sites, patch, edit blocked)
+  sites.fill_strips(blocked, false)
+  expect sites == survey.sites(:north)
 }

@@ -160,6 +160,8 @@ internal inline fn run_starts(words: [u64], index: Size) -> u64 {
   words[index] & ~window(words[index - 1], words[index], 63)
 }
 
+internal inline fn count_runs(word: u64) -> Int { (word & ~(word <<% 1)).count_ones() }
+
 // Calls `visit` with the position of each set bit of word `index`, in order.
 internal inline fn each_set(index: Size, word: u64, visit: fn(Size)) {
   var rest = word

@@ -138,12 +138,11 @@ fn Survey.screen(edit self, refitted: [Rect], stale: [Rect]) {
   var blocked = List<Strip>()
   for row in rows {
     for column in 0..row.columns() {
-      @access.renew_if_worn(@town)
       for index, edit sites in @masks {
         mass = @design.masses[index] else continue
         patch = row.of_shape(index)[column]
         if patch.is_empty() or sites.offered.count() == 0 { continue }
-        @access.screen(mass, sites.offered, patch, edit blocked)
+        @access.screen(mass, @town, sites.offered, patch, edit blocked)
         sites.withhold(blocked)
         blocked.clear()
 

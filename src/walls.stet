@@ -35,6 +35,12 @@ import ./tour { Edge, Tour }
 const first_margin = 8
 const margin_growth = 3
 
+// Roughly what these cost, in the steps of `Outline.judging_cost`: a window's word or run, the tour
+// of one of its fences, and the posts that a doorway's ray crosses in one step.
+const run_cost = 3
+const tour_cost = 8
+const posts_in_a_step = 8
+
 // A corner of the grid has the position of the cell that's below it and to its right.
 data Fence { y: u16, first: u16, last: u16 }
 
@@ -205,6 +211,10 @@ inline fn Posts.side(self, fence: Size, ray: Ray) -> Bool {
   @tour.side(fence, @starts.before(ray.start), @starts.before(ray.end))
 }
 
+inline fn Posts.crossed_by(self, ray: Ray) -> Int {
+  @starts.before(ray.end) - @starts.before(ray.start)
+}
+
 // Two of these add up to nothing, since tallies are modulo 2^32.
 inline fn odd_tally(is_odd: Bool) -> u32 { u32(Int(is_odd)) << 31 }
 
@@ -269,13 +279,28 @@ inline fn Trial.touch(edit self, contact: Contact) -> Bool {
 }
 
 // Keeps the last window, since suspects come in crowds. `spent` counts the cells of those so far.
-// Its `posts` are only worked out if they're needed.
-internal type Judge { walls: Walls? = none, posts: Posts? = none, spent: Int = 0, trial: Trial }
+// Its `posts` are only worked out if they're needed. If it has an `allowance`, it gives up before
+// it takes more steps than that, and its verdicts mean nothing from then on.
+internal type Judge {
+  walls: Walls? = none,
+  posts: Posts? = none,
+  spent: Int = 0,
+  allowance: Int? = none,
+  trial: Trial,
+}
 
 internal fn Judge.new() -> Judge { Judge { trial: Trial { forest: Forest.new() } } }
 
 // This has to be called when the hazards change.
-internal fn Judge.forget(edit self) { (@walls, @posts, @spent) = (none, none, 0) }
+internal fn Judge.forget(edit self, allowance: Int) {
+  (@walls, @posts, @spent, @allowance) = (none, none, 0, allowance)
+}
+
+internal inline fn Judge.has_given_up(self) -> Bool { @allowance is some(left) and left < 0 }
+
+inline fn Judge.charge(edit self, steps: Int) {
+  if edit @allowance is some(left) { left -= steps }
+}
 
 // `open` has to be the same one of the hazards' grids each time, and its clear cells are the walls.
 // The building has to be on the map at this site, with no barrier on an endpoint or the square.
@@ -287,7 +312,8 @@ internal inline fn Judge.cuts_off_door(
   x: Int,
   y: Int,
 ) -> Bool {
-  @decide(hazards, open, outline.box.moved(x, y), (edit trial, walls, edit _posts) => {
+  @charge(outline.judging_cost())
+  @decide(hazards, open, outline.box.moved(x, y), false, (edit trial, walls, _) => {
     trial.run(walls, outline, x, y, corner => walls.rays.crossed(corner), (_, link) => link.gain)
   })
 }
@@ -302,19 +328,26 @@ internal inline fn Judge.cuts_off_cell(
   y: Int,
   cell: Cell,
 ) -> Bool {
-  @decide(hazards, open, outline.box.moved(x, y), (edit trial, walls, edit known) => {
-    if known is none { known = Posts.new(walls) }
+  var steps = outline.judging_cost()
+  is_cut_off = @decide(hazards, open, outline.box.moved(x, y), true, (edit trial, walls, known) => {
     posts = known else panic("the posts have been worked out")
     (own, square) = (walls.ray_from(cell), walls.ray_from(hazards.square))
+    crossed = posts.crossed_by(own) + posts.crossed_by(square)
     trial.run(
       walls,
       outline,
       x,
       y,
       corner => odd_tally(own.crosses(corner) != square.crosses(corner)),
-      (fence, _) => odd_tally(posts.side(fence, own) != posts.side(fence, square)),
+      (fence, _) => {
+        steps += 4 + crossed / posts_in_a_step
+        odd_tally(posts.side(fence, own) != posts.side(fence, square))
+      },
     )
   })
+
+  @charge(steps)
+  is_cut_off
 }
 
 // Tries ever larger windows around a building's box, until one gives a verdict.
@@ -323,13 +356,17 @@ inline fn Judge.decide(
   hazards: Hazards,
   open: Grid,
   box: Rect,
-  try_in: fn(edit Trial, Walls, edit Posts?) -> Verdict,
+  needs_posts: Bool,
+  try_in: fn(edit Trial, Walls, Posts?) -> Verdict,
 ) -> Bool {
   var margin = first_margin
   if not @sees(box.grown(1)) { @look_at(hazards, open, box.grown(margin)) }
   loop {
+    if needs_posts and @posts is none { @find_posts() }
+    if @has_given_up() { return true }
+
     walls = @walls else panic("a window has been looked at")
-    verdict = try_in(edit @trial, walls, edit @posts)
+    verdict = try_in(edit @trial, walls, @posts)
     if verdict is not :unknown { return verdict is :cuts_off_door }
     if @sees(hazards.map.grown(1)) { panic("only one wall is loose in a window of the whole map") }
 
@@ -338,17 +375,39 @@ inline fn Judge.decide(
   }
 }
 
+fn Judge.find_posts(edit self) {
+  if @has_given_up() { return }
+  @charge(tour_cost * (@walls?.links.size else panic("a window has been looked at")))
+  if not @has_given_up() and @walls is some(walls) { @posts = Posts.new(walls) }
+}
+
 inline fn Judge.sees(self, cells: Rect) -> Bool {
   @walls is some(walls) and walls.window.covers(cells)
 }
 
 // Once the windows have cost as much as the whole map would, it takes that.
 fn Judge.look_at(edit self, hazards: Hazards, open: Grid, cells: Rect) {
+  if @has_given_up() { return }
   whole = hazards.map.grown(1)
 
   // A row takes a whole number of words, with one bit to spare.
-  window = cells.widened(63 - cells.width() % 64).within(whole)
+  var window = cells.widened(63 - cells.width() % 64).within(whole)
   @spent += window.size()
+  if @spent > whole.size() { window = whole }
   (@walls, @posts) = (none, none)
-  @walls = Walls.new(hazards, open, if @spent > whole.size() { whole } else { window })
+  if @allowance is not none {
+    @charge(run_cost * (window.size() / 64 + runs_in(open, window)))
+  }
+
+  if not @has_given_up() { @walls = Walls.new(hazards, open, window) }
+}
+
+// Counts the runs of clear cells in each word of a rectangle.
+simd fn runs_in(grid: Grid, rect: Rect) -> Int {
+  var runs = 0
+  grid.each_word(rect, (index, cells) => {
+    runs += bits.count_runs(~grid.words[index] & cells.bits)
+  })
+
+  runs
 }
