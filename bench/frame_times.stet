@@ -77,6 +77,15 @@ fn open_a_bank_to_entrances(
   referee.refresh("after losing the bridges to entrances {width} from the edge", edit survey, town)
 }
 
+// No castle fits between these walls, and none of them has a corner, so a new survey is quick.
+fn settle_narrow_lanes(edit referee: Referee, take town: Town) {
+  town.set_layer(:built, Bitboard.of(side, side, (x, y) => x % 2 == 1 and y % 64 != 0))
+  for y in 0..side by 64 { town.paint(:door, Area { x: 0, y }) }
+  var survey = Survey.new(town, castle)
+  for y in 0..side by 64 { town.paint(:door, Area { x: 0, y, width: side }) }
+  referee.refresh("after settling narrow lanes", edit survey, town)
+}
+
 fn build_a_hundred(edit survey: Survey, take town: Town) {
   for turn in 0..100 {
     site = survey.nearest(turn * 20, turn * 20) else panic("the map has room")
@@ -154,6 +163,7 @@ fn main() -> u8 {
   settle_a_walled_quarter(edit referee, thicket)
   lose_all_bridges_but_one(edit referee, thicket)
   add_the_first_doors(edit referee, thicket)
+  settle_narrow_lanes(edit referee, maps.meadow(side))
   for map in [country, thicket] {
     for width in [100, 500, 1000] { open_a_bank_to_entrances(edit referee, map, home, width) }
     open_a_bank_to_entrances(edit referee, map, keep, 900)
