@@ -100,8 +100,12 @@ internal fn Access.new(town: Town) -> Access { Access { hazards: Hazards.new(tow
 // Catches up with a town whose paths and doors have only changed within these rectangles.
 internal fn Access.update(edit self, town: Town, changes: [Rect]) {
   if changes.is_empty() { return }
-  @hazards.update(town, changes)
   allowance = max(town.rect().size() / 8, least_effort)
+  if not @hazards.update(town, changes, allowance) {
+    self = Access.new(town)
+    return
+  }
+
   @judge.forget(allowance)
   @trap_judge.forget(allowance)
 }

@@ -18,6 +18,9 @@ import ./town { Town }
 // A wall whose bounds have more words than this is called a trap, to save looking for its cups.
 const largest_island = 2048
 
+// Roughly what it costs to look at one strip of a wall, in the steps of judging a site.
+const strip_cost = 4
+
 internal type Hazards {
   internal readonly map: Rect,
   // One cell of the town square.
@@ -53,31 +56,41 @@ internal simd fn Hazards.new(town: Town) -> Hazards {
   // A wall that cups anything has an inside corner. One column at a time keeps the scratch small.
   for x in 0..map.right by 64 {
     hazards.examine(Rect.at(x, 0, 64, map.bottom), :cornered, edit survey)
+    hazards.put_back(edit survey)
   }
 
   hazards
 }
 
-// Catches up with a town whose paths and doors have only changed within these rectangles.
-internal simd fn Hazards.update(edit self, town: Town, changes: [Rect]) {
+// Catches up with a town whose paths and doors have only changed within these rectangles. One
+// small change can lead to many long walls, so it gives up once it has taken more steps than its
+// allowance. It then returns false, and is of no more use.
+internal simd fn Hazards.update(edit self, town: Town, changes: [Rect], allowance: Int) -> Bool {
   for cells in changes {
     words = Rect { ..cells, left: @open.word_start(cells.left), right: cells.right.round_up(64) }
     @load(town, words.within(@map))
   }
 
   // A cell that's newly blocked is an island's until it's found to be a trap's.
-  var survey = WallSurvey {}
+  var survey = WallSurvey { allowance }
   for cells in changes { @extend_traps(cells, edit survey) }
   for cells in changes {
     var around = cells.grown(1)
     @endpoints.each_word(cells, (index, strip) => {
       bits.each_set(0, strip.bits & @endpoints.words[index] & @cupped.words[index], bit => {
-        around = around.joined(@cups_from(strip.x + bit, strip.y))
+        if survey.allowance < 0 { return }
+        cups = @cups_from(strip.x + bit, strip.y)
+        survey.allowance -= cups.width() + cups.height()
+        around = around.joined(cups)
       })
     })
 
     @examine(around, :all, edit survey)
+    if survey.allowance < 0 { return false }
   }
+
+  @put_back(edit survey)
+  true
 }
 
 // Returns a rectangle with a cell of each island that cups this one. Such an island is to its left
@@ -110,6 +123,8 @@ inline fn Hazards.islands(self, index: Int) -> u64 { @open.words[index] & ~@reac
 
 // Scratch space for looking at walls.
 type WallSurvey {
+  // The steps that may still be taken.
+  allowance: Int = Int.max_value(),
   seeds: List<Strip> = [],
   pending: List<Strip> = [],
   // The islands that have been taken out of `open`, and then the wall that's being looked at.
@@ -141,7 +156,8 @@ inline fn Hazards.extend_traps(edit self, rect: Rect, edit survey: WallSurvey) {
 // reachable cell beside both.
 type Which = all | cornered
 
-// Finds what each island with a cell in the rectangle cups, and makes it a trap if need be.
+// Finds what each island with a cell in the rectangle cups, and makes it a trap if need be. The
+// others stay out of `open` until they're put back, so that none is looked at twice.
 inline fn Hazards.examine(edit self, rect: Rect, which: Which, edit survey: WallSurvey) {
   survey.seeds.clear()
   @open.each_word(rect, (index, cells) => {
@@ -155,11 +171,10 @@ inline fn Hazards.examine(edit self, rect: Rect, which: Which, edit survey: Wall
     if seeds != 0 { survey.seeds.push(Strip { ..cells, bits: seeds }) }
   })
 
-  survey.taken.clear()
   for at in 0..survey.seeds.size {
     seeds = survey.seeds[at]
     index = @open.index(seeds.x, seeds.y)
-    while (seeds.bits & @open.words[index]) != 0 {
+    while (seeds.bits & @open.words[index]) != 0 and survey.allowance >= 0 {
       start = survey.taken.size
       seed = Strip { ..seeds, bits: bits.lowest(seeds.bits & @open.words[index]) }
       var bounds = seed.bounds()
@@ -168,11 +183,15 @@ inline fn Hazards.examine(edit self, rect: Rect, which: Which, edit survey: Wall
         bounds = bounds.joined(strip.bounds())
       })
 
+      survey.allowance -= strip_cost * (2 + survey.taken.size - start)
       if not @admit_island(bounds, start, edit survey) { survey.taken.truncate(start) }
     }
   }
+}
 
+inline fn Hazards.put_back(edit self, edit survey: WallSurvey) {
   for strip in survey.taken { @open.words[@open.index(strip.x, strip.y)] |= strip.bits }
+  survey.taken.clear()
 }
 
 // Takes the islands that have the seeds out of `open`, and passes their cells to `visit`.

@@ -2,7 +2,7 @@ import random
 
 import ./changes { changed_cells }
 import ./geometry { Area }
-import ./samples { random_area, random_town_of, town_of }
+import ./samples { meadow, random_area, random_town_of, town_of }
 import ./town { Layer }
 
 // Draws a trap as T, an island as o, and a reachable cell that's cupped as u.
@@ -108,7 +108,7 @@ test "that still holds after edits" (seed: u64) {
       if rng.chance(0.6) { town.paint(layer, area) } else { town.erase(layer, area) }
     }
 
-    hazards.update(town, changed_cells(before, town))
+    expect hazards.update(town, changed_cells(before, town), Int.max_value())
     fresh = Hazards.new(town)
     expect hazards.reached.words == fresh.reached.words
     expect hazards.endpoints.words == fresh.endpoints.words
@@ -120,6 +120,15 @@ test "a new door makes a trap of every island that cups it, however far off" {
   var town = town_of("S..........\n.^^^^^^^^^.\n.^.......^.\n.^..^^^..^.\n.^..^.^..^.\n...........")
   var hazards = Hazards.new(town)
   town.paint(:door, Area { x: 5, y: 4 })
-  hazards.update(town, [Rect.at(5, 4, 1, 1)])
+  expect hazards.update(town, [Rect.at(5, 4, 1, 1)], Int.max_value())
   expect not hazards.open.has(1, 1) and not hazards.open.has(4, 4)
+}
+
+test "an update gives up if the walls beside a change are too long for its allowance" {
+  var town = meadow(9, 200)
+  town.paint(:built, Area { x: 4, y: 2, height: 190 })
+  var hazards = Hazards.new(town)
+  town.paint(:door, Area { x: 5, y: 100 })
+  allowance = each(100, 1000)
+  expect hazards.update(town, [Rect.at(5, 100, 1, 1)], allowance) == (allowance == 1000)
 }
