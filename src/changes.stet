@@ -5,9 +5,15 @@
 // after. Then any walk through the change can go around it within the window instead. And if a door
 // came or went, suppose that they're also joined there to one that stayed, or to the square. Then a
 // building that's outside the window cuts a door off after the change just if it did before.
+import ./bitboard { Bitboard }
+import ./bits
 import ./geometry { Rect, Strip, is_in_any }
 import ./grid { Grid }
 import ./town { Layer, Town }
+
+// A flood's time goes by the runs of cells in its window, and not by the area. Each costs about as
+// much as this many cells of a new survey.
+const run_cost = 12
 
 // `cells` has the cells that changed. `window` covers those, and is none if people's paths and the
 // doors that they lead to are as they were there.
@@ -58,9 +64,10 @@ inline fn merge_rows(rects: [Rect]) -> List<Rect> {
   merged
 }
 
-// The towns have to have the same square, and `cells` has to be one of their `changed_cells`.
-internal simd fn Change.new(before: Town, after: Town, cells: Rect) -> Change {
-  claim result.cells == cells
+// The towns have to have the same square, and `cells` has to be one of their `changed_cells`. It
+// takes the cost of its work from `budget`, and returns none before it would spend more than that.
+internal simd fn Change.new(before: Town, after: Town, cells: Rect, edit budget: Int) -> Change? {
+  claim if result is some(change) { change.cells == cells }
 
   map = after.rect()
   rim = Rim.new(before, after, cells.grown(1).within(map))
@@ -69,9 +76,19 @@ internal simd fn Change.new(before: Town, after: Town, cells: Rect) -> Change {
   var margin = 1
   loop {
     window = cells.grown(margin).within(map)
-    if window == map or rim.is_joined(before, after, window) { return Change { cells, window } }
+    if window == map { return Change { cells, window } }
+    budget -= run_cost * runs_in(after.reached, window)
+    if budget < 0 { return none }
+    if rim.is_joined(before, after, window) { return Change { cells, window } }
     margin += margin / 2 + 1
   }
+}
+
+// Counts the runs of set cells in each word of a rectangle.
+inline fn runs_in(board: Bitboard, rect: Rect) -> Int {
+  var runs = 0
+  board.each_strip(rect, (_, _, cells) => { runs += bits.count_runs(cells) })
+  runs
 }
 
 // The cells that can be reached in both towns, and either have a door in just one or are beside a

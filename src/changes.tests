@@ -7,7 +7,8 @@ fn meadow() -> Town {
 }
 
 fn changes_to(before: Town, after: Town) -> List<Change> {
-  changed_cells(before, after).map(cells => Change.new(before, after, cells))
+  var budget = Int.max_value()
+  changed_cells(before, after).filter_map(cells => Change.new(before, after, cells, edit budget))
 }
 
 test "an edit that's in nobody's way stays close by" {
@@ -37,4 +38,19 @@ test "a new door's window has another door" {
   after.paint(:door, Area { x: 100, y: 100 })
   window = changes_to(before, after)[0].window else panic("a door came")
   expect window.has(Cell { x: 120, y: 100 }) and window.width() < 64
+}
+
+test "the same window costs more to find among walls, and may be more than the budget" {
+  has_walls = each(false, true)
+  var before = meadow()
+  before.paint(:door, Area { x: 150, y: 100 })
+  if has_walls {
+    for x in 1..199 by 2 {
+      for y in 1..199 by 4 { before.paint(:built, Area { x, y, height: 3 }) }
+    }
+  }
+
+  var after = copy before, budget = 20_000
+  after.paint(:door, Area { x: 100, y: 100 })
+  expect (Change.new(before, after, Rect.at(100, 100, 1, 1), edit budget) is none) == has_walls
 }

@@ -115,7 +115,7 @@ fn Survey.affordable_changes(self, town: Town, changed: [Rect]) -> List<Change>?
   budget -= changed_cell_cost * changed.sum(cells => cells.size())
   if budget < 0 { return none }
   for cells in changed {
-    change = Change.new(@town, town, cells)
+    change = try Change.new(@town, town, cells, edit budget)
     budget -= @design.screening_cost(change.stale())
     if budget < 0 { return none }
     changes.push(change)
