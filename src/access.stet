@@ -100,8 +100,10 @@ internal fn Access.new(town: Town) -> Access { Access { hazards: Hazards.new(tow
 // Catches up with a town whose paths and doors have only changed within these rectangles.
 internal fn Access.update(edit self, town: Town, changes: [Rect]) {
   if changes.is_empty() { return }
-  allowance = max(town.rect().size() / 8, least_effort)
-  if not @hazards.update(town, changes, allowance) {
+
+  // On a large map this is a fifth of a frame. An ordinary update needs far less than the judges.
+  allowance = max(town.rect().size() / 4, least_effort)
+  if not @hazards.update(town, changes, allowance / 2) {
     self = Access.new(town)
     return
   }

@@ -278,13 +278,14 @@ inline fn Trial.touch(edit self, contact: Contact) -> Bool {
   true
 }
 
-// Keeps the last window, since suspects come in crowds. `spent` counts the cells of those so far.
+// Keeps the last window, since suspects come in crowds. `spent` is the cost of those so far.
 // Its `posts` are only worked out if they're needed. If it has an `allowance`, it gives up before
 // it takes more steps than that, and its verdicts mean nothing from then on.
 internal type Judge {
   walls: Walls? = none,
   posts: Posts? = none,
   spent: Int = 0,
+  whole_cost: Int? = none,
   allowance: Int? = none,
   trial: Trial,
 }
@@ -293,7 +294,7 @@ internal fn Judge.new() -> Judge { Judge { trial: Trial { forest: Forest.new() }
 
 // This has to be called when the hazards change.
 internal fn Judge.forget(edit self, allowance: Int) {
-  (@walls, @posts, @spent, @allowance) = (none, none, 0, allowance)
+  (@walls, @posts, @spent, @whole_cost, @allowance) = (none, none, 0, none, allowance)
 }
 
 internal inline fn Judge.has_given_up(self) -> Bool { @allowance is some(left) and left < 0 }
@@ -392,22 +393,27 @@ fn Judge.look_at(edit self, hazards: Hazards, open: Grid, cells: Rect) {
 
   // A row takes a whole number of words, with one bit to spare.
   var window = cells.widened(63 - cells.width() % 64).within(whole)
-  @spent += window.size()
-  if @spent > whole.size() { window = whole }
-  (@walls, @posts) = (none, none)
-  if @allowance is not none {
-    @charge(run_cost * (window.size() / 64 + runs_in(open, window)))
+  var cost = window_cost(open, window)
+  @spent += cost
+
+  // The whole map costs at least this much, so a few small windows needn't measure it.
+  if @spent > run_cost * whole.size() / 64 {
+    whole_cost = @whole_cost else window_cost(open, whole)
+    @whole_cost = whole_cost
+    if @spent > whole_cost { (window, cost) = (whole, whole_cost) }
   }
 
+  (@walls, @posts) = (none, none)
+  @charge(cost)
   if not @has_given_up() { @walls = Walls.new(hazards, open, window) }
 }
 
-// Counts the runs of clear cells in each word of a rectangle.
-simd fn runs_in(grid: Grid, rect: Rect) -> Int {
+// It goes by the runs of wall as well as the area, since those may all be in one part of the map.
+simd fn window_cost(open: Grid, window: Rect) -> Int {
   var runs = 0
-  grid.each_word(rect, (index, cells) => {
-    runs += bits.count_runs(~grid.words[index] & cells.bits)
+  open.each_word(window, (index, cells) => {
+    runs += bits.count_runs(~open.words[index] & cells.bits)
   })
 
-  runs
+  run_cost * (window.size() / 64 + runs)
 }
