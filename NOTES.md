@@ -15,6 +15,7 @@ None.
 9. An accepted building turns exactly its dug cells into water, and leaves the terrain of every other cell as it was. A refused building digs nothing.
 10. The square is never dug.
 11. No accepted building digs a cell that has a door, whether or not people can reach it.
+12. A refresh takes at most a new survey's time and about half a frame more, and a change of building at most twice a new survey's and about half a frame more. That holds after any number of edits, however they and the buildings are spread.
 
 ## Other rules
 - A building has its way in if, once it stands, people can walk to every entrance, and at least one of its possible doors serves, if it has any. One serves if it has the terrain that it needs, isn't on a building, and can be walked to.

@@ -66,7 +66,7 @@ A **dug** cell is part of a pond or a moat, as in `LL~`. Building turns it into 
 | `town.build(footprint, site)` | Builds, or fails with those cells. It checks the town as it is now. |
 
 ## Speed
-The footprint is cut into rectangles (src/plan.stet), and the layers are eroded by those with doubling shifts (src/erosion.stet). Two bulk tests then settle whether most sites block anyone (src/access.stet), and the rest are judged by the loops of wall that they would close (src/walls.stet). For a way in, the sites whose doorways are out of reach already are sifted out (src/entry.stet), and a small flood settles most others (src/approach.stet), before the loops do. A town keeps its reachable cells up to date (src/paths.stet), and a refresh looks only at a window around each change (src/changes.stet), or starts again if that's quicker.
+The footprint is cut into rectangles (src/plan.stet), and the layers are eroded by those with doubling shifts (src/erosion.stet). Two bulk tests then settle whether most sites block anyone (src/access.stet), and the rest are judged by the loops of wall that they would close (src/walls.stet). For a way in, the sites whose doorways are out of reach already are sifted out (src/entry.stet), and a small flood settles most others (src/approach.stet), before the loops do. A wide footprint, or one with many doorways, has its whole box flooded at once (src/frame.stet). A town keeps its reachable cells up to date (src/paths.stet). A refresh looks only at a window around each change (src/changes.stet), screens each site in those once (src/patches.stet), and starts again if that's quicker.
 
 These times are for one core of an Intel Xeon with AVX-512, on a map of 2048 by 2048. They're the best runs on a shared machine, where others took up to 1.7 times as long. With AVX2 alone they're about a tenth longer. To time your own machine, run `stet build bench/play.stet -o tmp/play && tmp/play`, or bench/main.stet for single calls.
 
@@ -99,24 +99,28 @@ Footprints that need a way in take longer to survey, and their refreshes keep to
 
 On an open meadow of that size, such a bridge takes 4 ms to refresh for `LL/!.`. On the largest map it took up to 2 seconds, and that program peaked at 4 GB.
 
-A dug cell costs as much to survey as a solid one, and refreshes keep to the same limits. These times are for the first dozen with a moat around each (`tmp/play 20 moats`), on a busy Intel Xeon where the spells without moats took 175 and 121 ms.
+A dug cell costs as much to survey as a solid one, and refreshes keep to the same limits. These times are for the first dozen with a moat around each (`tmp/play 20 moats`), on a busy Intel Xeon where the spells without moats took 167 and 114 ms.
 
 | With a moat | Lakes, woods and villages | Scattered trees |
 |-|-|-|
-| A spell of 500 turns | 400 ms | 390 ms |
-| A new survey | 8 to 21 ms | 2 to 24 ms |
-| `choose`, for a footprint that's remembered | 1 to 6 ms | 1 to 9 ms |
-| `refresh` after one edit | 39 µs | 29 µs |
+| A spell of 500 turns | 220 ms | 190 ms |
+| A new survey | 7 to 15 ms | 1 to 14 ms |
+| `choose`, for a footprint that's remembered | 0.7 to 2 ms | 0.2 to 2 ms |
+| `refresh` after one edit | 33 µs | 25 µs |
 | `obstacles` | 5 µs | 4 µs |
 
 Copies of a map with more cells than 1024 by 1024 share their memory until they're edited, so **such a bitboard, town or survey can't be a `const`**. A smaller one can, and its refresh takes up to 0.1 ms, to compare the towns word by word.
 
 These are slower:
-- A refresh after many edits, or after one that matters far away, such as a river's second bridge, can take as long as a new survey and about half a frame more. So can a `choose` after such edits, or twice as long for a footprint that was last chosen thousands of edits ago.
+- A refresh after many edits, or after one that matters far away, such as a river's second bridge, can take as long as a new survey and about half a frame more. A `choose` can take twice as long as a new survey and about half a frame more, after any number of edits. Both hold however the buildings and the edits are spread over the map.
 - Where nearly every site needs the exact check, a survey takes far more than a frame. In a maze it's 80 ms for 1 by 1, and 700 ms for a small footprint that may be built over the walls. A refresh there can take as long, even after an edit to one cell. A footprint of 64 by 40 with a courtyard, which may be built over anything, takes seconds. With an entrance, a maze takes 0.7 seconds for `L!`, and 1.5 for `##/#!`.
 - A way in that leads along a narrow path inside a moat or a wall needs the exact check at many sites. With ways in, those moated footprints take up to 0.4 seconds to survey, and 0.6 if their moats need nothing. `~~~~~/~LLL~/~LLL~/~~!~~` takes under 30 ms.
+- A walled yard of 24 by 16 that needs nothing takes 1.5 seconds among lakes and woods, with one possible door or with 68. A moated keep of that size takes 0.2 seconds with one entrance, and 0.4 with 24 possible doors. Going back to either takes 5 to 15 ms.
+- A footprint whose box has room for other people's doors takes longer as the box grows. Among scattered houses, a diagonal wall takes 0.2 seconds at 30 or 31 cells, 0.25 at 40, and 1.2 at 100. **There's one step, from 30 cells across to 31,** or up to four cells later for a courtyard. Among lakes or trees, that wall goes from 60 ms to about 200 there.
+- A very large moat or canal that needs no terrain fits nearly everywhere, and is slow to judge. A moat of 40 by 40 around a keep with an entrance takes up to 1.7 seconds to survey, and 10 to 90 ms to refresh after one is built, even on a meadow. A canal of 500 cells takes up to 4 seconds, and up to 0.8 to refresh.
+- `obstacles` takes about 1 ms for a site on one of a river's two distant bridges, and up to 9 ms in a maze.
 - `nearest` takes 0.3 ms from the far side of half a map whose sites fit but have no way in.
-- A survey has limited room for the sites that it has withheld. A footprint that often blocks its own way in, as a narrow gateway among trees does, may be worked out again each time that it's chosen, or crowd out the others.
+- A survey has limited room for the sites that it has withheld. A footprint that often blocks its own way in, as a narrow gateway among trees does, may crowd out the others. Of those that need more than all the room, it remembers only the last, and works the others out again when they're chosen.
 - An edit to `land`, `road` or `built` also updates the reachable cells. That's at least 40 ns for one cell, and a flood of the map if it opens or cuts off much of it. So load a map with `set_layer`.
 
 ## What's proved and what's tested
@@ -145,10 +149,12 @@ These are slower:
 
 **It's only tested that a survey offers a site exactly when `build` would accept it.** The unproved part is which fitting sites it withholds because they'd cut off a door or have no way in, whether the survey is new or has had a `refresh` or a `choose`. A mistake there would light up a site that `build` then refuses, or hide one that it would accept. It couldn't cut a door off, or let in a building with no way in, since `build` reads nothing of a survey. These tests check it:
 - On small random towns, the masks are compared with a model that works a cell at a time (src/model.tests), and with a new survey after random edits.
-- test/long_games.stet plays 24 games of 200 turns, on maps of up to 330 by 330 and one of 1100 by 960, with footprints of up to 24 by 16. It plays 12 more with ways in, of which the one on the large map has 30 turns, and test/digging_games.stet plays 12 like those with dug cells. In each turn they compare all the masks with a new survey's, and an area of them with `obstacles`. To play more, give either script their number.
+- test/long_games.stet plays 24 games of 200 turns, on maps of up to 330 by 330 and one of 1100 by 960, with footprints of up to 24 by 16. It plays 12 more with ways in, of which the one on the large map has 30 turns. test/digging_games.stet plays 12 like those with dug cells, and test/doorway_games.stet 6 with dozens of doorways. In each turn they compare all the masks with a new survey's, and an area of them with `obstacles`. To play more, give any of those scripts their number.
 - On maps of 1024 by 1024, test/large_maps.stet builds and refreshes, and checks samples of the sites against a plain flood of the whole map. test/large_moats.stet does the same for a pond and a moat.
 - On maps of 2048 by 2048, test/spells.stet plays the benchmark's spell, and compares a digest of its answers with that of the package's first version.
 
-Speed is only tested. On maps of 2048 by 2048, test/frame_times.sh plays games with floods, rivers and walls, with and without ways in or moats, and checks that no `refresh` or `choose` takes more than twice as long as a new survey, plus about half a frame. It only compares those times with each other, so no test checks that a call fits in a frame.
+Speed is only tested. These scripts only compare times with each other, and give a late call up to seven tries, so no test checks that a call fits in a frame:
+- On maps of 2048 by 2048, test/frame_times.sh plays games with floods, rivers and walls, with and without ways in or moats. It holds each `refresh` and `choose` to the limits above, with an eighth of a new survey's time more for a refresh, to allow for noise. test/quarter_times.sh does the same where one quarter of the map is busy, with up to 8,192 edits at a time.
+- test/survey_times.sh holds the yard and the keep to four times their forms with one doorway, and walls of 31 and 40 cells to four times one of 30. On smaller maps it does much the same for random walled compounds, and for five kinds of wall as they grow.
 
 Indexes, sums and the `require` lines of helpers are checked at run time, where the compiler couldn't prove them safe. The longer lemmas are in src/proofs/, and `stet doc FILE --code` prints a file without its proofs.

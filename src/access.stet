@@ -4,6 +4,7 @@
 // box (ring.stet), and can get out of the box from any door that's inside it (bays.stet). The rest
 // are the suspects, and walls.stet judges each of those exactly. In the same way, a doorway is safe
 // if people can walk around the box, and can get from the doorway to open ground (approach.stet).
+// Wide bays, and many doorways, are settled by a flood of the whole box (frame.stet).
 import cpu/simd512
 
 import ./approach { ApproachFlood }
