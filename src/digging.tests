@@ -6,12 +6,10 @@ import ./footprint { Footprint, Needs, Rotation, Tile }
 import ./geometry { Area, Cell }
 import ./model
 import ./samples {
-  level_meadow, random_area, random_mill, random_site, random_town, random_town_of, town_of,
+  level_meadow, listed, random_area, random_mill, random_site, random_town, random_town_of, town_of,
 }
 import ./survey { Survey }
 import ./town { Layer, Obstacle, Refused, Site, Town }
-
-fn listed(cells: Bitboard) -> List<(Int, Int)> { cells.cells().map(cell => (cell.x, cell.y)) }
 
 test "a pond has to be on the map, and off the square" {
   (town, mill) = (level_meadow(5, 1), Footprint.parse("L~"))

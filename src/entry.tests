@@ -4,11 +4,9 @@ import ./bitboard { Bitboard }
 import ./footprint { Rotation }
 import ./geometry { Area, Cell }
 import ./model
-import ./samples { meadow, random_area, random_house, random_town, random_town_of }
+import ./samples { listed, meadow, random_area, random_house, random_town, random_town_of }
 import ./survey { Survey }
 import ./town { Layer, Obstacle, Site }
-
-fn listed(sites: Bitboard) -> List<(Int, Int)> { sites.cells().map(cell => (cell.x, cell.y)) }
 
 fn no_way_in(cells: [(Int, Int)]) -> List<Obstacle> {
   cells.map(((x, y)) => Obstacle { x, y, reason: :no_way_in })

@@ -29,6 +29,9 @@ table symbols(layer: Layer) -> Str {
   :door  => "D"
 }
 
+// Lists a board's set cells in reading order.
+pub fn listed(board: Bitboard) -> List<(Int, Int)> { board.cells().map(cell => (cell.x, cell.y)) }
+
 // It's all level land, and its square is the top left cell.
 pub fn level_meadow(width: Int, height: Int) -> Town {
   var town = meadow(width, height)
