@@ -11,11 +11,12 @@ import ./approach { ApproachFlood }
 import ./bays { BayFlood, Bays, Place, bay_bounds }
 import ./bitboard { Bitboard }
 import ./bits
+import ./block { Block, both, clear_block, either, is_clear, lanes, rows_in, without }
 import ./entry { Doorway, Entry }
 import ./footprint { Footprint }
 import ./frame { Frame, FrameFlood }
 import ./geometry { Cell, Rect, Strip }
-import ./grid { Block, Grid, both, either, is_clear, lanes, rows_in, without }
+import ./grid { Grid }
 import ./hazards { Hazards }
 import ./ring { broken_rings }
 import ./town { Town }
@@ -32,7 +33,7 @@ const doorway_cost = 32
 
 // Some sites in up to 64 rows of one column of words. `rows` has a bit for each row with a site.
 type Patch {
-  blocks: [Block; patch_height / lanes] = [[u64(0); lanes]; patch_height / lanes],
+  blocks: [Block; patch_height / lanes] = [clear_block; patch_height / lanes],
   rows: u64 = 0,
 }
 
@@ -45,7 +46,7 @@ inline fn Patch.add(edit self, place: Place) {
 
 // Sets a block to those of some sites that fit.
 inline fn Patch.set(edit self, part: Size, sites: Block, fits: Block) {
-  var block = [u64(0); lanes]
+  var block = clear_block
   for lane in 0..lanes { block[lane] = sites[lane] & fits[lane] }
   @blocks[part] = block
   @rows |= rows_in(block) << (part * lanes)
@@ -195,7 +196,7 @@ simd fn Access.find_lost_doors(
 // Returns a board's sites within a patch, whose words start at x.
 inline fn blocks_of(board: Bitboard, x: Int, sites: Rect) -> [Block; patch_height / lanes] {
   columns = bits.between(sites.left - x, sites.right - x)
-  var blocks = [[u64(0); lanes]; patch_height / lanes]
+  var blocks = [clear_block; patch_height / lanes]
   board.each_in_column(x, sites.top, sites.bottom, (row, cells) => {
     blocks[row / lanes][row % lanes] = cells & columns
   })
@@ -251,16 +252,15 @@ inline fn Access.stranded_in_wide_bays(
   y: Int,
   sites: Block,
 ) -> (Block, Block) {
-  clear = [u64(0); lanes]
-  frame = mass.wide_bays else return (sites, clear)
+  frame = mass.wide_bays else return (sites, clear_block)
   if sites.sum(row => row.count_ones()) * mass.outline.judging_cost() < frame.cost() {
-    return (sites, clear)
+    return (sites, clear_block)
   }
 
   bays = frame.rect.grown(-1)
   @frame_flood.start(frame, @hazards, x, y, sites)
   stranded = @frame_flood.misses(@hazards.endpoints, bays, x, y)
-  if is_clear(stranded) { return (clear, clear) }
+  if is_clear(stranded) { return (clear_block, clear_block) }
 
   // A door that's shut in with the square may still be reached from it.
   @frame_flood.add_cups(frame, stranded)
@@ -271,7 +271,7 @@ inline fn Access.stranded_in_wide_bays(
 // Returns the sites of the block from (x, y) at which a part of the footprint has the square.
 inline fn Access.with_square_in(self, part: Rect, x: Int, y: Int) -> Block {
   around = Rect.at(@hazards.square.x, @hazards.square.y, 1, 1).sites_touching(part)
-  var sites = [u64(0); lanes]
+  var sites = clear_block
   if around.within(Rect.at(x, y, 64, lanes)).is_empty() { return sites }
   for row in 0..lanes { sites[row] = around.bits_at(x, y + row) }
   sites
@@ -322,13 +322,13 @@ simd fn Access.find_lost_ways_in(
     pinched = if has_traps and @has_trap_near(mass, block) {
       broken_rings(@hazards.open, mass.box, x, y)
     } else {
-      [u64(0); lanes]
+      clear_block
     }
 
     candidates = Candidates { x, y, sites: all, pinched }
     open = @search(mass, entry, :closed_entrance, town, candidates)
     wanting = if entry.possible_doors.is_empty() {
-      [u64(0); lanes]
+      clear_block
     } else {
       @search(mass, entry, :serving_door, town, Candidates { ..candidates, sites: open })
     }
@@ -424,7 +424,7 @@ inline fn Access.cut_off_at(
   sites: Block,
   doubtful: Block,
 ) -> Block {
-  var lost = [u64(0); lanes]
+  var lost = clear_block
   bits.each_set(0, rows_in(sites), row => {
     bits.each_set(0, sites[row], bit => {
       is_doubtful = ((doubtful[row] >> bit) & 1) == 1
@@ -496,7 +496,7 @@ inline fn Access.judge_leads(
   @frame_flood.drain()
   var rest = copy sites
   loop {
-    var judged = [u64(0); lanes]
+    var judged = clear_block
     for at, doorway in doorways {
       Lead { unsettled, escaped } = @leads[at]
       next = without(both(unsettled, rest), either(judged, @frame_flood.wet_at(doorway.cell())))
@@ -531,10 +531,10 @@ simd fn Access.cuts_off_doorway(
 
 // Returns the sites of the block from (x, y) at which a part of the footprint has a set cell.
 inline fn any_in_box(grid: Grid, x: Int, y: Int, box: Rect) -> Block {
-  var found = [u64(0); lanes]
+  var found = clear_block
   for column in (box.left >> 6)..=((box.right - 1) >> 6) {
     // From any site, this part of the box is within two words.
-    var low = [u64(0); lanes], high = [u64(0); lanes]
+    var low = clear_block, high = clear_block
     words = grid.column(x + column * 64, y + box.top, box.height() - 1 + lanes)
     for row in 0..box.height() {
       (near, far) = (words.low[row..row + lanes], words.high[row..row + lanes])

@@ -5,17 +5,15 @@
 // It works on a block of sites at once, with a bit for each. At most of them, the shortest way out
 // of the box is clear. At the rest, a flood starts on that way, and takes in one more layer of
 // cells around it in each pass.
+import ./block { Block, both, clear_block, either, full_block, is_clear, without }
 import ./footprint { Footprint }
 import ./forest { Forest, Link }
 import ./geometry { Cell, Rect }
-import ./grid { Block, Grid, both, either, is_clear, lanes, without }
+import ./grid { Grid }
 import ./hazards { Hazards }
 import ./ring { broken_rings }
 
 const layer_count = 6
-
-const clear: Block = [u64(0); lanes]
-const ones: Block = [u64.max_value(); lanes]
 
 // No way out is looked for in a box with more cells than this, so the flood stays by the doorway.
 const largest_box = 1 << 20
@@ -186,22 +184,27 @@ internal inline fn ApproachFlood.run(
   sites: Block,
 ) -> Outcome {
   way = approach.steps[..approach.ends[0]]
-  exit = way.last() else return Outcome { escaped: clear, doubtful: clear }
-  var escaped = if exit.is_outside { sites } else { clear }
+  exit = way.last() else return Outcome { escaped: clear_block, doubtful: clear_block }
+  var escaped = if exit.is_outside { sites } else { clear_block }
   for step in way[1..] {
     escaped = both(escaped, block_of(hazards.reached, step.cell, x, y))
   }
 
   cupped = both(escaped, block_of(hazards.cupped, exit.cell, x, y))
   if is_clear(cupped) and is_clear(without(sites, escaped)) {
-    return Outcome { escaped, doubtful: clear }
+    return Outcome { escaped, doubtful: clear_block }
   }
 
   rest = approach.with_open_gate(hazards, x, y, without(sites, escaped))
-  broken = if is_clear(cupped) { ones } else { broken_rings(hazards.reached, approach.box, x, y) }
+  broken = if is_clear(cupped) {
+    full_block
+  } else {
+    broken_rings(hazards.reached, approach.box, x, y)
+  }
+
   escaped = without(escaped, both(cupped, broken))
   pending = either(rest, both(cupped, broken))
-  if is_clear(pending) { return Outcome { escaped, doubtful: clear } }
+  if is_clear(pending) { return Outcome { escaped, doubtful: clear_block } }
   outcome = @flood(approach, hazards, x, y, pending, broken)
   Outcome { ..outcome, escaped: either(escaped, outcome.escaped) }
 }
@@ -239,7 +242,7 @@ inline fn ApproachFlood.flood(
   sites: Block,
   broken: Block,
 ) -> Outcome {
-  var outcome = Outcome { escaped: clear, doubtful: clear }, spreading = sites
+  var outcome = Outcome { escaped: clear_block, doubtful: clear_block }, spreading = sites
   @ground.clear()
   @exits.clear()
   @wet.clear()
@@ -249,16 +252,16 @@ inline fn ApproachFlood.flood(
       @ground.push(block_of(hazards.reached, step.cell, x, y))
       @exits.push(
         if step.is_outside {
-          without(ones, both(block_of(hazards.cupped, step.cell, x, y), broken))
+          without(full_block, both(block_of(hazards.cupped, step.cell, x, y), broken))
         } else {
-          clear
+          clear_block
         }
       )
-      @wet.push(clear)
+      @wet.push(clear_block)
     }
 
     for at, step in approach.steps[..end] {
-      var near = clear
+      var near = clear_block
       for neighbor in step.neighbors { near = either(near, @wet[min(neighbor, end)]) }
       fresh = without(both(near, @ground[at]), @wet[at])
       @wet[at] = either(@wet[at], fresh)
@@ -271,7 +274,7 @@ inline fn ApproachFlood.flood(
     // A flood that a new layer has added nothing to has nowhere left to go.
     outcome.doubtful = without(spreading, outcome.escaped)
     if is_clear(outcome.doubtful) { break }
-    spreading = clear
+    spreading = clear_block
   }
 
   outcome

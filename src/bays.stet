@@ -3,9 +3,9 @@
 //
 // It floods the bays of a batch of sites side by side, a row at a time.
 import ./bits
+import ./block { lanes }
 import ./footprint { Footprint }
 import ./geometry { Cell, Rect, Strip }
-import ./grid { lanes }
 import ./hazards { Hazards }
 
 const batch_size = 16

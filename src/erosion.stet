@@ -11,9 +11,9 @@ import cpu/simd512
 
 import ./bitboard { cell_of, word_of }
 import ./bits
+import ./block { clear_block, lanes }
 import ./footprint { Footprint, Tile }
 import ./geometry { Area, Rect }
-import ./grid { lanes }
 import ./plan { Demand, Plan, Stage, Term, are_in_order, has_room, is_part }
 import ./town { Town }
 
@@ -310,7 +310,7 @@ inline fn erode_in_place(edit words: [u64], count: Int, shift: Size) {
     }
 
     edit near = words[start..][..ahead + lanes + 1]
-    var block = [u64(0); lanes]
+    var block = clear_block
     if within == 0 {
       for lane in 0..lanes { block[lane] = near[lane] & near[ahead + lane] }
     } else {

@@ -3,16 +3,15 @@
 import cpu/simd512
 
 import ./bits
+import ./block { Block, both, clear_block, either, is_clear, lanes, without }
 import ./footprint { Footprint }
 import ./geometry { Cell, Rect }
-import ./grid { Block, Grid, both, either, is_clear, lanes, without }
+import ./grid { Grid }
 import ./hazards { Hazards }
 import ./plan { rectangles_of }
 
 // A flood takes 128 bytes for each cell, so there's no frame with more cells than this.
 const largest_frame = 1 << 20
-
-const clear: Block = [u64(0); lanes]
 
 // `barriers` has those within `rect`, and `outside` the parts of it beyond the box around them all.
 internal type Frame { internal readonly rect: Rect, barriers: List<Rect>, outside: List<Rect> }
@@ -67,16 +66,16 @@ internal simd fn FrameFlood.start(
   simd512.enable()
   @rect = frame.rect
   (width, size) = (@rect.width(), @index(@rect.left, @rect.bottom + 1))
-  @ground.grow_to(size, clear)
-  @ground[..width].fill(clear)
-  @ground[size - width..size].fill(clear)
+  @ground.grow_to(size, clear_block)
+  @ground[..width].fill(clear_block)
+  @ground[size - width..size].fill(clear_block)
   each_block(hazards.reached, frame.rect, x, y, (cell, reached) => {
     @ground[@index(cell.x, cell.y)] = both(reached, sites)
   })
 
   for part in frame.barriers {
     for row in part.top..part.bottom {
-      @ground[@index(part.left, row)..][..part.width()].fill(clear)
+      @ground[@index(part.left, row)..][..part.width()].fill(clear_block)
     }
   }
 
@@ -104,7 +103,7 @@ internal simd fn FrameFlood.add_cups(edit self, frame: Frame, sites: Block) {
 // and hasn't.
 internal simd fn FrameFlood.misses(self, cells: Grid, part: Rect, x: Int, y: Int) -> Block {
   simd512.enable()
-  var missed = clear
+  var missed = clear_block
   each_block(cells, part, x, y, (cell, block) => {
     index = @index(cell.x, cell.y)
     missed = either(missed, both(block, without(@ground[index], @wet[index])))
@@ -118,8 +117,8 @@ internal inline fn FrameFlood.wet_at(self, cell: Cell) -> Block { @wet[@index(ce
 // Dries every cell, and keeps the ground.
 internal inline fn FrameFlood.drain(edit self) {
   size = @index(@rect.left, @rect.bottom + 1)
-  @wet.grow_to(size, clear)
-  @wet[..size].fill(clear)
+  @wet.grow_to(size, clear_block)
+  @wet[..size].fill(clear_block)
   @is_pending.clear()
   @is_pending.grow_to(@rect.height() + 2, false)
 }
@@ -154,7 +153,7 @@ internal simd fn FrameFlood.spread(edit self) {
 
 // Floods the middle one of three rows. Returns whether it then leaks upward, and downward.
 inline fn soak(edit wet: [Block], ground: [Block], width: Size) -> (Bool, Bool) {
-  var last = clear, up = clear, down = clear
+  var last = clear_block, up = clear_block, down = clear_block
   for at in width..2 * width {
     last = both(either(either(last, wet[at]), either(wet[at - width], wet[at + width])), ground[at])
     wet[at] = last
@@ -177,7 +176,7 @@ inline fn each_block(grid: Grid, part: Rect, x: Int, y: Int, visit: fn(Cell, Blo
     for left in part.left..part.right by 64 {
       (low, high) = (grid.block_near(x + left, y + row), grid.block_near(x + left + 64, y + row))
       for shift in 0..min(part.right - left, 64) {
-        var block = clear
+        var block = clear_block
         for lane in 0..lanes { block[lane] = bits.window(low[lane], high[lane], shift) }
         visit(Cell { x: left + shift, y: row }, block)
       }

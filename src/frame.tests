@@ -1,5 +1,6 @@
 import random
 
+import ./block { full_block }
 import ./samples { random_footprint, random_town_of }
 
 // Floods a rectangle of the map a cell at a time, from some of the cells that can be walked on.
@@ -31,12 +32,11 @@ test "a frame's flood goes where a plain one does, first from open ground and th
   frame = Frame.new(shape, box, box.grown(1)) else panic("it's small")
   (top, row, x) = (rng.below(8), rng.below(lanes), rng.below(64))
   barriers = shape.tiles.filter(tile => tile.role.is_barrier()).map(tile => (tile.x, tile.y))
-  all: Block = [u64.max_value(); lanes]
 
   var flood = FrameFlood.new()
-  flood.start(frame, hazards, 0, top, all)
+  flood.start(frame, hazards, 0, top, full_block)
   for has_cups in [false, true] {
-    if has_cups { flood.add_cups(frame, all) }
+    if has_cups { flood.add_cups(frame, full_block) }
     expected = plain_flood(
       frame.rect,
       cell => town.reached.has(x + cell.x, top + row + cell.y)

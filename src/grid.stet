@@ -6,14 +6,9 @@ part proofs/flooding, proofs/layout
 
 import ./bitboard { Bitboard, band_height }
 import ./bits { Merge, Shift }
+import ./block { Block, clear_block, is_clear, lanes }
 import ./geometry { Cell, Rect, Strip, is_listed, max_side }
 import ./walks { Cells, are_beside, cells_where, has_cell }
-
-// The number of rows that are read at once.
-internal const lanes = 8
-
-// One word from each of `lanes` rows in turn.
-internal type Block = [u64; lanes]
 
 // The words that have 64 cells in each of some rows, and where those start in the `low` ones.
 internal data Column { low: [u64], high: [u64], shift: Shift }
@@ -214,7 +209,7 @@ internal inline fn Column.word(self, row: Size) -> u64 {
 
 internal inline fn Column.block(self, row: Size) -> Block {
   (low, high) = (@low[row..row + lanes], @high[row..row + lanes])
-  var block = [u64(0); lanes]
+  var block = clear_block
   for lane in 0..lanes { block[lane] = bits.window(low[lane], high[lane], @shift) }
   block
 }
@@ -222,34 +217,10 @@ internal inline fn Column.block(self, row: Size) -> Block {
 // Returns the block from (x, y), which may be anywhere but more than a word to the left of the
 // grid. The cells that are outside the grid are clear.
 internal inline fn Grid.block_near(self, x: Int, y: Int) -> Block {
-  var block = [u64(0); lanes]
+  var block = clear_block
   if x >= @rect.right { return block }
   if @rect.top <= y <= @rect.bottom - lanes { return @column(x, y, lanes).block(0) }
   for row in max(y, @rect.top)..min(y + lanes, @rect.bottom) { block[row - y] = @bits_at(x, row) }
-  block
-}
-
-// Returns a bit for each row of a block that has a set cell.
-internal inline fn rows_in(block: Block) -> u64 {
-  var rows: u8 = 0
-  for lane in 0..lanes {
-    rows |= if block[lane] != 0 { u8(1) << lane } else { 0 }
-  }
-
-  rows
-}
-
-internal inline fn is_clear(block: Block) -> Bool { rows_in(block) == 0 }
-
-internal inline fn both(a: Block, b: Block) -> Block { merged(a, b, :intersection) }
-
-internal inline fn either(a: Block, b: Block) -> Block { merged(a, b, :union) }
-
-internal inline fn without(a: Block, b: Block) -> Block { merged(a, b, :difference) }
-
-inline fn merged(a: Block, b: Block, how: Merge) -> Block {
-  var block = [u64(0); lanes]
-  for lane in 0..lanes { block[lane] = how.of_words(a[lane], b[lane]) }
   block
 }
 
@@ -257,7 +228,7 @@ inline fn merged(a: Block, b: Block, how: Merge) -> Block {
 // It may reach one cell into the border.
 internal inline fn Grid.may_have(self, rect: Rect, is_set: Bool) -> Bool {
   (flip, rows) = (if is_set { 0 } else { bits.all_ones }, max(rect.height(), lanes))
-  var seen = [u64(0); lanes]
+  var seen = clear_block
   for x in @word_start(rect.left)..rect.right by 64 {
     words = @words[@index(x, rect.top)..][..rows]
     cells = bits.between(rect.left - x, rect.right - x)
