@@ -66,7 +66,7 @@ A **dug** cell is part of a pond or a moat, as in `LL~`. Building turns it into 
 | `town.build(footprint, site)` | Builds, or fails with those cells. It checks the town as it is now. |
 
 ## Speed
-The footprint is cut into rectangles (src/plan.stet), and the layers are eroded by those with doubling shifts (src/erosion.stet). Two bulk tests then settle whether most sites block anyone (src/access.stet), and the rest are judged by the loops of wall that they would close (src/walls.stet). For a way in, the sites whose doorways are out of reach already are sifted out (src/entry.stet), and a small flood settles most others (src/approach.stet), before the loops do. A wide footprint, or one with many doorways, has its whole box flooded at once (src/frame.stet). A town keeps its reachable cells up to date (src/paths.stet). A refresh looks only at a window around each change (src/changes.stet), screens each site in those once (src/patches.stet), and starts again if that's quicker.
+The footprint is cut into rectangles (src/plan.stet), and the layers are eroded by those with doubling shifts (src/erosion.stet). Two bulk tests then settle whether most sites block anyone (src/access.stet), and the rest are judged by the loops of wall that they would close (src/walls.stet). For a way in, the sites whose doorways are out of reach already are sifted out (src/entry.stet), and a small flood settles most others (src/approach.stet), before the loops do. A wide footprint, or one with many doorways, has its whole box flooded at once (src/basin.stet). A town keeps its reachable cells up to date (src/paths.stet). A refresh looks only at a window around each change (src/changes.stet), screens each site in those once (src/patches.stet), and starts again if that's quicker.
 
 These times are for one core of an Intel Xeon with AVX-512, on a map of 2048 by 2048. They're the best runs on a shared machine, where others took up to 1.7 times as long. With AVX2 alone they're about a tenth longer. To time your own machine, run `stet build bench/play.stet -o tmp/play && tmp/play`, or bench/main.stet for single calls.
 

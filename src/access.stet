@@ -4,7 +4,7 @@
 // box (ring.stet), and can get out of the box from any door that's inside it (bays.stet). The rest
 // are the suspects, and walls.stet judges each of those exactly. In the same way, a doorway is safe
 // if people can walk around the box, and can get from the doorway to open ground (approach.stet).
-// Wide bays, and many doorways, are settled by a flood of the whole box (frame.stet).
+// Wide bays, and many doorways, are settled by a flood of the whole box (basin.stet).
 import cpu/simd512
 
 import ./approach { ApproachFlood }
@@ -14,43 +14,20 @@ import ./bits
 import ./block { Block, both, clear_block, either, is_clear, lanes, rows_in, without }
 import ./entry { Doorway, Entry }
 import ./footprint { Footprint }
-import ./frame { Frame, FrameFlood }
+import ./basin { Basin, BasinFlood }
 import ./geometry { Cell, Rect, Strip }
 import ./grid { Grid }
 import ./hazards { Hazards }
+import ./patches { PatchMask, patch_height }
 import ./ring { broken_rings }
 import ./town { Town }
 import ./walls { Judge, Outline }
-
-// The most rows of sites that are screened together.
-internal const patch_height = 64
 
 // Less work than this takes too little time to be worth saving, however small the map is.
 const least_effort = 16_384
 
 // Roughly what it costs to look at a doorway for a block of sites, in the steps of judging one.
 const doorway_cost = 32
-
-// Some sites in up to 64 rows of one column of words. `rows` has a bit for each row with a site.
-type Patch {
-  blocks: [Block; patch_height / lanes] = [clear_block; patch_height / lanes],
-  rows: u64 = 0,
-}
-
-inline fn Patch.row(self, row: Size) -> u64 { @blocks[row / lanes][row % lanes] }
-
-inline fn Patch.add(edit self, place: Place) {
-  @blocks[place.row / lanes][place.row % lanes] |= u64(1) << place.bit
-  @rows |= u64(1) << place.row
-}
-
-// Sets a block to those of some sites that fit.
-inline fn Patch.set(edit self, part: Size, sites: Block, fits: Block) {
-  var block = clear_block
-  for lane in 0..lanes { block[lane] = sites[lane] & fits[lane] }
-  @blocks[part] = block
-  @rows |= rows_in(block) << (part * lanes)
-}
 
 // The barriers of a turned footprint, in the forms that the tests need. `box` is the smallest
 // rectangle around them, and `bay_bounds` that around the box's other cells. `wide_bays` is for
@@ -59,7 +36,7 @@ internal type Mass {
   box: Rect,
   bay_bounds: Rect?,
   bays: Bays?,
-  wide_bays: Frame?,
+  wide_bays: Basin?,
   outline: Outline,
 }
 
@@ -75,7 +52,7 @@ internal fn Mass.new(shape: Footprint) -> Mass? {
     bay_bounds: bounds,
     bays,
     wide_bays: if bays is none and bounds is some(rect) {
-      Frame.new(shape, box, rect.grown(1))
+      Basin.new(shape, box, rect.grown(1))
     } else {
       none
     },
@@ -93,7 +70,7 @@ internal type Access {
   flood: BayFlood = BayFlood.new(),
   places: List<Place> = [],
   approach_flood: ApproachFlood = ApproachFlood.new(),
-  frame_flood: FrameFlood = FrameFlood.new(),
+  basin_flood: BasinFlood = BasinFlood.new(),
   leads: List<Lead> = [],
 }
 
@@ -163,7 +140,7 @@ simd fn Access.find_lost_doors(
   fits = blocks_of(fitting, x, sites)
 
   // These are the sites with a broken ring, and those with an endpoint in a bay.
-  var pinched = Patch {}, holding = Patch {}
+  var pinched = PatchMask {}, holding = PatchMask {}
   for part in 0..sites.height().ceil_div(lanes) {
     if is_clear(fits[part]) { continue }
     top = y + part * lanes
@@ -177,7 +154,7 @@ simd fn Access.find_lost_doors(
     }
   }
 
-  var shut_in = Patch {}, doubtful = Patch {}
+  var shut_in = PatchMask {}, doubtful = PatchMask {}
   if holding.rows != 0 {
     @find_stranded(mass, x, y, holding, edit shut_in, edit doubtful)
   }
@@ -215,9 +192,9 @@ inline fn Access.find_stranded(
   mass: Mass,
   x: Int,
   y: Int,
-  holding: Patch,
-  edit shut_in: Patch,
-  edit doubtful: Patch,
+  holding: PatchMask,
+  edit shut_in: PatchMask,
+  edit doubtful: PatchMask,
 ) {
   bays = mass.bays else {
     for part, sites in holding.blocks {
@@ -252,19 +229,19 @@ inline fn Access.stranded_in_wide_bays(
   y: Int,
   sites: Block,
 ) -> (Block, Block) {
-  frame = mass.wide_bays else return (sites, clear_block)
-  if sites.sum(row => row.count_ones()) * mass.outline.judging_cost() < frame.cost() {
+  basin = mass.wide_bays else return (sites, clear_block)
+  if sites.sum(row => row.count_ones()) * mass.outline.judging_cost() < basin.cost() {
     return (sites, clear_block)
   }
 
-  bays = frame.rect.grown(-1)
-  @frame_flood.start(frame, @hazards, x, y, sites)
-  stranded = @frame_flood.misses(@hazards.endpoints, bays, x, y)
+  bays = basin.rect.grown(-1)
+  @basin_flood.start(basin, @hazards, x, y, sites)
+  stranded = @basin_flood.misses(@hazards.endpoints, bays, x, y)
   if is_clear(stranded) { return (clear_block, clear_block) }
 
   // A door that's shut in with the square may still be reached from it.
-  @frame_flood.add_cups(frame, stranded)
-  lost = @frame_flood.misses(@hazards.endpoints, bays, x, y)
+  @basin_flood.add_cups(basin, stranded)
+  lost = @basin_flood.misses(@hazards.endpoints, bays, x, y)
   (stranded, without(lost, @with_square_in(mass.box, x, y)))
 }
 
@@ -359,10 +336,10 @@ inline fn Access.search(
   var rest = candidates, spent = 0
   for at, doorway in doorways {
     if is_clear(rest.sites) { break }
-    if entry.frame is some(frame)
+    if entry.basin is some(basin)
         and (doorway.approach is none
-          or (at < doorways.size - 1 and spent > frame.cost() + doorway_cost * doorways.size)) {
-      return @search_together(mass, frame, doorways[at..], sought, town, rest)
+          or (at < doorways.size - 1 and spent > basin.cost() + doorway_cost * doorways.size)) {
+      return @search_together(mass, basin, doorways[at..], sought, town, rest)
     }
 
     usable = if sought is :closed_entrance {
@@ -444,7 +421,7 @@ data Lead { unsettled: Block, escaped: Block }
 simd fn Access.search_together(
   edit self,
   mass: Mass,
-  frame: Frame,
+  basin: Basin,
   doorways: [Doorway],
   sought: Sought,
   town: Town,
@@ -453,11 +430,11 @@ simd fn Access.search_together(
   simd512.enable()
   Candidates { x, y, sites, pinched } = candidates
   with_square = @with_square_in(mass.box, x, y)
-  @frame_flood.start(frame, @hazards, x, y, sites)
+  @basin_flood.start(basin, @hazards, x, y, sites)
   @leads.clear()
   var rest = copy sites
   for doorway in doorways {
-    escaped = without(@frame_flood.wet_at(doorway.cell()), with_square)
+    escaped = without(@basin_flood.wet_at(doorway.cell()), with_square)
     safe = without(both(rest, escaped), pinched)
     @leads.push(Lead { unsettled: without(rest, safe), escaped })
     if sought is :serving_door {
@@ -468,9 +445,9 @@ simd fn Access.search_together(
   if is_clear(rest) { return rest }
 
   // A doorway that's still dry is shut in, though the square may be with it.
-  @frame_flood.add_cups(frame, rest)
+  @basin_flood.add_cups(basin, rest)
   for at, doorway in doorways {
-    possible = both(rest, either(@frame_flood.wet_at(doorway.cell()), with_square))
+    possible = both(rest, either(@basin_flood.wet_at(doorway.cell()), with_square))
     if sought is :closed_entrance {
       rest = possible
     } else {
@@ -481,7 +458,7 @@ simd fn Access.search_together(
   @judge_leads(mass, doorways, sought, x, y, rest)
 }
 
-// Doorways that are joined within the frame fare alike. So each round judges one at each site, and
+// Doorways that are joined within the basin fare alike. So each round judges one at each site, and
 // floods from it to pass over the others.
 inline fn Access.judge_leads(
   edit self,
@@ -493,22 +470,22 @@ inline fn Access.judge_leads(
   sites: Block,
 ) -> Block {
   if @leads.all(lead => is_clear(both(lead.unsettled, sites))) { return sites }
-  @frame_flood.drain()
+  @basin_flood.drain()
   var rest = copy sites
   loop {
     var judged = clear_block
     for at, doorway in doorways {
       Lead { unsettled, escaped } = @leads[at]
-      next = without(both(unsettled, rest), either(judged, @frame_flood.wet_at(doorway.cell())))
+      next = without(both(unsettled, rest), either(judged, @basin_flood.wet_at(doorway.cell())))
       if is_clear(next) { continue }
       lost = @cut_off_at(mass, doorway, x, y, next, without(next, escaped))
       rest = without(rest, if sought is :closed_entrance { lost } else { without(next, lost) })
       judged = either(judged, next)
-      @frame_flood.pour(doorway.cell(), both(next, rest))
+      @basin_flood.pour(doorway.cell(), both(next, rest))
     }
 
     if is_clear(both(judged, rest)) { return rest }
-    @frame_flood.spread()
+    @basin_flood.spread()
   }
 }
 

@@ -10,14 +10,14 @@ import ./hazards { Hazards }
 
 const batch_size = 16
 
-// The same row of the frame, at each site of a batch.
+// The same row of the bays' rectangle, at each site of a batch.
 type Rows = [u32; batch_size]
 
 // A mouth is a cell outside the box that's next to a bay. `cells` has both the bays and the mouths.
 data Row { cells: u32, mouths: u32 }
 
-// The frame is the smallest rectangle around the bays and the mouths.
-internal type Bays { frame: Rect, rows: List<Row> }
+// `rect` is the smallest rectangle around the bays and the mouths.
+internal type Bays { rect: Rect, rows: List<Row> }
 
 // Returns the smallest rectangle around a footprint's bays. `box` is that around its barriers.
 internal fn bay_bounds(barriers: [Strip], box: Rect) -> Rect? {
@@ -39,32 +39,32 @@ internal fn bay_bounds(barriers: [Strip], box: Rect) -> Rect? {
   bounds
 }
 
-// Returns none if the frame is too wide for a batch.
+// Returns none if they're too wide for a batch.
 internal fn Bays.new(shape: Footprint, box: Rect, bounds: Rect) -> Bays? {
-  frame = Rect {
+  rect = Rect {
     left: bounds.left - Int(bounds.left == box.left),
     top: bounds.top - Int(bounds.top == box.top),
     right: bounds.right + Int(bounds.right == box.right),
     bottom: bounds.bottom + Int(bounds.bottom == box.bottom),
   }
 
-  if frame.width() > 32 { return none }
+  if rect.width() > 32 { return none }
 
-  var bays = List.filled_by(frame.height(), row => bounds.bits_at(frame.left, frame.top + row))
+  var bays = List.filled_by(rect.height(), row => bounds.bits_at(rect.left, rect.top + row))
   for tile in shape.tiles {
     if tile.role.is_barrier() and bounds.has(Cell { x: tile.x, y: tile.y }) {
-      bays[tile.y - frame.top] &= ~(u64(1) << (tile.x - frame.left))
+      bays[tile.y - rect.top] &= ~(u64(1) << (tile.x - rect.left))
     }
   }
 
   rows = List.filled_by(bays.size, row => {
     here = bays[row]
     beside = (here << 1) | (here >> 1) | (bays.get(row - 1) else 0) | (bays.get(row + 1) else 0)
-    mouths = beside & ~box.bits_at(frame.left, frame.top + row)
+    mouths = beside & ~box.bits_at(rect.left, rect.top + row)
     Row { cells: u32(here | mouths), mouths: u32(mouths) }
   })
 
-  Bays { frame, rows }
+  Bays { rect, rows }
 }
 
 // What's known about the endpoints in a site's bays, if one of them has no sure way out of the box.
@@ -75,8 +75,8 @@ internal data Place { row: u8, bit: u8 }
 
 // Scratch space.
 internal type BayFlood {
-  // The frames of a column of sites cover 96 cells in each row. These have the first 64 of every
-  // row, and then from `half` on the last 64, so that any frame's row is within one word.
+  // The bays of a column of sites cover 96 cells in each row. These have the first 64 of every
+  // row, and then from `half` on the last 64, so that any one site's row is within one word.
   ground: List<u64> = [],
   doors: List<u64> = [],
   half: u16 = 0,
@@ -98,8 +98,8 @@ internal inline fn BayFlood.run(
   places: [Place],
   report: fn(Place, Stranded),
 ) {
-  (frame, height) = (bays.frame.moved(x, y), bays.rows.size)
-  @read_ground(hazards, frame, places[0].row, places[places.size - 1].row + height)
+  (rect, height) = (bays.rect.moved(x, y), bays.rows.size)
+  @read_ground(hazards, rect, places[0].row, places[places.size - 1].row + height)
   @walkable.grow_to(height + 2, [u32(0); batch_size])
   @wet.grow_to(height + 2, [u32(0); batch_size])
   for start in 0..places.size by batch_size {
@@ -116,7 +116,7 @@ internal inline fn BayFlood.run(
     bits.each_set(0, sites_in(dry), site => {
       place = batch[site]
       if not @has_dry_door(place, site, height) { return }
-      is_doubtful = bays.has_cupped_cell(hazards, frame.left + place.bit, frame.top + place.row)
+      is_doubtful = bays.has_cupped_cell(hazards, rect.left + place.bit, rect.top + place.row)
       report(place, if is_doubtful { :doubtful } else { :shut_in })
     })
   }
@@ -124,17 +124,17 @@ internal inline fn BayFlood.run(
 
 // A mouth that's cupped may be cut off along with the bay, so the flood keeps off cupped cells. It
 // needn't for a door, which no island really cups.
-inline fn BayFlood.read_ground(edit self, hazards: Hazards, frame: Rect, top: Size, bottom: Size) {
+inline fn BayFlood.read_ground(edit self, hazards: Hazards, rect: Rect, top: Size, bottom: Size) {
   size = (bottom - top).round_up(lanes)
   @half = u16(top + size)
   @ground.grow_to(2 * Int(@half), 0)
   @doors.grow_to(2 * Int(@half), 0)
   for side in 0..2 {
     // The last column's second half may be off the map.
-    x = min(frame.left + side * 32, hazards.map.right)
-    reached = hazards.reached.column(x, frame.top + top, size)
-    cupped = hazards.cupped.column(x, frame.top + top, size)
-    endpoints = hazards.endpoints.column(x, frame.top + top, size)
+    x = min(rect.left + side * 32, hazards.map.right)
+    reached = hazards.reached.column(x, rect.top + top, size)
+    cupped = hazards.cupped.column(x, rect.top + top, size)
+    endpoints = hazards.endpoints.column(x, rect.top + top, size)
     edit ground = @ground[side * @half + top..][..size]
     edit doors = @doors[side * @half + top..][..size]
     for row in 0..size - lanes + 1 by lanes {
@@ -148,7 +148,7 @@ inline fn BayFlood.read_ground(edit self, hazards: Hazards, frame: Rect, top: Si
   }
 }
 
-// Returns where a place's frame starts in `ground` and `doors`.
+// Returns where a place's bays start in `ground` and `doors`.
 inline fn BayFlood.start_of(self, place: Place) -> Size { Int(place.bit >> 5) * @half + place.row }
 
 inline fn BayFlood.flood(edit self, bays: Bays, batch: [Place]) {
@@ -197,7 +197,7 @@ inline fn BayFlood.has_dry_door(self, place: Place, site: Size, height: Size) ->
   found != 0
 }
 
-// `left` and `top` say where the frame is.
+// `left` and `top` say where its rectangle is.
 inline fn Bays.has_cupped_cell(self, hazards: Hazards, left: Int, top: Int) -> Bool {
   reached = hazards.reached.column(left, top, @rows.size)
   cupped = hazards.cupped.column(left, top, @rows.size)

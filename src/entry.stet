@@ -3,18 +3,18 @@ import ./approach { Approach, Yard }
 import ./bitboard { Bitboard }
 import ./bits { Merge }
 import ./footprint { Footprint, Needs, Tile }
-import ./frame { Frame }
+import ./basin { Basin }
 import ./geometry { Cell, Rect }
 import ./town { Town }
 
-// An entrance or a possible door. One with no `approach` is left to the flood of the whole frame.
+// An entrance or a possible door. One with no `approach` is left to the flood of the whole basin.
 internal data Doorway { x: Size, y: Size, needs: Needs, approach: Approach? }
 
 internal inline fn Doorway.cell(self) -> Cell { Cell { x: @x, y: @y } }
 
-// Those with the shortest way out of the building's box are first. `frame` has them all, and the
+// Those with the shortest way out of the building's box are first. `basin` has them all, and the
 // cells around the box.
-internal data Entry { entrances: List<Doorway>, possible_doors: List<Doorway>, frame: Frame? }
+internal data Entry { entrances: List<Doorway>, possible_doors: List<Doorway>, basin: Basin? }
 
 // Returns none for a shape that needs no way in.
 internal fn Entry.new(shape: Footprint) -> Entry? {
@@ -24,19 +24,19 @@ internal fn Entry.new(shape: Footprint) -> Entry? {
   var bounds = yard.box.grown(1)
   for tile in tiles { bounds = bounds.joined(Rect.at(tile.x, tile.y, 1, 1)) }
 
-  frame = Frame.new(shape, yard.box, bounds)
+  basin = Basin.new(shape, yard.box, bounds)
   Entry {
-    entrances: doorways(tiles.filter(tile => tile.role is :entrance), yard, frame),
-    possible_doors: doorways(tiles.filter(tile => tile.role is :possible_door), yard, frame),
-    frame,
+    entrances: doorways(tiles.filter(tile => tile.role is :entrance), yard, basin),
+    possible_doors: doorways(tiles.filter(tile => tile.role is :possible_door), yard, basin),
+    basin,
   }
 }
 
-// They only get approaches until following those would cost more than a flood of the frame.
-fn doorways(tiles: [Tile], yard: Yard, frame: Frame?) -> List<Doorway> {
+// They only get approaches until following those would cost more than a flood of the basin.
+fn doorways(tiles: [Tile], yard: Yard, basin: Basin?) -> List<Doorway> {
   var found = List<Doorway>(), steps = 0
   for tile in tiles.sorted_by(tile => yard.distance(Cell { x: tile.x, y: tile.y })) {
-    is_far = frame is some(whole) and steps > whole.cost()
+    is_far = basin is some(whole) and steps > whole.cost()
     approach = if is_far { none } else { Approach.new(yard, Cell { x: tile.x, y: tile.y }) }
     steps += approach?.way_length() else 0
     found.push(Doorway { x: tile.x, y: tile.y, needs: tile.needs, approach })

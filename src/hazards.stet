@@ -50,13 +50,13 @@ internal simd fn Hazards.new(town: Town) -> Hazards {
 
   hazards.load(town, map)
   hazards.open.fill(map)
-  var survey = WallSurvey {}
-  for edge in map.edges() { hazards.extend_traps(edge, edit survey) }
+  var scan = WallScan {}
+  for edge in map.edges() { hazards.extend_traps(edge, edit scan) }
 
   // A wall that cups anything has an inside corner. One column at a time keeps the scratch small.
   for x in 0..map.right by 64 {
-    hazards.examine(Rect.at(x, 0, 64, map.bottom), :cornered, edit survey)
-    hazards.put_back(edit survey)
+    hazards.examine(Rect.at(x, 0, 64, map.bottom), :cornered, edit scan)
+    hazards.put_back(edit scan)
   }
 
   hazards
@@ -72,24 +72,24 @@ internal simd fn Hazards.update(edit self, town: Town, changes: [Rect], allowanc
   }
 
   // A cell that's newly blocked is an island's until it's found to be a trap's.
-  var survey = WallSurvey { allowance }
-  for cells in changes { @extend_traps(cells, edit survey) }
+  var scan = WallScan { allowance }
+  for cells in changes { @extend_traps(cells, edit scan) }
   for cells in changes {
     var around = cells.grown(1)
     @endpoints.each_word(cells, (index, strip) => {
       bits.each_set(0, strip.bits & @endpoints.words[index] & @cupped.words[index], bit => {
-        if survey.allowance < 0 { return }
+        if scan.allowance < 0 { return }
         cups = @cups_from(strip.x + bit, strip.y)
-        survey.allowance -= cups.width() + cups.height()
+        scan.allowance -= cups.width() + cups.height()
         around = around.joined(cups)
       })
     })
 
-    @examine(around, :all, edit survey)
-    if survey.allowance < 0 { return false }
+    @examine(around, :all, edit scan)
+    if scan.allowance < 0 { return false }
   }
 
-  @put_back(edit survey)
+  @put_back(edit scan)
   true
 }
 
@@ -122,7 +122,7 @@ inline fn Hazards.load(edit self, town: Town, rect: Rect) {
 inline fn Hazards.islands(self, index: Int) -> u64 { @open.words[index] & ~@reached.words[index] }
 
 // Scratch space for looking at walls.
-type WallSurvey {
+type WallScan {
   // The steps that may still be taken.
   allowance: Int = Int.max_value(),
   seeds: List<Strip> = [],
@@ -138,17 +138,17 @@ type WallSurvey {
 data Extent { left: Int, right: Int }
 
 // Makes a trap of each island that touches one within a rectangle.
-inline fn Hazards.extend_traps(edit self, rect: Rect, edit survey: WallSurvey) {
-  survey.seeds.clear()
+inline fn Hazards.extend_traps(edit self, rect: Rect, edit scan: WallScan) {
+  scan.seeds.clear()
   @open.each_word(rect, (index, cells) => {
     islands = cells.bits & @islands(index)
     if islands == 0 { return }
     touching = islands & ~@open.surrounded(index)
-    if touching != 0 { survey.seeds.push(Strip { ..cells, bits: touching }) }
+    if touching != 0 { scan.seeds.push(Strip { ..cells, bits: touching }) }
   })
 
-  for seeds in survey.seeds {
-    @take_wall(seeds, edit survey.pending, _ => {})
+  for seeds in scan.seeds {
+    @take_wall(seeds, edit scan.pending, _ => {})
   }
 }
 
@@ -158,8 +158,8 @@ type Which = all | cornered
 
 // Finds what each island with a cell in the rectangle cups, and makes it a trap if need be. The
 // others stay out of `open` until they're put back, so that none is looked at twice.
-inline fn Hazards.examine(edit self, rect: Rect, which: Which, edit survey: WallSurvey) {
-  survey.seeds.clear()
+inline fn Hazards.examine(edit self, rect: Rect, which: Which, edit scan: WallScan) {
+  scan.seeds.clear()
   @open.each_word(rect, (index, cells) => {
     var seeds = cells.bits & @islands(index)
     if which is :cornered {
@@ -168,30 +168,30 @@ inline fn Hazards.examine(edit self, rect: Rect, which: Which, edit survey: Wall
       seeds &= ~above_right & (words[index - 1] | bits.window(words[index], words[right], 1))
     }
 
-    if seeds != 0 { survey.seeds.push(Strip { ..cells, bits: seeds }) }
+    if seeds != 0 { scan.seeds.push(Strip { ..cells, bits: seeds }) }
   })
 
-  for at in 0..survey.seeds.size {
-    seeds = survey.seeds[at]
+  for at in 0..scan.seeds.size {
+    seeds = scan.seeds[at]
     index = @open.index(seeds.x, seeds.y)
-    while (seeds.bits & @open.words[index]) != 0 and survey.allowance >= 0 {
-      start = survey.taken.size
+    while (seeds.bits & @open.words[index]) != 0 and scan.allowance >= 0 {
+      start = scan.taken.size
       seed = Strip { ..seeds, bits: bits.lowest(seeds.bits & @open.words[index]) }
       var bounds = seed.bounds()
-      @take_wall(seed, edit survey.pending, strip => {
-        survey.taken.push(strip)
+      @take_wall(seed, edit scan.pending, strip => {
+        scan.taken.push(strip)
         bounds = bounds.joined(strip.bounds())
       })
 
-      survey.allowance -= strip_cost * (2 + survey.taken.size - start)
-      if not @admit_island(bounds, start, edit survey) { survey.taken.truncate(start) }
+      scan.allowance -= strip_cost * (2 + scan.taken.size - start)
+      if not @admit_island(bounds, start, edit scan) { scan.taken.truncate(start) }
     }
   }
 }
 
-inline fn Hazards.put_back(edit self, edit survey: WallSurvey) {
-  for strip in survey.taken { @open.words[@open.index(strip.x, strip.y)] |= strip.bits }
-  survey.taken.clear()
+inline fn Hazards.put_back(edit self, edit scan: WallScan) {
+  for strip in scan.taken { @open.words[@open.index(strip.x, strip.y)] |= strip.bits }
+  scan.taken.clear()
 }
 
 // Takes the islands that have the seeds out of `open`, and passes their cells to `visit`.
@@ -222,12 +222,7 @@ inline fn Hazards.take_wall(edit self, seeds: Strip, edit pending: List<Strip>, 
 }
 
 // Marks what a wall cups, or returns false if it's a trap. It has the taken strips from `start` on.
-inline fn Hazards.admit_island(
-  edit self,
-  bounds: Rect,
-  start: Size,
-  edit survey: WallSurvey,
-) -> Bool {
+inline fn Hazards.admit_island(edit self, bounds: Rect, start: Size, edit scan: WallScan) -> Bool {
   // A straight wall, or one that fits in 2 by 2 cells, has no room for a cup.
   if min(bounds.width(), bounds.height()) < 2 or max(bounds.width(), bounds.height()) < 3 {
     return true
@@ -237,24 +232,24 @@ inline fn Hazards.admit_island(
   columns = (bounds.right - left).ceil_div(64)
   if columns * height > largest_island { return false }
 
-  survey.find_cups(Rect { ..bounds, left }, columns, start)
+  scan.find_cups(Rect { ..bounds, left }, columns, start)
   var doors: u64 = 0
   for column in 0..columns {
     endpoints = @endpoints.words[@open.index(left + column * 64, bounds.top)..][..height]
-    for row, cups in survey.cups[column * height..][..height] { doors |= cups & endpoints[row] }
+    for row, cups in scan.cups[column * height..][..height] { doors |= cups & endpoints[row] }
   }
 
   if doors != 0 { return false }
   for column in 0..columns {
     edit cupped = @cupped.words[@open.index(left + column * 64, bounds.top)..][..height]
-    for row, cups in survey.cups[column * height..][..height] { cupped[row] |= cups }
+    for row, cups in scan.cups[column * height..][..height] { cupped[row] |= cups }
   }
 
   true
 }
 
 // Fills in `cups`, by columns. The bounds start where a word does.
-inline fn WallSurvey.find_cups(edit self, bounds: Rect, columns: Int, start: Size) {
+inline fn WallScan.find_cups(edit self, bounds: Rect, columns: Int, start: Size) {
   height = bounds.height()
   @wall.clear()
   @wall.grow_to(columns * height, 0)

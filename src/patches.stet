@@ -1,9 +1,35 @@
-// Cuts the sites that touch some rectangles into patches that don't overlap. However many of the
+// A patch is a rectangle of sites that are screened together, within one column of words.
+//
+// The sites that touch some rectangles are cut into patches that don't overlap. However many of the
 // rectangles a site touches, it's then screened once, as it is in a new survey.
-import ./access { patch_height }
+import ./bays { Place }
+import ./block { Block, clear_block, lanes, rows_in }
 import ./fitting { touching }
 import ./geometry { Rect }
 import ./sites { Sites }
+
+internal const patch_height = 64
+
+// Some of a patch's sites. `rows` has a bit for each row with a site.
+internal type PatchMask {
+  internal blocks: [Block; patch_height / lanes] = [clear_block; patch_height / lanes],
+  internal rows: u64 = 0,
+}
+
+internal inline fn PatchMask.row(self, row: Size) -> u64 { @blocks[row / lanes][row % lanes] }
+
+internal inline fn PatchMask.add(edit self, place: Place) {
+  @blocks[place.row / lanes][place.row % lanes] |= u64(1) << place.bit
+  @rows |= u64(1) << place.row
+}
+
+// Sets a block to those of some sites that fit.
+internal inline fn PatchMask.set(edit self, part: Size, sites: Block, fits: Block) {
+  var block = clear_block
+  for lane in 0..lanes { block[lane] = sites[lane] & fits[lane] }
+  @blocks[part] = block
+  @rows |= rows_in(block) << (part * lanes)
+}
 
 // The patches that lie side by side in `bounds`, which starts where a word does. For each shape in
 // turn, there's one for each word, and it may be empty.

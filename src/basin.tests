@@ -23,29 +23,29 @@ fn cells_in(rect: Rect) -> List<Cell> {
   })
 }
 
-test "a frame's flood goes where a plain one does, first from open ground and then from cups" (
+test "a basin's flood goes where a plain one does, first from open ground and then from cups" (
   seed: u64,
 ) {
   var rng = random.new(seed)
   (town, shape) = (random_town_of(edit rng, 140, 20), random_footprint(edit rng))
   (hazards, box) = (Hazards.new(town), Rect.at(0, 0, shape.width + rng.below(70), shape.height))
-  frame = Frame.new(shape, box, box.grown(1)) else panic("it's small")
+  basin = Basin.new(shape, box, box.grown(1)) else panic("it's small")
   (top, row, x) = (rng.below(8), rng.below(lanes), rng.below(64))
   barriers = shape.tiles.filter(tile => tile.role.is_barrier()).map(tile => (tile.x, tile.y))
 
-  var flood = FrameFlood.new()
-  flood.start(frame, hazards, 0, top, full_block)
+  var flood = BasinFlood.new()
+  flood.start(basin, hazards, 0, top, full_block)
   for has_cups in [false, true] {
-    if has_cups { flood.add_cups(frame, full_block) }
+    if has_cups { flood.add_cups(basin, full_block) }
     expected = plain_flood(
-      frame.rect,
+      basin.rect,
       cell => town.reached.has(x + cell.x, top + row + cell.y)
         and not barriers.any(((a, b)) => a == cell.x and b == cell.y),
       cell => not box.has(cell)
         and (has_cups or not hazards.cupped.has(x + cell.x, top + row + cell.y)),
     )
 
-    for cell in cells_in(frame.rect) {
+    for cell in cells_in(basin.rect) {
       expect (((flood.wet_at(cell)[row] >> x) & 1) == 1) == expected.has(cell)
     }
   }

@@ -1,5 +1,5 @@
-// Floods a whole rectangle of a footprint's cells, of any size, as it would be with the building
-// there. It works on a block of sites at once, with a bit for each.
+// A basin is a rectangle of a footprint's cells, of any size, that's flooded whole, as it would be
+// with the building there. The flood works on a block of sites at once, with a bit for each.
 import cpu/simd512
 
 import ./bits
@@ -10,15 +10,15 @@ import ./grid { Grid }
 import ./hazards { Hazards }
 import ./plan { rectangles_of }
 
-// A flood takes 128 bytes for each cell, so there's no frame with more cells than this.
-const largest_frame = 1 << 20
+// A flood takes 128 bytes for each cell, so there's no basin with more cells than this.
+const largest_basin = 1 << 20
 
 // `barriers` has those within `rect`, and `outside` the parts of it beyond the box around them all.
-internal type Frame { internal readonly rect: Rect, barriers: List<Rect>, outside: List<Rect> }
+internal type Basin { internal readonly rect: Rect, barriers: List<Rect>, outside: List<Rect> }
 
 // Returns none if the rectangle is too large.
-internal fn Frame.new(shape: Footprint, box: Rect, rect: Rect) -> Frame? {
-  if rect.size() > largest_frame { return none }
+internal fn Basin.new(shape: Footprint, box: Rect, rect: Rect) -> Basin? {
+  if rect.size() > largest_basin { return none }
   barriers = rectangles_of(shape.tiles, tile => tile.role.is_barrier()).map(area => area.rect())
   beside = Rect { ..rect, top: box.top, bottom: box.bottom }
   outside = [
@@ -28,7 +28,7 @@ internal fn Frame.new(shape: Footprint, box: Rect, rect: Rect) -> Frame? {
     Rect { ..rect, top: box.bottom },
   ]
 
-  Frame { rect, barriers: parts_within(barriers, rect), outside: parts_within(outside, rect) }
+  Basin { rect, barriers: parts_within(barriers, rect), outside: parts_within(outside, rect) }
 }
 
 fn parts_within(parts: [Rect], rect: Rect) -> List<Rect> {
@@ -36,51 +36,51 @@ fn parts_within(parts: [Rect], rect: Rect) -> List<Rect> {
 }
 
 // Roughly what it costs to flood, in the steps of `Outline.judging_cost`.
-internal inline fn Frame.cost(self) -> Int { 2 * @rect.size() }
+internal inline fn Basin.cost(self) -> Int { 2 * @rect.size() }
 
 // Scratch space. For each cell in reading order, it has the sites where the flood may go and where
 // it has gone, with a clear row at each end. A row is pending if the flood may go further in it.
-internal type FrameFlood {
+internal type BasinFlood {
   rect: Rect = Rect.at(0, 0, 0, 0),
   ground: List<Block> = [],
   wet: List<Block> = [],
   is_pending: List<Bool> = [],
 }
 
-internal fn FrameFlood.new() -> FrameFlood { FrameFlood {} }
+internal fn BasinFlood.new() -> BasinFlood { BasinFlood {} }
 
-inline fn FrameFlood.index(self, x: Int, y: Int) -> Int {
+inline fn BasinFlood.index(self, x: Int, y: Int) -> Int {
   (y - @rect.top + 1) * @rect.width() + x - @rect.left
 }
 
 // Starts again, at some sites of the block from (x, y). It floods what people could walk to from
 // the cells outside the box that no island cups, which only a trap can help to cut off.
-internal simd fn FrameFlood.start(
+internal simd fn BasinFlood.start(
   edit self,
-  frame: Frame,
+  basin: Basin,
   hazards: Hazards,
   x: Int,
   y: Int,
   sites: Block,
 ) {
   simd512.enable()
-  @rect = frame.rect
+  @rect = basin.rect
   (width, size) = (@rect.width(), @index(@rect.left, @rect.bottom + 1))
   @ground.grow_to(size, clear_block)
   @ground[..width].fill(clear_block)
   @ground[size - width..size].fill(clear_block)
-  each_block(hazards.reached, frame.rect, x, y, (cell, reached) => {
+  each_block(hazards.reached, basin.rect, x, y, (cell, reached) => {
     @ground[@index(cell.x, cell.y)] = both(reached, sites)
   })
 
-  for part in frame.barriers {
+  for part in basin.barriers {
     for row in part.top..part.bottom {
       @ground[@index(part.left, row)..][..part.width()].fill(clear_block)
     }
   }
 
   @drain()
-  for part in frame.outside {
+  for part in basin.outside {
     each_block(hazards.cupped, part, x, y, (cell, cupped) => @pour(cell, without(sites, cupped)))
   }
 
@@ -88,9 +88,9 @@ internal simd fn FrameFlood.start(
 }
 
 // Also floods what they could walk to from any other cell outside the box.
-internal simd fn FrameFlood.add_cups(edit self, frame: Frame, sites: Block) {
+internal simd fn BasinFlood.add_cups(edit self, basin: Basin, sites: Block) {
   simd512.enable()
-  for part in frame.outside {
+  for part in basin.outside {
     for y in part.top..part.bottom {
       for x in part.left..part.right { @pour(Cell { x, y }, sites) }
     }
@@ -101,7 +101,7 @@ internal simd fn FrameFlood.add_cups(edit self, frame: Frame, sites: Block) {
 
 // Returns the sites of the block from (x, y) at which a grid has a cell that the flood could take,
 // and hasn't.
-internal simd fn FrameFlood.misses(self, cells: Grid, part: Rect, x: Int, y: Int) -> Block {
+internal simd fn BasinFlood.misses(self, cells: Grid, part: Rect, x: Int, y: Int) -> Block {
   simd512.enable()
   var missed = clear_block
   each_block(cells, part, x, y, (cell, block) => {
@@ -112,10 +112,10 @@ internal simd fn FrameFlood.misses(self, cells: Grid, part: Rect, x: Int, y: Int
   missed
 }
 
-internal inline fn FrameFlood.wet_at(self, cell: Cell) -> Block { @wet[@index(cell.x, cell.y)] }
+internal inline fn BasinFlood.wet_at(self, cell: Cell) -> Block { @wet[@index(cell.x, cell.y)] }
 
 // Dries every cell, and keeps the ground.
-internal inline fn FrameFlood.drain(edit self) {
+internal inline fn BasinFlood.drain(edit self) {
   size = @index(@rect.left, @rect.bottom + 1)
   @wet.grow_to(size, clear_block)
   @wet[..size].fill(clear_block)
@@ -124,7 +124,7 @@ internal inline fn FrameFlood.drain(edit self) {
 }
 
 // Wets a cell at some sites, if the flood may go there.
-internal inline fn FrameFlood.pour(edit self, cell: Cell, sites: Block) {
+internal inline fn BasinFlood.pour(edit self, cell: Cell, sites: Block) {
   index = @index(cell.x, cell.y)
   fresh = without(both(sites, @ground[index]), @wet[index])
   if is_clear(fresh) { return }
@@ -133,7 +133,7 @@ internal inline fn FrameFlood.pour(edit self, cell: Cell, sites: Block) {
 }
 
 // Goes down and up the rows until the flood can go no further.
-internal simd fn FrameFlood.spread(edit self) {
+internal simd fn BasinFlood.spread(edit self) {
   simd512.enable()
   (width, height) = (@rect.width(), @rect.height())
   var is_downward = true
