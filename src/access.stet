@@ -32,27 +32,20 @@ const doorway_cost = 32
 // The barriers of a turned footprint, in the forms that the tests need. `box` is the smallest
 // rectangle around them, and `bay_bounds` that around the box's other cells. `wide_bays` is for
 // those that are too wide to be `bays`.
-internal type Mass {
-  box: Rect,
-  bay_bounds: Rect?,
-  bays: Bays?,
-  wide_bays: Basin?,
-  outline: Outline,
-}
+internal type Mass { box: Rect, bay_bounds: Rect, bays: Bays?, wide_bays: Basin?, outline: Outline }
 
 // Returns none for a shape with no barriers, which is in nobody's way.
 internal fn Mass.new(shape: Footprint) -> Mass? {
-  barriers = shape.strips_of(tile => tile.role.is_barrier())
-  var box = (try barriers.first()).bounds()
-  for strip in barriers { box = box.joined(strip.bounds()) }
-  bounds = bay_bounds(barriers, box)
-  bays = if bounds is some(rect) { Bays.new(shape, box, rect) } else { none }
+  box = shape.barrier_box()
+  if box.is_empty() { return none }
+  bounds = bay_bounds(shape, box)
+  bays = if bounds.is_empty() { none } else { Bays.new(shape, box, bounds) }
   Mass {
     box,
     bay_bounds: bounds,
     bays,
-    wide_bays: if bays is none and bounds is some(rect) {
-      Basin.new(shape, box, rect.grown(1))
+    wide_bays: if bays is none and not bounds.is_empty() {
+      Basin.new(shape, box, bounds.grown(1))
     } else {
       none
     },
@@ -132,8 +125,8 @@ simd fn Access.find_lost_doors(
 ) {
   simd512.enable()
   has_traps = @has_trap_near(mass, sites)
-  has_doors =
-    mass.bay_bounds is some(bounds) and @hazards.endpoints.may_have(bounds.swept_over(sites), true)
+  has_doors = not mass.bay_bounds.is_empty()
+    and @hazards.endpoints.may_have(mass.bay_bounds.swept_over(sites), true)
   if not has_traps and not has_doors { return }
 
   (x, y) = (@hazards.open.word_start(sites.left), sites.top)
@@ -149,8 +142,8 @@ simd fn Access.find_lost_doors(
       pinched.set(part, broken_rings(@hazards.open, mass.box, x, top), fits[part])
     }
 
-    if has_doors and mass.bay_bounds is some(bounds) {
-      holding.set(part, any_in_box(@hazards.endpoints, x, top, bounds), fits[part])
+    if has_doors {
+      holding.set(part, any_in_box(@hazards.endpoints, x, top, mass.bay_bounds), fits[part])
     }
   }
 
@@ -173,7 +166,7 @@ simd fn Access.find_lost_doors(
 // Returns a board's sites within a patch, whose words start at x.
 inline fn blocks_of(board: Bitboard, x: Int, sites: Rect) -> [Block; patch_height / lanes] {
   columns = bits.between(sites.left - x, sites.right - x)
-  var blocks = [clear_block; patch_height / lanes]
+  var blocks = [clear_block(); patch_height / lanes]
   board.each_in_column(x, sites.top, sites.bottom, (row, cells) => {
     blocks[row / lanes][row % lanes] = cells & columns
   })
@@ -213,7 +206,7 @@ inline fn Access.find_stranded(
   })
 
   // A door that's shut in with the square may still be reached from it.
-  around_square = Rect.at(@hazards.square.x, @hazards.square.y, 1, 1).sites_touching(mass.box)
+  around_square = @hazards.square.rect().sites_touching(mass.box)
   @flood.run(bays, @hazards, x, y, @places, (place, stranded) => {
     has_square = around_square.has(Cell { x: x + place.bit, y: y + place.row })
     if stranded is :shut_in and not has_square { shut_in.add(place) } else { doubtful.add(place) }
@@ -229,15 +222,15 @@ inline fn Access.stranded_in_wide_bays(
   y: Int,
   sites: Block,
 ) -> (Block, Block) {
-  basin = mass.wide_bays else return (sites, clear_block)
+  basin = mass.wide_bays else return (sites, clear_block())
   if sites.sum(row => row.count_ones()) * mass.outline.judging_cost() < basin.cost() {
-    return (sites, clear_block)
+    return (sites, clear_block())
   }
 
   bays = basin.rect.grown(-1)
   @basin_flood.start(basin, @hazards, x, y, sites)
   stranded = @basin_flood.misses(@hazards.endpoints, bays, x, y)
-  if is_clear(stranded) { return (clear_block, clear_block) }
+  if is_clear(stranded) { return (clear_block(), clear_block()) }
 
   // A door that's shut in with the square may still be reached from it.
   @basin_flood.add_cups(basin, stranded)
@@ -247,8 +240,8 @@ inline fn Access.stranded_in_wide_bays(
 
 // Returns the sites of the block from (x, y) at which a part of the footprint has the square.
 inline fn Access.with_square_in(self, part: Rect, x: Int, y: Int) -> Block {
-  around = Rect.at(@hazards.square.x, @hazards.square.y, 1, 1).sites_touching(part)
-  var sites = clear_block
+  around = @hazards.square.rect().sites_touching(part)
+  var sites = clear_block()
   if around.within(Rect.at(x, y, 64, lanes)).is_empty() { return sites }
   for row in 0..lanes { sites[row] = around.bits_at(x, y + row) }
   sites
@@ -299,13 +292,13 @@ simd fn Access.find_lost_ways_in(
     pinched = if has_traps and @has_trap_near(mass, block) {
       broken_rings(@hazards.open, mass.box, x, y)
     } else {
-      clear_block
+      clear_block()
     }
 
     candidates = Candidates { x, y, sites: all, pinched }
     open = @search(mass, entry, :closed_entrance, town, candidates)
     wanting = if entry.possible_doors.is_empty() {
-      clear_block
+      clear_block()
     } else {
       @search(mass, entry, :serving_door, town, Candidates { ..candidates, sites: open })
     }
@@ -401,7 +394,7 @@ inline fn Access.cut_off_at(
   sites: Block,
   doubtful: Block,
 ) -> Block {
-  var lost = clear_block
+  var lost = clear_block()
   bits.each_set(0, rows_in(sites), row => {
     bits.each_set(0, sites[row], bit => {
       is_doubtful = ((doubtful[row] >> bit) & 1) == 1
@@ -473,7 +466,7 @@ inline fn Access.judge_leads(
   @basin_flood.drain()
   var rest = copy sites
   loop {
-    var judged = clear_block
+    var judged = clear_block()
     for at, doorway in doorways {
       Lead { unsettled, escaped } = @leads[at]
       next = without(both(unsettled, rest), either(judged, @basin_flood.wet_at(doorway.cell())))
@@ -508,10 +501,10 @@ simd fn Access.cuts_off_doorway(
 
 // Returns the sites of the block from (x, y) at which a part of the footprint has a set cell.
 inline fn any_in_box(grid: Grid, x: Int, y: Int, box: Rect) -> Block {
-  var found = clear_block
+  var found = clear_block()
   for column in (box.left >> 6)..=((box.right - 1) >> 6) {
     // From any site, this part of the box is within two words.
-    var low = clear_block, high = clear_block
+    var low = clear_block(), high = clear_block()
     words = grid.column(x + column * 64, y + box.top, box.height() - 1 + lanes)
     for row in 0..box.height() {
       (near, far) = (words.low[row..row + lanes], words.high[row..row + lanes])

@@ -36,9 +36,8 @@ data Gate { inside: Cell, outside: Cell }
 
 // A shape with no barriers has an empty box.
 internal fn Yard.new(shape: Footprint) -> Yard {
-  barriers =
-    shape.tiles.filter(tile => tile.role.is_barrier()).map(tile => Cell { x: tile.x, y: tile.y })
-  var yard = Yard { box: bounds_of(barriers), barriers: Set.of(barriers) }
+  barriers = shape.tiles.filter(tile => tile.role.is_barrier()).map(tile => tile.cell())
+  var yard = Yard { box: shape.barrier_box(), barriers: Set.of(barriers) }
   if yard.box.size() <= largest_box { yard.measure() }
   yard
 }
@@ -103,13 +102,6 @@ fn beside(cell: Cell) -> [Cell; 4] {
   [Cell { x, y: y - 1 }, Cell { x: x - 1, y }, Cell { x: x + 1, y }, Cell { x, y: y + 1 }]
 }
 
-fn bounds_of(cells: [Cell]) -> Rect {
-  first = cells.first() else return Rect.at(0, 0, 0, 0)
-  var bounds = Rect.at(first.x, first.y, 1, 1)
-  for cell in cells { bounds = bounds.joined(Rect.at(cell.x, cell.y, 1, 1)) }
-  bounds
-}
-
 // A cell that the flood may take. A neighbor that it may not has a number past the last step's.
 data Step { cell: Cell, neighbors: [Size; 4], is_outside: Bool }
 
@@ -146,13 +138,9 @@ internal fn Approach.new(yard: Yard, doorway: Cell) -> Approach {
     Step { cell, neighbors, is_outside: not yard.box.has(cell) }
   })
 
-  Approach {
-    box: yard.box,
-    steps,
-    ends,
-    gates: yard.gates_of(doorway),
-    bounds: yard.box.joined(bounds_of(cells)),
-  }
+  var bounds = yard.box
+  for cell in cells { bounds = bounds.joined(cell.rect()) }
+  Approach { box: yard.box, steps, ends, gates: yard.gates_of(doorway), bounds }
 }
 
 internal fn Approach.way_length(self) -> Size { @ends[0] }
@@ -184,27 +172,27 @@ internal inline fn ApproachFlood.run(
   sites: Block,
 ) -> Outcome {
   way = approach.steps[..approach.ends[0]]
-  exit = way.last() else return Outcome { escaped: clear_block, doubtful: clear_block }
-  var escaped = if exit.is_outside { sites } else { clear_block }
+  exit = way.last() else return Outcome { escaped: clear_block(), doubtful: clear_block() }
+  var escaped = if exit.is_outside { sites } else { clear_block() }
   for step in way[1..] {
     escaped = both(escaped, block_of(hazards.reached, step.cell, x, y))
   }
 
   cupped = both(escaped, block_of(hazards.cupped, exit.cell, x, y))
   if is_clear(cupped) and is_clear(without(sites, escaped)) {
-    return Outcome { escaped, doubtful: clear_block }
+    return Outcome { escaped, doubtful: clear_block() }
   }
 
   rest = approach.with_open_gate(hazards, x, y, without(sites, escaped))
   broken = if is_clear(cupped) {
-    full_block
+    full_block()
   } else {
     broken_rings(hazards.reached, approach.box, x, y)
   }
 
   escaped = without(escaped, both(cupped, broken))
   pending = either(rest, both(cupped, broken))
-  if is_clear(pending) { return Outcome { escaped, doubtful: clear_block } }
+  if is_clear(pending) { return Outcome { escaped, doubtful: clear_block() } }
   outcome = @flood(approach, hazards, x, y, pending, broken)
   Outcome { ..outcome, escaped: either(escaped, outcome.escaped) }
 }
@@ -242,7 +230,7 @@ inline fn ApproachFlood.flood(
   sites: Block,
   broken: Block,
 ) -> Outcome {
-  var outcome = Outcome { escaped: clear_block, doubtful: clear_block }, spreading = sites
+  var outcome = Outcome { escaped: clear_block(), doubtful: clear_block() }, spreading = sites
   @ground.clear()
   @exits.clear()
   @wet.clear()
@@ -252,16 +240,16 @@ inline fn ApproachFlood.flood(
       @ground.push(block_of(hazards.reached, step.cell, x, y))
       @exits.push(
         if step.is_outside {
-          without(full_block, both(block_of(hazards.cupped, step.cell, x, y), broken))
+          without(full_block(), both(block_of(hazards.cupped, step.cell, x, y), broken))
         } else {
-          clear_block
+          clear_block()
         }
       )
-      @wet.push(clear_block)
+      @wet.push(clear_block())
     }
 
     for at, step in approach.steps[..end] {
-      var near = clear_block
+      var near = clear_block()
       for neighbor in step.neighbors { near = either(near, @wet[min(neighbor, end)]) }
       fresh = without(both(near, @ground[at]), @wet[at])
       @wet[at] = either(@wet[at], fresh)
@@ -274,7 +262,7 @@ inline fn ApproachFlood.flood(
     // A flood that a new layer has added nothing to has nowhere left to go.
     outcome.doubtful = without(spreading, outcome.escaped)
     if is_clear(outcome.doubtful) { break }
-    spreading = clear_block
+    spreading = clear_block()
   }
 
   outcome

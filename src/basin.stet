@@ -5,7 +5,7 @@ import cpu/simd512
 import ./bits
 import ./block { Block, both, clear_block, either, is_clear, lanes, without }
 import ./footprint { Footprint }
-import ./geometry { Cell, Rect }
+import ./geometry { Cell, Rect, no_cells }
 import ./grid { Grid }
 import ./hazards { Hazards }
 import ./plan { rectangles_of }
@@ -41,7 +41,7 @@ internal inline fn Basin.cost(self) -> Int { 2 * @rect.size() }
 // Scratch space. For each cell in reading order, it has the sites where the flood may go and where
 // it has gone, with a clear row at each end. A row is pending if the flood may go further in it.
 internal type BasinFlood {
-  rect: Rect = Rect.at(0, 0, 0, 0),
+  rect: Rect = no_cells,
   ground: List<Block> = [],
   wet: List<Block> = [],
   is_pending: List<Bool> = [],
@@ -66,16 +66,16 @@ internal simd fn BasinFlood.start(
   simd512.enable()
   @rect = basin.rect
   (width, size) = (@rect.width(), @index(@rect.left, @rect.bottom + 1))
-  @ground.grow_to(size, clear_block)
-  @ground[..width].fill(clear_block)
-  @ground[size - width..size].fill(clear_block)
+  @ground.grow_to(size, clear_block())
+  @ground[..width].fill(clear_block())
+  @ground[size - width..size].fill(clear_block())
   each_block(hazards.reached, basin.rect, x, y, (cell, reached) => {
     @ground[@index(cell.x, cell.y)] = both(reached, sites)
   })
 
   for part in basin.barriers {
     for row in part.top..part.bottom {
-      @ground[@index(part.left, row)..][..part.width()].fill(clear_block)
+      @ground[@index(part.left, row)..][..part.width()].fill(clear_block())
     }
   }
 
@@ -103,7 +103,7 @@ internal simd fn BasinFlood.add_cups(edit self, basin: Basin, sites: Block) {
 // and hasn't.
 internal simd fn BasinFlood.misses(self, cells: Grid, part: Rect, x: Int, y: Int) -> Block {
   simd512.enable()
-  var missed = clear_block
+  var missed = clear_block()
   each_block(cells, part, x, y, (cell, block) => {
     index = @index(cell.x, cell.y)
     missed = either(missed, both(block, without(@ground[index], @wet[index])))
@@ -117,8 +117,8 @@ internal inline fn BasinFlood.wet_at(self, cell: Cell) -> Block { @wet[@index(ce
 // Dries every cell, and keeps the ground.
 internal inline fn BasinFlood.drain(edit self) {
   size = @index(@rect.left, @rect.bottom + 1)
-  @wet.grow_to(size, clear_block)
-  @wet[..size].fill(clear_block)
+  @wet.grow_to(size, clear_block())
+  @wet[..size].fill(clear_block())
   @is_pending.clear()
   @is_pending.grow_to(@rect.height() + 2, false)
 }
@@ -153,7 +153,7 @@ internal simd fn BasinFlood.spread(edit self) {
 
 // Floods the middle one of three rows. Returns whether it then leaks upward, and downward.
 inline fn soak(edit wet: [Block], ground: [Block], width: Size) -> (Bool, Bool) {
-  var last = clear_block, up = clear_block, down = clear_block
+  var last = clear_block(), up = clear_block(), down = clear_block()
   for at in width..2 * width {
     last = both(either(either(last, wet[at]), either(wet[at - width], wet[at + width])), ground[at])
     wet[at] = last
@@ -176,7 +176,7 @@ inline fn each_block(grid: Grid, part: Rect, x: Int, y: Int, visit: fn(Cell, Blo
     for left in part.left..part.right by 64 {
       (low, high) = (grid.block_near(x + left, y + row), grid.block_near(x + left + 64, y + row))
       for shift in 0..min(part.right - left, 64) {
-        var block = clear_block
+        var block = clear_block()
         for lane in 0..lanes { block[lane] = bits.window(low[lane], high[lane], shift) }
         visit(Cell { x: left + shift, y: row }, block)
       }

@@ -34,9 +34,9 @@ test "a basin's flood goes where a plain one does, first from open ground and th
   barriers = shape.tiles.filter(tile => tile.role.is_barrier()).map(tile => (tile.x, tile.y))
 
   var flood = BasinFlood.new()
-  flood.start(basin, hazards, 0, top, full_block)
+  flood.start(basin, hazards, 0, top, full_block())
   for has_cups in [false, true] {
-    if has_cups { flood.add_cups(basin, full_block) }
+    if has_cups { flood.add_cups(basin, full_block()) }
     expected = plain_flood(
       basin.rect,
       cell => town.reached.has(x + cell.x, top + row + cell.y)

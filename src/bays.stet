@@ -5,7 +5,7 @@
 import ./bits
 import ./block { lanes }
 import ./footprint { Footprint }
-import ./geometry { Cell, Rect, Strip }
+import ./geometry { Rect, Strip, no_cells }
 import ./hazards { Hazards }
 
 const batch_size = 16
@@ -20,8 +20,9 @@ data Row { cells: u32, mouths: u32 }
 internal type Bays { rect: Rect, rows: List<Row> }
 
 // Returns the smallest rectangle around a footprint's bays. `box` is that around its barriers.
-internal fn bay_bounds(barriers: [Strip], box: Rect) -> Rect? {
-  var bounds: Rect? = none, next = 0
+internal fn bay_bounds(shape: Footprint, box: Rect) -> Rect {
+  barriers = shape.strips_of(tile => tile.role.is_barrier())
+  var bounds = no_cells, next = 0
   for y in box.top..box.bottom {
     for x in box.left.round_down(64)..box.right by 64 {
       var cells = box.bits_at(x, y)
@@ -30,9 +31,7 @@ internal fn bay_bounds(barriers: [Strip], box: Rect) -> Rect? {
         next += 1
       }
 
-      if cells == 0 { continue }
-      here = Strip.at(x, y, cells).bounds()
-      bounds = (bounds else here).joined(here)
+      if cells != 0 { bounds = bounds.joined(Strip.at(x, y, cells).bounds()) }
     }
   }
 
@@ -52,7 +51,7 @@ internal fn Bays.new(shape: Footprint, box: Rect, bounds: Rect) -> Bays? {
 
   var bays = List.filled_by(rect.height(), row => bounds.bits_at(rect.left, rect.top + row))
   for tile in shape.tiles {
-    if tile.role.is_barrier() and bounds.has(Cell { x: tile.x, y: tile.y }) {
+    if tile.role.is_barrier() and bounds.has(tile.cell()) {
       bays[tile.y - rect.top] &= ~(u64(1) << (tile.x - rect.left))
     }
   }

@@ -6,7 +6,7 @@ part proofs/counting
 
 import ./bands { Bands, ones_add_up }
 import ./bits { Merge }
-import ./geometry { Area, Cell, OffMap, Rect, Side, Strip, is_in_any, is_listed }
+import ./geometry { Area, Cell, OffMap, Rect, Side, Strip, is_in_any, is_listed, no_cells }
 
 internal const band_height = 16
 
@@ -655,7 +655,7 @@ inline fn Bitboard.difference_in(self, other: Bitboard, band: Size) -> Rect {
     if @holds(x, y) != other.holds(x, y) and y / band_height == band { result.holds(x, y) }
   }
 
-  var bounds: Rect? = none
+  var bounds = no_cells
   for y in band * band_height..min((band + 1) * band_height, @height) {
     (ours, theirs) = (@row(y), other.row(y))
     if bits.are_equal(ours, theirs) { continue }
@@ -663,17 +663,15 @@ inline fn Bitboard.difference_in(self, other: Bitboard, band: Size) -> Rect {
       invariant every a: Int, b: Int {
         if @holds(a, b) != other.holds(a, b)
             and (band * band_height <= b < y or (b == y and a < column * 64)) {
-          bounds is some(rect) and rect.holds(a, b)
+          bounds.holds(a, b)
         }
       }
 
       if ours[column] == theirs[column] { continue }
       strip = Strip.at(column * 64, y, ours[column] ^ theirs[column])
-
-      cells = strip.bounds()
-      bounds = (bounds else cells).joined(cells)
+      bounds = bounds.joined(strip.bounds())
     }
   }
 
-  bounds else panic("the bands differ")
+  bounds
 }

@@ -8,8 +8,9 @@ internal const lanes = 8
 // One word from each of `lanes` rows in turn.
 internal type Block = [u64; lanes]
 
-internal const clear_block: Block = [u64(0); lanes]
-internal const full_block: Block = [bits.all_ones; lanes]
+// These are functions since a constant would be read from memory, which slows the inner loops.
+internal inline fn clear_block() -> Block { [u64(0); lanes] }
+internal inline fn full_block() -> Block { [bits.all_ones; lanes] }
 
 // Returns a bit for each row of a block that has a set cell.
 internal inline fn rows_in(block: Block) -> u64 {
@@ -30,7 +31,7 @@ internal inline fn either(a: Block, b: Block) -> Block { merged(a, b, :union) }
 internal inline fn without(a: Block, b: Block) -> Block { merged(a, b, :difference) }
 
 inline fn merged(a: Block, b: Block, how: Merge) -> Block {
-  var block = clear_block
+  var block = clear_block()
   for lane in 0..lanes { block[lane] = how.of_words(a[lane], b[lane]) }
   block
 }

@@ -4,7 +4,7 @@ import ./bitboard { Bitboard }
 import ./bits { Merge }
 import ./footprint { Footprint, Needs, Tile }
 import ./basin { Basin }
-import ./geometry { Cell, Rect }
+import ./geometry { Cell }
 import ./town { Town }
 
 // An entrance or a possible door. One with no `approach` is left to the flood of the whole basin.
@@ -22,7 +22,7 @@ internal fn Entry.new(shape: Footprint) -> Entry? {
   if tiles.is_empty() { return none }
   yard = Yard.new(shape)
   var bounds = yard.box.grown(1)
-  for tile in tiles { bounds = bounds.joined(Rect.at(tile.x, tile.y, 1, 1)) }
+  for tile in tiles { bounds = bounds.joined(tile.cell().rect()) }
 
   basin = Basin.new(shape, yard.box, bounds)
   Entry {
@@ -35,9 +35,9 @@ internal fn Entry.new(shape: Footprint) -> Entry? {
 // They only get approaches until following those would cost more than a flood of the basin.
 fn doorways(tiles: [Tile], yard: Yard, basin: Basin?) -> List<Doorway> {
   var found = List<Doorway>(), steps = 0
-  for tile in tiles.sorted_by(tile => yard.distance(Cell { x: tile.x, y: tile.y })) {
+  for tile in tiles.sorted_by(tile => yard.distance(tile.cell())) {
     is_far = basin is some(whole) and steps > whole.cost()
-    approach = if is_far { none } else { Approach.new(yard, Cell { x: tile.x, y: tile.y }) }
+    approach = if is_far { none } else { Approach.new(yard, tile.cell()) }
     steps += approach?.way_length() else 0
     found.push(Doorway { x: tile.x, y: tile.y, needs: tile.needs, approach })
   }

@@ -310,7 +310,7 @@ inline fn erode_in_place(edit words: [u64], count: Int, shift: Size) {
     }
 
     edit near = words[start..][..ahead + lanes + 1]
-    var block = clear_block
+    var block = clear_block()
     if within == 0 {
       for lane in 0..lanes { block[lane] = near[lane] & near[ahead + lane] }
     } else {

@@ -3,7 +3,7 @@ import ./bitboard { Bitboard, band_height }
 import ./design { Design }
 import ./erosion { Eroder }
 import ./footprint { Footprint, box_is_tight }
-import ./geometry { Rect, is_in_any }
+import ./geometry { Rect, is_in_any, no_cells }
 import ./sites { Sites }
 import ./town { Layer, Town }
 
@@ -121,7 +121,8 @@ inline fn fit(edit masks: [Sites], design: Design, town: Town, cells: Rect, edit
     is_refit_above(masks[index], (old masks)[index], design.shapes[index], town, cells, town.height)
   }
 
-  all = touching(masks, cells) else return
+  all = touching(masks, cells)
+  if all.is_empty() { return }
   step = erosion_step(design)
   var top = all.top
   while top < all.bottom {
@@ -174,19 +175,13 @@ fn erosion_step(design: Design) -> Int {
 }
 
 // Returns a rectangle around the sites that touch this one, in any rotation.
-internal fn touching(masks: [Sites], cells: Rect) -> Rect? {
+internal fn touching(masks: [Sites], cells: Rect) -> Rect {
   claim every index: Int, x: Int, y: Int {
-    if 0 <= index < masks.size and masks[index].touches(cells, x, y) {
-      result is some(all) and all.holds(x, y)
-    }
+    if 0 <= index < masks.size and masks[index].touches(cells, x, y) { result.holds(x, y) }
   }
 
-  var all: Rect? = none
-  for sites in masks {
-    own = sites.touching(cells)
-    if not own.is_empty() { all = (all else own).joined(own) }
-  }
-
+  var all = no_cells
+  for sites in masks { all = all.joined(sites.touching(cells)) }
   all
 }
 

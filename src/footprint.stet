@@ -1,7 +1,7 @@
 // The shape of a building, and what each of its cells needs from the ground.
 part proofs/turning
 
-import ./geometry { Cell, Side, Strip, is_listed, max_side }
+import ./geometry { Cell, Rect, Side, Strip, is_listed, max_side, no_cells }
 
 // A cell needs all the layers that are true here.
 pub data Needs { land: Bool = false, water: Bool = false, level: Bool = false, road: Bool = false }
@@ -20,6 +20,8 @@ pub type Offset = Int where 0 <= it < max_side
 
 // One cell of a footprint.
 pub data Tile { x: Offset, y: Offset, needs: Needs = Needs {}, role: Role = :solid }
+
+internal inline fn Tile.cell(self) -> Cell { Cell { x: @x, y: @y } }
 
 // The direction that the top of a footprint faces, so east is a quarter turn clockwise.
 pub type Rotation = north | east | south | west
@@ -281,6 +283,16 @@ internal fn Footprint.strips_of(self, is_chosen: fn(Tile) -> Bool) -> List<Strip
 
   if strip.bits != 0 { strips.push(strip) }
   strips
+}
+
+// Returns the smallest rectangle around its barriers, which is empty if it has none.
+internal fn Footprint.barrier_box(self) -> Rect {
+  var box = no_cells
+  for tile in @tiles {
+    if tile.role.is_barrier() { box = box.joined(tile.cell().rect()) }
+  }
+
+  box
 }
 
 fn in_reading_order(tiles: [Tile]) -> List<Tile> { tiles.sorted_by(tile => (tile.y, tile.x)) }

@@ -73,3 +73,8 @@ test "a footprint that makes no sense is refused" {
   expect Footprint.parse("\n".repeat(max_side) + "L") fails :too_large
   expect Footprint.new([tile, Tile { x: 0, y: 0 }, tile]) fails :repeated_tile(_)
 }
+
+test "the box around the barriers leaves out the other tiles" {
+  expect Footprint.parse("ll...\n.L...\n...~!").barrier_box() == Rect.at(1, 1, 3, 2)
+  expect Footprint.parse("l!").barrier_box().is_empty()
+}

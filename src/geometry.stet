@@ -44,11 +44,16 @@ pub spec fn Area.holds(self, x: Int, y: Int) -> Bool {
 // it may be empty or larger than any map.
 internal data Rect { left: Int, top: Int, right: Int, bottom: Int }
 
+// Joining this with another rectangle gives that one.
+internal const no_cells = Rect { left: 0, top: 0, right: 0, bottom: 0 }
+
 internal inline fn Rect.at(x: Int, y: Int, width: Int, height: Int) -> Rect {
   Rect { left: x, top: y, right: x + width, bottom: y + height }
 }
 
 internal inline fn Area.rect(self) -> Rect { Rect.at(@x, @y, @width, @height) }
+
+internal inline fn Cell.rect(self) -> Rect { Rect.at(@x, @y, 1, 1) }
 
 internal inline fn Rect.width(self) -> Int { @right - @left }
 
@@ -141,8 +146,13 @@ internal inline fn Rect.within(self, other: Rect) -> Rect {
   }
 }
 
-// Returns the smallest rectangle around both.
+// Returns the smallest rectangle around the cells of both, either of which may be empty.
 internal inline fn Rect.joined(self, other: Rect) -> Rect {
+  if @is_empty() { other } else if other.is_empty() { self } else { @stretched_to(other) }
+}
+
+// Moves each side out as far as the other's.
+inline fn Rect.stretched_to(self, other: Rect) -> Rect {
   Rect {
     left: min(@left, other.left),
     top: min(@top, other.top),
@@ -204,7 +214,7 @@ internal inline fn Strip.bounds(self) -> Rect {
   Rect { left: x + @bits.trailing_zeros(), top: y, right: x + @bits.bit_width(), bottom: y + 1 }
 }
 
-// Returns the smallest rectangle around this one and some strips.
+// Returns the smallest rectangle around this one and some strips, none of which may be empty.
 internal inline fn Rect.joined_with(self, strips: [Strip]) -> Rect {
   claim result.left <= @left
     and result.top <= @top
@@ -215,7 +225,7 @@ internal inline fn Rect.joined_with(self, strips: [Strip]) -> Rect {
   }
 
   var all = self
-  for strip in strips { all = all.joined(strip.bounds()) }
+  for strip in strips { all = all.stretched_to(strip.bounds()) }
 
   all
 }

@@ -209,7 +209,7 @@ internal inline fn Column.word(self, row: Size) -> u64 {
 
 internal inline fn Column.block(self, row: Size) -> Block {
   (low, high) = (@low[row..row + lanes], @high[row..row + lanes])
-  var block = clear_block
+  var block = clear_block()
   for lane in 0..lanes { block[lane] = bits.window(low[lane], high[lane], @shift) }
   block
 }
@@ -217,7 +217,7 @@ internal inline fn Column.block(self, row: Size) -> Block {
 // Returns the block from (x, y), which may be anywhere but more than a word to the left of the
 // grid. The cells that are outside the grid are clear.
 internal inline fn Grid.block_near(self, x: Int, y: Int) -> Block {
-  var block = clear_block
+  var block = clear_block()
   if x >= @rect.right { return block }
   if @rect.top <= y <= @rect.bottom - lanes { return @column(x, y, lanes).block(0) }
   for row in max(y, @rect.top)..min(y + lanes, @rect.bottom) { block[row - y] = @bits_at(x, row) }
@@ -228,7 +228,7 @@ internal inline fn Grid.block_near(self, x: Int, y: Int) -> Block {
 // It may reach one cell into the border.
 internal inline fn Grid.may_have(self, rect: Rect, is_set: Bool) -> Bool {
   (flip, rows) = (if is_set { 0 } else { bits.all_ones }, max(rect.height(), lanes))
-  var seen = clear_block
+  var seen = clear_block()
   for x in @word_start(rect.left)..rect.right by 64 {
     words = @words[@index(x, rect.top)..][..rows]
     cells = bits.between(rect.left - x, rect.right - x)

@@ -110,7 +110,7 @@ inline fn Hazards.load(edit self, town: Town, rect: Rect) {
     @open.words[index] |= cells
   })
 
-  square = Rect.at(@square.x, @square.y, 1, 1)
+  square = @square.rect()
   town.layer(:door).each_strip(rect, (x, y, doors) => {
     index = @reached.index(x, y)
     endpoints = (doors & @reached.words[index]) | square.bits_at(x, y)
@@ -180,7 +180,7 @@ inline fn Hazards.examine(edit self, rect: Rect, which: Which, edit scan: WallSc
       var bounds = seed.bounds()
       @take_wall(seed, edit scan.pending, strip => {
         scan.taken.push(strip)
-        bounds = bounds.joined(strip.bounds())
+        bounds = bounds.joined_with([strip])
       })
 
       scan.allowance -= strip_cost * (2 + scan.taken.size - start)

@@ -5,14 +5,14 @@
 import ./bays { Place }
 import ./block { Block, clear_block, lanes, rows_in }
 import ./fitting { touching }
-import ./geometry { Rect }
+import ./geometry { Rect, no_cells }
 import ./sites { Sites }
 
 internal const patch_height = 64
 
 // Some of a patch's sites. `rows` has a bit for each row with a site.
 internal type PatchMask {
-  internal blocks: [Block; patch_height / lanes] = [clear_block; patch_height / lanes],
+  internal blocks: [Block; patch_height / lanes] = [clear_block(); patch_height / lanes],
   internal rows: u64 = 0,
 }
 
@@ -25,7 +25,7 @@ internal inline fn PatchMask.add(edit self, place: Place) {
 
 // Sets a block to those of some sites that fit.
 internal inline fn PatchMask.set(edit self, part: Size, sites: Block, fits: Block) {
-  var block = clear_block
+  var block = clear_block()
   for lane in 0..lanes { block[lane] = sites[lane] & fits[lane] }
   @blocks[part] = block
   @rows |= rows_in(block) << (part * lanes)
@@ -43,16 +43,16 @@ internal inline fn PatchRow.of_shape(self, shape: Size) -> [Rect] {
 
 // A patch is the smallest rectangle around its share of the sites. The rows are in order.
 internal fn patches_touching(masks: [Sites], stale: [Rect]) -> List<PatchRow> {
-  reaches = stale.map(cells => touching(masks, cells) else Rect.at(0, 0, 0, 0))
-  var all = Rect.at(0, 0, 0, 0), rows = List<PatchRow>(), near = List<Rect>()
-  for reach in reaches { all = around(all, reach) }
+  reaches = stale.map(cells => touching(masks, cells))
+  var all = no_cells, rows = List<PatchRow>(), near = List<Rect>()
+  for reach in reaches { all = all.joined(reach) }
   for top in all.top..all.bottom by patch_height {
     band = Rect { ..all, top, bottom: top + patch_height }
-    var bounds = Rect.at(0, 0, 0, 0)
+    var bounds = no_cells
     near.clear()
     for at, reach in reaches {
       if reach.bottom <= band.top or reach.top >= band.bottom { continue }
-      bounds = around(bounds, reach.within(band))
+      bounds = bounds.joined(reach.within(band))
       near.push(stale[at])
     }
 
@@ -64,23 +64,17 @@ internal fn patches_touching(masks: [Sites], stale: [Rect]) -> List<PatchRow> {
 
 fn PatchRow.new(masks: [Sites], stale: [Rect], bounds: Rect) -> PatchRow {
   var row = PatchRow { bounds: Rect { ..bounds, left: bounds.left.round_down(64) }, patches: [] }
-  row.patches.grow_to(masks.size * row.columns(), Rect.at(0, 0, 0, 0))
+  row.patches.grow_to(masks.size * row.columns(), no_cells)
   for shape, sites in masks {
     for cells in stale {
       own = sites.touching(cells).within(bounds)
       if own.is_empty() { continue }
       for left in own.left.round_down(64)..own.right by 64 {
         at = shape * row.columns() + (left - row.bounds.left) / 64
-        row.patches[at] =
-          around(row.patches[at], own.within(Rect { ..own, left, right: left + 64 }))
+        row.patches[at] = row.patches[at].joined(own.within(Rect { ..own, left, right: left + 64 }))
       }
     }
   }
 
   row
-}
-
-// Returns the smallest rectangle around the cells of both, either of which may be empty.
-inline fn around(a: Rect, b: Rect) -> Rect {
-  if a.is_empty() { b } else if b.is_empty() { a } else { a.joined(b) }
 }

@@ -15,7 +15,7 @@ internal inline fn broken_rings(open: Grid, box: Rect, x: Int, y: Int) -> Block 
   Rect { left, top, right, bottom } = box.moved(x, y)
   rows = box.height() + 1 + lanes
   (west, east) = (open.column(left - 1, top - 1, rows), open.column(right, top - 1, rows))
-  var walk = Walk { previous: west.block(0), once: clear_block, twice: clear_block }
+  var walk = Walk { previous: west.block(0), once: clear_block(), twice: clear_block() }
   walk.along(open, left, right, top - 1, false)
   for row in 0..=rows - lanes { walk.step(east.block(row)) }
   walk.along(open, left, right, bottom, true)
@@ -33,7 +33,7 @@ inline fn Walk.along(edit self, open: Grid, left: Int, right: Int, y: Int, is_ba
     high = open.column(min(x + 64, open.rect.right - 1), y, lanes).block(0)
     for at in 0..count {
       shift = if is_backward { count - 1 - at } else { at }
-      var here = clear_block
+      var here = clear_block()
       for lane in 0..lanes { here[lane] = bits.window(low[lane], high[lane], shift) }
       @step(here)
     }
