@@ -189,14 +189,6 @@ internal proof fn ones_after_flip(word: u64, changes: u64) {
     == word.count_ones() + changes.count_ones() - 2 * (word & changes).count_ones()
 }
 
-// In rows that lie end to end, no two places have the same index.
-internal proof fn one_place(stride: Int, column: Int, row: Int, other_column: Int, other_row: Int) {
-  claim if 0 <= column < stride and 0 <= other_column < stride {
-    (row * stride + column == other_row * stride + other_column)
-      == (column == other_column and row == other_row)
-  }
-}
-
 internal proof fn lowest_is_first(word: u64) {
   require word != 0
   claim has_bit(word, word.trailing_zeros())
@@ -226,13 +218,5 @@ internal proof fn whole_runs_by_bits(part: u64, word: u64, seeds: u64) {
       not (has_bit(word, bit) and has_bit(word, bit + 1))
         or has_bit(part, bit) == has_bit(part, bit + 1)
     }
-  }
-}
-
-internal proof fn halves_join(low: u64, high: u64, shift: Int, bit: Int) {
-  require 0 <= shift < 64, 0 <= bit < 64
-  claim if shift > 0 {
-    has_bit((low >> shift) | (high <<% (64 - shift)), bit)
-      == (has_bit(low, bit + shift) or has_bit(high, bit + shift - 64))
   }
 }

@@ -37,21 +37,12 @@ pub fn Town.obstacles(self, footprint: Footprint, site: Site) -> List<Obstacle> 
 
   claim (every found in result { found.reason is :cuts_off_door | :no_way_in })
     == @fits(footprint.turned(site.rotation).tiles, site.x, site.y)
-  claim if result.is_empty() {
-    every tile in footprint.turned(site.rotation).tiles {
-      @suits(tile, site.x + tile.x, site.y + tile.y)
-    }
-  }
 
   turned = footprint.turned(site.rotation)
   var obstacles = List<Obstacle>()
   for index, tile in turned.tiles {
     invariant every found: Obstacle {
       obstacles.has(found) == @is_under(turned.tiles[..index], site, found)
-    }
-
-    invariant if obstacles.is_empty() {
-      every done in turned.tiles[..index] { @suits(done, site.x + done.x, site.y + done.y) }
     }
 
     @object_to(tile, site.x + tile.x, site.y + tile.y, edit obstacles)
@@ -70,6 +61,7 @@ pub fn Town.obstacles(self, footprint: Footprint, site: Site) -> List<Obstacle> 
   }
 
   @blame_ways_in(turned, site, cut_off, edit obstacles)
+  proof fits_unless_objected_to(self, turned.tiles, site)
   obstacles
 }
 
@@ -194,6 +186,36 @@ inline fn dig(edit layers: [Bitboard], cell: Area) {
   layers[Int(Layer.land)].fill_within(cell, false)
   layers[Int(Layer.level)].fill_within(cell, false)
   layers[Int(Layer.road)].fill_within(cell, false)
+}
+
+proof fn fits_unless_objected_to(town: Town, tiles: [Tile], site: Site) {
+  claim town.fits(tiles, site.x, site.y)
+    == every found: Obstacle { not town.is_under(tiles, site, found) }
+
+  if every found: Obstacle { not town.is_under(tiles, site, found) } {
+    prove every tile in tiles { town.suits(tile, site.x + tile.x, site.y + tile.y) } by {
+      (x, y) = (site.x + tile.x, site.y + tile.y)
+      prove every reason: Reason { not town.objects_to(tile, x, y, reason) } by {
+        prove not town.is_under(tiles, site, Obstacle { x, y, reason })
+      }
+
+      suits_unless_objected_to(town, tile, x, y)
+    }
+  }
+}
+
+proof fn suits_unless_objected_to(town: Town, tile: Tile, x: Int, y: Int) {
+  require every reason: Reason { not town.objects_to(tile, x, y, reason) }
+  claim town.suits(tile, x, y)
+
+  prove not town.objects_to(tile, x, y, :off_map)
+  prove not town.objects_to(tile, x, y, :lacks(:land))
+  prove not town.objects_to(tile, x, y, :lacks(:water))
+  prove not town.objects_to(tile, x, y, :lacks(:level))
+  prove not town.objects_to(tile, x, y, :lacks(:road))
+  prove not town.objects_to(tile, x, y, :occupied)
+  prove not town.objects_to(tile, x, y, :covers_square)
+  prove not town.objects_to(tile, x, y, :covers_door)
 }
 
 // Where there's no obstacle, people could walk to each entrance, and some possible door serves.
