@@ -142,6 +142,9 @@ inline fn load(edit words: [u64], stride: Size, demand: Demand, town: Town, cell
   proved require cells.right - cells.left <= stride * 64
   claim is_loaded(words, stride, demand, town, cells)
 
+  // The words are left over from the last stage, and this is the only merge that overwrites them. A
+  // possible door may be on a building, so for one of those `built` is put back, which sets them
+  // all.
   town.layer(:built).merge_rows_into(edit words, stride, cells, :complement)
   if demand.allows_building {
     town.layer(:built).merge_rows_into(edit words, stride, cells, :union)
