@@ -8,50 +8,26 @@
 import cpu/simd512
 
 import ./approach { ApproachFlood }
-import ./bays { BayFlood, Bays, Place, bay_bounds }
+import ./bays { BayFlood, NarrowBays, Place }
 import ./bitboard { Bitboard }
 import ./bits
 import ./block { Block, both, clear_block, either, is_clear, lanes, rows_in, without }
 import ./entry { Doorway, Entry }
-import ./footprint { Footprint }
 import ./basin { Basin, BasinFlood }
 import ./geometry { Cell, Rect, Strip }
 import ./grid { Grid }
 import ./hazards { Hazards }
+import ./mass { Mass }
 import ./patches { PatchMask, patch_height }
 import ./ring { broken_rings }
 import ./town { Town }
-import ./walls { Judge, Outline }
+import ./walls { Judge }
 
 // Less work than this takes too little time to be worth saving, however small the map is.
 const least_effort = 16_384
 
 // Roughly what it costs to look at a doorway for a block of sites, in the steps of judging one.
 const doorway_cost = 32
-
-// The barriers of a turned footprint, in the forms that the tests need. `box` is the smallest
-// rectangle around them, and `bay_bounds` that around the box's other cells. `wide_bays` is for
-// those that are too wide to be `bays`.
-internal type Mass { box: Rect, bay_bounds: Rect, bays: Bays?, wide_bays: Basin?, outline: Outline }
-
-// Returns none for a shape with no barriers, which is in nobody's way.
-internal fn Mass.new(shape: Footprint) -> Mass? {
-  box = shape.barrier_box()
-  if box.is_empty() { return none }
-  bounds = bay_bounds(shape, box)
-  bays = if bounds.is_empty() { none } else { Bays.new(shape, box, bounds) }
-  Mass {
-    box,
-    bay_bounds: bounds,
-    bays,
-    wide_bays: if bays is none and not bounds.is_empty() {
-      Basin.new(shape, box, bounds.grown(1))
-    } else {
-      none
-    },
-    outline: Outline.new(shape, box),
-  }
-}
 
 // What's known about a town's paths. It holds for any footprint.
 internal type Access {
@@ -125,8 +101,8 @@ simd fn Access.find_lost_doors(
 ) {
   simd512.enable()
   has_traps = @has_trap_near(mass, sites)
-  has_doors = not mass.bay_bounds.is_empty()
-    and @hazards.endpoints.may_have(mass.bay_bounds.swept_over(sites), true)
+  has_doors =
+    mass.bays is some(bays) and @hazards.endpoints.may_have(bays.bounds.swept_over(sites), true)
   if not has_traps and not has_doors { return }
 
   (x, y) = (@hazards.open.word_start(sites.left), sites.top)
@@ -142,14 +118,23 @@ simd fn Access.find_lost_doors(
       pinched.set(part, broken_rings(@hazards.open, mass.box, x, top), fits[part])
     }
 
-    if has_doors {
-      holding.set(part, any_in_box(@hazards.endpoints, x, top, mass.bay_bounds), fits[part])
+    if has_doors and mass.bays is some(bays) {
+      holding.set(part, any_in_box(@hazards.endpoints, x, top, bays.bounds), fits[part])
     }
   }
 
   var shut_in = PatchMask {}, doubtful = PatchMask {}
-  if holding.rows != 0 {
-    @find_stranded(mass, x, y, holding, edit shut_in, edit doubtful)
+  if holding.rows != 0 and mass.bays is some(bays) {
+    match bays.form {
+      :narrow(narrow) => @find_stranded(mass, narrow, x, y, holding, edit shut_in, edit doubtful)
+      :wide(basin) => for part, held in holding.blocks {
+        if is_clear(held) { continue }
+        (stranded, lost) = @stranded_in_wide_bays(mass, basin, x, y + part * lanes, held)
+        shut_in.set(part, lost, held)
+        doubtful.set(part, without(stranded, lost), held)
+      }
+      :vast => doubtful = holding
+    }
   }
 
   bits.each_set(0, pinched.rows | shut_in.rows | doubtful.rows, row => {
@@ -183,23 +168,13 @@ inline fn Access.has_trap_near(self, mass: Mass, sites: Rect) -> Bool {
 inline fn Access.find_stranded(
   edit self,
   mass: Mass,
+  bays: NarrowBays,
   x: Int,
   y: Int,
   holding: PatchMask,
   edit shut_in: PatchMask,
   edit doubtful: PatchMask,
 ) {
-  bays = mass.bays else {
-    for part, sites in holding.blocks {
-      if is_clear(sites) { continue }
-      (stranded, lost) = @stranded_in_wide_bays(mass, x, y + part * lanes, sites)
-      shut_in.set(part, lost, sites)
-      doubtful.set(part, without(stranded, lost), sites)
-    }
-
-    return
-  }
-
   @places.clear()
   bits.each_set(0, holding.rows, row => {
     bits.each_set(0, holding.row(row), bit => @places.push(Place { row: u8(row), bit: u8(bit) }))
@@ -218,11 +193,11 @@ inline fn Access.find_stranded(
 inline fn Access.stranded_in_wide_bays(
   edit self,
   mass: Mass,
+  basin: Basin,
   x: Int,
   y: Int,
   sites: Block,
 ) -> (Block, Block) {
-  basin = mass.wide_bays else return (sites, clear_block())
   if sites.sum(row => row.count_ones()) * mass.outline.judging_cost() < basin.cost() {
     return (sites, clear_block())
   }

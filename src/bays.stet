@@ -1,26 +1,37 @@
 // A bay is a cell of a building's box that isn't a barrier, as in a notch or a courtyard. This
 // finds out whether the doors in the bays can be walked to from outside the box.
 //
-// It floods the bays of a batch of sites side by side, a row at a time.
+// Narrow bays are flooded for a batch of sites side by side, a row at a time. Wide ones are flooded
+// as a basin (basin.stet).
+import ./basin { Basin }
 import ./bits
 import ./block { lanes }
 import ./footprint { Footprint }
 import ./geometry { Rect, Strip, no_cells }
 import ./hazards { Hazards }
 
-const batch_size = 16
+// `bounds` is the smallest rectangle around a footprint's bays.
+internal data Bays { bounds: Rect, form: BayForm }
 
-// The same row of the bays' rectangle, at each site of a batch.
-type Rows = [u32; batch_size]
+// Vast bays are too large to flood at all.
+internal type BayForm = narrow(NarrowBays) | wide(Basin) | vast
 
-// A mouth is a cell outside the box that's next to a bay. `cells` has both the bays and the mouths.
-data Row { cells: u32, mouths: u32 }
+// `box` is the smallest rectangle around the shape's barriers. Returns none if they fill it.
+internal fn Bays.new(shape: Footprint, box: Rect) -> Bays? {
+  bounds = bay_bounds(shape, box)
+  if bounds.is_empty() { return none }
+  form: BayForm = if NarrowBays.new(shape, box, bounds) is some(narrow) {
+    :narrow(narrow)
+  } else if Basin.new(shape, box, bounds.grown(1)) is some(basin) {
+    :wide(basin)
+  } else {
+    :vast
+  }
 
-// `rect` is the smallest rectangle around the bays and the mouths.
-internal type Bays { rect: Rect, rows: List<Row> }
+  Bays { bounds, form }
+}
 
-// Returns the smallest rectangle around a footprint's bays. `box` is that around its barriers.
-internal fn bay_bounds(shape: Footprint, box: Rect) -> Rect {
+fn bay_bounds(shape: Footprint, box: Rect) -> Rect {
   barriers = shape.strips_of(tile => tile.role.is_barrier())
   var bounds = no_cells, next = 0
   for y in box.top..box.bottom {
@@ -38,8 +49,19 @@ internal fn bay_bounds(shape: Footprint, box: Rect) -> Rect {
   bounds
 }
 
+const batch_size = 16
+
+// The same row of the bays' rectangle, at each site of a batch.
+type Rows = [u32; batch_size]
+
+// A mouth is a cell outside the box that's next to a bay. `cells` has both the bays and the mouths.
+data Row { cells: u32, mouths: u32 }
+
+// `rect` is the smallest rectangle around the bays and the mouths.
+internal type NarrowBays { rect: Rect, rows: List<Row> }
+
 // Returns none if they're too wide for a batch.
-internal fn Bays.new(shape: Footprint, box: Rect, bounds: Rect) -> Bays? {
+fn NarrowBays.new(shape: Footprint, box: Rect, bounds: Rect) -> NarrowBays? {
   rect = Rect {
     left: bounds.left - Int(bounds.left == box.left),
     top: bounds.top - Int(bounds.top == box.top),
@@ -63,7 +85,7 @@ internal fn Bays.new(shape: Footprint, box: Rect, bounds: Rect) -> Bays? {
     Row { cells: u32(here | mouths), mouths: u32(mouths) }
   })
 
-  Bays { rect, rows }
+  NarrowBays { rect, rows }
 }
 
 // What's known about the endpoints in a site's bays, if one of them has no sure way out of the box.
@@ -90,7 +112,7 @@ internal fn BayFlood.new() -> BayFlood { BayFlood {} }
 // one place. They're counted from (x, y), and in order of their rows.
 internal inline fn BayFlood.run(
   edit self,
-  bays: Bays,
+  bays: NarrowBays,
   hazards: Hazards,
   x: Int,
   y: Int,
@@ -150,7 +172,7 @@ inline fn BayFlood.read_ground(edit self, hazards: Hazards, rect: Rect, top: Siz
 // Returns where a place's bays start in `ground` and `doors`.
 inline fn BayFlood.start_of(self, place: Place) -> Size { Int(place.bit >> 5) * @half + place.row }
 
-inline fn BayFlood.flood(edit self, bays: Bays, batch: [Place]) {
+inline fn BayFlood.flood(edit self, bays: NarrowBays, batch: [Place]) {
   require batch.size <= batch_size
 
   height = bays.rows.size
@@ -197,7 +219,7 @@ inline fn BayFlood.has_dry_door(self, place: Place, site: Size, height: Size) ->
 }
 
 // `left` and `top` say where its rectangle is.
-inline fn Bays.has_cupped_cell(self, hazards: Hazards, left: Int, top: Int) -> Bool {
+inline fn NarrowBays.has_cupped_cell(self, hazards: Hazards, left: Int, top: Int) -> Bool {
   reached = hazards.reached.column(left, top, @rows.size)
   cupped = hazards.cupped.column(left, top, @rows.size)
   var found: u64 = 0

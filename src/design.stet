@@ -1,8 +1,8 @@
 // A footprint, in the forms that a survey of one map needs.
-import ./access { Mass }
 import ./entry { Entry }
 import ./footprint { Footprint, Rotation }
 import ./geometry { Rect }
+import ./mass { Mass }
 import ./plan { Plan }
 
 internal type Design {
