@@ -12,6 +12,7 @@ import ./bays { BayFlood, NarrowBays, Place }
 import ./bitboard { Bitboard }
 import ./bits
 import ./block { Block, both, clear_block, either, is_clear, lanes, rows_in, without }
+import ./costs { Cost }
 import ./entry { Doorway, Entry }
 import ./basin { Basin, BasinFlood }
 import ./geometry { Cell, Rect, Strip }
@@ -22,12 +23,6 @@ import ./patches { PatchMask, patch_height }
 import ./ring { broken_rings }
 import ./town { Town }
 import ./walls { Judge }
-
-// Less work than this takes too little time to be worth saving, however small the map is.
-const least_effort = 16_384
-
-// Roughly what it costs to look at a doorway for a block of sites, in the steps of judging one.
-const doorway_cost = 32
 
 // What's known about a town's paths. It holds for any footprint.
 internal type Access {
@@ -49,8 +44,8 @@ internal fn Access.new(town: Town) -> Access { Access { hazards: Hazards.new(tow
 internal fn Access.update(edit self, town: Town, changes: [Rect]) {
   if changes.is_empty() { return }
 
-  // On a large map this is a fifth of a frame. An ordinary update needs far less than the judges.
-  allowance = max(town.rect().size() / 4, least_effort)
+  // An ordinary update needs far less than the judges.
+  allowance = costs.of_map(town.rect())
   if not @hazards.update(town, changes, allowance / 2) {
     self = Access.new(town)
     return
@@ -306,7 +301,7 @@ inline fn Access.search(
     if is_clear(rest.sites) { break }
     if entry.basin is some(basin)
         and (doorway.approach is none
-          or (at < doorways.size - 1 and spent > basin.cost() + doorway_cost * doorways.size)) {
+          or (at < doorways.size - 1 and spent > basin.cost() + costs.of_doorways(doorways.size))) {
       return @search_together(mass, basin, doorways[at..], sought, town, rest)
     }
 
@@ -316,7 +311,7 @@ inline fn Access.search(
       usable_at(doorway, town, rest, rest.sites)
     }
 
-    spent += doorway_cost
+    spent += costs.of_doorways(1)
     if is_clear(usable) { continue }
     open = @reaching(mass, doorway, Candidates { ..rest, sites: usable }, edit spent)
     rest.sites = if sought is :closed_entrance { open } else { without(rest.sites, open) }
@@ -341,7 +336,7 @@ inline fn Access.reaching(
   mass: Mass,
   doorway: Doorway,
   candidates: Candidates,
-  edit spent: Int,
+  edit spent: Cost,
 ) -> Block {
   Candidates { x, y, sites, pinched } = candidates
   approach = doorway.approach else panic("only a doorway with an approach is tried by itself")

@@ -6,6 +6,7 @@
 // of the box is clear. At the rest, a flood starts on that way, and takes in one more layer of
 // cells around it in each pass.
 import ./block { Block, both, clear_block, either, full_block, is_clear, without }
+import ./costs { Cost }
 import ./footprint { Footprint }
 import ./forest { Forest, Link }
 import ./geometry { Cell, Rect }
@@ -149,8 +150,8 @@ internal fn Approach.way_length(self) -> Size { @ends[0] }
 internal fn Approach.weight(self) -> Int { 4 * @steps.size + 2 * @gates.size }
 
 // The sites where the flood got to open ground, and those where it was still going. At the rest,
-// the doorway is shut in, though the square may be with it. `cost` counts the flood's steps.
-internal data Outcome { escaped: Block, doubtful: Block, cost: Int = 0 }
+// the doorway is shut in, though the square may be with it. `cost` is that of the flood.
+internal data Outcome { escaped: Block, doubtful: Block, cost: Cost = 0 }
 
 // Scratch space. For each step, it has the sites where the flood may go, where it would then be on
 // open ground, and where it has gone. `wet` ends with a clear block.
@@ -257,7 +258,7 @@ inline fn ApproachFlood.flood(
       outcome.escaped = either(outcome.escaped, both(fresh, @exits[at]))
     }
 
-    outcome.cost += end
+    outcome.cost += costs.of_approach(end)
 
     // A flood that a new layer has added nothing to has nowhere left to go.
     outcome.doubtful = without(spreading, outcome.escaped)

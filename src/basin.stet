@@ -4,6 +4,7 @@ import cpu/simd512
 
 import ./bits
 import ./block { Block, both, clear_block, either, is_clear, lanes, without }
+import ./costs { Cost }
 import ./footprint { Footprint }
 import ./geometry { Cell, Rect, no_cells }
 import ./grid { Grid }
@@ -35,8 +36,7 @@ fn parts_within(parts: [Rect], rect: Rect) -> List<Rect> {
   parts.map(part => part.within(rect)).filter(part => not part.is_empty())
 }
 
-// Roughly what it costs to flood, in the steps of `Outline.judging_cost`.
-internal inline fn Basin.cost(self) -> Int { 2 * @rect.size() }
+internal inline fn Basin.cost(self) -> Cost { costs.of_basin(@rect) }
 
 // Scratch space. For each cell in reading order, it has the sites where the flood may go and where
 // it has gone, with a clear row at each end. A row is pending if the flood may go further in it.

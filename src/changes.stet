@@ -7,13 +7,10 @@
 // building that's outside the window cuts a door off after the change just if it did before.
 import ./bitboard { Bitboard }
 import ./bits
+import ./costs
 import ./geometry { Rect, Strip, is_in_any }
 import ./grid { Grid }
 import ./town { Layer, Town }
-
-// A flood's time goes by the runs of cells in its window, and not by the area. Each costs about as
-// much as this many cells of a new survey.
-const run_cost = 12
 
 // `cells` has the cells that changed. `window` covers those, and is none if people's paths and the
 // doors that they lead to are as they were there.
@@ -77,7 +74,7 @@ internal simd fn Change.new(before: Town, after: Town, cells: Rect, edit budget:
   loop {
     window = cells.grown(margin).within(map)
     if window == map { return Change { cells, window } }
-    budget -= run_cost * runs_in(after.reached, window)
+    budget -= costs.of_runs(runs_in(after.reached, window))
     if budget < 0 { return none }
     if rim.is_joined(before, after, window) { return Change { cells, window } }
     margin += margin / 2 + 1

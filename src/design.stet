@@ -1,4 +1,5 @@
 // A footprint, in the forms that a survey of one map needs.
+import ./costs { Cost }
 import ./entry { Entry }
 import ./footprint { Footprint, Rotation }
 import ./geometry { Rect }
@@ -36,10 +37,8 @@ internal fn Design.new(footprint: Footprint, map: Rect) -> Design {
 
 internal fn Design.is_of(self, footprint: Footprint) -> Bool { @shapes[0] == footprint }
 
-// Roughly what it costs to screen the sites that touch a rectangle, in cells. Even one takes a
-// block or two.
-internal fn Design.screening_cost(self, cells: Rect) -> Int {
-  max(cells.grown(@plan.height / 2).size(), 256)
+internal fn Design.screening_cost(self, cells: Rect) -> Cost {
+  costs.of_screening(cells, @plan.height)
 }
 
 // Returns the different shapes that a footprint turns into, and which of them each rotation gives.

@@ -2,6 +2,7 @@
 import ./approach { Approach, Yard }
 import ./bitboard { Bitboard }
 import ./bits { Merge }
+import ./costs
 import ./footprint { Footprint, Needs, Tile }
 import ./basin { Basin }
 import ./geometry { Cell }
@@ -36,7 +37,7 @@ internal fn Entry.new(shape: Footprint) -> Entry? {
 fn doorways(tiles: [Tile], yard: Yard, basin: Basin?) -> List<Doorway> {
   var found = List<Doorway>(), steps = 0
   for tile in tiles.sorted_by(tile => yard.distance(tile.cell())) {
-    is_far = basin is some(whole) and steps > whole.cost()
+    is_far = basin is some(whole) and costs.of_approach(steps) > whole.cost()
     approach = if is_far { none } else { Approach.new(yard, tile.cell()) }
     steps += approach?.way_length() else 0
     found.push(Doorway { x: tile.x, y: tile.y, needs: tile.needs, approach })

@@ -11,15 +11,13 @@
 // as most trees, ponds and houses are. The other walls are *traps*. It's always safe to call a wall
 // a trap, or a cell cupped, since that only sends more sites to the exact check.
 import ./bits
+import ./costs
 import ./geometry { Cell, Rect, Strip }
 import ./grid { Grid }
 import ./town { Town }
 
 // A wall whose bounds have more words than this is called a trap, to save looking for its cups.
 const largest_island = 2048
-
-// Roughly what it costs to look at one strip of a wall, in the steps of judging a site.
-const strip_cost = 4
 
 internal type Hazards {
   internal readonly map: Rect,
@@ -63,7 +61,7 @@ internal simd fn Hazards.new(town: Town) -> Hazards {
 }
 
 // Catches up with a town whose paths and doors have only changed within these rectangles. One
-// small change can lead to many long walls, so it gives up once it has taken more steps than its
+// small change can lead to many long walls, so it gives up once it has cost more than its
 // allowance. It then returns false, and is of no more use.
 internal simd fn Hazards.update(edit self, town: Town, changes: [Rect], allowance: Int) -> Bool {
   for cells in changes {
@@ -80,7 +78,7 @@ internal simd fn Hazards.update(edit self, town: Town, changes: [Rect], allowanc
       bits.each_set(0, strip.bits & @endpoints.words[index] & @cupped.words[index], bit => {
         if scan.allowance < 0 { return }
         cups = @cups_from(strip.x + bit, strip.y)
-        scan.allowance -= cups.width() + cups.height()
+        scan.allowance -= costs.of_following_cups(cups)
         around = around.joined(cups)
       })
     })
@@ -123,7 +121,7 @@ inline fn Hazards.islands(self, index: Int) -> u64 { @open.words[index] & ~@reac
 
 // Scratch space for looking at walls.
 type WallScan {
-  // The steps that may still be taken.
+  // What may still be spent.
   allowance: Int = Int.max_value(),
   seeds: List<Strip> = [],
   pending: List<Strip> = [],
@@ -183,7 +181,7 @@ inline fn Hazards.examine(edit self, rect: Rect, which: Which, edit scan: WallSc
         bounds = bounds.joined_with([strip])
       })
 
-      scan.allowance -= strip_cost * (2 + scan.taken.size - start)
+      scan.allowance -= costs.of_sorting_wall(scan.taken.size - start)
       if not @admit_island(bounds, start, edit scan) { scan.taken.truncate(start) }
     }
   }

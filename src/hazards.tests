@@ -129,6 +129,6 @@ test "an update gives up if the walls beside a change are too long for its allow
   town.paint(:built, Area { x: 4, y: 2, height: 190 })
   var hazards = Hazards.new(town)
   town.paint(:door, Area { x: 5, y: 100 })
-  allowance = each(100, 1000)
-  expect hazards.update(town, [Rect.at(5, 100, 1, 1)], allowance) == (allowance == 1000)
+  allowance = each(400, 4000)
+  expect hazards.update(town, [Rect.at(5, 100, 1, 1)], allowance) == (allowance == 4000)
 }

@@ -2,6 +2,7 @@
 import ./access { Access }
 import ./bitboard { Bitboard }
 import ./changes { Change, changed_cells }
+import ./costs
 import ./design { Design }
 import ./erosion { Eroder }
 import ./fitting { are_exact, fit_everywhere, fits_are_on_map, refit }
@@ -12,12 +13,6 @@ import ./patches { patches_touching }
 import ./shelf { Record, Shelf }
 import ./sites { Sites }
 import ./town { Site, Town }
-
-// Apart from its screening, a changed cell costs about as much as this many cells of a new survey.
-const changed_cell_cost = 3
-
-// A refresh of this many cells takes too little time to be worth saving, however small the map is.
-const least_budget = 1 << 16
 
 // It describes the town as it was when the survey was made or last refreshed.
 pub type Survey {
@@ -111,8 +106,8 @@ fn Survey.start_again(edit self, town: Town) {
 // Finds the window of each changed rectangle, or returns none if a new survey would be quicker. Any
 // one search may flood the whole map, so it gives up as soon as it can.
 fn Survey.affordable_changes(self, town: Town, changed: [Rect]) -> List<Change>? {
-  var budget = max(town.rect().size(), least_budget), changes = List<Change>()
-  budget -= changed_cell_cost * changed.sum(cells => cells.size())
+  var budget = costs.of_map(town.rect()), changes = List<Change>()
+  budget -= changed.sum(cells => costs.of_refitting(cells))
   if budget < 0 { return none }
   for cells in changed {
     change = try Change.new(@town, town, cells, edit budget)

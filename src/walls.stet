@@ -23,6 +23,7 @@
 // loop is between them if it crosses an odd number. A tour of the wall (tour.stet) gives that
 // tally.
 import ./bits
+import ./costs { Cost }
 import ./footprint { Footprint }
 import ./forest { Forest, Link }
 import ./geometry { Cell, Rect }
@@ -34,12 +35,6 @@ import ./tour { Edge, Tour }
 
 const first_margin = 8
 const margin_growth = 3
-
-// Roughly what these cost, in the steps of `Outline.judging_cost`: a window's word or run, the tour
-// of one of its fences, and the posts that a doorway's ray crosses in one step.
-const run_cost = 3
-const tour_cost = 8
-const posts_in_a_step = 8
 
 // A corner of the grid has the position of the cell that's below it and to its right.
 data Fence { y: u16, first: u16, last: u16 }
@@ -82,8 +77,9 @@ internal fn Outline.new(shape: Footprint, box: Rect) -> Outline {
   Outline { box, is_one_piece: pieces.flatten().all(link => link.parent == 0), fences, posts }
 }
 
-// Roughly what it costs to judge a site, in steps. Even the smallest needs its share of a window.
-internal inline fn Outline.judging_cost(self) -> Int { 16 + @fences.size + @posts.size }
+internal inline fn Outline.judging_cost(self) -> Cost {
+  costs.of_judging(@fences.size, @posts.size)
+}
 
 // The square counts as a door too, which changes no tally. `square` is none if it's not in the
 // window, and `total` counts the whole map.
@@ -280,7 +276,7 @@ inline fn Trial.touch(edit self, contact: Contact) -> Bool {
 
 // Keeps the last window, since suspects come in crowds. `spent` is the cost of those so far.
 // Its `posts` are only worked out if they're needed. If it has an `allowance`, it gives up before
-// it takes more steps than that, and its verdicts mean nothing from then on.
+// it costs more than that, and its verdicts mean nothing from then on.
 internal type Judge {
   walls: Walls? = none,
   posts: Posts? = none,
@@ -299,8 +295,8 @@ internal fn Judge.forget(edit self, allowance: Int) {
 
 internal inline fn Judge.has_given_up(self) -> Bool { @allowance is some(left) and left < 0 }
 
-inline fn Judge.charge(edit self, steps: Int) {
-  if edit @allowance is some(left) { left -= steps }
+inline fn Judge.charge(edit self, cost: Cost) {
+  if edit @allowance is some(left) { left -= cost }
 }
 
 // `open` has to be the same one of the hazards' grids each time, and its clear cells are the walls.
@@ -329,7 +325,7 @@ internal inline fn Judge.cuts_off_cell(
   y: Int,
   cell: Cell,
 ) -> Bool {
-  var steps = outline.judging_cost()
+  var cost = outline.judging_cost()
   is_cut_off = @decide(hazards, open, outline.box.moved(x, y), true, (edit trial, walls, known) => {
     posts = known else panic("the posts have been worked out")
     (own, square) = (walls.ray_from(cell), walls.ray_from(hazards.square))
@@ -341,13 +337,13 @@ internal inline fn Judge.cuts_off_cell(
       y,
       corner => odd_tally(own.crosses(corner) != square.crosses(corner)),
       (fence, _) => {
-        steps += 4 + crossed / posts_in_a_step
+        cost += costs.of_asking_tour(crossed)
         odd_tally(posts.side(fence, own) != posts.side(fence, square))
       },
     )
   })
 
-  @charge(steps)
+  @charge(cost)
   is_cut_off
 }
 
@@ -378,7 +374,7 @@ inline fn Judge.decide(
 
 fn Judge.find_posts(edit self) {
   if @has_given_up() { return }
-  @charge(tour_cost * (@walls?.links.size else panic("a window has been looked at")))
+  @charge(costs.of_tour(@walls?.links.size else panic("a window has been looked at")))
   if not @has_given_up() and @walls is some(walls) { @posts = Posts.new(walls) }
 }
 
@@ -397,7 +393,7 @@ fn Judge.look_at(edit self, hazards: Hazards, open: Grid, cells: Rect) {
   @spent += cost
 
   // The whole map costs at least this much, so a few small windows needn't measure it.
-  if @spent > run_cost * whole.size() / 64 {
+  if @spent > costs.of_runs(whole.size() / 64) {
     whole_cost = @whole_cost else window_cost(open, whole)
     @whole_cost = whole_cost
     if @spent > whole_cost { (window, cost) = (whole, whole_cost) }
@@ -409,11 +405,11 @@ fn Judge.look_at(edit self, hazards: Hazards, open: Grid, cells: Rect) {
 }
 
 // It goes by the runs of wall as well as the area, since those may all be in one part of the map.
-simd fn window_cost(open: Grid, window: Rect) -> Int {
+simd fn window_cost(open: Grid, window: Rect) -> Cost {
   var runs = 0
   open.each_word(window, (index, cells) => {
     runs += bits.count_runs(~open.words[index] & cells.bits)
   })
 
-  run_cost * (window.size() / 64 + runs)
+  costs.of_runs(window.size() / 64 + runs)
 }
