@@ -12,7 +12,7 @@ import ./bays { BayFlood, NarrowBays, Place }
 import ./bitboard { Bitboard }
 import ./bits
 import ./block { Block, both, clear_block, either, is_clear, lanes, rows_in, without }
-import ./costs { Cost }
+import ./costs { Budget, Cost, OverBudget }
 import ./entry { Doorway, Entry }
 import ./basin { Basin, BasinFlood }
 import ./geometry { Cell, Rect, Strip }
@@ -44,15 +44,15 @@ internal fn Access.new(town: Town) -> Access { Access { hazards: Hazards.new(tow
 internal fn Access.update(edit self, town: Town, changes: [Rect]) {
   if changes.is_empty() { return }
 
-  // An ordinary update needs far less than the judges.
-  allowance = costs.of_map(town.rect())
-  if not @hazards.update(town, changes, allowance / 2) {
+  @hazards.update(town, changes, Budget.for_hazards(town.rect())) catch OverBudget(_) {
     self = Access.new(town)
     return
   }
 
-  @judge.forget(allowance)
-  @trap_judge.forget(allowance)
+  @judge.forget()
+  @trap_judge.forget()
+  (@judge.budget, @trap_judge.budget) =
+    (Budget.for_judge(town.rect()), Budget.for_judge(town.rect()))
 }
 
 // An update never takes back a trap or a cup, so all the trees of a bank that was once out of reach
@@ -62,14 +62,18 @@ inline fn Access.renewing(
   edit self,
   town: Town,
   edit blocked: List<Strip>,
-  work: fn(edit Access, edit List<Strip>),
+  work: fn(edit Access, edit List<Strip>) fails OverBudget,
 ) {
   start = blocked.size
-  work(edit self, edit blocked)
-  if not @judge.has_given_up() and not @trap_judge.has_given_up() { return }
-  self = Access.new(town)
-  blocked.truncate(start)
-  work(edit self, edit blocked)
+  loop {
+    work(edit self, edit blocked) catch OverBudget(_) {
+      self = Access.new(town)
+      blocked.truncate(start)
+      continue
+    }
+
+    return
+  }
 }
 
 // Adds to `blocked` those of the fitting sites in a rectangle that would cut a door off. The sites

@@ -163,7 +163,7 @@ internal inline fn run_starts(words: [u64], index: Size) -> u64 {
 internal inline fn count_runs(word: u64) -> Int { (word & ~(word <<% 1)).count_ones() }
 
 // Calls `visit` with the position of each set bit of word `index`, in order.
-internal inline fn each_set(index: Size, word: u64, visit: fn(Size)) {
+internal inline fn each_set<E>(index: Size, word: u64, visit: fn(Size) fails E) fails E {
   var rest = word
   while rest != 0 {
     visit(index * 64 + rest.trailing_zeros())

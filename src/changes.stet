@@ -7,7 +7,7 @@
 // building that's outside the window cuts a door off after the change just if it did before.
 import ./bitboard { Bitboard }
 import ./bits
-import ./costs
+import ./costs { Budget, OverBudget }
 import ./geometry { Rect, Strip, is_in_any }
 import ./grid { Grid }
 import ./town { Layer, Town }
@@ -62,9 +62,10 @@ inline fn merge_rows(rects: [Rect]) -> List<Rect> {
 }
 
 // The towns have to have the same square, and `cells` has to be one of their `changed_cells`. It
-// takes the cost of its work from `budget`, and returns none before it would spend more than that.
-internal simd fn Change.new(before: Town, after: Town, cells: Rect, edit budget: Int) -> Change? {
-  claim if result is some(change) { change.cells == cells }
+// pays for each window before it floods it.
+internal simd fn Change.new(before: Town, after: Town, cells: Rect, edit budget: Budget) -> Change
+    fails OverBudget {
+  claim if succeeds { result.cells == cells }
 
   map = after.rect()
   rim = Rim.new(before, after, cells.grown(1).within(map))
@@ -74,8 +75,7 @@ internal simd fn Change.new(before: Town, after: Town, cells: Rect, edit budget:
   loop {
     window = cells.grown(margin).within(map)
     if window == map { return Change { cells, window } }
-    budget -= costs.of_runs(runs_in(after.reached, window))
-    if budget < 0 { return none }
+    budget.spend(costs.of_runs(runs_in(after.reached, window)))
     if rim.is_joined(before, after, window) { return Change { cells, window } }
     margin += margin / 2 + 1
   }

@@ -7,8 +7,8 @@ fn meadow() -> Town {
 }
 
 fn changes_to(before: Town, after: Town) -> List<Change> {
-  var budget = Int.max_value()
-  changed_cells(before, after).filter_map(cells => Change.new(before, after, cells, edit budget))
+  var budget = Budget.unlimited()
+  changed_cells(before, after).map(cells => Change.new(before, after, cells, edit budget))
 }
 
 test "an edit that's in nobody's way stays close by" {
@@ -50,7 +50,11 @@ test "the same window costs more to find among walls, and may be more than the b
     }
   }
 
-  var after = copy before, budget = 20_000
+  var after = copy before, budget = Budget { left: 20_000 }
   after.paint(:door, Area { x: 100, y: 100 })
-  expect (Change.new(before, after, Rect.at(100, 100, 1, 1), edit budget) is none) == has_walls
+  if has_walls {
+    expect Change.new(before, after, Rect.at(100, 100, 1, 1), edit budget) fails OverBudget {}
+  } else {
+    expect Change.new(before, after, Rect.at(100, 100, 1, 1), edit budget) succeeds
+  }
 }

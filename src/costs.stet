@@ -1,18 +1,60 @@
-// What the work of a refresh or a choice costs. The prices are rough, and they only decide which
-// way an answer is found, and never what it is.
+// How a refresh and a choice keep to their limits in NOTES.md. Nothing here changes an answer.
 //
-// There's one unit, the *cell*, which is about the time that a quick new survey spends on each cell
-// of the map. So a large map's worth of cells is about a fifth of a frame.
+// Work is priced in one unit, the *cell*, which is about the time that a quick new survey spends on
+// each cell of the map. The prices are rough. A large map's worth is about a fifth of a frame.
+//
+// Both calls do some of a new survey's work: they find the sites that fit, sift them, and screen
+// each at most once (patches.stet). Every shortcut that could cost more than it saves has a
+// `Budget`. When that runs out, the shortcut fails with `OverBudget`, and one caller starts afresh.
+//
+//     Budget   In maps  It pays for                            When it runs out
+//     changes  1        finding the window around each change, `Survey.refresh` makes a new survey
+//                       and the work that those lead to
+//     hazards  1/2      sorting the walls near the changes     `Access.update` makes new hazards
+//     judge    1 each   the two judges' verdicts, since the    `Access.screen` makes new hazards,
+//                       hazards were last updated              and screens that patch again
+//     record   1        the screening that a footprint on the  `Shelf.spoil` forgets the footprint
+//                       shelf has missed
+//
+// What's made afresh has no budget, so nothing starts again twice in one call. A refresh then does
+// at most a new survey's work, and wastes at most the first three rows. That's three and a half
+// maps if they all run out at their very end, and is the "about half a frame more" of its limit.
+//
+// A choice can waste only what the judges have left. Its limit has a second new survey's time for
+// shelving one footprint's withheld sites and restoring another's, and `record` keeps the list of
+// stale places short. The scripts in test/ that end in _times.sh check both limits.
 import ./geometry { Rect }
 
 // A number of cells.
 internal type Cost = Int
 
+// What a shortcut may still spend.
+internal data Budget { left: Cost }
+
+internal data OverBudget {}
+
+internal inline fn Budget.spend(edit self, cost: Cost) fails OverBudget {
+  @left -= cost
+  if @left < 0 { fail OverBudget {} }
+}
+
+internal inline fn Budget.unlimited() -> Budget { Budget { left: Int.max_value() } }
+
+internal inline fn Budget.for_changes(map: Rect) -> Budget { Budget { left: of_map(map) } }
+
+// An ordinary update needs far less than the judges.
+internal inline fn Budget.for_hazards(map: Rect) -> Budget { Budget { left: of_map(map) / 2 } }
+
+internal inline fn Budget.for_judge(map: Rect) -> Budget { Budget { left: of_map(map) } }
+
+// A record is only worth its memory while catching up costs less than screening the whole map.
+internal inline fn Budget.for_record(map: Rect) -> Budget { Budget { left: map.size() - 1 } }
+
 // One turn of an inner loop, such as joining a fence or flooding one cell for a block of sites.
 const step: Cost = 4
 
 // A map's worth. Less than 256 by 256 cells takes too little time to be worth saving.
-internal inline fn of_map(map: Rect) -> Cost { max(map.size(), 256 * 256) }
+inline fn of_map(map: Rect) -> Cost { max(map.size(), 256 * 256) }
 
 // Finding the sites that fit again, around some cells that changed.
 internal inline fn of_refitting(cells: Rect) -> Cost { 3 * cells.size() }

@@ -243,7 +243,7 @@ internal inline fn Grid.may_have(self, rect: Rect, is_set: Bool) -> Bool {
 
 // Calls `visit` for each word that has cells of the rectangle. It gets the word's index, and those
 // cells.
-internal inline fn Grid.each_word(self, rect: Rect, visit: fn(Int, Strip)) {
+internal inline fn Grid.each_word<E>(self, rect: Rect, visit: fn(Int, Strip) fails E) fails E {
   part = rect.within(@rect)
   if part.is_empty() { return }
   for x in @word_start(part.left)..part.right by 64 {

@@ -11,7 +11,7 @@
 // as most trees, ponds and houses are. The other walls are *traps*. It's always safe to call a wall
 // a trap, or a cell cupped, since that only sends more sites to the exact check.
 import ./bits
-import ./costs
+import ./costs { Budget, OverBudget }
 import ./geometry { Cell, Rect, Strip }
 import ./grid { Grid }
 import ./town { Town }
@@ -48,12 +48,15 @@ internal simd fn Hazards.new(town: Town) -> Hazards {
 
   hazards.load(town, map)
   hazards.open.fill(map)
-  var scan = WallScan {}
+  var scan = WallScan { budget: Budget.unlimited() }
   for edge in map.edges() { hazards.extend_traps(edge, edit scan) }
 
   // A wall that cups anything has an inside corner. One column at a time keeps the scratch small.
   for x in 0..map.right by 64 {
-    hazards.examine(Rect.at(x, 0, 64, map.bottom), :cornered, edit scan)
+    hazards.examine(Rect.at(x, 0, 64, map.bottom), :cornered, edit scan) catch _ {
+      panic("the budget has no limit")
+    }
+
     hazards.put_back(edit scan)
   }
 
@@ -61,34 +64,31 @@ internal simd fn Hazards.new(town: Town) -> Hazards {
 }
 
 // Catches up with a town whose paths and doors have only changed within these rectangles. One
-// small change can lead to many long walls, so it gives up once it has cost more than its
-// allowance. It then returns false, and is of no more use.
-internal simd fn Hazards.update(edit self, town: Town, changes: [Rect], allowance: Int) -> Bool {
+// small change can lead to many long walls, so it has a budget. If it fails, it's of no more use.
+internal simd fn Hazards.update(edit self, town: Town, changes: [Rect], budget: Budget)
+    fails OverBudget {
   for cells in changes {
     words = Rect { ..cells, left: @open.word_start(cells.left), right: cells.right.round_up(64) }
     @load(town, words.within(@map))
   }
 
   // A cell that's newly blocked is an island's until it's found to be a trap's.
-  var scan = WallScan { allowance }
+  var scan = WallScan { budget }
   for cells in changes { @extend_traps(cells, edit scan) }
   for cells in changes {
     var around = cells.grown(1)
     @endpoints.each_word(cells, (index, strip) => {
       bits.each_set(0, strip.bits & @endpoints.words[index] & @cupped.words[index], bit => {
-        if scan.allowance < 0 { return }
         cups = @cups_from(strip.x + bit, strip.y)
-        scan.allowance -= costs.of_following_cups(cups)
+        scan.budget.spend(costs.of_following_cups(cups))
         around = around.joined(cups)
       })
     })
 
     @examine(around, :all, edit scan)
-    if scan.allowance < 0 { return false }
   }
 
   @put_back(edit scan)
-  true
 }
 
 // Returns a rectangle with a cell of each island that cups this one. Such an island is to its left
@@ -121,8 +121,7 @@ inline fn Hazards.islands(self, index: Int) -> u64 { @open.words[index] & ~@reac
 
 // Scratch space for looking at walls.
 type WallScan {
-  // What may still be spent.
-  allowance: Int = Int.max_value(),
+  budget: Budget,
   seeds: List<Strip> = [],
   pending: List<Strip> = [],
   // The islands that have been taken out of `open`, and then the wall that's being looked at.
@@ -172,7 +171,7 @@ inline fn Hazards.examine(edit self, rect: Rect, which: Which, edit scan: WallSc
   for at in 0..scan.seeds.size {
     seeds = scan.seeds[at]
     index = @open.index(seeds.x, seeds.y)
-    while (seeds.bits & @open.words[index]) != 0 and scan.allowance >= 0 {
+    while (seeds.bits & @open.words[index]) != 0 {
       start = scan.taken.size
       seed = Strip { ..seeds, bits: bits.lowest(seeds.bits & @open.words[index]) }
       var bounds = seed.bounds()
@@ -181,7 +180,7 @@ inline fn Hazards.examine(edit self, rect: Rect, which: Which, edit scan: WallSc
         bounds = bounds.joined_with([strip])
       })
 
-      scan.allowance -= costs.of_sorting_wall(scan.taken.size - start)
+      scan.budget.spend(costs.of_sorting_wall(scan.taken.size - start))
       if not @admit_island(bounds, start, edit scan) { scan.taken.truncate(start) }
     }
   }

@@ -108,7 +108,7 @@ test "that still holds after edits" (seed: u64) {
       if rng.chance(0.6) { town.paint(layer, area) } else { town.erase(layer, area) }
     }
 
-    expect hazards.update(town, changed_cells(before, town), Int.max_value())
+    expect hazards.update(town, changed_cells(before, town), Budget.unlimited()) succeeds
     fresh = Hazards.new(town)
     expect hazards.reached.words == fresh.reached.words
     expect hazards.endpoints.words == fresh.endpoints.words
@@ -120,15 +120,16 @@ test "a new door makes a trap of every island that cups it, however far off" {
   var town = town_of("S..........\n.^^^^^^^^^.\n.^.......^.\n.^..^^^..^.\n.^..^.^..^.\n...........")
   var hazards = Hazards.new(town)
   town.paint(:door, Area { x: 5, y: 4 })
-  expect hazards.update(town, [Rect.at(5, 4, 1, 1)], Int.max_value())
+  expect hazards.update(town, [Rect.at(5, 4, 1, 1)], Budget.unlimited()) succeeds
   expect not hazards.open.has(1, 1) and not hazards.open.has(4, 4)
 }
 
-test "an update gives up if the walls beside a change are too long for its allowance" {
+test "an update gives up if the walls beside a change are too long for its budget" {
   var town = meadow(9, 200)
   town.paint(:built, Area { x: 4, y: 2, height: 190 })
-  var hazards = Hazards.new(town)
+  var thrifty = Hazards.new(town), generous = copy thrifty
   town.paint(:door, Area { x: 5, y: 100 })
-  allowance = each(400, 4000)
-  expect hazards.update(town, [Rect.at(5, 100, 1, 1)], allowance) == (allowance == 4000)
+  changes = [Rect.at(5, 100, 1, 1)]
+  expect thrifty.update(town, changes, Budget { left: 400 }) fails OverBudget {}
+  expect generous.update(town, changes, Budget { left: 4000 }) succeeds
 }

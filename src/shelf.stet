@@ -1,6 +1,7 @@
 // Remembers which sites were withheld for the last few footprints, since a player keeps coming back
 // to them. Those sites are few and slow to find, while the masks are large and quick to erode
 // again.
+import ./costs { Budget, OverBudget }
 import ./design { Design }
 import ./footprint { Footprint }
 import ./geometry { Rect, Strip }
@@ -8,13 +9,8 @@ import ./geometry { Rect, Strip }
 const most_footprints = 32
 
 // `withheld` is in the order of the design's shapes. It still holds, but for the sites that touch
-// one of the `stale` rectangles, which would cost `arrears` to screen.
-internal data Record {
-  design: Design,
-  withheld: List<List<Strip>>,
-  stale: List<Rect> = [],
-  arrears: Int = 0,
-}
+// one of the `stale` rectangles.
+internal data Record { design: Design, withheld: List<List<Strip>>, stale: List<Rect> = [] }
 
 // Roughly its size in memory, in strips.
 fn Record.weight(self) -> Int {
@@ -23,8 +19,11 @@ fn Record.weight(self) -> Int {
     + @design.entries.sum(entry => entry?.weight() else 0)
 }
 
+// `budget` is what the record may still owe in screening.
+data Slot { record: Record, budget: Budget }
+
 // The oldest record is first.
-internal type Shelf { map: Rect, records: List<Record> = [] }
+internal type Shelf { map: Rect, slots: List<Slot> = [] }
 
 internal fn Shelf.new(map: Rect) -> Shelf { Shelf { map } }
 
@@ -32,28 +31,31 @@ internal fn Shelf.new(map: Rect) -> Shelf { Shelf { map } }
 // that takes more by itself is likely the slowest to make again, so the last of those is kept too.
 internal fn Shelf.put(edit self, take record: Record) {
   room = @map.size() / 32 + 4096
-  if record.weight() > room { @records.retain(kept => kept.weight() <= room) }
-  @records.push(record)
-  if @records.size > most_footprints { @records.remove(0) }
-  while @records.map(kept => kept.weight()).filter(weight => weight <= room).sum() > room {
-    @records.remove(@records.find_where(kept => kept.weight() <= room) else panic("one is light"))
+  if record.weight() > room { @slots.retain(kept => kept.record.weight() <= room) }
+  @slots.push(Slot { record, budget: Budget.for_record(@map) })
+  if @slots.size > most_footprints { @slots.remove(0) }
+  while @slots.map(kept => kept.record.weight()).filter(weight => weight <= room).sum() > room {
+    @slots.remove(
+      @slots.find_where(kept => kept.record.weight() <= room) else panic("one is light")
+    )
   }
 }
 
 internal fn Shelf.remove(edit self, footprint: Footprint) -> Record? {
   claim if result is some(record) { record.design.shapes[0] == footprint }
 
-  @records.remove(try @records.find_where(record => record.design.is_of(footprint)))
+  @slots.remove(try @slots.find_where(slot => slot.record.design.is_of(footprint))).record
 }
 
 // Notes that the sites which touch a rectangle may have changed. A record is dropped once it would
 // be quicker to start again.
 internal fn Shelf.spoil(edit self, cells: Rect) {
-  for edit record in @records {
-    record.stale.push(cells)
-    record.arrears += record.design.screening_cost(cells)
+  for at in reverse 0..@slots.size {
+    @slots[at].spoil(cells) catch OverBudget(_) { @slots.remove(at) }
   }
+}
 
-  limit = @map.size()
-  @records.retain(record => record.arrears < limit)
+inline fn Slot.spoil(edit self, cells: Rect) fails OverBudget {
+  @budget.spend(@record.design.screening_cost(cells))
+  @record.stale.push(cells)
 }

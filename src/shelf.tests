@@ -8,7 +8,7 @@ fn record_of(length: Int, strips: Int) -> Record {
 }
 
 fn lengths(shelf: Shelf) -> List<Int> {
-  shelf.records.map(record => Int(record.design.shapes[0].width))
+  shelf.slots.map(slot => Int(slot.record.design.shapes[0].width))
 }
 
 test "the last record that's too large for the shelf is kept, and crowds out no small one" {
@@ -19,4 +19,16 @@ test "the last record that's too large for the shelf is kept, and crowds out no 
   expect lengths(shelf) == [1, 3, 4]
   for length in [5, 6, 7] { shelf.put(record_of(length, 2000)) }
   expect lengths(shelf) == [4, 6, 7]
+}
+
+test "a record is forgotten once catching up would cost as much as screening the map" {
+  var shelf = Shelf.new(map)
+  shelf.put(record_of(1, 0))
+  shelf.spoil(Rect.at(0, 0, 64, 32))
+  shelf.put(record_of(2, 0))
+  shelf.spoil(Rect.at(0, 0, 64, 28))
+  expect lengths(shelf) == [1, 2]
+  shelf.spoil(Rect.at(5, 5, 1, 1))
+  expect lengths(shelf) == [2]
+  expect shelf.remove(wall(2))?.stale.size == 2
 }

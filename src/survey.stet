@@ -2,7 +2,7 @@
 import ./access { Access }
 import ./bitboard { Bitboard }
 import ./changes { Change, changed_cells }
-import ./costs
+import ./costs { Budget, OverBudget }
 import ./design { Design }
 import ./erosion { Eroder }
 import ./fitting { are_exact, fit_everywhere, fits_are_on_map, refit }
@@ -58,7 +58,7 @@ pub fn Survey.choose(edit self, take footprint: Footprint) {
   if @design.is_of(footprint) { return }
 
   record = @shelf.remove(footprint) else @new_record(footprint)
-  Record { design, withheld, stale, .. } = take record
+  Record { design, withheld, stale } = take record
   @shelf.put(Record {
     design: replace(edit @design, design),
     withheld: @masks.map(sites => sites.withheld()),
@@ -88,7 +88,7 @@ pub fn Survey.refresh(edit self, town: Town) {
   }
 
   changed = changed_cells(@town, town)
-  changes = @affordable_changes(town, changed) else return @start_again(town)
+  changes = @find_changes(town, changed) catch OverBudget(_) { return @start_again(town) }
   refit(edit @masks, @design, proof_only(@town), town, changed, edit @eroder)
   @town = town
   @access.update(town, changes.filter_map(change => change.window.map(_ => change.cells)))
@@ -103,16 +103,14 @@ fn Survey.start_again(edit self, town: Town) {
   self = Survey.new(town, copy @footprint)
 }
 
-// Finds the window of each changed rectangle, or returns none if a new survey would be quicker. Any
-// one search may flood the whole map, so it gives up as soon as it can.
-fn Survey.affordable_changes(self, town: Town, changed: [Rect]) -> List<Change>? {
-  var budget = costs.of_map(town.rect()), changes = List<Change>()
-  budget -= changed.sum(cells => costs.of_refitting(cells))
-  if budget < 0 { return none }
+// Finds the window of each changed rectangle, or fails if a new survey would be quicker. Any one
+// search may flood the whole map, so it pays for the work ahead as early as it can.
+fn Survey.find_changes(self, town: Town, changed: [Rect]) -> List<Change> fails OverBudget {
+  var budget = Budget.for_changes(town.rect()), changes = List<Change>()
+  budget.spend(changed.sum(cells => costs.of_refitting(cells)))
   for cells in changed {
-    change = try Change.new(@town, town, cells, edit budget)
-    budget -= @design.screening_cost(change.stale())
-    if budget < 0 { return none }
+    change = Change.new(@town, town, cells, edit budget)
+    budget.spend(@design.screening_cost(change.stale()))
     changes.push(change)
   }
 

@@ -337,7 +337,7 @@ test "a survey that starts again keeps nothing from before, for any footprint" {
 
   // The way around each new ford is by the old one, which is most of the map away.
   for y in [260, 280, 299] { town.paint(:land, Area { x: 100, y }) }
-  expect survey.affordable_changes(town, changed_cells(survey.town, town)) is none
+  expect survey.find_changes(town, changed_cells(survey.town, town)) fails OverBudget {}
   survey.refresh(town)
   expect is_up_to_date(survey, town, hut)
   survey.choose(barn)

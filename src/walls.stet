@@ -23,7 +23,7 @@
 // loop is between them if it crosses an odd number. A tour of the wall (tour.stet) gives that
 // tally.
 import ./bits
-import ./costs { Cost }
+import ./costs { Budget, Cost }
 import ./footprint { Footprint }
 import ./forest { Forest, Link }
 import ./geometry { Cell, Rect }
@@ -274,29 +274,23 @@ inline fn Trial.touch(edit self, contact: Contact) -> Bool {
   true
 }
 
-// Keeps the last window, since suspects come in crowds. `spent` is the cost of those so far.
-// Its `posts` are only worked out if they're needed. If it has an `allowance`, it gives up before
-// it costs more than that, and its verdicts mean nothing from then on.
+// Keeps the last window, since suspects come in crowds. Its `posts` are only worked out if they're
+// needed. A verdict fails with `OverBudget` if the budget can't pay for it.
 internal type Judge {
+  internal budget: Budget = Budget.unlimited(),
   walls: Walls? = none,
   posts: Posts? = none,
-  spent: Int = 0,
-  whole_cost: Int? = none,
-  allowance: Int? = none,
+  // What the windows so far have cost, and what one of the whole map would.
+  windows_cost: Cost = 0,
+  whole_cost: Cost? = none,
   trial: Trial,
 }
 
 internal fn Judge.new() -> Judge { Judge { trial: Trial { forest: Forest.new() } } }
 
 // This has to be called when the hazards change.
-internal fn Judge.forget(edit self, allowance: Int) {
-  (@walls, @posts, @spent, @whole_cost, @allowance) = (none, none, 0, none, allowance)
-}
-
-internal inline fn Judge.has_given_up(self) -> Bool { @allowance is some(left) and left < 0 }
-
-inline fn Judge.charge(edit self, cost: Cost) {
-  if edit @allowance is some(left) { left -= cost }
+internal fn Judge.forget(edit self) {
+  (@walls, @posts, @windows_cost, @whole_cost) = (none, none, 0, none)
 }
 
 // `open` has to be the same one of the hazards' grids each time, and its clear cells are the walls.
@@ -309,7 +303,7 @@ internal inline fn Judge.cuts_off_door(
   x: Int,
   y: Int,
 ) -> Bool {
-  @charge(outline.judging_cost())
+  @budget.spend(outline.judging_cost())
   @decide(hazards, open, outline.box.moved(x, y), false, (edit trial, walls, _) => {
     trial.run(walls, outline, x, y, corner => walls.rays.crossed(corner), (_, link) => link.gain)
   })
@@ -343,7 +337,7 @@ internal inline fn Judge.cuts_off_cell(
     )
   })
 
-  @charge(cost)
+  @budget.spend(cost)
   is_cut_off
 }
 
@@ -360,8 +354,6 @@ inline fn Judge.decide(
   if not @sees(box.grown(1)) { @look_at(hazards, open, box.grown(margin)) }
   loop {
     if needs_posts and @posts is none { @find_posts() }
-    if @has_given_up() { return true }
-
     walls = @walls else panic("a window has been looked at")
     verdict = try_in(edit @trial, walls, @posts)
     if verdict is not :unknown { return verdict is :cuts_off_door }
@@ -373,9 +365,9 @@ inline fn Judge.decide(
 }
 
 fn Judge.find_posts(edit self) {
-  if @has_given_up() { return }
-  @charge(costs.of_tour(@walls?.links.size else panic("a window has been looked at")))
-  if not @has_given_up() and @walls is some(walls) { @posts = Posts.new(walls) }
+  walls = @walls else panic("a window has been looked at")
+  @budget.spend(costs.of_tour(walls.links.size))
+  @posts = Posts.new(walls)
 }
 
 inline fn Judge.sees(self, cells: Rect) -> Bool {
@@ -384,24 +376,23 @@ inline fn Judge.sees(self, cells: Rect) -> Bool {
 
 // Once the windows have cost as much as the whole map would, it takes that.
 fn Judge.look_at(edit self, hazards: Hazards, open: Grid, cells: Rect) {
-  if @has_given_up() { return }
   whole = hazards.map.grown(1)
 
   // A row takes a whole number of words, with one bit to spare.
   var window = cells.widened(63 - cells.width() % 64).within(whole)
   var cost = window_cost(open, window)
-  @spent += cost
+  @windows_cost += cost
 
   // The whole map costs at least this much, so a few small windows needn't measure it.
-  if @spent > costs.of_runs(whole.size() / 64) {
+  if @windows_cost > costs.of_runs(whole.size() / 64) {
     whole_cost = @whole_cost else window_cost(open, whole)
     @whole_cost = whole_cost
-    if @spent > whole_cost { (window, cost) = (whole, whole_cost) }
+    if @windows_cost > whole_cost { (window, cost) = (whole, whole_cost) }
   }
 
   (@walls, @posts) = (none, none)
-  @charge(cost)
-  if not @has_given_up() { @walls = Walls.new(hazards, open, window) }
+  @budget.spend(cost)
+  @walls = Walls.new(hazards, open, window)
 }
 
 // It goes by the runs of wall as well as the area, since those may all be in one part of the map.
