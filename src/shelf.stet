@@ -1,6 +1,9 @@
 // Remembers which sites were withheld for the last few footprints, since a player keeps coming back
-// to them. Those sites are few and slow to find, while the masks are large and quick to erode
-// again.
+// to them. Those sites are slow to find, while the masks are large and quick to erode again.
+//
+// Most footprints have few, and their records share as much room as four masks take. An *oversized*
+// record needs more than that by itself. It's likely the slowest to make again, so the shelf keeps
+// one of those too.
 import ./costs { Budget, OverBudget }
 import ./design { Design }
 import ./footprint { Footprint }
@@ -20,25 +23,33 @@ fn Record.weight(self) -> Int {
 }
 
 // `budget` is what the record may still owe in screening.
-data Slot { record: Record, budget: Budget }
+data Slot { record: Record, weight: Int, budget: Budget }
 
 // The oldest record is first.
 internal type Shelf { map: Rect, slots: List<Slot> = [] }
 
 internal fn Shelf.new(map: Rect) -> Shelf { Shelf { map } }
 
-// Drops the oldest records if there are too many, or they'd take more memory than four masks. One
-// that takes more by itself is likely the slowest to make again, so the last of those is kept too.
+// In strips, like a record's weight.
+inline fn Shelf.room(self) -> Int { @map.size() / 32 + 4096 }
+
+inline fn Shelf.is_oversized(self, slot: Slot) -> Bool { slot.weight > @room() }
+
 internal fn Shelf.put(edit self, take record: Record) {
-  room = @map.size() / 32 + 4096
-  if record.weight() > room { @slots.retain(kept => kept.record.weight() <= room) }
-  @slots.push(Slot { record, budget: Budget.for_record(@map) })
-  if @slots.size > most_footprints { @slots.remove(0) }
-  while @slots.map(kept => kept.record.weight()).filter(weight => weight <= room).sum() > room {
-    @slots.remove(
-      @slots.find_where(kept => kept.record.weight() <= room) else panic("one is light")
-    )
+  weight = record.weight()
+  @slots.push(Slot { record, weight, budget: Budget.for_record(@map) })
+  while @next_to_drop() is some(at) { @slots.remove(at) }
+}
+
+// If the shelf is over one of its three limits, returns the oldest record that counts toward it.
+fn Shelf.next_to_drop(self) -> Size? {
+  if @slots.count(slot => @is_oversized(slot)) > 1 {
+    return @slots.find_where(slot => @is_oversized(slot))
   }
+
+  if @slots.size > most_footprints { return 0 }
+  used = @slots.sum(slot => if @is_oversized(slot) { 0 } else { slot.weight })
+  if used > @room() { @slots.find_where(slot => not @is_oversized(slot)) } else { none }
 }
 
 internal fn Shelf.remove(edit self, footprint: Footprint) -> Record? {
