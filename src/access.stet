@@ -8,28 +8,26 @@
 import cpu/simd512
 
 import ./approach { ApproachFlood }
+import ./basin { Basin, BasinFlood }
 import ./bays { BayFlood, NarrowBays, Place }
 import ./bitboard { Bitboard }
 import ./bits
 import ./block { Block, both, clear_block, either, is_clear, lanes, rows_in, without }
 import ./costs { Budget, Cost, OverBudget }
 import ./entry { Doorway, Entry }
-import ./basin { Basin, BasinFlood }
 import ./geometry { Cell, Rect, Strip }
 import ./grid { Grid }
 import ./hazards { Hazards }
+import ./judges { Judges }
 import ./mass { Mass }
 import ./patches { PatchMask, patch_height }
 import ./ring { broken_rings }
 import ./town { Town }
-import ./walls { Judge }
 
 // What's known about a town's paths. It holds for any footprint.
 internal type Access {
   hazards: Hazards,
-  // The second leaves the islands out.
-  judge: Judge = Judge.new(),
-  trap_judge: Judge = Judge.new(),
+  judges: Judges = Judges {},
   // The rest is scratch space.
   flood: BayFlood = BayFlood.new(),
   places: List<Place> = [],
@@ -49,10 +47,8 @@ internal fn Access.update(edit self, town: Town, changes: [Rect]) {
     return
   }
 
-  @judge.forget()
-  @trap_judge.forget()
-  (@judge.budget, @trap_judge.budget) =
-    (Budget.for_judge(town.rect()), Budget.for_judge(town.rect()))
+  @judges.forget()
+  @judges.set_budgets(Budget.for_judge(town.rect()))
 }
 
 // An update never takes back a trap or a cup, so all the trees of a bank that was once out of reach
@@ -136,15 +132,13 @@ simd fn Access.find_lost_doors(
     }
   }
 
-  bits.each_set(0, pinched.rows | shut_in.rows | doubtful.rows, row => {
-    var cutting = shut_in.row(row)
-    bits.each_set(0, (pinched.row(row) | doubtful.row(row)) & ~cutting, bit => {
-      is_doubtful = ((doubtful.row(row) >> bit) & 1) == 1
-      if @cuts_off_door(mass, x + bit, y + row, is_doubtful) { cutting |= u64(1) << bit }
-    })
-
-    if cutting != 0 { blocked.push(Strip.at(x, y + row, cutting)) }
-  })
+  for part in 0..sites.height().ceil_div(lanes) {
+    (top, sure, unsure) = (y + part * lanes, shut_in.blocks[part], doubtful.blocks[part])
+    suspects = without(either(pinched.blocks[part], unsure), sure)
+    lost =
+      either(sure, @judges.cut_off(@hazards, mass.outline, :any_door, x, top, suspects, unsure))
+    bits.each_set(0, rows_in(lost), row => blocked.push(Strip.at(x, top + row, lost[row])))
+  }
 }
 
 // Returns a board's sites within a patch, whose words start at x.
@@ -219,16 +213,6 @@ inline fn Access.with_square_in(self, part: Rect, x: Int, y: Int) -> Block {
   if around.within(Rect.at(x, y, 64, lanes)).is_empty() { return sites }
   for row in 0..lanes { sites[row] = around.bits_at(x, y + row) }
   sites
-}
-
-// A building that's in one piece closes any loop with a single wall. That can't be an island,
-// unless there's doubt about an endpoint in its bays.
-simd fn Access.cuts_off_door(edit self, mass: Mass, x: Int, y: Int, is_doubtful: Bool) -> Bool {
-  if mass.outline.is_one_piece and not is_doubtful {
-    @trap_judge.cuts_off_door(@hazards, @hazards.open, mass.outline, x, y)
-  } else {
-    @judge.cuts_off_door(@hazards, @hazards.reached, mass.outline, x, y)
-  }
 }
 
 // Adds to `blocked` those of the offered sites in a rectangle at which the building would cut off
@@ -355,30 +339,8 @@ inline fn Access.reaching(
   }
 
   spent += outcome.cost + judged.sum(row => row.count_ones()) * mass.outline.judging_cost()
-  without(either(outcome.escaped, judged), @cut_off_at(mass, doorway, x, y, judged, doubtful))
-}
-
-// Judges some sites of the block from (x, y), and returns those where a doorway would be cut off.
-inline fn Access.cut_off_at(
-  edit self,
-  mass: Mass,
-  doorway: Doorway,
-  x: Int,
-  y: Int,
-  sites: Block,
-  doubtful: Block,
-) -> Block {
-  var lost = clear_block()
-  bits.each_set(0, rows_in(sites), row => {
-    bits.each_set(0, sites[row], bit => {
-      is_doubtful = ((doubtful[row] >> bit) & 1) == 1
-      if @cuts_off_doorway(mass, doorway, x + bit, y + row, is_doubtful) {
-        lost[row] |= u64(1) << bit
-      }
-    })
-  })
-
-  lost
+  lost = @judges.cut_off(@hazards, mass.outline, :doorway(doorway.cell()), x, y, judged, doubtful)
+  without(either(outcome.escaped, judged), lost)
 }
 
 // The sites at which a doorway still has to be judged, and those where it leads to open ground.
@@ -445,7 +407,8 @@ inline fn Access.judge_leads(
       Lead { unsettled, escaped } = @leads[at]
       next = without(both(unsettled, rest), either(judged, @basin_flood.wet_at(doorway.cell())))
       if is_clear(next) { continue }
-      lost = @cut_off_at(mass, doorway, x, y, next, without(next, escaped))
+      doubtful = without(next, escaped)
+      lost = @judges.cut_off(@hazards, mass.outline, :doorway(doorway.cell()), x, y, next, doubtful)
       rest = without(rest, if sought is :closed_entrance { lost } else { without(next, lost) })
       judged = either(judged, next)
       @basin_flood.pour(doorway.cell(), both(next, rest))
@@ -453,23 +416,6 @@ inline fn Access.judge_leads(
 
     if is_clear(both(judged, rest)) { return rest }
     @basin_flood.spread()
-  }
-}
-
-// As for a door, the islands only matter if the building has several pieces, or there's doubt.
-simd fn Access.cuts_off_doorway(
-  edit self,
-  mass: Mass,
-  doorway: Doorway,
-  x: Int,
-  y: Int,
-  is_doubtful: Bool,
-) -> Bool {
-  cell = Cell { x: x + doorway.x, y: y + doorway.y }
-  if mass.outline.is_one_piece and not is_doubtful {
-    @trap_judge.cuts_off_cell(@hazards, @hazards.open, mass.outline, x, y, cell)
-  } else {
-    @judge.cuts_off_cell(@hazards, @hazards.reached, mass.outline, x, y, cell)
   }
 }
 

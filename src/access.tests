@@ -304,10 +304,10 @@ test "judges that give up part of the way through a patch leave no wrong verdict
   }
 
   patch = Rect.at(0, 0, 31 - shape.width, 31 - shape.height)
-  access.trap_judge.budget = Budget { left: rng.below(20_000) }
+  access.judges.of_traps.budget = Budget { left: rng.below(20_000) }
   access.screen(mass, town, sites, patch, edit blocked)
-  access.judge.budget = Budget { left: rng.below(8000) }
-  access.trap_judge.budget = Budget { left: rng.below(20_000) }
+  access.judges.of_all_walls.budget = Budget { left: rng.below(8000) }
+  access.judges.of_traps.budget = Budget { left: rng.below(20_000) }
   access.screen_entry(mass, entry, town, sites, patch, edit blocked)
   sites.fill_strips(blocked, false)
   expect sites == survey.sites(:north)

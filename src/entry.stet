@@ -1,10 +1,10 @@
 // The ways into a turned footprint, and the sites at which they're of use before it's built.
 import ./approach { Approach, Yard }
+import ./basin { Basin }
 import ./bitboard { Bitboard }
 import ./bits { Merge }
 import ./costs
 import ./footprint { Footprint, Needs, Tile }
-import ./basin { Basin }
 import ./geometry { Cell }
 import ./town { Town }
 
