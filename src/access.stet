@@ -9,19 +9,18 @@ import cpu/simd512
 
 import ./approach { ApproachFlood }
 import ./basin { Basin, BasinFlood }
-import ./bays { BayFlood, NarrowBays, Place }
 import ./bitboard { Bitboard }
 import ./bits
 import ./block { Block, both, clear_block, either, is_clear, lanes, rows_in, without }
 import ./costs { Budget, Cost, OverBudget }
 import ./entry { Doorway, Entry }
-import ./geometry { Cell, Rect, Strip }
-import ./grid { Grid }
+import ./geometry { Rect, Strip }
 import ./hazards { Hazards }
 import ./judges { Judges }
+import ./lost_doors { DoorSearch, Stranding, losing_doors, may_hold_door }
 import ./mass { Mass }
-import ./patches { PatchMask, patch_height }
-import ./ring { broken_rings }
+import ./patches { PatchMask, each_block_of, word_start_of }
+import ./ring { may_be_pinched, pinched_sites }
 import ./town { Town }
 
 // What's known about a town's paths. It holds for any footprint.
@@ -29,8 +28,7 @@ internal type Access {
   hazards: Hazards,
   judges: Judges = Judges {},
   // The rest is scratch space.
-  flood: BayFlood = BayFlood.new(),
-  places: List<Place> = [],
+  door_search: DoorSearch = DoorSearch.new(),
   approach_flood: ApproachFlood = ApproachFlood.new(),
   basin_flood: BasinFlood = BasinFlood.new(),
   leads: List<Lead> = [],
@@ -91,128 +89,31 @@ simd fn Access.find_lost_doors(
   edit self,
   mass: Mass,
   fitting: Bitboard,
-  sites: Rect,
+  patch: Rect,
   edit blocked: List<Strip>,
 ) {
   simd512.enable()
-  has_traps = @has_trap_near(mass, sites)
-  has_doors =
-    mass.bays is some(bays) and @hazards.endpoints.may_have(bays.bounds.swept_over(sites), true)
+  has_traps = may_be_pinched(@hazards.open, mass.box, patch)
+  has_doors = may_hold_door(@hazards, mass, patch)
   if not has_traps and not has_doors { return }
 
-  (x, y) = (@hazards.open.word_start(sites.left), sites.top)
-  fits = blocks_of(fitting, x, sites)
-
-  // These are the sites with a broken ring, and those with an endpoint in a bay.
-  var pinched = PatchMask {}, holding = PatchMask {}
-  for part in 0..sites.height().ceil_div(lanes) {
-    if is_clear(fits[part]) { continue }
-    top = y + part * lanes
-    block = Rect { ..sites, top, bottom: min(top + lanes, sites.bottom) }
-    if has_traps and @has_trap_near(mass, block) {
-      pinched.set(part, broken_rings(@hazards.open, mass.box, x, top), fits[part])
-    }
-
-    if has_doors and mass.bays is some(bays) {
-      holding.set(part, any_in_box(@hazards.endpoints, x, top, bays.bounds), fits[part])
-    }
+  sites = PatchMask.of(fitting, patch)
+  pinched = if has_traps {
+    pinched_sites(@hazards.open, mass.box, patch, sites)
+  } else {
+    PatchMask {}
   }
 
-  var shut_in = PatchMask {}, doubtful = PatchMask {}
-  if holding.rows != 0 and mass.bays is some(bays) {
-    match bays.form {
-      :narrow(narrow) => @find_stranded(mass, narrow, x, y, holding, edit shut_in, edit doubtful)
-      :wide(basin) => for part, held in holding.blocks {
-        if is_clear(held) { continue }
-        (stranded, lost) = @stranded_in_wide_bays(mass, basin, x, y + part * lanes, held)
-        shut_in.set(part, lost, held)
-        doubtful.set(part, without(stranded, lost), held)
-      }
-      :vast => doubtful = holding
-    }
+  var stranding = Stranding {}
+  if has_doors {
+    @door_search.run(@hazards, edit @basin_flood, mass, patch, sites, edit stranding)
   }
 
-  for part in 0..sites.height().ceil_div(lanes) {
-    (top, sure, unsure) = (y + part * lanes, shut_in.blocks[part], doubtful.blocks[part])
-    suspects = without(either(pinched.blocks[part], unsure), sure)
-    lost =
-      either(sure, @judges.cut_off(@hazards, mass.outline, :any_door, x, top, suspects, unsure))
-    bits.each_set(0, rows_in(lost), row => blocked.push(Strip.at(x, top + row, lost[row])))
-  }
-}
-
-// Returns a board's sites within a patch, whose words start at x.
-inline fn blocks_of(board: Bitboard, x: Int, sites: Rect) -> [Block; patch_height / lanes] {
-  columns = bits.between(sites.left - x, sites.right - x)
-  var blocks = [clear_block(); patch_height / lanes]
-  board.each_in_column(x, sites.top, sites.bottom, (row, cells) => {
-    blocks[row / lanes][row % lanes] = cells & columns
+  each_block_of(patch, row => {
+    lost = losing_doors(@hazards, edit @judges, mass, patch, row, pinched, stranding)
+    (x, y) = (word_start_of(patch), patch.top + row)
+    bits.each_set(0, rows_in(lost), lane => blocked.push(Strip.at(x, y + lane, lost[lane])))
   })
-
-  blocks
-}
-
-inline fn Access.has_trap_near(self, mass: Mass, sites: Rect) -> Bool {
-  @hazards.open.may_have(mass.box.grown(1).swept_over(sites), false)
-}
-
-// Of the sites that have an endpoint in a bay, finds those where it has no way out, and those where
-// it may have none.
-inline fn Access.find_stranded(
-  edit self,
-  mass: Mass,
-  bays: NarrowBays,
-  x: Int,
-  y: Int,
-  holding: PatchMask,
-  edit shut_in: PatchMask,
-  edit doubtful: PatchMask,
-) {
-  @places.clear()
-  bits.each_set(0, holding.rows, row => {
-    bits.each_set(0, holding.row(row), bit => @places.push(Place { row: u8(row), bit: u8(bit) }))
-  })
-
-  // A door that's shut in with the square may still be reached from it.
-  around_square = @hazards.square.rect().sites_touching(mass.box)
-  @flood.run(bays, @hazards, x, y, @places, (place, stranded) => {
-    has_square = around_square.has(Cell { x: x + place.bit, y: y + place.row })
-    if stranded is :shut_in and not has_square { shut_in.add(place) } else { doubtful.add(place) }
-  })
-}
-
-// Of some sites in the block from (x, y), returns those where an endpoint in a bay may have no way
-// out, and those of them where it has none. A few sites are quicker to judge than to flood.
-inline fn Access.stranded_in_wide_bays(
-  edit self,
-  mass: Mass,
-  basin: Basin,
-  x: Int,
-  y: Int,
-  sites: Block,
-) -> (Block, Block) {
-  if sites.sum(row => row.count_ones()) * mass.outline.judging_cost() < basin.cost() {
-    return (sites, clear_block())
-  }
-
-  bays = basin.rect.grown(-1)
-  @basin_flood.start(basin, @hazards, x, y, sites)
-  stranded = @basin_flood.misses(@hazards.endpoints, bays, x, y)
-  if is_clear(stranded) { return (clear_block(), clear_block()) }
-
-  // A door that's shut in with the square may still be reached from it.
-  @basin_flood.add_cups(basin, stranded)
-  lost = @basin_flood.misses(@hazards.endpoints, bays, x, y)
-  (stranded, without(lost, @with_square_in(mass.box, x, y)))
-}
-
-// Returns the sites of the block from (x, y) at which a part of the footprint has the square.
-inline fn Access.with_square_in(self, part: Rect, x: Int, y: Int) -> Block {
-  around = @hazards.square.rect().sites_touching(part)
-  var sites = clear_block()
-  if around.within(Rect.at(x, y, 64, lanes)).is_empty() { return sites }
-  for row in 0..lanes { sites[row] = around.bits_at(x, y + row) }
-  sites
 }
 
 // Adds to `blocked` those of the offered sites in a rectangle at which the building would cut off
@@ -241,19 +142,17 @@ simd fn Access.find_lost_ways_in(
   edit blocked: List<Strip>,
 ) {
   simd512.enable()
-  x = @hazards.open.word_start(sites.left)
-  (blocks, has_traps) = (blocks_of(offered, x, sites), @has_trap_near(mass, sites))
-  for part in 0..sites.height().ceil_div(lanes) {
-    (all, y) = (blocks[part], sites.top + part * lanes)
-    if is_clear(all) { continue }
-    block = Rect { ..sites, top: y, bottom: min(y + lanes, sites.bottom) }
-    pinched = if has_traps and @has_trap_near(mass, block) {
-      broken_rings(@hazards.open, mass.box, x, y)
-    } else {
-      clear_block()
-    }
+  (x, mask) = (word_start_of(sites), PatchMask.of(offered, sites))
+  pinched = if may_be_pinched(@hazards.open, mass.box, sites) {
+    pinched_sites(@hazards.open, mass.box, sites, mask)
+  } else {
+    PatchMask {}
+  }
 
-    candidates = Candidates { x, y, sites: all, pinched }
+  for part in 0..sites.height().ceil_div(lanes) {
+    (all, y) = (mask.block(part * lanes), sites.top + part * lanes)
+    if is_clear(all) { continue }
+    candidates = Candidates { x, y, sites: all, pinched: pinched.block(part * lanes) }
     open = @search(mass, entry, :closed_entrance, town, candidates)
     wanting = if entry.possible_doors.is_empty() {
       clear_block()
@@ -331,7 +230,8 @@ inline fn Access.reaching(
   outcome = @approach_flood.run(approach, @hazards, x, y, sites)
 
   // The square may be shut in too, with the doorway or without it.
-  doubtful = either(outcome.doubtful, both(sites, @with_square_in(approach.bounds, x, y)))
+  doubtful =
+    either(outcome.doubtful, both(sites, @hazards.sites_with_square(approach.bounds, x, y)))
   judged = either(doubtful, both(outcome.escaped, pinched))
   if is_clear(judged) {
     spent += outcome.cost
@@ -358,7 +258,7 @@ simd fn Access.search_together(
 ) -> Block {
   simd512.enable()
   Candidates { x, y, sites, pinched } = candidates
-  with_square = @with_square_in(mass.box, x, y)
+  with_square = @hazards.sites_with_square(mass.box, x, y)
   @basin_flood.start(basin, @hazards, x, y, sites)
   @leads.clear()
   var rest = copy sites
@@ -417,38 +317,4 @@ inline fn Access.judge_leads(
     if is_clear(both(judged, rest)) { return rest }
     @basin_flood.spread()
   }
-}
-
-// Returns the sites of the block from (x, y) at which a part of the footprint has a set cell.
-inline fn any_in_box(grid: Grid, x: Int, y: Int, box: Rect) -> Block {
-  var found = clear_block()
-  for column in (box.left >> 6)..=((box.right - 1) >> 6) {
-    // From any site, this part of the box is within two words.
-    var low = clear_block(), high = clear_block()
-    words = grid.column(x + column * 64, y + box.top, box.height() - 1 + lanes)
-    for row in 0..box.height() {
-      (near, far) = (words.low[row..row + lanes], words.high[row..row + lanes])
-      for lane in 0..lanes {
-        low[lane] |= near[lane]
-        high[lane] |= far[lane]
-      }
-    }
-
-    left = max(box.left - column * 64, 0)
-    width = min(box.right - column * 64, 64) - left
-    var covered = 1
-    while covered < width {
-      shift = min(covered, width - covered)
-      for lane in 0..lanes {
-        low[lane] |= bits.window(low[lane], high[lane], shift)
-        high[lane] |= high[lane] >> shift
-      }
-
-      covered += shift
-    }
-
-    for lane in 0..lanes { found[lane] |= bits.window(low[lane], high[lane], left) }
-  }
-
-  found
 }

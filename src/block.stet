@@ -24,6 +24,8 @@ internal inline fn rows_in(block: Block) -> u64 {
 
 internal inline fn is_clear(block: Block) -> Bool { rows_in(block) == 0 }
 
+internal inline fn count_in(block: Block) -> Int { block.sum(row => row.count_ones()) }
+
 internal inline fn both(a: Block, b: Block) -> Block { merged(a, b, :intersection) }
 
 internal inline fn either(a: Block, b: Block) -> Block { merged(a, b, :union) }

@@ -2,33 +2,47 @@
 //
 // The sites that touch some rectangles are cut into patches that don't overlap. However many of the
 // rectangles a site touches, it's then screened once, as it is in a new survey.
-import ./bays { Place }
-import ./block { Block, clear_block, lanes, rows_in }
+import ./bitboard { Bitboard }
+import ./bits
+import ./block { Block, clear_block, lanes }
 import ./fitting { touching }
 import ./geometry { Rect, no_cells }
 import ./sites { Sites }
 
 internal const patch_height = 64
 
-// Some of a patch's sites. `rows` has a bit for each row with a site.
-internal type PatchMask {
-  internal blocks: [Block; patch_height / lanes] = [clear_block(); patch_height / lanes],
-  internal rows: u64 = 0,
+// Calls `visit` for each block of a patch's rows, with the number of its first row in the patch.
+internal inline fn each_block_of<E>(patch: Rect, visit: fn(Size) fails E) fails E {
+  for part in 0..patch.height().ceil_div(lanes) { visit(part * lanes) }
 }
 
-internal inline fn PatchMask.row(self, row: Size) -> u64 { @blocks[row / lanes][row % lanes] }
+// Returns the x of the first site in a patch's words.
+internal inline fn word_start_of(patch: Rect) -> Int { patch.left.round_down(64) }
 
-internal inline fn PatchMask.add(edit self, place: Place) {
-  @blocks[place.row / lanes][place.row % lanes] |= u64(1) << place.bit
-  @rows |= u64(1) << place.row
+// Some of a patch's sites, with a word for each of its rows.
+internal data PatchMask { words: [u64; patch_height] = [0; patch_height] }
+
+// Returns the sites that a board has within a patch.
+internal inline fn PatchMask.of(board: Bitboard, patch: Rect) -> PatchMask {
+  x = word_start_of(patch)
+  columns = bits.between(patch.left - x, patch.right - x)
+  var mask = PatchMask {}
+  board.each_in_column(x, patch.top, patch.bottom, (row, cells) => {
+    mask.words[row] = cells & columns
+  })
+
+  mask
 }
 
-// Sets a block to those of some sites that fit.
-internal inline fn PatchMask.set(edit self, part: Size, sites: Block, fits: Block) {
+// Returns the block that starts at a row.
+internal inline fn PatchMask.block(self, row: Size) -> Block {
   var block = clear_block()
-  for lane in 0..lanes { block[lane] = sites[lane] & fits[lane] }
-  @blocks[part] = block
-  @rows |= rows_in(block) << (part * lanes)
+  for lane, word in @words[row..row + lanes] { block[lane] = word }
+  block
+}
+
+internal inline fn PatchMask.set_block(edit self, row: Size, block: Block) {
+  for lane, edit word in @words[row..row + lanes] { word = block[lane] }
 }
 
 // The patches that lie side by side in `bounds`, which starts where a word does. For each shape in
@@ -63,7 +77,7 @@ internal fn patches_touching(masks: [Sites], stale: [Rect]) -> List<PatchRow> {
 }
 
 fn PatchRow.new(masks: [Sites], stale: [Rect], bounds: Rect) -> PatchRow {
-  var row = PatchRow { bounds: Rect { ..bounds, left: bounds.left.round_down(64) }, patches: [] }
+  var row = PatchRow { bounds: Rect { ..bounds, left: word_start_of(bounds) }, patches: [] }
   row.patches.grow_to(masks.size * row.columns(), no_cells)
   for shape, sites in masks {
     for cells in stale {
