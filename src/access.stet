@@ -7,17 +7,17 @@
 // Wide bays, and many doorways, are settled by a flood of the whole box (basin.stet).
 import cpu/simd512
 
-import ./approach { ApproachFlood }
-import ./basin { Basin, BasinFlood }
+import ./basin { BasinFlood }
 import ./bitboard { Bitboard }
 import ./bits
-import ./block { Block, both, clear_block, either, is_clear, lanes, rows_in, without }
-import ./costs { Budget, Cost, OverBudget }
-import ./entry { Doorway, Entry }
+import ./block { is_clear, lanes, rows_in }
+import ./costs { Budget, OverBudget }
+import ./entry { Entry }
 import ./geometry { Rect, Strip }
 import ./hazards { Hazards }
 import ./judges { Judges }
 import ./lost_doors { DoorSearch, Stranding, losing_doors, may_hold_door }
+import ./lost_ways_in { Scene, WayInSearch }
 import ./mass { Mass }
 import ./patches { PatchMask, each_block_of, word_start_of }
 import ./ring { may_be_pinched, pinched_sites }
@@ -29,9 +29,8 @@ internal type Access {
   judges: Judges = Judges {},
   // The rest is scratch space.
   door_search: DoorSearch = DoorSearch.new(),
-  approach_flood: ApproachFlood = ApproachFlood.new(),
+  way_in_search: WayInSearch = WayInSearch.new(),
   basin_flood: BasinFlood = BasinFlood.new(),
-  leads: List<Lead> = [],
 }
 
 internal fn Access.new(town: Town) -> Access { Access { hazards: Hazards.new(town) } }
@@ -152,169 +151,8 @@ simd fn Access.find_lost_ways_in(
   for part in 0..sites.height().ceil_div(lanes) {
     (all, y) = (mask.block(part * lanes), sites.top + part * lanes)
     if is_clear(all) { continue }
-    candidates = Candidates { x, y, sites: all, pinched: pinched.block(part * lanes) }
-    open = @search(mass, entry, :closed_entrance, town, candidates)
-    wanting = if entry.possible_doors.is_empty() {
-      clear_block()
-    } else {
-      @search(mass, entry, :serving_door, town, Candidates { ..candidates, sites: open })
-    }
-
-    shut = either(without(all, open), wanting)
+    scene = Scene { town, hazards: @hazards, mass, x, y, pinched: pinched.block(part * lanes) }
+    shut = @way_in_search.run(edit @judges, edit @basin_flood, scene, entry, all)
     bits.each_set(0, rows_in(shut), row => blocked.push(Strip.at(x, y + row, shut[row])))
-  }
-}
-
-// Some sites of the block from (x, y). `pinched` has those with a broken ring.
-data Candidates { x: Int, y: Int, sites: Block, pinched: Block }
-
-// One doorway of either kind settles a site: an entrance that the building cuts off, or a possible
-// door that serves.
-type Sought = closed_entrance | serving_door
-
-// Returns the sites at which no doorway is as sought. The first few usually settle them all, so
-// they're tried one at a time, until that has cost as much as trying the rest together would.
-inline fn Access.search(
-  edit self,
-  mass: Mass,
-  entry: Entry,
-  sought: Sought,
-  town: Town,
-  candidates: Candidates,
-) -> Block {
-  doorways = if sought is :closed_entrance { entry.entrances[..] } else { entry.possible_doors[..] }
-  var rest = candidates, spent = 0
-  for at, doorway in doorways {
-    if is_clear(rest.sites) { break }
-    if entry.basin is some(basin)
-        and (doorway.approach is none
-          or (at < doorways.size - 1 and spent > basin.cost() + costs.of_doorways(doorways.size))) {
-      return @search_together(mass, basin, doorways[at..], sought, town, rest)
-    }
-
-    usable = if sought is :closed_entrance {
-      rest.sites
-    } else {
-      usable_at(doorway, town, rest, rest.sites)
-    }
-
-    spent += costs.of_doorways(1)
-    if is_clear(usable) { continue }
-    open = @reaching(mass, doorway, Candidates { ..rest, sites: usable }, edit spent)
-    rest.sites = if sought is :closed_entrance { open } else { without(rest.sites, open) }
-  }
-
-  rest.sites
-}
-
-inline fn usable_at(door: Doorway, town: Town, candidates: Candidates, sites: Block) -> Block {
-  var usable = copy sites
-  bits.each_set(0, rows_in(sites), row => {
-    door.keep_usable(town, candidates.x, candidates.y + row, edit usable[row..row + 1])
-  })
-
-  usable
-}
-
-// Of some sites at which a doorway can be reached now, returns those where it still could with the
-// building there. It adds the cost of finding out to `spent`.
-inline fn Access.reaching(
-  edit self,
-  mass: Mass,
-  doorway: Doorway,
-  candidates: Candidates,
-  edit spent: Cost,
-) -> Block {
-  Candidates { x, y, sites, pinched } = candidates
-  approach = doorway.approach else panic("only a doorway with an approach is tried by itself")
-  outcome = @approach_flood.run(approach, @hazards, x, y, sites)
-
-  // The square may be shut in too, with the doorway or without it.
-  doubtful =
-    either(outcome.doubtful, both(sites, @hazards.sites_with_square(approach.bounds, x, y)))
-  judged = either(doubtful, both(outcome.escaped, pinched))
-  if is_clear(judged) {
-    spent += outcome.cost
-    return outcome.escaped
-  }
-
-  spent += outcome.cost + judged.sum(row => row.count_ones()) * mass.outline.judging_cost()
-  lost = @judges.cut_off(@hazards, mass.outline, :doorway(doorway.cell()), x, y, judged, doubtful)
-  without(either(outcome.escaped, judged), lost)
-}
-
-// The sites at which a doorway still has to be judged, and those where it leads to open ground.
-data Lead { unsettled: Block, escaped: Block }
-
-// The same as `search`, by one flood that comes in from outside the box.
-simd fn Access.search_together(
-  edit self,
-  mass: Mass,
-  basin: Basin,
-  doorways: [Doorway],
-  sought: Sought,
-  town: Town,
-  candidates: Candidates,
-) -> Block {
-  simd512.enable()
-  Candidates { x, y, sites, pinched } = candidates
-  with_square = @hazards.sites_with_square(mass.box, x, y)
-  @basin_flood.start(basin, @hazards, x, y, sites)
-  @leads.clear()
-  var rest = copy sites
-  for doorway in doorways {
-    escaped = without(@basin_flood.wet_at(doorway.cell()), with_square)
-    safe = without(both(rest, escaped), pinched)
-    @leads.push(Lead { unsettled: without(rest, safe), escaped })
-    if sought is :serving_door {
-      rest = without(rest, usable_at(doorway, town, candidates, safe))
-    }
-  }
-
-  if is_clear(rest) { return rest }
-
-  // A doorway that's still dry is shut in, though the square may be with it.
-  @basin_flood.add_cups(basin, rest)
-  for at, doorway in doorways {
-    possible = both(rest, either(@basin_flood.wet_at(doorway.cell()), with_square))
-    if sought is :closed_entrance {
-      rest = possible
-    } else {
-      @leads[at].unsettled = usable_at(doorway, town, candidates, possible)
-    }
-  }
-
-  @judge_leads(mass, doorways, sought, x, y, rest)
-}
-
-// Doorways that are joined within the basin fare alike. So each round judges one at each site, and
-// floods from it to pass over the others.
-inline fn Access.judge_leads(
-  edit self,
-  mass: Mass,
-  doorways: [Doorway],
-  sought: Sought,
-  x: Int,
-  y: Int,
-  sites: Block,
-) -> Block {
-  if @leads.all(lead => is_clear(both(lead.unsettled, sites))) { return sites }
-  @basin_flood.drain()
-  var rest = copy sites
-  loop {
-    var judged = clear_block()
-    for at, doorway in doorways {
-      Lead { unsettled, escaped } = @leads[at]
-      next = without(both(unsettled, rest), either(judged, @basin_flood.wet_at(doorway.cell())))
-      if is_clear(next) { continue }
-      doubtful = without(next, escaped)
-      lost = @judges.cut_off(@hazards, mass.outline, :doorway(doorway.cell()), x, y, next, doubtful)
-      rest = without(rest, if sought is :closed_entrance { lost } else { without(next, lost) })
-      judged = either(judged, next)
-      @basin_flood.pour(doorway.cell(), both(next, rest))
-    }
-
-    if is_clear(both(judged, rest)) { return rest }
-    @basin_flood.spread()
   }
 }

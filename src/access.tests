@@ -299,7 +299,8 @@ test "judges that give up part of the way through a patch leave no wrong verdict
 
   var access = Access.new(town), sites = copy survey.fitting(:north), blocked = List<Strip>()
   for cell in sites.cells() {
-    is_usable = entry.entrances.all(door => town.reached.has(cell.x + door.x, cell.y + door.y))
+    is_usable =
+      entry.entrances.list.all(door => town.reached.has(cell.x + door.cell.x, cell.y + door.cell.y))
     if not is_usable { sites.fill(Area { x: cell.x, y: cell.y }, false) }
   }
 

@@ -3,19 +3,24 @@ import ./approach { Approach, Yard }
 import ./basin { Basin }
 import ./bitboard { Bitboard }
 import ./bits { Merge }
-import ./costs
+import ./costs { Cost }
 import ./footprint { Footprint, Needs, Tile }
 import ./geometry { Cell }
 import ./town { Town }
 
-// An entrance or a possible door. One with no `approach` is left to the flood of the whole basin.
-internal data Doorway { x: Size, y: Size, needs: Needs, approach: Approach? }
+// An entrance or a possible door.
+internal data Doorway { cell: Cell, needs: Needs }
 
-internal inline fn Doorway.cell(self) -> Cell { Cell { x: @x, y: @y } }
+// The doorways of one kind. Those with the shortest way out of the building's box are first, and
+// the first few have `approaches`.
+internal data Doorways { list: List<Doorway>, approaches: List<Approach> }
 
-// Those with the shortest way out of the building's box are first. `basin` has them all, and the
-// cells around the box.
-internal data Entry { entrances: List<Doorway>, possible_doors: List<Doorway>, basin: Basin? }
+// `basin` has all the doorways, and the cells around the box. If that's too large to flood, each
+// doorway has an approach.
+internal data Entry { entrances: Doorways, possible_doors: Doorways, basin: Basin? }
+  where basin is not none or (entrances.have_approaches() and possible_doors.have_approaches())
+
+fn Doorways.have_approaches(self) -> Bool { @approaches.size == @list.size }
 
 // Returns none for a shape that needs no way in.
 internal fn Entry.new(shape: Footprint) -> Entry? {
@@ -27,29 +32,39 @@ internal fn Entry.new(shape: Footprint) -> Entry? {
 
   basin = Basin.new(shape, yard.box, bounds)
   Entry {
-    entrances: doorways(tiles.filter(tile => tile.role is :entrance), yard, basin),
-    possible_doors: doorways(tiles.filter(tile => tile.role is :possible_door), yard, basin),
+    entrances: Doorways.new(tiles.filter(tile => tile.role is :entrance), yard, basin),
+    possible_doors: Doorways.new(tiles.filter(tile => tile.role is :possible_door), yard, basin),
     basin,
   }
 }
 
 // They only get approaches until following those would cost more than a flood of the basin.
-fn doorways(tiles: [Tile], yard: Yard, basin: Basin?) -> List<Doorway> {
-  var found = List<Doorway>(), steps = 0
-  for tile in tiles.sorted_by(tile => yard.distance(tile.cell())) {
-    is_far = basin is some(whole) and costs.of_approach(steps) > whole.cost()
-    approach = if is_far { none } else { Approach.new(yard, tile.cell()) }
-    steps += approach?.way_length() else 0
-    found.push(Doorway { x: tile.x, y: tile.y, needs: tile.needs, approach })
+fn Doorways.new(tiles: [Tile], yard: Yard, basin: Basin?) -> Doorways {
+  list = tiles
+    .sorted_by(tile => yard.distance(tile.cell()))
+    .map(tile => Doorway { cell: tile.cell(), needs: tile.needs })
+  var approaches = List<Approach>(), cost = 0
+  for doorway in list {
+    if basin is some(whole) and cost > whole.cost() { break }
+    approach = Approach.new(yard, doorway.cell)
+    cost += costs.of_approach(approach.way_length())
+    approaches.push(approach)
   }
 
-  found
+  Doorways { list, approaches }
+}
+
+// Whether to flood for the doorways from `at` on, when following those before has cost this much.
+// The last one isn't worth a flood by itself, unless it has no approach.
+internal inline fn Doorways.is_time_to_flood(self, basin: Basin, at: Size, cost: Cost) -> Bool {
+  at >= @approaches.size
+    or (at < @list.size - 1 and cost > basin.cost() + costs.of_doorways(@list.size))
 }
 
 // Roughly its size in memory, in strips.
 internal fn Entry.weight(self) -> Int {
-  @entrances.sum(entrance => entrance.approach?.weight() else 0)
-    + @possible_doors.sum(door => door.approach?.weight() else 0)
+  @entrances.approaches.sum(approach => approach.weight())
+    + @possible_doors.approaches.sum(approach => approach.weight())
 }
 
 // Scratch space for a row of sites.
@@ -67,14 +82,14 @@ internal inline fn Sieve.run(
   y: Size,
   edit sites: [u64],
 ) {
-  for entrance in entry.entrances {
-    merge_row(edit sites, town.reached, x + entrance.x, y + entrance.y, :intersection)
+  for entrance in entry.entrances.list {
+    merge_row(edit sites, town.reached, x + entrance.cell.x, y + entrance.cell.y, :intersection)
   }
 
-  if entry.possible_doors.is_empty() { return }
+  if entry.possible_doors.list.is_empty() { return }
   @wanting.clear()
   @wanting.extend(sites)
-  for door in entry.possible_doors {
+  for door in entry.possible_doors.list {
     @served.clear()
     @served.extend(@wanting)
     door.keep_usable(town, x, y, edit @served)
@@ -88,7 +103,7 @@ internal inline fn Sieve.run(
 // The same, for the sites at which one doorway has the terrain that it needs, isn't on a building,
 // and can be reached now.
 internal inline fn Doorway.keep_usable(self, town: Town, x: Size, y: Size, edit sites: [u64]) {
-  (left, top) = (x + @x, y + @y)
+  (left, top) = (x + @cell.x, y + @cell.y)
   merge_row(edit sites, town.reached, left, top, :intersection)
 
   // Only on the square can a cell that's built on be reached.
