@@ -283,7 +283,7 @@ test "a survey forgets the traps of a bank that was once out of reach, and keeps
   expect not access.hazards.open.has(100, 49)
   for left in [64, 128] {
     var blocked = List<Strip>()
-    access.screen(mass, town, survey.fitting(:north), Rect.at(left, 0, 64, 64), edit blocked)
+    access.screen(town, mass, none, survey.fitting(:north), Rect.at(left, 0, 64, 64), edit blocked)
   }
 
   expect access.hazards.open.has(100, 49) and not access.hazards.open.has(20, 49)
@@ -297,7 +297,7 @@ test "judges that give up part of the way through a patch leave no wrong verdict
   entry = Entry.new(shape) else panic("it has a way in")
   survey = Survey.new(town, shape)
 
-  var access = Access.new(town), sites = copy survey.fitting(:north), blocked = List<Strip>()
+  var sites = copy survey.fitting(:north)
   for cell in sites.cells() {
     is_usable =
       entry.entrances.list.all(door => town.reached.has(cell.x + door.cell.x, cell.y + door.cell.y))
@@ -305,11 +305,14 @@ test "judges that give up part of the way through a patch leave no wrong verdict
   }
 
   patch = Rect.at(0, 0, 31 - shape.width, 31 - shape.height)
-  access.judges.of_traps.budget = Budget { left: rng.below(20_000) }
-  access.screen(mass, town, sites, patch, edit blocked)
-  access.judges.of_all_walls.budget = Budget { left: rng.below(8000) }
-  access.judges.of_traps.budget = Budget { left: rng.below(20_000) }
-  access.screen_entry(mass, entry, town, sites, patch, edit blocked)
-  sites.fill_strips(blocked, false)
-  expect sites == survey.sites(:north)
+
+  // The judges may give up at a door or at a doorway, so it takes a few budgets to try both.
+  for _ in 0..4 {
+    var access = Access.new(town), offered = copy sites, blocked = List<Strip>()
+    access.judges.of_all_walls.budget = Budget { left: rng.below(16_000) }
+    access.judges.of_traps.budget = Budget { left: rng.below(40_000) }
+    access.screen(town, mass, entry, sites, patch, edit blocked)
+    offered.fill_strips(blocked, false)
+    expect offered == survey.sites(:north)
+  }
 }

@@ -88,6 +88,11 @@ internal inline fn Rect.covers(self, other: Rect) -> Bool {
   @left <= other.left and other.right <= @right and @top <= other.top and other.bottom <= @bottom
 }
 
+// The same, with at least one cell to spare on each side.
+internal inline fn Rect.surrounds(self, other: Rect) -> Bool {
+  @left < other.left and other.right < @right and @top < other.top and other.bottom < @bottom
+}
+
 internal inline fn Rect.moved(self, x: Int, y: Int) -> Rect {
   Rect { left: @left + x, top: @top + y, right: @right + x, bottom: @bottom + y }
 }

@@ -11,7 +11,6 @@
 // as most trees, ponds and houses are. The other walls are *traps*. It's always safe to call a wall
 // a trap, or a cell cupped, since that only sends more sites to the exact check.
 import ./bits
-import ./block { Block, clear_block, lanes }
 import ./costs { Budget, OverBudget }
 import ./geometry { Cell, Rect, Strip }
 import ./grid { Grid }
@@ -90,16 +89,6 @@ internal simd fn Hazards.update(edit self, town: Town, changes: [Rect], budget: 
   }
 
   @put_back(edit scan)
-}
-
-// Returns the sites of the block from (x, y) at which a part of a footprint has the square.
-// Whatever is shut in there may still be reached, so a flood from outside that part proves nothing.
-internal inline fn Hazards.sites_with_square(self, part: Rect, x: Int, y: Int) -> Block {
-  around = @square.rect().sites_touching(part)
-  var sites = clear_block()
-  if around.within(Rect.at(x, y, 64, lanes)).is_empty() { return sites }
-  for row in 0..lanes { sites[row] = around.bits_at(x, y + row) }
-  sites
 }
 
 // Returns a rectangle with a cell of each island that cups this one. Such an island is to its left

@@ -15,6 +15,7 @@ import ./hazards { Hazards }
 import ./judges { Judges }
 import ./mass { Mass }
 import ./patches { PatchMask, each_block_of, word_start_of }
+import ./scene { Scene }
 
 // Returns true if any site of a patch has an endpoint in a bay, and perhaps if none has.
 internal inline fn may_hold_door(hazards: Hazards, mass: Mass, patch: Rect) -> Bool {
@@ -30,7 +31,8 @@ internal type DoorSearch { bay_flood: BayFlood = BayFlood.new(), places: List<Pl
 
 internal fn DoorSearch.new() -> DoorSearch { DoorSearch {} }
 
-internal simd fn DoorSearch.run(
+// Adds to `found` those of a patch's sites at which an endpoint is stranded.
+internal simd fn DoorSearch.find_stranded(
   edit self,
   hazards: Hazards,
   edit basin_flood: BasinFlood,
@@ -51,7 +53,7 @@ internal simd fn DoorSearch.run(
       :narrow(_) => @add_places(row, holding)
 
       // A few sites are quicker to judge than to flood.
-      :wide(basin) if count_in(holding) * mass.outline.judging_cost() >= basin.cost() => {
+      :wide(basin) if count_in(holding) * mass.outline.judging_cost >= basin.cost() => {
         (stranded, shut_in) = flood_wide_bays(hazards, edit basin_flood, basin, x, y, holding)
         found.stranded.set_block(row, stranded)
         found.shut_in.set_block(row, shut_in)
@@ -92,25 +94,21 @@ inline fn flood_wide_bays(
   (stranded, flood.misses(hazards.endpoints, bays, x, y))
 }
 
-// Returns the sites that would cut a door off, in the block that starts at a row of a patch.
-internal inline fn losing_doors(
-  hazards: Hazards,
+// Returns the sites of a scene that would cut a door off. Its block starts at `row` of the patch.
+internal inline fn lost_doors(
   edit judges: Judges,
-  mass: Mass,
-  patch: Rect,
-  row: Size,
-  pinched: PatchMask,
+  scene: Scene,
   stranding: Stranding,
+  row: Size,
 ) -> Block {
   stranded = stranding.stranded.block(row)
-  unsafe = either(pinched.block(row), stranded)
+  unsafe = either(scene.pinched, stranded)
   if is_clear(unsafe) { return unsafe }
 
-  (x, y) = (word_start_of(patch), patch.top + row)
-  lost = without(stranding.shut_in.block(row), hazards.sites_with_square(mass.box, x, y))
+  lost = without(stranding.shut_in.block(row), scene.with_square_in(scene.mass.box))
   suspects = without(unsafe, lost)
   if is_clear(suspects) { return lost }
-  either(lost, judges.cut_off(hazards, mass.outline, :any_door, x, y, suspects, stranded))
+  either(lost, judges.cut_off(scene, :any_door, suspects, stranded))
 }
 
 // Returns the sites of the block from (x, y) at which a part of the footprint has a set cell.

@@ -14,45 +14,18 @@ import ./bits
 import ./block { Block, both, clear_block, count_in, either, is_clear, rows_in, without }
 import ./costs { Cost }
 import ./entry { Doorway, Entry }
-import ./geometry { Cell, Rect }
-import ./hazards { Hazards }
+import ./geometry { Cell }
 import ./judges { Judges }
-import ./mass { Mass }
-import ./town { Town }
-
-// A building at the block of sites from (x, y). `pinched` has those with a broken ring.
-internal data Scene {
-  town: read Town,
-  hazards: read Hazards,
-  mass: read Mass,
-  x: Int,
-  y: Int,
-  pinched: Block,
-}
-
-inline fn Scene.with_square_in(self, part: Rect) -> Block {
-  @hazards.sites_with_square(part, @x, @y)
-}
+import ./scene { Scene }
 
 // Returns those of some sites at which a possible door would serve, if it weren't cut off.
-inline fn Scene.usable(self, door: Doorway, sites: Block) -> Block {
+inline fn usable_at(door: Doorway, scene: Scene, sites: Block) -> Block {
   var usable = copy sites
   bits.each_set(0, rows_in(sites), row => {
-    door.keep_usable(@town, @x, @y + row, edit usable[row..row + 1])
+    door.keep_usable(scene.town, scene.x, scene.y + row, edit usable[row..row + 1])
   })
 
   usable
-}
-
-// Returns those of some sites at which the judges find a doorway to be cut off.
-inline fn Scene.judge(
-  self,
-  edit judges: Judges,
-  doorway: Cell,
-  sites: Block,
-  doubtful: Block,
-) -> Block {
-  judges.cut_off(@hazards, @mass.outline, :doorway(doorway), @x, @y, sites, doubtful)
 }
 
 // The sites at which a doorway still has to be judged, and those where it leads to open ground.
@@ -124,7 +97,7 @@ inline fn WayInSearch.with_no_door(
     }
 
     cost += costs.of_doorways(1)
-    usable = scene.usable(door, wanting)
+    usable = usable_at(door, scene, wanting)
     if is_clear(usable) { continue }
     served = @reaching(edit judges, scene, door.cell, doors.approaches[at], usable, edit cost)
     wanting = without(wanting, served)
@@ -152,8 +125,9 @@ inline fn WayInSearch.reaching(
   suspects = either(doubtful, both(outcome.escaped, scene.pinched))
   if is_clear(suspects) { return outcome.escaped }
 
-  cost += count_in(suspects) * scene.mass.outline.judging_cost()
-  without(either(outcome.escaped, suspects), scene.judge(edit judges, doorway, suspects, doubtful))
+  cost += count_in(suspects) * scene.mass.outline.judging_cost
+  lost = judges.cut_off(scene, :doorway(doorway), suspects, doubtful)
+  without(either(outcome.escaped, suspects), lost)
 }
 
 // The same as `with_every_entrance`, by one flood that comes in from outside the box.
@@ -203,7 +177,8 @@ simd fn WayInSearch.flood_doors(
   for door in doors {
     escaped = without(flood.wet_at(door.cell), with_square)
     @leads.push(Lead { unsettled: clear_block(), escaped })
-    wanting = without(wanting, scene.usable(door, without(both(wanting, escaped), scene.pinched)))
+    wanting =
+      without(wanting, usable_at(door, scene, without(both(wanting, escaped), scene.pinched)))
   }
 
   if is_clear(wanting) { return wanting }
@@ -212,7 +187,7 @@ simd fn WayInSearch.flood_doors(
   flood.add_cups(basin, wanting)
   for at, door in doors {
     possible = both(wanting, either(flood.wet_at(door.cell), with_square))
-    @leads[at].unsettled = scene.usable(door, possible)
+    @leads[at].unsettled = usable_at(door, scene, possible)
   }
 
   @judge_leads(
@@ -248,7 +223,7 @@ inline fn WayInSearch.judge_leads(
       Lead { unsettled, escaped } = @leads[at]
       next = without(both(unsettled, rest), either(judged, flood.wet_at(doorway.cell)))
       if is_clear(next) { continue }
-      lost = scene.judge(edit judges, doorway.cell, next, without(next, escaped))
+      lost = judges.cut_off(scene, :doorway(doorway.cell), next, without(next, escaped))
       rest = without(rest, settled(next, lost))
       judged = either(judged, next)
       flood.pour(doorway.cell, both(next, rest))

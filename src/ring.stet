@@ -1,34 +1,15 @@
 // The ring is the loop of cells just outside the box around a building. If its open cells form one
-// unbroken stretch, then any walk through the box can follow the ring instead.
+// unbroken stretch, then any walk through the box can follow the ring instead. Otherwise the site
+// is *pinched*.
 import ./bits
-import ./block { Block, both, clear_block, is_clear, lanes }
+import ./block { Block, clear_block, lanes }
 import ./geometry { Rect }
 import ./grid { Grid }
-import ./patches { PatchMask, each_block_of, word_start_of }
 
 // Returns true if any of some sites has a cell that isn't open in its box or its ring, and perhaps
 // if none has.
 internal inline fn may_be_pinched(open: Grid, box: Rect, sites: Rect) -> Bool {
   open.may_have(box.grown(1).swept_over(sites), false)
-}
-
-// Returns those of a patch's sites that are *pinched*, which is to have a broken ring.
-internal inline fn pinched_sites(
-  open: Grid,
-  box: Rect,
-  patch: Rect,
-  sites: PatchMask,
-) -> PatchMask {
-  var pinched = PatchMask {}
-  each_block_of(patch, row => {
-    (own, top) = (sites.block(row), patch.top + row)
-    if is_clear(own) { return }
-    if may_be_pinched(open, box, Rect { ..patch, top, bottom: min(top + lanes, patch.bottom) }) {
-      pinched.set_block(row, both(own, broken_rings(open, box, word_start_of(patch), top)))
-    }
-  })
-
-  pinched
 }
 
 // Follows the ring at a block of sites. `once` and `twice` have those where that many stretches

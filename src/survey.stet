@@ -135,12 +135,7 @@ fn Survey.screen(edit self, refitted: [Rect], stale: [Rect]) {
         mass = @design.masses[index] else continue
         patch = row.of_shape(index)[column]
         if patch.is_empty() or sites.offered.count() == 0 { continue }
-        @access.screen(mass, @town, sites.offered, patch, edit blocked)
-        sites.withhold(blocked)
-        blocked.clear()
-
-        entry = @design.entries[index] else continue
-        @access.screen_entry(mass, entry, @town, sites.offered, patch, edit blocked)
+        @access.screen(@town, mass, @design.entries[index], sites.offered, patch, edit blocked)
         sites.withhold(blocked)
         blocked.clear()
       }

@@ -45,6 +45,7 @@ data Post { x: u16, y: u16, above: u32, below: u32 }
 internal type Outline {
   box: Rect,
   internal readonly is_one_piece: Bool,
+  internal readonly judging_cost: Cost,
   fences: List<Fence>,
   posts: List<Post>,
 }
@@ -74,11 +75,9 @@ internal fn Outline.new(shape: Footprint, box: Rect) -> Outline {
   var pieces = Forest.new()
   pieces.reset(fences.size)
   for post in posts { _ = pieces.join(post.above, post.below, 0) }
-  Outline { box, is_one_piece: pieces.flatten().all(link => link.parent == 0), fences, posts }
-}
-
-internal inline fn Outline.judging_cost(self) -> Cost {
-  costs.of_judging(@fences.size, @posts.size)
+  is_one_piece = pieces.flatten().all(link => link.parent == 0)
+  judging_cost = costs.of_judging(fences.size, posts.size)
+  Outline { box, is_one_piece, judging_cost, fences, posts }
 }
 
 // The square counts as a door too, which changes no tally. `square` is none if it's not in the
@@ -303,7 +302,7 @@ internal inline fn Judge.cuts_off_door(
   x: Int,
   y: Int,
 ) -> Bool {
-  @budget.spend(outline.judging_cost())
+  @budget.spend(outline.judging_cost)
   @decide(hazards, open, outline.box.moved(x, y), false, (edit trial, walls, _) => {
     trial.run(walls, outline, x, y, corner => walls.rays.crossed(corner), (_, link) => link.gain)
   })
@@ -319,7 +318,7 @@ internal inline fn Judge.cuts_off_cell(
   y: Int,
   cell: Cell,
 ) -> Bool {
-  var cost = outline.judging_cost()
+  var cost = outline.judging_cost
   is_cut_off = @decide(hazards, open, outline.box.moved(x, y), true, (edit trial, walls, known) => {
     posts = known else panic("the posts have been worked out")
     (own, square) = (walls.ray_from(cell), walls.ray_from(hazards.square))
@@ -351,7 +350,10 @@ inline fn Judge.decide(
   try_in: fn(edit Trial, Walls, Posts?) -> Verdict,
 ) -> Bool {
   var margin = first_margin
-  if not @sees(box.grown(1)) { @look_at(hazards, open, box.grown(margin)) }
+  if not (@walls is some(last) and last.window.surrounds(box)) {
+    @look_at(hazards, open, box.grown(margin))
+  }
+
   loop {
     if needs_posts and @posts is none { @find_posts() }
     walls = @walls else panic("a window has been looked at")
