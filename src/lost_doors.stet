@@ -44,36 +44,46 @@ internal simd fn DoorSearch.find_stranded(
   simd512.enable()
   bays = mass.bays else return
   x = word_start_of(patch)
-  @places.clear()
-  each_block_of(patch, row => {
-    (own, y) = (sites.block(row), patch.top + row)
-    if is_clear(own) { return }
-    holding = both(own, any_in_box(hazards.endpoints, x, y, bays.bounds))
-    match bays.form {
-      :narrow(_) => @add_places(row, holding)
 
-      // A few sites are quicker to judge than to flood.
-      :wide(basin) if count_in(holding) * mass.outline.judging_cost >= basin.cost() => {
-        (stranded, shut_in) = flood_wide_bays(hazards, edit basin_flood, basin, x, y, holding)
-        found.stranded.set_block(row, stranded)
-        found.shut_in.set_block(row, shut_in)
-      }
-      :wide(_) | :vast => found.stranded.set_block(row, holding)
-    }
+  // These are the sites with an endpoint in a bay, and a bit for each row that has one.
+  var holding = PatchMask {}, rows: u64 = 0
+  each_block_of(patch, row => {
+    own = sites.block(row)
+    if is_clear(own) { return }
+    held = both(own, any_in_box(hazards.endpoints, x, patch.top + row, bays.bounds))
+    holding.set_block(row, held)
+    rows |= rows_in(held) << row
   })
 
-  // These are flooded in batches, which would be half empty if they came from one block each.
-  if bays.form is :narrow(narrow) and not @places.is_empty() {
-    @bay_flood.run(narrow, hazards, x, patch.top, @places, (place, stranded) => {
-      found.stranded.words[place.row] |= u64(1) << place.bit
-      if stranded is :shut_in { found.shut_in.words[place.row] |= u64(1) << place.bit }
+  if rows == 0 { return }
+  match bays.form {
+    :narrow(narrow) => {
+      @list_places(holding, rows)
+      @bay_flood.run(narrow, hazards, x, patch.top, @places, (place, stranded) => {
+        found.stranded.words[place.row] |= u64(1) << place.bit
+        if stranded is :shut_in { found.shut_in.words[place.row] |= u64(1) << place.bit }
+      })
+    }
+    :wide(basin) => each_block_of(patch, row => {
+      // A few sites are quicker to judge than to flood.
+      held = holding.block(row)
+      (stranded, shut_in) = if count_in(held) * mass.outline.judging_cost < basin.cost() {
+        (held, clear_block())
+      } else {
+        flood_wide_bays(hazards, edit basin_flood, basin, x, patch.top + row, held)
+      }
+
+      found.stranded.set_block(row, stranded)
+      found.shut_in.set_block(row, shut_in)
     })
+    :vast => found.stranded = holding
   }
 }
 
-inline fn DoorSearch.add_places(edit self, row: Size, sites: Block) {
-  bits.each_set(0, rows_in(sites), lane => {
-    bits.each_set(0, sites[lane], bit => @places.push(Place { row: u8(row + lane), bit: u8(bit) }))
+inline fn DoorSearch.list_places(edit self, sites: PatchMask, rows: u64) {
+  @places.clear()
+  bits.each_set(0, rows, row => {
+    bits.each_set(0, sites.words[row], bit => @places.push(Place { row: u8(row), bit: u8(bit) }))
   })
 }
 
