@@ -1,3 +1,5 @@
+import ./test/support/ground { meadow }
+
 // This is the example in README.md.
 test "a pier is placed on the shore" {
   var town = Town.new(64, 64, square: Area { x: 10, y: 10, width: 4, height: 4 })
@@ -47,9 +49,8 @@ test "failures say what was wrong" {
 }
 
 test "one bridge opens a whole bank to entrances, and closes it again" {
-  var town = Town.new(2048, 2048, Area { x: 0, y: 0 })
+  var town = meadow(2048, 2048)
   (river, bridge) = (Area { x: 1024, y: 0, height: 2048 }, Area { x: 1024, y: 2047 })
-  town.paint(:land, Area { x: 0, y: 0, width: 2048, height: 2048 })
   town.erase(:land, river)
   town.paint(:water, river)
   var survey = Survey.new(town, Footprint.parse("LL\n!."))
@@ -69,11 +70,7 @@ test "one bridge opens a whole bank to entrances, and closes it again" {
 }
 
 test "a moated keep is offered all over a large meadow, and digs its moat" {
-  var town = Town.new(2048, 2048, Area { x: 0, y: 0 })
-  for layer in [Layer.land, Layer.level] {
-    town.paint(layer, Area { x: 0, y: 0, width: 2048, height: 2048 })
-  }
-
+  var town = meadow(2048, 2048)
   keep = Footprint.parse("~~~~~\n~LLL~\n~LLL~\n~~d~~")
   survey = Survey.new(town, keep)
   for rotation in Rotation.all { expect survey.sites(rotation).count() == 4_179_979 }

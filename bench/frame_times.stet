@@ -3,6 +3,7 @@
 import random
 import sitefit { Area, Bitboard, Footprint, Layer, Site, Survey, Town }
 
+import ../test/support/ground { meadow, random_area }
 import ./buildings { Style }
 import ./maps
 import ./timing { Referee, time_of, time_to_survey }
@@ -108,21 +109,21 @@ fn settle(edit referee: Referee, story: Str, map: Town, footprint: Footprint) {
 // where the doors are.
 type Upheaval = flood | ebb | river | bridges | walls | clearance | settlers | storm | reload
 
-fn random_area(edit rng: random.Rng, longest: Int) -> Area {
-  (width, height) = (rng.between(longest / 2, longest), rng.between(longest / 2, longest))
-  Area { x: rng.below(side - width + 1), y: rng.below(side - height + 1), width, height }
+// Its sides are from half of `longest` to all of it.
+fn random_stretch(edit rng: random.Rng, longest: Int) -> Area {
+  random_area(edit rng, side, side, longest, shortest: longest / 2)
 }
 
 // `map` is the town as the game began.
 fn Upheaval.strike(self, edit town: Town, map: Town, edit rng: random.Rng) {
   count = 1 << rng.below(12)
   match self {
-    :flood => town.erase(:land, random_area(edit rng, side / 2))
+    :flood => town.erase(:land, random_stretch(edit rng, side / 2))
     :ebb => town.set_layer(:land, map.layer(:land))
     :river => for layer in [Layer.land, Layer.road] { town.erase(layer, river) }
     :bridges => for _ in 0..min(count, 64) { town.paint(:road, bridge_at(rng.below(side))) }
     :walls => {
-      yard = random_area(edit rng, 330)
+      yard = random_stretch(edit rng, 330)
       town.erase(:door, yard)
       town.paint(:land, yard)
       town.paint(:built, yard)
@@ -130,8 +131,8 @@ fn Upheaval.strike(self, edit town: Town, map: Town, edit rng: random.Rng) {
       town.erase(:built, Area { x: x + 1, y: y + 1, width: width - 2, height: height - 1 })
     }
     :clearance => town.set_layer([Layer.built, Layer.door][rng.below(2)], Bitboard.new(side, side))
-    :settlers => for _ in 0..count { town.paint(:door, random_area(edit rng, 2)) }
-    :storm => for _ in 0..count { town.erase(:land, random_area(edit rng, 2)) }
+    :settlers => for _ in 0..count { town.paint(:door, random_stretch(edit rng, 2)) }
+    :storm => for _ in 0..count { town.erase(:land, random_stretch(edit rng, 2)) }
     :reload => town = copy map
   }
 }
@@ -163,7 +164,7 @@ fn main() -> u8 {
   settle_a_walled_quarter(edit referee, thicket)
   lose_all_bridges_but_one(edit referee, thicket)
   add_the_first_doors(edit referee, thicket)
-  settle_narrow_lanes(edit referee, maps.meadow(side))
+  settle_narrow_lanes(edit referee, meadow(side, side, maps.middle_of(side)))
   for map in [country, thicket] {
     for width in [100, 500, 1000] { open_a_bank_to_entrances(edit referee, map, home, width) }
     open_a_bank_to_entrances(edit referee, map, keep, 900)

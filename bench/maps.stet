@@ -1,13 +1,13 @@
 // Made-up maps of any size, which are the same on every run.
 import random
-import sitefit { Area, Bitboard, Layer, Town }
+import sitefit { Area, Bitboard, Town }
 
 // A country has lakes, hills, woods, roads and villages. A thicket has a tree on one cell in 25 and
 // doors all over. In a maze every cell is in a corridor, which is the hardest case.
 pub type Kind = country | thicket | maze
 
 pub fn make(kind: Kind, side: Int) -> Town {
-  var town = Town.new(side, side, Area { x: side / 2, y: side / 2, width: 4, height: 4 })
+  var town = Town.new(side, side, middle_of(side))
   var rng = random.new(1)
   match kind {
     :country => lay_country(edit town, edit rng)
@@ -18,15 +18,8 @@ pub fn make(kind: Kind, side: Int) -> Town {
   town
 }
 
-// It's all level land, with nothing on it.
-pub fn meadow(side: Int) -> Town {
-  var town = Town.new(side, side, Area { x: side / 2, y: side / 2, width: 4, height: 4 })
-  for layer in [Layer.land, Layer.level] {
-    town.paint(layer, Area { x: 0, y: 0, width: side, height: side })
-  }
-
-  town
-}
+// Where the square of a map is.
+pub fn middle_of(side: Int) -> Area { Area { x: side / 2, y: side / 2, width: 4, height: 4 } }
 
 fn lay_country(edit town: Town, edit rng: random.Rng) {
   side = town.width

@@ -4,6 +4,7 @@
 import random
 import sitefit { Area, Bitboard, Footprint, Site, Survey, Town }
 
+import ../test/support/ground { meadow }
 import ./buildings { Style }
 import ./maps
 import ./timing { Referee }
@@ -157,10 +158,10 @@ fn main() -> u8 {
     return 2
   }
 
-  meadow = maps.meadow(side)
+  empty = meadow(side, side, maps.middle_of(side))
   var referee = Referee.new(maps.make(:country, side))
-  open_alleys(edit referee, meadow)
-  go_back_to_the_castle(edit referee, meadow)
-  for game in 0..games { play_game(edit referee, meadow, game) }
+  open_alleys(edit referee, empty)
+  go_back_to_the_castle(edit referee, empty)
+  for game in 0..games { play_game(edit referee, empty, game) }
   if referee.faults == 0 { 0 } else { 1 }
 }

@@ -2,6 +2,7 @@
 import random
 import sitefit { Footprint, Site, Survey, Tile, Town }
 
+import ../test/support/ground { meadow }
 import ./maps
 import ./timing { Referee, time_of, time_to_survey }
 
@@ -23,7 +24,7 @@ fn diagonal_wall(side: Int) -> Footprint {
 }
 
 fn scattered_houses(side: Int) -> Town {
-  var town = maps.meadow(side)
+  var town = meadow(side, side, maps.middle_of(side))
   house = Footprint.parse("LLL\nLLL\n.d.")
   for y in 10..side - 3 by 24 {
     for x in 10..side - 3 by 24 { town.build(house, Site { x, y }) }

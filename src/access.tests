@@ -3,9 +3,10 @@ import random
 import ./footprint { Footprint, Needs, Role, Rotation, Tile }
 import ./geometry { Area }
 import ./model
-import ./samples { meadow, random_footprint, random_house, random_town, random_town_of, town_of }
+import ./samples { random_footprint, random_house, random_town, random_town_of, town_of }
 import ./survey { Survey }
 import ./town { Site }
+import /test/support/ground { meadow }
 
 // Lists the sites that are refused only for the sake of a door.
 fn blocking(picture: Str, footprint: Str) -> List<(Int, Int)> {
@@ -162,8 +163,7 @@ test "the last of many possible doors can be the only one that serves, around th
   (has_gap, last) = (each(false, true), each("*", "+"))
   yard = "#".repeat(22) + "\n#" + "+".repeat(19) + last + "#\n#" + "+".repeat(20) + "#\n"
   footprint = Footprint.parse(yard + (if has_gap { "#_" } else { "##" }) + "#".repeat(20))
-  var town = Town.new(60, 12, Area { x: 30, y: 5 })
-  town.paint(:land, Area { x: 0, y: 0, width: 60, height: 12 })
+  var town = meadow(60, 12, square: Area { x: 30, y: 5 })
   expect (Survey.new(town, footprint).sites(:north).count() > 0) == (last == "*")
   expect agrees_with_obstacles(town, footprint, :north)
 }
@@ -207,8 +207,7 @@ test "a gate can be stopped up from either side, or by a cup in front of it" {
 test "a door is followed out of a bay that winds to and fro" {
   (turns, is_stopped) = (each(2, 12), each(false, true))
   coil = "#######\n" + "#.....#\n#####.#\n#.....#\n#.#####\n".repeat(turns)
-  var town = Town.new(12, 4 * turns + 6, Area { x: 0, y: 0 })
-  town.paint(:land, Area { x: 0, y: 0, width: town.width, height: town.height })
+  var town = meadow(12, 4 * turns + 6)
   town.paint(:door, Area { x: 3, y: 3 })
   if is_stopped { town.erase(:land, Area { x: 3, y: 4 * turns + 3 }) }
   expect Survey.new(town, Footprint.parse(coil)).sites(:north).has(2, 2) == not is_stopped
@@ -219,8 +218,7 @@ test "a courtyard that's wider than a word still shuts doors in" {
   (width, height) = each((70, 4), (131, 3), (68, 68))
   side = "#" + ".".repeat(width - 2) + "#\n"
   yard = Footprint.parse("#".repeat(width) + "\n" + side.repeat(height - 2) + "#".repeat(width))
-  var town = Town.new(width + 70, height + 3, Area { x: width + 69, y: 0 })
-  town.paint(:land, Area { x: 0, y: 0, width: town.width, height: town.height })
+  var town = meadow(width + 70, height + 3, square: Area { x: width + 69, y: 0 })
   town.paint(:door, Area { x: 67, y: 2 })
   survey = Survey.new(town, yard)
   for x in 0..69 {
@@ -240,8 +238,7 @@ test "an island that widens toward either side still counts" {
 
 test "a bridge is vital or not by what's far outside the first window" {
   (has_ford, square_x) = (each(false, true), each(5, 250))
-  var town = Town.new(300, 300, Area { x: square_x, y: 150 })
-  town.paint(:land, Area { x: 0, y: 0, width: 300, height: 300 })
+  var town = meadow(300, 300, square: Area { x: square_x, y: 150 })
   town.erase(:land, Area { x: 140, y: Int(has_ford), height: 300 - Int(has_ford) })
   town.paint(:road, Area { x: 140, y: 200 })
   town.paint(:door, Area { x: 280 - square_x, y: 20 })
@@ -249,8 +246,7 @@ test "a bridge is vital or not by what's far outside the first window" {
 }
 
 test "the gate stays open in a wall that's too large to search for cups" {
-  var town = Town.new(200, 720, Area { x: 0, y: 0 })
-  town.paint(:land, Area { x: 0, y: 0, width: 200, height: 720 })
+  var town = meadow(200, 720)
   town.paint(:built, Area { x: 5, y: 5, width: 190, height: 710 })
   town.erase(:built, Area { x: 6, y: 6, width: 188, height: 708 })
   town.erase(:built, Area { x: 100, y: 5 })
@@ -264,8 +260,7 @@ test "a door is followed out of a long bay, from either end" {
   (bay, gate) = ("#" + ".".repeat(30) + "#", "#".repeat(30) + ".#")
   footprint = Footprint.parse("{"#".repeat(32)}\n{bay}\n{gate}")
   (rotation, door_x) = each((Rotation.north, 2), (Rotation.south, 31))
-  var town = Town.new(40, 6, Area { x: 0, y: 0 })
-  town.paint(:land, Area { x: 0, y: 0, width: 40, height: 6 })
+  var town = meadow(40, 6)
   town.paint(:door, Area { x: door_x, y: 2 })
   expect Survey.new(town, footprint).sites(rotation).has(1, 1)
 }

@@ -1,6 +1,6 @@
 import random
 
-import ./samples { random_area }
+import /test/support/ground { random_area }
 
 test "a filled area has its cells and no others, whatever words it spans" {
   width = each(1, 63, 64, 65, 128, 200)

@@ -2,14 +2,15 @@
 import ./bitboard { Bitboard }
 import ./footprint { Footprint, Rotation, Tile }
 import ./geometry { Area, Cell }
-import ./samples { level_meadow, listed }
+import ./samples { listed }
 import ./survey { Survey }
 import ./town { Obstacle, Site }
+import /test/support/ground { meadow }
 
 const hut = Footprint.parse("L")
 
 test "a shared door is protected until it's erased, whichever houses still stand" {
-  var town = level_meadow(6, 3)
+  var town = meadow(6, 3)
   town.build(Footprint.parse("L!"), Site { x: 2, y: 1 })
   town.build(Footprint.parse("!L"), Site { x: 3, y: 1 })
   expect listed(town.layer(:door)) == [(3, 1)]
@@ -24,7 +25,7 @@ test "a shared door is protected until it's erased, whichever houses still stand
 }
 
 test "a door can be walled in during a flood, and stays cut off after it" {
-  var town = level_meadow(5, 3)
+  var town = meadow(5, 3)
   town.build(Footprint.parse("Ld"), Site { x: 2, y: 1 })
   town.build(hut, Site { x: 3, y: 0 })
   (site, flood) = (Site { x: 3, y: 2 }, Area { x: 1, y: 0, height: 3 })
@@ -37,7 +38,7 @@ test "a door can be walled in during a flood, and stays cut off after it" {
 }
 
 test "a road can be built on, unless it has no land under it" {
-  var town = level_meadow(4, 2)
+  var town = meadow(4, 2)
   road = Area { x: 0, y: 1, width: 4 }
   town.paint(:road, road)
   var survey = Survey.new(town, hut)
@@ -52,14 +53,14 @@ test "a road can be built on, unless it has no land under it" {
 }
 
 test "a yard isn't reserved" {
-  var town = level_meadow(5, 2)
+  var town = meadow(5, 2)
   town.build(Footprint.parse("Ll"), Site { x: 2, y: 0 })
   town.build(hut, Site { x: 3, y: 0 })
   expect listed(town.layer(:built)) == [(2, 0), (3, 0)]
 }
 
 test "a moat may shut in a plain door, but not an entrance" {
-  var town = level_meadow(5, 5)
+  var town = meadow(5, 5)
   site = Site { x: 1, y: 1 }
   expect town.obstacles(Footprint.parse("~~~\n~!~\n~L~"), site)
     == [Obstacle { x: 2, y: 2, reason: :no_way_in }]
@@ -70,7 +71,7 @@ test "a moat may shut in a plain door, but not an entrance" {
 }
 
 test "a bridge that no door needs can be dug away" {
-  var town = level_meadow(5, 1)
+  var town = meadow(5, 1)
   bridge = Area { x: 2, y: 0 }
   town.paint(:water, bridge)
   town.paint(:road, bridge)
@@ -84,7 +85,7 @@ test "a bridge that no door needs can be dug away" {
 }
 
 test "possible doors are taken in the map's reading order, whichever way the house faces" {
-  var town = level_meadow(3, 4)
+  var town = meadow(3, 4)
   (house, site) =
     (Footprint.parse("*L*"), Site { x: 1, y: 1, rotation: each(Rotation.east, :west) })
   expect town.preview(house, site) == [Cell { x: 1, y: 1 }]
@@ -93,7 +94,7 @@ test "possible doors are taken in the map's reading order, whichever way the hou
 }
 
 test "a door and a yard may both lie on the square" {
-  var town = level_meadow(3, 2)
+  var town = meadow(3, 2)
   town.build(Footprint.parse("dL"), Site { x: 0, y: 0 })
   expect listed(town.reachable_doors()) == [(0, 0)]
   town.build(Footprint.parse("lL"), Site { x: 0, y: 0, rotation: :east })

@@ -1,10 +1,5 @@
 import ./geometry { Area, Cell }
-
-fn meadow() -> Town {
-  var town = Town.new(200, 200, Area { x: 0, y: 0 })
-  town.paint(:land, Area { x: 0, y: 0, width: 200, height: 200 })
-  town
-}
+import /test/support/ground { meadow }
 
 fn changes_to(before: Town, after: Town) -> List<Change> {
   var budget = Budget.unlimited()
@@ -12,17 +7,17 @@ fn changes_to(before: Town, after: Town) -> List<Change> {
 }
 
 test "an edit that's in nobody's way stays close by" {
-  var town = meadow()
-  town.paint(:level, Area { x: 60, y: 10, width: 8, height: 8 })
+  var town = meadow(200, 200)
+  town.erase(:level, Area { x: 60, y: 10, width: 8, height: 8 })
   town.paint(:built, Area { x: 100, y: 100, width: 3 })
-  expect changes_to(meadow(), town) == [
+  expect changes_to(meadow(200, 200), town) == [
     Change { cells: Rect.at(60, 10, 8, 8), window: none },
     Change { cells: Rect.at(100, 100, 3, 1), window: Rect.at(99, 99, 5, 3) },
   ]
 }
 
 test "a window has the way around the wall that an edit joins" {
-  var before = meadow()
+  var before = meadow(200, 200)
   before.paint(:built, Area { x: 100, y: 50, height: 50 })
   before.paint(:built, Area { x: 100, y: 101, height: 99 })
   var after = copy before
@@ -32,7 +27,7 @@ test "a window has the way around the wall that an edit joins" {
 }
 
 test "a new door's window has another door" {
-  var before = meadow()
+  var before = meadow(200, 200)
   before.paint(:door, Area { x: 120, y: 100 })
   var after = copy before
   after.paint(:door, Area { x: 100, y: 100 })
@@ -42,7 +37,7 @@ test "a new door's window has another door" {
 
 test "the same window costs more to find among walls, and may be more than the budget" {
   has_walls = each(false, true)
-  var before = meadow()
+  var before = meadow(200, 200)
   before.paint(:door, Area { x: 150, y: 100 })
   if has_walls {
     for x in 1..199 by 2 {

@@ -5,14 +5,13 @@ import ./bitboard { Bitboard }
 import ./footprint { Footprint, Needs, Rotation, Tile }
 import ./geometry { Area, Cell }
 import ./model
-import ./samples {
-  level_meadow, listed, random_area, random_mill, random_site, random_town, random_town_of, town_of,
-}
+import ./samples { listed, random_mill, random_site, random_town, random_town_of, town_of }
 import ./survey { Survey }
 import ./town { Layer, Obstacle, Refused, Site, Town }
+import /test/support/ground { meadow, random_area }
 
 test "a pond has to be on the map, and off the square" {
-  (town, mill) = (level_meadow(5, 1), Footprint.parse("L~"))
+  (town, mill) = (meadow(5, 1), Footprint.parse("L~"))
   expect listed(Survey.new(town, mill).sites(each(Rotation.north, :south)))
     == [(1, 0), (2, 0), (3, 0)]
   expect town.obstacles(mill, Site { x: 4, y: 0 }) == [Obstacle { x: 5, y: 0, reason: :off_map }]
@@ -40,7 +39,7 @@ fn terrain_at(town: Town, x: Int, y: Int) -> List<Layer> {
 }
 
 test "a pond is ordinary water once it's dug, and a refused building digs nothing" {
-  var town = level_meadow(5, 3)
+  var town = meadow(5, 3)
   town.paint(:road, Area { x: 0, y: 1, width: 5 })
   mill = Footprint.parse("L~~")
   var survey = Survey.new(town, Footprint.parse("W"))
@@ -64,7 +63,7 @@ test "a pond is ordinary water once it's dug, and a refused building digs nothin
 }
 
 test "a pond turns with its building" {
-  var town = level_meadow(6, 6)
+  var town = meadow(6, 6)
   (mill, site) = (Footprint.parse("LL~\nd.."), Site { x: 2, y: 2, rotation: :east })
   expect town.preview(mill, site) == [Cell { x: 2, y: 2 }]
   town.build(mill, site)
@@ -110,7 +109,7 @@ test "no door may be dug, even if it's cut off already or on the square" {
 }
 
 test "a pond can't drown a door that a flood has cut off" {
-  var town = level_meadow(6, 3)
+  var town = meadow(6, 3)
   town.build(Footprint.parse("Ld"), Site { x: 2, y: 1 })
   (pond, site, flood) = (Footprint.parse("~"), Site { x: 3, y: 1 }, Area { x: 1, y: 0, height: 3 })
   expect town.obstacles(pond, site) == [Obstacle { x: 3, y: 1, reason: :covers_door }]
@@ -127,7 +126,7 @@ test "a pond can't drown a door that a flood has cut off" {
 }
 
 test "a dug door is blamed as covered, and those beyond it as cut off" {
-  var town = level_meadow(5, 1)
+  var town = meadow(5, 1)
   for x in [2, 4] { town.paint(:door, Area { x, y: 0 }) }
   pond = Footprint.parse("~")
   expect town.obstacles(pond, Site { x: 2, y: 0 }) == [
@@ -141,7 +140,7 @@ test "a dug door is blamed as covered, and those beyond it as cut off" {
 }
 
 test "a moat can't shut off its own way in" {
-  (town, site) = (level_meadow(6, 6), Site { x: 1, y: 1 })
+  (town, site) = (meadow(6, 6), Site { x: 1, y: 1 })
   expect town.obstacles(Footprint.parse("~~~~\n~L{each("!", "*")}~\n~~~~"), site)
     == [Obstacle { x: 3, y: 2, reason: :no_way_in }]
   expect town.preview(Footprint.parse("~~~~\n~*L*\n~~~~"), site) == [Cell { x: 4, y: 2 }]
@@ -201,7 +200,7 @@ test "a site that would dig the way to a door fits, but isn't offered" {
 
 test "one door rules out just the sites that would dig it, however large the pond" {
   (across, down) = each((1, 1), (7, 9), (64, 2), (65, 66), (129, 3), (3, 70))
-  var town = level_meadow(200, 150)
+  var town = meadow(200, 150)
   town.paint(:door, Area { x: 131, y: 70 })
   pond = Footprint.parse(("~".repeat(across) + "\n").repeat(down))
   expect Survey.new(town, pond).sites(:north) == Bitboard.of(200, 150, (x, y) => {
@@ -211,10 +210,10 @@ test "one door rules out just the sites that would dig it, however large the pon
 }
 
 test "a moat is offered only where its causeway leads somewhere" {
-  closed = Survey.new(level_meadow(6, 6), Footprint.parse("~~~\n~!~\n~~~"))
+  closed = Survey.new(meadow(6, 6), Footprint.parse("~~~\n~!~\n~~~"))
   expect closed.fitting(:north).count() == 15 and closed.nearest(3, 3) is none
 
-  open = Survey.new(level_meadow(6, 6), Footprint.parse("~~~\n~!~\n~.~"))
+  open = Survey.new(meadow(6, 6), Footprint.parse("~~~\n~!~\n~.~"))
   expect listed(open.sites(:north)) == listed(closed.fitting(:north)).filter(((_, y)) => y != 3)
 }
 

@@ -4,9 +4,10 @@ import ./bitboard { Bitboard }
 import ./footprint { Rotation }
 import ./geometry { Area, Cell }
 import ./model
-import ./samples { listed, meadow, random_area, random_house, random_town, random_town_of }
+import ./samples { listed, random_house, random_town, random_town_of }
 import ./survey { Survey }
 import ./town { Layer, Obstacle, Site }
+import /test/support/ground { meadow, random_area }
 
 fn no_way_in(cells: [(Int, Int)]) -> List<Obstacle> {
   cells.map(((x, y)) => Obstacle { x, y, reason: :no_way_in })
@@ -34,8 +35,7 @@ test "an entrance in a courtyard needs a gateway that leads somewhere" {
 }
 
 test "a closed courtyard has a way in if the square is in it" {
-  var town = Town.new(20, 20, Area { x: 9, y: 9 })
-  town.paint(:land, Area { x: 0, y: 0, width: 20, height: 20 })
+  var town = meadow(20, 20, square: Area { x: 9, y: 9 })
   survey = Survey.new(town, Footprint.parse("LLLL\nL!.L\nLLLL"))
   expect listed(survey.sites(:north)) == [(7, 8), (8, 8)]
 }
@@ -68,8 +68,7 @@ test "a house whose door needs a road is offered beside one" {
 
 test "the only bridge can be built on if the entrance is on the square's bank, however far off" {
   (has_ford, square_x) = (each(false, true), each(5, 250))
-  var town = Town.new(300, 300, Area { x: square_x, y: 150 })
-  town.paint(:land, Area { x: 0, y: 0, width: 300, height: 300 })
+  var town = meadow(300, 300, square: Area { x: square_x, y: 150 })
   town.erase(:land, Area { x: 140, y: Int(has_ford), height: 300 - Int(has_ford) })
   town.paint(:road, Area { x: 140, y: 200 })
   survey = Survey.new(town, Footprint.parse("R" + ".".repeat(each(0, 100)) + each("!", "*")))

@@ -2,8 +2,9 @@ import random
 
 import ./changes { changed_cells }
 import ./geometry { Area }
-import ./samples { meadow, random_area, random_town_of, town_of }
+import ./samples { random_town_of, town_of }
 import ./town { Layer }
+import /test/support/ground { meadow, random_area }
 
 // Draws a trap as T, an island as o, and a reachable cell that's cupped as u.
 fn drawn(picture: Str) -> Text {

@@ -3,7 +3,8 @@ import random
 import ./bitboard { Bitboard }
 import ./footprint { Rotation }
 import ./geometry { Area }
-import ./samples { random_area, random_footprint }
+import ./samples { random_footprint }
+import /test/support/ground { random_area }
 
 test "each site that touches a rectangle is in just one patch, which is within a word" (seed: u64) {
   var rng = random.new(seed)

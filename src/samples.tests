@@ -5,6 +5,7 @@ import ./bitboard { Bitboard }
 import ./footprint { Footprint, Needs, Role, Rotation, Tile }
 import ./geometry { Area }
 import ./town { Layer, Site, Town }
+import /test/support/ground { random_area }
 
 // Reads a town from a picture, which has one S for its square.
 pub fn town_of(picture: Str) -> Town {
@@ -31,20 +32,6 @@ table symbols(layer: Layer) -> Str {
 
 // Lists a board's set cells in reading order.
 pub fn listed(board: Bitboard) -> List<(Int, Int)> { board.cells().map(cell => (cell.x, cell.y)) }
-
-// It's all level land, and its square is the top left cell.
-pub fn level_meadow(width: Int, height: Int) -> Town {
-  var town = meadow(width, height)
-  town.paint(:level, Area { x: 0, y: 0, width, height })
-  town
-}
-
-// It's all land, and its square is the top left cell.
-pub fn meadow(width: Int, height: Int) -> Town {
-  var town = Town.new(width, height, Area { x: 0, y: 0 })
-  town.paint(:land, Area { x: 0, y: 0, width, height })
-  town
-}
 
 // Returns a small town whose rows often end near the end of a word.
 pub fn random_town(edit rng: random.Rng) -> Town {
@@ -74,12 +61,6 @@ pub fn random_town_of(edit rng: random.Rng, width: Int, height: Int) -> Town {
 
   for _ in 0..rng.below(4) { town.paint(:built, random_area(edit rng, width, height, 5)) }
   town
-}
-
-pub fn random_area(edit rng: random.Rng, map_width: Int, map_height: Int, longest: Int) -> Area {
-  width = 1 + rng.below(min(longest, map_width))
-  height = 1 + rng.below(min(longest, map_height))
-  Area { x: rng.below(map_width - width + 1), y: rng.below(map_height - height + 1), width, height }
 }
 
 // Returns a footprint that may have notches, courtyards and separate parts. Most need little from

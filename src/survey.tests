@@ -3,10 +3,10 @@ import random
 import ./geometry { Area, Cell }
 import ./model
 import ./samples {
-  meadow, random_area, random_footprint, random_house, random_site, random_town, random_town_of,
-  town_of,
+  random_footprint, random_house, random_site, random_town, random_town_of, town_of,
 }
 import ./town { Layer }
+import /test/support/ground { meadow, random_area }
 
 fn block(symbol: Char, width: Int, height: Int) -> Footprint {
   Footprint.parse(("{symbol}".repeat(width) + "\n").repeat(height))
@@ -160,7 +160,6 @@ test "closing one bridge withdraws the site on another, far away" {
 
 test "an edit reaches the sites in the band above it" {
   var town = meadow(3, 140)
-  town.paint(:level, Area { x: 0, y: 0, width: 3, height: 140 })
   footprint = block('F', 1, 3)
   var survey = Survey.new(town, footprint)
   town.erase(:level, Area { x: 1, y: each(0, 63, 64, 65, 66, 129, 139) })
@@ -170,8 +169,8 @@ test "an edit reaches the sites in the band above it" {
 
 test "a survey follows a town that differs only in its square" {
   square = each(Area { x: 0, y: 2 }, Area { x: 0, y: 0, width: 2 }, Area { x: 0, y: 0, height: 2 })
-  var town = Town.new(5, 5, square), survey = Survey.new(meadow(5, 5), Footprint.parse("L"))
-  town.paint(:land, Area { x: 0, y: 0, width: 5, height: 5 })
+  town = meadow(5, 5, square)
+  var survey = Survey.new(meadow(5, 5), Footprint.parse("L"))
   survey.refresh(town)
   expect is_up_to_date(survey, town, Footprint.parse("L"))
 }

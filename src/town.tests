@@ -2,9 +2,9 @@ import random
 
 import ./model
 import ./samples {
-  meadow, random_area, random_footprint, random_house, random_site, random_town, random_town_of,
-  town_of,
+  random_footprint, random_house, random_site, random_town, random_town_of, town_of,
 }
+import /test/support/ground { meadow, random_area }
 
 test "people cross bridges, but not water, cliffs, buildings or corners" {
   reached = town_of("S.=.^.\n.B~B.B\n^.~...").reachable()
@@ -45,8 +45,7 @@ test "after any edits, the reachable cells are those that a plain search finds" 
 }
 
 test "a far shore is lost with its last bridge, and comes back with a new one" {
-  var town = Town.new(300, 300, Area { x: each(0, 140, 299), y: 150 })
-  town.paint(:land, Area { x: 0, y: 0, width: 300, height: 300 })
+  var town = meadow(300, 300, square: Area { x: each(0, 140, 299), y: 150 })
   for y in [3, 290] { town.paint(:road, Area { x: 150, y }) }
   town.erase(:land, Area { x: 150, y: 0, height: 300 })
   town.erase(:road, Area { x: 150, y: 3 })
@@ -195,6 +194,7 @@ test "a possible door on a building doesn't serve, even where people can walk on
 
 test "the way in is judged as if the building stood, whatever else is wrong" {
   var town = meadow(6, 1)
+  town.erase(:level, Area { x: 2, y: 0 })
   town.paint(:door, Area { x: 5, y: 0 })
   (before, house, site) = (copy town, Footprint.parse("*F!"), Site { x: 1, y: 0 })
   obstacles: List<Obstacle> = [

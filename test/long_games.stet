@@ -5,23 +5,18 @@
 import random
 import sitefit { Area, Bitboard, Footprint, Layer, Needs, Role, Rotation, Site, Survey, Tile, Town }
 
+import ./support/ground { random_area }
+
 data Mismatch { what: Text }
 
 Mismatch is Shown {
   fn text(self) -> Text { @what }
 }
 
-fn random_area(edit rng: random.Rng, town: Town, widest: Int, tallest: Int) -> Area {
-  width = 1 + rng.below(min(widest, town.width))
-  height = 1 + rng.below(min(tallest, town.height))
-  (x, y) = (rng.below(town.width - width + 1), rng.below(town.height - height + 1))
-  Area { x, y, width, height }
-}
-
 // Long walls are what make a change matter far away.
 fn random_wall(edit rng: random.Rng, town: Town) -> Area {
   (widest, tallest) = if rng.chance(0.5) { (150, 2) } else { (2, 150) }
-  random_area(edit rng, town, widest, tallest)
+  random_area(edit rng, town.width, town.height, widest, tallest)
 }
 
 fn random_town(edit rng: random.Rng, width: Int, height: Int) -> Town {
@@ -104,7 +99,7 @@ pub type Kind = plain | ways_in | digging | many_ways_in
 
 // Makes one edit. The survey may be out of date, so a building may be refused.
 fn edit_town(edit town: Town, survey: Survey, earlier: Town, edit rng: random.Rng) {
-  spot = random_area(edit rng, town, 1, 1)
+  spot = random_area(edit rng, town.width, town.height, 1)
   layer = Layer.all[rng.below(Layer.all.size)]
   match rng.below(100) {
     0..=39 => {
@@ -112,12 +107,12 @@ fn edit_town(edit town: Town, survey: Survey, earlier: Town, edit rng: random.Rn
       town.build(survey.footprint, site) catch _ {}
     }
     40..=47 => town.paint(:door, spot)
-    48..=55 => town.erase(:door, random_area(edit rng, town, 30, 30))
-    56..=63 => town.erase(:built, random_area(edit rng, town, 20, 20))
+    48..=55 => town.erase(:door, random_area(edit rng, town.width, town.height, 30))
+    56..=63 => town.erase(:built, random_area(edit rng, town.width, town.height, 20))
     64..=71 => town.paint(:built, random_wall(edit rng, town))
     72..=77 => town.paint(:land, random_wall(edit rng, town))
-    78..=87 => town.paint(layer, random_area(edit rng, town, 3, 3))
-    88..=97 => town.erase(layer, random_area(edit rng, town, 3, 3))
+    78..=87 => town.paint(layer, random_area(edit rng, town.width, town.height, 3))
+    88..=97 => town.erase(layer, random_area(edit rng, town.width, town.height, 3))
     98 => town.set_layer(layer, earlier.layer(layer))
     else => town = copy earlier
   }
@@ -189,7 +184,8 @@ fn play(edit rng: random.Rng, width: Int, height: Int, kind: Kind, turns: Int, e
     if rng.chance(0.3) { survey.choose(footprints[rng.below(footprints.size)]) }
 
     check_against_new_survey(survey, town)
-    (area, rotation) = (random_area(edit rng, town, 70, 20), Rotation.all[rng.below(4)])
+    (area, rotation) =
+      (random_area(edit rng, town.width, town.height, 70, 20), Rotation.all[rng.below(4)])
     check_against_obstacles(survey, town, area, rotation)
     check_nearest(survey, area.x, area.y, rotation)
   }
