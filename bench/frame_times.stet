@@ -3,6 +3,7 @@
 import random
 import sitefit { Area, Bitboard, Footprint, Layer, Site, Survey, Town }
 
+import ../test/support/arguments { number_of_games }
 import ../test/support/ground { meadow, random_area }
 import ./buildings { Style }
 import ./maps
@@ -153,11 +154,7 @@ fn play_game(edit referee: Referee, map: Town, seed: Int, style: Style) {
 // An argument gives the number of random games. Half of them are played again with ways in, and a
 // quarter with moats.
 fn main() -> u8 {
-  games = (Env.args().first().map(count => count.to_int()) else some(16)) else {
-    Log.line("the number of games has to be a number")
-    return 2
-  }
-
+  games = number_of_games(16) else return 2
   (country, thicket) = (maps.make(:country, side), maps.make(:thicket, side))
   var referee = Referee.new(country)
   bridge_a_river(edit referee, thicket)

@@ -4,6 +4,7 @@
 import random
 import sitefit { Area, Bitboard, Footprint, Site, Survey, Town }
 
+import ../test/support/arguments { number_of_games }
 import ../test/support/ground { meadow }
 import ./buildings { Style }
 import ./maps
@@ -145,19 +146,14 @@ fn play_game(edit referee: Referee, take town: Town, seed: Int) {
 
     referee.refresh(story, edit survey, town)
     referee.choose(story, edit other, town, footprint)
-    full = Survey.new(town, copy footprint)
-    referee.check_sites(story, survey, full)
-    referee.check_sites(story, other, full)
+    referee.check_masks(story, survey, town, footprint)
+    referee.check_masks(story, other, town, footprint)
   }
 }
 
 // An argument gives the number of random games.
 fn main() -> u8 {
-  games = (Env.args().first().map(count => count.to_int()) else some(140)) else {
-    Log.line("the number of games has to be a number")
-    return 2
-  }
-
+  games = number_of_games(140) else return 2
   empty = meadow(side, side, maps.middle_of(side))
   var referee = Referee.new(maps.make(:country, side))
   open_alleys(edit referee, empty)

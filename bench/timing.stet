@@ -3,6 +3,8 @@
 import sitefit { Footprint, Rotation, Survey, Town }
 import unix
 
+import ../test/support/checks { check_against_new_survey }
+
 // Other programs can only add to a time, so a call that seems late gets this many tries.
 const most_tries = 7
 
@@ -81,8 +83,16 @@ pub fn Referee.check_count(edit self, name: Str, survey: Survey, expected: Int) 
   @faults += 1
 }
 
-pub fn Referee.check_sites(edit self, story: Str, survey: Survey, full: Survey) {
-  if Rotation.all.all(rotation => survey.sites(rotation) == full.sites(rotation)) { return }
-  Log.line("{story}, the sites aren't a new survey's")
-  @faults += 1
+// Reports a mismatch as a fault, and lets the games go on.
+pub fn Referee.check_masks(
+  edit self,
+  story: Str,
+  survey: Survey,
+  town: Town,
+  footprint: Footprint,
+) {
+  check_against_new_survey(survey, town, footprint) catch mismatch {
+    Log.line("{story}, {mismatch}")
+    @faults += 1
+  }
 }

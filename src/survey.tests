@@ -6,6 +6,7 @@ import ./samples {
   random_footprint, random_house, random_site, random_town, random_town_of, town_of,
 }
 import ./town { Layer }
+import /test/support/checks { check_against_new_survey }
 import /test/support/ground { meadow, random_area }
 
 fn block(symbol: Char, width: Int, height: Int) -> Footprint {
@@ -101,13 +102,9 @@ test "no offered site is nearer than the nearest" (seed: u64) {
   }
 }
 
-fn is_up_to_date(survey: Survey, town: Town, footprint: Footprint) -> Bool {
-  full = Survey.new(town, footprint)
-  Rotation.all.all(rotation => {
-    survey.sites(rotation) == full.sites(rotation)
-      and survey.fitting(rotation) == full.fitting(rotation)
-      and finds_sites(survey, footprint, rotation)
-  })
+fn expect_up_to_date(survey: Survey, town: Town, footprint: Footprint) {
+  expect check_against_new_survey(survey, town, footprint) succeeds
+  for rotation in Rotation.all { expect finds_sites(survey, footprint, rotation) }
 }
 
 // `nearest` keeps an index beside the masks, which can go stale by itself. So this asks it for the
@@ -164,7 +161,7 @@ test "an edit reaches the sites in the band above it" {
   var survey = Survey.new(town, footprint)
   town.erase(:level, Area { x: 1, y: each(0, 63, 64, 65, 66, 129, 139) })
   survey.refresh(town)
-  expect is_up_to_date(survey, town, footprint)
+  expect_up_to_date(survey, town, footprint)
 }
 
 test "a survey follows a town that differs only in its square" {
@@ -172,14 +169,14 @@ test "a survey follows a town that differs only in its square" {
   town = meadow(5, 5, square)
   var survey = Survey.new(meadow(5, 5), Footprint.parse("L"))
   survey.refresh(town)
-  expect is_up_to_date(survey, town, Footprint.parse("L"))
+  expect_up_to_date(survey, town, Footprint.parse("L"))
 }
 
 test "a survey follows a town whose square is elsewhere" {
   footprint = Footprint.parse("L")
   var survey = Survey.new(town_of("S..D."), footprint)
   survey.refresh(town_of("...DS"))
-  expect is_up_to_date(survey, town_of("...DS"), footprint)
+  expect_up_to_date(survey, town_of("...DS"), footprint)
 }
 
 type Step = paint(Layer) | erase(Layer) | build | choose | undo | load_another
@@ -207,7 +204,7 @@ test "after any edits, a refresh matches a full recalculation" (seed: u64, steps
     }
 
     survey.refresh(town)
-    expect is_up_to_date(survey, town, footprint)
+    expect_up_to_date(survey, town, footprint)
   }
 }
 
@@ -224,7 +221,7 @@ test "a refresh catches up with several edits at once, on a wider map" (seed: u6
     }
 
     survey.refresh(town)
-    expect is_up_to_date(survey, town, footprint)
+    expect_up_to_date(survey, town, footprint)
   }
 }
 
@@ -247,7 +244,7 @@ test "a footprint that's chosen again has caught up with the edits since" (seed:
     survey.refresh(town)
     survey.choose(footprints[turn % 3])
     expect survey.footprint == footprints[turn % 3]
-    expect is_up_to_date(survey, town, footprints[turn % 3])
+    expect_up_to_date(survey, town, footprints[turn % 3])
   }
 }
 
@@ -258,7 +255,7 @@ test "choosing doesn't look at edits that the survey hasn't been told of" {
   town.erase(:door, Area { x: 3, y: 0 })
   survey.choose(barn)
   survey.choose(hut)
-  expect is_up_to_date(survey, town_of("S..D."), hut)
+  expect_up_to_date(survey, town_of("S..D."), hut)
 }
 
 test "a survey can go through more footprints than it remembers" {
@@ -322,7 +319,7 @@ test "a new door in the middle of a wide cup is protected, whichever way the cup
   }
 
   expect survey.fitting(rotation).has(x, y) and not survey.sites(rotation).has(x, y)
-  expect is_up_to_date(survey, town, wall)
+  expect_up_to_date(survey, town, wall)
 }
 
 test "a survey that starts again keeps nothing from before, for any footprint" {
@@ -338,7 +335,7 @@ test "a survey that starts again keeps nothing from before, for any footprint" {
   for y in [260, 280, 299] { town.paint(:land, Area { x: 100, y }) }
   expect survey.find_changes(town, changed_cells(survey.town, town)) fails OverBudget {}
   survey.refresh(town)
-  expect is_up_to_date(survey, town, hut)
+  expect_up_to_date(survey, town, hut)
   survey.choose(barn)
-  expect is_up_to_date(survey, town, barn)
+  expect_up_to_date(survey, town, barn)
 }

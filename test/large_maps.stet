@@ -4,6 +4,7 @@ import random
 import sitefit { Bitboard, Cell, Footprint, Role, Rotation, Site, Survey, Town }
 
 import ../bench/maps
+import ./support/checks { Mismatch, check_against_new_survey }
 
 const pictures: [Str; 8] = [
   "L",
@@ -15,12 +16,6 @@ const pictures: [Str; 8] = [
   ".*.\n*L*\n.*.",
   "#######\n#..!..#\n#.....#\n####.##",
 ]
-
-data Mismatch { what: Text }
-
-Mismatch is Shown {
-  fn text(self) -> Text { @what }
-}
 
 // Returns whether each cell, in reading order, can be walked to once some more are built on or dug.
 fn plain_flood(town: Town, covered: [Cell]) -> List<Bool> {
@@ -139,10 +134,7 @@ fn crowd_square(edit survey: Survey, edit town: Town) {
     fail Mismatch { what: "a door was cut off" }
   }
 
-  full = Survey.new(town, survey.footprint)
-  if Rotation.all.any(rotation => survey.sites(rotation) != full.sites(rotation)) {
-    fail Mismatch { what: "a refresh differs from a full recalculation" }
-  }
+  check_against_new_survey(survey, town, survey.footprint)
 }
 
 pub fn check_on_each_map(buildings: [Str]) {

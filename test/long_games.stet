@@ -5,13 +5,9 @@
 import random
 import sitefit { Area, Bitboard, Footprint, Layer, Needs, Role, Rotation, Site, Survey, Tile, Town }
 
+import ./support/arguments { number_of_games }
+import ./support/checks { Mismatch, check_against_new_survey }
 import ./support/ground { random_area }
-
-data Mismatch { what: Text }
-
-Mismatch is Shown {
-  fn text(self) -> Text { @what }
-}
 
 // Long walls are what make a change matter far away.
 fn random_wall(edit rng: random.Rng, town: Town) -> Area {
@@ -118,19 +114,6 @@ fn edit_town(edit town: Town, survey: Survey, earlier: Town, edit rng: random.Rn
   }
 }
 
-fn check_against_new_survey(survey: Survey, town: Town) {
-  full = Survey.new(town, survey.footprint)
-  for rotation in Rotation.all {
-    if survey.fitting(rotation) != full.fitting(rotation) {
-      fail Mismatch { what: "the sites that fit facing {rotation} aren't a new survey's" }
-    }
-
-    if survey.sites(rotation) != full.sites(rotation) {
-      fail Mismatch { what: "the sites offered facing {rotation} aren't a new survey's" }
-    }
-  }
-}
-
 // Checks each site of an area in one rotation.
 fn check_against_obstacles(survey: Survey, town: Town, area: Area, rotation: Rotation) {
   for y in area.y..area.y + area.height {
@@ -183,7 +166,7 @@ fn play(edit rng: random.Rng, width: Int, height: Int, kind: Kind, turns: Int, e
     survey.refresh(town)
     if rng.chance(0.3) { survey.choose(footprints[rng.below(footprints.size)]) }
 
-    check_against_new_survey(survey, town)
+    check_against_new_survey(survey, town, survey.footprint)
     (area, rotation) =
       (random_area(edit rng, town.width, town.height, 70, 20), Rotation.all[rng.below(4)])
     check_against_obstacles(survey, town, area, rotation)
@@ -215,10 +198,6 @@ pub fn play_games(kind: Kind, first_seed: Int, count: Int) -> Bool {
 }
 
 fn main() -> u8 {
-  games = (Env.args().first().map(count => count.to_int()) else some(24)) else {
-    Log.line("the number of games has to be a number")
-    return 2
-  }
-
+  games = number_of_games(24) else return 2
   if play_games(:plain, 0, games) and play_games(:ways_in, games, games / 2) { 0 } else { 1 }
 }
