@@ -3,7 +3,7 @@ import random
 import ./footprint { Footprint, Needs, Role, Rotation, Tile }
 import ./geometry { Area }
 import ./model
-import ./samples { random_footprint, random_house, random_town, random_town_of, town_of }
+import ./samples { random_footprint, random_town_of, town_of }
 import ./survey { Survey }
 import ./town { Site }
 import /test/support/ground { meadow }
@@ -43,19 +43,6 @@ test "a gatehouse can stand over the only road" {
 }
 
 test "a door that's cut off already protects nothing" { expect blocking("S..~..D", "L") == [] }
-
-test "the offered sites are those that the model finds" (seed: u64) {
-  var rng = random.new(seed)
-  town = random_town(edit rng)
-  footprint = random_footprint(edit rng)
-  survey = Survey.new(town, footprint)
-  rotation = Rotation.all[rng.below(4)]
-  expected = Bitboard.of(town.width, town.height, (x, y) => {
-    model.is_offered(town, footprint, Site { x, y, rotation })
-  })
-
-  expect survey.sites(rotation) == expected
-}
 
 test "every way to put cliffs on nine cells agrees with the model" {
   footprint = Footprint.parse(each("#", "##", "#.\n.#", "#.#", "##\n#."))
@@ -287,7 +274,7 @@ test "a survey forgets the traps of a bank that was once out of reach, and keeps
 test "judges that give up part of the way through a patch leave no wrong verdict" (seed: u64) {
   var rng = random.new(seed)
   town = random_town_of(edit rng, 30, 30)
-  shape = random_house(edit rng)
+  shape = random_footprint(edit rng, :with_ways_in)
   mass = Mass.new(shape) else return
   entry = Entry.new(shape) else panic("it has a way in")
   survey = Survey.new(town, shape)

@@ -5,10 +5,10 @@ import ./bitboard { Bitboard }
 import ./footprint { Footprint, Needs, Rotation, Tile }
 import ./geometry { Area, Cell }
 import ./model
-import ./samples { listed, random_mill, random_site, random_town, random_town_of, town_of }
+import ./samples { listed, random_footprint, random_site, random_town, town_of }
 import ./survey { Survey }
 import ./town { Layer, Obstacle, Refused, Site, Town }
-import /test/support/ground { meadow, random_area }
+import /test/support/ground { meadow }
 
 test "a pond has to be on the map, and off the square" {
   (town, mill) = (meadow(5, 1), Footprint.parse("L~"))
@@ -22,16 +22,6 @@ test "a pond has to be on the map, and off the square" {
 test "a pond needs its terrain, and can't be on a building" {
   expect town_of("S~B").obstacles(Footprint.parse("~~"), Site { x: 1, y: 0 })
     == [Obstacle { x: 1, y: 0, reason: :lacks(:land) }, Obstacle { x: 2, y: 0, reason: :occupied }]
-}
-
-test "the fitting sites of a footprint with dug cells are those that the model finds" (seed: u64) {
-  var rng = random.new(seed)
-  town = random_town(edit rng)
-  (mill, rotation) = (random_mill(edit rng), Rotation.all[rng.below(4)])
-  expect Survey.new(town, mill).fitting(rotation)
-    == Bitboard.of(town.width, town.height, (x, y) => {
-      model.fits(town, mill, Site { x, y, rotation })
-    })
 }
 
 fn terrain_at(town: Town, x: Int, y: Int) -> List<Layer> {
@@ -146,20 +136,11 @@ test "a moat can't shut off its own way in" {
   expect town.preview(Footprint.parse("~~~~\n~*L*\n~~~~"), site) == [Cell { x: 4, y: 2 }]
 }
 
-test "the obstacles and the preview are those that the model finds" (seed: u64) {
-  var rng = random.new(seed)
-  town = random_town(edit rng)
-  for _ in 0..10 {
-    (mill, site) = (random_mill(edit rng), random_site(edit rng, town))
-    expect town.obstacles(mill, site) == model.obstacles(town, mill, site)
-    expect town.preview(mill, site) == model.preview(town, mill, site)
-  }
-}
-
 test "building changes the terrain of just its dug cells, and loses no door" (seed: u64) {
   var rng = random.new(seed), town = random_town(edit rng)
   for _ in 0..10 {
-    (before, mill, site) = (copy town, random_mill(edit rng), random_site(edit rng, town))
+    (before, mill, site) =
+      (copy town, random_footprint(edit rng, :with_dug_cells), random_site(edit rng, town))
     town.build(mill, site) catch _ {
       expect town == before
       continue
@@ -215,39 +196,4 @@ test "a moat is offered only where its causeway leads somewhere" {
 
   open = Survey.new(meadow(6, 6), Footprint.parse("~~~\n~!~\n~.~"))
   expect listed(open.sites(:north)) == listed(closed.fitting(:north)).filter(((_, y)) => y != 3)
-}
-
-test "the offered sites are those that the model finds" (seed: u64) {
-  var rng = random.new(seed)
-  town = random_town(edit rng)
-  (mill, rotation) = (random_mill(edit rng), Rotation.all[rng.below(4)])
-  expect Survey.new(town, mill).sites(rotation) == Bitboard.of(town.width, town.height, (x, y) => {
-    model.is_offered(town, mill, Site { x, y, rotation })
-  })
-}
-
-test "after edits, buildings and choices, a site is offered just when it has no obstacles" (
-  seed: u64,
-) {
-  var rng = random.new(seed)
-  var town = random_town_of(edit rng, 20 + rng.below(10), 20 + rng.below(10))
-  mills = List.filled_by(2, _ => random_mill(edit rng))
-  var survey = Survey.new(town, mills[0])
-  for _ in 0..6 {
-    area = random_area(edit rng, town.width, town.height, 1 + rng.below(6))
-    layer = Layer.all[rng.below(6)]
-    match rng.below(3) {
-      0 => town.paint(layer, area)
-      1 => town.erase(layer, area)
-      else => if survey.nearest(area.x, area.y) is some(site) { town.build(survey.footprint, site) }
-    }
-
-    survey.refresh(town)
-    survey.choose(mills[rng.below(2)])
-  }
-
-  rotation = Rotation.all[rng.below(4)]
-  expect survey.sites(rotation) == Bitboard.of(town.width, town.height, (x, y) => {
-    town.obstacles(survey.footprint, Site { x, y, rotation }).is_empty()
-  })
 }

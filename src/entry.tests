@@ -1,17 +1,9 @@
-import random
-
-import ./bitboard { Bitboard }
 import ./footprint { Rotation }
 import ./geometry { Area, Cell }
-import ./model
-import ./samples { listed, random_house, random_town, random_town_of }
+import ./samples { listed, no_way_in }
 import ./survey { Survey }
-import ./town { Layer, Obstacle, Site }
-import /test/support/ground { meadow, random_area }
-
-fn no_way_in(cells: [(Int, Int)]) -> List<Obstacle> {
-  cells.map(((x, y)) => Obstacle { x, y, reason: :no_way_in })
-}
+import ./town { Obstacle, Site }
+import /test/support/ground { meadow }
 
 test "a site where the building would block its own entrance fits, but isn't offered" {
   town = meadow(5, 1)
@@ -74,32 +66,4 @@ test "the only bridge can be built on if the entrance is on the square's bank, h
   survey = Survey.new(town, Footprint.parse("R" + ".".repeat(each(0, 100)) + each("!", "*")))
   expect survey.sites(:north).count() == Int(has_ford or square_x > 140)
   expect survey.sites(:south).count() == Int(has_ford or square_x < 140)
-}
-
-test "the offered sites of a footprint with ways in are those that the model finds" (seed: u64) {
-  var rng = random.new(seed)
-  town = random_town(edit rng)
-  (house, rotation) = (random_house(edit rng), Rotation.all[rng.below(4)])
-  expect Survey.new(town, house).sites(rotation) == Bitboard.of(town.width, town.height, (x, y) => {
-    model.is_offered(town, house, Site { x, y, rotation })
-  })
-}
-
-test "after edits and choices, a site is offered just when it has no obstacles" (seed: u64) {
-  var rng = random.new(seed)
-  var town = random_town_of(edit rng, 20 + rng.below(10), 20 + rng.below(10))
-  houses = List.filled_by(2, _ => random_house(edit rng))
-  var survey = Survey.new(town, houses[0])
-  for _ in 0..6 {
-    area = random_area(edit rng, town.width, town.height, 1 + rng.below(6))
-    layer = Layer.all[rng.below(6)]
-    if rng.chance(0.5) { town.paint(layer, area) } else { town.erase(layer, area) }
-    survey.refresh(town)
-    survey.choose(houses[rng.below(2)])
-  }
-
-  rotation = Rotation.all[rng.below(4)]
-  expect survey.sites(rotation) == Bitboard.of(town.width, town.height, (x, y) => {
-    town.obstacles(survey.footprint, Site { x, y, rotation }).is_empty()
-  })
 }

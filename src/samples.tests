@@ -4,8 +4,8 @@ import random
 import ./bitboard { Bitboard }
 import ./footprint { Footprint, Needs, Role, Rotation, Tile }
 import ./geometry { Area }
-import ./town { Layer, Site, Town }
-import /test/support/ground { random_area }
+import ./town { Layer, Obstacle, Site, Town }
+import /test/support/ground { random_area, random_plain_role }
 
 // Reads a town from a picture, which has one S for its square.
 pub fn town_of(picture: Str) -> Town {
@@ -32,6 +32,11 @@ table symbols(layer: Layer) -> Str {
 
 // Lists a board's set cells in reading order.
 pub fn listed(board: Bitboard) -> List<(Int, Int)> { board.cells().map(cell => (cell.x, cell.y)) }
+
+// Blames each of some cells for being no way in.
+pub fn no_way_in(cells: [(Int, Int)]) -> List<Obstacle> {
+  cells.map(((x, y)) => Obstacle { x, y, reason: :no_way_in })
+}
 
 // Returns a small town whose rows often end near the end of a word.
 pub fn random_town(edit rng: random.Rng) -> Town {
@@ -63,9 +68,20 @@ pub fn random_town_of(edit rng: random.Rng, width: Int, height: Int) -> Town {
   town
 }
 
+// A plain footprint has no ways in and no dug cells. One with dug cells may have ways in too.
+pub type Kind = plain | with_ways_in | with_dug_cells
+
+pub fn random_footprint(edit rng: random.Rng, kind: Kind = :plain) -> Footprint {
+  match kind {
+    :plain => random_plain(edit rng)
+    :with_ways_in => random_with_ways_in(edit rng)
+    :with_dug_cells => random_with_dug_cells(edit rng)
+  }
+}
+
 // Returns a footprint that may have notches, courtyards and separate parts. Most need little from
 // the ground, so that they fit often enough to get in people's way.
-pub fn random_footprint(edit rng: random.Rng) -> Footprint {
+fn random_plain(edit rng: random.Rng) -> Footprint {
   (width, height) = (1 + rng.below(5), 1 + rng.below(5))
   (density, fussiness) = (0.2 + rng.float() * 0.7, rng.float() * rng.float() * 0.4)
   var tiles = List<Tile>()
@@ -79,7 +95,7 @@ pub fn random_footprint(edit rng: random.Rng) -> Footprint {
         road: rng.chance(fussiness / 3.0),
       }
 
-      role = if rng.chance(0.8) { Role.solid } else { Role.all[rng.below(3)] }
+      role = if rng.chance(0.8) { Role.solid } else { random_plain_role(edit rng) }
       tiles.push(Tile { x, y, needs, role })
     }
   }
@@ -88,8 +104,8 @@ pub fn random_footprint(edit rng: random.Rng) -> Footprint {
 }
 
 // The same, but some of its cells are ways in.
-pub fn random_house(edit rng: random.Rng) -> Footprint {
-  var tiles = copy random_footprint(edit rng).tiles
+fn random_with_ways_in(edit rng: random.Rng) -> Footprint {
+  var tiles = copy random_plain(edit rng).tiles
   share_of_entrances = [0.0, 0.3, 1.0][rng.below(3)]
   for _ in 0..=rng.below(4) {
     edit tile = tiles[rng.below(tiles.size)]
@@ -101,8 +117,8 @@ pub fn random_house(edit rng: random.Rng) -> Footprint {
 }
 
 // Returns either kind, with anything from one to all of its solid cells dug instead.
-pub fn random_mill(edit rng: random.Rng) -> Footprint {
-  footprint = if rng.chance(0.5) { random_footprint(edit rng) } else { random_house(edit rng) }
+fn random_with_dug_cells(edit rng: random.Rng) -> Footprint {
+  footprint = if rng.chance(0.5) { random_plain(edit rng) } else { random_with_ways_in(edit rng) }
   var tiles = copy footprint.tiles
   share = [0.0, 0.5, 1.0][rng.below(3)]
   for edit tile in tiles {

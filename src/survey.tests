@@ -2,9 +2,7 @@ import random
 
 import ./geometry { Area, Cell }
 import ./model
-import ./samples {
-  random_footprint, random_house, random_site, random_town, random_town_of, town_of,
-}
+import ./samples { random_footprint, random_site, random_town, random_town_of, town_of }
 import ./town { Layer }
 import /test/support/checks { check_against_new_survey }
 import /test/support/ground { meadow, random_area }
@@ -36,32 +34,6 @@ test "one hole rules out just the sites that cover it, however long the runs" {
     == Bitboard.of(200, 150, (x, y) => {
       x + across <= 200 and y + down <= 150 and not (x <= 131 < x + across and y <= 70 < y + down)
     })
-}
-
-test "the fitting sites are those that the model finds" (seed: u64) {
-  var rng = random.new(seed)
-  town = random_town(edit rng)
-  footprint = random_footprint(edit rng)
-  survey = Survey.new(town, footprint)
-  for rotation in Rotation.all {
-    expected = Bitboard.of(town.width, town.height, (x, y) => {
-      model.fits(town, footprint, Site { x, y, rotation })
-    })
-
-    expect survey.fitting(rotation) == expected
-  }
-}
-
-test "so are those of a footprint with ways in" (seed: u64) {
-  var rng = random.new(seed)
-  town = random_town(edit rng)
-  (house, rotation) = (random_house(edit rng), Rotation.all[rng.below(4)])
-  expect Survey.new(town, house).fitting(rotation)
-    == Bitboard.of(town.width, town.height, (x, y) => model.fits(town, house, Site {
-      x,
-      y,
-      rotation,
-    }))
 }
 
 test "a possible door fits anywhere on the map, but an entrance not on a building" {

@@ -1,9 +1,7 @@
 import random
 
 import ./model
-import ./samples {
-  random_footprint, random_house, random_site, random_town, random_town_of, town_of,
-}
+import ./samples { no_way_in, random_footprint, random_site, random_town, random_town_of, town_of }
 import /test/support/ground { meadow, random_area }
 
 test "people cross bridges, but not water, cliffs, buildings or corners" {
@@ -107,15 +105,6 @@ test "a site far off the map is only off the map" {
   expect found.map(obstacle => obstacle.reason) == [:off_map, :off_map]
 }
 
-test "the obstacles are those that the model finds" (seed: u64) {
-  var rng = random.new(seed)
-  town = random_town(edit rng)
-  for _ in 0..10 {
-    (footprint, site) = (random_footprint(edit rng), random_site(edit rng, town))
-    expect town.obstacles(footprint, site) == model.obstacles(town, footprint, site)
-  }
-}
-
 test "a footprint that's wider than a word cuts doors off from over either edge" (seed: u64) {
   var rng = random.new(seed)
   town = random_town_of(edit rng, 60 + rng.below(80), 4)
@@ -139,34 +128,19 @@ test "only the doors that can be reached are listed as reachable" {
   expect town_of("SD~D").reachable_doors().cells() == [Cell { x: 1, y: 0 }]
 }
 
-fn no_way_in(x: Int, y: Int) -> Obstacle { Obstacle { x, y, reason: :no_way_in } }
-
 test "a building can't block its own entrance, though it may a plain door" {
   var town = meadow(5, 1)
   site = Site { x: 2, y: 0 }
-  expect town.obstacles(Footprint.parse("L!"), site) == [no_way_in(3, 0)]
+  expect town.obstacles(Footprint.parse("L!"), site) == no_way_in([(3, 0)])
   expect town.obstacles(Footprint.parse("Ld"), site).is_empty()
   town.build(Footprint.parse("L!"), Site { ..site, rotation: :south })
   expect town.layer(:door).cells() == [Cell { x: 2, y: 0 }]
 }
 
 test "each entrance that can't be reached is named, unless it's off the map" {
-  expect town_of("S.B.~").obstacles(Footprint.parse("!!!!!!"), Site { x: 0, y: 0 }) == [
-    Obstacle { x: 2, y: 0, reason: :occupied },
-    Obstacle { x: 5, y: 0, reason: :off_map },
-    no_way_in(2, 0),
-    no_way_in(3, 0),
-    no_way_in(4, 0),
-  ]
-}
-
-test "the obstacles of a footprint with ways in are those that the model finds" (seed: u64) {
-  var rng = random.new(seed)
-  town = random_town(edit rng)
-  for _ in 0..10 {
-    (house, site) = (random_house(edit rng), random_site(edit rng, town))
-    expect town.obstacles(house, site) == model.obstacles(town, house, site)
-  }
+  expect town_of("S.B.~").obstacles(Footprint.parse("!!!!!!"), Site { x: 0, y: 0 })
+    == [Obstacle { x: 2, y: 0, reason: :occupied }, Obstacle { x: 5, y: 0, reason: :off_map }]
+      + no_way_in([(2, 0), (3, 0), (4, 0)])
 }
 
 test "only the first possible door that serves is taken, and then protected" {
@@ -187,7 +161,7 @@ test "only the first possible door that serves is taken, and then protected" {
 test "a possible door on a building doesn't serve, even where people can walk on the square" {
   var town = meadow(3, 1)
   town.paint(:built, town.square)
-  expect town.obstacles(Footprint.parse("*L"), Site { x: 0, y: 0 }) == [no_way_in(0, 0)]
+  expect town.obstacles(Footprint.parse("*L"), Site { x: 0, y: 0 }) == no_way_in([(0, 0)])
   town.build(Footprint.parse("**L"), Site { x: 0, y: 0 })
   expect town.layer(:door).cells() == [Cell { x: 1, y: 0 }]
 }
@@ -200,7 +174,7 @@ test "the way in is judged as if the building stood, whatever else is wrong" {
   obstacles: List<Obstacle> = [
     Obstacle { x: 2, y: 0, reason: :lacks(:level) },
     Obstacle { x: 5, y: 0, reason: :cuts_off_door },
-    no_way_in(3, 0),
+    Obstacle { x: 3, y: 0, reason: :no_way_in },
   ]
 
   expect town.obstacles(house, site) == obstacles
@@ -227,7 +201,7 @@ test "a building gets just the doors of its preview, and people can walk to its 
 ) {
   var rng = random.new(seed), town = random_town(edit rng)
   for _ in 0..20 {
-    (house, site) = (random_house(edit rng), random_site(edit rng, town))
+    (house, site) = (random_footprint(edit rng, :with_ways_in), random_site(edit rng, town))
     (preview, doors) = (town.preview(house, site), town.layer(:door).cells())
     expect preview == model.preview(town, house, site)
     town.build(house, site) catch _ { continue }

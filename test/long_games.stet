@@ -7,7 +7,7 @@ import sitefit { Area, Bitboard, Footprint, Layer, Needs, Role, Rotation, Site, 
 
 import ./support/arguments { number_of_games }
 import ./support/checks { Mismatch, check_against_new_survey }
-import ./support/ground { random_area }
+import ./support/ground { random_area, random_plain_role }
 
 // Long walls are what make a change matter far away.
 fn random_wall(edit rng: random.Rng, town: Town) -> Area {
@@ -50,7 +50,7 @@ fn random_footprint(edit rng: random.Rng) -> Footprint {
         road: rng.chance(0.002),
       }
 
-      role = if rng.chance(0.9) { Role.solid } else { Role.all[rng.below(3)] }
+      role = if rng.chance(0.9) { Role.solid } else { random_plain_role(edit rng) }
       tiles.push(Tile { x, y, needs, role })
     }
   }
