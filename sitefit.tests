@@ -26,7 +26,9 @@ test "a footprint can be a constant, and be taken apart" {
 
 const built_in_town = Town.new(1024, 1024, Area { x: 0, y: 0 })
 
-test "so can a town of up to 1024 by 1024" { expect built_in_town.reachable().count() == 1 }
+test "a town of up to 1024 by 1024 can be a constant" {
+  expect built_in_town.reachable().count() == 1
+}
 
 fn message<E: Shown>(work: fn() fails E) -> Text {
   work() catch e { return "{e}" }

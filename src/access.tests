@@ -94,19 +94,20 @@ fn random_wood(edit rng: random.Rng, width: Int, height: Int) -> Town {
   town
 }
 
-test "so it is for a large courtyard" (seed: u64) {
+test "a large courtyard is offered just where it has no obstacles" (seed: u64) {
   var rng = random.new(seed)
   town = random_wood(edit rng, 60 + rng.below(45), 12)
   expect agrees_with_obstacles(town, random_courtyard(edit rng, 3 + rng.below(32)), :north)
 }
 
-test "and for one that's too wide for a batch, among trees" (seed: u64) {
+test "a courtyard with wide bays is offered just where it has no obstacles" (seed: u64) {
   var rng = random.new(seed)
   town = random_wood(edit rng, 70 + rng.below(70), 14)
   expect agrees_with_obstacles(town, random_courtyard(edit rng, 31 + rng.below(36)), :north)
 }
 
-test "and for one with ways in, which may be in the wall, inside it or outside" (seed: u64) {
+// They may be in the wall, inside it or outside.
+test "a courtyard with a few ways in is offered just where it has no obstacles" (seed: u64) {
   var rng = random.new(seed)
   town = random_wood(edit rng, 40 + rng.below(35), 16)
   courtyard = random_courtyard(edit rng, 3 + rng.below(32))
@@ -120,7 +121,7 @@ test "and for one with ways in, which may be in the wall, inside it or outside" 
   expect agrees_with_obstacles(town, Footprint.new(tiles), :north)
 }
 
-test "and for one with dozens of ways in, behind a wall with few gaps" (seed: u64) {
+test "a courtyard with dozens of ways in is offered just where it has no obstacles" (seed: u64) {
   var rng = random.new(seed)
   town = random_wood(edit rng, 30 + rng.below(50), 16)
   courtyard = random_courtyard(edit rng, 4 + rng.below(12))

@@ -19,7 +19,7 @@ test "each symbol has its needs and its role" {
   ]
 }
 
-test "so do the symbols of the ways in" {
+test "each symbol of a way in has its needs and its role" {
   expect Footprint.parse("!*+").tiles == [
     Tile { x: 0, y: 0, role: :entrance },
     Tile { x: 1, y: 0, role: :possible_door },

@@ -97,7 +97,7 @@ test "no island cups an endpoint, or a cell that isn't marked" (seed: u64) {
   expect is_sound(Hazards.new(random_town_of(edit rng, 1 + rng.below(80), 1 + rng.below(16))))
 }
 
-test "that still holds after edits" (seed: u64) {
+test "after edits, no island cups an endpoint, or a cell that isn't marked" (seed: u64) {
   var rng = random.new(seed)
   var town = random_town_of(edit rng, [12, 70][rng.below(2)], 1 + rng.below(12))
   var hazards = Hazards.new(town)
