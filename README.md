@@ -154,7 +154,7 @@ These are slower:
 - On maps of 2048 by 2048, test/spells.stet plays the benchmark's spell, and compares a digest of its answers with that of the package's first version.
 
 Speed is only tested. These scripts only compare times with each other, and give a late call up to seven tries, so no test checks that a call fits in a frame:
-- On maps of 2048 by 2048, test/frame_times.sh plays games with floods, rivers and walls, with and without ways in or moats. It holds each `refresh` and `choose` to the limits above, with an eighth of a new survey's time more for a refresh, to allow for noise. test/quarter_times.sh does the same where one quarter of the map is busy, with up to 8,192 edits at a time.
+- On maps of 2048 by 2048, test/upheaval_times.sh plays games with floods, rivers and walls, with and without ways in or moats. It holds each `refresh` and `choose` to the limits above, with an eighth of a new survey's time more for a refresh, to allow for noise. test/quarter_times.sh does the same where one quarter of the map is busy, with up to 8,192 edits at a time.
 - test/survey_times.sh holds the yard and the keep to four times their forms with one doorway, and walls of 31 and 40 cells to four times one of 30. On smaller maps it does much the same for random walled compounds, and for five kinds of wall as they grow.
 
 Indexes, sums and the `require` lines of helpers are checked at run time, where the compiler couldn't prove them safe. The longer lemmas are in src/proofs/, and `stet doc FILE --code` prints a file without its proofs.

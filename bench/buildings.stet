@@ -1,7 +1,26 @@
 // A dozen odd-shaped footprints, from 1 by 1 to 24 by 16.
 import sitefit { Footprint, Needs, Tile }
 
-pub const pictures: [Str; 12] = [
+const castle_picture: Str = """
+  LLL..................LLL
+  LLLLLLLLLLLLLLLLLLLLLLLL
+  LLL..................LLL
+  .L......FFFFFFFF......L.
+  .L......FFFFFFFF......L.
+  .L......FFFFFFFF......L.
+  .L......FFFFFFFF......L.
+  .L.........d..........L.
+  .L....................L.
+  .L....................L.
+  .L....................L.
+  .L....................L.
+  .L....................L.
+  LLL..................LLL
+  LLLLLLLLLLLllLLLLLLLLLLL
+  LLL.......LllL.......LLL
+  """
+
+const pictures: [Str; 12] = [
   // A cottage.
   "FFF\nFFF\n.d.",
   // A well.
@@ -53,25 +72,7 @@ pub const pictures: [Str; 12] = [
     LLLLLLllLLLLLL
     .....LllL.....
     """,
-  // A castle.
-  """
-    LLL..................LLL
-    LLLLLLLLLLLLLLLLLLLLLLLL
-    LLL..................LLL
-    .L......FFFFFFFF......L.
-    .L......FFFFFFFF......L.
-    .L......FFFFFFFF......L.
-    .L......FFFFFFFF......L.
-    .L.........d..........L.
-    .L....................L.
-    .L....................L.
-    .L....................L.
-    .L....................L.
-    .L....................L.
-    LLL..................LLL
-    LLLLLLLLLLLllLLLLLLLLLLL
-    LLL.......LllL.......LLL
-    """,
+  castle_picture,
 ]
 
 // With ways in, their doors are entrances, but for the shop's, which is a possible door on a road.
@@ -79,11 +80,18 @@ pub const pictures: [Str; 12] = [
 pub type Style = plain | ways_in | moats
 
 pub fn footprints(style: Style) -> List<Footprint> {
-  pictures.map(picture => match style {
+  pictures.map(picture => styled(picture, style))
+}
+
+// It's the largest of them.
+pub fn castle(style: Style) -> Footprint { styled(castle_picture, style) }
+
+fn styled(picture: Str, style: Style) -> Footprint {
+  match style {
     :plain => Footprint.parse(picture)
     :ways_in => with_ways_in(picture)
     :moats => with_moat(Footprint.parse(picture))
-  })
+  }
 }
 
 fn with_ways_in(picture: Str) -> Footprint {

@@ -1,4 +1,7 @@
-// Times the package on made-up maps. The argument is their side in cells, or else it's 1024.
+// Times single calls on made-up maps. Like all of bench/, it only measures: the timings that pass
+// or fail are in test/speed/.
+//
+// The argument is their side in cells, or else it's 1024.
 import sitefit { Area, Footprint, Layer, Rotation, Site, Survey, Town }
 
 import ./maps

@@ -2,9 +2,9 @@
 import random
 import sitefit { Footprint, Site, Survey, Tile, Town }
 
-import ../test/support/ground { meadow }
-import ./maps
-import ./timing { Referee, time_of, time_to_survey }
+import ../../bench/maps
+import ../support/ground { meadow }
+import ./referee { Referee, time_of, time_to_survey }
 
 const well = Footprint.parse("L")
 

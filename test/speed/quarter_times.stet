@@ -4,11 +4,11 @@
 import random
 import sitefit { Area, Bitboard, Footprint, Site, Survey, Town }
 
-import ../test/support/arguments { number_of_games }
-import ../test/support/ground { meadow }
-import ./buildings { Style }
-import ./maps
-import ./timing { Referee }
+import ../../bench/buildings { Style }
+import ../../bench/maps
+import ../support/arguments { number_of_games }
+import ../support/ground { meadow }
+import ./referee { Referee }
 
 const side = 2048
 
@@ -40,13 +40,16 @@ fn lay_streets(edit survey: Survey, edit town: Town) {
   }
 }
 
-fn swing_a_gate(edit survey: Survey, edit town: Town, edits: Int) {
+fn swing_a_gate(edit survey: Survey, edit town: Town, swings: Int) {
   gate = Area { x: 142, y: 142 }
-  for turn in 0..edits {
+  for turn in 0..swings {
     if turn % 2 == 0 { town.paint(:built, gate) } else { town.erase(:built, gate) }
     survey.refresh(town)
   }
 }
+
+// What the player does while the castle is on the shelf. A gate is shut or opened that many times.
+type Errand = streets | gate(Int)
 
 fn go_back_to_the_castle(edit referee: Referee, take village: Town) {
   for y in 100..=184 by 12 {
@@ -54,13 +57,16 @@ fn go_back_to_the_castle(edit referee: Referee, take village: Town) {
   }
 
   for (style, sites) in [(Style.plain, 16_438_386), (Style.moats, 16_361_407)] {
-    castle = buildings.footprints(style)[11]
-    for swings in [0, 500, 4000] {
+    castle = buildings.castle(style)
+    for errand in [Errand.streets, Errand.gate(500), Errand.gate(4000)] {
       var town = copy village, survey = Survey.new(town, castle)
       survey.choose(home)
-      if swings == 0 { lay_streets(edit survey, edit town) }
-      swing_a_gate(edit survey, edit town, swings)
-      story = "after {if swings == 0 { "streets" } else { "{swings} swings of a gate" }} ({style})"
+      match errand {
+        :streets => lay_streets(edit survey, edit town)
+        :gate(swings) => swing_a_gate(edit survey, edit town, swings)
+      }
+
+      story = "after {errand} ({style})"
       referee.choose(story, edit survey, town, castle)
       referee.check_count(story, survey, sites)
     }

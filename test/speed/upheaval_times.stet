@@ -1,20 +1,20 @@
-// Checks that a survey that follows a town's edits is never much slower than a new one, on maps of
-// 2048 by 2048. It only compares times with each other, so a slower machine passes too.
+// Checks that a refresh and a choice keep to their limits after floods, rivers, walls and other
+// edits that change much at once, on maps of 2048 by 2048.
 import random
 import sitefit { Area, Bitboard, Footprint, Layer, Site, Survey, Town }
 
-import ../test/support/arguments { number_of_games }
-import ../test/support/ground { meadow, random_area }
-import ./buildings { Style }
-import ./maps
-import ./timing { Referee, time_of, time_to_survey }
+import ../../bench/buildings { Style }
+import ../../bench/maps
+import ../support/arguments { number_of_games }
+import ../support/ground { meadow, random_area }
+import ./referee { Referee, time_of, time_to_survey }
 
 const side = 2048
 
 const hut = Footprint.parse("LLL\nLLL\n.d.")
 const home = Footprint.parse("LL\n!.")
 const keep = Footprint.parse("~~~~~\n~LLL~\n~LLL~\n~~!~~")
-const castle = Footprint.parse(buildings.pictures[11])
+const castle = buildings.castle(:plain)
 
 const river = Area { x: side / 3, y: 0, width: 3, height: side }
 
