@@ -25,4 +25,3 @@ None.
 - People can walk on the square whatever its layers say.
 - Blank rows and columns around a footprint's picture are dropped.
 - Level ground is a layer that the caller supplies, and not a comparison of heights.
-- A large map is 2048 by 2048 cells, and a frame is 16 ms on one core.

@@ -8,9 +8,10 @@ test "a pier is placed on the shore" {
 
   pier = Footprint.parse("dLWWW\n.L..W")
   var survey = Survey.new(town, pier)
-  expect survey.sites(:north).has(38, 20)
+  expect survey.sites(:north).count() == 63 and survey.sites(:north).has(38, 20)
 
   site = survey.nearest(30, 20) else panic("the shore has room")
+  expect (site.x, site.y) == (38, 19)
   town.build(pier, site)
   survey.refresh(town)
   expect not survey.sites(site.rotation).has(site.x, site.y)

@@ -1,4 +1,15 @@
-// All the sites for one footprint in one town, in every rotation.
+// All the sites for one footprint in one town, in every rotation. They're found in three stages:
+//
+// 1. *Fitting.* The footprint is cut into rectangles (plan.stet), and the layers are eroded by
+//    those with doubling shifts (erosion.stet).
+// 2. *Sifting* drops the sites whose doorways are of no use already (entry.stet).
+// 3. *Screening* withholds those that would cut off a door or their own way in (screener.stet).
+//    Bulk tests settle most sites, and the rest are judged by the loops of wall that they would
+//    close (walls.stet).
+//
+// A refresh does that again only in a window around each change (changes.stet), and a choice starts
+// from what was withheld last time (shelf.stet). costs.stet says how both keep to their time
+// limits.
 import ./access { Access }
 import ./bitboard { Bitboard }
 import ./changes { Change, changed_cells }
