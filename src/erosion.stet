@@ -335,7 +335,6 @@ inline fn erode_into(edit out: [u64], words: [u64], count: Int, ahead: Size) {
   claim is_shifted(out, words, count, ahead * 64)
 
   for start in 0..count by lanes {
-    invariant start <= out.size and start <= words.size
     invariant every at in 0..start { out[at] == words[at] & word_from(words, at, ahead * 64) }
 
     near = words[start..][..ahead + lanes]

@@ -218,6 +218,7 @@ fn Footprint.quarter_turned(self) -> Footprint {
 
   var ends = List.filled(@width, 0)
   for at, tile in @tiles {
+    // So far `ends` only counts the tiles in each column.
     invariant every column in 0..@width { ends[column] == in_column(@tiles[..at], column) }
 
     ends[tile.x] += 1

@@ -169,7 +169,6 @@ inline fn Ground.ways_on(self, reached: Bitboard, window: Rect) -> List<Strip> {
   region = reach_of(proof_only(@cells()), @square)
   for column in 0..window.width().ceil_div(64) {
     invariant has_flooded(fresh, unseen, region)
-    invariant has_tried(unseen, known, window.left + column * 64, window.top)
 
     x = window.left + column * 64
     for y in window.top..window.bottom {
@@ -295,6 +294,7 @@ inline fn cut_off_within(
   }
 
   for column in (near.left - window.left) >> 6..(near.right - window.left).ceil_div(64) {
+    // Each loop keeps the cells sorted, and has tried every word before the one that it's at.
     invariant is_sorting(start, unseen, reached, ground, square, lost, has_candidate, is_kept)
     invariant has_tried(unseen, removed, window.left + column * 64, near.top)
 

@@ -194,12 +194,7 @@ proof fn fits_unless_objected_to(town: Town, tiles: [Tile], site: Site) {
 
   if every found: Obstacle { not town.is_under(tiles, site, found) } {
     prove every tile in tiles { town.suits(tile, site.x + tile.x, site.y + tile.y) } by {
-      (x, y) = (site.x + tile.x, site.y + tile.y)
-      prove every reason: Reason { not town.objects_to(tile, x, y, reason) } by {
-        prove not town.is_under(tiles, site, Obstacle { x, y, reason })
-      }
-
-      suits_unless_objected_to(town, tile, x, y)
+      suits_unless_objected_to(town, tile, site.x + tile.x, site.y + tile.y)
     }
   }
 }
@@ -275,7 +270,6 @@ fn Town.cells_cut_off(self, turned: Footprint, site: Site) -> List<Strip> {
 
   claim @are_cut_off(turned.tiles, site, result)
 
-  proof tiles_are_in_order(turned)
   covered = @reached_under(turned.strips_of(tile => tile.role.is_barrier()), site)
   proof ground_changed(@reached, before, after, @square, largest_map)
   cut_off_by(@reached, @square, covered, proof_only(after))

@@ -113,8 +113,6 @@ internal simd fn Sites.load(edit self, rows: Rect, eroder: Eroder, shape: Size) 
     // The rows below those that were loaded are still clear.
     prove every column: Int, y: Int {
       if y >= top + count { @fitting.word_at(column, y) == 0 }
-    } by {
-      cases y < top + band_height, 0 <= column < stride
     }
 
     // The band has no cell that its new shadow was not cast from, and the other bands are as they

@@ -56,6 +56,7 @@ proof fn words_around(grid: Grid, x: Int, y: Int) {
   claim grid.keeps(index - 1, x, y - 1) and grid.keeps(index + 1, x, y + 1)
   claim grid.keeps(index - grid.pitch, x - 64, y) and grid.keeps(index + grid.pitch, x + 64, y)
 
+  // The words above and to either side are plain.
   word_is_kept(grid, column, y - 1)
   word_is_kept(grid, column - 1, y)
   word_is_kept(grid, column + 1, y)
