@@ -127,7 +127,7 @@ These times are for large maps too, and are only rough.
 - `choose` has to start again for a footprint that the survey has forgotten. It has limited room for the sites that it has withheld, and a footprint that often blocks its own way in, as a narrow gateway among trees does, may crowd out the others. Of those that need more than all the room, it remembers only the last.
 
 ### Memory
-The benchmark's whole program peaks at 14 MB. On the largest map, a survey took 2 seconds and under 2 GB. With a way in, a refresh there after a bridge took up to 2 seconds, and the program peaked at 4 GB.
+The benchmark's whole program peaks at 14 MB. On the largest map, a survey took 2 seconds and under 2 GB. With a way in, a refresh there after a bridge took 2 to 4 seconds, and the program peaked at 4 GB.
 
 Copies of a map with more cells than 1024 by 1024 share their memory until they're edited, so **such a bitboard, town or survey can't be a `const`**. A smaller one can, and its refresh takes up to 0.1 ms, to compare the towns word by word.
 
