@@ -168,4 +168,4 @@ Speed is only tested. These scripts only compare times with each other, and give
 Indexes, sums and the `require` lines of helpers are checked at run time, where the compiler couldn't prove them safe.
 
 ## Working on the package
-Start at src/survey.stet, whose heading says what each part does. The longer lemmas are in src/proofs/, and `stet doc FILE --code` prints a file without its proofs. The programs in bench/ only measure. Whatever passes or fails is in a .tests file or under test/, and `stet test --thorough --scripts` runs it all.
+Start at src/survey.stet, whose heading says what each part does. The longer lemmas are in src/proofs/, and `stet doc FILE --code` prints a file without its proofs. The programs in bench/ only measure. Those in speed_tests/ pass or fail, and the scripts in test/ build and run them. `stet test --thorough --scripts` runs every test.

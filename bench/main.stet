@@ -1,5 +1,5 @@
 // Times single calls on made-up maps. Like all of bench/, it only measures: the timings that pass
-// or fail are in test/speed/.
+// or fail are in speed_tests/.
 //
 // The argument is their side in cells, or else it's 1024.
 import sitefit { Area, Footprint, Layer, Rotation, Site, Survey, Town }

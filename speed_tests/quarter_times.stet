@@ -4,10 +4,10 @@
 import random
 import sitefit { Area, Bitboard, Footprint, Site, Survey, Town }
 
-import ../../bench/buildings { Style }
-import ../../bench/maps
-import ../support/arguments { number_of_games }
-import ../support/ground { meadow }
+import ../bench/buildings { Style }
+import ../bench/maps
+import ../test/support/arguments { number_of_games }
+import ../test/support/ground { meadow }
 import ./referee { Referee }
 
 const side = 2048

@@ -3,7 +3,7 @@
 import sitefit { Footprint, Rotation, Survey, Town }
 import unix
 
-import ../support/checks { check_against_new_survey }
+import ../test/support/checks { check_against_new_survey }
 
 // Other programs can only add to a time, so a call that seems late gets this many tries.
 const most_tries = 7

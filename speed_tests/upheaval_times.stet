@@ -3,10 +3,10 @@
 import random
 import sitefit { Area, Bitboard, Footprint, Layer, Site, Survey, Town }
 
-import ../../bench/buildings { Style }
-import ../../bench/maps
-import ../support/arguments { number_of_games }
-import ../support/ground { meadow, random_area }
+import ../bench/buildings { Style }
+import ../bench/maps
+import ../test/support/arguments { number_of_games }
+import ../test/support/ground { meadow, random_area }
 import ./referee { Referee, time_of, time_to_survey }
 
 const side = 2048

@@ -2,8 +2,8 @@
 import random
 import sitefit { Footprint, Site, Survey, Tile, Town }
 
-import ../../bench/maps
-import ../support/ground { meadow }
+import ../bench/maps
+import ../test/support/ground { meadow }
 import ./referee { Referee, time_of, time_to_survey }
 
 const well = Footprint.parse("L")
